@@ -1,0 +1,25 @@
+// The hotel's rooms, which supervisors keep and everyone may see.
+import calls
+import server/backend { Staff, User }
+import ../share/room_names
+import ./state { Room, State }
+
+pub type RoomList = Text where it.size <= 1_000, "Add fewer rooms at a time."
+
+pub fn in_order(db: State) -> List<Text> {
+  db.rooms.all().keys().sorted_by(name => room_names.sort_key(name))
+}
+
+export query list(_: User, db: State) -> List<Text> { in_order(db) }
+
+// Rooms that are there already are left as they are.
+export mutation add(_: Staff, edit db: State, names: RoomList) {
+  parsed = room_names.parse_list(names) else fail calls.invalid(
+    "Write rooms like 101-112, 201, Loft. A name can have 12 characters, and a range 200 rooms.",
+    field: "names",
+  )
+
+  for name in parsed { db.rooms.put(name, Room {}) }
+}
+
+export mutation remove(_: Staff, edit db: State, room: Text) { db.rooms.remove(room) }
