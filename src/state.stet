@@ -1,17 +1,32 @@
 // What the server saves, and the rules that it follows. Rows are held in memory, and each change is
 // synced to a log on disk before the reply is sent.
+import time { Date }
+import tzdata
 import server/members
 import server/saved_state
 import server/store
+import ../share/money { Currency }
 import ./roles { Role }
 
 // A form shows the message that follows each `where`.
 pub type UserName = Text
   where not it.is_blank() and it.char_count() <= 100, "Enter a name of up to 100 characters."
 
+pub type HotelName = Text
+  where not it.is_blank() and it.char_count() <= 60, "Enter a name of up to 60 characters."
+
+pub data Hotel { name: HotelName = "Our hotel", currency: Currency = :eur, time_zone: Text = "UTC" }
+
+// The date that the hotel's calendar shows at this moment.
+pub fn Hotel.date_at(self, moment: Moment) -> Date {
+  (tzdata.load(@time_zone) else panic("only a known zone is saved")).to_local(moment).date
+}
+
 pub data Room {}
 
 pub type State {
+  pub hotel: Hotel = Hotel {},
+
   // By user id. Show these to others, and not email addresses.
   pub names: store.Table<Text, UserName> = store.Table(),
   pub rooms: store.Table<Text, Room> = store.Table(),  // by name
@@ -40,11 +55,14 @@ pub State is saved_state.Stored {
   // This runs after every change, whichever mutation, job or sign-up made it. If a rule is broken,
   // nothing is saved.
   fn rules(before: State, after: State, edit tx: saved_state.Tx) {
-    State { names, rooms } = after
+    State { hotel, names, rooms } = after
     is_supervisor = tx.role >= Role.supervisor.rank()
 
     only_own_name = names.all_changes(before.names, (member_id, _, _) => member_id == tx.user_id)
     tx.guard_rule("only a supervisor can set someone else's name", only_own_name or is_supervisor)
+
+    may_set_up = hotel == before.hotel or tx.role >= Role.admin.rank()
+    tx.guard_rule("only an admin changes the hotel's details", may_set_up)
 
     same_rooms = rooms.all_changes(before.rooms, (_, _, _) => false)
     tx.guard_rule("only a supervisor keeps the rooms", same_rooms or is_supervisor)

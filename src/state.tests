@@ -23,3 +23,8 @@ test "only a supervisor keeps the rooms" {
   expect broken_rule("ana", db => db.rooms.put("102", Room {}))
     == "only a supervisor keeps the rooms"
 }
+
+test "only an admin changes the hotel's details" {
+  expect broken_rule(each("ana", "sam"), db => db.hotel.name = "Mine")
+    == "only an admin changes the hotel's details"
+}

@@ -1,0 +1,35 @@
+// The hotel's name, currency and clock.
+import calls { Edit }
+import time { Date }
+import tzdata
+import server/backend { Now, Staff, User }
+import ../share/money { Currency }
+import ./roles
+import ./state { Hotel, HotelName, State }
+
+pub data Details { name: HotelName, currency: Currency, time_zone: Text }
+
+fn Details.new(saved: Hotel) -> Details {
+  Details { name: saved.name, currency: saved.currency, time_zone: saved.time_zone }
+}
+
+export query details(_: User, db: State) -> Details { Details(db.hotel) }
+
+// The page asks for this, since a phone's own clock may be set to another country's.
+export query today(_: User, db: State, now: Now) -> Date { db.hotel.date_at(now) }
+
+// Leaves out old names such as EST, some of which ignore summer time.
+export query time_zones(_: Staff) -> List<Text> {
+  tzdata.names().filter(name => name == "UTC" or (name.has('/') and not name.starts_with("Etc/")))
+}
+
+export mutation update(staff: Staff, edit db: State, change: Edit<Details>) -> Details {
+  roles.check_at_least(staff.role, :admin)
+  changed = change.over(Details(db.hotel))
+  if tzdata.load(changed.time_zone) is none {
+    fail calls.invalid("Choose a time zone from the list.", field: "time_zone")
+  }
+
+  db.hotel = Hotel { name: changed.name, currency: changed.currency, time_zone: changed.time_zone }
+  changed
+}
