@@ -22,4 +22,18 @@ export mutation add(_: Staff, edit db: State, names: RoomList) {
   for name in parsed { db.rooms.put(name, Room {}) }
 }
 
-export mutation remove(_: Staff, edit db: State, room: Text) { db.rooms.remove(room) }
+export mutation remove(_: Staff, edit db: State, room: Text) {
+  if is_in_use(db, room) {
+    fail calls.invalid("Room {room} can't be removed, since things have been recorded for it.")
+  }
+
+  db.rooms.remove(room)
+}
+
+fn is_in_use(db: State, room: Str) -> Bool {
+  db.stays.all_by(it => it.checkout).under(room).count() > 0
+}
+
+pub fn check_exists(db: State, room: Str) {
+  if not db.rooms.has(room) { fail calls.invalid("There's no room {room}.", field: "room") }
+}

@@ -1,10 +1,22 @@
 // These tests break each rule on purpose. The mutations never do, so nothing else would notice if a
 // rule were weakened or removed.
 
+import ./sharing { march }
+
+fn stay_in(room: Str, check_in: Int, check_out: Int) -> Stay {
+  Stay { room, check_in: march(check_in), check_out: march(check_out) }
+}
+
+fn sample_state() -> State {
+  var db = State {}
+  db.stays.insert("first", stay_in("101", 1, 3))
+  db
+}
+
 // Returns the name of the rule that stops `user_id` from making this edit, if one does. Sam is a
 // supervisor, and everyone else is a cleaner.
 fn broken_rule(user_id: Str, make_edit: fn(edit State)) -> Text? {
-  before = State {}
+  before = sample_state()
   role = if user_id == "sam" { Role.supervisor } else { Role.cleaner }
   var after = copy before, tx = saved_state.fake_tx(user_id, Moment.epoch(), role.rank())
   make_edit(edit after)
@@ -27,4 +39,15 @@ test "only a supervisor keeps the rooms" {
 test "only an admin changes the hotel's details" {
   expect broken_rule(each("ana", "sam"), db => db.hotel.name = "Mine")
     == "only an admin changes the hotel's details"
+}
+
+test "only a supervisor keeps the stays" {
+  expect broken_rule("sam", db => db.stays.remove("first")) is none
+  expect broken_rule("ana", db => db.stays.remove("first")) == "only a supervisor keeps the stays"
+}
+
+test "no two stays in a room share a night" {
+  expect broken_rule("sam", db => db.stays.put("next", stay_in("101", 3, 5))) is none
+  expect broken_rule("sam", db => db.stays.put("next", stay_in("101", 2, 5)))
+    == "no two stays in a room share a night"
 }

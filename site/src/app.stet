@@ -4,6 +4,7 @@ import calls { CallError }
 import site
 import ./layout { Porch, Shell }
 import ./account_screen
+import ./board_screen
 import ./hotel_screen
 import ./people_screen
 import ./reset_screens

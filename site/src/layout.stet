@@ -45,6 +45,7 @@ pub view Shell(children: view()) in Layout {
       <a class="brand" href="/"><Icon name={icons.hand_coins}/>"Whole Stay"</a>
       <nav>
         if @me.is_supervisor {
+          <NavLink screen="stays" icon={icons.calendar_range} label="Stays"/>
           <NavLink screen="people" icon={icons.users} label="People"/>
           <NavLink screen="hotel" icon={icons.hotel} label="Hotel"/>
         }

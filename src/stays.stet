@@ -1,0 +1,66 @@
+// The stays that a supervisor enters.
+import calls { Edit, Seen }
+import time { Date }
+import server/backend { Staff, Tx }
+import ../share/calendar { in_words }
+import ./rooms
+import ./sharing { Stay }
+import ./state { State }
+
+pub data StayDetails { room: Text, check_in: Date, check_out: Date }
+pub data ShownStay { key id: Text, details: StayDetails }
+
+pub fn StayDetails.new(stay: Stay) -> StayDetails {
+  StayDetails { room: stay.room, check_in: stay.check_in, check_out: stay.check_out }
+}
+
+export mutation add(_: Staff, edit db: State, edit tx: Tx, details: StayDetails) {
+  id = tx.new_id()
+  db.stays.insert(id, checked(db, id, details))
+}
+
+export mutation update(
+  _: Staff,
+  edit db: State,
+  id: Text,
+  change: Edit<StayDetails>,
+) -> StayDetails {
+  details = change.over(StayDetails(changeable(db, id)))
+  db.stays.put(id, checked(db, id, details))
+  details
+}
+
+export mutation remove(_: Staff, edit db: State, seen: Seen<ShownStay>) {
+  id = seen.value.id
+  seen.check_unchanged(ShownStay { id, details: StayDetails(changeable(db, id)) })
+  db.stays.remove(id)
+}
+
+fn changeable(db: State, id: Str) -> Stay {
+  db.stays.get(id) else fail calls.not_found("That stay has been removed.")
+}
+
+// A longer one is far more likely to be a slip in the year.
+const max_nights = 366
+
+// Returns the stay to save under `id`, or says what's wrong with it.
+fn checked(db: State, id: Str, details: StayDetails) -> Stay {
+  StayDetails { room, check_in, check_out } = details
+  rooms.check_exists(db, room)
+  if check_out <= check_in {
+    fail calls.invalid("Checkout has to be after the day of arrival.", field: "check_out")
+  }
+
+  if time.days_between(check_in, check_out) > max_nights {
+    fail calls.invalid("That's more than a year. Check the dates.", field: "check_out")
+  }
+
+  stay = Stay { room, check_in, check_out }
+  if db.stay_in_the_way(id, stay) is some(other) {
+    fail calls.invalid(
+      "Room {room} already has a guest from {in_words(other.check_in)} to {in_words(other.check_out)}."
+    )
+  }
+
+  stay
+}
