@@ -15,6 +15,7 @@ test "each route keeps users apart" with scenarios {
     :shared("/_calls/account/join"),
     :shared("/_calls/reset/*"),
     :shared("/_calls/hotel/details /_calls/rooms/list"),
+    :shared_reply("/_calls/workday/of"),  // It says who else has done each room.
   ])
 }
 
@@ -37,11 +38,11 @@ test "only staff can tell what a member's email address is" with scenarios {
 // List what a lower role may use after `except`, so that a route that's added later is refused too.
 const only_for_supervisors = """
   /_calls/people/* /_calls/hotel/* /_calls/rooms/* /_calls/stays/* /_calls/board/*
-  except /_calls/hotel/details /_calls/hotel/today /_calls/rooms/list
+  except /_calls/hotel/details /_calls/rooms/list
   """
 
 const only_for_admins = """
-  /_calls/hotel/update /_calls/people/* except /_calls/people/list /_calls/people/invite /_calls/people/withdraw
+  /_calls/hotel/update /_calls/people/* except /_calls/people/list /_calls/people/names /_calls/people/invite /_calls/people/withdraw
   /_calls/people/set_disabled
   """
 

@@ -10,6 +10,10 @@ pub type UserName = state.UserName
 
 pub fn name_of(db: State, user_id: Str) -> Text { db.names.get(user_id) else "" }
 
+pub data Named { key id: Text, name: Text }
+
+pub fn Named.new(db: State, id: Str) -> Named { Named { id, name: name_of(db, id) } }
+
 pub data Me { id: Text, name: Text, is_supervisor: Bool, is_admin: Bool }
 
 export query me(user: User, db: State) -> Me {

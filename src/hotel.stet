@@ -2,7 +2,8 @@
 import calls { Edit }
 import time { Date }
 import tzdata
-import server/backend { Now, Staff, User }
+import server/backend { Staff, User }
+import ../share/calendar { in_words }
 import ../share/money { Currency }
 import ./roles
 import ./state { Hotel, HotelName, State }
@@ -14,9 +15,6 @@ fn Details.new(saved: Hotel) -> Details {
 }
 
 export query details(_: User, db: State) -> Details { Details(db.hotel) }
-
-// The page asks for this, since a phone's own clock may be set to another country's.
-export query today(_: User, db: State, now: Now) -> Date { db.hotel.date_at(now) }
 
 // Leaves out old names such as EST, some of which ignore summer time.
 export query time_zones(_: Staff) -> List<Text> {
@@ -32,4 +30,8 @@ export mutation update(staff: Staff, edit db: State, change: Edit<Details>) -> D
 
   db.hotel = Hotel { name: changed.name, currency: changed.currency, time_zone: changed.time_zone }
   changed
+}
+
+pub fn check_has_come(db: State, now: Moment, day: Date) {
+  if day > db.hotel.date_at(now) { fail calls.invalid("{in_words(day)} hasn't come yet.") }
 }

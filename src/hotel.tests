@@ -3,6 +3,7 @@ import server/scenarios { wait }
 import ./account { signed_in }
 import ./main { play }
 import ./people { invited }
+import ./workday
 
 with scenarios
 
@@ -18,9 +19,9 @@ test "an admin names the hotel and sets its clock, which decides what day it is"
       == Details { name: "The Larches", currency: :gbp, time_zone: "Pacific/Honolulu" }
 
     // A scene starts just after 09:00 UTC on March 1, which is an hour before midnight there.
-    expect "{admin.send(Server.hotel.today())}" == "2027-02-28"
+    expect "{admin.send(Server.workday.of(none, none)).today}" == "2027-02-28"
     wait(1h)
-    expect "{admin.send(Server.hotel.today())}" == "2027-03-01"
+    expect "{admin.send(Server.workday.of(none, none)).today}" == "2027-03-01"
   })
 }
 

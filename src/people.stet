@@ -4,11 +4,12 @@
 //
 // Nothing here sets a password or an address, since whoever can do that can sign in as anyone, and
 // read what's private to them. People choose their own passwords, by a link that's mailed to them.
+import unicode
 import server/backend { After, Staff, Tx }
 import server/members
 import server/password_reset
 import ./account
-import ./account { UserName }
+import ./account { Named, UserName }
 import ./account_mail
 import ./roles
 import ./roles { Role }
@@ -47,6 +48,10 @@ export query list(staff: Staff) -> List<Person> {
     may_change: member.role < staff.role
       or (member.role == staff.role and staff.role >= Role.admin.rank() and member.id != staff.id),
   })
+}
+
+export query names(_: Staff, db: State) -> List<Named> {
+  db.names.all().keys().map(id => Named(db, id)).sorted_by(person => unicode.lower(person.name))
 }
 
 // Adds a member, and mails them a link. Until they've used it, inviting them again sends a new one.

@@ -4,12 +4,14 @@ import server/http
 import ./account
 import ./account_mail
 import ./board
+import ./cleanings
 import ./hotel
 import ./people
 import ./reset
 import ./rooms
 import ./state { database }
 import ./stays
+import ./workday
 
 // To keep one user from filling the server, add `calls_per_tenant` (`stet doc OVERLOAD`).
 pub fn config() -> http.Config {
@@ -22,11 +24,13 @@ pub fn config() -> http.Config {
 pub fn add(edit router: backend.Router) {
   account.add_routes(edit router)
   board.add_routes(edit router)
+  cleanings.add_routes(edit router)
   hotel.add_routes(edit router)
   people.add_routes(edit router)
   reset.add_routes(edit router)
   rooms.add_routes(edit router)
   stays.add_routes(edit router)
+  workday.add_routes(edit router)
   backend.add_sign_out(edit router, database)
   router.background(() => account_mail.send_codes(database))
   router.background(() => account_mail.send_links(database))

@@ -1,5 +1,7 @@
-// What the server saves, and the rules that it follows. Rows are held in memory, and each change is
-// synced to a log on disk before the reply is sent.
+// What the server saves. Rows are held in memory, and each change is synced to a log on disk before
+// the reply is sent. rules.stet has the rules that every change has to follow.
+part rules
+
 import time { Date }
 import tzdata
 import server/members
@@ -7,7 +9,7 @@ import server/saved_state
 import server/store
 import ../share/money { Currency }
 import ./roles { Role }
-import ./sharing { Stay }
+import ./sharing { Cleaning, Stay }
 
 // A form shows the message that follows each `where`.
 pub type UserName = Text
@@ -31,6 +33,16 @@ pub StayIndexes is store.Indexes<Text, Stay> {
   fn add_keys(edit self, _id: Text, stay: Stay) { @checkout.add((stay.room, stay.check_out)) }
 }
 
+// A cleaning's room, day and cleaner. That says it all, so its row is empty.
+pub type CleaningKey = (Text, Date, Text)
+pub data Tick {}
+
+pub data CleaningIndexes { cleaner: store.Index<(Text, Date)> }
+
+pub CleaningIndexes is store.Indexes<CleaningKey, Tick> {
+  fn add_keys(edit self, key: CleaningKey, _tick: Tick) { @cleaner.add((key.2, key.1)) }
+}
+
 pub type State {
   pub hotel: Hotel = Hotel {},
 
@@ -38,6 +50,7 @@ pub type State {
   pub names: store.Table<Text, UserName> = store.Table(),
   pub rooms: store.Table<Text, Room> = store.Table(),                               // by name
   pub stays: store.Table<Text, Stay, store.InMemory, StayIndexes> = store.Table(),  // by id
+  pub cleanings: store.Table<CleaningKey, Tick, store.InMemory, CleaningIndexes> = store.Table(),
 }
 
 pub State is store.Tables
@@ -48,6 +61,22 @@ pub fn State.stays_between(self, room: Str, first: Date, last: Date) -> List<(Te
   for row in @stays.all_by(it => it.checkout).under(room).from((room, first)) {
     if row.value().check_in > last { break }
     found.push((row.key(), row.value()))
+  }
+
+  found
+}
+
+// Returns the stay that a cleaning or a tip on this day belongs to.
+pub fn State.stay_on(self, room: Str, day: Date) -> Stay? {
+  @stays_between(room, day, day).first_where(((_, stay)) => stay.covers(day))?.1
+}
+
+pub fn State.cleanings_between(self, room: Str, first: Date, last: Date) -> List<Cleaning> {
+  var found = List<Cleaning>()
+  for row in @cleanings.all().under(room).from((room, first)) {
+    (_, day, cleaner) = row.key()
+    if day > last { break }
+    found.push(Cleaning { room, day, cleaner })
   }
 
   found
@@ -70,39 +99,4 @@ pub const store_options: saved_state.Options = saved_state.Options {
     // the rest, so say that in your README.
     top_role: Role.admin.rank(),
   },
-}
-
-pub State is saved_state.Stored {
-  keeps_members = true
-  keeps_jobs = true
-  staff_role = Role.supervisor.rank()  // The lowest rank for an export that takes `Staff`.
-
-  // This runs after every change, whichever mutation, job or sign-up made it. If a rule is broken,
-  // nothing is saved.
-  fn rules(before: State, after: State, edit tx: saved_state.Tx) {
-    State { hotel, names, rooms, stays } = after
-    is_supervisor = tx.role >= Role.supervisor.rank()
-
-    only_own_name = names.all_changes(before.names, (member_id, _, _) => member_id == tx.user_id)
-    tx.guard_rule("only a supervisor can set someone else's name", only_own_name or is_supervisor)
-
-    may_set_up = hotel == before.hotel or tx.role >= Role.admin.rank()
-    tx.guard_rule("only an admin changes the hotel's details", may_set_up)
-
-    same_rooms = rooms.all_changes(before.rooms, (_, _, _) => false)
-    tx.guard_rule("only a supervisor keeps the rooms", same_rooms or is_supervisor)
-
-    same_stays = stays.all_changes(before.stays, (_, _, _) => false)
-    tx.guard_rule("only a supervisor keeps the stays", same_stays or is_supervisor)
-  }
-
-  // These are also tested on all the rows that a new release starts with.
-  fn invariants(before: State, after: State, edit checks: saved_state.Checks) {
-    are_apart = after.stays.all_changes(before.stays, (id, _, changed) => {
-      stay = changed else return true
-      after.stay_in_the_way(id, stay) is none
-    })
-
-    checks.guard_rule("no two stays in a room share a night", are_apart)
-  }
 }

@@ -10,6 +10,7 @@ fn stay_in(room: Str, check_in: Int, check_out: Int) -> Stay {
 fn sample_state() -> State {
   var db = State {}
   db.stays.insert("first", stay_in("101", 1, 3))
+  db.cleanings.insert(("101", march(3), "ana"), Tick {})
   db
 }
 
@@ -18,7 +19,7 @@ fn sample_state() -> State {
 fn broken_rule(user_id: Str, make_edit: fn(edit State)) -> Text? {
   before = sample_state()
   role = if user_id == "sam" { Role.supervisor } else { Role.cleaner }
-  var after = copy before, tx = saved_state.fake_tx(user_id, Moment.epoch(), role.rank())
+  var after = copy before, tx = saved_state.fake_tx(user_id, march(9).start_of_day(), role.rank())
   make_edit(edit after)
   saved_state.run_rules(before, after, edit tx)
   tx.broken_rule.map(error => Text("{error.text()}"))
@@ -50,4 +51,18 @@ test "no two stays in a room share a night" {
   expect broken_rule("sam", db => db.stays.put("next", stay_in("101", 3, 5))) is none
   expect broken_rule("sam", db => db.stays.put("next", stay_in("101", 2, 5)))
     == "no two stays in a room share a night"
+}
+
+test "a cleaner can't alter another's cleanings" {
+  rule = "a cleaner can't alter another's cleanings"
+  expect broken_rule(each("ana", "sam"), db => db.cleanings.remove(("101", march(3), "ana")))
+    is none
+  expect broken_rule("bo", db => db.cleanings.remove(("101", march(3), "ana"))) == rule
+  expect broken_rule("bo", db => db.cleanings.put(("102", march(3), "ana"), Tick {})) == rule
+}
+
+test "nothing is recorded for a day that hasn't come" {
+  rule = "nothing is recorded for a day that hasn't come"
+  expect broken_rule("bo", db => db.cleanings.put(("101", march(9), "bo"), Tick {})) is none
+  expect broken_rule("bo", db => db.cleanings.put(("101", march(10), "bo"), Tick {})) == rule
 }

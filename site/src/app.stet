@@ -1,10 +1,13 @@
 // The page. Each screen is a view with an address. To add one, write it in a file of its own and
 // import that file here.
 import calls { CallError }
+import router
 import site
+import ../../src/account
 import ./layout { Porch, Shell }
 import ./account_screen
 import ./board_screen
+import ./day_screen
 import ./hotel_screen
 import ./people_screen
 import ./reset_screens
@@ -12,7 +15,14 @@ import ./sign_in { SignInForm }
 
 const config = site.Config {}
 
-view Home() at "/" in Shell { <h1>"Welcome"</h1> }
+// Sends each person to the screen that they use most.
+view Home() at "/" in Shell {
+  live me = await Server.account.me()
+
+  task move_on {
+    router.replace(if @me.is_supervisor { "/stays" } else { "/day" })
+  }
+}
 
 // This takes a screen's place if there's no such address, or if a query that the screen awaits is
 // refused.

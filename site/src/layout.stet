@@ -44,6 +44,7 @@ pub view Shell(children: view()) in Layout {
     <header>
       <a class="brand" href="/"><Icon name={icons.hand_coins}/>"Whole Stay"</a>
       <nav>
+        <NavLink screen="day" icon={icons.bed_double} label="My rooms"/>
         if @me.is_supervisor {
           <NavLink screen="stays" icon={icons.calendar_range} label="Stays"/>
           <NavLink screen="people" icon={icons.users} label="People"/>

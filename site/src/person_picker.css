@@ -1,0 +1,1 @@
+.person-picker { width: auto; max-width: 12rem }

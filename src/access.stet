@@ -1,0 +1,34 @@
+// Who may see and do what. Queries and mutations ask these functions, and don't test the user
+// themselves. Those that only supervisors may call take `Staff` instead.
+import calls
+import server/backend { Tx, User }
+import ./roles { Role }
+import ./state { State }
+
+// Who is asking. Only this module can make one, so nobody can ask as someone else.
+pub check Viewer { pub readonly id: Text, pub readonly is_supervisor: Bool }
+
+pub fn reader(user: User) -> Viewer {
+  claim result.id == user.id and result.is_supervisor == (user.role >= Role.supervisor.rank())
+
+  Viewer { id: user.id, is_supervisor: user.role >= Role.supervisor.rank() }
+}
+
+// A mutation goes by its transaction, since that's who the store's rules are about.
+pub fn writer(tx: Tx) -> Viewer {
+  claim result.id == tx.user_id and result.is_supervisor == (tx.role >= Role.supervisor.rank())
+
+  Viewer { id: tx.user_id, is_supervisor: tx.role >= Role.supervisor.rank() }
+}
+
+// Refuses unless the viewer may see and change this person's records.
+pub fn Viewer.check_acts_for(self, db: State, person_id: Str) {
+  claim if succeeds { person_id == @id or @is_supervisor }
+
+  if person_id == @id { return }
+  if not @is_supervisor {
+    fail calls.forbidden("Only a supervisor can see or change someone else's records.")
+  }
+
+  if not db.names.has(person_id) { fail calls.not_found("That person isn't on the team.") }
+}

@@ -1,0 +1,49 @@
+// One person's day, with every room that they could tick.
+import time { Date }
+import server/backend { Now, User }
+import ../share/calendar { days_of }
+import ./access
+import ./account { Named }
+import ./rooms
+import ./state { State }
+
+// Whose stay a cleaning on that day would count for.
+pub type Guest = nobody | staying | checking_out
+
+pub data Door { key room: Text, guest: Guest, is_done: Bool, also_done_by: List<Text> }
+pub data DayCount { key day: Date, rooms_done: Int }
+
+pub data Workday { person: Named, day: Date, today: Date, week: List<DayCount>, doors: List<Door> }
+
+// With no `day` it's today, and with no `person_id` it's the user's own.
+export query of(user: User, db: State, now: Now, day: Date?, person_id: Text?) -> Workday {
+  viewer = access.reader(user)
+  id = person_id else viewer.id
+  viewer.check_acts_for(db, id)
+  today = db.hotel.date_at(now)
+  shown = day else today
+  Workday {
+    person: Named(db, id),
+    day: shown,
+    today,
+    week: days_of(shown.monday()).map(date => day_count(db, id, date)),
+    doors: rooms.in_order(db).map(room => door(db, id, room, shown)),
+  }
+}
+
+fn day_count(db: State, person_id: Str, day: Date) -> DayCount {
+  DayCount { day, rooms_done: db.cleanings.count_by(it => it.cleaner, (person_id, day)) }
+}
+
+fn door(db: State, person_id: Str, room: Str, day: Date) -> Door {
+  cleaners = db.cleanings_between(room, day, day).map(cleaning => cleaning.cleaner)
+  Door {
+    room,
+    guest: match db.stay_on(room, day) {
+      some(stay) => if stay.check_out == day { :checking_out } else { :staying }
+      none => :nobody
+    },
+    is_done: cleaners.has(person_id),
+    also_done_by: cleaners.filter(id => id != person_id).map(id => account.name_of(db, id)),
+  }
+}
