@@ -2,7 +2,12 @@
 
 pub type Money = Decimal(2)
 
-pub type TipAmount = Money where 0.01 <= it <= 9_999.99, "Enter an amount from 0.01 to 9999.99."
+pub type TipAmount = Money where 0.01 <= it <= 9_999.99
+
+// A phone's keypad may have only a comma or only a point, so either will do before the cents.
+pub fn read_tip(typed: Str) -> TipAmount? {
+  TipAmount.of(try Money.read(typed.trim().replace(",", ".")))
+}
 
 // Each of these is divided into hundredths, as Money is.
 pub table Currency | code: Str | label: Str {

@@ -2,8 +2,9 @@
 // themselves. Those that only supervisors may call take `Staff` instead.
 import calls
 import server/backend { Tx, User }
+import server/private_rows
 import ./roles { Role }
-import ./state { State }
+import ./state { State, Tip }
 
 // Who is asking. Only this module can make one, so nobody can ask as someone else.
 pub check Viewer { pub readonly id: Text, pub readonly is_supervisor: Bool }
@@ -31,4 +32,26 @@ pub fn Viewer.check_acts_for(self, db: State, person_id: Str) {
   }
 
   if not db.names.has(person_id) { fail calls.not_found("That person isn't on the team.") }
+}
+
+pub data FoundTip { id: Text, finder_id: Text, tip: Tip }
+
+// This is the only way to look inside a saved tip. One that's hidden looks like one that's missing.
+pub fn Viewer.tip(self, db: State, id: Str) -> FoundTip? {
+  claim if result is some(found) { @is_supervisor or found.finder_id == @id }
+
+  stored = try db.tips.get(id)
+  tip = try stored.read(private_rows.read_as(stored.owner))
+  if @is_supervisor or stored.owner == @id {
+    FoundTip { id, finder_id: stored.owner, tip }
+  } else {
+    none
+  }
+}
+
+// Returns those of these tips that the viewer may see, by their day and then their room.
+pub fn Viewer.tips(self, db: State, ids: [Text]) -> List<FoundTip> {
+  ids
+    .filter_map(id => @tip(db, id))
+    .sorted_by(found => (found.tip.day, copy found.tip.room, found.tip.amount))
 }

@@ -3,8 +3,10 @@ import server/scenarios { anonymous }
 import server/two_worlds
 import ./account { joined, signed_in }
 import ./main { play }
+import ./sharing { march }
 import ./people { invited }
 import ./rooms
+import ./tips
 
 // This fails if a user can see or change what's another's, or use what's only for staff. It finds
 // each export by itself, so keep it when you replace the example. If the app is meant to share
@@ -15,6 +17,8 @@ test "each route keeps users apart" with scenarios {
     :shared("/_calls/account/join"),
     :shared("/_calls/reset/*"),
     :shared("/_calls/hotel/details /_calls/rooms/list"),
+    // Anyone may do any room.
+    :shared_input("/_calls/cleanings/set_done /_calls/tips/add", "room"),
     :shared_reply("/_calls/workday/of"),  // It says who else has done each room.
   ])
 }
@@ -53,7 +57,12 @@ fn set_up_users(name: Str) -> Customer {
   expect signed_out.post("/_calls/sign_out", "").status() == 204
   ((clerk, _), (leaver, leaver_id)) =
     (invited("clerk-{name}", :supervisor), invited("left-{name}", :supervisor))
-  admin.send(Server.rooms.add(if name == access_test.names[0] { "101-102" } else { "201-202" }))
+  room = if name == access_test.names[0] { "101" } else { "201" }
+  admin.send(Server.rooms.add(room))
+  for client in [copy user, copy leaver] {
+    client.send(Server.tips.add(client.send(Server.account.me()).id, march(1), room, 5.00))
+  }
+
   Customer {
     people: [user],
     staff: [copy admin, copy clerk],  // They may see every user's data.

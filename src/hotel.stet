@@ -28,6 +28,10 @@ export mutation update(staff: Staff, edit db: State, change: Edit<Details>) -> D
     fail calls.invalid("Choose a time zone from the list.", field: "time_zone")
   }
 
+  if changed.currency != db.hotel.currency and db.tips.size() > 0 {
+    fail calls.invalid("The currency can't change once tips have been recorded.", field: "currency")
+  }
+
   db.hotel = Hotel { name: changed.name, currency: changed.currency, time_zone: changed.time_zone }
   changed
 }

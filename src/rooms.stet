@@ -31,7 +31,9 @@ export mutation remove(_: Staff, edit db: State, room: Text) {
 }
 
 fn is_in_use(db: State, room: Str) -> Bool {
-  db.stays.all_by(it => it.checkout).under(room).count() > 0 or db.cleanings.count_under(room) > 0
+  db.stays.all_by(it => it.checkout).under(room).count() > 0
+    or db.cleanings.count_under(room) > 0
+    or db.tips.all_by(it => it.place).under(room).count() > 0
 }
 
 pub fn check_exists(db: State, room: Str) {

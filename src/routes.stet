@@ -11,6 +11,7 @@ import ./reset
 import ./rooms
 import ./state { database }
 import ./stays
+import ./tips
 import ./workday
 
 // To keep one user from filling the server, add `calls_per_tenant` (`stet doc OVERLOAD`).
@@ -30,6 +31,7 @@ pub fn add(edit router: backend.Router) {
   reset.add_routes(edit router)
   rooms.add_routes(edit router)
   stays.add_routes(edit router)
+  tips.add_routes(edit router)
   workday.add_routes(edit router)
   backend.add_sign_out(edit router, database)
   router.background(() => account_mail.send_codes(database))

@@ -9,7 +9,7 @@ pub State is saved_state.Stored {
   // This runs after every change, whichever mutation, job or sign-up made it. If a rule is broken,
   // nothing is saved.
   fn rules(before: State, after: State, edit tx: saved_state.Tx) {
-    State { hotel, names, rooms, stays, cleanings } = after
+    State { hotel, names, rooms, stays, cleanings, tips } = after
     is_supervisor = tx.role >= Role.supervisor.rank()
 
     only_own_name = names.all_changes(before.names, (member_id, _, _) => member_id == tx.user_id)
@@ -30,8 +30,20 @@ pub State is saved_state.Stored {
     have_happened = cleanings.all_changes(before.cleanings, (key, _, tick) => {
       tick is none or key.1 <= hotel.date_at(tx.now)
     })
+      and tips.all_changes(before.tips, (_, old_tip, new_tip) => {
+        stored = new_tip else return true
+        tip = stored.read(private_rows.read_as(stored.owner)) else return false
+        old_tip is not none or tip.day <= hotel.date_at(tx.now)
+      })
 
     tx.guard_rule("nothing is recorded for a day that hasn't come", have_happened)
+
+    own_tips = tips.all_old_rows(before.tips, stored => stored.owner == tx.user_id)
+      and tips.all_new_values(before.tips, stored => stored.owner, id => id == tx.user_id)
+    tx.guard_rule("a cleaner can't alter another's tips", own_tips or is_supervisor)
+
+    same_currency = hotel.currency == before.hotel.currency or before.tips.size() == 0
+    tx.guard_rule("a tip's currency never changes", same_currency)
   }
 
   // These are also tested on all the rows that a new release starts with.

@@ -5,9 +5,10 @@ part rules
 import time { Date }
 import tzdata
 import server/members
+import server/private_rows { Private }
 import server/saved_state
 import server/store
-import ../share/money { Currency }
+import ../share/money { Currency, TipAmount }
 import ./roles { Role }
 import ./sharing { Cleaning, Stay }
 
@@ -43,6 +44,19 @@ pub CleaningIndexes is store.Indexes<CleaningKey, Tick> {
   fn add_keys(edit self, key: CleaningKey, _tick: Tick) { @cleaner.add((key.2, key.1)) }
 }
 
+// It's saved as a private row, whose owner is whoever found it.
+pub data Tip { room: Text, day: Date, amount: TipAmount }
+
+pub data TipIndexes { finder: store.Index<(Text, Date)>, place: store.Index<(Text, Date)> }
+
+pub TipIndexes is store.Indexes<Text, Private<Tip>> {
+  fn add_keys(edit self, _id: Text, stored: Private<Tip>) {
+    tip = stored.read_for_index(@place)
+    @finder.add((stored.owner, tip.day))
+    @place.add((tip.room, tip.day))
+  }
+}
+
 pub type State {
   pub hotel: Hotel = Hotel {},
 
@@ -51,6 +65,7 @@ pub type State {
   pub rooms: store.Table<Text, Room> = store.Table(),                               // by name
   pub stays: store.Table<Text, Stay, store.InMemory, StayIndexes> = store.Table(),  // by id
   pub cleanings: store.Table<CleaningKey, Tick, store.InMemory, CleaningIndexes> = store.Table(),
+  pub tips: store.Table<Text, Private<Tip>, store.InMemory, TipIndexes> = store.Table(),  // by id
 }
 
 pub State is store.Tables

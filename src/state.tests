@@ -7,18 +7,28 @@ fn stay_in(room: Str, check_in: Int, check_out: Int) -> Stay {
   Stay { room, check_in: march(check_in), check_out: march(check_out) }
 }
 
+fn tip_of(finder_id: Str, day: Int) -> Private<Tip> {
+  Private(finder_id, Tip { room: "101", day: march(day), amount: 5.00 })
+}
+
 fn sample_state() -> State {
   var db = State {}
   db.stays.insert("first", stay_in("101", 1, 3))
   db.cleanings.insert(("101", march(3), "ana"), Tick {})
+  db.tips.insert("five", tip_of("ana", 3))
   db
 }
 
 // Returns the name of the rule that stops `user_id` from making this edit, if one does. Sam is a
-// supervisor, and everyone else is a cleaner.
+// supervisor, and everyone else but the admin is a cleaner.
 fn broken_rule(user_id: Str, make_edit: fn(edit State)) -> Text? {
   before = sample_state()
-  role = if user_id == "sam" { Role.supervisor } else { Role.cleaner }
+  role = match user_id {
+    "admin" => Role.admin
+    "sam" => Role.supervisor
+    else => Role.cleaner
+  }
+
   var after = copy before, tx = saved_state.fake_tx(user_id, march(9).start_of_day(), role.rank())
   make_edit(edit after)
   saved_state.run_rules(before, after, edit tx)
@@ -65,4 +75,19 @@ test "nothing is recorded for a day that hasn't come" {
   rule = "nothing is recorded for a day that hasn't come"
   expect broken_rule("bo", db => db.cleanings.put(("101", march(9), "bo"), Tick {})) is none
   expect broken_rule("bo", db => db.cleanings.put(("101", march(10), "bo"), Tick {})) == rule
+  expect broken_rule("bo", db => db.tips.put("new", tip_of("bo", 9))) is none
+  expect broken_rule("bo", db => db.tips.put("new", tip_of("bo", 10))) == rule
+}
+
+test "a cleaner can't alter another's tips" {
+  rule = "a cleaner can't alter another's tips"
+  expect broken_rule(each("ana", "sam"), db => db.tips.remove("five")) is none
+  expect broken_rule("bo", db => db.tips.remove("five")) == rule
+  expect broken_rule("bo", db => db.tips.put("five", tip_of("bo", 3))) == rule
+  expect broken_rule("bo", db => db.tips.put("new", tip_of("ana", 3))) == rule
+}
+
+test "a tip's currency never changes" {
+  expect broken_rule("admin", db => db.hotel.name = "The Larches") is none
+  expect broken_rule("admin", db => db.hotel.currency = :gbp) == "a tip's currency never changes"
 }

@@ -1,6 +1,7 @@
 // A hotel with a small team, for the scenes in the other files.
 import calls { ExportCall }
 import server/scenarios { TestClient, wait }
+import ../share/money { TipAmount }
 import ./account { signed_in }
 import ./cleanings { Cleaning }
 import ./people { invited }
@@ -8,6 +9,7 @@ import ./rooms
 import ./sharing { march }
 import ./stays { in_march }
 import ./roles
+import ./tips
 
 pub data Worker { client: TestClient, id: Text }
 
@@ -45,4 +47,8 @@ pub fn Worker.tick(self, room: Str, day: Int, is_done: Bool = true) -> ExportCal
 
 pub fn Worker.cleans(self, room: Str, days: [Int]) {
   for day in days { @client.send(@tick(room, day)) }
+}
+
+pub fn Worker.finds(self, amount: TipAmount, room: Str, day: Int) {
+  @client.send(Server.tips.add(@id, march(day), room, amount))
 }

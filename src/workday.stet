@@ -2,6 +2,7 @@
 import time { Date }
 import server/backend { Now, User }
 import ../share/calendar { days_of }
+import ../share/money { Currency, Money }
 import ./access
 import ./account { Named }
 import ./rooms
@@ -11,9 +12,18 @@ import ./state { State }
 pub type Guest = nobody | staying | checking_out
 
 pub data Door { key room: Text, guest: Guest, is_done: Bool, also_done_by: List<Text> }
+pub data OwnTip { key id: Text, room: Text, amount: Money }
 pub data DayCount { key day: Date, rooms_done: Int }
 
-pub data Workday { person: Named, day: Date, today: Date, week: List<DayCount>, doors: List<Door> }
+pub data Workday {
+  person: Named,
+  day: Date,
+  today: Date,
+  week: List<DayCount>,
+  doors: List<Door>,
+  tips: List<OwnTip>,
+  currency: Currency,
+}
 
 // With no `day` it's today, and with no `person_id` it's the user's own.
 export query of(user: User, db: State, now: Now, day: Date?, person_id: Text?) -> Workday {
@@ -22,13 +32,20 @@ export query of(user: User, db: State, now: Now, day: Date?, person_id: Text?) -
   viewer.check_acts_for(db, id)
   today = db.hotel.date_at(now)
   shown = day else today
+  tip_ids = db.tips.all_with_key(it => it.finder, (id, shown)).keys()
   Workday {
     person: Named(db, id),
     day: shown,
     today,
     week: days_of(shown.monday()).map(date => day_count(db, id, date)),
     doors: rooms.in_order(db).map(room => door(db, id, room, shown)),
+    tips: viewer.tips(db, tip_ids).map(found => OwnTip(found)),
+    currency: db.hotel.currency,
   }
+}
+
+fn OwnTip.new(found: access.FoundTip) -> OwnTip {
+  OwnTip { id: found.id, room: found.tip.room, amount: found.tip.amount }
 }
 
 fn day_count(db: State, person_id: Str, day: Date) -> DayCount {

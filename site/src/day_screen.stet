@@ -9,6 +9,7 @@ import ../../src/account
 import ../../src/cleanings { Cleaning }
 import ../../src/workday { Door, Workday }
 import ./dates { WeekPicker, short_day }
+import ./found_tips { FoundTips }
 import ./layout { Shell }
 import ./person_picker { PersonPicker }
 
@@ -35,6 +36,7 @@ view DayScreen(edit day: Date? = none, edit person: Text? = none) at "/day" in S
   } else {
     <div class="columns">
       <Doors shown={@shown}/>
+      if not @shown.doors.is_empty() { <FoundTips shown={@shown}/> }
     </div>
   }
 }

@@ -1,0 +1,37 @@
+// Recording the tips that people find.
+import calls
+import codec
+import sha256
+import time { Date }
+import server/backend { Tx }
+import server/private_rows { Private }
+import ../share/money { TipAmount }
+import ./access
+import ./hotel
+import ./rooms
+import ./state { State, Tip }
+
+export mutation add(
+  edit db: State,
+  edit tx: Tx,
+  finder_id: Text,
+  day: Date,
+  room: Text,
+  amount: TipAmount,
+) {
+  access.writer(tx).check_acts_for(db, finder_id)
+  rooms.check_exists(db, room)
+  hotel.check_has_come(db, tx.now, day)
+  db.tips.insert(new_id(edit tx), Private(finder_id, Tip { room, day, amount }))
+}
+
+// The store's own ids count up, so the gaps between them would tell of other people's tips.
+fn new_id(edit tx: Tx) -> Text { codec.hex(sha256.sha256(tx.new_id())[..16]) }
+
+// A tip's room, day and amount never change, so its id says all that the person saw.
+export mutation remove(edit db: State, edit tx: Tx, id: Text) {
+  viewer = access.writer(tx)
+  found = viewer.tip(db, id) else fail calls.not_found("That tip has been removed.")
+  viewer.check_acts_for(db, found.finder_id)
+  db.tips.remove(id)
+}
