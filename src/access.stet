@@ -4,6 +4,7 @@ import calls
 import server/backend { Tx, User }
 import server/private_rows
 import ./roles { Role }
+import ./standing { Standing }
 import ./state { State, Tip }
 
 // Who is asking. Only this module can make one, so nobody can ask as someone else.
@@ -34,19 +35,24 @@ pub fn Viewer.check_acts_for(self, db: State, person_id: Str) {
   if not db.names.has(person_id) { fail calls.not_found("That person isn't on the team.") }
 }
 
-pub data FoundTip { id: Text, finder_id: Text, tip: Tip }
+pub data FoundTip { id: Text, finder_id: Text, tip: Tip, standing: Standing }
+
+pub fn FoundTip.involves(self, person_id: Str) -> Bool {
+  @finder_id == person_id or @standing.gives_share_to(person_id)
+}
 
 // This is the only way to look inside a saved tip. One that's hidden looks like one that's missing.
 pub fn Viewer.tip(self, db: State, id: Str) -> FoundTip? {
-  claim if result is some(found) { @is_supervisor or found.finder_id == @id }
+  claim if result is some(shown) and not @is_supervisor {
+    db.tips.row(id)?.owner == @id
+      or (shown.standing.payout() is some(payout)
+        and (any share in payout.shares { share.cleaner == @id }))
+  }
 
   stored = try db.tips.get(id)
   tip = try stored.read(private_rows.read_as(stored.owner))
-  if @is_supervisor or stored.owner == @id {
-    FoundTip { id, finder_id: stored.owner, tip }
-  } else {
-    none
-  }
+  found = FoundTip { id, finder_id: stored.owner, tip, standing: standing.of(db, tip) }
+  if @is_supervisor or found.involves(@id) { found } else { none }
 }
 
 // Returns those of these tips that the viewer may see, by their day and then their room.

@@ -10,6 +10,7 @@ import ./people
 import ./reset
 import ./rooms
 import ./state { database }
+import ./statement
 import ./stays
 import ./tips
 import ./workday
@@ -30,6 +31,7 @@ pub fn add(edit router: backend.Router) {
   people.add_routes(edit router)
   reset.add_routes(edit router)
   rooms.add_routes(edit router)
+  statement.add_routes(edit router)
   stays.add_routes(edit router)
   tips.add_routes(edit router)
   workday.add_routes(edit router)

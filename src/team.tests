@@ -1,7 +1,7 @@
 // A hotel with a small team, for the scenes in the other files.
 import calls { ExportCall }
 import server/scenarios { TestClient, wait }
-import ../share/money { TipAmount }
+import ../share/money { Money, TipAmount }
 import ./account { signed_in }
 import ./cleanings { Cleaning }
 import ./people { invited }
@@ -10,6 +10,7 @@ import ./sharing { march }
 import ./stays { in_march }
 import ./roles
 import ./tips
+import ./statement
 
 pub data Worker { client: TestClient, id: Text }
 
@@ -51,4 +52,35 @@ pub fn Worker.cleans(self, room: Str, days: [Int]) {
 
 pub fn Worker.finds(self, amount: TipAmount, room: Str, day: Int) {
   @client.send(Server.tips.add(@id, march(day), room, amount))
+}
+
+// Plays the first week of March up to Sunday. These are its tips, worked out by hand:
+//
+//   Room  Stay    Cleaned by              Tip              Ana    Bo     Cy
+//   101   1 to 5  Ana, Ana, Bo, Cy (×2)   20.00 to Cy      8.00   4.00   8.00
+//   101   5 to 7  Ana, Bo (×2)            10.00 to Bo      3.33   6.67
+//   102   2 to 4  Cy, Cy (×2)              6.00 to Sam                   6.00
+//
+// So Ana receives 11.33 and Bo 0.67, while Cy and Sam each hand in 6.00. Ana also cleaned 102
+// before its guest came.
+pub fn first_week() -> Team {
+  team = team_on(7)
+  Team { sam, ana, bo, cy } = team
+  sam.enters_stay("101", 1, 5)
+  sam.enters_stay("101", 5, 7)
+  sam.enters_stay("102", 2, 4)
+  ana.cleans("101", [2, 3, 6])
+  ana.cleans("102", [2])
+  bo.cleans("101", [4, 7])
+  cy.cleans("101", [5])
+  cy.cleans("102", [3, 4])
+  cy.finds(20.00, "101", 5)
+  bo.finds(10.00, "101", 7)
+  sam.finds(6.00, "102", 4)
+  team
+}
+
+// What this worker is told that they're due for the week of this day in March.
+pub fn Worker.due(self, day: Int = 1) -> Money {
+  @client.send(Server.statement.of(march(day), none)).due
 }

@@ -12,6 +12,7 @@ import ./hotel_screen
 import ./people_screen
 import ./reset_screens
 import ./sign_in { SignInForm }
+import ./statement_screen
 
 const config = site.Config {}
 

@@ -45,6 +45,7 @@ pub view Shell(children: view()) in Layout {
       <a class="brand" href="/"><Icon name={icons.hand_coins}/>"Whole Stay"</a>
       <nav>
         <NavLink screen="day" icon={icons.bed_double} label="My rooms"/>
+        <NavLink screen="tips" icon={icons.coins} label="My tips"/>
         if @me.is_supervisor {
           <NavLink screen="stays" icon={icons.calendar_range} label="Stays"/>
           <NavLink screen="people" icon={icons.users} label="People"/>

@@ -1,0 +1,78 @@
+// Where a cleaner sees what to hand in or receive for a week. A supervisor can open anyone's.
+import time { Date }
+import ../../src/account
+import ../../src/statement { Statement }
+import ./amounts { written }
+import ./dates { WeekPicker, week_span }
+import ./layout { Shell }
+import ./person_picker { PersonPicker }
+import ./tip_list { TipList }
+
+view StatementScreen(edit week: Date? = none, edit person: Text? = none) at "/tips" in Shell {
+  live me = await Server.account.me()
+  live shown = await Server.statement.of(@week, @person)
+  live is_own = @shown.person.id == @me.id
+  live title = if @is_own { "My tips" } else { "{@shown.person.name}'s tips" }
+
+  <title>{@title}</title>
+  <header>
+    <hgroup><h1>{@title}</h1><p>{week_span(@shown.week)}</p></hgroup>
+    if @me.is_supervisor {
+      <PersonPicker chosen={@shown.person} on.pick={@person = value}/>
+    }
+    <WeekPicker week={@shown.week} today={@shown.today} on.pick={@week = value}/>
+  </header>
+  <div class="columns">
+    <section class="stack">
+      <Envelope shown={@shown} is_own={@is_own}/>
+    </section>
+    <section class="wide stack">
+      <h2>"Tips in this week"</h2>
+      if @shown.tips.is_empty() {
+        <p class="empty">"No tips from this week's checkouts."</p>
+      } else {
+        <TipList
+          id="counted"
+          tips={@shown.tips}
+          currency={@shown.currency}
+          person_id={@shown.person.id}
+        />
+      }
+      if not @shown.carried_over.is_empty() {
+        <hgroup>
+          <h2>"Not counted yet"</h2>
+          <p>"These count in a later week. Whoever found one keeps the cash until then."</p>
+        </hgroup>
+        <TipList
+          id="carried-over"
+          tips={@shown.carried_over}
+          currency={@shown.currency}
+          person_id={@shown.person.id}
+        />
+      }
+    </section>
+  </div>
+}
+
+view Envelope(shown: Statement, is_own: Bool) {
+  <div class="envelope">
+    <p class="verdict">
+      if shown.due == 0.00 {
+        <span>"Nothing to hand in or receive"</span>
+      } else {
+        <span>"{verdict(shown, is_own)} "</span>
+        <strong>{written(shown.due.abs(), shown.currency)}</strong>
+      }
+    </p>
+    <dl>
+      <div><dt>"Shares earned"</dt><dd>{written(shown.earned, shown.currency)}</dd></div>
+      <div><dt>"Cash found and kept"</dt><dd>{written(shown.found, shown.currency)}</dd></div>
+    </dl>
+    <p class="note">"So far. This can change until a supervisor closes the week."</p>
+  </div>
+}
+
+fn verdict(shown: Statement, is_own: Bool) -> Text {
+  verb = if shown.due > 0.00 { "receive" } else { "hand in" }
+  if is_own { "You {verb}" } else { "{shown.person.name} is to {verb}" }
+}
