@@ -14,11 +14,19 @@
 }
 
 .brand { font-family: var(--font-heading) }
+.brand span { max-width: min(12rem, 38vw); overflow: hidden; text-overflow: ellipsis; white-space: nowrap }
+small { color: var(--muted-foreground) }
+small.warning { color: var(--brass) }
+main > header > hgroup { flex: 1 1 12rem }
+.columns { --column-width: 19rem; row-gap: 2rem }
+.columns > section { padding-block-start: 0; border: 0 }
+section.stack > * { margin-block: 0 }
+
 .me { display: flex; align-items: center; gap: .5rem; color: inherit; text-decoration: none }
 .short-form { max-width: 28rem }
 .inline-form { align-items: start }
 .inline-form > div { flex: 1 1 8rem }
-.inline-form > button { margin-block-start: 1.75rem }
+.inline-form > button { margin-block-start: 1.875rem }
 
 /* What a visitor sees. */
 .porch { display: grid; grid-template-columns: 1fr 1fr; min-height: 100dvh }

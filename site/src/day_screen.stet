@@ -34,6 +34,8 @@ view DayScreen(edit day: Date? = none, edit person: Text? = none) at "/day" in S
   if @shown.day > @shown.today {
     <p class="empty">"This day hasn't come yet."</p>
   } else {
+    // On a phone, the form for tips is below all the rooms.
+    <a class="button narrow-only" href="#tips"><Icon name={icons.coins}/>"Found a tip?"</a>
     <div class="columns">
       <Doors shown={@shown}/>
       if not @shown.doors.is_empty() { <FoundTips shown={@shown}/> }
@@ -91,12 +93,14 @@ view Doors(shown: Workday) {
       <p class="empty">"No room matches that."</p>
     }
     for floor in floors_of(@matching.map(door => door.room)) {
-      <h3>{floor}</h3>
-      <div class="doors">
-        for door in @matching if floor_of(door.room) == floor {
-          cleaning = Cleaning { room: door.room, day: shown.day, cleaner: shown.person.id }
-          <DoorButton door={door} cleaning={cleaning}/>
-        }
+      <div class="floor">
+        <h3>{floor}</h3>
+        <div class="doors">
+          for door in @matching if floor_of(door.room) == floor {
+            cleaning = Cleaning { room: door.room, day: shown.day, cleaner: shown.person.id }
+            <DoorButton door={door} cleaning={cleaning}/>
+          }
+        </div>
       </div>
     }
   </section>

@@ -5,6 +5,7 @@ import router
 import widgets/dialog
 import widgets/toasts
 import ../../src/account
+import ../../src/hotel
 import ./sign_in { SignInAgain }
 
 // Goes around every screen.
@@ -22,7 +23,7 @@ pub view Layout(children: view()) {
 }
 
 // Goes around the screens that a visitor can see.
-pub view Porch(children: view()) in Layout {
+pub view Porch(children: view()) {
   <div class="porch">
     <aside>
       <p class="brand"><Icon name={icons.hand_coins}/>"Whole Stay"</p>
@@ -37,12 +38,13 @@ pub view Porch(children: view()) in Layout {
 // Goes around the screens that need an account.
 pub view Shell(children: view()) in Layout {
   live me = await Server.account.me()
+  live details = await Server.hotel.details()
 
   task live { await Server.follow_changes() }
 
   <div class="shell">
     <header>
-      <a class="brand" href="/"><Icon name={icons.hand_coins}/>"Whole Stay"</a>
+      <a class="brand" href="/"><Icon name={icons.hand_coins}/><span>{@details.name}</span></a>
       <nav>
         <NavLink screen="day" icon={icons.bed_double} label="My rooms"/>
         <NavLink screen="tips" icon={icons.coins} label="My tips"/>

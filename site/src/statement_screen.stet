@@ -66,7 +66,7 @@ view Envelope(shown: Statement, is_own: Bool) {
     </p>
     <dl>
       <div><dt>"Shares earned"</dt><dd>{written(shown.earned, shown.currency)}</dd></div>
-      <div><dt>"Cash found and kept"</dt><dd>{written(shown.found, shown.currency)}</dd></div>
+      <div><dt>"Cash found"</dt><dd>{written(shown.found, shown.currency)}</dd></div>
     </dl>
     <p class="note">"So far. This can change until a supervisor closes the week."</p>
   </div>

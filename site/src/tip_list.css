@@ -18,6 +18,7 @@ details[open] .chevron { rotate: 180deg }
 .stay-days .own { border-color: var(--primary); background: var(--tint) }
 .double { color: var(--primary-text) }
 
+.shares { max-width: 26rem }
 .shares li { display: grid; grid-template-columns: 1fr auto 5rem; align-items: baseline; gap: .75rem; margin: 0; padding-block: .25rem; font-variant-numeric: tabular-nums }
 .shares li > :last-child { text-align: end }
 .shares .own { font-weight: 600 }
