@@ -1,7 +1,7 @@
 // Who may see and do what. Queries and mutations ask these functions, and don't test the user
 // themselves. Those that only supervisors may call take `Staff` instead.
 import calls
-import server/backend { Tx, User }
+import server/backend { Staff, Tx, User }
 import server/private_rows
 import ./roles { Role }
 import ./standing { Standing }
@@ -15,6 +15,8 @@ pub fn reader(user: User) -> Viewer {
 
   Viewer { id: user.id, is_supervisor: user.role >= Role.supervisor.rank() }
 }
+
+pub fn supervisor(staff: Staff) -> Viewer { Viewer { id: staff.id, is_supervisor: true } }
 
 // A mutation goes by its transaction, since that's who the store's rules are about.
 pub fn writer(tx: Tx) -> Viewer {

@@ -46,7 +46,7 @@ test "a supervisor enters a stay from the board, extends it, and removes it" wit
 }
 
 // Returns the grid lines that a part of the board is drawn between, as in "3 / 11".
-pub fn lines_of(tab: BrowserTab, label: Str) -> Text {
+fn lines_of(tab: BrowserTab, label: Str) -> Text {
   style = tab.attribute(label, "style") else ""
   (style.cut(':').1 else "").replace(";", "").trim()
 }

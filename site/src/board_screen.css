@@ -1,5 +1,5 @@
-.board { overflow: auto; max-height: calc(100dvh - var(--look-bars) - 12rem); min-height: 8rem; border: 1px solid var(--border); border-radius: var(--radius); background: var(--card) }
-.line { display: grid; grid-template-columns: 4.5rem repeat(7, minmax(0, 4fr) minmax(0, 1fr)); min-width: 58rem; min-height: 3rem }
+.board { overflow: auto; max-height: calc(100dvh - var(--look-bars) - 13rem); min-height: 8rem; border: 1px solid var(--border); border-radius: var(--radius); background: var(--card) }
+.line { display: grid; grid-template-columns: 4.5rem repeat(7, minmax(0, 6fr) minmax(0, 1fr)); min-width: 66rem; min-height: 3rem }
 .line + .line { border-top: 1px solid var(--border) }
 .line > * { grid-row: 1 }
 
@@ -16,5 +16,13 @@ button.day:enabled:hover::after { content: "+"; float: inline-end; padding-inlin
 .stay:hover { border-color: var(--primary) }
 .stay.began-earlier { margin-inline-start: 0; border-inline-start: 0; border-start-start-radius: 0; border-end-start-radius: 0 }
 .stay.goes-on { margin-inline-end: 0; border-inline-end: 0; border-start-end-radius: 0; border-end-end-radius: 0 }
+
+/* Clicks go through this to the bar or the day that's under it. */
+.recorded { position: relative; display: flex; align-items: center; gap: .25rem; padding-inline: .375rem .5rem; font-size: .8125rem; pointer-events: none }
+.cleaners { overflow: hidden; text-overflow: ellipsis; white-space: nowrap }
+.tip { padding: .0625rem .3125rem; border: 1px solid color-mix(in oklab, var(--brass) 45%, var(--brass-tint)); border-radius: 1rem; background: var(--brass-tint); color: var(--brass); font-size: .75rem }
+.outside { color: var(--muted-foreground); font-style: italic }
+.outside .tip { border: 1px dashed var(--brass); background: none }
+.legend { margin-block-start: .75rem; font-size: .875rem }
 
 @media print { .board { max-height: none } .line { min-width: 0 } }

@@ -3,8 +3,10 @@ import icons { Icon }
 import locale
 import time { Date }
 import ../../share/calendar { Week, days_of, step, sunday_of }
-import ../../src/board { RoomWeek }
+import ../../share/money { Currency }
+import ../../src/board { Board, Morning, RoomWeek }
 import ../../src/stays { ShownStay, StayDetails }
+import ./amounts { written }
 import ./dates { WeekPicker, short_day, week_span }
 import ./layout { Shell }
 import ./stay_dialogs { EditStayDialog, NewStayDialog }
@@ -42,13 +44,15 @@ view BoardScreen(edit week: Date? = none) at "/stays" in Shell {
       for row in @shown.rooms {
         <RoomRow
           row={row}
-          week={@shown.week}
-          today={@shown.today}
+          shown={@shown}
           on.add={suggest(row.room, value)}
           on.open={@open_id = value}
         />
       }
     </div>
+    <p class="muted legend">
+      "Click a stay to change it, or a free night to add one. Names and tips in italics are outside every stay, so they don't count."
+    </p>
   }
   if @suggestion is some(suggestion) {
     <NewStayDialog suggestion={suggestion} rooms={@room_names} on.close={@suggestion = none}/>
@@ -70,7 +74,9 @@ view DayHeadings(week: Week, today: Date) {
   </div>
 }
 
-view RoomRow(row: RoomWeek, week: Week, today: Date, on.add: Date, on.open: Text) {
+view RoomRow(row: RoomWeek, shown: Board, on.add: Date, on.open: Text) {
+  Board { week, today, currency, .. } = shown
+
   <div class="line" role="group" aria-label="Room {row.room}">
     <b class="room">{row.room}</b>
     for day in days_of(week) key day {
@@ -88,6 +94,7 @@ view RoomRow(row: RoomWeek, week: Week, today: Date, on.add: Date, on.open: Text
     for stay in row.stays {
       <StayBar stay={stay} week={week} on.open={on.open(stay.id)}/>
     }
+    for morning in row.mornings { <Recorded morning={morning} currency={currency}/> }
   </div>
 }
 
@@ -106,6 +113,19 @@ view StayBar(stay: ShownStay, week: Week, on.open) {
     aria-label="Stay in {room} from {short_day(check_in)} to {short_day(check_out)}"
     on.click={on.open()}
   ></button>
+}
+
+view Recorded(morning: Morning, currency: Currency) {
+  <span
+    class="recorded"
+    class.outside={not morning.in_a_stay}
+    style.grid-column-start="{morning_line(morning.day)}"
+  >
+    <span class="sr-only">"{short_day(morning.day)}: "</span>
+    <span class="cleaners">{morning.cleaners.join(", ")}</span>
+    if morning.tips > 0.00 { <b class="tip">{written(morning.tips, currency)}</b> }
+    if not morning.in_a_stay { <span class="sr-only">" (in no stay)"</span> }
+  </span>
 }
 
 // After the room's name, each day has two columns. A stay begins with an evening and ends with a
