@@ -42,12 +42,12 @@ test "only staff can tell what a member's email address is" with scenarios {
 // List what a lower role may use after `except`, so that a route that's added later is refused too.
 const only_for_supervisors = """
   /_calls/people/* /_calls/hotel/* /_calls/rooms/* /_calls/stays/* /_calls/board/*
-  except /_calls/hotel/details /_calls/rooms/list
+  /_calls/sheet/* except /_calls/hotel/details /_calls/rooms/list
   """
 
 const only_for_admins = """
-  /_calls/hotel/update /_calls/people/* except /_calls/people/list /_calls/people/names /_calls/people/invite /_calls/people/withdraw
-  /_calls/people/set_disabled
+  /_calls/hotel/update /_calls/people/* except /_calls/people/list /_calls/people/names
+  /_calls/people/invite /_calls/people/withdraw /_calls/people/set_disabled
   """
 
 // This is called for each of two users, on one server. If the test can't make an export work, it

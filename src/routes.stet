@@ -9,6 +9,7 @@ import ./hotel
 import ./people
 import ./reset
 import ./rooms
+import ./sheet
 import ./state { database }
 import ./statement
 import ./stays
@@ -31,6 +32,7 @@ pub fn add(edit router: backend.Router) {
   people.add_routes(edit router)
   reset.add_routes(edit router)
   rooms.add_routes(edit router)
+  sheet.add_routes(edit router)
   statement.add_routes(edit router)
   stays.add_routes(edit router)
   tips.add_routes(edit router)

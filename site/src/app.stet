@@ -11,6 +11,7 @@ import ./day_screen
 import ./hotel_screen
 import ./people_screen
 import ./reset_screens
+import ./sheet_screen
 import ./sign_in { SignInForm }
 import ./statement_screen
 

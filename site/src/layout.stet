@@ -50,6 +50,7 @@ pub view Shell(children: view()) in Layout {
         <NavLink screen="tips" icon={icons.coins} label="My tips"/>
         if @me.is_supervisor {
           <NavLink screen="stays" icon={icons.calendar_range} label="Stays"/>
+          <NavLink screen="settle" icon={icons.scale} label="Settle up"/>
           <NavLink screen="people" icon={icons.users} label="People"/>
           <NavLink screen="hotel" icon={icons.hotel} label="Hotel"/>
         }

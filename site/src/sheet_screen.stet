@@ -1,0 +1,81 @@
+// Where a supervisor checks a week's tips and settles up with everyone.
+import time { Date }
+import ../../src/doubts { Doubt }
+import ../../src/sheet { Sheet }
+import ./amounts { written }
+import ./balance_table { BalanceTable }
+import ./dates { WeekPicker, short_day, week_span }
+import ./layout { Shell }
+import ./tip_list { TipList }
+
+view SheetScreen(edit week: Date? = none) at "/settle" in Shell {
+  live shown = await Server.sheet.week_of(@week)
+
+  <title>"Settle up"</title>
+  <header>
+    <hgroup><h1>"Settle up"</h1><p>{week_span(@shown.totals.week)}</p></hgroup>
+    <WeekPicker week={@shown.totals.week} today={@shown.today} on.pick={@week = value}/>
+  </header>
+  if @shown.tips.is_empty() {
+    <p class="empty">"No tips from this week's checkouts."</p>
+  } else {
+    <Figures shown={@shown}/>
+    <BalanceTable shown={@shown}/>
+  }
+  <div class="columns">
+    if not @shown.doubts.is_empty() {
+      <section class="stack">
+        <h2>"Worth a look"</h2>
+        <ul class="list doubts">
+          for i, doubt in @shown.doubts key i { <DoubtRow doubt={doubt}/> }
+        </ul>
+      </section>
+    }
+    <section class="wide stack">
+      if not @shown.tips.is_empty() {
+        <h2>"Tips in this week"</h2>
+        <TipList id="counted" tips={@shown.tips} currency={@shown.currency}/>
+      }
+      if not @shown.carried_over.is_empty() {
+        <h2>"Not counted yet"</h2>
+        <TipList id="carried-over" tips={@shown.carried_over} currency={@shown.currency}/>
+      }
+    </section>
+  </div>
+}
+
+view Figures(shown: Sheet) {
+  lines = shown.totals.lines
+  to_collect = lines.filter(line => line.due < 0.00).sum(line => -line.due)
+  to_pay = lines.filter(line => line.due > 0.00).sum(line => line.due)
+
+  <dl class="stats">
+    <div>
+      <dt>{shown.tips.size.with_noun("tip", "tips")}</dt>
+      <dd>{written(lines.sum(line => line.found), shown.currency)}</dd>
+    </div>
+    <div><dt>"To collect"</dt><dd>{written(to_collect, shown.currency)}</dd></div>
+    <div><dt>"To pay out"</dt><dd>{written(to_pay, shown.currency)}</dd></div>
+  </dl>
+}
+
+table doubt_text(kind: doubts.Kind) -> Str {
+  :no_stay              => "A tip was found, but no stay covers that day."
+  :no_cleanings         => "A tip was found, but its stay has no cleanings."
+  :no_checkout_cleaning => "Nobody has recorded the checkout cleaning."
+  :several_cleaners     => "More than one person recorded this cleaning."
+  :recorded_twice       => "The same tip may have been recorded twice."
+}
+
+view DoubtRow(doubt: Doubt) {
+  <li>
+    <div>
+      <b>"Room {doubt.room}, {short_day(doubt.day)}"</b>
+      <small>{doubt_text(doubt.kind)}</small>
+      <small class="row">
+        <a href="/day?day={doubt.day}&person={doubt.person.id}">"{doubt.person.name}'s day"</a>
+        <a href="/stays?week={doubt.day}">"Stays"</a>
+      </small>
+    </div>
+  </li>
+}

@@ -1,0 +1,56 @@
+import test_tabs { BrowserTab, css }
+import server/scenarios
+import ./main { play }
+import ./team { first_week }
+
+with scenarios, test_tabs
+
+fn column(tab: BrowserTab, number: Int) -> List<Text> {
+  tab.texts(css("#balances tbody tr > :nth-child({number})"))
+}
+
+test "the sheet has everyone's balance, and what's collected is what's paid out" {
+  play(() => {
+    team = first_week()
+    team.ana.finds(4.00, "104", 7)  // It has no stay, so it mustn't be counted.
+    tab = team.sam.client.open_tab("/settle")
+    expect tab.texts(css(".stats dt")) == ["3 tips", "To collect", "To pay out"]
+    expect tab.texts(css(".stats dd")) == ["€36.00", "€12.00", "€12.00"]
+    expect column(tab, 1) == ["Ana", "Bo", "Cy", "Sam"]
+    expect column(tab, 2) == ["€0.00", "€10.00", "€20.00", "€6.00"]
+    expect column(tab, 3) == ["€11.33", "€10.67", "€14.00", "€0.00"]
+    expect column(tab, 4)
+      == ["Receives €11.33", "Receives €0.67", "Hands in €6.00", "Hands in €6.00"]
+    expect tab.texts(css("#counted .outcome b")) == ["€6.00", "€20.00", "€10.00"]
+    expect tab.texts(css("#carried-over .what b")) == ["Room 104"]
+
+    tab.click("Cy")
+    expect tab.texts(css(".verdict")) == ["Cy is to hand in €6.00"]
+    expect team.ana.client.send(Server.sheet.week_of(none)) fails e and e.kind is :forbidden
+  })
+}
+
+test "the sheet points out what looks wrong, and links to where it can be put right" {
+  play(() => {
+    team = first_week()
+    expect team.sam.client.send(Server.sheet.week_of(none)).doubts.is_empty()
+
+    team.sam.enters_stay("103", 1, 2)
+    team.ana.finds(1.00, "103", 2)
+    team.cy.client.send(team.cy.tick("102", 4, is_done: false))
+    team.ana.cleans("101", [7])
+    team.ana.finds(10.00, "101", 7)
+    team.bo.finds(2.00, "104", 7)
+    tab = team.sam.client.open_tab("/settle")
+    expect tab.texts(css(".doubts :is(b, b + small)")).chunks(2).map(row => row.join(": ")) == [
+      "Room 102, Thu, Mar 4: Nobody has recorded the checkout cleaning.",
+      "Room 101, Sun, Mar 7: The same tip may have been recorded twice.",
+      "Room 101, Sun, Mar 7: More than one person recorded this cleaning.",
+      "Room 103, Tue, Mar 2: A tip was found, but its stay has no cleanings.",
+      "Room 104, Sun, Mar 7: A tip was found, but no stay covers that day.",
+    ]
+
+    tab.click(css(".doubts li:nth-child(4) a:first-child"))
+    expect tab.is_visible("Ana's rooms") and tab.is_visible("€1.00 in room 103")
+  })
+}
