@@ -1,11 +1,13 @@
 // Who may see and do what. Queries and mutations ask these functions, and don't test the user
 // themselves. Those that only supervisors may call take `Staff` instead.
 import calls
+import time { Date }
 import server/backend { Staff, Tx, User }
 import server/private_rows
 import ./roles { Role }
 import ./standing { Standing }
 import ./state { State, Tip }
+import ./stays
 
 // Who is asking. Only this module can make one, so nobody can ask as someone else.
 pub check Viewer { pub readonly id: Text, pub readonly is_supervisor: Bool }
@@ -35,6 +37,18 @@ pub fn Viewer.check_acts_for(self, db: State, person_id: Str) {
   }
 
   if not db.names.has(person_id) { fail calls.not_found("That person isn't on the team.") }
+}
+
+// Refuses unless the viewer may still change who cleaned this room on this day.
+pub fn Viewer.check_day_is_open(self, db: State, room: Str, day: Date) {
+  stay = db.stay_on(room, day) else return
+
+  // A cleaner is refused whether or not the stay had a tip, so that they can't find out by trying.
+  if not @is_supervisor and db.is_closed(stay.check_out.monday()) {
+    fail calls.forbidden("That guest's week has been closed. Ask a supervisor to put it right.")
+  }
+
+  stays.check_unsettled(db, stay)
 }
 
 pub data FoundTip { id: Text, finder_id: Text, tip: Tip, standing: Standing }

@@ -11,10 +11,12 @@ pub type Cleaning = sharing.Cleaning
 // This takes the new value and isn't a toggle, so a screen that's out of date can't undo a tick.
 export mutation set_done(edit db: State, edit tx: Tx, cleaning: Cleaning, is_done: Bool) {
   Cleaning { room, day, cleaner } = cleaning
-  access.writer(tx).check_acts_for(db, cleaner)
+  viewer = access.writer(tx)
+  viewer.check_acts_for(db, cleaner)
   if db.cleanings.has((room, day, cleaner)) == is_done { return }
 
   rooms.check_exists(db, room)
+  viewer.check_day_is_open(db, room, day)
   if is_done {
     hotel.check_has_come(db, tx.now, day)
     db.cleanings.put((room, day, cleaner), Tick {})

@@ -5,6 +5,7 @@ import ./account
 import ./account_mail
 import ./board
 import ./cleanings
+import ./closing
 import ./hotel
 import ./people
 import ./reset
@@ -28,6 +29,7 @@ pub fn add(edit router: backend.Router) {
   account.add_routes(edit router)
   board.add_routes(edit router)
   cleanings.add_routes(edit router)
+  closing.add_routes(edit router)
   hotel.add_routes(edit router)
   people.add_routes(edit router)
   reset.add_routes(edit router)

@@ -9,7 +9,7 @@ pub State is saved_state.Stored {
   // This runs after every change, whichever mutation, job or sign-up made it. If a rule is broken,
   // nothing is saved.
   fn rules(before: State, after: State, edit tx: saved_state.Tx) {
-    State { hotel, names, rooms, stays, cleanings, tips } = after
+    State { hotel, names, rooms, stays, cleanings, tips, closed_weeks } = after
     is_supervisor = tx.role >= Role.supervisor.rank()
 
     only_own_name = names.all_changes(before.names, (member_id, _, _) => member_id == tx.user_id)
@@ -23,6 +23,9 @@ pub State is saved_state.Stored {
 
     same_stays = stays.all_changes(before.stays, (_, _, _) => false)
     tx.guard_rule("only a supervisor keeps the stays", same_stays or is_supervisor)
+
+    same_weeks = closed_weeks.all_changes(before.closed_weeks, (_, _, _) => false)
+    tx.guard_rule("only a supervisor closes or reopens a week", same_weeks or is_supervisor)
 
     own_cleanings = cleanings.all_changes(before.cleanings, (key, _, _) => key.2 == tx.user_id)
     tx.guard_rule("a cleaner can't alter another's cleanings", own_cleanings or is_supervisor)

@@ -1,5 +1,6 @@
 // What the server saves. Rows are held in memory, and each change is synced to a log on disk before
 // the reply is sent. rules.stet has the rules that every change has to follow.
+part lookups
 part rules
 
 import time { Date }
@@ -8,9 +9,10 @@ import server/members
 import server/private_rows { Private }
 import server/saved_state
 import server/store
+import ../share/calendar { Week }
 import ../share/money { Currency, TipAmount }
 import ./roles { Role }
-import ./sharing { Cleaning, Stay }
+import ./sharing { Cleaning, Share, Stay }
 
 // A form shows the message that follows each `where`.
 pub type UserName = Text
@@ -44,18 +46,42 @@ pub CleaningIndexes is store.Indexes<CleaningKey, Tick> {
   fn add_keys(edit self, key: CleaningKey, _tick: Tick) { @cleaner.add((key.2, key.1)) }
 }
 
-// It's saved as a private row, whose owner is whoever found it.
-pub data Tip { room: Text, day: Date, amount: TipAmount }
+// How a tip is shared, and the week that it counts in.
+pub data Payout { week: Week, stay: Stay, shares: List<Share> }
 
-pub data TipIndexes { finder: store.Index<(Text, Date)>, place: store.Index<(Text, Date)> }
+// It's saved as a private row, whose owner is whoever found it. It gets its `payout` when its week
+// is closed, and is then *settled*.
+pub data Tip { room: Text, day: Date, amount: TipAmount, payout: Payout? = none }
+  where adds_up(payout, amount)
+
+fn adds_up(payout: Payout?, amount: TipAmount) -> Bool {
+  shares = payout?.shares else return true
+  shares.all(share => share.amount >= 0.00) and shares.sum(share => share.amount) == amount
+}
+
+pub data TipIndexes {
+  finder: store.Index<(Text, Date)>,
+  place: store.Index<(Text, Date)>,  // by room and day
+  week: store.Index<Week>,           // if it's settled
+  stay: store.Index<(Text, Date)>,   // by room and checkout, if it's settled
+  unsettled: store.Index<Date>,
+}
 
 pub TipIndexes is store.Indexes<Text, Private<Tip>> {
   fn add_keys(edit self, _id: Text, stored: Private<Tip>) {
     tip = stored.read_for_index(@place)
     @finder.add((stored.owner, tip.day))
     @place.add((tip.room, tip.day))
+    if tip.payout is some(payout) {
+      @week.add(payout.week)
+      @stay.add((payout.stay.room, payout.stay.check_out))
+    } else {
+      @unsettled.add(tip.day)
+    }
   }
 }
+
+pub data Closing { by: Text, at: Moment }
 
 pub type State {
   pub hotel: Hotel = Hotel {},
@@ -66,42 +92,10 @@ pub type State {
   pub stays: store.Table<Text, Stay, store.InMemory, StayIndexes> = store.Table(),  // by id
   pub cleanings: store.Table<CleaningKey, Tick, store.InMemory, CleaningIndexes> = store.Table(),
   pub tips: store.Table<Text, Private<Tip>, store.InMemory, TipIndexes> = store.Table(),  // by id
+  pub closed_weeks: store.Table<Week, Closing> = store.Table(),
 }
 
 pub State is store.Tables
-
-// Returns the stays, with their ids, whose guest is in the room on any day from `first` to `last`.
-pub fn State.stays_between(self, room: Str, first: Date, last: Date) -> List<(Text, Stay)> {
-  var found = List<(Text, Stay)>()
-  for row in @stays.all_by(it => it.checkout).under(room).from((room, first)) {
-    if row.value().check_in > last { break }
-    found.push((row.key(), row.value()))
-  }
-
-  found
-}
-
-// Returns the stay that a cleaning or a tip on this day belongs to.
-pub fn State.stay_on(self, room: Str, day: Date) -> Stay? {
-  @stays_between(room, day, day).first_where(((_, stay)) => stay.covers(day))?.1
-}
-
-pub fn State.cleanings_between(self, room: Str, first: Date, last: Date) -> List<Cleaning> {
-  var found = List<Cleaning>()
-  for row in @cleanings.all().under(room).from((room, first)) {
-    (_, day, cleaner) = row.key()
-    if day > last { break }
-    found.push(Cleaning { room, day, cleaner })
-  }
-
-  found
-}
-
-// Returns a stay, other than the one with this id, that shares a night with `stay`.
-pub fn State.stay_in_the_way(self, id: Str, stay: Stay) -> Stay? {
-  nearby = @stays_between(stay.room, stay.check_in, stay.check_out)
-  nearby.first_where(((other_id, other)) => other_id != id and other.overlaps(stay))?.1
-}
 
 pub const database = saved_state.Database<State>.new()
 

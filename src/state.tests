@@ -91,3 +91,10 @@ test "a tip's currency never changes" {
   expect broken_rule("admin", db => db.hotel.name = "The Larches") is none
   expect broken_rule("admin", db => db.hotel.currency = :gbp) == "a tip's currency never changes"
 }
+
+test "only a supervisor closes or reopens a week" {
+  closing = Closing { by: "sam", at: Moment.epoch() }
+  expect broken_rule("sam", db => db.closed_weeks.put(march(1), closing)) is none
+  expect broken_rule("ana", db => db.closed_weeks.put(march(1), closing))
+    == "only a supervisor closes or reopens a week"
+}

@@ -37,7 +37,15 @@ export mutation remove(_: Staff, edit db: State, seen: Seen<ShownStay>) {
 }
 
 fn changeable(db: State, id: Str) -> Stay {
-  db.stays.get(id) else fail calls.not_found("That stay has been removed.")
+  stay = db.stays.get(id) else fail calls.not_found("That stay has been removed.")
+  check_unsettled(db, stay)
+  stay
+}
+
+pub fn check_unsettled(db: State, stay: Stay) {
+  if db.has_settled_tip(stay) {
+    fail calls.invalid("A tip from that stay has been settled. Reopen its week to change it.")
+  }
 }
 
 // A longer one is far more likely to be a slip in the year.

@@ -33,5 +33,9 @@ export mutation remove(edit db: State, edit tx: Tx, id: Text) {
   viewer = access.writer(tx)
   found = viewer.tip(db, id) else fail calls.not_found("That tip has been removed.")
   viewer.check_acts_for(db, found.finder_id)
+  if found.tip.payout is not none {
+    fail calls.invalid("That tip has been settled, so its week would have to be reopened first.")
+  }
+
   db.tips.remove(id)
 }

@@ -8,18 +8,30 @@ import ./state { State }
 pub data WeekTips { counted: List<FoundTip>, carried_over: List<FoundTip> }
 
 pub fn WeekTips.new(db: State, viewer: Viewer, week: Week) -> WeekTips {
-  var tips = WeekTips { counted: [], carried_over: [] }
-  for found in viewer.tips(db, db.tips.all().keys()) {
-    counts_in = found.standing.payout()?.week
-    if counts_in == week {
-      tips.counted.push(found)
-    } else if found.tip.day <= sunday_of(week)
-        and (counts_in is none or (counts_in else week) > week) {
-      tips.carried_over.push(found)
-    }
+  if db.is_closed(week) {
+    settled = viewer.tips(db, db.tips.all_with_key(it => it.week, week).keys())
+    return WeekTips { counted: settled, carried_over: [] }
   }
 
-  tips
+  tips = unsettled(db, viewer).filter(found => found.tip.day <= sunday_of(week))
+  WeekTips {
+    counted: tips.filter(found => found.standing.payout()?.week == week),
+    carried_over: tips.filter(found => is_after(found, week)),
+  }
+}
+
+fn is_after(found: FoundTip, week: Week) -> Bool {
+  payout = found.standing.payout() else return true
+  payout.week > week
+}
+
+fn unsettled(db: State, viewer: Viewer) -> List<FoundTip> {
+  viewer.tips(db, db.tips.all_by(it => it.unsettled).keys())
+}
+
+// The earliest open week in which one of the viewer's tips counts.
+pub fn first_unsettled_week(db: State, viewer: Viewer) -> Week? {
+  unsettled(db, viewer).filter_map(found => found.standing.payout()?.week).min()
 }
 
 pub fn WeekTips.balances(self) -> Map<Text, Balance> {
