@@ -1,4 +1,5 @@
-// The rules that every change to the saved data has to follow, whichever code makes it.
+// The rules that every change to the saved data has to follow, whichever code makes it. If one is
+// broken, nothing is saved. Mutations check first, so that they can explain a refusal.
 part of state
 
 pub State is saved_state.Stored {
@@ -6,9 +7,8 @@ pub State is saved_state.Stored {
   keeps_jobs = true
   staff_role = Role.supervisor.rank()  // The lowest rank for an export that takes `Staff`.
 
-  // This runs after every change, whichever mutation, job or sign-up made it. If a rule is broken,
-  // nothing is saved.
   fn rules(before: State, after: State, edit tx: saved_state.Tx) {
+    // A new table won't compile until it's listed here.
     State { hotel, names, rooms, stays, cleanings, tips, closed_weeks } = after
     is_supervisor = tx.role >= Role.supervisor.rank()
 
@@ -30,23 +30,25 @@ pub State is saved_state.Stored {
     own_cleanings = cleanings.all_changes(before.cleanings, (key, _, _) => key.2 == tx.user_id)
     tx.guard_rule("a cleaner can't alter another's cleanings", own_cleanings or is_supervisor)
 
-    have_happened = cleanings.all_changes(before.cleanings, (key, _, tick) => {
-      tick is none or key.1 <= hotel.date_at(tx.now)
-    })
-      and tips.all_changes(before.tips, (_, old_tip, new_tip) => {
-        stored = new_tip else return true
-        tip = stored.read(private_rows.read_as(stored.owner)) else return false
-        old_tip is not none or tip.day <= hotel.date_at(tx.now)
-      })
-
-    tx.guard_rule("nothing is recorded for a day that hasn't come", have_happened)
-
     own_tips = tips.all_old_rows(before.tips, stored => stored.owner == tx.user_id)
       and tips.all_new_values(before.tips, stored => stored.owner, id => id == tx.user_id)
     tx.guard_rule("a cleaner can't alter another's tips", own_tips or is_supervisor)
 
     same_currency = hotel.currency == before.hotel.currency or before.tips.size() == 0
     tx.guard_rule("a tip's currency never changes", same_currency)
+
+    tx.guard_rule(
+      "nothing is recorded for a day that hasn't come",
+      have_happened(before, after, tx.now),
+    )
+    tx.guard_rule(
+      "a settled tip changes only if its week is reopened",
+      tips_stay_settled(before, after),
+    )
+    tx.guard_rule(
+      "a settled stay and its cleanings don't change",
+      stays_stay_settled(before, after),
+    )
   }
 
   // These are also tested on all the rows that a new release starts with.
@@ -57,5 +59,59 @@ pub State is saved_state.Stored {
     })
 
     checks.guard_rule("no two stays in a room share a night", are_apart)
+
+    are_earned = after.tips.all_changes(before.tips, (_, _, changed) => {
+      stored = changed else return true
+      after.goes_to_its_cleaners(opened(stored))
+    })
+
+    checks.guard_rule("a tip goes only to those who cleaned that room during that stay", are_earned)
   }
+}
+
+fn opened(stored: Private<Tip>) -> Tip {
+  stored.read(private_rows.read_as(stored.owner)) else panic("an owner can read their own row")
+}
+
+fn have_happened(before: State, after: State, now: Moment) -> Bool {
+  after.cleanings.all_changes(before.cleanings, (key, _, tick) => {
+    tick is none or key.1 <= after.hotel.date_at(now)
+  })
+    and after.tips.all_changes(before.tips, (_, old_tip, new_tip) => {
+      added = new_tip else return true
+      old_tip is not none or opened(added).day <= after.hotel.date_at(now)
+    })
+}
+
+fn tips_stay_settled(before: State, after: State) -> Bool {
+  none_left_behind = after.closed_weeks.all_changes(before.closed_weeks, (week, _, closing) => {
+    closing is not none or after.tips.count_by(it => it.week, week) == 0
+  })
+
+  none_left_behind and after.tips.all_changes(before.tips, (_, old_tip, new_tip) => {
+    old_week = old_tip.map(stored => opened(stored))?.payout?.week
+    new_week = new_tip.map(stored => opened(stored))?.payout?.week
+    match (old_week, new_week) {
+      (none, none) => true
+      (none, some(week)) => after.closed_weeks.has(week) and not before.is_closed(week)
+      (some(week), none) => not after.is_closed(week)
+      (some(_), some(_)) => false
+    }
+  })
+}
+
+fn stays_stay_settled(before: State, after: State) -> Bool {
+  after.stays.all_old_rows(before.stays, stay => not after.has_settled_tip(stay))
+    and after.cleanings.all_changes(before.cleanings, (key, _, _) => {
+      stay = after.stay_on(key.0, key.1) else return true
+      not after.has_settled_tip(stay)
+    })
+}
+
+// This looks each cleaning up by its key, so it doesn't depend on how the shares were worked out.
+fn State.goes_to_its_cleaners(self, tip: Tip) -> Bool {
+  Payout { stay, shares, .. } = tip.payout else return true
+  days = stay.check_in.through(stay.check_out).filter(day => day != stay.check_in)
+  @stay_on(tip.room, tip.day) == stay
+    and shares.all(share => days.any(day => @cleanings.has((tip.room, day, share.cleaner))))
 }

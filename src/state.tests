@@ -11,11 +11,27 @@ fn tip_of(finder_id: Str, day: Int) -> Private<Tip> {
   Private(finder_id, Tip { room: "101", day: march(day), amount: 5.00 })
 }
 
+fn settled_on(cleaner: Str, stay: Stay, week: Week) -> Private<Tip> {
+  payout = Payout { week, stay, shares: [Share { cleaner, points: 2, amount: 5.00 }] }
+  Private("ana", Tip { room: stay.room, day: stay.check_out, amount: 5.00, payout })
+}
+
+fn last_week() -> Week { march(1).plus_days(-7) else panic("that's a date") }
+
+fn settled_stay() -> Stay {
+  Stay { room: "109", check_in: last_week(), check_out: march(1) }
+}
+
+// Ana cleaned rooms 101 and 109 at checkout and found a tip in each. The one in 109 is settled.
 fn sample_state() -> State {
   var db = State {}
   db.stays.insert("first", stay_in("101", 1, 3))
   db.cleanings.insert(("101", march(3), "ana"), Tick {})
   db.tips.insert("five", tip_of("ana", 3))
+  db.stays.insert("settled", settled_stay())
+  db.cleanings.insert(("109", march(1), "ana"), Tick {})
+  db.tips.insert("settled", settled_on("ana", settled_stay(), last_week()))
+  db.closed_weeks.insert(last_week(), Closing { by: "sam", at: Moment.epoch() })
   db
 }
 
@@ -97,4 +113,62 @@ test "only a supervisor closes or reopens a week" {
   expect broken_rule("sam", db => db.closed_weeks.put(march(1), closing)) is none
   expect broken_rule("ana", db => db.closed_weeks.put(march(1), closing))
     == "only a supervisor closes or reopens a week"
+}
+
+fn close_with(edit db: State, tip: Private<Tip>) {
+  db.closed_weeks.put(march(1), Closing { by: "sam", at: Moment.epoch() })
+  db.tips.put("five", tip)
+}
+
+test "a tip goes only to those who cleaned that room during that stay" {
+  rule = "a tip goes only to those who cleaned that room during that stay"
+  stay = stay_in("101", 1, 3)
+  expect broken_rule("sam", db => close_with(edit db, settled_on("ana", stay, march(1)))) is none
+  expect broken_rule(
+    "sam",
+    db => close_with(edit db, settled_on("ana", stay_in("101", 2, 3), march(1))),
+  ) == rule
+
+  (room, day) = each(("101", 1), ("101", 4), ("102", 3))
+  expect broken_rule("sam", db => {
+    db.cleanings.put((room, march(day), "bo"), Tick {})
+    close_with(edit db, settled_on("bo", stay, march(1)))
+  }) == rule
+}
+
+test "a saved tip's shares add up to it" {
+  shares = [
+    Share { cleaner: "ana", points: 1, amount: 1.67 },
+    Share { cleaner: "bo", points: 2, amount: 3.33 },
+  ]
+  payout = Payout { week: march(1), stay: settled_stay(), shares }
+  expect adds_up(payout, 5.00) and not adds_up(payout, 4.99) and not adds_up(payout, 5.01)
+}
+
+test "a settled tip changes only if its week is reopened" {
+  rule = "a settled tip changes only if its week is reopened"
+  expect broken_rule("sam", db => {
+    db.tips.put("settled", tip_of("ana", 1))
+    db.closed_weeks.remove(last_week())
+  }) is none
+
+  expect broken_rule("sam", db => db.tips.remove("settled")) == rule
+  expect broken_rule("sam", db => db.tips.put("settled", tip_of("ana", 1))) == rule
+  expect broken_rule("sam", db => db.closed_weeks.remove(last_week())) == rule
+  expect broken_rule("sam", db => {
+    db.closed_weeks.put(march(1), Closing { by: "sam", at: Moment.epoch() })
+    db.tips.put("settled", settled_on("ana", settled_stay(), march(1)))
+  }) == rule
+
+  // Nor can one be slipped into a week that's closed already, or settled in one that's still open.
+  late = settled_on("ana", stay_in("101", 1, 3), each(last_week(), march(1)))
+  expect broken_rule("ana", db => db.tips.put("five", late)) == rule
+}
+
+test "a settled stay and its cleanings don't change" {
+  rule = "a settled stay and its cleanings don't change"
+  expect broken_rule("sam", db => db.stays.remove("settled")) == rule
+  expect broken_rule("ana", db => db.cleanings.remove(("109", march(1), "ana"))) == rule
+  expect broken_rule("bo", db => db.cleanings.put(("109", march(1), "bo"), Tick {})) == rule
+  expect broken_rule("bo", db => db.cleanings.put(("109", march(2), "bo"), Tick {})) is none
 }
