@@ -1,10 +1,10 @@
 // Who may see and do what. Queries and mutations ask these functions, and don't test the user
 // themselves. Those that only supervisors may call take `Staff` instead.
 import calls
-import time { Date }
 import server/backend { Staff, Tx, User }
 import server/private_rows
 import ./roles { Role }
+import ./sharing { Stay }
 import ./standing { Standing }
 import ./state { State, Tip }
 import ./stays
@@ -39,16 +39,13 @@ pub fn Viewer.check_acts_for(self, db: State, person_id: Str) {
   if not db.names.has(person_id) { fail calls.not_found("That person isn't on the team.") }
 }
 
-// Refuses unless the viewer may still change who cleaned this room on this day.
-pub fn Viewer.check_day_is_open(self, db: State, room: Str, day: Date) {
-  stay = db.stay_on(room, day) else return
+// Returns why the viewer may no longer change who cleaned during this stay, or none if they may.
+pub fn Viewer.lock_on(self, db: State, stay: Stay) -> Text? {
+  if @is_supervisor { return stays.lock_on(db, stay) }
 
   // A cleaner is refused whether or not the stay had a tip, so that they can't find out by trying.
-  if not @is_supervisor and db.is_closed(stay.check_out.monday()) {
-    fail calls.forbidden("That guest's week has been closed. Ask a supervisor to put it right.")
-  }
-
-  stays.check_unsettled(db, stay)
+  if not db.is_closed(stay.check_out.monday()) { return none }
+  "That guest's week has been closed. Ask a supervisor to put it right."
 }
 
 pub data FoundTip { id: Text, finder_id: Text, tip: Tip, standing: Standing }

@@ -32,7 +32,7 @@ fn room_week(db: State, viewer: Viewer, room: Str, week: Week) -> RoomWeek {
   stays = db.stays_between(room, week, sunday_of(week))
   RoomWeek {
     room,
-    stays: stays.map(((id, stay)) => ShownStay { id, details: StayDetails(stay) }),
+    stays: stays.map(((id, stay)) => ShownStay(db, id, stay)),
     mornings: days_of(week).filter_map(day => morning(db, viewer, room, day)),
   }
 }

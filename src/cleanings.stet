@@ -1,4 +1,5 @@
 // Recording who did which room on which day.
+import calls
 import server/backend { Tx }
 import ./access
 import ./hotel
@@ -16,7 +17,10 @@ export mutation set_done(edit db: State, edit tx: Tx, cleaning: Cleaning, is_don
   if db.cleanings.has((room, day, cleaner)) == is_done { return }
 
   rooms.check_exists(db, room)
-  viewer.check_day_is_open(db, room, day)
+  if db.stay_on(room, day) is some(stay) and viewer.lock_on(db, stay) is some(reason) {
+    fail calls.forbidden(reason)
+  }
+
   if is_done {
     hotel.check_has_come(db, tx.now, day)
     db.cleanings.put((room, day, cleaner), Tick {})

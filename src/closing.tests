@@ -1,6 +1,7 @@
 import calls { Edit, ExportCall }
 import tasks
-import server/scenarios { kill, start, wait }
+import test_tabs { css }
+import server/scenarios { becomes_true, kill, start, wait }
 import ./main { play }
 import ./sharing { march }
 import ./stays { in_march, stays_shown }
@@ -139,5 +140,41 @@ test "a reopened week can be corrected and closed again" {
     ana.cleans("102", [3])
     sam.client.send(closing(sam, 1))
     expect ana.due(1) == 12.83
+  })
+}
+
+// ## Through the page
+
+test "on Monday a supervisor is led to last week, closes it, and cleaners see that" with test_tabs {
+  play(() => {
+    Team { sam, ana, .. } = first_week()
+    wait(24h)
+    (office, phone) = (sam.client.open_tab("/settle"), ana.client.open_tab("/tips?week=2027-03-01"))
+    expect office.is_visible("The week of Mar 1 hasn't been closed yet.")
+    expect phone.is_visible("So far. This can change until a supervisor closes the week.")
+
+    office.click("Go to that week")
+    office.click("Close the week")
+    office.click("Close it")
+    expect office.is_visible("This week is closed, so its shares are final.")
+    expect becomes_true(10s, () => phone.has_text(css(".note"), "This week is closed"))
+
+    office.click("Reopen")
+    office.click("Reopen it")
+    expect office.is_visible("Close the week")
+  })
+}
+
+test "the screens stop offering what a closed week no longer allows" with test_tabs {
+  play(() => {
+    Team { sam, cy, .. } = closed_week()
+    phone = cy.client.open_tab("/day?day=2027-03-05")
+    expect phone.texts(css(".door:disabled b")) == ["101"]
+    expect phone.is_visible("Settled") and not phone.is_visible("Remove €20.00 in room 101")
+
+    office = sam.client.open_tab("/stays?week=2027-03-01")
+    expect office.count(css(".stay.settled")) == 3
+    office.click("Stay in 102 from Tue, Mar 2 to Thu, Mar 4")
+    expect office.has_text(css("dialog"), "has been settled") and not office.is_visible("Save stay")
   })
 }

@@ -7,6 +7,7 @@ import ../share/calendar { Week }
 import ../share/money { Currency, Money }
 import ./access
 import ./account
+import ./closing { Stage }
 import ./doubts { Doubt }
 import ./state { State }
 import ./tip_cards { TipCard }
@@ -20,6 +21,7 @@ pub data Totals { week: Week, lines: List<Line> }
 
 pub data Sheet {
   totals: Totals,
+  stage: Stage,
   today: Date,
   currency: Currency,
   tips: List<TipCard>,
@@ -31,14 +33,16 @@ pub data Sheet {
 export query week_of(staff: Staff, db: State, now: Now, day: Date?) -> Sheet {
   today = db.hotel.date_at(now)
   week = (day else today).monday()
-  tips = WeekTips(db, access.supervisor(staff), week)
+  viewer = access.supervisor(staff)
+  tips = WeekTips(db, viewer, week)
   counted = tips.counted.map(found => TipCard(db, found))
   carried_over = tips.carried_over.map(found => TipCard(db, found))
   Sheet {
     totals: Totals(db, week, tips),
+    stage: closing.stage_of(db, viewer, week, today),
     today,
     currency: db.hotel.currency,
-    doubts: doubts.about(counted + carried_over, today),
+    doubts: if db.is_closed(week) { [] } else { doubts.about(counted + carried_over, today) },
     tips: counted,
     carried_over,
   }

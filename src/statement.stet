@@ -13,6 +13,7 @@ import ./week_tips { WeekTips }
 pub data Statement {
   person: Named,
   week: Week,
+  is_closed: Bool,
   today: Date,
   currency: Currency,
   found: Money,
@@ -34,6 +35,7 @@ export query of(user: User, db: State, now: Now, day: Date?, person_id: Text?) -
   Statement {
     person: Named(db, id),
     week,
+    is_closed: db.is_closed(week),
     today,
     currency: db.hotel.currency,
     found: balance.found,

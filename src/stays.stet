@@ -8,10 +8,14 @@ import ./sharing { Stay }
 import ./state { State }
 
 pub data StayDetails { room: Text, check_in: Date, check_out: Date }
-pub data ShownStay { key id: Text, details: StayDetails }
+pub data ShownStay { key id: Text, details: StayDetails, is_settled: Bool }
 
 pub fn StayDetails.new(stay: Stay) -> StayDetails {
   StayDetails { room: stay.room, check_in: stay.check_in, check_out: stay.check_out }
+}
+
+pub fn ShownStay.new(db: State, id: Str, stay: Stay) -> ShownStay {
+  ShownStay { id, details: StayDetails(stay), is_settled: db.has_settled_tip(stay) }
 }
 
 export mutation add(_: Staff, edit db: State, edit tx: Tx, details: StayDetails) {
@@ -32,20 +36,20 @@ export mutation update(
 
 export mutation remove(_: Staff, edit db: State, seen: Seen<ShownStay>) {
   id = seen.value.id
-  seen.check_unchanged(ShownStay { id, details: StayDetails(changeable(db, id)) })
+  seen.check_unchanged(ShownStay(db, id, changeable(db, id)))
   db.stays.remove(id)
 }
 
 fn changeable(db: State, id: Str) -> Stay {
   stay = db.stays.get(id) else fail calls.not_found("That stay has been removed.")
-  check_unsettled(db, stay)
+  if lock_on(db, stay) is some(reason) { fail calls.invalid(reason) }
   stay
 }
 
-pub fn check_unsettled(db: State, stay: Stay) {
-  if db.has_settled_tip(stay) {
-    fail calls.invalid("A tip from that stay has been settled. Reopen its week to change it.")
-  }
+// Returns why not even a supervisor may change this stay or its cleanings, or none if they may.
+pub fn lock_on(db: State, stay: Stay) -> Text? {
+  if not db.has_settled_tip(stay) { return none }
+  "A tip from that stay has been settled. Reopen its week to change it."
 }
 
 // A longer one is far more likely to be a slip in the year.

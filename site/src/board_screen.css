@@ -13,6 +13,7 @@ button.day:enabled:hover::after { content: "+"; float: inline-end; padding-inlin
 .headings b { color: var(--foreground) }
 
 .stay { width: auto; margin: .375rem 2px; border: 1px solid color-mix(in oklab, var(--primary) 40%, var(--card)); border-radius: 1.25rem; background: var(--tint) }
+.stay.settled { border-color: var(--input); background: var(--muted) }
 .stay:hover { border-color: var(--primary) }
 .stay.began-earlier { margin-inline-start: 0; border-inline-start: 0; border-start-start-radius: 0; border-end-start-radius: 0 }
 .stay.goes-on { margin-inline-end: 0; border-inline-end: 0; border-start-end-radius: 0; border-end-end-radius: 0 }

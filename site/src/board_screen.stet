@@ -51,7 +51,7 @@ view BoardScreen(edit week: Date? = none) at "/stays" in Shell {
       }
     </div>
     <p class="muted legend">
-      "Click a stay to change it, or a free night to add one. Names and tips in italics are outside every stay, so they don't count."
+      "Click a stay to change it, or a free night to add one. A gray stay has been settled. Names and tips in italics are outside every stay, so they don't count."
     </p>
   }
   if @suggestion is some(suggestion) {
@@ -107,6 +107,7 @@ view StayBar(stay: ShownStay, week: Week, on.open) {
   <button
     class="plain stay"
     class.began-earlier={began_earlier}
+    class.settled={stay.is_settled}
     class.goes-on={goes_on}
     style.grid-column-start="{start}"
     style.grid-column-end="{end}"

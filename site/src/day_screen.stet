@@ -84,6 +84,11 @@ view Doors(shown: Workday) {
       <h2>"Tap each room that was cleaned"</h2>
       <p>"Tap it again to take it back. A checkout counts double."</p>
     </hgroup>
+    if shown.doors.any(door => door.is_locked) {
+      <p class="alert">
+        "A padlock means that the guest's week is closed. A supervisor can still put a mistake right."
+      </p>
+    }
     if shown.doors.size > many_rooms {
       <input type="search" aria-label="Find a room" placeholder="Find a room" value={edit @search}/>
     }
@@ -112,6 +117,12 @@ table guest_label(guest: workday.Guest) -> Str {
   :checking_out => "Checkout ×2"
 }
 
+table door_icon(is_locked: Bool, is_done: Bool) -> icons.Drawing {
+  true  | _     => icons.lock
+  false | true  => icons.circle_check
+  false | false => icons.circle
+}
+
 view DoorButton(door: Door, cleaning: Cleaning) {
   // A tap shows at once, since a corridor's signal may be slow. It goes back if it's refused.
   live is_done = Server.cleanings.set_done.pending_for(cleaning)?.is_done else door.is_done
@@ -121,10 +132,11 @@ view DoorButton(door: Door, cleaning: Cleaning) {
     aria-label="Room {door.room}"
     aria-description={guest_label(door.guest)}
     aria-pressed={@is_done}
+    disabled={door.is_locked}
     on.click={Server.cleanings.set_done(cleaning, not @is_done)}
   >
     <b>{door.room}</b>
-    <Icon name={if @is_done { icons.circle_check } else { icons.circle }} class="tick"/>
+    <Icon name={door_icon(door.is_locked, @is_done)} class="tick"/>
     <small class="guest">{guest_label(door.guest)}</small>
     if not door.also_done_by.is_empty() {
       <small class="others">

@@ -33,21 +33,25 @@ view TipRow(tip: OwnTip, currency: Currency, is_ticked: Bool) {
   <li>
     <div>
       <b>{@label}</b>
-      if not is_ticked {
+      if not is_ticked and not tip.is_settled {
         <small class="warning">"This room isn't ticked. Tick it if you cleaned it."</small>
       }
     </div>
-    <button
-      class="ghost icon"
-      aria-label="Remove {@label}"
-      on.click={
-        if await dialog.confirm("Remove {@label}?", accept: "Remove", is_destructive: true) {
-          await Server.tips.remove(tip.id)
+    if tip.is_settled {
+      <span class="badge">"Settled"</span>
+    } else {
+      <button
+        class="ghost icon"
+        aria-label="Remove {@label}"
+        on.click={
+          if await dialog.confirm("Remove {@label}?", accept: "Remove", is_destructive: true) {
+            await Server.tips.remove(tip.id)
+          }
         }
-      }
-    >
-      <Icon name={icons.trash_2}/>
-    </button>
+      >
+        <Icon name={icons.trash_2}/>
+      </button>
+    }
   </li>
 }
 

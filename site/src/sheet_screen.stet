@@ -4,6 +4,7 @@ import ../../src/doubts { Doubt }
 import ../../src/sheet { Sheet }
 import ./amounts { written }
 import ./balance_table { BalanceTable }
+import ./closing_bar { ClosingBar }
 import ./dates { WeekPicker, short_day, week_span }
 import ./layout { Shell }
 import ./tip_list { TipList }
@@ -16,6 +17,7 @@ view SheetScreen(edit week: Date? = none) at "/settle" in Shell {
     <hgroup><h1>"Settle up"</h1><p>{week_span(@shown.totals.week)}</p></hgroup>
     <WeekPicker week={@shown.totals.week} today={@shown.today} on.pick={@week = value}/>
   </header>
+  <ClosingBar shown={@shown} key={@shown.totals.week}/>
   if @shown.tips.is_empty() {
     <p class="empty">"No tips from this week's checkouts."</p>
   } else {

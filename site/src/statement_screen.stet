@@ -68,11 +68,19 @@ view Envelope(shown: Statement, is_own: Bool) {
       <div><dt>"Shares earned"</dt><dd>{written(shown.earned, shown.currency)}</dd></div>
       <div><dt>"Cash found"</dt><dd>{written(shown.found, shown.currency)}</dd></div>
     </dl>
-    <p class="note">"So far. This can change until a supervisor closes the week."</p>
+    <p class="note">{note(shown)}</p>
   </div>
 }
 
 fn verdict(shown: Statement, is_own: Bool) -> Text {
   verb = if shown.due > 0.00 { "receive" } else { "hand in" }
   if is_own { "You {verb}" } else { "{shown.person.name} is to {verb}" }
+}
+
+fn note(shown: Statement) -> Text {
+  if not shown.is_closed {
+    return "So far. This can change until a supervisor closes the week."
+  }
+
+  "This week is closed, so this is final."
 }

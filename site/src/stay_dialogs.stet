@@ -4,6 +4,7 @@ import editing { Draft }
 import widgets/dialog
 import widgets/toasts
 import ../../src/stays { ShownStay, StayDetails }
+import ./dates { short_day }
 import ./layout { Field }
 
 pub view NewStayDialog(suggestion: StayDetails, rooms: List<Text>, on.close) {
@@ -50,12 +51,18 @@ pub view EditStayDialog(stay: ShownStay, rooms: List<Text>, on.close) {
       }
     >
       <h2>"Stay in room {stay.details.room}"</h2>
-      <StayFields stay={edit @draft} rooms={rooms}/>
-      <footer>
-        <button type="button" class="ghost" on.click={await remove()}>"Remove stay"</button>
-        <button type="button" on.click={on.close()}>"Cancel"</button>
-        <button class="primary">"Save stay"</button>
-      </footer>
+      if stay.is_settled {
+        <p>"{short_day(stay.details.check_in)} to {short_day(stay.details.check_out)}"</p>
+        <p class="muted">"A tip from this stay has been settled. Reopen its week to change it."</p>
+        <footer><button type="button" on.click={on.close()}>"Close"</button></footer>
+      } else {
+        <StayFields stay={edit @draft} rooms={rooms}/>
+        <footer>
+          <button type="button" class="ghost" on.click={await remove()}>"Remove stay"</button>
+          <button type="button" on.click={on.close()}>"Cancel"</button>
+          <button class="primary">"Save stay"</button>
+        </footer>
+      }
     </form>
   </dialog.Dialog>
 }
