@@ -42,7 +42,8 @@ test "only staff can tell what a member's email address is" with scenarios {
 // List what a lower role may use after `except`, so that a route that's added later is refused too.
 const only_for_supervisors = """
   /_calls/people/* /_calls/hotel/* /_calls/rooms/* /_calls/stays/* /_calls/board/*
-  /_calls/sheet/* /_calls/closing/* except /_calls/hotel/details /_calls/rooms/list
+  /_calls/sheet/* /_calls/closing/* /_calls/handovers/*
+  except /_calls/hotel/details /_calls/rooms/list
   """
 
 const only_for_admins = """

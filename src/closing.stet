@@ -5,19 +5,24 @@ import server/backend { Staff, Tx }
 import server/private_rows { Private }
 import ../share/calendar { Week, in_words, sunday_of }
 import ./access { FoundTip, Viewer }
+import ./handovers
 import ./sheet { Totals }
-import ./state { Closing, Payout, State, Tip }
+import ./state { Handover, Payout, Signature, State, Tip }
 import ./week_tips { WeekTips }
 
 pub type Stage =
   | running       // Its Sunday isn't over.
   | behind(Week)  // This earlier week has to be closed first.
   | ready
-  | closed(is_latest: Bool)
+  | closed(may_reopen: Bool)
 
 pub fn stage_of(db: State, viewer: Viewer, week: Week, today: Date) -> Stage {
-  if db.is_closed(week) { return :closed(db.last_closed() == week) }
-  if week_tips.first_unsettled_week(db, viewer) is some(first)
+  if db.is_closed(week) {
+    is_untouched = handovers.of_week(db, week).all(cash => not cash.is_done)
+    return :closed(db.last_closed() == week and is_untouched)
+  }
+
+  if week_tips.open_weeks(db, viewer).keys().min() is some(first)
       and first < min(week, today.monday()) {
     return :behind(first)
   }
@@ -41,14 +46,29 @@ export mutation close(staff: Staff, edit db: State, edit tx: Tx, seen: Seen<Tota
     "The figures have changed since you saw them. Check them, and close the week again.",
   )
 
-  db.closed_weeks.insert(week, Closing { by: tx.user_id, at: tx.now })
+  db.closed_weeks.insert(week, Signature { by: tx.user_id, at: tx.now })
   for found in tips.counted { save_payout(edit db, found, found.standing.payout()) }
+  for person_id, balance in tips.balances() {
+    if balance.due() != 0.00 {
+      db.handovers.put((week, person_id), Handover { due: balance.due() })
+    }
+  }
 }
 
 export mutation reopen(staff: Staff, edit db: State, week: Date) {
   if not db.is_closed(week) { fail calls.invalid("That week is open already.") }
   if db.last_closed() != week {
     fail calls.invalid("Only the latest closed week can be reopened.")
+  }
+
+  for cash in handovers.of_week(db, week) {
+    if cash.is_done {
+      fail calls.invalid(
+        "Some of that week's cash has changed hands. Undo that before you reopen it."
+      )
+    }
+
+    db.handovers.remove((week, cash.person_id))
   }
 
   tips = WeekTips(db, access.supervisor(staff), week)

@@ -11,7 +11,7 @@ import ./tips { found_by }
 with scenarios
 
 // The call that closes the week of this day in March, with the totals as they are now.
-pub fn closing(supervisor: Worker, day: Int) -> ExportCall<()> {
+pub fn closing_call(supervisor: Worker, day: Int) -> ExportCall<()> {
   Server.closing.close(Seen.of(supervisor.client.send(Server.sheet.week_of(march(day))).totals))
 }
 
@@ -19,14 +19,14 @@ pub fn closing(supervisor: Worker, day: Int) -> ExportCall<()> {
 pub fn closed_week() -> Team {
   team = first_week()
   wait(24h)
-  team.sam.client.send(closing(team.sam, 1))
+  team.sam.client.send(closing_call(team.sam, 1))
   team
 }
 
 test "a supervisor closes a week once it's over, and only once" {
   play(() => {
     Team { sam, ana, .. } = first_week()
-    call = closing(sam, 1)
+    call = closing_call(sam, 1)
     expect sam.client.send(call) fails e
       and e.message == "A week can't be closed until its Sunday is over."
     wait(15h)
@@ -45,7 +45,7 @@ test "a week isn't closed on figures that have changed since they were seen" {
   play(() => {
     Team { sam, ana, .. } = first_week()
     wait(24h)
-    call = closing(sam, 1)
+    call = closing_call(sam, 1)
     ana.cleans("102", [3])
     expect sam.client.send(call) fails e and e.message.starts_with("The figures have changed")
   })
@@ -55,7 +55,7 @@ test "a tick that races a closing is either counted or refused" {
   play(() => {
     Team { sam, ana, .. } = first_week()
     wait(24h)
-    (close, tick) = (closing(sam, 1), ana.tick("102", 3))
+    (close, tick) = (closing_call(sam, 1), ana.tick("102", 3))
     simulate(only: [], () => {
       saved = tasks.map_index(3, i => {
         reply = if i == 0 { ana.client.post_call(tick) } else { sam.client.post_call(close) }
@@ -111,7 +111,7 @@ test "what's recorded after its week was closed counts in the next, and only the
     expect [ana.due(8), bo.due(8), cy.due(8)] == [-4.00, -1.00, 5.00]
 
     wait(24h * 7)
-    sam.client.send(closing(sam, 8))
+    sam.client.send(closing_call(sam, 8))
     expect [ana.due(1), ana.due(8), ana.due(15)] == [11.33, -4.00, 0.00]
     expect sam.client.send(Server.closing.reopen(march(1))) fails e
       and e.message == "Only the latest closed week can be reopened."
@@ -122,11 +122,11 @@ test "weeks are closed in order, but one with no tips may be skipped" {
   play(() => {
     Team { sam, .. } = first_week()
     wait(24h * 15)
-    expect sam.client.send(closing(sam, 15)) fails e
+    expect sam.client.send(closing_call(sam, 15)) fails e
       and e.message == "Close the week of March 1 first."
-    sam.client.send(closing(sam, 1))
-    sam.client.send(closing(sam, 15))
-    expect sam.client.send(closing(sam, 8)) fails e
+    sam.client.send(closing_call(sam, 1))
+    sam.client.send(closing_call(sam, 15))
+    expect sam.client.send(closing_call(sam, 8)) fails e
       and e.message == "That week has been closed already."
   })
 }
@@ -138,7 +138,7 @@ test "a reopened week can be corrected and closed again" {
     expect sam.client.send(Server.closing.reopen(march(1))) fails e
       and e.message == "That week is open already."
     ana.cleans("102", [3])
-    sam.client.send(closing(sam, 1))
+    sam.client.send(closing_call(sam, 1))
     expect ana.due(1) == 12.83
   })
 }

@@ -6,6 +6,7 @@ import ./account_mail
 import ./board
 import ./cleanings
 import ./closing
+import ./handovers
 import ./hotel
 import ./people
 import ./reset
@@ -30,6 +31,7 @@ pub fn add(edit router: backend.Router) {
   board.add_routes(edit router)
   cleanings.add_routes(edit router)
   closing.add_routes(edit router)
+  handovers.add_routes(edit router)
   hotel.add_routes(edit router)
   people.add_routes(edit router)
   reset.add_routes(edit router)

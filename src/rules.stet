@@ -9,7 +9,7 @@ pub State is saved_state.Stored {
 
   fn rules(before: State, after: State, edit tx: saved_state.Tx) {
     // A new table won't compile until it's listed here.
-    State { hotel, names, rooms, stays, cleanings, tips, closed_weeks } = after
+    State { hotel, names, rooms, stays, cleanings, tips, closed_weeks, handovers } = after
     is_supervisor = tx.role >= Role.supervisor.rank()
 
     only_own_name = names.all_changes(before.names, (member_id, _, _) => member_id == tx.user_id)
@@ -26,6 +26,9 @@ pub State is saved_state.Stored {
 
     same_weeks = closed_weeks.all_changes(before.closed_weeks, (_, _, _) => false)
     tx.guard_rule("only a supervisor closes or reopens a week", same_weeks or is_supervisor)
+
+    same_cash = handovers.all_changes(before.handovers, (_, _, _) => false)
+    tx.guard_rule("only a supervisor ticks off cash", same_cash or is_supervisor)
 
     own_cleanings = cleanings.all_changes(before.cleanings, (key, _, _) => key.2 == tx.user_id)
     tx.guard_rule("a cleaner can't alter another's cleanings", own_cleanings or is_supervisor)
@@ -49,6 +52,7 @@ pub State is saved_state.Stored {
       "a settled stay and its cleanings don't change",
       stays_stay_settled(before, after),
     )
+    tx.guard_rule("cash that has changed hands isn't forgotten", cash_stays_fixed(before, after))
   }
 
   // These are also tested on all the rows that a new release starts with.
@@ -66,6 +70,12 @@ pub State is saved_state.Stored {
     })
 
     checks.guard_rule("a tip goes only to those who cleaned that room during that stay", are_earned)
+
+    adds_to_zero = after.handovers.all_changes(before.handovers, (key, _, _) => {
+      after.handovers.all().under(key.0).values().sum(handover => handover.due) == 0.00
+    })
+
+    checks.guard_rule("what's handed in for a week is what's received", adds_to_zero)
   }
 }
 
@@ -106,6 +116,21 @@ fn stays_stay_settled(before: State, after: State) -> Bool {
       stay = after.stay_on(key.0, key.1) else return true
       not after.has_settled_tip(stay)
     })
+}
+
+// Handovers come and go only with their week's closing, and one that's done holds it closed.
+fn cash_stays_fixed(before: State, after: State) -> Bool {
+  none_left_behind = after.closed_weeks.all_changes(before.closed_weeks, (week, _, closing) => {
+    closing is not none or after.handovers.count_under(week) == 0
+  })
+
+  none_left_behind and after.handovers.all_changes(before.handovers, (key, old_row, new_row) => {
+    match (old_row, new_row) {
+      (some(was), some(now)) => was.due == now.due
+      (some(was), none) => was.done is none and not after.is_closed(key.0)
+      (none, _) => after.closed_weeks.has(key.0) and not before.is_closed(key.0)
+    }
+  })
 }
 
 // This looks each cleaning up by its key, so it doesn't depend on how the shares were worked out.

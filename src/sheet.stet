@@ -9,6 +9,7 @@ import ./access
 import ./account
 import ./closing { Stage }
 import ./doubts { Doubt }
+import ./handovers { Cash }
 import ./state { State }
 import ./tip_cards { TipCard }
 import ./week_tips { WeekTips }
@@ -22,6 +23,8 @@ pub data Totals { week: Week, lines: List<Line> }
 pub data Sheet {
   totals: Totals,
   stage: Stage,
+  cash: List<Cash>,
+  unfinished_weeks: List<Week>,
   today: Date,
   currency: Currency,
   tips: List<TipCard>,
@@ -40,6 +43,8 @@ export query week_of(staff: Staff, db: State, now: Now, day: Date?) -> Sheet {
   Sheet {
     totals: Totals(db, week, tips),
     stage: closing.stage_of(db, viewer, week, today),
+    cash: handovers.of_week(db, week),
+    unfinished_weeks: handovers.unfinished_weeks(db).filter(other => other != week),
     today,
     currency: db.hotel.currency,
     doubts: if db.is_closed(week) { [] } else { doubts.about(counted + carried_over, today) },

@@ -10,7 +10,7 @@ import server/private_rows { Private }
 import server/saved_state
 import server/store
 import ../share/calendar { Week }
-import ../share/money { Currency, TipAmount }
+import ../share/money { Currency, Money, TipAmount }
 import ./roles { Role }
 import ./sharing { Cleaning, Share, Stay }
 
@@ -81,7 +81,18 @@ pub TipIndexes is store.Indexes<Text, Private<Tip>> {
   }
 }
 
-pub data Closing { by: Text, at: Moment }
+pub data Signature { by: Text, at: Moment }
+
+// What one person receives for a closed week, or hands in if it's below zero.
+pub data Handover { due: Money, done: Signature? = none }
+
+pub data HandoverIndexes { outstanding: store.Index<Text> }  // by person
+
+pub HandoverIndexes is store.Indexes<(Week, Text), Handover> {
+  fn add_keys(edit self, key: (Week, Text), handover: Handover) {
+    if handover.done is none { @outstanding.add(key.1) }
+  }
+}
 
 pub type State {
   pub hotel: Hotel = Hotel {},
@@ -92,7 +103,9 @@ pub type State {
   pub stays: store.Table<Text, Stay, store.InMemory, StayIndexes> = store.Table(),  // by id
   pub cleanings: store.Table<CleaningKey, Tick, store.InMemory, CleaningIndexes> = store.Table(),
   pub tips: store.Table<Text, Private<Tip>, store.InMemory, TipIndexes> = store.Table(),  // by id
-  pub closed_weeks: store.Table<Week, Closing> = store.Table(),
+  pub closed_weeks: store.Table<Week, Signature> = store.Table(),
+  pub handovers: store.Table<(Week, Text), Handover, store.InMemory, HandoverIndexes> =
+    store.Table(),
 }
 
 pub State is store.Tables

@@ -31,14 +31,19 @@ fn sample_state() -> State {
   db.stays.insert("settled", settled_stay())
   db.cleanings.insert(("109", march(1), "ana"), Tick {})
   db.tips.insert("settled", settled_on("ana", settled_stay(), last_week()))
-  db.closed_weeks.insert(last_week(), Closing { by: "sam", at: Moment.epoch() })
+  db.closed_weeks.insert(last_week(), Signature { by: "sam", at: Moment.epoch() })
+  db.handovers.insert((last_week(), "ana"), cash(-2.00))
+  db.handovers.insert((last_week(), "bo"), cash(2.00))
   db
 }
 
 // Returns the name of the rule that stops `user_id` from making this edit, if one does. Sam is a
 // supervisor, and everyone else but the admin is a cleaner.
 fn broken_rule(user_id: Str, make_edit: fn(edit State)) -> Text? {
-  before = sample_state()
+  broken_rule_from(sample_state(), user_id, make_edit)
+}
+
+fn broken_rule_from(before: State, user_id: Str, make_edit: fn(edit State)) -> Text? {
   role = match user_id {
     "admin" => Role.admin
     "sam" => Role.supervisor
@@ -109,14 +114,14 @@ test "a tip's currency never changes" {
 }
 
 test "only a supervisor closes or reopens a week" {
-  closing = Closing { by: "sam", at: Moment.epoch() }
+  closing = Signature { by: "sam", at: Moment.epoch() }
   expect broken_rule("sam", db => db.closed_weeks.put(march(1), closing)) is none
   expect broken_rule("ana", db => db.closed_weeks.put(march(1), closing))
     == "only a supervisor closes or reopens a week"
 }
 
 fn close_with(edit db: State, tip: Private<Tip>) {
-  db.closed_weeks.put(march(1), Closing { by: "sam", at: Moment.epoch() })
+  db.closed_weeks.put(march(1), Signature { by: "sam", at: Moment.epoch() })
   db.tips.put("five", tip)
 }
 
@@ -147,16 +152,13 @@ test "a saved tip's shares add up to it" {
 
 test "a settled tip changes only if its week is reopened" {
   rule = "a settled tip changes only if its week is reopened"
-  expect broken_rule("sam", db => {
-    db.tips.put("settled", tip_of("ana", 1))
-    db.closed_weeks.remove(last_week())
-  }) is none
+  expect broken_rule("sam", db => reopen(edit db)) is none
 
   expect broken_rule("sam", db => db.tips.remove("settled")) == rule
   expect broken_rule("sam", db => db.tips.put("settled", tip_of("ana", 1))) == rule
   expect broken_rule("sam", db => db.closed_weeks.remove(last_week())) == rule
   expect broken_rule("sam", db => {
-    db.closed_weeks.put(march(1), Closing { by: "sam", at: Moment.epoch() })
+    db.closed_weeks.put(march(1), Signature { by: "sam", at: Moment.epoch() })
     db.tips.put("settled", settled_on("ana", settled_stay(), march(1)))
   }) == rule
 
@@ -171,4 +173,40 @@ test "a settled stay and its cleanings don't change" {
   expect broken_rule("ana", db => db.cleanings.remove(("109", march(1), "ana"))) == rule
   expect broken_rule("bo", db => db.cleanings.put(("109", march(1), "bo"), Tick {})) == rule
   expect broken_rule("bo", db => db.cleanings.put(("109", march(2), "bo"), Tick {})) is none
+}
+
+fn cash(due: Money, is_done: Bool = false) -> Handover {
+  Handover { due, done: if is_done { Signature { by: "sam", at: Moment.epoch() } } else { none } }
+}
+
+fn reopen(edit db: State) {
+  db.tips.put("settled", tip_of("ana", 1))
+  db.closed_weeks.remove(last_week())
+  for person in ["ana", "bo"] { db.handovers.remove((last_week(), person)) }
+}
+
+test "only a supervisor ticks off cash" {
+  expect broken_rule("sam", db => db.handovers.put((last_week(), "ana"), cash(-2.00, true))) is none
+  expect broken_rule("ana", db => db.handovers.put((last_week(), "ana"), cash(-2.00, true)))
+    == "only a supervisor ticks off cash"
+}
+
+test "what's handed in for a week is what's received" {
+  expect broken_rule("sam", db => {
+    db.closed_weeks.put(march(1), Signature { by: "sam", at: Moment.epoch() })
+    db.handovers.put((march(1), "ana"), cash(-2.00))
+    db.handovers.put((march(1), "bo"), cash(2.01))
+  }) == "what's handed in for a week is what's received"
+}
+
+test "cash that has changed hands isn't forgotten" {
+  rule = "cash that has changed hands isn't forgotten"
+  expect broken_rule("sam", db => {
+    db.handovers.put((last_week(), "ana"), cash(-1.00))
+    db.handovers.put((last_week(), "bo"), cash(1.00))
+  }) == rule
+
+  var paid = sample_state()
+  paid.handovers.put((last_week(), "bo"), cash(2.00, is_done: true))
+  expect broken_rule_from(paid, "sam", db => reopen(edit db)) == rule
 }

@@ -3,12 +3,17 @@ import time { Date }
 import server/backend { Now, User }
 import ../share/calendar { Week }
 import ../share/money { Currency, Money }
-import ./access { FoundTip }
+import ./access { FoundTip, Viewer }
 import ./account { Named }
 import ./balances { Balance }
 import ./state { State }
 import ./tip_cards { TipCard }
 import ./week_tips { WeekTips }
+
+pub data Receipt { by: Text, on: Date }
+
+// A week that's over, and whose cash hasn't changed hands.
+pub data Reminder { key week: Week, due: Money, is_closed: Bool }
 
 pub data Statement {
   person: Named,
@@ -19,6 +24,8 @@ pub data Statement {
   found: Money,
   earned: Money,
   due: Money,
+  receipt: Receipt?,
+  other_weeks: List<Reminder>,
   tips: List<TipCard>,
   carried_over: List<TipCard>,
 }
@@ -41,6 +48,8 @@ export query of(user: User, db: State, now: Now, day: Date?, person_id: Text?) -
     found: balance.found,
     earned: balance.earned,
     due: balance.due(),
+    receipt: receipt_for(db, id, week),
+    other_weeks: reminders_for(db, viewer, id, today).filter(other => other.week != week),
     tips: cards_for(db, id, tips.counted),
     carried_over: cards_for(db, id, tips.carried_over),
   }
@@ -49,4 +58,24 @@ export query of(user: User, db: State, now: Now, day: Date?, person_id: Text?) -
 // A supervisor may see every tip, but a statement has only those of the person that it's for.
 fn cards_for(db: State, person_id: Str, tips: [FoundTip]) -> List<TipCard> {
   tips.filter(found => found.involves(person_id)).map(found => TipCard(db, found))
+}
+
+fn receipt_for(db: State, person_id: Str, week: Week) -> Receipt? {
+  done = try db.handovers.get((week, person_id))?.done
+  Receipt { by: account.name_of(db, done.by), on: db.hotel.date_at(done.at) }
+}
+
+fn reminders_for(db: State, viewer: Viewer, person_id: Str, today: Date) -> List<Reminder> {
+  var reminders = db.handovers.all_with_key(it => it.outstanding, person_id).map(row => {
+    Reminder { week: row.key().0, due: row.value().due, is_closed: true }
+  })
+
+  for week, tips in week_tips.open_weeks(db, viewer) {
+    due = (tips.balances().get(person_id) else Balance {}).due()
+    if week < today.monday() and due != 0.00 {
+      reminders.push(Reminder { week, due, is_closed: false })
+    }
+  }
+
+  reminders.sorted_by(reminder => reminder.week)
 }

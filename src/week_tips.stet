@@ -29,9 +29,15 @@ fn unsettled(db: State, viewer: Viewer) -> List<FoundTip> {
   viewer.tips(db, db.tips.all_by(it => it.unsettled).keys())
 }
 
-// The earliest open week in which one of the viewer's tips counts.
-pub fn first_unsettled_week(db: State, viewer: Viewer) -> Week? {
-  unsettled(db, viewer).filter_map(found => found.standing.payout()?.week).min()
+// The open weeks in which any of the viewer's tips count.
+pub fn open_weeks(db: State, viewer: Viewer) -> Map<Week, WeekTips> {
+  var weeks = Map<Week, WeekTips>()
+  for found in unsettled(db, viewer) {
+    payout = found.standing.payout() else continue
+    weeks.get_or_insert(payout.week, WeekTips { counted: [], carried_over: [] }).counted.push(found)
+  }
+
+  weeks
 }
 
 pub fn WeekTips.balances(self) -> Map<Text, Balance> {

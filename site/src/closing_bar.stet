@@ -35,9 +35,9 @@ pub view ClosingBar(shown: Sheet) {
         <p>"This week is over. Close it once everyone has recorded their rooms."</p>
         <button class="primary" on.click={await close()}>"Close the week"</button>
       }
-      :closed(is_latest) => {
+      :closed(may_reopen) => {
         <p>"This week is closed, so its shares are final."</p>
-        if is_latest { <button on.click={await reopen()}>"Reopen"</button> }
+        if may_reopen { <button on.click={await reopen()}>"Reopen"</button> }
       }
     }
   </div>

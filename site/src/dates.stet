@@ -9,6 +9,8 @@ pub fn short_day(day: Date) -> Text {
   "{locale.date(day, :short_weekday)}, {locale.date(day, :month_and_day)}"
 }
 
+pub fn week_name(week: Week) -> Text { "Week of {locale.date(week, :month_and_day)}" }
+
 pub fn week_span(week: Week) -> Text {
   "{locale.date(week, :month_and_day)} – {locale.date(sunday_of(week))}"
 }

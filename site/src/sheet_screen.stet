@@ -5,7 +5,7 @@ import ../../src/sheet { Sheet }
 import ./amounts { written }
 import ./balance_table { BalanceTable }
 import ./closing_bar { ClosingBar }
-import ./dates { WeekPicker, short_day, week_span }
+import ./dates { WeekPicker, short_day, week_name, week_span }
 import ./layout { Shell }
 import ./tip_list { TipList }
 
@@ -18,6 +18,14 @@ view SheetScreen(edit week: Date? = none) at "/settle" in Shell {
     <WeekPicker week={@shown.totals.week} today={@shown.today} on.pick={@week = value}/>
   </header>
   <ClosingBar shown={@shown} key={@shown.totals.week}/>
+  if not @shown.unfinished_weeks.is_empty() {
+    <p class="row">
+      "Cash has still to change hands for:"
+      for other in @shown.unfinished_weeks key other {
+        <a href="/settle?week={other}">{week_name(other)}</a>
+      }
+    </p>
+  }
   if @shown.tips.is_empty() {
     <p class="empty">"No tips from this week's checkouts."</p>
   } else {
@@ -48,8 +56,10 @@ view SheetScreen(edit week: Date? = none) at "/settle" in Shell {
 
 view Figures(shown: Sheet) {
   lines = shown.totals.lines
-  to_collect = lines.filter(line => line.due < 0.00).sum(line => -line.due)
-  to_pay = lines.filter(line => line.due > 0.00).sum(line => line.due)
+  done = shown.cash.filter(cash => cash.is_done).map(cash => cash.person_id)
+  still_due = lines.filter(line => not done.has(line.person_id)).map(line => line.due)
+  to_collect = still_due.filter(due => due < 0.00).sum(due => -due)
+  to_pay = still_due.filter(due => due > 0.00).sum(due => due)
 
   <dl class="stats">
     <div>

@@ -1,9 +1,10 @@
 // Where a cleaner sees what to hand in or receive for a week. A supervisor can open anyone's.
+import locale
 import time { Date }
 import ../../src/account
 import ../../src/statement { Statement }
 import ./amounts { written }
-import ./dates { WeekPicker, week_span }
+import ./dates { WeekPicker, week_name, week_span }
 import ./layout { Shell }
 import ./person_picker { PersonPicker }
 import ./tip_list { TipList }
@@ -25,6 +26,7 @@ view StatementScreen(edit week: Date? = none, edit person: Text? = none) at "/ti
   <div class="columns">
     <section class="stack">
       <Envelope shown={@shown} is_own={@is_own}/>
+      if not @shown.other_weeks.is_empty() { <OtherWeeks shown={@shown}/> }
     </section>
     <section class="wide stack">
       <h2>"Tips in this week"</h2>
@@ -73,14 +75,44 @@ view Envelope(shown: Statement, is_own: Bool) {
 }
 
 fn verdict(shown: Statement, is_own: Bool) -> Text {
-  verb = if shown.due > 0.00 { "receive" } else { "hand in" }
+  is_owed = shown.due > 0.00
+  if shown.receipt is not none {
+    who = if is_own { "You" } else { shown.person.name }
+    return "{who} {if is_owed { "received" } else { "handed in" }}"
+  }
+
+  verb = if is_owed { "receive" } else { "hand in" }
   if is_own { "You {verb}" } else { "{shown.person.name} is to {verb}" }
 }
 
 fn note(shown: Statement) -> Text {
+  if shown.receipt is some(receipt) {
+    return "{receipt.by} ticked this off on {locale.date(receipt.on)}."
+  }
+
   if not shown.is_closed {
     return "So far. This can change until a supervisor closes the week."
   }
 
-  "This week is closed, so this is final."
+  if shown.due > 0.00 { return "This week is closed. Ask a supervisor for the cash." }
+  if shown.due < 0.00 { return "This week is closed. Give the cash to a supervisor." }
+  "This week is closed."
+}
+
+view OtherWeeks(shown: Statement) {
+  <h2>"Still to settle"</h2>
+  <ul class="list other-weeks">
+    for other in shown.other_weeks {
+      verb = if other.due > 0.00 { "Receive" } else { "Hand in" }
+      <li>
+        <div>
+          <a href="/tips?week={other.week}&person={shown.person.id}">{week_name(other.week)}</a>
+          <small>
+            if other.is_closed { "Closed" } else { "Not closed yet" }
+          </small>
+        </div>
+        <b>"{verb} {written(other.due.abs(), shown.currency)}"</b>
+      </li>
+    }
+  </ul>
 }
