@@ -6,7 +6,7 @@ import server/private_rows
 import ./roles { Role }
 import ./sharing { Stay }
 import ./standing { Standing }
-import ./state { State, Tip }
+import ./state { Correction, State, Tip }
 import ./stays
 
 // Who is asking. Only this module can make one, so nobody can ask as someone else.
@@ -73,4 +73,13 @@ pub fn Viewer.tips(self, db: State, ids: [Text]) -> List<FoundTip> {
   ids
     .filter_map(id => @tip(db, id))
     .sorted_by(found => (found.tip.day, copy found.tip.room, found.tip.amount))
+}
+
+// Returns the changes that supervisors have made to this person's records, newest first.
+pub fn Viewer.corrections_to(self, db: State, person_id: Str) -> List<Correction> {
+  claim if not result.is_empty() { person_id == @id or @is_supervisor }
+
+  if person_id != @id and not @is_supervisor { return [] }
+  rows = db.corrections.all().under(person_id).reversed().values()
+  rows.filter_map(stored => stored.read(private_rows.read_as(person_id)))
 }

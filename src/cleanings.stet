@@ -2,10 +2,11 @@
 import calls
 import server/backend { Tx }
 import ./access
+import ./corrections
 import ./hotel
 import ./rooms
 import ./sharing
-import ./state { State, Tick }
+import ./state { Change, State, Tick }
 
 pub type Cleaning = sharing.Cleaning
 
@@ -27,4 +28,7 @@ export mutation set_done(edit db: State, edit tx: Tx, cleaning: Cleaning, is_don
   } else {
     db.cleanings.remove((room, day, cleaner))
   }
+
+  change: Change = if is_done { :cleaning_added } else { :cleaning_removed }
+  corrections.record(edit db, edit tx, cleaner, room, day, change)
 }

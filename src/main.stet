@@ -17,9 +17,10 @@ import ./people
 import ./routes
 import ./state { database }
 
-// Only these can look inside a saved tip. The rules send nothing to anyone.
+// Only these can look inside a saved tip or correction. The rules send nothing to anyone.
 claim never uses private_rows.read_as except [
   access.Viewer.tip,
+  access.Viewer.corrections_to,
   state.State.rules,
   state.State.invariants,
 ]

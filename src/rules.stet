@@ -9,7 +9,8 @@ pub State is saved_state.Stored {
 
   fn rules(before: State, after: State, edit tx: saved_state.Tx) {
     // A new table won't compile until it's listed here.
-    State { hotel, names, rooms, stays, cleanings, tips, closed_weeks, handovers } = after
+    State { hotel, names, rooms, stays, cleanings, tips, closed_weeks, handovers, corrections } =
+      after
     is_supervisor = tx.role >= Role.supervisor.rank()
 
     only_own_name = names.all_changes(before.names, (member_id, _, _) => member_id == tx.user_id)
@@ -53,6 +54,12 @@ pub State is saved_state.Stored {
       stays_stay_settled(before, after),
     )
     tx.guard_rule("cash that has changed hands isn't forgotten", cash_stays_fixed(before, after))
+
+    are_told = owners_are_told(before, after, tx.user_id)
+    tx.guard_rule("nobody's records are changed without a note to them", are_told)
+
+    notes_stay = corrections.all_old_rows(before.corrections, _ => false)
+    tx.guard_rule("a note of a correction is never changed", notes_stay)
   }
 
   // These are also tested on all the rows that a new release starts with.
@@ -131,6 +138,34 @@ fn cash_stays_fixed(before: State, after: State) -> Bool {
       (none, _) => after.closed_weeks.has(key.0) and not before.is_closed(key.0)
     }
   })
+}
+
+fn owners_are_told(before: State, after: State, user_id: Str) -> Bool {
+  after.cleanings.all_changes(
+    before.cleanings,
+    (key, _, _) => is_told(before, after, user_id, key.2),
+  )
+    and after.tips.all_changes(before.tips, (_, old_tip, new_tip) => {
+      // Closing and reopening change only how a tip is shared.
+      if old_tip.map(stored => as_found(stored)) == new_tip.map(stored => as_found(stored)) {
+        return true
+      }
+
+      if old_tip is some(stored) and not is_told(before, after, user_id, stored.owner) {
+        return false
+      }
+
+      if new_tip is some(stored) { is_told(before, after, user_id, stored.owner) } else { true }
+    })
+}
+
+fn as_found(stored: Private<Tip>) -> (Text, Tip) {
+  (stored.owner, Tip { ..opened(stored), payout: none })
+}
+
+fn is_told(before: State, after: State, user_id: Str, owner_id: Str) -> Bool {
+  owner_id == user_id
+    or after.corrections.count_under(owner_id) > before.corrections.count_under(owner_id)
 }
 
 // This looks each cleaning up by its key, so it doesn't depend on how the shares were worked out.

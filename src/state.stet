@@ -94,6 +94,11 @@ pub HandoverIndexes is store.Indexes<(Week, Text), Handover> {
   }
 }
 
+pub type Change = cleaning_added | cleaning_removed | tip_added(Money) | tip_removed(Money)
+
+// A change that a supervisor made to someone else's records. That person owns the row.
+pub data Correction { room: Text, day: Date, change: Change, signed: Signature }
+
 pub type State {
   pub hotel: Hotel = Hotel {},
 
@@ -106,6 +111,7 @@ pub type State {
   pub closed_weeks: store.Table<Week, Signature> = store.Table(),
   pub handovers: store.Table<(Week, Text), Handover, store.InMemory, HandoverIndexes> =
     store.Table(),
+  pub corrections: store.Table<(Text, Text), Private<Correction>> = store.Table(),  // by person
 }
 
 pub State is store.Tables

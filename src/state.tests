@@ -34,6 +34,7 @@ fn sample_state() -> State {
   db.closed_weeks.insert(last_week(), Signature { by: "sam", at: Moment.epoch() })
   db.handovers.insert((last_week(), "ana"), cash(-2.00))
   db.handovers.insert((last_week(), "bo"), cash(2.00))
+  db.corrections.insert(("ana", "old"), note_to("ana"))
   db
 }
 
@@ -86,8 +87,7 @@ test "no two stays in a room share a night" {
 
 test "a cleaner can't alter another's cleanings" {
   rule = "a cleaner can't alter another's cleanings"
-  expect broken_rule(each("ana", "sam"), db => db.cleanings.remove(("101", march(3), "ana")))
-    is none
+  expect broken_rule("ana", db => db.cleanings.remove(("101", march(3), "ana"))) is none
   expect broken_rule("bo", db => db.cleanings.remove(("101", march(3), "ana"))) == rule
   expect broken_rule("bo", db => db.cleanings.put(("102", march(3), "ana"), Tick {})) == rule
 }
@@ -102,7 +102,7 @@ test "nothing is recorded for a day that hasn't come" {
 
 test "a cleaner can't alter another's tips" {
   rule = "a cleaner can't alter another's tips"
-  expect broken_rule(each("ana", "sam"), db => db.tips.remove("five")) is none
+  expect broken_rule("ana", db => db.tips.remove("five")) is none
   expect broken_rule("bo", db => db.tips.remove("five")) == rule
   expect broken_rule("bo", db => db.tips.put("five", tip_of("bo", 3))) == rule
   expect broken_rule("bo", db => db.tips.put("new", tip_of("ana", 3))) == rule
@@ -137,6 +137,7 @@ test "a tip goes only to those who cleaned that room during that stay" {
   (room, day) = each(("101", 1), ("101", 4), ("102", 3))
   expect broken_rule("sam", db => {
     db.cleanings.put((room, march(day), "bo"), Tick {})
+    tell(edit db, "bo")
     close_with(edit db, settled_on("bo", stay, march(1)))
   }) == rule
 }
@@ -180,7 +181,7 @@ fn cash(due: Money, is_done: Bool = false) -> Handover {
 }
 
 fn reopen(edit db: State) {
-  db.tips.put("settled", tip_of("ana", 1))
+  db.tips.put("settled", Private("ana", Tip { room: "109", day: march(1), amount: 5.00 }))
   db.closed_weeks.remove(last_week())
   for person in ["ana", "bo"] { db.handovers.remove((last_week(), person)) }
 }
@@ -209,4 +210,32 @@ test "cash that has changed hands isn't forgotten" {
   var paid = sample_state()
   paid.handovers.put((last_week(), "bo"), cash(2.00, is_done: true))
   expect broken_rule_from(paid, "sam", db => reopen(edit db)) == rule
+}
+
+fn note_to(person: Str) -> Private<Correction> {
+  signed = Signature { by: "sam", at: Moment.epoch() }
+  Private(person, Correction { room: "101", day: march(3), change: :cleaning_removed, signed })
+}
+
+fn tell(edit db: State, person: Str) { db.corrections.put((person, "new"), note_to(person)) }
+
+test "nobody's records are changed without a note to them" {
+  (change, told) = (each(0..4), each("ana", "bo"))
+  broken = broken_rule("sam", db => {
+    tell(edit db, told)
+    match change {
+      0 => { db.cleanings.remove(("101", march(3), "ana")) }
+      1 => { db.tips.remove("five") }
+      2 => { db.tips.put("five", tip_of("ana", 2)) }
+      else => { db.tips.put("new", tip_of("ana", 2)) }
+    }
+  })
+
+  expect broken
+    == if told == "ana" { none } else { "nobody's records are changed without a note to them" }
+}
+
+test "a note of a correction is never changed" {
+  expect broken_rule(each("ana", "sam"), db => db.corrections.remove(("ana", "old")))
+    == "a note of a correction is never changed"
 }

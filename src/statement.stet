@@ -6,6 +6,7 @@ import ../share/money { Currency, Money }
 import ./access { FoundTip, Viewer }
 import ./account { Named }
 import ./balances { Balance }
+import ./corrections { Notice }
 import ./state { State }
 import ./tip_cards { TipCard }
 import ./week_tips { WeekTips }
@@ -28,6 +29,7 @@ pub data Statement {
   other_weeks: List<Reminder>,
   tips: List<TipCard>,
   carried_over: List<TipCard>,
+  corrections: List<Notice>,
 }
 
 // With no `day` it's this week, and with no `person_id` it's the user's own.
@@ -52,6 +54,7 @@ export query of(user: User, db: State, now: Now, day: Date?, person_id: Text?) -
     other_weeks: reminders_for(db, viewer, id, today).filter(other => other.week != week),
     tips: cards_for(db, id, tips.counted),
     carried_over: cards_for(db, id, tips.carried_over),
+    corrections: corrections.in_week(db, viewer, id, week),
   }
 }
 

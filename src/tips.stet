@@ -7,6 +7,7 @@ import server/backend { Tx }
 import server/private_rows { Private }
 import ../share/money { TipAmount }
 import ./access
+import ./corrections
 import ./hotel
 import ./rooms
 import ./state { State, Tip }
@@ -23,6 +24,7 @@ export mutation add(
   rooms.check_exists(db, room)
   hotel.check_has_come(db, tx.now, day)
   db.tips.insert(new_id(edit tx), Private(finder_id, Tip { room, day, amount }))
+  corrections.record(edit db, edit tx, finder_id, room, day, :tip_added(amount))
 }
 
 // The store's own ids count up, so the gaps between them would tell of other people's tips.
@@ -38,4 +40,6 @@ export mutation remove(edit db: State, edit tx: Tx, id: Text) {
   }
 
   db.tips.remove(id)
+  Tip { room, day, amount, .. } = found.tip
+  corrections.record(edit db, edit tx, found.finder_id, room, day, :tip_removed(amount))
 }

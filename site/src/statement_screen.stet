@@ -4,7 +4,7 @@ import time { Date }
 import ../../src/account
 import ../../src/statement { Statement }
 import ./amounts { written }
-import ./dates { WeekPicker, week_name, week_span }
+import ./dates { WeekPicker, short_day, week_name, week_span }
 import ./layout { Shell }
 import ./person_picker { PersonPicker }
 import ./tip_list { TipList }
@@ -27,6 +27,7 @@ view StatementScreen(edit week: Date? = none, edit person: Text? = none) at "/ti
     <section class="stack">
       <Envelope shown={@shown} is_own={@is_own}/>
       if not @shown.other_weeks.is_empty() { <OtherWeeks shown={@shown}/> }
+      if not @shown.corrections.is_empty() { <Corrections shown={@shown}/> }
     </section>
     <section class="wide stack">
       <h2>"Tips in this week"</h2>
@@ -113,6 +114,18 @@ view OtherWeeks(shown: Statement) {
         </div>
         <b>"{verb} {written(other.due.abs(), shown.currency)}"</b>
       </li>
+    }
+  </ul>
+}
+
+view Corrections(shown: Statement) {
+  <h2>"Changed by a supervisor"</h2>
+  <ul class="list corrections">
+    for i, notice in shown.corrections key i {
+      verb = if notice.is_removal { "removed" } else { "recorded" }
+      what =
+        notice.tip.map(tip => Text("{written(tip, shown.currency)} found in")) else "a cleaning of"
+      <li>"{notice.by} {verb} {what} room {notice.room} on {short_day(notice.day)}."</li>
     }
   </ul>
 }
