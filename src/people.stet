@@ -1,9 +1,11 @@
-// What staff and admins do to other people's accounts. Each can change those of a lower rank, and
-// admins can also demote or disable each other. Nobody can change their own, so an admin is always
-// left.
+// What supervisors and admins do to other people's accounts. Each can change those of a lower rank,
+// and admins can also demote or disable each other. Nobody can change their own, so an admin is
+// always left.
 //
 // Nothing here sets a password or an address, since whoever can do that can sign in as anyone, and
 // read what's private to them. People choose their own passwords, by a link that's mailed to them.
+import calls
+import fields
 import unicode
 import server/backend { After, Staff, Tx }
 import server/members
@@ -37,6 +39,8 @@ pub data Person {
   may_change: Bool,
 }
 
+pub Person is fields.Fields
+
 export query list(staff: Staff) -> List<Person> {
   database.members().list().items.map(member => Person {
     id: member.id,
@@ -69,14 +73,33 @@ Invitation is backend.Change {
     if @role is not :cleaner { roles.check_at_least(staff.role, :admin) }
     member = password_reset.invite(edit tx, @email, members.as_staff(staff), database)
     members.set_role(edit tx, member.id, @role.rank(), members.as_staff(staff), database)
+    check_name_is_free(db, member.id, @name)
     db.names.put(member.id, @name)
+  }
+}
+
+// Cash is handed over by name, so two people can't have the same one.
+fn check_name_is_free(db: State, id: Str, name: Str) {
+  for row in db.names.all() {
+    if row.key() != id and unicode.name_key(row.value()) == unicode.name_key(name) {
+      fail calls.invalid("Someone has that name already. Add a surname.", field: "name")
+    }
   }
 }
 
 // Removes someone who hasn't accepted, which ends their link and frees their address.
 export mutation withdraw(staff: Staff, edit db: State, edit tx: Tx, id: Text) {
   members.withdraw_invitation(edit tx, id, members.as_staff(staff), database)
+  if has_records(db, id) {
+    fail calls.invalid("Rooms or tips have been recorded for them, so disable them instead.")
+  }
+
   db.names.remove(id)
+}
+
+fn has_records(db: State, id: Str) -> Bool {
+  db.cleanings.all_by(it => it.cleaner).under(id).count() > 0
+    or db.tips.all_by(it => it.finder).under(id).count() > 0
 }
 
 export mutation set_role(staff: Staff, edit _db: State, edit tx: Tx, id: Text, role: Role) {

@@ -5,6 +5,8 @@ import ./main { play }
 import ./people
 import ./reset
 import ./roles { Role }
+import ./team { Team, Worker, first_week, team_on }
+import ./sheet
 
 // Returns someone whom the admin has invited, and their account's id.
 pub fn invited(name: Str, role: Role = :cleaner) -> (TestClient, Text) {
@@ -33,9 +35,11 @@ test "an admin invites someone as a supervisor, demotes them, and disables them"
 
     ann = signed_in("ann")
     expect ann.send(Server.people.list()).size == 2
-    office.click("Make ann@example.com cleaner")
+    office.click("Actions for ann")
+    office.click("Make cleaner")
     expect ann.send(Server.people.list()) fails e and e.kind is :forbidden
-    office.click("Disable ann@example.com")
+    office.click("Actions for ann")
+    office.click("Disable")
     expect ann.send(Server.people.list()) fails e and e.kind is :signed_out
   })
 }
@@ -57,5 +61,42 @@ test "an admin can disable another, even the first, but not themselves" with sce
     ann.send(Server.people.set_disabled(id_of(ann, "admin"), true))
     expect first.send(Server.people.list()) fails e and e.kind is :signed_out
     expect ann.send(Server.people.set_disabled(ann_id, true)) fails e and e.kind is :forbidden
+  })
+}
+
+test "two people can't have the same name, though one can be invited again" with scenarios {
+  play(() => {
+    admin = signed_in("admin")
+    for _ in 0..2 {
+      admin.send(Server.people.invite("Maria", "maria@example.com", :cleaner))
+    }
+
+    expect admin.send(Server.people.invite("MARIA", "m2@example.com", :cleaner)) fails e
+      and e.message == "Someone has that name already. Add a surname."
+    expect admin.send(Server.people.list()).size == 2
+  })
+}
+
+test "an invitation can't be withdrawn while work is recorded under it" with scenarios {
+  play(() => {
+    sam = team_on(1).sam.client
+    sam.send(Server.people.invite("Di", "di@example.com", :cleaner))
+    di = Worker { client: anonymous(), id: id_of(sam, "di") }
+    sam.send(di.tick("101", 1))
+    expect sam.send(Server.people.withdraw(di.id)) fails e
+      and e.message.contains("disable them instead")
+    sam.send(di.tick("101", 1, is_done: false))
+    sam.send(Server.people.withdraw(di.id))
+    expect sam.send(di.tick("101", 1)) fails e and e.message == "That person isn't on the team."
+  })
+}
+
+test "a cleaner who has left is locked out, but is still owed their share" with scenarios {
+  play(() => {
+    Team { sam, ana, .. } = first_week()
+    sam.client.send(Server.people.set_disabled(ana.id, true))
+    expect ana.due() fails e and e.kind is :signed_out
+    line = copy sam.client.send(Server.sheet.week_of(none)).totals.lines[0]
+    expect line.name == "Ana" and line.due == 11.33
   })
 }

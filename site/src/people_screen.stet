@@ -1,4 +1,9 @@
-// The staff's list of accounts. For anyone else the query is refused, and they get the error page.
+// The supervisors' list of accounts. For anyone else the query is refused, and they get the error
+// page.
+import icons { Icon }
+import extra/data_table
+import widgets/menus
+import widgets/toasts
 import ../../src/account
 import ../../src/people { Person }
 import ../../src/roles { Role }
@@ -7,71 +12,94 @@ import ./layout { Field, Shell }
 view PeopleScreen() at "/people" in Shell {
   live everyone = await Server.people.list()
   live me = await Server.account.me()
-  live is_admin = @me.is_admin
+  live columns = [
+    data_table.column("name", "Name"),
+    data_table.column("email", "Email"),
+    data_table.column("role", "Role"),
+    data_table.actions_column("Actions"),
+  ]
+  live table = data_table.table(@everyone, person => person.id, @columns, default_sort: "name")
 
   <title>"People"</title>
   <h1>"People"</h1>
-  <ul class="list">
-    for person in @everyone { <PersonRow person={person} is_admin={@is_admin}/> }
-  </ul>
-  <h2>"Invite someone"</h2>
+  <div class="columns">
+    <section class="wide">
+      <data_table.DataTable table={@table} label="People" class="in-pane">
+        view cell(person, field) {
+          match field {
+            "name" => <Name person={person}/>
+            "role" => "{role_label(person.role)}"
+            "actions" => <Actions person={person} is_admin={@me.is_admin}/>
+            else => "{person.email}"
+          }
+        }
+      </data_table.DataTable>
+    </section>
+    <section><InviteForm is_admin={@me.is_admin}/></section>
+  </div>
+}
+
+table role_label(role: Role) -> Str {
+  :cleaner    => "Cleaner"
+  :supervisor => "Supervisor"
+  :admin      => "Admin"
+}
+
+view Name(person: Person) {
+  "{person.name} "
+  if person.is_invited { <span class="badge warning">"Invited"</span> }
+  if person.is_disabled { <span class="badge">"Disabled"</span> }
+}
+
+view Actions(person: Person, is_admin: Bool) {
+  <menus.Menu class="ghost icon" aria-label="Actions for {person.name}">
+    view label() { <Icon name={icons.ellipsis}/> }
+    <menus.MenuLink href="/day?person={person.id}">"See their rooms"</menus.MenuLink>
+    <menus.MenuLink href="/tips?person={person.id}">"See their tips"</menus.MenuLink>
+    if person.may_change {
+      for role in Role.all.filter(it => is_admin and it != person.role) key role {
+        <menus.MenuItem on.click={await Server.people.set_role(person.id, role)}>
+          "Make {role.name}"
+        </menus.MenuItem>
+      }
+      <menus.MenuItem
+        on.click={await Server.people.set_disabled(person.id, not person.is_disabled)}
+      >
+        if person.is_disabled { "Enable" } else { "Disable" }
+      </menus.MenuItem>
+      if person.is_invited {
+        <menus.MenuItem on.click={await Server.people.withdraw(person.id)}>
+          "Withdraw invitation"
+        </menus.MenuItem>
+      }
+    }
+  </menus.Menu>
+}
+
+view InviteForm(is_admin: Bool) {
   <form
     class="card"
+    key={1}
     on.submit={
       await Server.people.invite(form)
       form.reset()
+      toasts.show("They've been emailed a link to choose a password.", kind: :success)
     }
   >
+    <h2>"Invite someone"</h2>
     <Field label="Their name" name="name" required autocomplete="off"/>
     <Field label="Their email" name="email" type="email" required autocomplete="off"/>
     <label>
       "Their role"
       <select name="role">
-        for role in Role.all.filter(it => @is_admin or it is :cleaner) key role {
-          <option value={role}>{role.name}</option>
+        for role in Role.all.filter(it => is_admin or it is :cleaner) key role {
+          <option value={role}>{role_label(role)}</option>
         }
       </select>
     </label>
-    if @is_admin {
+    if is_admin {
       <p class="muted">"An admin can demote or disable any other admin, including you."</p>
     }
     <button class="primary">"Invite"</button>
   </form>
-}
-
-view PersonRow(person: Person, is_admin: Bool) {
-  <li tabindex="-1">
-    <div>
-      "{person.name} ({person.email})"
-      <small>
-        {person.role.name}
-        if person.is_invited { ", invited" }
-      </small>
-    </div>
-    if person.may_change {
-      for role in Role.all.filter(it => is_admin and it != person.role) key role {
-        <button
-          aria-label="Make {person.email} {role.name}"
-          on.click={await Server.people.set_role(person.id, role)}
-        >
-          "Make {role.name}"
-        </button>
-      }
-      verb = if person.is_disabled { "Enable" } else { "Disable" }
-      <button
-        aria-label="{verb} {person.email}"
-        on.click={await Server.people.set_disabled(person.id, not person.is_disabled)}
-      >
-        {verb}
-      </button>
-      if person.is_invited {
-        <button
-          aria-label="Delete {person.email}"
-          on.click={await Server.people.withdraw(person.id)}
-        >
-          "Delete"
-        </button>
-      }
-    }
-  </li>
 }
