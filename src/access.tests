@@ -1,16 +1,23 @@
+import calls { Seen }
 import server/access_test { Customer }
-import server/scenarios { anonymous }
+import server/request_search
+import server/scenarios { TestClient, anonymous }
 import server/two_worlds
 import ./account { joined, signed_in }
+import ./closing { closing_call }
 import ./main { play }
-import ./sharing { march }
 import ./people { invited }
 import ./rooms
-import ./tips
+import ./sharing { march }
+import ./sheet { Totals }
+import ./stays { in_march }
+import ./team { Team, team_on }
+import ./tips { found_by }
+import ./statement
+import ./workday
 
 // This fails if a user can see or change what's another's, or use what's only for staff. It finds
-// each export by itself, so keep it when you replace the example. If the app is meant to share
-// something, list that here.
+// each export by itself. What the app is meant to share is listed here.
 test "each route keeps users apart" with scenarios {
   set_time_limit(5m)
   access_test.run(play, set_up_users, [
@@ -23,9 +30,8 @@ test "each route keeps users apart" with scenarios {
   ])
 }
 
-// The test above lets a `:shared` route send anything. This one plays a scene twice, changing only
-// a secret, and fails if any route then sends an outsider something different. Copy it for each
-// thing that your app hides, such as a private title or a bid.
+// The test above lets a `:shared` route send anything. These play a scene twice, changing only a
+// secret, and fail if any route then sends an outsider something different.
 test "only staff can tell what a member's email address is" with scenarios {
   set_time_limit(5m)
   two_worlds.run(play, worlds => {
@@ -36,7 +42,58 @@ test "only staff can tell what a member's email address is" with scenarios {
       () => admin.post_call(Server.people.invite("Ann", "ann@example.com", :cleaner)),
       () => admin.post_call(Server.people.invite("Ann", "amy@example.com", :cleaner)),
     )
+
+    try_supervisors_calls([bo, anonymous()])
   })
+}
+
+// Ana cleaned room 102 before its guest came and after they left, but not during their stay.
+test "a cleaner can't tell that there's a tip which they neither found nor share in"
+    with scenarios {
+  set_time_limit(5m)
+  is_settled = each(false, true)
+  two_worlds.run(play, worlds => {
+    Team { sam, ana, cy, .. } = team_on(8)
+    sam.enters_stay("102", 2, 4)
+    ana.cleans("102", [2, 5])
+    cy.cleans("102", [3, 4])
+
+    // If the week were open, Ana could tick a day of the stay, and would then share in its tip.
+    if not is_settled { sam.client.send(closing_call(sam, 1)) }
+    _ = worlds.secretly(
+      owner: cy.client,
+      outsiders: [ana.client, anonymous()],
+      () => cy.client.post_call(Server.tips.add(cy.id, march(4), "102", 6.00)),
+    )
+
+    ana.finds(1.00, "102", 5)
+    if is_settled { sam.client.send(closing_call(sam, 1)) }
+    _ = ana.client.post_call(ana.tick("102", 3))
+    _ = ana.client.post_call(Server.tips.remove(found_by(ana, 5)[0].id))
+    for day in [1, 4, 8] {
+      for person in [copy ana.id, copy cy.id] {
+        _ = ana.client.post_call(Server.statement.of(march(day), person))
+        _ = ana.client.post_call(Server.workday.of(march(day), person))
+      }
+    }
+
+    try_supervisors_calls([ana.client, anonymous()])
+  })
+}
+
+// `two_worlds` can't make up arguments for these.
+fn try_supervisors_calls(outsiders: [TestClient]) {
+  for outsider in outsiders {
+    _ = outsider.post_call(Server.stays.add(in_march("102", 2, 4)))
+    _ = outsider.post_call(Server.closing.close(Seen.of(Totals { week: march(1), lines: [] })))
+    _ = outsider.post_call(Server.closing.reopen(march(1)))
+  }
+}
+
+// This doesn't get as far as closing a week.
+test "no request breaks a rule or crashes" (seed: request_search.Seed) with scenarios {
+  set_time_limit(5m)
+  request_search.run(play, seed, set_up_users)
 }
 
 // List what a lower role may use after `except`, so that a route that's added later is refused too.
