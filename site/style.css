@@ -7,7 +7,7 @@
   --radius: 10px;
   --font-size: 16px;
   --font-heading: "Iowan Old Style", "Palatino Linotype", Palatino, Georgia, serif;
-  --tint: color-mix(in oklab, var(--primary) 11%, var(--background));
+  --tint: light-dark(#f3e3ec, #3d1d30);
   --brass: light-dark(#6b4a00, #f7d98a);
   --brass-tint: light-dark(#fbecc0, #43340f);
   --toasts-inset: auto 1rem 5rem auto;
@@ -21,8 +21,16 @@ main > header > hgroup { flex: 1 1 12rem }
 .columns { --column-width: 19rem; row-gap: 2rem }
 .columns > section { padding-block-start: 0; border: 0 }
 section.stack > * { margin-block: 0 }
+section.stack > :is(h2, hgroup):not(:first-child) { margin-block-start: 1rem }
 
 .me { display: flex; align-items: center; gap: .5rem; color: inherit; text-decoration: none }
+.me span.wide-only { max-width: 8rem; overflow: hidden; text-overflow: ellipsis; white-space: nowrap }
+
+/* A supervisor's six links don't fit a tablet's top bar with everything else. */
+@media (40rem <= width < 76rem) {
+  .shell > header:has(nav > :nth-child(3)) :is(.brand span, nav svg, .me .wide-only) { display: none }
+}
+
 .short-form { max-width: 28rem }
 .inline-form { align-items: start }
 .inline-form > div { flex: 1 1 8rem }

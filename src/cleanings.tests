@@ -39,7 +39,7 @@ test "each room says whose stay it counts for, and who else has done it" with te
     team.sam.enters_stay("102", 2, 4)
     team.sam.enters_stay("103", 3, 4)
     tab = team.ana.client.open_tab("/day")
-    expect tab.texts(css(".guest")) == ["Checkout ×2", "Staying", "No guest", "No guest"]
+    expect tab.texts(css(".guest")) == ["Checkout ×2", "Staying", "No stay yet", "No stay yet"]
 
     team.bo.cleans("102", [2, 3])
     expect becomes_true(10s, () => tab.texts(css(".others")) == ["By Bo"])

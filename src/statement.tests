@@ -32,8 +32,12 @@ test "each cleaner is told what to hand in or receive" with test_tabs {
 test "a tip opens to show who cleaned on each day, and each one's share" with test_tabs {
   play(() => {
     tab = first_week().ana.client.open_tab("/tips")
-    expect tab.texts(css("#counted .what small"))
-      == ["€20.00 found by Cy on Fri, Mar 5", "€10.00 found by Bo on Sun, Mar 7"]
+    expect tab.texts(css("#counted .what > *")) == [
+      "Room 101 · Fri, Mar 5",
+      "€20.00 found by Cy",
+      "Room 101 · Sun, Mar 7",
+      "€10.00 found by Bo",
+    ]
     expect tab.texts(css("#counted .outcome b")) == ["€8.00", "€3.33"]
 
     tab.click(css("details:first-child summary"))

@@ -56,6 +56,7 @@ view CashButton(cash: Cash, name: Str) {
 
   if cash.is_done {
     <span class="badge success"><Icon name={icons.check}/>"Done"</span>
+    " "
     <button
       class="ghost small"
       aria-label="Undo for {name}"

@@ -20,10 +20,10 @@ button.day:enabled:hover::after { content: "+"; float: inline-end; padding-inlin
 
 /* Clicks go through this to the bar or the day that's under it. */
 .recorded { position: relative; display: flex; align-items: center; gap: .25rem; padding-inline: .375rem .5rem; font-size: .8125rem; pointer-events: none }
-.cleaners { overflow: hidden; text-overflow: ellipsis; white-space: nowrap }
+.cleaners { overflow: hidden; line-height: 1.1; text-overflow: ellipsis }
 .tip { padding: .0625rem .3125rem; border: 1px solid color-mix(in oklab, var(--brass) 45%, var(--brass-tint)); border-radius: 1rem; background: var(--brass-tint); color: var(--brass); font-size: .75rem }
 .outside { color: var(--muted-foreground); font-style: italic }
 .outside .tip { border: 1px dashed var(--brass); background: none }
-.legend { margin-block-start: .75rem; font-size: .875rem }
+.legend { max-width: none; margin-block-start: .75rem; font-size: .875rem }
 
 @media print { .board { max-height: none } .line { min-width: 0 } }

@@ -32,12 +32,23 @@ pub view ClosingBar(shown: Sheet) {
         <a class="button primary" href="/settle?week={week}">"Go to that week"</a>
       }
       :ready => {
-        <p>"This week is over. Close it once everyone has recorded their rooms."</p>
+        <p>
+          "This week is over. Close it once everyone has recorded their rooms."
+          if not shown.doubts.is_empty() {
+            <b>
+              " First see {shown.doubts.size.with_noun("thing", "things")} worth a look, below."
+            </b>
+          }
+        </p>
         <button class="primary" on.click={await close()}>"Close the week"</button>
       }
       :closed(may_reopen) => {
         <p>"This week is closed, so its shares are final."</p>
-        if may_reopen { <button on.click={await reopen()}>"Reopen"</button> }
+        if may_reopen {
+          <button on.click={await reopen()}>"Reopen"</button>
+        } else {
+          <small>"Only the latest week can be reopened, before any cash is marked."</small>
+        }
       }
     }
   </div>

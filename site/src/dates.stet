@@ -19,7 +19,7 @@ pub fn week_span(week: Week) -> Text {
 pub view WeekPicker(week: Week, today: Date, on.pick: Date?) {
   <div class="row week-picker" role="group" aria-label="Week">
     if week != today.monday() {
-      <button class="ghost" on.click={on.pick(none)}>"This week"</button>
+      <button on.click={on.pick(none)}>"Back to today"</button>
     }
     <button class="icon" aria-label="Previous week" on.click={on.pick(step(week, -7))}>
       <Icon name={icons.chevron_left}/>

@@ -6,6 +6,8 @@
 .days small { color: inherit }
 .count { display: flex; align-items: center; gap: .125rem; min-height: 1.125rem }
 
+.found-a-tip { width: 100%; min-height: 2.75rem; background: var(--brass-tint); color: var(--brass) }
+
 .doors { display: grid; grid-template-columns: repeat(auto-fill, minmax(6.75rem, 1fr)); gap: .5rem }
 .door { position: relative; display: grid; grid-template-columns: 100%; align-content: start; justify-items: start; gap: .125rem; min-height: 5.25rem; padding: .5rem .625rem; border: 1px solid color-mix(in oklab, var(--input) 55%, var(--card)); border-radius: var(--radius); background: var(--card); text-align: start }
 .door b { max-width: calc(100% - 1.25rem); font-size: 1.25rem; line-height: 1.3; overflow-wrap: anywhere }
@@ -17,3 +19,4 @@
 .door[aria-pressed=true] :is(small, .guest, .tick) { color: inherit }
 .floor { display: grid; gap: .5rem }
 .floor h3 { margin: 0; color: var(--muted-foreground); font-size: .875rem }
+.door:disabled { opacity: .8 }

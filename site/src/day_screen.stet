@@ -35,7 +35,9 @@ view DayScreen(edit day: Date? = none, edit person: Text? = none) at "/day" in S
     <p class="empty">"This day hasn't come yet."</p>
   } else {
     // On a phone, the form for tips is below all the rooms.
-    <a class="button narrow-only" href="#tips"><Icon name={icons.coins}/>"Found a tip?"</a>
+    <a class="button narrow-only found-a-tip" href="#tips">
+      <Icon name={icons.coins}/>"Found a tip?"
+    </a>
     <div class="columns">
       <Doors shown={@shown}/>
       if not @shown.doors.is_empty() { <FoundTips shown={@shown}/> }
@@ -112,7 +114,7 @@ view Doors(shown: Workday) {
 }
 
 table guest_label(guest: workday.Guest) -> Str {
-  :nobody       => "No guest"
+  :nobody       => "No stay yet"
   :staying      => "Staying"
   :checking_out => "Checkout ×2"
 }

@@ -13,7 +13,7 @@ pub view FoundTips(shown: Workday) {
   <section class="stack" id="tips">
     <hgroup>
       <h2>"Tips found"</h2>
-      <p>"Keep the cash until the week is closed."</p>
+      <p>"Keep the cash. “My tips” says what to hand in."</p>
     </hgroup>
     if not shown.tips.is_empty() {
       <ul class="list found-tips">

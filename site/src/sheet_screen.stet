@@ -84,10 +84,10 @@ view DoubtRow(doubt: Doubt) {
     <div>
       <b>"Room {doubt.room}, {short_day(doubt.day)}"</b>
       <small>{doubt_text(doubt.kind)}</small>
-      <small class="row">
+      <span class="row links">
         <a href="/day?day={doubt.day}&person={doubt.person.id}">"{doubt.person.name}'s day"</a>
         <a href="/stays?week={doubt.day}">"Stays"</a>
-      </small>
+      </span>
     </div>
   </li>
 }

@@ -44,7 +44,7 @@ view StatementScreen(edit week: Date? = none, edit person: Text? = none) at "/ti
       if not @shown.carried_over.is_empty() {
         <hgroup>
           <h2>"Not counted yet"</h2>
-          <p>"These count in a later week. Whoever found one keeps the cash until then."</p>
+          <p>"These are waiting for a stay, a cleaning or a checkout. Their finders keep the cash for now."</p>
         </hgroup>
         <TipList
           id="carried-over"

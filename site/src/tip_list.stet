@@ -26,10 +26,8 @@ view Summary(tip: TipCard, currency: Currency, person_id: Text?) {
 
   <summary>
     <span class="what">
-      <b>"Room {tip.room}"</b>
-      <small>
-        "{written(tip.amount, currency)} found by {tip.finder.name} on {short_day(tip.day)}"
-      </small>
+      <span><b>"Room {tip.room}"</b>" · {short_day(tip.day)}"</span>
+      <small>"{written(tip.amount, currency)} found by {tip.finder.name}"</small>
     </span>
     <span class="outcome">
       match tip.status {
