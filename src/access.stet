@@ -62,6 +62,10 @@ pub fn Viewer.tip(self, db: State, id: Str) -> FoundTip? {
         and (any share in payout.shares { share.cleaner == @id }))
   }
 
+  claim if db.tips.row(id) is some(saved) and (@is_supervisor or saved.owner == @id) {
+    result is not none
+  }
+
   stored = try db.tips.get(id)
   tip = try stored.read(private_rows.read_as(stored.owner))
   found = FoundTip { id, finder_id: stored.owner, tip, standing: standing.of(db, tip) }

@@ -13,53 +13,47 @@ pub State is saved_state.Stored {
       after
     is_supervisor = tx.role >= Role.supervisor.rank()
 
+    // ## Who may change what
+
     only_own_name = names.all_changes(before.names, (member_id, _, _) => member_id == tx.user_id)
     tx.guard_rule("only a supervisor can set someone else's name", only_own_name or is_supervisor)
 
     may_set_up = hotel == before.hotel or tx.role >= Role.admin.rank()
     tx.guard_rule("only an admin changes the hotel's details", may_set_up)
 
-    same_rooms = rooms.all_changes(before.rooms, (_, _, _) => false)
-    tx.guard_rule("only a supervisor keeps the rooms", same_rooms or is_supervisor)
+    rooms_ok = is_supervisor or rooms.all_changes(before.rooms, (_, _, _) => false)
+    kept_rooms = tx.keeps_rule("only a supervisor keeps the rooms", rooms_ok)
+    proved require kept_rooms
 
-    same_stays = stays.all_changes(before.stays, (_, _, _) => false)
-    tx.guard_rule("only a supervisor keeps the stays", same_stays or is_supervisor)
+    stays_ok = is_supervisor or stays.all_changes(before.stays, (_, _, _) => false)
+    kept_stays = tx.keeps_rule("only a supervisor keeps the stays", stays_ok)
+    proved require kept_stays
 
-    same_weeks = closed_weeks.all_changes(before.closed_weeks, (_, _, _) => false)
-    tx.guard_rule("only a supervisor closes or reopens a week", same_weeks or is_supervisor)
+    weeks_ok = is_supervisor or closed_weeks.all_changes(before.closed_weeks, (_, _, _) => false)
+    kept_weeks = tx.keeps_rule("only a supervisor closes or reopens a week", weeks_ok)
+    proved require kept_weeks
 
-    same_cash = handovers.all_changes(before.handovers, (_, _, _) => false)
-    tx.guard_rule("only a supervisor ticks off cash", same_cash or is_supervisor)
+    cash_ok = is_supervisor or handovers.all_changes(before.handovers, (_, _, _) => false)
+    kept_cash = tx.keeps_rule("only a supervisor ticks off cash", cash_ok)
+    proved require kept_cash
 
     own_cleanings = cleanings.all_changes(before.cleanings, (key, _, _) => key.2 == tx.user_id)
-    tx.guard_rule("a cleaner can't alter another's cleanings", own_cleanings or is_supervisor)
+    kept_cleanings =
+      tx.keeps_rule("a cleaner can't alter another's cleanings", own_cleanings or is_supervisor)
+    proved require kept_cleanings
 
     own_tips = tips.all_old_rows(before.tips, stored => stored.owner == tx.user_id)
       and tips.all_new_values(before.tips, stored => stored.owner, id => id == tx.user_id)
-    tx.guard_rule("a cleaner can't alter another's tips", own_tips or is_supervisor)
+    kept_tips = tx.keeps_rule("a cleaner can't alter another's tips", own_tips or is_supervisor)
+    proved require kept_tips
 
-    same_currency = hotel.currency == before.hotel.currency or before.tips.size() == 0
-    tx.guard_rule("a tip's currency never changes", same_currency)
-
-    tx.guard_rule(
-      "nothing is recorded for a day that hasn't come",
-      have_happened(before, after, tx.now),
-    )
-    tx.guard_rule(
-      "a settled tip changes only if its week is reopened",
-      tips_stay_settled(before, after),
-    )
-    tx.guard_rule(
-      "a settled stay and its cleanings don't change",
-      stays_stay_settled(before, after),
-    )
-    tx.guard_rule("cash that has changed hands isn't forgotten", cash_stays_fixed(before, after))
-
-    are_told = owners_are_told(before, after, tx.user_id)
-    tx.guard_rule("nobody's records are changed without a note to them", are_told)
+    // ## What nobody may change
 
     notes_stay = corrections.all_old_rows(before.corrections, _ => false)
-    tx.guard_rule("a note of a correction is never changed", notes_stay)
+    kept_notes = tx.keeps_rule("a note of a correction is never changed", notes_stay)
+    proved require kept_notes
+
+    guard_records(before, after, edit tx)
   }
 
   // These are also tested on all the rows that a new release starts with.
@@ -84,6 +78,26 @@ pub State is saved_state.Stored {
 
     checks.guard_rule("what's handed in for a week is what's received", adds_to_zero)
   }
+}
+
+fn guard_records(before: State, after: State, edit tx: saved_state.Tx) {
+  same_currency = after.hotel.currency == before.hotel.currency or before.tips.size() == 0
+  tx.guard_rule("a tip's currency never changes", same_currency)
+
+  are_past = have_happened(before, after, tx.now)
+  tx.guard_rule("nothing is recorded for a day that hasn't come", are_past)
+
+  tips_hold = tips_stay_settled(before, after)
+  tx.guard_rule("a settled tip changes only if its week is reopened", tips_hold)
+
+  stays_hold = stays_stay_settled(before, after)
+  tx.guard_rule("a settled stay and its cleanings don't change", stays_hold)
+
+  cash_holds = cash_stays_fixed(before, after)
+  tx.guard_rule("cash that has changed hands isn't forgotten", cash_holds)
+
+  are_told = owners_are_told(before, after, tx.user_id)
+  tx.guard_rule("nobody's records are changed without a note to them", are_told)
 }
 
 fn opened(stored: Private<Tip>) -> Tip {

@@ -44,7 +44,9 @@ pub view Shell(children: view()) in Layout {
 
   <div class="shell">
     <header>
-      <a class="brand" href="/" aria-label={@details.name}><Icon name={icons.hand_coins}/><span>{@details.name}</span></a>
+      <a class="brand" href="/" aria-label={@details.name}>
+        <Icon name={icons.hand_coins}/><span>{@details.name}</span>
+      </a>
       <nav>
         <NavLink screen="day" icon={icons.bed_double} label="My rooms"/>
         <NavLink screen="tips" icon={icons.coins} label="My tips"/>

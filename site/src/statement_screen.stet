@@ -44,7 +44,9 @@ view StatementScreen(edit week: Date? = none, edit person: Text? = none) at "/ti
       if not @shown.carried_over.is_empty() {
         <hgroup>
           <h2>"Not counted yet"</h2>
-          <p>"These are waiting for a stay, a cleaning or a checkout. Their finders keep the cash for now."</p>
+          <p>
+            "These are waiting for a stay, a cleaning or a checkout. Their finders keep the cash for now."
+          </p>
         </hgroup>
         <TipList
           id="carried-over"
