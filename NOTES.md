@@ -6,7 +6,7 @@ The brief doesn't settle these. Each says what the app does today.
 1. **Two people clean one room on one day.** Each record counts as a whole cleaning, so a pair on checkout day both count double. Should they split one cleaning instead?
 2. **A room is first cleaned the day after its guest left.** That isn't during the stay, so it doesn't count, and a tip found then waits. A supervisor can move the stay's checkout to that day.
 3. **A cleaning on the day that a guest arrives** is taken to be before they came. It belongs to the guest who left that morning, or else to nobody.
-4. **Cleaners are taken at their word.** Someone who ticks a room that they didn't clean shares in its tip, and so sees it. Their colleagues and the supervisor see the tick. Should a supervisor have to confirm each day?
+4. **Cleaners are taken at their word.** Someone who ticks a room that they didn't clean shares in its tip, and so sees it. Their colleagues and the supervisor see the tick, and the supervisor is told if it's taken back once there's a tip. Should a supervisor have to confirm each day?
 5. **A supervisor may correct anyone's cleanings and tips,** and the cleaner is told. The brief only says that cleaners may not.
 
 ## Rules that must always hold
@@ -26,7 +26,7 @@ Settling
 
 Who may see and do what
 - Someone who isn't signed in sees nothing, and nobody gets an account without an invitation.
-- A **cleaner** records their own cleanings and tips, and can't alter anyone else's. They see the rooms, which have a guest, and who cleaned each. They see only the tips that they found or share in, and only their own balance.
+- A **cleaner** records their own cleanings and tips, and can't alter anyone else's. They see the rooms, which of them have a guest, and who cleaned each. They see only the tips that they found or share in, with everyone's shares of those, and only their own balance.
 - A **supervisor** can do what a cleaner does, and sees everything. Only they keep the rooms and the stays, close and reopen weeks, mark cash as handed over, and invite cleaners.
 - Nobody's cleanings or tips are changed by someone else without a note to them, which can't be erased.
 - An **admin** is a supervisor who also gives roles, and sets the hotel's name, currency and time zone.
@@ -38,10 +38,11 @@ Who may see and do what
 - A tip counts in the week of its stay's checkout. If that week is closed, it counts in the first open one.
 - A tip with no stay, or whose stay has no cleanings, waits and counts for nobody.
 - Spare cents go to those who lost most by rounding down. In a tie, they go to whoever cleaned last.
-- A tip is from 0.01 to 9,999.99. To change one, remove it and record it again.
+- A tip is from 0.01 to 9,999.99. Until it's settled, its finder can remove it and record it again.
 - A stay lasts from 1 to 366 nights. Guests' names aren't kept.
 - A week can be closed once its Sunday is over, and after any earlier week that has tips. Only the latest closed week can be reopened.
-- Once a stay's checkout week is closed, only a supervisor can change its cleanings.
+- Once a stay's checkout week is closed, only a supervisor can change its cleanings, and only if it has no settled tip.
 - The currency can't change while any tip is recorded.
 - A room can't be removed, nor an invitation withdrawn, while something is recorded for it.
-- No two people have the same name.
+- Nobody can be invited under a name that someone else has.
+- Someone who is disabled keeps their shares, and stays on the week's sheet.

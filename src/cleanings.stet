@@ -27,8 +27,18 @@ export mutation set_done(edit db: State, edit tx: Tx, cleaning: Cleaning, is_don
     db.cleanings.put((room, day, cleaner), Tick {})
   } else {
     db.cleanings.remove((room, day, cleaner))
+    if cleaner == viewer.id { note_if_tipped(edit db, cleaning) }
   }
 
   change: Change = if is_done { :cleaning_added } else { :cleaning_removed }
   corrections.record(edit db, edit tx, cleaner, room, day, change)
+}
+
+// A tick shows its cleaner the stay's tips. This keeps anyone from ticking a room just to look, and
+// then taking that back unnoticed.
+fn note_if_tipped(edit db: State, cleaning: Cleaning) {
+  Cleaning { room, day, cleaner } = cleaning
+  if db.stay_on(room, day) is some(stay) and db.has_tip(stay) {
+    db.taken_back.put((room, day, cleaner), Tick {})
+  }
 }

@@ -1,21 +1,39 @@
 // What a supervisor should look into before they close a week. None of it stops them.
 import time { Date }
 import ./account { Named }
+import ./state { State }
 import ./tip_cards { TipCard }
 
-pub type Kind = no_stay | no_cleanings | no_checkout_cleaning | several_cleaners | recorded_twice
+pub type Kind =
+  | no_stay
+  | no_cleanings
+  | no_checkout_cleaning
+  | several_cleaners
+  | recorded_twice
+  | taken_back
 
 // `person` is whose day to open, to put it right.
 pub data Doubt { kind: Kind, room: Text, day: Date, person: Named }
 
-pub fn about(tips: [TipCard], today: Date) -> List<Doubt> {
+pub fn about(db: State, tips: [TipCard], today: Date) -> List<Doubt> {
   // Two tips from one stay raise the same doubts about its cleanings.
-  var doubts = Map<(Kind, Text, Date), Doubt>()
-  for tip in tips {
-    for doubt in about_one(tip, tips, today) { doubts[(doubt.kind, doubt.room, doubt.day)] = doubt }
+  var doubts = Map<(Kind, Text, Date, Text), Doubt>()
+  for doubt in tips.flat_map(tip => about_one(tip, tips, today) + taken_back(db, tip)) {
+    whose = if doubt.kind is :taken_back { doubt.person.id } else { "" }
+    doubts[(doubt.kind, doubt.room, doubt.day, whose)] = doubt
   }
 
   doubts.values()
+}
+
+fn taken_back(db: State, tip: TipCard) -> List<Doubt> {
+  keys = tip.days.flat_map(stay_day => db.taken_back.all().under((tip.room, stay_day.day)).keys())
+  keys.filter(key => not db.cleanings.has(key)).map(((room, day, cleaner)) => Doubt {
+    kind: :taken_back,
+    room,
+    day,
+    person: Named(db, cleaner),
+  })
 }
 
 fn about_one(tip: TipCard, tips: [TipCard], today: Date) -> List<Doubt> {

@@ -39,6 +39,11 @@ pub fn State.last_closed(self) -> Week? { @closed_weeks.all().reversed().limit(1
 // Closing a week also closes any before it that had no tips.
 pub fn State.is_closed(self, week: Week) -> Bool { @last_closed() is some(last) and week <= last }
 
+pub fn State.has_tip(self, stay: Stay) -> Bool {
+  in_room = @tips.all_by(it => it.place).after((stay.room, stay.check_in))
+  in_room.through((stay.room, stay.check_out)).count() > 0
+}
+
 pub fn State.has_settled_tip(self, stay: Stay) -> Bool {
   @tips.count_by(it => it.stay, (stay.room, stay.check_out)) > 0
 }

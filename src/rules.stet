@@ -9,8 +9,19 @@ pub State is saved_state.Stored {
 
   fn rules(before: State, after: State, edit tx: saved_state.Tx) {
     // A new table won't compile until it's listed here.
-    State { hotel, names, rooms, stays, cleanings, tips, closed_weeks, handovers, corrections } =
-      after
+    State {
+      hotel,
+      names,
+      rooms,
+      stays,
+      cleanings,
+      taken_back,
+      tips,
+      closed_weeks,
+      handovers,
+      corrections,
+    } = after
+
     is_supervisor = tx.role >= Role.supervisor.rank()
 
     // ## Who may change what
@@ -38,6 +49,7 @@ pub State is saved_state.Stored {
     proved require kept_cash
 
     own_cleanings = cleanings.all_changes(before.cleanings, (key, _, _) => key.2 == tx.user_id)
+      and taken_back.all_changes(before.taken_back, (key, _, _) => key.2 == tx.user_id)
     kept_cleanings =
       tx.keeps_rule("a cleaner can't alter another's cleanings", own_cleanings or is_supervisor)
     proved require kept_cleanings

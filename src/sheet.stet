@@ -47,7 +47,7 @@ export query week_of(staff: Staff, db: State, now: Now, day: Date?) -> Sheet {
     unfinished_weeks: handovers.unfinished_weeks(db).filter(other => other != week),
     today,
     currency: db.hotel.currency,
-    doubts: if db.is_closed(week) { [] } else { doubts.about(counted + carried_over, today) },
+    doubts: if db.is_closed(week) { [] } else { doubts.about(db, counted + carried_over, today) },
     tips: counted,
     carried_over,
   }

@@ -1,7 +1,7 @@
 import test_tabs { BrowserTab, css }
 import server/scenarios
 import ./main { play }
-import ./team { first_week }
+import ./team { Team, first_week }
 
 with scenarios, test_tabs
 
@@ -37,7 +37,7 @@ test "the sheet points out what looks wrong, and links to where it can be put ri
 
     team.sam.enters_stay("103", 1, 2)
     team.ana.finds(1.00, "103", 2)
-    team.cy.client.send(team.cy.tick("102", 4, is_done: false))
+    team.sam.client.send(team.cy.tick("102", 4, is_done: false))
     team.ana.cleans("101", [7])
     team.ana.finds(10.00, "101", 7)
     team.bo.finds(2.00, "104", 7)
@@ -52,5 +52,24 @@ test "the sheet points out what looks wrong, and links to where it can be put ri
 
     tab.click(css(".doubts li:nth-child(4) a:first-child"))
     expect tab.is_visible("Ana's rooms") and tab.is_visible("€1.00 in room 103")
+  })
+}
+
+test "someone who ticks a room to look at its tip, and takes that back, is pointed out" {
+  play(() => {
+    Team { sam, ana, bo, cy } = first_week()
+    sam.enters_stay("103", 1, 3)
+    for (worker, room) in [(ana, "102"), (bo, "102"), (cy, "102"), (bo, "103")] {
+      worker.cleans(room, [3])
+      worker.client.send(worker.tick(room, 3, is_done: false))
+    }
+
+    // Cy ticks 102 again, and 103 had no tip when Bo's tick was taken back.
+    cy.cleans("102", [3])
+    cy.cleans("103", [3])
+    cy.finds(1.00, "103", 3)
+    tab = sam.client.open_tab("/settle")
+    expect tab.texts(css(".doubts a:first-child")).sorted() == ["Ana's day", "Bo's day"]
+    expect tab.texts(css(".doubts small")).all(text => text.starts_with("A tick was taken back"))
   })
 }

@@ -107,6 +107,9 @@ pub type State {
   pub rooms: store.Table<Text, Room> = store.Table(),                               // by name
   pub stays: store.Table<Text, Stay, store.InMemory, StayIndexes> = store.Table(),  // by id
   pub cleanings: store.Table<CleaningKey, Tick, store.InMemory, CleaningIndexes> = store.Table(),
+
+  // Ticks that their cleaners took back from a stay that had a tip. Only supervisors see these.
+  pub taken_back: store.Table<CleaningKey, Tick> = store.Table(),
   pub tips: store.Table<Text, Private<Tip>, store.InMemory, TipIndexes> = store.Table(),  // by id
   pub closed_weeks: store.Table<Week, Signature> = store.Table(),
   pub handovers: store.Table<(Week, Text), Handover, store.InMemory, HandoverIndexes> =

@@ -77,6 +77,7 @@ table doubt_text(kind: doubts.Kind) -> Str {
   :no_checkout_cleaning => "Nobody has recorded the checkout cleaning."
   :several_cleaners     => "More than one person recorded this cleaning."
   :recorded_twice       => "The same tip may have been recorded twice."
+  :taken_back           => "A tick was taken back after the stay's tip was found."
 }
 
 view DoubtRow(doubt: Doubt) {
