@@ -68,6 +68,22 @@ test "a tick that races a closing is either counted or refused" {
   })
 }
 
+test "a week is closed whole or not at all, even if the server crashes or its disk fails" {
+  set_time_limit(3m)
+  play(() => {
+    Team { sam, ana, .. } = first_week()
+    wait(24h)
+    (same_call, close) =
+      (sam.client.with_header("idempotency-key", "closing"), closing_call(sam, 1))
+    _ = simulate(() => same_call.post_call(close))
+    same_call.send(close)
+    shown = sam.client.send(Server.sheet.week_of(march(1)))
+    expect shown.tips.size == 3
+      and shown.cash.map(cash => cash.due).sorted() == [-6.00, -6.00, 0.67, 11.33]
+    expect ana.due(1) == 11.33 and ana.due(8) == 0.00
+  })
+}
+
 test "nobody can change a settled tip, its stay or its cleanings" {
   play(() => {
     Team { sam, ana, cy, .. } = closed_week()
