@@ -31,6 +31,7 @@ test "a supervisor ticks off the cash, and each cleaner sees that theirs is done
     expect cy.client.open_tab("/tips?week=2027-03-01").texts(css(".verdict"))
       == ["You handed in €6.00"]
 
+    expect not office.is_visible("Reopen")
     office.click("Undo for Ana")
     expect office.texts(css(".stats dd")) == ["€36.00", "€6.00", "€12.00"]
   })

@@ -58,13 +58,16 @@ test "the sheet points out what looks wrong, and links to where it can be put ri
 test "someone who ticks a room to look at its tip, and takes that back, is pointed out" {
   play(() => {
     Team { sam, ana, bo, cy } = first_week()
-    sam.enters_stay("103", 1, 3)
+    sam.enters_stay("103", 2, 3)
+    sam.enters_stay("103", 1, 2)
+    ana.cleans("103", [2])
+    ana.finds(2.00, "103", 2)
     for (worker, room) in [(ana, "102"), (bo, "102"), (cy, "102"), (bo, "103")] {
       worker.cleans(room, [3])
       worker.client.send(worker.tick(room, 3, is_done: false))
     }
 
-    // Cy ticks 102 again, and 103 had no tip when Bo's tick was taken back.
+    // Cy ticks 102 again, and only the earlier stay in 103 had a tip when Bo's was taken back.
     cy.cleans("102", [3])
     cy.cleans("103", [3])
     cy.finds(1.00, "103", 3)

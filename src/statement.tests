@@ -1,11 +1,12 @@
 import calls { Edit }
 import test_tabs { css }
-import server/scenarios { becomes_true }
+import server/scenarios { becomes_true, wait }
 import ./main { play }
 import ./sharing { march }
 import ./stays { in_march, stays_shown }
-import ./team { Worker, first_week, team_on }
+import ./team { Team, Worker, first_week, team_on }
 import ./tips { found_by }
+import ./sheet
 
 with scenarios
 
@@ -113,5 +114,35 @@ test "shares follow a correction to a stay's dates" {
 
     // Ana's cleaning on the 2nd is now one of the stay's four points.
     expect team.ana.due() == 12.83 and team.cy.due() == -7.50
+  })
+}
+
+test "a week's list has nothing from the week before, and no reminder of one that's still running" {
+  play(() => {
+    Team { sam, ana, bo, .. } = first_week()
+    wait(48h)
+    sam.enters_stay("103", 7, 9)
+    ana.cleans("103", [9])
+    bo.finds(4.00, "103", 9)
+    this_week = ana.client.send(Server.statement.of(march(9), none))
+    expect this_week.tips.size == 1 and this_week.carried_over.is_empty()
+    expect this_week.other_weeks == [Reminder { week: march(1), due: 11.33, is_closed: false }]
+    expect ana.client.send(Server.statement.of(march(1), none)).other_weeks.is_empty()
+  })
+}
+
+test "a tip that's waiting for its guest to leave says which week it will count in" with test_tabs {
+  play(() => {
+    Team { sam, ana, .. } = first_week()
+    sam.enters_stay("103", 5, 9)
+    ana.cleans("103", [6])
+    ana.finds(4.00, "103", 6)
+    tab = ana.client.open_tab("/tips")
+    tab.click(css("#counted details:first-child summary"))
+    tab.click(css("#carried-over summary"))
+    expect tab.texts(css("[open] .working > p")) == ["It counts in the week of Mar 8."]
+
+    // Its checkout hasn't come, so nobody has missed that cleaning.
+    expect sam.client.send(Server.sheet.week_of(none)).doubts.is_empty()
   })
 }
