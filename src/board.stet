@@ -38,7 +38,7 @@ fn room_week(db: State, viewer: Viewer, room: Str, week: Week) -> RoomWeek {
 }
 
 fn morning(db: State, viewer: Viewer, room: Str, day: Date) -> Morning? {
-  cleanings = db.cleanings_between(room, day, day)
+  cleanings = db.cleanings_on(room, day)
   tips = viewer.tips(db, db.tips.all_with_key(it => it.place, (room, day)).keys())
   if cleanings.is_empty() and tips.is_empty() { return none }
   Morning {

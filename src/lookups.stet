@@ -14,27 +14,154 @@ pub fn State.stays_between(self, room: Str, first: Date, last: Date) -> List<(Te
 
 // Returns the stay that a cleaning or a tip on this day belongs to.
 pub fn State.stay_on(self, room: Str, day: Date) -> Stay? {
-  @stays_between(room, day, day).first_where(((_, stay)) => stay.covers(day))?.1
+  claim if result is some(stay) { @has_stay(stay) and is_their_day(stay, room, day) }
+  claim every id: Text {
+    if @stays.row(id) is some(stay) and is_their_day(stay, room, day) {
+      result is not none and (if @has_stays_apart() { result == stay })
+    }
+  }
+
+  @stays.get(try @ids_of_stays_on(room, day).first())
 }
 
-pub fn State.cleanings_between(self, room: Str, first: Date, last: Date) -> List<Cleaning> {
+// Whoever else arrives that day, a checkout cleaning or a tip found then is the departing guest's.
+pub proof fn checkout_is_found_for_the_departing_guest(db: State, id: Text, departing: Stay) {
+  require db.has_stays_apart() and db.stays.row(id) == departing
+  claim db.stay_on(departing.room, departing.check_out) == departing
+}
+
+// This goes day by day, since a proof can't tell which dates are in a range of keys.
+pub fn State.cleanings_during(self, stay: Stay) -> List<Cleaning> {
+  claim every cleaning in result { @has_cleaning(cleaning) and is_during(stay, cleaning) }
+  claim every cleaning: Cleaning {
+    if @has_cleaning(cleaning) and is_during(stay, cleaning) { result.has(cleaning) }
+  }
+
+  // None is listed twice, so each is worth just what its day is.
+  claim every person: Text {
+    result.sum(cleaning => worth_to(person, stay, cleaning))
+      == stay.days().sum(day => @points_on(day, person, stay))
+  }
+
   var found = List<Cleaning>()
-  for row in @cleanings.all().under(room).from((room, first)) {
-    (_, day, cleaner) = row.key()
-    if day > last { break }
-    found.push(Cleaning { room, day, cleaner })
+  days = stay.days()
+  for at, day in days {
+    invariant every cleaning in found { @has_cleaning(cleaning) and is_during(stay, cleaning) }
+    invariant every cleaning: Cleaning {
+      if @has_cleaning(cleaning) and cleaning.room == stay.room and days[..at].has(cleaning.day) {
+        found.has(cleaning)
+      }
+    }
+
+    invariant every person: Text {
+      found.sum(cleaning => worth_to(person, stay, cleaning))
+        == days[..at].sum(done => @points_on(done, person, stay))
+    }
+
+    prove stay.check_in < day <= stay.check_out
+    that_day = @cleanings_on(stay.room, day)
+    prove every person: Text {
+      that_day.sum(cleaning => worth_to(person, stay, cleaning)) == @points_on(day, person, stay)
+    } by {
+      counts_once(that_day, Cleaning { room: stay.room, day, cleaner: person }, stay)
+    }
+
+    found.append(that_day)
   }
 
   found
 }
 
-// Returns a stay, other than the one with this id, that shares a night with `stay`.
-pub fn State.stay_in_the_way(self, id: Str, stay: Stay) -> Stay? {
-  nearby = @stays_between(stay.room, stay.check_in, stay.check_out)
-  nearby.first_where(((other_id, other)) => other_id != id and other.overlaps(stay))?.1
+proof fn counts_once(cleanings: [Cleaning], own: Cleaning, stay: Stay) {
+  require every cleaning in cleanings { cleaning.room == own.room and cleaning.day == own.day }
+  require every i in 0..cleanings.size {
+    every j in 0..i { cleanings[i].cleaner != cleanings[j].cleaner }
+  }
+
+  claim cleanings.sum(cleaning => worth_to(own.cleaner, stay, cleaning))
+    == if cleanings.has(own) { worth_to(own.cleaner, stay, own) } else { 0 }
+
+  if cleanings.size > 0 { counts_once(cleanings[..cleanings.size - 1], own, stay) }
 }
 
-pub fn State.last_closed(self) -> Week? { @closed_weeks.all().reversed().limit(1).keys().first() }
+pub fn State.cleanings_on(self, room: Str, day: Date) -> List<Cleaning> {
+  claim every cleaning in result {
+    @has_cleaning(cleaning) and cleaning.room == room and cleaning.day == day
+  }
+
+  claim every cleaning: Cleaning {
+    if @has_cleaning(cleaning) and cleaning.room == room and cleaning.day == day {
+      result.has(cleaning)
+    }
+  }
+
+  claim every i in 0..result.size {
+    every j in 0..i { result[i].cleaner != result[j].cleaner }
+  }
+
+  keys = @cleanings.all().under((room, day)).keys()
+  prove every key in keys {
+    key.0 == room and key.1 == day and @cleanings.row(key) is not none
+  }
+
+  prove every key: CleaningKey {
+    if @cleanings.row(key) is not none and key.0 == room and key.1 == day { keys.has(key) }
+  }
+
+  keys.map(key => Cleaning { room: key.0, day: key.1, cleaner: key.2 })
+}
+
+// Returns a stay, other than the one with this id, that shares a night with `stay`.
+pub fn State.stay_in_the_way(self, id: Str, stay: Stay) -> Stay? {
+  claim if result is some(other) { @has_stay(other) and stay.overlaps(other) }
+  claim every other_id: Text {
+    if result is none and @stays.row(other_id) is some(other) {
+      other_id == id or not stay.overlaps(other)
+    }
+  }
+
+  days = stay.days()
+  for at, day in days {
+    invariant every other_id: Text {
+      if other_id != id and @stays.row(other_id) is some(other) {
+        every done in days[..at] { not is_their_day(other, stay.room, done) }
+      }
+    }
+
+    prove stay.check_in < day <= stay.check_out
+    if @ids_of_stays_on(stay.room, day).first_where(other_id => other_id != id) is some(other_id) {
+      return @stays.get(other_id)
+    }
+  }
+
+  prove every other_id: Text {
+    if other_id != id and @stays.row(other_id) is some(other) { not stay.overlaps(other) }
+  } by {
+    if @stays.row(other_id) is some(other) and stay.overlaps(other) {
+      prove days.has(stay.check_out)
+      prove days.has(other.check_out) or is_their_day(other, stay.room, stay.check_out)
+    }
+  }
+
+  none
+}
+
+fn State.ids_of_stays_on(self, room: Str, day: Date) -> List<Text> {
+  claim every id: Text {
+    result.has(id) == (@stays.row(id) is some(stay) and is_their_day(stay, room, day))
+  }
+
+  @stays.all_with_key(it => it.day, (room, day)).keys()
+}
+
+pub fn State.last_closed(self) -> Week? {
+  claim if result is some(last) { @closed_weeks.row(last) is not none }
+  claim every week: Week {
+    if @closed_weeks.row(week) is not none { result is some(last) and week <= last }
+  }
+
+  @closed_weeks.all().reversed().limit(1).keys().first()
+}
 
 // Closing a week also closes any before it that had no tips.
 pub fn State.is_closed(self, week: Week) -> Bool { @last_closed() is some(last) and week <= last }
@@ -46,4 +173,33 @@ pub fn State.has_tip(self, stay: Stay) -> Bool {
 
 pub fn State.has_settled_tip(self, stay: Stay) -> Bool {
   @tips.count_by(it => it.stay, (stay.room, stay.check_out)) > 0
+}
+
+// ## What the claims mean, in terms of the rows themselves
+
+pub spec fn State.has_stay(self, stay: Stay) -> Bool {
+  any id: Text { @stays.row(id) == stay }
+}
+
+pub spec fn State.has_cleaning(self, cleaning: Cleaning) -> Bool {
+  @cleanings.row((cleaning.room, cleaning.day, cleaning.cleaner)) is not none
+}
+
+pub spec fn State.has_stays_apart(self) -> Bool {
+  every a: Text {
+    every b: Text {
+      if a != b and @stays.row(a) is some(one) and @stays.row(b) is some(other) {
+        not one.overlaps(other)
+      }
+    }
+  }
+}
+
+pub spec fn is_their_day(stay: Stay, room: Str, day: Date) -> Bool {
+  stay.room == room and stay.check_in < day <= stay.check_out
+}
+
+pub spec fn State.points_on(self, day: Date, person: Text, stay: Stay) -> Int {
+  if @cleanings.row((stay.room, day, person)) is none { return 0 }
+  if day == stay.check_out { 2 } else { 1 }
 }

@@ -65,6 +65,11 @@ pub State is saved_state.Stored {
     kept_notes = tx.keeps_rule("a note of a correction is never changed", notes_stay)
     proved require kept_notes
 
+    // Finding a tip's stay rests on this. `invariants` checks it of the rows that a release finds.
+    if not tx.skips_proof {
+      proved require if before.has_stays_apart() { after.has_stays_apart() }
+    }
+
     guard_records(before, after, edit tx)
   }
 
@@ -91,6 +96,8 @@ pub State is saved_state.Stored {
     checks.guard_rule("what's handed in for a week is what's received", adds_to_zero)
   }
 }
+
+pub proof fn a_new_hotel_has_no_overlapping_stays() { claim State {}.has_stays_apart() }
 
 fn guard_records(before: State, after: State, edit tx: saved_state.Tx) {
   same_currency = after.hotel.currency == before.hotel.currency or before.tips.size() == 0

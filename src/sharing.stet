@@ -8,7 +8,13 @@ pub data Stay { room: Text, check_in: Date, check_out: Date } where check_in < c
 // and before the next arrives, so the day of checkout counts and the day of arrival doesn't.
 pub fn Stay.covers(self, day: Date) -> Bool { @check_in < day <= @check_out }
 
-pub fn Stay.overlaps(self, other: Stay) -> Bool {
+pub fn Stay.days(self) -> List<Date> {
+  claim every day: Date { result.has(day) == (@check_in < day <= @check_out) }
+
+  @check_in.through(@check_out).filter(day => @covers(day))
+}
+
+pub spec fn Stay.overlaps(self, other: Stay) -> Bool {
   @room == other.room and @check_in < other.check_out and other.check_in < @check_out
 }
 
@@ -91,7 +97,7 @@ fn points_of(cleaner: Str, stay: Stay, cleanings: [Cleaning]) -> Int {
 
 // ## The brief's rules, in words that share nothing with the code above
 
-spec fn is_during(stay: Stay, cleaning: Cleaning) -> Bool {
+pub spec fn is_during(stay: Stay, cleaning: Cleaning) -> Bool {
   cleaning.room == stay.room and cleaning.day > stay.check_in and cleaning.day <= stay.check_out
 }
 
@@ -107,7 +113,7 @@ spec fn leave_nobody_out(shares: [Share], stay: Stay, cleanings: [Cleaning]) -> 
   }
 }
 
-spec fn pay_nobody_twice(shares: [Share]) -> Bool {
+pub spec fn pay_nobody_twice(shares: [Share]) -> Bool {
   every i in 0..shares.size {
     every j in 0..i { shares[i].cleaner != shares[j].cleaner }
   }
@@ -119,13 +125,13 @@ spec fn count_checkout_double(shares: [Share], stay: Stay, cleanings: [Cleaning]
   }
 }
 
-spec fn worth_to(cleaner: Str, stay: Stay, cleaning: Cleaning) -> Int {
+pub spec fn worth_to(cleaner: Str, stay: Stay, cleaning: Cleaning) -> Int {
   if cleaning.cleaner != cleaner or not is_during(stay, cleaning) { return 0 }
   if cleaning.day < stay.check_out { 1 } else { 2 }
 }
 
 // Each share is less than a cent from `tip * points / whole`.
-spec fn are_in_proportion(shares: [Share], tip: TipAmount) -> Bool {
+pub spec fn are_in_proportion(shares: [Share], tip: TipAmount) -> Bool {
   whole = shares.sum(share => share.points)
   every share in shares {
     -whole < share.amount.units * whole - tip.units * share.points < whole

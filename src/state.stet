@@ -12,7 +12,7 @@ import server/store
 import ../share/calendar { Week }
 import ../share/money { Currency, Money, TipAmount }
 import ./roles { Role }
-import ./sharing { Cleaning, Share, Stay }
+import ./sharing { Cleaning, Share, Stay, is_during, worth_to }
 
 // A form shows the message that follows each `where`.
 pub type UserName = Text
@@ -30,10 +30,25 @@ pub fn Hotel.date_at(self, moment: Moment) -> Date {
 
 pub data Room {}
 
-pub data StayIndexes { checkout: store.Index<(Text, Date)> }  // by room
+// Both are by room. `day` has each day on which a cleaning or a tip is that guest's.
+pub data StayIndexes { checkout: store.Index<(Text, Date)>, day: store.Index<(Text, Date)> }
 
 pub StayIndexes is store.Indexes<Text, Stay> {
-  fn add_keys(edit self, _id: Text, stay: Stay) { @checkout.add((stay.room, stay.check_out)) }
+  fn add_keys(edit self, _id: Text, stay: Stay) {
+    claim every key: (Text, Date) {
+      @day.has(key) == ((old @day).has(key) or is_their_day(stay, key.0, key.1))
+    }
+
+    @checkout.add((stay.room, stay.check_out))
+    days = stay.days()
+    for at, day in days {
+      invariant every key: (Text, Date) {
+        @day.has(key) == ((old @day).has(key) or (key.0 == stay.room and days[..at].has(key.1)))
+      }
+
+      @day.add((stay.room, day))
+    }
+  }
 }
 
 // A cleaning's room, day and cleaner. That says it all, so its row is empty.

@@ -44,9 +44,9 @@ fn status_of(standing: Standing) -> Status {
 }
 
 fn days_of(db: State, stay: Stay) -> List<StayDay> {
-  stay.check_in.through(stay.check_out).filter(day => stay.covers(day)).map(day => StayDay {
+  stay.days().map(day => StayDay {
     day,
-    cleaners: db.cleanings_between(stay.room, day, day).map(done => Named(db, done.cleaner)),
+    cleaners: db.cleanings_on(stay.room, day).map(done => Named(db, done.cleaner)),
   })
 }
 

@@ -65,7 +65,7 @@ fn day_count(db: State, person_id: Str, day: Date) -> DayCount {
 }
 
 fn door(db: State, viewer: Viewer, person_id: Str, room: Str, day: Date) -> Door {
-  cleaners = db.cleanings_between(room, day, day).map(cleaning => cleaning.cleaner)
+  cleaners = db.cleanings_on(room, day).map(cleaning => cleaning.cleaner)
   covering = db.stay_on(room, day)
   Door {
     room,
