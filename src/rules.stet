@@ -82,12 +82,7 @@ pub State is saved_state.Stored {
 
     checks.guard_rule("no two stays in a room share a night", are_apart)
 
-    are_earned = after.tips.all_changes(before.tips, (_, _, changed) => {
-      stored = changed else return true
-      after.goes_to_its_cleaners(opened(stored))
-    })
-
-    checks.guard_rule("a tip goes only to those who cleaned that room during that stay", are_earned)
+    guard_shares(before, after, edit checks)
 
     adds_to_zero = after.handovers.all_changes(before.handovers, (key, _, _) => {
       after.handovers.all().under(key.0).values().sum(handover => handover.due) == 0.00
@@ -199,12 +194,4 @@ fn as_found(stored: Private<Tip>) -> (Text, Tip) {
 fn is_told(before: State, after: State, user_id: Str, owner_id: Str) -> Bool {
   owner_id == user_id
     or after.corrections.count_under(owner_id) > before.corrections.count_under(owner_id)
-}
-
-// This looks each cleaning up by its key, so it doesn't depend on how the shares were worked out.
-fn State.goes_to_its_cleaners(self, tip: Tip) -> Bool {
-  Payout { stay, shares, .. } = tip.payout else return true
-  days = stay.check_in.through(stay.check_out).filter(day => day != stay.check_in)
-  @stay_on(tip.room, tip.day) == stay
-    and shares.all(share => days.any(day => @cleanings.has((tip.room, day, share.cleaner))))
 }

@@ -2,6 +2,7 @@
 // the reply is sent. rules.stet has the rules that every change has to follow.
 part lookups
 part rules
+part settling_rules
 
 import time { Date }
 import tzdata

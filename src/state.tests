@@ -142,6 +142,36 @@ test "a tip goes only to those who cleaned that room during that stay" {
   }) == rule
 }
 
+// Ana's tip of 5.00 from the stay in room 101, with each share's cleaner, points and amount.
+fn shared_as(parts: [(Text, Int, Money)]) -> Private<Tip> {
+  shares = parts.map(((cleaner, points, amount)) => Share { cleaner, points, amount })
+  payout = Payout { week: march(1), stay: stay_in("101", 1, 3), shares }
+  Private("ana", Tip { room: "101", day: march(3), amount: 5.00, payout })
+}
+
+// Returns the rule that stops that tip from being settled so, if Bo cleaned the day before Ana.
+fn rule_against(parts: [(Text, Int, Money)]) -> Text? {
+  var before = sample_state()
+  before.cleanings.insert(("101", march(2), "bo"), Tick {})
+  broken_rule_from(before, "sam", db => close_with(edit db, shared_as(parts)))
+}
+
+test "everyone who cleaned during a stay has one share of its tip" {
+  rule = "everyone who cleaned during a stay has one share of its tip"
+  expect rule_against([("ana", 2, 3.33), ("bo", 1, 1.67)]) is none
+  expect rule_against([("ana", 2, 5.00)]) == rule
+  expect rule_against([("ana", 2, 3.33), ("bo", 1, 1.67), ("bo", 1, 0.00)]) == rule
+}
+
+test "a share goes by its cleanings, and the checkout counts double" {
+  rule = "a share goes by its cleanings, and the checkout counts double"
+  expect rule_against([("ana", 1, 2.50), ("bo", 1, 2.50)]) == rule
+  expect rule_against([("ana", 1, 1.67), ("bo", 2, 3.33)]) == rule
+  expect rule_against([("ana", 2, 2.50), ("bo", 1, 2.50)]) == rule
+  expect rule_against([("ana", 2, 3.32), ("bo", 1, 1.68)]) == rule
+  expect rule_against([("ana", 2, 3.35), ("bo", 1, 1.65)]) == rule
+}
+
 test "a saved tip's shares add up to it" {
   shares = [
     Share { cleaner: "ana", points: 1, amount: 1.67 },
