@@ -166,6 +166,14 @@ pub fn State.last_closed(self) -> Week? {
 // Closing a week also closes any before it that had no tips.
 pub fn State.is_closed(self, week: Week) -> Bool { @last_closed() is some(last) and week <= last }
 
+// Returns the week in which this stay's tips count, if they aren't settled yet.
+pub fn State.week_for(self, stay: Stay) -> Week {
+  claim @is_week_for(stay, result)
+
+  own_week = stay.check_out.monday()
+  if @last_closed() is some(last) and own_week <= last { week_after(last) } else { own_week }
+}
+
 pub fn State.has_tip(self, stay: Stay) -> Bool {
   in_room = @tips.all_by(it => it.place).after((stay.room, stay.check_in))
   in_room.through((stay.room, stay.check_out)).count() > 0
@@ -202,4 +210,19 @@ pub spec fn is_their_day(stay: Stay, room: Str, day: Date) -> Bool {
 pub spec fn State.points_on(self, day: Date, person: Text, stay: Stay) -> Int {
   if @cleanings.row((stay.room, day, person)) is none { return 0 }
   if day == stay.check_out { 2 } else { 1 }
+}
+
+// It's the week of the checkout if that's open, and otherwise the first week that is.
+pub spec fn State.is_week_for(self, stay: Stay, week: Week) -> Bool {
+  own_week = stay.check_out.monday()
+  if @has_closed_none_from(own_week) { return week == own_week }
+  any last: Week {
+    @closed_weeks.row(last) is not none
+      and week == (last.plus_days(7) else last)
+      and (every other: Week { @closed_weeks.row(other) is none or other <= last })
+  }
+}
+
+spec fn State.has_closed_none_from(self, week: Week) -> Bool {
+  every closed: Week { @closed_weeks.row(closed) is none or closed < week }
 }

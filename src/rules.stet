@@ -71,6 +71,7 @@ pub State is saved_state.Stored {
     }
 
     guard_records(before, after, edit tx)
+    guard_closing(before, after, edit tx)
   }
 
   // These are also tested on all the rows that a new release starts with.
@@ -89,6 +90,9 @@ pub State is saved_state.Stored {
     })
 
     checks.guard_rule("what's handed in for a week is what's received", adds_to_zero)
+
+    cash_matches = cash_matches_tips(before, after)
+    checks.guard_rule("each person's cash is their shares less what they found", cash_matches)
   }
 }
 
@@ -134,9 +138,7 @@ fn tips_stay_settled(before: State, after: State) -> Bool {
   })
 
   none_left_behind and after.tips.all_changes(before.tips, (_, old_tip, new_tip) => {
-    old_week = old_tip.map(stored => opened(stored))?.payout?.week
-    new_week = new_tip.map(stored => opened(stored))?.payout?.week
-    match (old_week, new_week) {
+    match (settled_week(old_tip), settled_week(new_tip)) {
       (none, none) => true
       (none, some(week)) => after.closed_weeks.has(week) and not before.is_closed(week)
       (some(week), none) => not after.is_closed(week)

@@ -1,5 +1,4 @@
 // Where a tip stands: whether it can be shared yet, among whom, and in which week.
-import ../share/calendar { Week, week_after }
 import ./sharing { Cleaning, Stay, are_in_proportion, is_during, pay_nobody_twice }
 import ./state { Payout, State, Tip, is_their_day }
 
@@ -9,7 +8,7 @@ pub fn of(db: State, tip: Tip) -> Standing {
   claim (result is :settled(_)) == (tip.payout is not none)
   claim if result is :settled(payout) { tip.payout == payout }
   claim if result is :due(payout) { is_shared_fairly(db, tip, payout) }
-  claim if result is :due(payout) { is_week_for(db, payout.stay, payout.week) }
+  claim if result is :due(payout) { db.is_week_for(payout.stay, payout.week) }
 
   // A tip waits only if it has no stay, or nobody cleaned during that stay.
   claim every id: Text {
@@ -31,14 +30,7 @@ pub fn of(db: State, tip: Tip) -> Standing {
   stay = db.stay_on(tip.room, tip.day) else return :needs_stay
   cleanings = db.cleanings_during(stay)
   shares = sharing.share_out(tip.amount, stay, cleanings) else return :needs_cleanings(stay)
-  :due(Payout { week: week_for(db, stay), stay, shares })
-}
-
-fn week_for(db: State, stay: Stay) -> Week {
-  claim is_week_for(db, stay, result)
-
-  own_week = stay.check_out.monday()
-  if db.last_closed() is some(last) and own_week <= last { week_after(last) } else { own_week }
+  :due(Payout { week: db.week_for(stay), stay, shares })
 }
 
 pub fn Standing.payout(self) -> Payout? {
@@ -80,19 +72,4 @@ pub spec fn has_cleaned(db: State, person: Str, stay: Stay) -> Bool {
   any cleaning: Cleaning {
     db.has_cleaning(cleaning) and cleaning.cleaner == person and is_during(stay, cleaning)
   }
-}
-
-// It's the week of the checkout if that's open, and otherwise the first week that is.
-pub spec fn is_week_for(db: State, stay: Stay, week: Week) -> Bool {
-  own_week = stay.check_out.monday()
-  if is_open(db, own_week) { return week == own_week }
-  any last: Week {
-    db.closed_weeks.row(last) is not none
-      and week == (last.plus_days(7) else last)
-      and (every other: Week { db.closed_weeks.row(other) is none or other <= last })
-  }
-}
-
-spec fn is_open(db: State, week: Week) -> Bool {
-  every closed: Week { db.closed_weeks.row(closed) is none or closed < week }
 }

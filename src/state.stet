@@ -10,7 +10,7 @@ import server/members
 import server/private_rows { Private }
 import server/saved_state
 import server/store
-import ../share/calendar { Week }
+import ../share/calendar { Week, week_after }
 import ../share/money { Currency, Money, TipAmount }
 import ./roles { Role }
 import ./sharing { Cleaning, Share, Stay, is_during, worth_to }

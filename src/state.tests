@@ -11,29 +11,36 @@ fn tip_of(finder_id: Str, day: Int) -> Private<Tip> {
   Private(finder_id, Tip { room: "101", day: march(day), amount: 5.00 })
 }
 
+fn all_to(cleaner: Str, points: Int) -> Share { Share { cleaner, points, amount: 5.00 } }
+
 fn settled_on(cleaner: Str, stay: Stay, week: Week) -> Private<Tip> {
-  payout = Payout { week, stay, shares: [Share { cleaner, points: 2, amount: 5.00 }] }
+  payout = Payout { week, stay, shares: [all_to(cleaner, 2)] }
   Private("ana", Tip { room: stay.room, day: stay.check_out, amount: 5.00, payout })
 }
 
 fn last_week() -> Week { march(1).plus_days(-7) else panic("that's a date") }
 
+fn last_sunday() -> Date { march(1).plus_days(-1) else panic("that's a date") }
+
 fn settled_stay() -> Stay {
-  Stay { room: "109", check_in: last_week(), check_out: march(1) }
+  Stay { room: "109", check_in: last_week(), check_out: last_sunday() }
 }
 
-// Ana cleaned rooms 101 and 109 at checkout and found a tip in each. The one in 109 is settled.
+fn signed_by(user_id: Str) -> Signature { Signature { by: user_id, at: march(9).start_of_day() } }
+
+// Ana found a tip in each of rooms 101 and 109. She cleaned 101 at checkout, and Bo cleaned 109,
+// whose tip is settled.
 fn sample_state() -> State {
   var db = State {}
   db.stays.insert("first", stay_in("101", 1, 3))
   db.cleanings.insert(("101", march(3), "ana"), Tick {})
   db.tips.insert("five", tip_of("ana", 3))
   db.stays.insert("settled", settled_stay())
-  db.cleanings.insert(("109", march(1), "ana"), Tick {})
-  db.tips.insert("settled", settled_on("ana", settled_stay(), last_week()))
-  db.closed_weeks.insert(last_week(), Signature { by: "sam", at: Moment.epoch() })
-  db.handovers.insert((last_week(), "ana"), cash(-2.00))
-  db.handovers.insert((last_week(), "bo"), cash(2.00))
+  db.cleanings.insert(("109", last_sunday(), "bo"), Tick {})
+  db.tips.insert("settled", settled_on("bo", settled_stay(), last_week()))
+  db.closed_weeks.insert(last_week(), signed_by("sam"))
+  db.handovers.insert((last_week(), "ana"), cash(-5.00))
+  db.handovers.insert((last_week(), "bo"), cash(5.00))
   db.corrections.insert(("ana", "old"), note_to("ana"))
   db
 }
@@ -114,15 +121,46 @@ test "a tip's currency never changes" {
 }
 
 test "only a supervisor closes or reopens a week" {
-  closing = Signature { by: "sam", at: Moment.epoch() }
-  expect broken_rule("sam", db => db.closed_weeks.put(march(1), closing)) is none
-  expect broken_rule("ana", db => db.closed_weeks.put(march(1), closing))
+  expect broken_rule("sam", db => close_with(edit db, anas_alone(march(1)))) is none
+  expect broken_rule("ana", db => close_with(edit db, anas_alone(march(1))))
     == "only a supervisor closes or reopens a week"
 }
 
+fn anas_alone(week: Week) -> Private<Tip> { settled_on("ana", stay_in("101", 1, 3), week) }
+
 fn close_with(edit db: State, tip: Private<Tip>) {
-  db.closed_weeks.put(march(1), Signature { by: "sam", at: Moment.epoch() })
+  db.closed_weeks.put(march(1), signed_by("sam"))
   db.tips.put("five", tip)
+}
+
+test "a week is closed only once it's over" {
+  expect broken_rule("sam", db => db.closed_weeks.put(march(each(2, 8, 15)), signed_by("sam")))
+    == "a week is closed only once it's over"
+}
+
+test "a tip is settled in the week that it counts in" {
+  rule = "a tip is settled in the week that it counts in"
+  var before = sample_state()
+  before.stays.put("first", stay_in("101", 1, 8))
+  early = Payout { week: march(1), stay: stay_in("101", 1, 8), shares: [all_to("ana", 1)] }
+  tip = Private("ana", Tip { room: "101", day: march(3), amount: 5.00, payout: early })
+  expect broken_rule_from(before, "sam", db => close_with(edit db, tip)) == rule
+}
+
+test "closing a week settles every tip that counts in it or before it" {
+  rule = "closing a week settles every tip that counts in it or before it"
+  expect broken_rule("sam", db => db.closed_weeks.put(march(1), signed_by("sam"))) == rule
+
+  // One that waits, or that counts in a later week, is left as it is.
+  var before = sample_state()
+  match each(0..3) {
+    0 => { before.stays.remove("first") }
+    1 => { before.cleanings.remove(("101", march(3), "ana")) }
+    else => { before.stays.put("first", stay_in("101", 1, 8)) }
+  }
+
+  expect broken_rule_from(before, "sam", db => db.closed_weeks.put(march(1), signed_by("sam")))
+    is none
 }
 
 test "a tip goes only to those who cleaned that room during that stay" {
@@ -149,27 +187,36 @@ fn shared_as(parts: [(Text, Int, Money)]) -> Private<Tip> {
   Private("ana", Tip { room: "101", day: march(3), amount: 5.00, payout })
 }
 
-// Returns the rule that stops that tip from being settled so, if Bo cleaned the day before Ana.
-fn rule_against(parts: [(Text, Int, Money)]) -> Text? {
+// Returns the rule that stops Sam from closing the week so, if Bo cleaned the day before Ana.
+fn rule_against(parts: [(Text, Int, Money)], dues: [(Text, Money)]) -> Text? {
   var before = sample_state()
   before.cleanings.insert(("101", march(2), "bo"), Tick {})
-  broken_rule_from(before, "sam", db => close_with(edit db, shared_as(parts)))
+  broken_rule_from(before, "sam", db => {
+    close_with(edit db, shared_as(parts))
+    for (person, due) in dues { db.handovers.put((march(1), person), cash(due)) }
+  })
+}
+
+// The same, with the cash that those shares call for.
+fn rule_against_shares(parts: [(Text, Int, Money)]) -> Text? {
+  to_bo = parts.filter(part => part.0 == "bo").sum(part => part.2)
+  rule_against(parts, [("ana", -to_bo), ("bo", to_bo)])
 }
 
 test "everyone who cleaned during a stay has one share of its tip" {
   rule = "everyone who cleaned during a stay has one share of its tip"
-  expect rule_against([("ana", 2, 3.33), ("bo", 1, 1.67)]) is none
-  expect rule_against([("ana", 2, 5.00)]) == rule
-  expect rule_against([("ana", 2, 3.33), ("bo", 1, 1.67), ("bo", 1, 0.00)]) == rule
+  expect rule_against_shares([("ana", 2, 3.33), ("bo", 1, 1.67)]) is none
+  expect rule_against_shares([("ana", 2, 5.00)]) == rule
+  expect rule_against_shares([("ana", 2, 3.33), ("bo", 1, 1.67), ("bo", 1, 0.00)]) == rule
 }
 
 test "a share goes by its cleanings, and the checkout counts double" {
   rule = "a share goes by its cleanings, and the checkout counts double"
-  expect rule_against([("ana", 1, 2.50), ("bo", 1, 2.50)]) == rule
-  expect rule_against([("ana", 1, 1.67), ("bo", 2, 3.33)]) == rule
-  expect rule_against([("ana", 2, 2.50), ("bo", 1, 2.50)]) == rule
-  expect rule_against([("ana", 2, 3.32), ("bo", 1, 1.68)]) == rule
-  expect rule_against([("ana", 2, 3.35), ("bo", 1, 1.65)]) == rule
+  expect rule_against_shares([("ana", 1, 2.50), ("bo", 1, 2.50)]) == rule
+  expect rule_against_shares([("ana", 1, 1.67), ("bo", 2, 3.33)]) == rule
+  expect rule_against_shares([("ana", 2, 2.50), ("bo", 1, 2.50)]) == rule
+  expect rule_against_shares([("ana", 2, 3.32), ("bo", 1, 1.68)]) == rule
+  expect rule_against_shares([("ana", 2, 3.35), ("bo", 1, 1.65)]) == rule
 }
 
 test "a saved tip's shares add up to it" {
@@ -189,8 +236,8 @@ test "a settled tip changes only if its week is reopened" {
   expect broken_rule("sam", db => db.tips.put("settled", tip_of("ana", 1))) == rule
   expect broken_rule("sam", db => db.closed_weeks.remove(last_week())) == rule
   expect broken_rule("sam", db => {
-    db.closed_weeks.put(march(1), Signature { by: "sam", at: Moment.epoch() })
-    db.tips.put("settled", settled_on("ana", settled_stay(), march(1)))
+    db.closed_weeks.put(march(1), signed_by("sam"))
+    db.tips.put("settled", settled_on("bo", settled_stay(), march(1)))
   }) == rule
 
   // Nor can one be slipped into a week that's closed already, or settled in one that's still open.
@@ -201,33 +248,46 @@ test "a settled tip changes only if its week is reopened" {
 test "a settled stay and its cleanings don't change" {
   rule = "a settled stay and its cleanings don't change"
   expect broken_rule("sam", db => db.stays.remove("settled")) == rule
-  expect broken_rule("ana", db => db.cleanings.remove(("109", march(1), "ana"))) == rule
-  expect broken_rule("bo", db => db.cleanings.put(("109", march(1), "bo"), Tick {})) == rule
-  expect broken_rule("bo", db => db.cleanings.put(("109", march(2), "bo"), Tick {})) is none
+  expect broken_rule("bo", db => db.cleanings.remove(("109", last_sunday(), "bo"))) == rule
+  expect broken_rule("ana", db => db.cleanings.put(("109", last_sunday(), "ana"), Tick {})) == rule
+  expect broken_rule("bo", db => db.cleanings.put(("109", march(1), "bo"), Tick {})) is none
 }
 
 fn cash(due: Money, is_done: Bool = false) -> Handover {
-  Handover { due, done: if is_done { Signature { by: "sam", at: Moment.epoch() } } else { none } }
+  Handover { due, done: if is_done { signed_by("sam") } else { none } }
 }
 
 fn reopen(edit db: State) {
-  db.tips.put("settled", Private("ana", Tip { room: "109", day: march(1), amount: 5.00 }))
+  db.tips.put("settled", Private("ana", Tip { room: "109", day: last_sunday(), amount: 5.00 }))
   db.closed_weeks.remove(last_week())
   for person in ["ana", "bo"] { db.handovers.remove((last_week(), person)) }
 }
 
 test "only a supervisor ticks off cash" {
-  expect broken_rule("sam", db => db.handovers.put((last_week(), "ana"), cash(-2.00, true))) is none
-  expect broken_rule("ana", db => db.handovers.put((last_week(), "ana"), cash(-2.00, true)))
+  expect broken_rule("sam", db => db.handovers.put((last_week(), "ana"), cash(-5.00, true))) is none
+  expect broken_rule("ana", db => db.handovers.put((last_week(), "ana"), cash(-5.00, true)))
     == "only a supervisor ticks off cash"
 }
 
 test "what's handed in for a week is what's received" {
   expect broken_rule("sam", db => {
-    db.closed_weeks.put(march(1), Signature { by: "sam", at: Moment.epoch() })
+    close_with(edit db, anas_alone(march(1)))
     db.handovers.put((march(1), "ana"), cash(-2.00))
     db.handovers.put((march(1), "bo"), cash(2.01))
   }) == "what's handed in for a week is what's received"
+}
+
+test "each person's cash is their shares less what they found" {
+  parts: List<(Text, Int, Money)> = [("ana", 2, 3.33), ("bo", 1, 1.67)]
+  expect rule_against(parts, [("ana", -1.67), ("bo", 1.67)]) is none
+
+  // Each of these adds up to zero.
+  rule = "each person's cash is their shares less what they found"
+  expect rule_against(parts, []) == rule
+  expect rule_against(parts, [("ana", -1.66), ("bo", 1.66)]) == rule
+  expect rule_against(parts, [("ana", 1.67), ("bo", -1.67)]) == rule
+  expect rule_against(parts, [("ana", -1.67), ("cy", 1.67)]) == rule
+  expect rule_against(parts, [("ana", -1.67), ("bo", 1.67), ("cy", 1.00), ("di", -1.00)]) == rule
 }
 
 test "cash that has changed hands isn't forgotten" {
@@ -238,12 +298,12 @@ test "cash that has changed hands isn't forgotten" {
   }) == rule
 
   var paid = sample_state()
-  paid.handovers.put((last_week(), "bo"), cash(2.00, is_done: true))
+  paid.handovers.put((last_week(), "bo"), cash(5.00, is_done: true))
   expect broken_rule_from(paid, "sam", db => reopen(edit db)) == rule
 }
 
 fn note_to(person: Str) -> Private<Correction> {
-  signed = Signature { by: "sam", at: Moment.epoch() }
+  signed = signed_by("sam")
   Private(person, Correction { room: "101", day: march(3), change: :cleaning_removed, signed })
 }
 
