@@ -114,11 +114,12 @@ fn guard_records(before: State, after: State, edit tx: saved_state.Tx) {
   cash_holds = cash_stays_fixed(before, after)
   tx.guard_rule("cash that has changed hands isn't forgotten", cash_holds)
 
-  are_told = owners_are_told(before, after, tx.user_id)
-  tx.guard_rule("nobody's records are changed without a note to them", are_told)
+  (needed, left) = (notes_needed(before, after, tx.user_id, tx.now), notes_left(before, after))
+  tx.guard_rule("nobody's records are changed without a note to them", are_among(needed, left))
+  tx.guard_rule("a note tells only of a change that was made", are_among(left, needed))
 }
 
-fn opened(stored: Private<Tip>) -> Tip {
+fn opened<T: Copy>(stored: Private<T>) -> T {
   stored.read(private_rows.read_as(stored.owner)) else panic("an owner can read their own row")
 }
 
@@ -170,30 +171,57 @@ fn cash_stays_fixed(before: State, after: State) -> Bool {
   })
 }
 
-fn owners_are_told(before: State, after: State, user_id: Str) -> Bool {
-  after.cleanings.all_changes(
-    before.cleanings,
-    (key, _, _) => is_told(before, after, user_id, key.2),
-  )
-    and after.tips.all_changes(before.tips, (_, old_tip, new_tip) => {
-      // Closing and reopening change only how a tip is shared.
-      if old_tip.map(stored => as_found(stored)) == new_tip.map(stored => as_found(stored)) {
-        return true
-      }
+// A correction, with the person that it's filed under and the one who can read it.
+data Note { filed_under: Text, reader: Text, correction: Correction }
 
-      if old_tip is some(stored) and not is_told(before, after, user_id, stored.owner) {
-        return false
-      }
+// Returns a note for each change that this user has made to someone else's records.
+fn notes_needed(before: State, after: State, user_id: Str, now: Moment) -> List<Note> {
+  var changes = List<(Text, Text, Date, Change)>()
+  _ = after.cleanings.all_changes(before.cleanings, ((room, day, cleaner), _, tick) => {
+    changes.push(
+      (cleaner, room, day, if tick is none { :cleaning_removed } else { :cleaning_added })
+    )
+    true
+  })
 
-      if new_tip is some(stored) { is_told(before, after, user_id, stored.owner) } else { true }
-    })
+  _ = after.tips.all_changes(before.tips, (_, old_tip, new_tip) => {
+    // Closing and reopening change only how a tip is shared.
+    (was, has_become) = (old_tip.map(it => as_found(it)), new_tip.map(it => as_found(it)))
+    if was == has_become { return true }
+    if was is some((finder, tip)) {
+      changes.push((finder, tip.room, tip.day, :tip_removed(tip.amount)))
+    }
+
+    if has_become is some((finder, tip)) {
+      changes.push((finder, tip.room, tip.day, :tip_added(tip.amount)))
+    }
+
+    true
+  })
+
+  changes.filter(change => change.0 != user_id).map(((person, room, day, change)) => Note {
+    filed_under: person,
+    reader: person,
+    correction: Correction { room, day, change, signed: Signature { by: user_id, at: now } },
+  })
+}
+
+fn notes_left(before: State, after: State) -> List<Note> {
+  var notes = List<Note>()
+  _ = after.corrections.all_changes(before.corrections, (key, _, changed) => {
+    stored = changed else return true
+    notes.push(Note { filed_under: key.0, reader: stored.owner, correction: opened(stored) })
+    true
+  })
+
+  notes
+}
+
+// One note doesn't do for two changes that look alike.
+fn are_among(notes: [Note], others: [Note]) -> Bool {
+  notes.all(note => notes.count(it => it == note) <= others.count(it => it == note))
 }
 
 fn as_found(stored: Private<Tip>) -> (Text, Tip) {
   (stored.owner, Tip { ..opened(stored), payout: none })
-}
-
-fn is_told(before: State, after: State, user_id: Str, owner_id: Str) -> Bool {
-  owner_id == user_id
-    or after.corrections.count_under(owner_id) > before.corrections.count_under(owner_id)
 }

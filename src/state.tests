@@ -41,7 +41,7 @@ fn sample_state() -> State {
   db.closed_weeks.insert(last_week(), signed_by("sam"))
   db.handovers.insert((last_week(), "ana"), cash(-5.00))
   db.handovers.insert((last_week(), "bo"), cash(5.00))
-  db.corrections.insert(("ana", "old"), note_to("ana"))
+  db.corrections.insert(("ana", "old"), Private("ana", note_of(:cleaning_removed)))
   db
 }
 
@@ -175,7 +175,7 @@ test "a tip goes only to those who cleaned that room during that stay" {
   (room, day) = each(("101", 1), ("101", 4), ("102", 3))
   expect broken_rule("sam", db => {
     db.cleanings.put((room, march(day), "bo"), Tick {})
-    tell(edit db, "bo")
+    tell(edit db, "bo", note_of(:cleaning_added, room: room, day: day))
     close_with(edit db, settled_on("bo", stay, march(1)))
   }) == rule
 }
@@ -302,27 +302,78 @@ test "cash that has changed hands isn't forgotten" {
   expect broken_rule_from(paid, "sam", db => reopen(edit db)) == rule
 }
 
-fn note_to(person: Str) -> Private<Correction> {
-  signed = signed_by("sam")
-  Private(person, Correction { room: "101", day: march(3), change: :cleaning_removed, signed })
+fn note_of(change: Change, room: Str = "101", day: Int = 3) -> Correction {
+  Correction { room, day: march(day), change, signed: signed_by("sam") }
 }
 
-fn tell(edit db: State, person: Str) { db.corrections.put((person, "new"), note_to(person)) }
+fn tell(edit db: State, person: Str, note: Correction) {
+  db.corrections.put((person, "new {db.corrections.size()}"), Private(person, note))
+}
+
+// Makes one of the changes that Sam could make to Ana's records, and returns the notes it needs.
+fn correct_ana(edit db: State, kind: Int) -> List<Correction> {
+  match kind {
+    0 => {
+      db.cleanings.remove(("101", march(3), "ana"))
+      [note_of(:cleaning_removed)]
+    }
+    1 => {
+      db.cleanings.put(("102", march(2), "ana"), Tick {})
+      [note_of(:cleaning_added, room: "102", day: 2)]
+    }
+    2 => {
+      db.tips.remove("five")
+      [note_of(:tip_removed(5.00))]
+    }
+    3 => {
+      db.tips.put("five", tip_of("ana", 2))
+      [note_of(:tip_removed(5.00)), note_of(:tip_added(5.00), day: 2)]
+    }
+    else => {
+      for id in ["new", "newer"] { db.tips.put(id, tip_of("ana", 2)) }
+      [note_of(:tip_added(5.00), day: 2), note_of(:tip_added(5.00), day: 2)]
+    }
+  }
+}
 
 test "nobody's records are changed without a note to them" {
-  (change, told) = (each(0..4), each("ana", "bo"))
+  (kind, told) = (each(0..5), each("ana", "bo"))
   broken = broken_rule("sam", db => {
-    tell(edit db, told)
-    match change {
-      0 => { db.cleanings.remove(("101", march(3), "ana")) }
-      1 => { db.tips.remove("five") }
-      2 => { db.tips.put("five", tip_of("ana", 2)) }
-      else => { db.tips.put("new", tip_of("ana", 2)) }
-    }
+    for note in correct_ana(edit db, kind) { tell(edit db, told, note) }
   })
 
   expect broken
     == if told == "ana" { none } else { "nobody's records are changed without a note to them" }
+}
+
+test "a note doesn't count unless it says just what was changed, by whom and when" {
+  (kind, slip) = (each(0..5), each(0..9))
+  broken = broken_rule("sam", db => {
+    var notes = correct_ana(edit db, kind)
+    var note = notes.pop() else panic("each change needs a note")
+    for other in notes { tell(edit db, "ana", other) }
+    match slip {
+      0 => note.room = "104"
+      1 => note.day = march(4)
+      2 => note.change = if kind == 0 { :cleaning_added } else { :cleaning_removed }
+      3 => note.change = if kind == 2 { :tip_removed(5.01) } else { :tip_added(5.01) }
+      4 => note.signed.by = "admin"
+      5 => note.signed.at = Moment.epoch()
+      6 => return db.corrections.put(("ana", "unreadable"), Private("bo", note))
+      7 => return db.corrections.put(("bo", "misfiled"), Private("ana", note))
+      else => return
+    }
+
+    tell(edit db, "ana", note)
+  })
+
+  expect broken == "nobody's records are changed without a note to them"
+}
+
+test "a note tells only of a change that was made" {
+  rule = "a note tells only of a change that was made"
+  expect broken_rule(each("bo", "sam"), db => tell(edit db, "ana", note_of(:cleaning_removed)))
+    == rule
 }
 
 test "a note of a correction is never changed" {
