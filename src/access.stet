@@ -6,7 +6,7 @@ import server/private_rows
 import ./roles { Role }
 import ./sharing { Stay }
 import ./standing { Standing }
-import ./state { Correction, State, Tip }
+import ./state { Correction, State, Tip, is_their_day }
 import ./stays
 
 // Who is asking. Only this module can make one, so nobody can ask as someone else.
@@ -66,14 +66,42 @@ pub fn Viewer.tip(self, db: State, id: Str) -> FoundTip? {
     result is not none
   }
 
+  // Whoever has a share is given it, and everyone who is given it sees the same.
+  claim identical(
+    result,
+    if saved_tip(db, id) is some(saved) and @may_see(saved) { saved } else { none },
+  )
+
+  // The same again, in terms of who cleaned. An open tip's shares aren't saved.
+  claim if result is some(shown) and shown.tip.payout is none and not @is_supervisor {
+    shown.finder_id == @id or has_cleaned_for(db, @id, shown.tip)
+  }
+
+  claim if db.has_stays_apart() and saved_tip(db, id) is some(saved) and saved.tip.payout is none {
+    if has_cleaned_for(db, @id, saved.tip) { result is not none }
+  }
+
+  found = try open_tip(db, id)
+  if @is_supervisor or found.involves(@id) { found } else { none }
+}
+
+fn open_tip(db: State, id: Str) -> FoundTip? {
+  claim (result is none) == (db.tips.row(id) is none)
+  claim if result is some(found) and db.tips.row(id) is some(saved) {
+    found.id == id
+      and found.finder_id == saved.owner
+      and saved.read(private_rows.read_as(saved.owner)) == found.tip
+  }
+
   stored = try db.tips.get(id)
   tip = try stored.read(private_rows.read_as(stored.owner))
-  found = FoundTip { id, finder_id: stored.owner, tip, standing: standing.of(db, tip) }
-  if @is_supervisor or found.involves(@id) { found } else { none }
+  FoundTip { id, finder_id: stored.owner, tip, standing: standing.of(db, tip) }
 }
 
 // Returns those of these tips that the viewer may see, by their day and then their room.
 pub fn Viewer.tips(self, db: State, ids: [Text]) -> List<FoundTip> {
+  claim is_permutation(result, ids.filter_map(id => @tip(db, id)))
+
   ids
     .filter_map(id => @tip(db, id))
     .sorted_by(found => (found.tip.day, copy found.tip.room, found.tip.amount))
@@ -86,4 +114,24 @@ pub fn Viewer.corrections_to(self, db: State, person_id: Str) -> List<Correction
   if person_id != @id and not @is_supervisor { return [] }
   rows = db.corrections.all().under(person_id).reversed().values()
   rows.filter_map(stored => stored.read(private_rows.read_as(person_id)))
+}
+
+// ## What the claims mean
+
+// A tip and where it stands, whoever is asking. Only a claim can call this.
+pub spec fn saved_tip(db: State, id: Str) -> FoundTip? { open_tip(db, id) }
+
+pub spec fn Viewer.may_see(self, found: FoundTip) -> Bool {
+  @is_supervisor
+    or found.finder_id == @id
+    or (found.standing.payout() is some(payout)
+      and (any share in payout.shares { share.cleaner == @id }))
+}
+
+spec fn has_cleaned_for(db: State, person_id: Str, tip: Tip) -> Bool {
+  any id: Text {
+    db.stays.row(id) is some(stay)
+      and is_their_day(stay, tip.room, tip.day)
+      and standing.has_cleaned(db, person_id, stay)
+  }
 }
