@@ -30,6 +30,7 @@ pub fn writer(tx: Tx) -> Viewer {
 // Refuses unless the viewer may see and change this person's records.
 pub fn Viewer.check_acts_for(self, db: State, person_id: Str) {
   claim if succeeds { person_id == @id or @is_supervisor }
+  claim if person_id == @id { succeeds }
 
   if person_id == @id { return }
   if not @is_supervisor {
@@ -67,10 +68,7 @@ pub fn Viewer.tip(self, db: State, id: Str) -> FoundTip? {
   }
 
   // Whoever has a share is given it, and everyone who is given it sees the same.
-  claim identical(
-    result,
-    if saved_tip(db, id) is some(saved) and @may_see(saved) { saved } else { none },
-  )
+  claim identical(result, @shown(db, id))
 
   // The same again, in terms of who cleaned. An open tip's shares aren't saved.
   claim if result is some(shown) and shown.tip.payout is none and not @is_supervisor {
@@ -87,11 +85,11 @@ pub fn Viewer.tip(self, db: State, id: Str) -> FoundTip? {
 
 fn open_tip(db: State, id: Str) -> FoundTip? {
   claim (result is none) == (db.tips.row(id) is none)
-  claim if result is some(found) and db.tips.row(id) is some(saved) {
-    found.id == id
-      and found.finder_id == saved.owner
-      and saved.read(private_rows.read_as(saved.owner)) == found.tip
+  claim if result is some(found) {
+    found.id == id and db.tips.row(id)?.owner == found.finder_id and db.tip_row(id) == found.tip
   }
+
+  claim if result is some(found) { identical(found.standing, standing.of(db, found.tip)) }
 
   stored = try db.tips.get(id)
   tip = try stored.read(private_rows.read_as(stored.owner))
@@ -100,7 +98,7 @@ fn open_tip(db: State, id: Str) -> FoundTip? {
 
 // Returns those of these tips that the viewer may see, by their day and then their room.
 pub fn Viewer.tips(self, db: State, ids: [Text]) -> List<FoundTip> {
-  claim is_permutation(result, ids.filter_map(id => @tip(db, id)))
+  claim is_permutation(result, ids.filter_map(id => @shown(db, id)))
 
   ids
     .filter_map(id => @tip(db, id))
@@ -121,11 +119,11 @@ pub fn Viewer.corrections_to(self, db: State, person_id: Str) -> List<Correction
 // A tip and where it stands, whoever is asking. Only a claim can call this.
 pub spec fn saved_tip(db: State, id: Str) -> FoundTip? { open_tip(db, id) }
 
-pub spec fn Viewer.may_see(self, found: FoundTip) -> Bool {
-  @is_supervisor
-    or found.finder_id == @id
-    or (found.standing.payout() is some(payout)
-      and (any share in payout.shares { share.cleaner == @id }))
+pub spec fn Viewer.shown(self, db: State, id: Str) -> FoundTip? {
+  found = try saved_tip(db, id)
+  is_sharer = found.standing.payout() is some(payout)
+    and (any share in payout.shares { share.cleaner == @id })
+  if @is_supervisor or found.finder_id == @id or is_sharer { found } else { none }
 }
 
 spec fn has_cleaned_for(db: State, person_id: Str, tip: Tip) -> Bool {

@@ -164,14 +164,39 @@ pub fn State.last_closed(self) -> Week? {
 }
 
 // Closing a week also closes any before it that had no tips.
-pub fn State.is_closed(self, week: Week) -> Bool { @last_closed() is some(last) and week <= last }
+pub fn State.is_closed(self, week: Week) -> Bool {
+  claim result == not @has_closed_none_from(week)
+
+  @last_closed() is some(last) and week <= last
+}
 
 // Returns the week in which this stay's tips count, if they aren't settled yet.
 pub fn State.week_for(self, stay: Stay) -> Week {
   claim @is_week_for(stay, result)
 
+  // No tip is lost in a week that's closed, short of the end of the calendar.
+  claim @has_closed_none_from(result) or result.plus_days(7) is none
+
   own_week = stay.check_out.monday()
   if @last_closed() is some(last) and own_week <= last { week_after(last) } else { own_week }
+}
+
+pub fn State.unsettled_tip_ids(self) -> List<Text> {
+  claim every id in result { @tip_row(id) is some(tip) and tip.payout is none }
+  claim every id: Text {
+    if @tip_row(id) is some(tip) and tip.payout is none { result.has(id) }
+  }
+
+  claim result.all_distinct(id => id)
+
+  @tips.all_with_key(it => it.unsettled, true).keys()
+}
+
+pub fn State.tip_ids_settled_in(self, week: Week) -> List<Text> {
+  claim every id: Text { result.has(id) == (@tip_row(id)?.payout?.week == week) }
+  claim result.all_distinct(id => id)
+
+  @tips.all_with_key(it => it.week, week).keys()
 }
 
 pub fn State.has_tip(self, stay: Stay) -> Bool {
@@ -225,4 +250,9 @@ pub spec fn State.is_week_for(self, stay: Stay, week: Week) -> Bool {
 
 spec fn State.has_closed_none_from(self, week: Week) -> Bool {
   every closed: Week { @closed_weeks.row(closed) is none or closed < week }
+}
+
+pub spec fn State.tip_row(self, id: Text) -> Tip? {
+  stored = try @tips.row(id)
+  stored.read(private_rows.read_as(stored.owner))
 }

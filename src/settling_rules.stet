@@ -99,7 +99,7 @@ fn guard_closing(before: State, after: State, edit tx: saved_state.Tx) {
   tx.guard_rule("a tip is settled in the week that it counts in", in_own_weeks)
 
   none_missed = after.closed_weeks.all_changes(before.closed_weeks, (week, _, closing) => {
-    closing is none or after.tips.all_by(it => it.unsettled).values().all(stored => {
+    closing is none or after.tips.all_with_key(it => it.unsettled, true).values().all(stored => {
       tip = opened(stored)
       stay = after.stay_on(tip.room, tip.day) else return true
       before.week_for(stay) > week or after.points_by_cleaner(stay).size == 0

@@ -2,7 +2,7 @@
 import fields
 import time { Date }
 import unicode
-import server/backend { Now, Staff }
+import server/backend { Now, Staff, User }
 import ../share/calendar { Week }
 import ../share/money { Currency, Money }
 import ./access
@@ -11,8 +11,9 @@ import ./closing { Stage }
 import ./doubts { Doubt }
 import ./handovers { Cash }
 import ./state { State }
+import ./statement
 import ./tip_cards { TipCard }
-import ./week_tips { WeekTips }
+import ./week_tips { WeekTips, are_figures_of }
 
 pub data Line { key person_id: Text, name: Text, found: Money, earned: Money, due: Money }
 
@@ -34,6 +35,10 @@ pub data Sheet {
 
 // `day` is any day of the week to show, or none for today.
 export query week_of(staff: Staff, db: State, now: Now, day: Date?) -> Sheet {
+  claim succeeds and result.totals.week == (day else db.hotel.date_at(now)).monday()
+  claim succeeds and are_right(db, result.totals)
+  claim succeeds and result.totals.lines.all_distinct(line => line.person_id)
+
   today = db.hotel.date_at(now)
   week = (day else today).monday()
   viewer = access.supervisor(staff)
@@ -54,7 +59,11 @@ export query week_of(staff: Staff, db: State, now: Now, day: Date?) -> Sheet {
 }
 
 pub fn Totals.new(db: State, week: Week, tips: WeekTips) -> Totals {
-  lines = tips.balances().map((person_id, balance) => Line {
+  claim result.week == week and result.lines.all_distinct(line => line.person_id)
+  claim if tips.has_figures_of(db, week) { are_right(db, result) }
+
+  balances = tips.balances()
+  lines = balances.map((person_id, balance) => Line {
     person_id,
     name: account.name_of(db, person_id),
     found: balance.found,
@@ -62,5 +71,48 @@ pub fn Totals.new(db: State, week: Week, tips: WeekTips) -> Totals {
     due: balance.due(),
   })
 
+  prove every line in lines {
+    balances.get(line.person_id) is some(balance)
+      and line.found == balance.found
+      and line.earned == balance.earned
+      and line.due.units == balance.earned.units - balance.found.units
+  }
+
+  prove every person: Text {
+    if balances.has(person) { lines.any(line => line.person_id == person) }
+  }
+
+  prove if tips.has_figures_of(db, week) {
+    every person: Text {
+      week_tips.cents_in(balances.get(person), :found)
+          == week_tips.cents_for(db, week, person, :found)
+        and week_tips.cents_in(balances.get(person), :earned)
+          == week_tips.cents_for(db, week, person, :earned)
+    }
+  }
+
   Totals { week, lines: lines.sorted_by(line => unicode.lower(line.name)) }
+}
+
+// Nothing calls this. It's here to be proved, for any rows, any two callers and any week.
+pub fn statement_matches_sheet(user: User, staff: Staff, db: State, now: Now, day: Date?) -> Bool {
+  claim succeeds and result
+
+  own = statement.of(user, db, now, day, none)
+  lines = week_of(staff, db, now, day).totals.lines
+  line = lines.first_where(it => it.person_id == user.id)
+    else return own.found == 0.00 and own.earned == 0.00 and own.due == 0.00
+  own.found == line.found and own.earned == line.earned and own.due == line.due
+}
+
+// Whoever has no line has found and earned nothing.
+spec fn are_right(db: State, totals: Totals) -> Bool {
+  Totals { week, lines } = totals
+  (every line in lines {
+    are_figures_of(db, week, line.person_id, line.found, line.earned, line.due)
+  })
+    and (every person: Text {
+      lines.any(line => line.person_id == person)
+        or are_figures_of(db, week, person, 0.00, 0.00, 0.00)
+    })
 }

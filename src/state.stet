@@ -80,7 +80,7 @@ pub data TipIndexes {
   place: store.Index<(Text, Date)>,  // by room and day
   week: store.Index<Week>,           // if it's settled
   stay: store.Index<(Text, Date)>,   // by room and checkout, if it's settled
-  unsettled: store.Index<Date>,
+  unsettled: store.Index<Bool>,      // all under true
 }
 
 pub TipIndexes is store.Indexes<Text, Private<Tip>> {
@@ -92,7 +92,7 @@ pub TipIndexes is store.Indexes<Text, Private<Tip>> {
       @week.add(payout.week)
       @stay.add((payout.stay.room, payout.stay.check_out))
     } else {
-      @unsettled.add(tip.day)
+      @unsettled.add(true)
     }
   }
 }

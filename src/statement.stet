@@ -7,9 +7,10 @@ import ./access { FoundTip, Viewer }
 import ./account { Named }
 import ./balances { Balance }
 import ./corrections { Notice }
+import ./roles { Role }
 import ./state { State }
 import ./tip_cards { TipCard }
-import ./week_tips { WeekTips }
+import ./week_tips { WeekTips, are_figures_of }
 
 pub data Receipt { by: Text, on: Date }
 
@@ -34,6 +35,18 @@ pub data Statement {
 
 // With no `day` it's this week, and with no `person_id` it's the user's own.
 export query of(user: User, db: State, now: Now, day: Date?, person_id: Text?) -> Statement {
+  claim if succeeds {
+    result.person.id == (person_id else user.id)
+      and result.week == (day else db.hotel.date_at(now)).monday()
+      and are_figures_of(db, result.week, result.person.id, result.found, result.earned, result.due)
+  }
+
+  // Nobody is refused their own, and no cleaner is given another's.
+  claim if (person_id else user.id) == user.id { succeeds }
+  claim if succeeds {
+    result.person.id == user.id or user.role >= Role.supervisor.rank()
+  }
+
   viewer = access.reader(user)
   id = person_id else viewer.id
   viewer.check_acts_for(db, id)
