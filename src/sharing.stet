@@ -62,7 +62,8 @@ pub fn share_out(tip: TipAmount, stay: Stay, cleanings: [Cleaning]) -> List<Shar
   })
 }
 
-// Whoever cleaned last comes first, and so wins a tie for a spare cent.
+// Whoever cleaned last comes first, and so wins a tie for a spare cent. Within a day they go by id,
+// which is the order that they were invited in.
 fn cleaners_of(stay: Stay, cleanings: [Cleaning]) -> List<Text> {
   claim every cleaner in result { cleaned_during(cleaner, stay, cleanings) }
   claim every cleaning in cleanings {
@@ -74,7 +75,9 @@ fn cleaners_of(stay: Stay, cleanings: [Cleaning]) -> List<Text> {
   }
 
   var cleaners = List<Text>()
-  for cleaning in cleanings.sorted_by(cleaning => -cleaning.day.day_number()) {
+  for cleaning in cleanings.sorted_by(
+    cleaning => (-cleaning.day.day_number(), cleaning.cleaner[..])
+  ) {
     if stay.points_for(cleaning) > 0 and not cleaners.has(cleaning.cleaner) {
       cleaners.push(cleaning.cleaner)
     }

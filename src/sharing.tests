@@ -35,3 +35,11 @@ test "a spare cent goes to whoever lost most by rounding, and then to whoever cl
   expect shared(10.00, [by("bo", 3), by("cy", 4), by("ana", 2)]) == "cy 3.34, bo 3.33, ana 3.33"
   expect shared(0.01, [by("ana", 2), by("bo", 3)]) == "bo 0.01, ana 0.00"
 }
+
+test "of those who tie and last cleaned on one day, the lowest id gets the spare cent" {
+  pair = each([by("ana", 5), by("bo", 5)], [by("bo", 5), by("ana", 5)])
+  expect shared(5.01, pair) == "ana 2.51, bo 2.50"
+
+  // A cleaning that doesn't count for the stay doesn't break a tie either.
+  expect shared(5.01, pair.list() + [by("bo", 6), by("bo", 5, room: "102")]) == "ana 2.51, bo 2.50"
+}

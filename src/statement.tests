@@ -146,3 +146,14 @@ test "a tip that's waiting for its guest to leave says which week it will count 
     expect sam.client.send(Server.sheet.week_of(none)).doubts.is_empty()
   })
 }
+
+test "of a pair who tie for a spare cent, whoever was invited first gets it" {
+  play(() => {
+    Team { sam, cy, .. } = team_on(2)
+    al = Worker("Al")
+    sam.enters_stay("101", 1, 2)
+    for worker in each([copy al, copy cy], [copy cy, copy al]) { worker.cleans("101", [2]) }
+    sam.finds(5.01, "101", 2)
+    expect cy.due() == 2.51 and al.due() == 2.50
+  })
+}
