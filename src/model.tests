@@ -1,122 +1,264 @@
-// Plays three weeks of random work, mistakes, closings and reopenings against the server, and
-// compares what everyone is told with a slow and plain working of the brief.
-import calls { ExportCall, Seen }
+// Plays three weeks of random work, mistakes, closings and reopenings against the server and
+// against the plain model in diary.tests. They have to allow the same steps, and give the same
+// figures.
+import calls { Edit, ExportCall, Seen }
 import random
 import server/scenarios { wait }
 import ../share/money { Money, TipAmount }
 import ./closing { closing_call }
+import ./diary { Diary, Find, Job, Visit, monday_of, team_size }
+import ./handovers { Cash }
 import ./main { play }
 import ./sharing { march }
+import ./sheet
 import ./statement
-import ./stays { in_march, stays_shown }
+import ./stays { ShownStay, StayDetails, in_march, stays_shown }
 import ./team { Worker, team_on }
-import ./tips
+import ./tip_cards { TipCard }
+import ./tips { found_by }
 
-// Days are those of March, and people are positions in the team.
-data Visit { room: Text, arrives: Int, leaves: Int }
-data Job { room: Text, day: Int, person: Int }
-data Find { room: Text, day: Int, person: Int, cents: Int }
+const weeks: [Int] = [1, 8, 15, 22]
 
-// What the server has accepted.
-data Diary { visits: List<Visit> = [], jobs: List<Job> = [], finds: List<Find> = [] }
+// ## Taking a step in both
 
-// A ticket for each cleaning in the stay that this tip came from, and a second for a checkout.
-fn Diary.tickets(self, find: Find) -> List<Job> {
-  var tickets = List<Job>()
-  for visit in @visits {
-    if visit.room != find.room or find.day <= visit.arrives or find.day > visit.leaves { continue }
-    in_room = @jobs.filter(job => job.room == visit.room)
-    tickets.append(in_room.filter(job => visit.arrives < job.day <= visit.leaves))
-    tickets.append(in_room.filter(job => job.day == visit.leaves))
-  }
-
-  tickets
-}
-
-fn is_accepted(worker: Worker, call: ExportCall<()>) -> Bool {
-  worker.client.send(call) catch error {
-    expect error.kind is :invalid | :forbidden
+fn is_accepted<T: Owned>(
+  worker: Worker,
+  call: ExportCall<T>,
+  refusals: [calls.CallErrorKind] = [:invalid, :forbidden],
+) -> Bool {
+  _ = worker.client.send(call) catch error {
+    expect refusals.has(error.kind)
     return false
   }
 
   true
 }
 
-fn take_step(edit diary: Diary, edit rng: random.Rng, people: [Worker], today: Int) {
-  (sam, person) = (people[0], rng.below(people.size))
-  (room, day) = (Text("10{1 + rng.below(2)}"), max(1, today - rng.below(9)))
-  actor = if rng.below(4) == 0 { sam } else { people[person] }
-  match rng.below(20) {
-    0..=7 => {
-      (job, is_done) = (Job { room, day, person }, rng.below(5) > 0)
-      if not is_accepted(actor, people[person].tick(room, day, is_done: is_done)) { return }
-      diary.jobs.retain(other => other != job)
-      if is_done { diary.jobs.push(job) }
-    }
-    8..=10 => {
-      // Every amount is different, so that one stands for its tip.
-      cents = rng.below(15) * 200 + diary.finds.size + 1
-      amount = TipAmount.of(Money.units(cents)) else panic("that's in range")
-      actor.client.send(Server.tips.add(people[person].id, march(day), room, amount))
-      diary.finds.push(Find { room, day, person, cents })
-    }
-    11..=14 => {
-      leaves = day + 1 + rng.below(5)
-      if is_accepted(sam, Server.stays.add(in_march(room, day, leaves))) {
-        diary.visits.push(Visit { room, arrives: day, leaves })
-      }
-    }
-    15 => {
-      stay = stays_shown(sam.client, day).first() else return
-      if is_accepted(sam, Server.stays.remove(Seen.of(stay))) {
-        diary.visits.retain(it => in_march(it.room, it.arrives, it.leaves) != stay.details)
-      }
-    }
-    16..=18 => { _ = is_accepted(sam, closing_call(sam, max(1, day - 3))) }
-    else => {
-      _ = is_accepted(sam, Server.closing.reopen(march(day).monday()))
-    }
+fn any_room(edit rng: random.Rng) -> Text { "10{1 + rng.below(2)}" }
+
+// It's usually a recent one, and now and then tomorrow.
+fn any_day(diary: Diary, edit rng: random.Rng) -> Int {
+  if rng.below(20) == 0 { diary.today + 1 } else { max(1, diary.today - rng.below(9)) }
+}
+
+// Usually people act for themselves.
+fn actor_for(person: Int, edit rng: random.Rng) -> Int {
+  match rng.below(8) {
+    0 | 1 => 0
+    2 => rng.below(team_size)
+    else => person
   }
 }
 
-// Returns what the person is due in all, after comparing their statements with the diary.
-fn check_statements(diary: Diary, worker: Worker, person: Int) -> Money {
-  weeks = [1, 8, 15, 22].map(day => worker.client.send(Server.statement.of(march(day), none)))
-  counted = weeks.flat_map(week => week.tips)
-  var due = 0
-  for find in diary.finds {
-    tickets = diary.tickets(find)
-    own = tickets.count(job => job.person == person)
-    cards = counted.filter(card => card.amount.units == find.cents)
-    is_listed = not tickets.is_empty() and (own > 0 or find.person == person)
-    expect cards.size == if is_listed { 1 } else { 0 }
-    card = cards.first() else continue
-
-    share = card.shares.first_where(it => it.person.id == worker.id)?.amount.units else 0
-    exact = find.cents * own
-    expect exact / tickets.size <= share <= exact.ceil_div(tickets.size)
-    due += share - if find.person == person { find.cents } else { 0 }
+fn tick(edit diary: Diary, edit rng: random.Rng, people: [Worker]) {
+  fresh = Job {
+    room: any_room(edit rng),
+    day: any_day(diary, edit rng),
+    person: rng.below(team_size),
   }
 
-  total = weeks.sum(week => week.due)
-  expect total.units == due
-  total
+  is_done = rng.below(5) > 0
+  job = if is_done { fresh } else { rng.choice(diary.jobs) else fresh }
+  actor = actor_for(job.person, edit rng)
+  call = people[job.person].tick(job.room, job.day, is_done: is_done)
+  expect is_accepted(people[actor], call) == diary.tick(actor, job, is_done)
 }
 
-test "every tip is counted once, for just the right people, however the weeks go" with scenarios {
+fn add_tip(edit diary: Diary, edit rng: random.Rng, people: [Worker]) {
+  // Every amount is different, so that one stands for its tip.
+  var cents = 1 + rng.below(if rng.below(4) == 0 { 5 } else { 3000 })
+  while diary.finds.any(find => find.cents == cents) { cents += 1 }
+  find = Find {
+    room: any_room(edit rng),
+    day: any_day(diary, edit rng),
+    person: rng.below(team_size),
+    cents,
+  }
+
+  actor = actor_for(find.person, edit rng)
+  amount = TipAmount.of(Money.units(cents)) else panic("that's in range")
+  call = Server.tips.add(people[find.person].id, march(find.day), find.room, amount)
+  expect is_accepted(people[actor], call) == diary.add_find(actor, find)
+}
+
+fn remove_tip(edit diary: Diary, edit rng: random.Rng, people: [Worker]) {
+  find = rng.choice(diary.finds) else return
+  listed = found_by(people[find.person], find.day)
+  tip = listed.first_where(it => it.amount.units == find.cents) else panic("its finder sees it")
+  actor = actor_for(find.person, edit rng)
+  is_hidden = actor != 0 and actor != find.person and diary.share_of(find, actor) is none
+  call = Server.tips.remove(tip.id)
+  is_removed = if is_hidden {
+    is_accepted(people[actor], call, refusals: [:not_found])
+  } else {
+    is_accepted(people[actor], call)
+  }
+
+  expect is_removed == diary.remove_find(actor, find)
+}
+
+fn details_of(visit: Visit) -> StayDetails { in_march(visit.room, visit.arrives, visit.leaves) }
+
+fn as_shown(sam: Worker, visit: Visit) -> ShownStay {
+  shown = stays_shown(sam.client, visit.leaves)
+  copy (shown.first_where(stay => stay.details == details_of(visit))
+    else panic("it's on the board"))
+}
+
+fn add_stay(edit diary: Diary, edit rng: random.Rng, sam: Worker) {
+  arrives = any_day(diary, edit rng)
+  visit = Visit { room: any_room(edit rng), arrives, leaves: arrives + 1 + rng.below(5) }
+  expect is_accepted(sam, Server.stays.add(details_of(visit))) == diary.change_visit(none, visit)
+}
+
+fn edit_stay(edit diary: Diary, edit rng: random.Rng, sam: Worker) {
+  was = rng.choice(diary.visits) else return
+  wanted = Visit {
+    room: if rng.below(4) == 0 { any_room(edit rng) } else { copy was.room },
+    arrives: max(1, was.arrives + rng.between(-1, 1)),
+    leaves: (was.leaves + rng.between(-2, 2)).clamp(1, 28),
+  }
+
+  call = Server.stays.update(as_shown(sam, was).id, Edit.of(details_of(was), details_of(wanted)))
+  expect is_accepted(sam, call) == diary.change_visit(was, wanted)
+}
+
+fn remove_stay(edit diary: Diary, edit rng: random.Rng, sam: Worker) {
+  visit = rng.choice(diary.visits) else return
+  call = Server.stays.remove(Seen.of(as_shown(sam, visit)))
+  expect is_accepted(sam, call) == diary.change_visit(visit, none)
+}
+
+fn tick_off_cash(edit diary: Diary, edit rng: random.Rng, people: [Worker]) {
+  week = rng.choice(diary.closed) else 1
+  (person, is_done) = (rng.below(team_size), rng.below(2) == 0)
+  seen = Cash {
+    week: march(week),
+    person_id: people[person].id,
+    due: Money.units(diary.due(week, person)),
+    is_done: diary.paid.has((week, person)),
+  }
+
+  call = Server.handovers.set_done(Seen.of(seen), is_done)
+  expect is_accepted(people[0], call, refusals: [:not_found])
+    == diary.set_paid(week, person, is_done)
+}
+
+fn take_step(edit diary: Diary, edit rng: random.Rng, people: [Worker]) {
+  (sam, week) = (people[0], monday_of(max(1, diary.today - rng.below(15))))
+  match rng.below(35) {
+    0..=11 => tick(edit diary, edit rng, people)
+    12..=16 => add_tip(edit diary, edit rng, people)
+    17 => remove_tip(edit diary, edit rng, people)
+    18..=21 => add_stay(edit diary, edit rng, sam)
+    22 | 23 => edit_stay(edit diary, edit rng, sam)
+    24 => remove_stay(edit diary, edit rng, sam)
+    25..=27 => {
+      expect is_accepted(sam, closing_call(sam, week)) == diary.close(week)
+    }
+    28 | 29 => {
+      expect is_accepted(sam, Server.closing.reopen(march(week))) == diary.reopen(week)
+    }
+    else => tick_off_cash(edit diary, edit rng, people)
+  }
+}
+
+// ## Comparing what people are told
+
+// Each tip's amount, with each person's share of it.
+type Listing = List<(Int, List<Int?>)>
+
+fn listing_of_cards(cards: [TipCard], people: [Worker]) -> Listing {
+  cards
+    .sorted_by(card => card.amount)
+    .map(
+      card => (
+        card.amount.units,
+        people.map(
+          worker => card.shares.first_where(it => it.person.id == worker.id)?.amount.units
+        ),
+      )
+    )
+}
+
+fn listing_of_finds(diary: Diary, finds: [Find]) -> Listing {
+  finds
+    .sorted_by(find => find.cents)
+    .map(find => (find.cents, List.filled_by(team_size, person => diary.share_of(find, person))))
+}
+
+// The tips that were found by the end of an open week, and that wait or count in a later one.
+fn carried_over(diary: Diary, week: Int) -> List<Find> {
+  if diary.is_closed(week) { return [] }
+  diary.finds.filter(find => find.day < week + 7 and (diary.split(find)?.week else 99) > week)
+}
+
+fn check_sheet(diary: Diary, people: [Worker], week: Int) {
+  shown = people[0].client.send(Server.sheet.week_of(march(week)))
+  expect listing_of_cards(shown.tips, people) == listing_of_finds(diary, diary.finds_in(week))
+  expect listing_of_cards(shown.carried_over, people)
+    == listing_of_finds(diary, carried_over(diary, week))
+  expect shown.totals.lines.sum(line => line.due) == 0.00
+  for person, worker in people {
+    due = diary.due(week, person)
+    line = shown.totals.lines.first_where(it => it.person_id == worker.id)
+    expect (line?.found.units else 0, line?.due.units else 0) == (diary.found(week, person), due)
+
+    cash = shown.cash.first_where(it => it.person_id == worker.id)
+    has_cash = diary.is_closed(week) and due != 0
+    expect cash.map(it => (it.due.units, it.is_done))
+      == if has_cash { some((due, diary.paid.has((week, person)))) } else { none }
+  }
+}
+
+fn own_listing(diary: Diary, finds: [Find], person: Int) -> Listing {
+  own = finds.filter(find => find.person == person or diary.share_of(find, person) is not none)
+  listing_of_finds(diary, own)
+}
+
+fn check_statement(diary: Diary, people: [Worker], week: Int, person: Int) {
+  shown = people[person].client.send(Server.statement.of(march(week), none))
+  expect listing_of_cards(shown.tips, people) == own_listing(diary, diary.finds_in(week), person)
+  expect listing_of_cards(shown.carried_over, people)
+    == own_listing(diary, carried_over(diary, week), person)
+  expect (shown.found.units, shown.due.units)
+    == (diary.found(week, person), diary.due(week, person))
+  expect shown.is_closed == diary.is_closed(week)
+  expect (shown.receipt is not none) == diary.paid.has((week, person))
+
+  unpaid = weeks.filter(
+    other => other != week
+      and other + 7 <= diary.today
+      and diary.due(other, person) != 0
+      and not diary.paid.has((other, person))
+  )
+  expect shown.other_weeks.map(it => (it.week, it.due.units))
+    == unpaid.map(other => (march(other), diary.due(other, person)))
+}
+
+test "the server allows and shares just what a plain model does, however the weeks go"
+    with scenarios {
   set_time_limit(5m)
-  seed = each(0..24)
+  seed = each(0..48)
   play(() => {
     team = team_on(1)
     people = [team.sam, team.ana, team.bo, team.cy]
     var diary = Diary {}, rng = random.new(seed)
-    for today in 1..=21 {
-      for _ in 0..8 { take_step(edit diary, edit rng, people, today) }
+    for today in 1..=22 {
+      diary.today = today
+      for _ in 0..10 { take_step(edit diary, edit rng, people) }
+
+      // One person's turn each day, and everyone's at the end.
+      for week in weeks {
+        check_sheet(diary, people, week)
+        for person in 0..team_size {
+          if today == 22 or person == today % team_size {
+            check_statement(diary, people, week, person)
+          }
+        }
+      }
+
       wait(24h)
     }
-
-    var all_due: Money = 0.00
-    for person, worker in people { all_due += check_statements(diary, worker, person) }
-    expect all_due == 0.00
   })
 }

@@ -1,0 +1,156 @@
+// A slow and plain working of SPEC.md and NOTES.md, which model.tests compares the server with. It
+// shares no code with the server. Days are those of March, and a week is its Monday. People are
+// positions in the team, in the order that they were invited, and 0 is the supervisor.
+
+pub const team_size = 4
+
+pub data Visit { room: Text, arrives: Int, leaves: Int }
+pub data Job { room: Text, day: Int, person: Int }
+
+// `cents` has an item for each person, which is none if they have no share.
+pub data Split { week: Int, visit: Visit, cents: List<Int?> }
+pub data Find { room: Text, day: Int, person: Int, cents: Int, settled: Split? = none }
+
+// Each method that edits one returns whether that's allowed, and changes nothing if it isn't.
+pub data Diary {
+  today: Int = 1,
+  visits: List<Visit> = [],
+  jobs: List<Job> = [],
+  finds: List<Find> = [],
+  closed: List<Int> = [],
+  paid: List<(Int, Int)> = [],  // by week and person
+}
+
+pub fn monday_of(day: Int) -> Int { day - (day - 1) % 7 }
+
+// ## Sharing
+
+fn Visit.has(self, room: Str, day: Int) -> Bool { room == @room and @arrives < day <= @leaves }
+
+pub fn Diary.is_closed(self, week: Int) -> Bool { @closed.any(closed => closed >= week) }
+
+// Returns none while the tip waits.
+pub fn Diary.split(self, find: Find) -> Split? {
+  if find.settled is some(settled) { return settled }
+  visit = try @visits.first_where(it => it.has(find.room, find.day))
+
+  // A ticket for each cleaning, and a second for a checkout.
+  jobs = @jobs.filter(job => visit.has(job.room, job.day))
+  tickets = jobs + jobs.filter(job => job.day == visit.leaves)
+  if tickets.is_empty() { return none }
+
+  var week = monday_of(visit.leaves)
+  while @is_closed(week) { week += 7 }
+  Split { week, visit, cents: deal(find.cents, tickets) }
+}
+
+fn deal(cents: Int, tickets: [Job]) -> List<Int?> {
+  var shares = List<Int?>(), queue = List<(Int, Int, Int)>()
+  for person in 0..team_size {
+    days = tickets.filter(job => job.person == person).map(job => job.day)
+    exact = cents * days.size
+    shares.push(if days.is_empty() { none } else { exact / tickets.size })
+    if days.max() is some(last_day) { queue.push((-(exact % tickets.size), -last_day, person)) }
+  }
+
+  spare = cents - shares.sum(share => share else 0)
+  for (_, _, person) in queue.sorted()[..spare] { shares[person] = (shares[person] else 0) + 1 }
+  shares
+}
+
+pub fn Diary.finds_in(self, week: Int) -> List<Find> {
+  @finds.filter(find => @split(find)?.week == week)
+}
+
+pub fn Diary.share_of(self, find: Find, person: Int) -> Int? { (try @split(find)).cents[person] }
+
+pub fn Diary.found(self, week: Int, person: Int) -> Int {
+  @finds_in(week).filter(find => find.person == person).sum(find => find.cents)
+}
+
+pub fn Diary.due(self, week: Int, person: Int) -> Int {
+  @finds_in(week).sum(find => @share_of(find, person) else 0) - @found(week, person)
+}
+
+// ## Cleanings and tips
+
+fn may_act_for(actor: Int, person: Int) -> Bool { actor == 0 or actor == person }
+
+fn Diary.is_settled(self, visit: Visit) -> Bool { @finds.any(find => find.settled?.visit == visit) }
+
+pub fn Diary.tick(edit self, actor: Int, job: Job, is_done: Bool) -> Bool {
+  if not may_act_for(actor, job.person) { return false }
+  if @jobs.has(job) == is_done { return true }
+  if job.day > @today { return false }
+  if @visits.first_where(it => it.has(job.room, job.day)) is some(visit) {
+    if @is_settled(visit) or (actor != 0 and @is_closed(monday_of(visit.leaves))) { return false }
+  }
+
+  if is_done { @jobs.push(job) } else { @jobs.retain(other => other != job) }
+  true
+}
+
+pub fn Diary.add_find(edit self, actor: Int, find: Find) -> Bool {
+  if not may_act_for(actor, find.person) or find.day > @today { return false }
+  @finds.push(find)
+  true
+}
+
+pub fn Diary.remove_find(edit self, actor: Int, find: Find) -> Bool {
+  if not may_act_for(actor, find.person) or find.settled is not none { return false }
+  @finds.retain(other => other != find)
+  true
+}
+
+// ## Stays
+
+// `was` is none for a new stay, and `wanted` is none to remove one.
+pub fn Diary.change_visit(edit self, was: Visit?, wanted: Visit?) -> Bool {
+  if was is some(visit) and @is_settled(visit) { return false }
+  var visits = @visits.filter(visit => was != visit)
+  if wanted is some(visit) {
+    if visit.leaves <= visit.arrives { return false }
+    for night in visit.arrives..visit.leaves {
+      if visits.any(it => it.room == visit.room and it.arrives <= night < it.leaves) { return false }
+    }
+
+    visits.push(visit)
+  }
+
+  @visits = visits
+  true
+}
+
+// ## Weeks and cash
+
+pub fn Diary.close(edit self, week: Int) -> Bool {
+  if @is_closed(week) or @today < week + 7 { return false }
+  if @finds.any(find => find.settled is none and (@split(find)?.week else week) < week) {
+    return false
+  }
+
+  @finds = @finds.map(find => {
+    split = @split(find)
+    if split?.week == week { Find { ..find, settled: split } } else { copy find }
+  })
+
+  @closed.push(week)
+  true
+}
+
+pub fn Diary.reopen(edit self, week: Int) -> Bool {
+  if @closed.last() != week or @paid.any(paid => paid.0 == week) { return false }
+  for edit find in @finds {
+    if find.settled?.week == week { find.settled = none }
+  }
+
+  _ = @closed.pop()
+  true
+}
+
+pub fn Diary.set_paid(edit self, week: Int, person: Int, is_done: Bool) -> Bool {
+  if not @is_closed(week) or @due(week, person) == 0 { return false }
+  @paid.retain(paid => paid != (week, person))
+  if is_done { @paid.push((week, person)) }
+  true
+}
