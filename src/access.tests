@@ -1,16 +1,20 @@
-import calls { Seen }
+import calls { Edit, Seen }
 import server/access_test { Customer }
 import server/request_search
 import server/scenarios { TestClient, anonymous }
 import server/two_worlds
+import ../share/calendar { Week, step }
 import ./account { joined, signed_in }
+import ./board
+import ./cleanings { Cleaning }
 import ./closing { closing_call }
+import ./handovers
 import ./main { play }
 import ./people { invited }
 import ./rooms
 import ./sharing { march }
 import ./sheet { Totals }
-import ./stays { in_march }
+import ./stays { ShownStay, StayDetails, in_march }
 import ./team { Team, team_on }
 import ./tips { found_by }
 import ./statement
@@ -90,10 +94,9 @@ fn try_supervisors_calls(outsiders: [TestClient]) {
   }
 }
 
-// This doesn't get as far as closing a week.
 test "no request breaks a rule or crashes" (seed: request_search.Seed) with scenarios {
   set_time_limit(5m)
-  request_search.run(play, seed, set_up_users)
+  request_search.run(play, seed, set_up_a_week)
 }
 
 // List what a lower role may use after `except`, so that a route that's added later is refused too.
@@ -115,7 +118,7 @@ fn set_up_users(name: Str) -> Customer {
   expect signed_out.post("/_calls/sign_out", "").status() == 204
   ((clerk, _), (leaver, leaver_id)) =
     (invited("clerk-{name}", :supervisor), invited("left-{name}", :supervisor))
-  room = if name == access_test.names[0] { "101" } else { "201" }
+  room = room_of(name)
   admin.send(Server.rooms.add(room))
   for client in [copy user, copy leaver] {
     client.send(Server.tips.add(client.send(Server.account.me()).id, march(1), room, 5.00))
@@ -128,4 +131,40 @@ fn set_up_users(name: Str) -> Customer {
     refused: [(signed_out, "/_calls/account/me"), (clerk, only_for_admins)],
     leavers: [(leaver, admin.new_call(Server.people.set_disabled(leaver_id, true)))],
   }
+}
+
+// The search seldom gets through these steps by chance, so this takes each of them for it to vary.
+fn set_up_a_week(name: Str) -> Customer {
+  customer = set_up_users(name)
+  (cleaner, clerk) = (copy customer.people[0], copy customer.staff[1])
+  room = room_of(name)
+  week = step(march(1), -7)
+  (checkout, cleaner_id) = (step(week, 2), cleaner.send(Server.account.me()).id)
+  short = StayDetails { room, check_in: week, check_out: step(week, 1) }
+  clerk.send(Server.stays.add(short))
+  longer = Edit.of(short, StayDetails { ..short, check_out: checkout })
+  _ = clerk.send(Server.stays.update(stay_in(clerk, room, week).id, longer))
+
+  cleaner.send(
+    Server.cleanings.set_done(Cleaning { room, day: checkout, cleaner: cleaner_id }, true)
+  )
+  clerk.send(Server.tips.add(clerk.send(Server.account.me()).id, checkout, room, 3.00))
+  clerk.send(Server.closing.close(Seen.of(clerk.send(Server.sheet.week_of(week)).totals)))
+  for is_done in [true, false] {
+    cash = copy clerk.send(Server.sheet.week_of(week)).cash[0]
+    clerk.send(Server.handovers.set_done(Seen.of(cash), is_done))
+  }
+
+  clerk.send(Server.closing.reopen(week))
+  clerk.send(Server.stays.remove(Seen.of(stay_in(clerk, room, week))))
+  customer
+}
+
+fn room_of(name: Str) -> Text {
+  if name == access_test.names[0] { "101" } else { "201" }
+}
+
+fn stay_in(clerk: TestClient, room: Str, week: Week) -> ShownStay {
+  stays = clerk.send(Server.board.week_of(week)).rooms.flat_map(row => row.stays)
+  copy (stays.first_where(stay => stay.details.room == room) else panic("it was entered"))
 }
