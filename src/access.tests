@@ -15,7 +15,7 @@ import ./rooms
 import ./sharing { march }
 import ./sheet { Totals }
 import ./stays { ShownStay, StayDetails, in_march }
-import ./team { Team, team_on }
+import ./team { Team, Worker, team_on }
 import ./tips { found_by }
 import ./statement
 import ./workday
@@ -62,7 +62,7 @@ test "a cleaner can't tell that there's a tip which they neither found nor share
     ana.cleans("102", [2, 5])
     cy.cleans("102", [3, 4])
 
-    // If the week were open, Ana could tick a day of the stay, and would then share in its tip.
+    // Ana can't tick a day of the stay once its week is closed. The next test leaves it open.
     if not is_settled { sam.client.send(closing_call(sam, 1)) }
     _ = worlds.secretly(
       owner: cy.client,
@@ -73,16 +73,58 @@ test "a cleaner can't tell that there's a tip which they neither found nor share
     ana.finds(1.00, "102", 5)
     if is_settled { sam.client.send(closing_call(sam, 1)) }
     _ = ana.client.post_call(ana.tick("102", 3))
-    _ = ana.client.post_call(Server.tips.remove(found_by(ana, 5)[0].id))
-    for day in [1, 4, 8] {
-      for person in [copy ana.id, copy cy.id] {
-        _ = ana.client.post_call(Server.statement.of(march(day), person))
-        _ = ana.client.post_call(Server.workday.of(march(day), person))
-      }
+    pry(ana, cy)
+  })
+}
+
+type OpenStay = over | running | not_entered
+
+// While a stay's week is open, Ana could tick one of its days, and would then rightly share in its
+// tip. So she sends her own ticks here, and leaves none that counts.
+test "nor can they tell while its stay's week is still open" with scenarios {
+  set_time_limit(5m)
+  stay = each(OpenStay.over, :running, :not_entered)
+  ticking: List<Str> = if stay is :not_entered { [] } else { ["POST /_calls/cleanings/set_done"] }
+  two_worlds.run(play, worlds => {
+    Team { sam, ana, cy, .. } = team_on(8)
+    if stay is not :not_entered {
+      sam.enters_stay("102", 2, if stay is :over { 4 } else { 9 })
     }
 
-    try_supervisors_calls([ana.client, anonymous()])
-  })
+    ana.cleans("102", [2])
+    cy.cleans("102", [3, 4])
+
+    // Ana shares another tip with Cy that week, and finds one of her own.
+    sam.enters_stay("101", 3, 5)
+    for worker in [copy ana, copy cy] { worker.cleans("101", [5]) }
+    cy.finds(3.01, "101", 5)
+    _ = worlds.secretly(
+      owner: cy.client,
+      outsiders: [ana.client, anonymous()],
+      () => cy.client.post_call(Server.tips.add(cy.id, march(4), "102", 6.00)),
+    )
+
+    // A tick that's taken back is only noted if there's a tip, and she mustn't hear of that.
+    for (room, day) in [("102", 3), ("102", 4), ("102", 1), ("103", 4)] {
+      for is_done in [true, false] { ana.client.send(ana.tick(room, day, is_done: is_done)) }
+    }
+
+    ana.finds(1.00, "102", 5)
+    pry(ana, cy)
+  }, except: ticking)
+}
+
+// Ana removes the tip that she found on the 5th, and asks for her own and Cy's days and weeks.
+fn pry(ana: Worker, cy: Worker) {
+  _ = ana.client.post_call(Server.tips.remove(found_by(ana, 5)[0].id))
+  for day in [1, 4, 8] {
+    for person in [copy ana.id, copy cy.id] {
+      _ = ana.client.post_call(Server.statement.of(march(day), person))
+      _ = ana.client.post_call(Server.workday.of(march(day), person))
+    }
+  }
+
+  try_supervisors_calls([ana.client, anonymous()])
 }
 
 // `two_worlds` can't make up arguments for these.
