@@ -70,7 +70,7 @@ pub fn Viewer.tip(self, db: State, id: Str) -> FoundTip? {
   // Whoever has a share is given it, and everyone who is given it sees the same.
   claim identical(result, @shown(db, id))
 
-  // The same again, in terms of who cleaned. An open tip's shares aren't saved.
+  // An unsettled tip's shares aren't saved, so these say the same in terms of who cleaned.
   claim if result is some(shown) and shown.tip.payout is none and not @is_supervisor {
     shown.finder_id == @id or has_cleaned_for(db, @id, shown.tip)
   }

@@ -111,7 +111,9 @@ pub fn Diary.change_visit(edit self, was: Visit?, wanted: Visit?) -> Bool {
   if wanted is some(visit) {
     if visit.leaves <= visit.arrives { return false }
     for night in visit.arrives..visit.leaves {
-      if visits.any(it => it.room == visit.room and it.arrives <= night < it.leaves) { return false }
+      if visits.any(it => it.room == visit.room and it.arrives <= night < it.leaves) {
+        return false
+      }
     }
 
     visits.push(visit)

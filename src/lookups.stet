@@ -1,4 +1,4 @@
-// Finding stays, cleanings and closed weeks. Nothing here looks inside a tip.
+// Finding stays, cleanings and closed weeks. Only the claims here look inside a tip.
 part of state
 
 // Returns the stays, with their ids, whose guest is in the room on any day from `first` to `last`.
@@ -46,13 +46,13 @@ pub fn State.cleanings_during(self, stay: Stay) -> List<Cleaning> {
   var found = List<Cleaning>()
   days = stay.days()
   for at, day in days {
-    invariant every cleaning in found { @has_cleaning(cleaning) and is_during(stay, cleaning) }
     invariant every cleaning: Cleaning {
       if @has_cleaning(cleaning) and cleaning.room == stay.room and days[..at].has(cleaning.day) {
         found.has(cleaning)
       }
     }
 
+    // Each person's points so far are those of the days that are done.
     invariant every person: Text {
       found.sum(cleaning => worth_to(person, stay, cleaning))
         == days[..at].sum(done => @points_on(done, person, stay))
@@ -128,18 +128,8 @@ pub fn State.stay_in_the_way(self, id: Str, stay: Stay) -> Stay? {
       }
     }
 
-    prove stay.check_in < day <= stay.check_out
     if @ids_of_stays_on(stay.room, day).first_where(other_id => other_id != id) is some(other_id) {
       return @stays.get(other_id)
-    }
-  }
-
-  prove every other_id: Text {
-    if other_id != id and @stays.row(other_id) is some(other) { not stay.overlaps(other) }
-  } by {
-    if @stays.row(other_id) is some(other) and stay.overlaps(other) {
-      prove days.has(stay.check_out)
-      prove days.has(other.check_out) or is_their_day(other, stay.room, stay.check_out)
     }
   }
 

@@ -77,7 +77,6 @@ proof fn sum_of_part(part: [Text], whole: [Text], f: fn(Text) -> Int) {
   if whole.size == 0 { return }
   last = whole[whole.size - 1]
   if part.find(last) is some(at) {
-    sum_without(part, at, f)
     sum_of_part(part.without(at), whole[..whole.size - 1], f)
   } else {
     sum_of_part(part, whole[..whole.size - 1], f)
