@@ -20,7 +20,8 @@ Sharing
 
 Settling
 - In each week, what's handed in equals what's received.
-- A tip is settled in one week only.
+- Each person's figure is their shares less what they found, and is the same on their statement, on the supervisor's sheet and in a closed week's cash.
+- A tip is settled in one week only, and closing a week settles every tip that counts in it.
 - Once a tip is settled, it, its stay and that stay's cleanings can't change, unless the week is reopened.
 - A week can't be reopened while any of its cash is marked as having changed hands.
 
@@ -28,12 +29,12 @@ Who may see and do what
 - Someone who isn't signed in sees nothing, and nobody gets an account without an invitation.
 - A **cleaner** records their own cleanings and tips, and can't alter anyone else's. They see the rooms, which of them have a guest, and who cleaned each. They see only the tips that they found or share in, with everyone's shares of those, and only their own balance.
 - A **supervisor** can do what a cleaner does, and sees everything. Only they keep the rooms and the stays, close and reopen weeks, mark cash as handed over, and invite cleaners.
-- Nobody's cleanings or tips are changed by someone else without a note to them, which can't be erased.
+- Nobody's cleanings or tips are changed by someone else without a note to them, which says what was changed and by whom, and can't be erased.
 - An **admin** is a supervisor who also gives roles, and sets the hotel's name, currency and time zone.
 
 ## Other rules
 - A week runs from Monday to Sunday, and a day ends at midnight in the hotel's time zone.
-- Whoever finds a tip keeps the cash until the week is closed. Their balance is their shares less what they found.
+- Whoever finds a tip keeps the cash until the week is closed.
 - A tip belongs to the stay that a cleaning on that day would, so one left mid-stay is shared over the whole stay too.
 - A tip counts in the week of its stay's checkout. If that week is closed, it counts in the first open one.
 - A tip with no stay, or whose stay has no cleanings, waits and counts for nobody.
