@@ -47,6 +47,22 @@ test "an amount that can't be a tip is refused at its field" with test_tabs {
   })
 }
 
+test "two and a half thousand isn't recorded as two and a half" with test_tabs {
+  play(() => {
+    ana = team_on(1).ana
+    tab = ana.client.open_tab("/day")
+    tab.type("Room", "102")
+    tab.type("Amount (EUR)", each("2,500", "2.500"))
+    tab.click("Record tip")
+    expect found_by(ana, 1) == []
+    expect tab.count(css(".field-error")) == 1
+
+    tab.type("Amount (EUR)", "2500")
+    tab.click("Record tip")
+    expect found_by(ana, 1).map(tip => tip.amount) == [2500.00]
+  })
+}
+
 test "a tip is recorded once, whatever the network does" with test_tabs {
   play(() => {
     ana = team_on(1).ana
