@@ -39,7 +39,7 @@ Who may see and do what
 - A tip counts in the week of its stay's checkout. If that week is closed, it counts in the first open one.
 - A tip with no stay, or whose stay has no cleanings, waits and counts for nobody.
 - Spare cents go to those who lost most by rounding down. In a tie, they go to whoever cleaned last during the stay, and if that was on the same day, to whoever was invited first.
-- A tip is from 0.01 to 9,999.99. Until it's settled, its finder can remove it and record it again.
+- A tip is from 0.01 to 9,999.99, and is typed with a point or a comma before any cents, and no mark for thousands. Until it's settled, its finder can remove it and record it again.
 - A stay lasts from 1 to 366 nights. Guests' names aren't kept.
 - A week can be closed once its Sunday is over, and after any earlier week that has tips. Only the latest closed week can be reopened.
 - Once a stay's checkout week is closed, only a supervisor can change its cleanings, and only if it has no settled tip.
