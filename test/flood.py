@@ -1,0 +1,123 @@
+#!/usr/bin/env python3
+# One cleaner sends the built server as many tips as it will take, all from the longest stay that
+# there can be. Everyone still has to get their figures, and the supervisor has to close the week.
+import datetime, http.client, json, os, re, subprocess, threading, time
+from concurrent.futures import ThreadPoolExecutor
+
+PORT = int(os.environ["PORT"])
+PASSWORD = "a-long-password"
+NIGHTS = 366
+TIPS_SENT = 5000
+TIPS_NEEDED = 1000  # a month of 33 rooms a day, with a tip in each
+
+
+class Client:
+    def __init__(self):
+        self.cookie, self.thread = "", threading.local()
+
+    def post(self, export, **arguments):
+        if not hasattr(self.thread, "line"):
+            self.thread.line = http.client.HTTPConnection("127.0.0.1", PORT, timeout=60)
+        headers = {"content-type": "application/json", "cookie": self.cookie}
+        self.thread.line.request("POST", f"/_calls/{export}", json.dumps(arguments), headers)
+        reply = self.thread.line.getresponse()
+        if cookies := reply.headers.get_all("set-cookie"):
+            self.cookie = "; ".join(cookie.split(";")[0] for cookie in cookies)
+        return reply.status, json.loads(reply.read() or "null")
+
+    def call(self, export, **arguments):
+        status, body = self.post(export, **arguments)
+        assert status in (200, 204), f"{export} got {status}: {body}"
+        return body
+
+
+def wait_for(what, find):
+    for _ in range(600):
+        if found := find():
+            return found
+        time.sleep(0.05)
+    raise AssertionError(f"{what} never came")
+
+
+def is_up():
+    try:
+        return Client().post("account/me")
+    except OSError:
+        return None
+
+
+def signed_in(name):
+    client = Client()
+    client.call("account/sign_in", email=f"{name}@example.com", password=PASSWORD)
+    client.id = client.call("account/me")["id"]
+    return client
+
+
+def mailed_codes():
+    with open("server.log") as log:
+        return re.findall(r'/reset#(\w+)"', log.read())
+
+
+def invited(admin, name):
+    earlier = len(mailed_codes())
+    admin.call("people/invite", name=name, email=f"{name}@example.com", role="cleaner")
+    code = wait_for("the invitation", lambda: mailed_codes()[earlier:])[0]
+    Client().call("reset/set_password", code=code, password=PASSWORD)
+    return signed_in(name)
+
+
+def at_once(send, count):
+    with ThreadPoolExecutor(16) as pool:
+        return list(pool.map(send, range(count)))
+
+
+def play():
+    wait_for("the server", is_up)
+    admin = signed_in("admin")
+    ana, bo = invited(admin, "ana"), invited(admin, "bo")
+    checkout = datetime.date.today() - datetime.timedelta(14)
+
+    def day(days_earlier=0):
+        return str(checkout - datetime.timedelta(days_earlier))
+
+    admin.call("rooms/add", names="101")
+    admin.call("stays/add", details={"room": "101", "check_in": day(NIGHTS), "check_out": day()})
+    for worker in ana, bo:
+        def tick(i):
+            cleaning = {"room": "101", "day": day(i), "cleaner": worker.id}
+            worker.call("cleanings/set_done", cleaning=cleaning, is_done=True)
+
+        at_once(tick, NIGHTS)
+
+    def add_tip(_=None):
+        return ana.post("tips/add", finder_id=ana.id, day=day(), room="101", amount="2.00")[0]
+
+    statuses = at_once(add_tip, TIPS_SENT)
+    saved = statuses.count(200)
+    assert saved >= TIPS_NEEDED and set(statuses) <= {200, 400}, (saved, set(statuses))
+
+    totals = admin.call("sheet/week_of", day=day())["totals"]
+    assert [line["due"] for line in totals["lines"]] == [-saved, saved], totals
+    assert bo.call("statement/of", day=day(), person_id=None)["due"] == saved
+    admin.call("closing/close", seen=totals)
+    assert add_tip() == 200
+
+
+settings = {
+    "DATA": "data",
+    "ADMIN_EMAIL": "admin@example.com",
+    "ADMIN_PASSWORD": PASSWORD,
+    "SMTP": "log",
+    "MAIL_FROM": "app@example.com",
+    "SITE_URL": os.environ["URL"],
+}
+
+with open("server.log", "w") as log:
+    server = subprocess.Popen(
+        [os.environ["PROGRAM"]], env=os.environ | settings, stdout=log, stderr=log
+    )
+    try:
+        play()
+    finally:
+        server.terminate()
+        server.wait()
