@@ -59,6 +59,25 @@ pub State is saved_state.Stored {
     kept_tips = tx.keeps_rule("a cleaner can't alter another's tips", own_tips or is_supervisor)
     proved require kept_tips
 
+    // ## How much a cleaner may save
+
+    few_tips = tips.all_new_values(
+      before.tips,
+      stored => stored.owner,
+      id => tips.count_by(it => it.holder, id) <= max_unsettled_tips,
+    )
+    kept_few_tips =
+      tx.keeps_rule("a cleaner's unsettled tips are limited", few_tips or is_supervisor)
+    proved require kept_few_tips
+
+    recent_ticks = cleanings.all_changes(before.cleanings, (key, _, tick) => {
+      tick is none or time.days_between(key.1, hotel.date_at(tx.now)) <= max_days_back
+    })
+
+    kept_recent_ticks =
+      tx.keeps_rule("a cleaner can only tick so far back", recent_ticks or is_supervisor)
+    proved require kept_recent_ticks
+
     // ## What nobody may change
 
     notes_stay = corrections.all_old_rows(before.corrections, _ => false)

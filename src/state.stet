@@ -29,6 +29,11 @@ pub fn Hotel.date_at(self, moment: Moment) -> Date {
   (tzdata.load(@time_zone) else panic("only a known zone is saved")).to_local(moment).date
 }
 
+// These bound what one cleaner can make the server keep, and work through for every reply. They're
+// far beyond anyone's real work, and don't apply to a supervisor.
+pub const max_unsettled_tips = 1_000
+pub const max_days_back = 730
+
 pub data Room {}
 
 // Both are by room. `day` has each day on which a cleaning or a tip is that guest's.
@@ -81,6 +86,7 @@ pub data TipIndexes {
   week: store.Index<Week>,           // if it's settled
   stay: store.Index<(Text, Date)>,   // by room and checkout, if it's settled
   unsettled: store.Index<Bool>,      // all under true
+  holder: store.Index<Text>,         // by finder, if it's unsettled
 }
 
 pub TipIndexes is store.Indexes<Text, Private<Tip>> {
@@ -93,6 +99,7 @@ pub TipIndexes is store.Indexes<Text, Private<Tip>> {
       @stay.add((payout.stay.room, payout.stay.check_out))
     } else {
       @unsettled.add(true)
+      @holder.add(stored.owner)
     }
   }
 }

@@ -115,6 +115,33 @@ test "a cleaner can't alter another's tips" {
   expect broken_rule("bo", db => db.tips.put("new", tip_of("ana", 3))) == rule
 }
 
+test "a cleaner's unsettled tips are limited" {
+  // Ana has one that's unsettled already, and one that's settled and so doesn't count.
+  var before = sample_state()
+  for id in 0..998 { before.tips.insert("{id}", tip_of("ana", 3)) }
+  expect broken_rule_from(before, "ana", db => db.tips.put("last", tip_of("ana", 3))) is none
+
+  before.tips.insert("last", tip_of("ana", 3))
+  expect broken_rule_from(before, "ana", db => db.tips.put("more", tip_of("ana", 2)))
+    == "a cleaner's unsettled tips are limited"
+  expect broken_rule_from(before, "bo", db => db.tips.put("more", tip_of("bo", 2))) is none
+
+  // A reopened week can take her over the limit, and she can still remove one.
+  for id in ["more", "yet more"] { before.tips.insert(id, tip_of("ana", 3)) }
+  expect broken_rule_from(before, "ana", db => db.tips.remove("more")) is none
+}
+
+test "a cleaner can only tick so far back" {
+  (user_id, days_back) = (each("bo", "sam"), each(730, 731))
+  day = march(9).plus_days(-days_back) else panic("that's a date")
+  expect broken_rule(user_id, db => db.cleanings.put(("101", day, user_id), Tick {}))
+    == if (user_id, days_back) == ("bo", 731) {
+      "a cleaner can only tick so far back"
+    } else {
+      none
+    }
+}
+
 test "a tip's currency never changes" {
   expect broken_rule("admin", db => db.hotel.name = "The Larches") is none
   expect broken_rule("admin", db => db.hotel.currency = :gbp) == "a tip's currency never changes"
