@@ -40,6 +40,7 @@ Who may see and do what
 - A tip with no stay, or whose stay has no cleanings, waits and counts for nobody.
 - Spare cents go to those who lost most by rounding down. In a tie, they go to whoever cleaned last during the stay, and if that was on the same day, to whoever was invited first.
 - A tip is from 0.01 to 9,999.99, and is typed with a point or a comma before any cents, and no mark for thousands. Until it's settled, its finder can remove it and record it again.
+- A cleaner can't record a tip while they have 1,000 that are unsettled, or tick a day that's more than 730 days ago. A supervisor can do either for them.
 - A stay lasts from 1 to 366 nights. Guests' names aren't kept.
 - A week can be closed once its Sunday is over, and after any earlier week that has tips. Only the latest closed week can be reopened.
 - Once a stay's checkout week is closed, only a supervisor can change its cleanings, and only if it has no settled tip.

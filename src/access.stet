@@ -1,12 +1,13 @@
 // Who may see and do what. Queries and mutations ask these functions, and don't test the user
 // themselves. Those that only supervisors may call take `Staff` instead.
 import calls
+import time { Date }
 import server/backend { Staff, Tx, User }
 import server/private_rows
 import ./roles { Role }
 import ./sharing { Stay }
 import ./standing { Standing }
-import ./state { Correction, State, Tip, is_their_day }
+import ./state { Correction, State, Tip, is_their_day, max_days_back, max_unsettled_tips }
 import ./stays
 
 // Who is asking. Only this module can make one, so nobody can ask as someone else.
@@ -38,6 +39,18 @@ pub fn Viewer.check_acts_for(self, db: State, person_id: Str) {
   }
 
   if not db.names.has(person_id) { fail calls.not_found("That person isn't on the team.") }
+}
+
+pub fn Viewer.check_may_add_tip(self, db: State) {
+  if not @is_supervisor and db.tips.count_by(it => it.holder, @id) >= max_unsettled_tips {
+    fail calls.invalid("You have too many unsettled tips. Ask a supervisor to record this one.")
+  }
+}
+
+pub fn Viewer.check_may_tick(self, day: Date, today: Date) {
+  if not @is_supervisor and time.days_between(day, today) > max_days_back {
+    fail calls.invalid("That's too long ago. Ask a supervisor to record it.")
+  }
 }
 
 // Returns why the viewer may no longer change who cleaned during this stay, or none if they may.

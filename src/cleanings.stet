@@ -24,6 +24,7 @@ export mutation set_done(edit db: State, edit tx: Tx, cleaning: Cleaning, is_don
 
   if is_done {
     hotel.check_has_come(db, tx.now, day)
+    viewer.check_may_tick(day, db.hotel.date_at(tx.now))
     db.cleanings.put((room, day, cleaner), Tick {})
   } else {
     db.cleanings.remove((room, day, cleaner))

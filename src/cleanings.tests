@@ -1,9 +1,10 @@
 import tasks
 import test_tabs { css }
 import server/scenarios { anonymous, becomes_true, kill, start, wait }
+import ../share/calendar { step }
 import ./main { play }
 import ./sharing { march }
-import ./team { Worker, team_on }
+import ./team { Team, Worker, team_on }
 import ./workday
 
 with scenarios
@@ -93,6 +94,20 @@ test "a cleaning needs a real room and a day that has come" {
     ana = team_on(2).ana
     expect ana.cleans("101", [3]) fails e and e.message == "March 3 hasn't come yet."
     expect ana.cleans("999", [2]) fails e and e.message == "There's no room 999."
+  })
+}
+
+test "a cleaner can tick a day two years back, and only a supervisor an earlier one" {
+  play(() => {
+    Team { sam, ana, .. } = team_on(1)
+    oldest = Cleaning { room: "101", day: step(march(1), -730), cleaner: ana.id }
+    ana.client.send(Server.cleanings.set_done(oldest, true))
+
+    older = Cleaning { ..oldest, day: step(march(1), -731) }
+    expect ana.client.send(Server.cleanings.set_done(older, true)) fails e
+      and e.message == "That's too long ago. Ask a supervisor to record it."
+    sam.client.send(Server.cleanings.set_done(older, true))
+    ana.client.send(Server.cleanings.set_done(older, false))
   })
 }
 

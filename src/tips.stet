@@ -20,7 +20,9 @@ export mutation add(
   room: Text,
   amount: TipAmount,
 ) {
-  access.writer(tx).check_acts_for(db, finder_id)
+  viewer = access.writer(tx)
+  viewer.check_acts_for(db, finder_id)
+  viewer.check_may_add_tip(db)
   rooms.check_exists(db, room)
   hotel.check_has_come(db, tx.now, day)
   db.tips.insert(new_id(edit tx), Private(finder_id, Tip { room, day, amount }))

@@ -96,6 +96,10 @@ def play():
     saved = statuses.count(200)
     assert saved >= TIPS_NEEDED and set(statuses) <= {200, 400}, (saved, set(statuses))
 
+    # A supervisor can still record one for her.
+    admin.call("tips/add", finder_id=ana.id, day=day(), room="101", amount="2.00")
+    saved += 1
+
     totals = admin.call("sheet/week_of", day=day())["totals"]
     assert [line["due"] for line in totals["lines"]] == [-saved, saved], totals
     assert bo.call("statement/of", day=day(), person_id=None)["due"] == saved
