@@ -1,8 +1,10 @@
 // What a supervisor should look into before they close a week. None of it stops them.
 import time { Date }
+import ../share/money { Money }
 import ./account { Named }
 import ./state { State }
-import ./tip_cards { TipCard }
+import ./stays { StayDetails }
+import ./tip_cards { StayCard, TipCard }
 
 pub type Kind =
   | no_stay
@@ -15,50 +17,65 @@ pub type Kind =
 // `person` is whose day to open, to put it right.
 pub data Doubt { kind: Kind, room: Text, day: Date, person: Named }
 
-pub fn about(db: State, tips: [TipCard], today: Date) -> List<Doubt> {
-  // Two tips from one stay raise the same doubts about its cleanings.
+// `stays` are those that the tips came from.
+pub fn about(db: State, tips: [TipCard], stays: [StayCard], today: Date) -> List<Doubt> {
+  var lookalikes = Map<(Text, Date, Money), Int>()
+  for tip in tips {
+    lookalikes.get_or_insert((tip.room, tip.day, tip.amount), 0) += 1
+  }
+
+  // A stay's cleanings are looked at once, with its first tip. No doubt is listed twice.
+  var unchecked = Map.of(stays, card => (card.stay, card))
   var doubts = Map<(Kind, Text, Date, Text), Doubt>()
-  for doubt in tips.flat_map(tip => about_one(tip, tips, today) + taken_back(db, tip)) {
-    whose = if doubt.kind is :taken_back { doubt.person.id } else { "" }
-    doubts[(doubt.kind, doubt.room, doubt.day, whose)] = doubt
+  for tip in tips {
+    var found = about_tip(tip, lookalikes.get((tip.room, tip.day, tip.amount)) != 1)
+    if tip.stay is some(stay) and unchecked.swap_remove(stay) is some(card) {
+      if tip.status is :counts_in(_) { found += about_cleanings(card, tip.finder, today) }
+      found += taken_back(db, card)
+    }
+
+    for doubt in found {
+      whose = if doubt.kind is :taken_back { doubt.person.id } else { "" }
+      doubts[(doubt.kind, doubt.room, doubt.day, whose)] = doubt
+    }
   }
 
   doubts.values()
 }
 
-fn taken_back(db: State, tip: TipCard) -> List<Doubt> {
-  keys = tip.days.flat_map(stay_day => db.taken_back.all().under((tip.room, stay_day.day)).keys())
+fn about_tip(tip: TipCard, has_lookalike: Bool) -> List<Doubt> {
+  kind: Kind = match tip.status {
+    :needs_stay => :no_stay
+    :needs_cleanings => :no_cleanings
+    :counts_in(_) if has_lookalike => :recorded_twice
+    :counts_in(_) => return []
+  }
+
+  [Doubt { kind, room: tip.room, day: tip.day, person: tip.finder }]
+}
+
+fn about_cleanings(card: StayCard, finder: Named, today: Date) -> List<Doubt> {
+  room = card.stay.room
+  var doubts = List<Doubt>()
+  for stay_day in card.days {
+    if stay_day.cleaners.get(1) is some(person) {
+      doubts.push(Doubt { kind: :several_cleaners, room, day: stay_day.day, person })
+    }
+  }
+
+  if card.days.last() is some(checkout) and checkout.day <= today and checkout.cleaners.is_empty() {
+    doubts.push(Doubt { kind: :no_checkout_cleaning, room, day: checkout.day, person: finder })
+  }
+
+  doubts
+}
+
+fn taken_back(db: State, card: StayCard) -> List<Doubt> {
+  keys = card.days.flat_map(it => db.taken_back.all().under((card.stay.room, it.day)).keys())
   keys.filter(key => not db.cleanings.has(key)).map(((room, day, cleaner)) => Doubt {
     kind: :taken_back,
     room,
     day,
     person: Named(db, cleaner),
   })
-}
-
-fn about_one(tip: TipCard, tips: [TipCard], today: Date) -> List<Doubt> {
-  on_its_day = Doubt { kind: :no_stay, room: tip.room, day: tip.day, person: tip.finder }
-  if tip.status is :needs_stay { return [on_its_day] }
-  if tip.status is :needs_cleanings { return [Doubt { ..on_its_day, kind: :no_cleanings }] }
-
-  var doubts = List<Doubt>()
-  if tips.count(other => looks_the_same(tip, other)) > 1 {
-    doubts.push(Doubt { ..on_its_day, kind: :recorded_twice })
-  }
-
-  for stay_day in tip.days {
-    if stay_day.cleaners.get(1) is some(person) {
-      doubts.push(Doubt { kind: :several_cleaners, room: tip.room, day: stay_day.day, person })
-    }
-  }
-
-  if tip.days.last() is some(checkout) and checkout.day <= today and checkout.cleaners.is_empty() {
-    doubts.push(Doubt { ..on_its_day, kind: :no_checkout_cleaning, day: checkout.day })
-  }
-
-  doubts
-}
-
-fn looks_the_same(a: TipCard, b: TipCard) -> Bool {
-  a.room == b.room and a.day == b.day and a.amount == b.amount
 }

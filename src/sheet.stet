@@ -12,7 +12,7 @@ import ./doubts { Doubt }
 import ./handovers { Cash }
 import ./state { State }
 import ./statement
-import ./tip_cards { TipCard }
+import ./tip_cards { StayCard, TipCard }
 import ./week_tips { WeekTips, are_figures_of }
 
 pub data Line { key person_id: Text, name: Text, found: Money, earned: Money, due: Money }
@@ -30,6 +30,7 @@ pub data Sheet {
   currency: Currency,
   tips: List<TipCard>,
   carried_over: List<TipCard>,
+  stays: List<StayCard>,
   doubts: List<Doubt>,
 }
 
@@ -45,6 +46,7 @@ export query week_of(staff: Staff, db: State, now: Now, day: Date?) -> Sheet {
   tips = WeekTips(db, viewer, week)
   counted = tips.counted.map(found => TipCard(db, found))
   carried_over = tips.carried_over.map(found => TipCard(db, found))
+  stays = tip_cards.stays_of(db, tips.counted + tips.carried_over)
   Sheet {
     totals: Totals(db, week, tips),
     stage: closing.stage_of(db, viewer, week, today),
@@ -52,9 +54,14 @@ export query week_of(staff: Staff, db: State, now: Now, day: Date?) -> Sheet {
     unfinished_weeks: handovers.unfinished_weeks(db).filter(other => other != week),
     today,
     currency: db.hotel.currency,
-    doubts: if db.is_closed(week) { [] } else { doubts.about(db, counted + carried_over, today) },
+    doubts: if db.is_closed(week) {
+      []
+    } else {
+      doubts.about(db, counted + carried_over, stays, today)
+    },
     tips: counted,
     carried_over,
+    stays,
   }
 }
 

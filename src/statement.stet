@@ -9,7 +9,7 @@ import ./balances { Balance }
 import ./corrections { Notice }
 import ./roles { Role }
 import ./state { State }
-import ./tip_cards { TipCard }
+import ./tip_cards { StayCard, TipCard }
 import ./week_tips { WeekTips, are_figures_of }
 
 pub data Receipt { by: Text, on: Date }
@@ -30,6 +30,7 @@ pub data Statement {
   other_weeks: List<Reminder>,
   tips: List<TipCard>,
   carried_over: List<TipCard>,
+  stays: List<StayCard>,
   corrections: List<Notice>,
 }
 
@@ -54,6 +55,10 @@ export query of(user: User, db: State, now: Now, day: Date?, person_id: Text?) -
   week = (day else today).monday()
   tips = WeekTips(db, viewer, week)
   balance = tips.balances().get(id) else Balance {}
+
+  // A supervisor may see every tip, but a statement has only those of the person that it's for.
+  counted = tips.counted.filter(found => found.involves(id))
+  carried_over = tips.carried_over.filter(found => found.involves(id))
   Statement {
     person: Named(db, id),
     week,
@@ -65,15 +70,11 @@ export query of(user: User, db: State, now: Now, day: Date?, person_id: Text?) -
     due: balance.due(),
     receipt: receipt_for(db, id, week),
     other_weeks: reminders_for(db, viewer, id, today).filter(other => other.week != week),
-    tips: cards_for(db, id, tips.counted),
-    carried_over: cards_for(db, id, tips.carried_over),
+    tips: counted.map(found => TipCard(db, found)),
+    carried_over: carried_over.map(found => TipCard(db, found)),
+    stays: tip_cards.stays_of(db, counted + carried_over),
     corrections: corrections.in_week(db, viewer, id, week),
   }
-}
-
-// A supervisor may see every tip, but a statement has only those of the person that it's for.
-fn cards_for(db: State, person_id: Str, tips: [FoundTip]) -> List<TipCard> {
-  tips.filter(found => found.involves(person_id)).map(found => TipCard(db, found))
 }
 
 fn receipt_for(db: State, person_id: Str, week: Week) -> Receipt? {

@@ -49,6 +49,23 @@ test "a tip opens to show who cleaned on each day, and each one's share" with te
   })
 }
 
+test "each tip shows its own stay, which is sent once however many tips it has" with test_tabs {
+  play(() => {
+    Team { sam, ana, bo, .. } = first_week()
+    bo.finds(1.00, "101", 6)
+
+    // Ana has no part in the tip from room 102, whoever asks for her statement.
+    for viewer in [copy ana, sam] {
+      stays = viewer.client.send(Server.statement.of(none, ana.id)).stays
+      expect stays.map(card => card.stay) == [in_march("101", 1, 5), in_march("101", 5, 7)]
+    }
+
+    tab = ana.client.open_tab("/tips")
+    for row in [2, 3] { tab.click(css("details:nth-child({row}) summary")) }
+    expect tab.texts(css("[open] .stay-days span")) == ["Ana", "Bo", "Ana", "Bo"]
+  })
+}
+
 fn amounts_seen(viewer: Worker, person: Worker) -> Text {
   shown = viewer.client.send(Server.statement.of(none, person.id))
   (shown.tips + shown.carried_over).map(tip => Text("{tip.amount}")).join(" ")

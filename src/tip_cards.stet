@@ -7,12 +7,16 @@ import ./account { Named }
 import ./sharing { Share, Stay }
 import ./standing { Standing }
 import ./state { State }
+import ./stays { StayDetails }
 
 pub type Status = needs_stay | needs_cleanings | counts_in(Week)
 pub data StayDay { key day: Date, cleaners: List<Named> }
 pub data ShareLine { person: Named, points: Int, amount: Money }
 
-// `days` are those of its stay on which a cleaning counts, so the last is the checkout.
+// `days` are those on which a cleaning counts, so the last is the checkout. They're sent apart from
+// the tips, since a long stay may have one for every day.
+pub data StayCard { stay: StayDetails, days: List<StayDay> }
+
 pub data TipCard {
   key id: Text,
   room: Text,
@@ -20,7 +24,7 @@ pub data TipCard {
   amount: Money,
   finder: Named,
   status: Status,
-  days: List<StayDay>,
+  stay: StayDetails?,
   shares: List<ShareLine>,
 }
 
@@ -33,7 +37,7 @@ pub fn TipCard.new(db: State, found: FoundTip) -> TipCard {
     amount: tip.amount,
     finder: Named(db, finder_id),
     status: status_of(standing),
-    days: standing.stay().map(stay => days_of(db, stay)) else [],
+    stay: standing.stay().map(stay => StayDetails(stay)),
     shares: standing.payout().map(payout => share_lines(db, payout.shares)) else [],
   }
 }
@@ -41,6 +45,18 @@ pub fn TipCard.new(db: State, found: FoundTip) -> TipCard {
 fn status_of(standing: Standing) -> Status {
   if standing.payout() is some(payout) { return :counts_in(payout.week) }
   if standing is :needs_stay { :needs_stay } else { :needs_cleanings }
+}
+
+// Returns each stay that any of these tips came from, once.
+pub fn stays_of(db: State, tips: [FoundTip]) -> List<StayCard> {
+  var cards = Map<Stay, StayCard>()
+  for found in tips {
+    if found.standing.stay() is some(stay) and not cards.has(stay) {
+      cards[stay] = StayCard { stay: StayDetails(stay), days: days_of(db, stay) }
+    }
+  }
+
+  cards.values()
 }
 
 fn days_of(db: State, stay: Stay) -> List<StayDay> {

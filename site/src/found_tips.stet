@@ -57,8 +57,10 @@ view TipRow(tip: OwnTip, currency: Currency, is_ticked: Bool) {
 
 view NewTipForm(shown: Workday) {
   fn record(room: Text, amount: Text) {
-    tip = money.read_tip(amount)
-      else fail calls.invalid("Enter an amount from 0.01 to 9999.99, with no mark for thousands.", field: "amount")
+    tip = money.read_tip(amount) else fail calls.invalid(
+      "Enter an amount from 0.01 to 9999.99, with no mark for thousands.",
+      field: "amount",
+    )
     await Server.tips.add(shown.person.id, shown.day, room, tip)
   }
 

@@ -44,11 +44,16 @@ view SheetScreen(edit week: Date? = none) at "/settle" in Shell {
     <section class="wide stack">
       if not @shown.tips.is_empty() {
         <h2>"Tips in this week"</h2>
-        <TipList id="counted" tips={@shown.tips} currency={@shown.currency}/>
+        <TipList id="counted" tips={@shown.tips} stays={@shown.stays} currency={@shown.currency}/>
       }
       if not @shown.carried_over.is_empty() {
         <h2>"Not counted yet"</h2>
-        <TipList id="carried-over" tips={@shown.carried_over} currency={@shown.currency}/>
+        <TipList
+          id="carried-over"
+          tips={@shown.carried_over}
+          stays={@shown.stays}
+          currency={@shown.currency}
+        />
       }
     </section>
   </div>

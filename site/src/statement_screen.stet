@@ -37,6 +37,7 @@ view StatementScreen(edit week: Date? = none, edit person: Text? = none) at "/ti
         <TipList
           id="counted"
           tips={@shown.tips}
+          stays={@shown.stays}
           currency={@shown.currency}
           person_id={@shown.person.id}
         />
@@ -51,6 +52,7 @@ view StatementScreen(edit week: Date? = none, edit person: Text? = none) at "/ti
         <TipList
           id="carried-over"
           tips={@shown.carried_over}
+          stays={@shown.stays}
           currency={@shown.currency}
           person_id={@shown.person.id}
         />

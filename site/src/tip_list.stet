@@ -2,23 +2,39 @@
 import icons { Icon }
 import locale
 import ../../share/money { Currency }
-import ../../src/tip_cards { TipCard }
+import ../../src/tip_cards { StayCard, TipCard }
 import ./amounts { written }
 import ./dates { short_day }
 
 // With a `person_id`, each row shows that person's share.
-pub view TipList(tips: List<TipCard>, currency: Currency, person_id: Text? = none, ...div) {
+pub view TipList(
+  tips: List<TipCard>,
+  stays: List<StayCard>,
+  currency: Currency,
+  person_id: Text? = none,
+  ...div,
+) {
   <div class="tips" ...>
     for tip in tips {
-      <details>
-        <Summary tip={tip} currency={currency} person_id={person_id}/>
-        <div class="working">
-          if not tip.days.is_empty() { <StayDays tip={tip} person_id={person_id}/> }
-          <Shares tip={tip} currency={currency} person_id={person_id}/>
-        </div>
-      </details>
+      <TipRow tip={tip} stays={stays} currency={currency} person_id={person_id}/>
     }
   </div>
+}
+
+// A stay's days are only drawn once the row is opened, since it may have hundreds, and as many
+// tips.
+view TipRow(tip: TipCard, stays: List<StayCard>, currency: Currency, person_id: Text?) {
+  var was_opened = false
+
+  <details on.toggle={@was_opened = true}>
+    <Summary tip={tip} currency={currency} person_id={person_id}/>
+    <div class="working">
+      if @was_opened and stays.first_where(card => tip.stay == card.stay) is some(card) {
+        <StayDays card={card} person_id={person_id}/>
+      }
+      <Shares tip={tip} currency={currency} person_id={person_id}/>
+    </div>
+  </details>
 }
 
 view Summary(tip: TipCard, currency: Currency, person_id: Text?) {
@@ -48,16 +64,16 @@ view Summary(tip: TipCard, currency: Currency, person_id: Text?) {
   </summary>
 }
 
-view StayDays(tip: TipCard, person_id: Text?) {
-  <ol class="stay-days" aria-label="Who cleaned room {tip.room}">
-    for i, stay_day in tip.days {
+view StayDays(card: StayCard, person_id: Text?) {
+  <ol class="stay-days" aria-label="Who cleaned room {card.stay.room}">
+    for i, stay_day in card.days {
       <li
         class.missed={stay_day.cleaners.is_empty()}
         class.own={stay_day.cleaners.any(cleaner => person_id == cleaner.id)}
       >
         <small>
           "{locale.date(stay_day.day, :short_weekday)} {stay_day.day.day}"
-          if i == tip.days.size - 1 { <b class="double">" ×2"</b> }
+          if i == card.days.size - 1 { <b class="double">" ×2"</b> }
         </small>
         <span>
           if stay_day.cleaners.is_empty() {
