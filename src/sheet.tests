@@ -1,5 +1,5 @@
 import test_tabs { BrowserTab, css }
-import server/scenarios
+import server/scenarios { wait }
 import ./main { play }
 import ./team { Team, first_week }
 
@@ -74,5 +74,19 @@ test "someone who ticks a room to look at its tip, and takes that back, is point
     tab = sam.client.open_tab("/settle")
     expect tab.texts(css(".doubts a:first-child")).sorted() == ["Ana's day", "Bo's day"]
     expect tab.texts(css(".doubts small")).all(text => text.starts_with("A tick was taken back"))
+  })
+}
+
+test "a tick that's taken back while the week is being closed is still pointed out" {
+  play(() => {
+    Team { sam, ana, .. } = first_week()
+    wait(24h)
+    tab = sam.client.open_tab("/settle?week=2027-03-01")
+    tab.click("Close the week")
+    ana.cleans("102", [3])
+    ana.client.send(ana.tick("102", 3, is_done: false))
+    tab.click("Close it")
+    expect tab.is_visible("This week is closed, so its shares are final.")
+    expect tab.texts(css(".doubts a:first-child")) == ["Ana's day"]
   })
 }
