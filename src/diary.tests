@@ -16,6 +16,7 @@ pub data Diary {
   today: Int = 1,
   visits: List<Visit> = [],
   jobs: List<Job> = [],
+  taken_back: List<Job> = [],  // by their own cleaner, once the stay had a tip
   finds: List<Find> = [],
   closed: List<Int> = [],
   paid: List<(Int, Int)> = [],  // by week and person
@@ -84,10 +85,19 @@ pub fn Diary.tick(edit self, actor: Int, job: Job, is_done: Bool) -> Bool {
   if job.day > @today { return false }
   if @visits.first_where(it => it.has(job.room, job.day)) is some(visit) {
     if @is_settled(visit) or (actor != 0 and @is_closed(monday_of(visit.leaves))) { return false }
+    if not is_done and actor == job.person and @finds.any(find => visit.has(find.room, find.day)) {
+      if not @taken_back.has(job) { @taken_back.push(job) }
+    }
   }
 
   if is_done { @jobs.push(job) } else { @jobs.retain(other => other != job) }
   true
+}
+
+// The ticks that a supervisor has to be told of, wherever these tips are listed.
+pub fn Diary.taken_back_from(self, finds: [Find]) -> List<Job> {
+  visits = @visits.filter(visit => finds.any(find => visit.has(find.room, find.day)))
+  @taken_back.filter(job => not @jobs.has(job) and visits.any(it => it.has(job.room, job.day)))
 }
 
 pub fn Diary.add_find(edit self, actor: Int, find: Find) -> Bool {

@@ -198,6 +198,12 @@ fn check_sheet(diary: Diary, people: [Worker], week: Int) {
   expect listing_of_cards(shown.tips, people) == listing_of_finds(diary, diary.finds_in(week))
   expect listing_of_cards(shown.carried_over, people)
     == listing_of_finds(diary, carried_over(diary, week))
+
+  pointed_out = shown.doubts.filter(doubt => doubt.kind is :taken_back)
+  taken_back = diary.taken_back_from(diary.finds_in(week) + carried_over(diary, week))
+  expect pointed_out.map(doubt => (doubt.room, doubt.day, doubt.person.id)).sorted()
+    == taken_back.map(job => (job.room, march(job.day), people[job.person].id)).sorted()
+
   expect shown.totals.lines.sum(line => line.due) == 0.00
   for person, worker in people {
     due = diary.due(week, person)
