@@ -43,6 +43,7 @@ Who may see and do what
 - A cleaner can't record a tip while they have 1,000 that are unsettled, or tick a day that's more than 730 days ago. A supervisor can do either for them.
 - A stay lasts from 1 to 366 nights. Guests' names aren't kept.
 - A week can be closed once its Sunday is over, and after any earlier week that has tips. Only the latest closed week can be reopened.
+- A tick that its cleaner takes back from a stay with a tip is listed on that tip's sheet, even once the week is closed.
 - Once a stay's checkout week is closed, only a supervisor can change its cleanings, and only if it has no settled tip.
 - The currency can't change while any tip is recorded.
 - A room can't be removed, nor an invitation withdrawn, while something is recorded for it.

@@ -14,6 +14,9 @@ pub type Kind =
   | recorded_twice
   | taken_back
 
+// A closing doesn't wait for doubts, and nothing else shows that someone may have looked at a tip.
+pub fn Kind.outlasts_closing(self) -> Bool { self is :taken_back }
+
 // `person` is whose day to open, to put it right.
 pub data Doubt { kind: Kind, room: Text, day: Date, person: Named }
 

@@ -54,11 +54,8 @@ export query week_of(staff: Staff, db: State, now: Now, day: Date?) -> Sheet {
     unfinished_weeks: handovers.unfinished_weeks(db).filter(other => other != week),
     today,
     currency: db.hotel.currency,
-    doubts: if db.is_closed(week) {
-      []
-    } else {
-      doubts.about(db, counted + carried_over, stays, today)
-    },
+    doubts: doubts.about(db, counted + carried_over, stays, today)
+      .filter(doubt => not db.is_closed(week) or doubt.kind.outlasts_closing()),
     tips: counted,
     carried_over,
     stays,
