@@ -1,5 +1,5 @@
 import test_tabs { open_tab }
-import server/scenarios { TestClient, anonymous, checkpoint }
+import server/scenarios { TestClient, anonymous, checkpoint, kill, start }
 import ./account { mailed_code, signed_in }
 import ./main { play }
 import ./people
@@ -74,6 +74,26 @@ test "two people can't have the same name, though one can be invited again" with
     expect admin.send(Server.people.invite("MARIA", "m2@example.com", :cleaner)) fails e
       and e.message == "Someone has that name already. Add a surname."
     expect admin.send(Server.people.list()).size == 2
+  })
+}
+
+test "nor can they have names that differ only in what a screen doesn't show" with scenarios {
+  play(() => {
+    admin = signed_in("admin")
+    admin.send(Server.people.invite("Maria Silva", "maria@example.com", :cleaner))
+    lookalike = each("Maria  Silva", "Maria\u{a0}Silva", "\u{202a}Maria Silva\u{202c}")
+    expect admin.send(Server.people.invite(lookalike, "m2@example.com", :cleaner)) fails e
+      and e.message == "Someone has that name already. Add a surname."
+  })
+}
+
+test "each admin that the settings add gets a name of their own" with scenarios {
+  play(() => {
+    signed_in("admin").send(Server.people.invite("admin 2", "ann@example.com", :cleaner))
+    kill()
+    start(["ADMIN_EMAIL=next@example.com"])
+    expect signed_in("next").send(Server.people.names()).map(person => person.name)
+      == ["Admin", "admin 2", "Admin 3"]
   })
 }
 
