@@ -1,4 +1,4 @@
-// Finding stays, cleanings and closed weeks. Only the claims here look inside a tip.
+// Finding stays, cleanings, closed weeks and names. Only the claims here look inside a tip.
 part of state
 
 // Returns the stays, with their ids, whose guest is in the room on any day from `first` to `last`.
@@ -196,6 +196,12 @@ pub fn State.has_tip(self, stay: Stay) -> Bool {
 
 pub fn State.has_settled_tip(self, stay: Stay) -> Bool {
   @tips.count_by(it => it.stay, (stay.room, stay.check_out)) > 0
+}
+
+// Whether nobody but the person with this id has a name that reads like this one.
+pub fn State.is_name_free(self, id: Str, name: Str) -> Bool {
+  key = spelling.key_of(name)
+  @names.all().to_list().all(((other_id, other)) => other_id == id or spelling.key_of(other) != key)
 }
 
 // ## What the claims mean, in terms of the rows themselves

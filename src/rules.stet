@@ -118,6 +118,13 @@ pub State is saved_state.Stored {
 pub proof fn a_new_hotel_has_no_overlapping_stays() { claim State {}.has_stays_apart() }
 
 fn guard_records(before: State, after: State, edit tx: saved_state.Tx) {
+  // Cash is handed over by name. This isn't an invariant, since older rows may break it.
+  names_differ = after.names.all_changes(before.names, (id, _, changed) => {
+    after.is_name_free(id, changed else return true)
+  })
+
+  tx.guard_rule("nobody is given a name that reads like another's", names_differ)
+
   same_currency = after.hotel.currency == before.hotel.currency or before.tips.size() == 0
   tx.guard_rule("a tip's currency never changes", same_currency)
 

@@ -14,6 +14,7 @@ import ../share/calendar { Week, week_after }
 import ../share/money { Currency, Money, TipAmount }
 import ./roles { Role }
 import ./sharing { Cleaning, Share, Stay, is_during, worth_to }
+import ./spelling
 
 // A form shows the message that follows each `where`.
 pub type UserName = Text

@@ -70,6 +70,14 @@ test "only a supervisor can set someone else's name" {
     == "only a supervisor can set someone else's name"
 }
 
+test "nobody is given a name that reads like another's" {
+  var before = sample_state()
+  for id in ["ana", "twin"] { before.names.insert(id, "Ana Li") }
+  expect broken_rule_from(before, "sam", db => db.names.put("bo", "Ana Lim")) is none
+  expect broken_rule_from(before, "sam", db => db.names.put("bo", "ANA  LI"))
+    == "nobody is given a name that reads like another's"
+}
+
 test "only a supervisor keeps the rooms" {
   expect broken_rule("sam", db => db.rooms.put("102", Room {})) is none
   expect broken_rule("ana", db => db.rooms.put("102", Room {}))
