@@ -47,5 +47,5 @@ Who may see and do what
 - Once a stay's checkout week is closed, only a supervisor can change its cleanings, and only if it has no settled tip.
 - The currency can't change while any tip is recorded.
 - A room can't be removed, nor an invitation withdrawn, while something is recorded for it.
-- Nobody can be invited under a name that someone else has.
+- Nobody can be invited under a name that differs from someone else's only in capitals, spacing or invisible marks. The admins that ADMIN_EMAIL adds are called Admin, Admin 2 and so on.
 - Someone who is disabled keeps their shares, and stays on the week's sheet.

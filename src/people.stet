@@ -25,8 +25,20 @@ pub fn add_first_admin() {
     "ADMIN_PASSWORD",
     database,
     Role.admin.rank(),
-    (draft, admin) => { draft.state.names.insert(admin.id, "Admin") },
+    (draft, admin) => {
+      draft.state.names.insert(admin.id, admin_name(draft.state, admin.id))
+    },
   )
+}
+
+fn admin_name(db: State, id: Str) -> UserName {
+  var name = "Admin", number = 1
+  while not db.is_name_free(id, name) {
+    number += 1
+    name = "Admin {number}"
+  }
+
+  name
 }
 
 pub data Person {
@@ -73,17 +85,11 @@ Invitation is backend.Change {
     if @role is not :cleaner { roles.check_at_least(staff.role, :admin) }
     member = password_reset.invite(edit tx, @email, members.as_staff(staff), database)
     members.set_role(edit tx, member.id, @role.rank(), members.as_staff(staff), database)
-    check_name_is_free(db, member.id, @name)
-    db.names.put(member.id, @name)
-  }
-}
-
-// Cash is handed over by name, so two people can't have the same one.
-fn check_name_is_free(db: State, id: Str, name: Str) {
-  for row in db.names.all() {
-    if row.key() != id and unicode.name_key(row.value()) == unicode.name_key(name) {
+    if not db.is_name_free(member.id, @name) {
       fail calls.invalid("Someone has that name already. Add a surname.", field: "name")
     }
+
+    db.names.put(member.id, @name)
   }
 }
 
