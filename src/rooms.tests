@@ -30,3 +30,14 @@ test "a cleaner can see the rooms but not change them, and a stranger can do nei
     expect anonymous().send(Server.rooms.list()) fails e and e.kind is :signed_out
   })
 }
+
+test "a room that's entered again is still one room, however it's typed" {
+  play(() => {
+    admin = signed_in("admin")
+    admin.send(Server.rooms.add("102, Süd"))
+    admin.send(
+      Server.rooms.add(each("SÜD", "Su\u{308}d", "\u{a0}102", "\u{a0}102-102", "102\u{200b}"))
+    )
+    expect admin.send(Server.rooms.list()) == ["102", "SÜD"]
+  })
+}
