@@ -46,6 +46,7 @@ Who may see and do what
 - A tick that its cleaner takes back from a stay with a tip is listed on that tip's sheet, even once the week is closed.
 - Once a stay's checkout week is closed, only a supervisor can change its cleanings, and only if it has no settled tip.
 - The currency can't change while any tip is recorded.
+- A room's name is kept in capitals, and one that reads like a room that's there already adds nothing.
 - A room can't be removed, nor an invitation withdrawn, while something is recorded for it.
 - Nobody can be invited under a name that differs from someone else's only in capitals, spacing or invisible marks. The admins that ADMIN_EMAIL adds are called Admin, Admin 2 and so on.
 - Someone who is disabled keeps their shares, and stays on the week's sheet.

@@ -1,4 +1,5 @@
 // Reading room names as a supervisor types them, and putting them in order.
+import unicode
 
 const max_name_size = 12
 const max_range_size = 200
@@ -8,7 +9,7 @@ pub fn parse_list(typed: Str) -> List<Text>? {
   var names = List<Text>()
   for piece in typed.split(',') {
     if piece.is_blank() { continue }
-    names.append(try parse_piece(piece.trim()))
+    names.append(try parse_piece(unicode.trim(piece)))
   }
 
   if names.is_empty() { none } else { names }
@@ -16,14 +17,15 @@ pub fn parse_list(typed: Str) -> List<Text>? {
 
 fn parse_piece(piece: Str) -> List<Text>? {
   (start, end) = piece.replace("–", "-").cut('-')
-  if start.trim().parse_digits(10) is some(first) and end is some(rest) {
-    if rest.trim().parse_digits(10) is some(last) {
-      return numbered(first, last, start.trim().size)
+  if unicode.trim(start).parse_digits(10) is some(first) and end is some(rest) {
+    if unicode.trim(rest).parse_digits(10) is some(last) {
+      return numbered(first, last, unicode.trim(start).size)
     }
   }
 
-  if piece.char_count() > max_name_size { return none }
-  [piece.upper_ascii()]
+  name = unicode.upper(piece)
+  if name.char_count() > max_name_size { return none }
+  [name]
 }
 
 // `width` keeps the zeros of a range such as 001-012.

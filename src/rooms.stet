@@ -2,6 +2,7 @@
 import calls
 import server/backend { Staff, User }
 import ../share/room_names
+import ./spelling
 import ./state { Room, State }
 
 pub type RoomList = Text where it.size <= 1_000, "Add fewer rooms at a time."
@@ -19,7 +20,10 @@ export mutation add(_: Staff, edit db: State, names: RoomList) {
     field: "names",
   )
 
-  for name in parsed { db.rooms.put(name, Room {}) }
+  var known = Set.of(db.rooms.all().keys().map(name => spelling.key_of(name)))
+  for name in parsed {
+    if known.add(spelling.key_of(name)) { db.rooms.put(name, Room {}) }
+  }
 }
 
 export mutation remove(_: Staff, edit db: State, room: Text) {
