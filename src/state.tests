@@ -113,6 +113,10 @@ test "nothing is recorded for a day that hasn't come" {
   expect broken_rule("bo", db => db.cleanings.put(("101", march(10), "bo"), Tick {})) == rule
   expect broken_rule("bo", db => db.tips.put("new", tip_of("bo", 9))) is none
   expect broken_rule("bo", db => db.tips.put("new", tip_of("bo", 10))) == rule
+
+  // Nor can a tip be moved to such a day.
+  expect broken_rule("ana", db => db.tips.put("five", tip_of("ana", 9))) is none
+  expect broken_rule("ana", db => db.tips.put("five", tip_of("ana", 10))) == rule
 }
 
 test "a cleaner can't alter another's tips" {
@@ -409,6 +413,16 @@ test "a note tells only of a change that was made" {
   rule = "a note tells only of a change that was made"
   expect broken_rule(each("bo", "sam"), db => tell(edit db, "ana", note_of(:cleaning_removed)))
     == rule
+}
+
+test "a tick that was taken back stays on record" {
+  key: CleaningKey = ("101", march(2), "bo")
+  expect broken_rule("bo", db => db.taken_back.put(key, Tick {})) is none
+
+  var before = sample_state()
+  before.taken_back.insert(key, Tick {})
+  expect broken_rule_from(before, each("bo", "sam"), db => db.taken_back.remove(key))
+    == "a tick that was taken back stays on record"
 }
 
 test "a note of a correction is never changed" {
