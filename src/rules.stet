@@ -84,6 +84,10 @@ pub State is saved_state.Stored {
     kept_notes = tx.keeps_rule("a note of a correction is never changed", notes_stay)
     proved require kept_notes
 
+    none_erased = taken_back.all_changes(before.taken_back, (_, _, tick) => tick is not none)
+    kept_taken_back = tx.keeps_rule("a tick that was taken back stays on record", none_erased)
+    proved require kept_taken_back
+
     // Finding a tip's stay rests on this. `invariants` checks it of the rows that a release finds.
     if not tx.skips_proof {
       proved require if before.has_stays_apart() { after.has_stays_apart() }
@@ -153,10 +157,11 @@ fn have_happened(before: State, after: State, now: Moment) -> Bool {
   after.cleanings.all_changes(before.cleanings, (key, _, tick) => {
     tick is none or key.1 <= after.hotel.date_at(now)
   })
-    and after.tips.all_changes(before.tips, (_, old_tip, new_tip) => {
-      added = new_tip else return true
-      old_tip is not none or opened(added).day <= after.hotel.date_at(now)
-    })
+    and after.tips.all_new_values(
+      before.tips,
+      stored => opened(stored).day,
+      day => day <= after.hotel.date_at(now),
+    )
 }
 
 fn tips_stay_settled(before: State, after: State) -> Bool {
