@@ -11,6 +11,9 @@ pub fn Stay.covers(self, day: Date) -> Bool { @check_in < day <= @check_out }
 pub fn Stay.days(self) -> List<Date> {
   claim every day: Date { result.has(day) == (@check_in < day <= @check_out) }
 
+  // The claims about a person's points add up these days, so they'd count a repeated one twice too.
+  claim result.all_distinct(day => day)
+
   @check_in.through(@check_out).filter(day => @covers(day))
 }
 
