@@ -111,6 +111,18 @@ test "an invitation can't be withdrawn while work is recorded under it" with sce
   })
 }
 
+test "an invitation's link stops working if it's withdrawn, or its person is disabled"
+    with scenarios {
+  play(() => {
+    (admin, since) = (signed_in("admin"), checkpoint())
+    admin.send(Server.people.invite("Di", "di@example.com", :cleaner))
+    (code, id) = (mailed_code("di", since), id_of(admin, "di"))
+    admin.send(each(Server.people.withdraw(id), Server.people.set_disabled(id, true)))
+    expect anonymous().send(Server.reset.set_password(code, "a-password")) fails e
+      and e.message == "This link has been used or has expired."
+  })
+}
+
 test "a cleaner who has left is locked out, but is still owed their share" with scenarios {
   play(() => {
     Team { sam, ana, .. } = first_week()
