@@ -4,10 +4,14 @@
 The brief doesn't settle these. Each says what the app does today.
 
 1. **Two people clean one room on one day.** Each record counts as a whole cleaning, so a pair on checkout day both count double. Should they split one cleaning instead?
-2. **A room is first cleaned the day after its guest left.** That isn't during the stay, so it doesn't count, and a tip found then waits. A supervisor can move the stay's checkout to that day.
+2. **A room is first cleaned the day after its guest left.** That isn't during the stay, so it doesn't count: a tip found at checkout is shared without that cleaner, and one found the next day waits. The sheet points both out, and a supervisor can move the stay's checkout to that day. Should the first cleaning after a guest leaves be their checkout cleaning, whenever it's done?
 3. **A cleaning on the day that a guest arrives** is taken to be before they came. It belongs to the guest who left that morning, or else to nobody.
-4. **Cleaners are taken at their word.** Someone who ticks a room that they didn't clean shares in its tip, and so sees it. Their colleagues and the supervisor see the tick, and the supervisor is told if it's taken back once there's a tip. Should a supervisor have to confirm each day?
+4. **Cleaners are taken at their word.** Someone who ticks a room that they didn't clean shares in its tip, and so sees it. Their colleagues and the supervisor see the tick, and the supervisor is told if it's taken back once there's a tip. But someone can tick the days that nobody cleaned in every room, keep those that turn out to have a tip, and take back the rest, and the sheet then points out nothing. Should a supervisor have to confirm each day, or a tip be shown to its sharers only once its week is closed?
 5. **A supervisor may correct anyone's cleanings and tips,** and the cleaner is told. The brief only says that cleaners may not.
+6. **A finder can remove an unsettled tip without a trace,** even after colleagues have seen their shares of it. Should they and the supervisor be told?
+7. **Undoing cash erases the receipt,** and its cleaner isn't told. To reopen a week, a supervisor has to undo all of its cash, so someone who was paid 10 and turns out to be due 15 is then told to receive 15. Should the app remember what was paid, and show the difference?
+8. **A tip that's recorded again after its week is closed** counts a second time, in the next week. The sheet only points out lookalikes among the tips that it lists. Should it compare them with settled ones too?
+9. **The limits on one cleaner,** of 1,000 unsettled tips and 730 days back, aren't in the brief. They keep one account from stopping the server. Are they right?
 
 ## Rules that must always hold
 Sharing
@@ -24,6 +28,7 @@ Settling
 - A tip is settled in one week only, and closing a week settles every tip that counts in it.
 - Once a tip is settled, it, its stay and that stay's cleanings can't change, unless the week is reopened.
 - A week can't be reopened while any of its cash is marked as having changed hands.
+- No one cleaner can record so much that a week can't be seen or closed.
 
 Who may see and do what
 - Someone who isn't signed in sees nothing, and nobody gets an account without an invitation.
