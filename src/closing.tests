@@ -5,7 +5,7 @@ import server/scenarios { becomes_true, kill, start, wait }
 import ./main { play }
 import ./sharing { march }
 import ./stays { in_march, stays_shown }
-import ./team { Team, Worker, first_week }
+import ./team { Team, Worker, first_week, team_on }
 import ./tips { found_by }
 
 with scenarios
@@ -19,6 +19,20 @@ pub fn closing_call(supervisor: Worker, day: Int) -> ExportCall<()> {
 pub fn closed_week() -> Team {
   team = first_week()
   wait(24h)
+  team.sam.client.send(closing_call(team.sam, 1))
+  team
+}
+
+// Ana does room 101 on the 2nd. Bo does its checkout on the 4th, and finds 30.00. Sam closes the
+// week on the 8th, so Ana is to receive 10.00, and Bo is to hand in 10.00.
+pub fn closed_with_one_tip() -> Team {
+  team = team_on(2)
+  team.sam.enters_stay("101", 1, 4)
+  team.ana.cleans("101", [2])
+  wait(48h)
+  team.bo.cleans("101", [4])
+  team.bo.finds(30.00, "101", 4)
+  wait(24h * 4)
   team.sam.client.send(closing_call(team.sam, 1))
   team
 }

@@ -1,7 +1,7 @@
 import tasks
 import test_tabs { css }
 import server/scenarios { becomes_true, wait }
-import ./closing { closed_week, closing_call }
+import ./closing { closed_week, closed_with_one_tip, closing_call }
 import ./main { play }
 import ./sharing { march }
 import ./team { Team, Worker, first_week }
@@ -86,5 +86,21 @@ test "a week can't be reopened once cash has changed hands, nor an old amount pa
     sam.client.send(closing_call(sam, 1))
     expect sam.client.send(paying) fails e and e.code == "changed_elsewhere"
     expect cash_of(sam, ana).due == 12.83
+  })
+}
+
+// ## Reopening a week whose cash has changed hands
+
+test "someone who was paid, and turns out to be due more, gets just the rest" with test_tabs {
+  play(() => {
+    Team { sam, ana, .. } = closed_with_one_tip()
+    office = sam.client.open_tab("/settle?week=2027-03-01")
+    office.click("Mark Ana as paid")
+    office.click("Mark Bo as handed in")
+    sam.client.send(Server.closing.reopen(march(1)))
+    sam.client.send(ana.tick("101", 3))
+    sam.client.send(closing_call(sam, 1))
+    expect ana.client.open_tab("/tips?week=2027-03-01").texts(css(".verdict"))
+      == ["You receive €5.00"]
   })
 }
