@@ -11,6 +11,9 @@ pub data Job { room: Text, day: Int, person: Int }
 pub data Split { week: Int, visit: Visit, cents: List<Int?> }
 pub data Find { room: Text, day: Int, person: Int, cents: Int, settled: Split? = none }
 
+// Cash that a person received for a week, or handed in if it's below zero.
+pub data Payment { week: Int, person: Int, cents: Int }
+
 // Each method that edits one returns whether that's allowed, and changes nothing if it isn't.
 pub data Diary {
   today: Int = 1,
@@ -19,7 +22,8 @@ pub data Diary {
   taken_back: List<Job> = [],  // by their own cleaner, once the stay had a tip
   finds: List<Find> = [],
   closed: List<Int> = [],
-  paid: List<(Int, Int)> = [],  // by week and person
+  payments: List<Payment> = [],
+  undone: List<(Payment, Int)> = [],  // with the day of the undo
 }
 
 pub fn monday_of(day: Int) -> Int { day - (day - 1) % 7 }
@@ -137,6 +141,7 @@ pub fn Diary.change_visit(edit self, was: Visit?, wanted: Visit?) -> Bool {
 
 pub fn Diary.close(edit self, week: Int) -> Bool {
   if @is_closed(week) or @today < week + 7 { return false }
+  if @payments.any(it => it.week < week and not @is_closed(it.week)) { return false }
   if @finds.any(find => find.settled is none and (@split(find)?.week else week) < week) {
     return false
   }
@@ -151,7 +156,7 @@ pub fn Diary.close(edit self, week: Int) -> Bool {
 }
 
 pub fn Diary.reopen(edit self, week: Int) -> Bool {
-  if @closed.last() != week or @paid.any(paid => paid.0 == week) { return false }
+  if @closed.last() != week { return false }
   for edit find in @finds {
     if find.settled?.week == week { find.settled = none }
   }
@@ -160,9 +165,24 @@ pub fn Diary.reopen(edit self, week: Int) -> Bool {
   true
 }
 
-pub fn Diary.set_paid(edit self, week: Int, person: Int, is_done: Bool) -> Bool {
-  if not @is_closed(week) or @due(week, person) == 0 { return false }
-  @paid.retain(paid => paid != (week, person))
-  if is_done { @paid.push((week, person)) }
+pub fn Diary.paid(self, week: Int, person: Int) -> List<Int> {
+  @payments.filter(it => it.week == week and it.person == person).map(it => it.cents)
+}
+
+pub fn Diary.left(self, week: Int, person: Int) -> Int {
+  @due(week, person) - @paid(week, person).sum()
+}
+
+pub fn Diary.pay(edit self, week: Int, person: Int) -> Bool {
+  cents = @left(week, person)
+  if not @is_closed(week) or cents == 0 { return false }
+  @payments.push(Payment { week, person, cents })
+  true
+}
+
+pub fn Diary.undo_payment(edit self, week: Int, person: Int) -> Bool {
+  if not @is_closed(week) { return false }
+  at = @payments.find_last_where(it => it.week == week and it.person == person) else return false
+  @undone.push((@payments.remove(at), @today))
   true
 }

@@ -136,12 +136,13 @@ fn tick_off_cash(edit diary: Diary, edit rng: random.Rng, people: [Worker]) {
     week: march(week),
     person_id: people[person].id,
     due: Money.units(diary.due(week, person)),
-    is_done: diary.paid.has((week, person)),
+    is_done: diary.left(week, person) == 0,
   }
 
   call = Server.handovers.set_done(Seen.of(seen), is_done)
+  if seen.is_done == is_done { return }
   expect is_accepted(people[0], call, refusals: [:not_found])
-    == diary.set_paid(week, person, is_done)
+    == if is_done { diary.pay(week, person) } else { diary.undo_payment(week, person) }
 }
 
 fn take_step(edit diary: Diary, edit rng: random.Rng, people: [Worker]) {
@@ -213,7 +214,7 @@ fn check_sheet(diary: Diary, people: [Worker], week: Int) {
     cash = shown.cash.first_where(it => it.person_id == worker.id)
     has_cash = diary.is_closed(week) and due != 0
     expect cash.map(it => (it.due.units, it.is_done))
-      == if has_cash { some((due, diary.paid.has((week, person)))) } else { none }
+      == if has_cash { some((due, diary.left(week, person) == 0)) } else { none }
   }
 }
 
@@ -230,16 +231,13 @@ fn check_statement(diary: Diary, people: [Worker], week: Int, person: Int) {
   expect (shown.found.units, shown.due.units)
     == (diary.found(week, person), diary.due(week, person))
   expect shown.is_closed == diary.is_closed(week)
-  expect (shown.receipt is not none) == diary.paid.has((week, person))
+  expect (shown.receipt is not none) == not diary.paid(week, person).is_empty()
 
   unpaid = weeks.filter(
-    other => other != week
-      and other + 7 <= diary.today
-      and diary.due(other, person) != 0
-      and not diary.paid.has((other, person))
+    other => other != week and other + 7 <= diary.today and diary.left(other, person) != 0
   )
   expect shown.other_weeks.map(it => (it.week, it.due.units))
-    == unpaid.map(other => (march(other), diary.due(other, person)))
+    == unpaid.map(other => (march(other), diary.left(other, person)))
 }
 
 test "the server allows and shares just what a plain model does, however the weeks go"
