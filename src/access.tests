@@ -194,7 +194,13 @@ fn set_up_a_week(name: Str) -> Customer {
   clerk.send(Server.closing.close(Seen.of(clerk.send(Server.sheet.week_of(week)).totals)))
   for is_done in [true, false] {
     cash = copy clerk.send(Server.sheet.week_of(week)).cash[0]
-    clerk.send(Server.handovers.set_done(Seen.of(cash), is_done))
+    clerk.send(
+      if is_done {
+        Server.handovers.tick_off(Seen.of(cash))
+      } else {
+        Server.handovers.undo(Seen.of(cash))
+      }
+    )
   }
 
   clerk.send(Server.closing.reopen(week))

@@ -7,7 +7,7 @@ import ../share/calendar { Week, in_words, sunday_of }
 import ./access { FoundTip, Viewer }
 import ./handovers
 import ./sheet { Totals }
-import ./state { Handover, Payout, Signature, State, Tip }
+import ./state { Payout, Signature, State, Tip }
 import ./week_tips { WeekTips }
 
 pub type Stage =
@@ -17,10 +17,7 @@ pub type Stage =
   | closed(may_reopen: Bool)
 
 pub fn stage_of(db: State, viewer: Viewer, week: Week, today: Date) -> Stage {
-  if db.is_closed(week) {
-    is_untouched = handovers.of_week(db, week).all(cash => not cash.is_done)
-    return :closed(db.last_closed() == week and is_untouched)
-  }
+  if db.is_closed(week) { return :closed(db.last_closed() == week) }
 
   if week_tips.open_weeks(db, viewer).keys().min() is some(first)
       and first < min(week, today.monday()) {
@@ -49,9 +46,7 @@ export mutation close(staff: Staff, edit db: State, edit tx: Tx, seen: Seen<Tota
   db.closed_weeks.insert(week, Signature { by: tx.user_id, at: tx.now })
   for found in tips.counted { save_payout(edit db, found, found.standing.payout()) }
   for person_id, balance in tips.balances() {
-    if balance.due() != 0.00 {
-      db.handovers.put((week, person_id), Handover { due: balance.due() })
-    }
+    handovers.set_due(edit db, week, person_id, balance.due())
   }
 }
 
@@ -61,14 +56,8 @@ export mutation reopen(staff: Staff, edit db: State, week: Date) {
     fail calls.invalid("Only the latest closed week can be reopened.")
   }
 
-  for cash in handovers.of_week(db, week) {
-    if cash.is_done {
-      fail calls.invalid(
-        "Some of that week's cash has changed hands. Undo that before you reopen it."
-      )
-    }
-
-    db.handovers.remove((week, cash.person_id))
+  for (_, person_id) in db.ledgers.all().under(week).keys() {
+    handovers.set_due(edit db, week, person_id, 0.00)
   }
 
   tips = WeekTips(db, access.supervisor(staff), week)

@@ -93,7 +93,7 @@ test "a week is closed whole or not at all, even if the server crashes or its di
     same_call.send(close)
     shown = sam.client.send(Server.sheet.week_of(march(1)))
     expect shown.tips.size == 3
-      and shown.cash.map(cash => cash.due).sorted() == [-6.00, -6.00, 0.67, 11.33]
+      and shown.cash.map(cash => cash.left).sorted() == [-6.00, -6.00, 0.67, 11.33]
     expect ana.due(1) == 11.33 and ana.due(8) == 0.00
   })
 }

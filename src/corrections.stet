@@ -11,12 +11,27 @@ import ./state { Change, Correction, Signature, State }
 // Leaves a note for `person_id`, unless they made the change themselves.
 pub fn record(edit db: State, edit tx: Tx, person_id: Str, room: Str, day: Date, change: Change) {
   if person_id == tx.user_id { return }
+  leave_note(edit db, edit tx, person_id, room, day, change)
+}
+
+// Even a supervisor's undo of their own cash leaves a note, since nothing else is left of it.
+pub fn record_undo(edit db: State, edit tx: Tx, person_id: Str, week: Week, amount: Money) {
+  leave_note(edit db, edit tx, person_id, none, week, :handover_undone(amount))
+}
+
+fn leave_note(
+  edit db: State,
+  edit tx: Tx,
+  person_id: Str,
+  take room: Text?,
+  day: Date,
+  change: Change,
+) {
   correction = Correction { room, day, change, signed: Signature { by: tx.user_id, at: tx.now } }
   db.corrections.insert((person_id, tx.new_id()), Private(person_id, correction))
 }
 
-// `tip` is none if it's about a cleaning.
-pub data Notice { by: Text, room: Text, day: Date, is_removal: Bool, tip: Money? }
+pub data Notice { by: Text, room: Text?, day: Date, change: Change }
 
 // A change to an earlier week is also listed in the week that it was made, where it will be seen.
 pub fn in_week(db: State, viewer: Viewer, person_id: Str, week: Week) -> List<Notice> {
@@ -27,14 +42,5 @@ pub fn in_week(db: State, viewer: Viewer, person_id: Str, week: Week) -> List<No
 
 fn Notice.new(db: State, correction: Correction) -> Notice {
   Correction { room, day, change, signed } = correction
-  Notice {
-    by: account.name_of(db, signed.by),
-    room,
-    day,
-    is_removal: change is :cleaning_removed | :tip_removed(_),
-    tip: match change {
-      :tip_added(amount) | :tip_removed(amount) => amount
-      :cleaning_added | :cleaning_removed => none
-    },
-  }
+  Notice { by: account.name_of(db, signed.by), room, day, change }
 }

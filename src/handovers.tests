@@ -1,17 +1,31 @@
+import calls { Edit, ExportCall }
 import tasks
-import test_tabs { css }
-import server/scenarios { becomes_true, wait }
+import test_tabs { BrowserTab, css }
+import server/scenarios { anonymous, becomes_true, kill, start, wait }
+import ./account { signed_in }
 import ./closing { closed_week, closed_with_one_tip, closing_call }
 import ./main { play }
 import ./sharing { march }
 import ./team { Team, Worker, first_week }
+import ./hotel
+import ./people
 import ./sheet
+import ./statement
+import ./tips { found_by }
 
 with scenarios
 
 fn cash_of(supervisor: Worker, person: Worker) -> Cash {
   all = supervisor.client.send(Server.sheet.week_of(march(1))).cash
   copy (all.first_where(cash => cash.person_id == person.id) else panic("nothing is due"))
+}
+
+fn paying_call(supervisor: Worker, person: Worker) -> ExportCall<()> {
+  Server.handovers.tick_off(Seen.of(cash_of(supervisor, person)))
+}
+
+fn undoing_call(supervisor: Worker, person: Worker) -> ExportCall<()> {
+  Server.handovers.undo(Seen.of(cash_of(supervisor, person)))
 }
 
 test "a supervisor ticks off the cash, and each cleaner sees that theirs is done" with test_tabs {
@@ -27,12 +41,13 @@ test "a supervisor ticks off the cash, and each cleaner sees that theirs is done
     office.click("Mark Ana as paid")
     expect office.texts(css(".stats dd")) == ["€36.00", "€6.00", "€0.67"]
     expect becomes_true(10s, () => phone.texts(css(".verdict")) == ["You received €11.33"])
-    expect phone.texts(css(".note")) == ["Sam ticked this off on Mar 8, 2027."]
+    expect phone.texts(css(".note"))
+      == ["Sam ticked off €11.33 received on Mar 8, 2027.", "This week is closed."]
     expect cy.client.open_tab("/tips?week=2027-03-01").texts(css(".verdict"))
       == ["You handed in €6.00"]
 
-    expect not office.is_visible("Reopen")
-    office.click("Undo for Ana")
+    expect office.is_visible("Reopen")
+    office.click("Undo €11.33 for Ana")
     expect office.texts(css(".stats dd")) == ["€36.00", "€6.00", "€12.00"]
   })
 }
@@ -53,7 +68,7 @@ test "a cleaner is reminded of an earlier week until its cash has changed hands"
       10s,
       () => monday.texts(reminders) == ["Week of Mar 1", "Closed", "Hand in €6.00"],
     )
-    sam.client.send(Server.handovers.set_done(Seen.of(cash_of(sam, cy)), true))
+    sam.client.send(paying_call(sam, cy))
     expect becomes_true(10s, () => monday.texts(reminders).is_empty())
   })
 }
@@ -62,7 +77,7 @@ test "of two supervisors who pay someone at once, one is stopped, and no cleaner
   play(() => {
     Team { sam, ana, .. } = closed_week()
     supervisors = [copy sam, Worker("Tam", :supervisor)]
-    paying = Server.handovers.set_done(Seen.of(cash_of(sam, ana)), true)
+    paying = paying_call(sam, ana)
     expect ana.client.send(paying) fails e and e.kind is :forbidden
 
     replies = tasks.map_index(2, i => supervisors[i].client.post_call(paying))
@@ -71,36 +86,200 @@ test "of two supervisors who pay someone at once, one is stopped, and no cleaner
   })
 }
 
-test "a week can't be reopened once cash has changed hands, nor an old amount paid after it is" {
+test "an old amount can't be paid once its week has been reopened" {
   play(() => {
     Team { sam, ana, .. } = closed_week()
-    paying = Server.handovers.set_done(Seen.of(cash_of(sam, ana)), true)
+    paying = paying_call(sam, ana)
     sam.client.send(paying)
-    expect sam.client.send(Server.closing.reopen(march(1))) fails e
-      and e.message.starts_with("Some of that week's cash has changed hands.")
-
-    sam.client.send(Server.handovers.set_done(Seen.of(cash_of(sam, ana)), false))
+    sam.client.send(undoing_call(sam, ana))
     sam.client.send(Server.closing.reopen(march(1)))
     expect sam.client.send(paying) fails e and e.kind is :not_found
     ana.cleans("102", [3])
     sam.client.send(closing_call(sam, 1))
     expect sam.client.send(paying) fails e and e.code == "changed_elsewhere"
-    expect cash_of(sam, ana).due == 12.83
+    expect cash_of(sam, ana).left == 12.83
+  })
+}
+
+test "a supervisor who undoes their own cash is left a note too" {
+  play(() => {
+    sam = closed_week().sam
+    sam.client.send(paying_call(sam, sam))
+    sam.client.send(undoing_call(sam, sam))
+    notes = sam.client.send(Server.statement.of(march(1), none)).corrections
+    expect notes.map(note => note.change) == [:handover_undone(-6.00)]
   })
 }
 
 // ## Reopening a week whose cash has changed hands
 
+// Ana has received 10.00 and Bo has handed in 10.00, and the week is open again.
+fn paid_and_reopened() -> Team {
+  team = closed_with_one_tip()
+  for person in [copy team.ana, copy team.bo] {
+    team.sam.client.send(paying_call(team.sam, person))
+  }
+
+  team.sam.client.send(Server.closing.reopen(march(1)))
+  team
+}
+
+// Each row's person, what's due, what has changed hands and what's left.
+fn rows(office: BrowserTab) -> List<Text> {
+  cells =
+    css("#balances tbody tr > :is(:nth-child(1), :nth-child(4), :nth-child(5), :nth-child(6))")
+  office.texts(cells).chunks(4).map(row => row.join(" | "))
+}
+
+// The headline of this worker's statement for the first week, and then the same three figures.
+fn envelope(worker: Worker) -> Text {
+  tab = worker.client.open_tab("/tips?week=2027-03-01")
+  texts = tab.texts(css(".verdict")) + tab.texts(css(".envelope dd"))[2..]
+  tab.close()
+  texts.join(" | ")
+}
+
+fn reminders(worker: Worker) -> List<Money> {
+  worker.client.send(Server.statement.of(none, none)).other_weeks.map(other => other.left)
+}
+
 test "someone who was paid, and turns out to be due more, gets just the rest" with test_tabs {
+  set_time_limit(2m)
   play(() => {
-    Team { sam, ana, .. } = closed_with_one_tip()
+    Team { sam, ana, bo, .. } = paid_and_reopened()
+    sam.client.send(ana.tick("101", 3))
+    expect reminders(ana) == [5.00] and reminders(bo) == [-5.00]
+    sam.client.send(closing_call(sam, 1))
+    kill()
+    start([])
+
     office = sam.client.open_tab("/settle?week=2027-03-01")
+    anas = "€15.00 to receive | €10.00 received | €5.00 to receive"
+    bos = "€15.00 to hand in | €10.00 handed in | €5.00 to hand in"
+    expect rows(office) == ["Ana | {anas}", "Bo | {bos}"]
+    expect office.texts(css(".stats dd")) == ["€30.00", "€5.00", "€5.00"]
+    expect envelope(ana) == "You receive €5.00 | {anas}"
+    expect envelope(bo) == "You hand in €5.00 | {bos}"
+    expect office.count(css(".doubts li")) == 0
+
     office.click("Mark Ana as paid")
-    office.click("Mark Bo as handed in")
+    expect envelope(ana) == "You received €15.00 | €15.00 to receive | €15.00 received | Nothing"
+    expect reminders(ana).is_empty()
+
+    office.click("Undo €5.00 for Ana")
+    expect rows(office)[0] == "Ana | {anas}" and envelope(ana) == "You receive €5.00 | {anas}"
+    expect ana.client.open_tab("/tips").texts(css(".corrections li")) == [
+      "Sam undid €5.00 received for the week of Mar 1.",
+      "Sam recorded a cleaning of room 101 on Wed, Mar 3.",
+    ]
+  })
+}
+
+test "someone who was paid and no longer has a share stays listed, and hands it back"
+    with test_tabs {
+  play(() => {
+    Team { sam, ana, bo, cy } = paid_and_reopened()
+    sam.client.send(ana.tick("101", 2, is_done: false))
+    sam.client.send(cy.tick("101", 2))
+    office = sam.client.open_tab("/settle?week=2027-03-01")
+    listed: List<Text> = [
+      "Ana | Nothing | €10.00 received | €10.00 to hand in",
+      "Bo | €10.00 to hand in | €10.00 handed in | Nothing",
+      "Cy | €10.00 to receive | Nothing | €10.00 to receive",
+    ]
+    expect rows(office) == listed and office.count(css("#balances td button")) == 0
+
+    office.click("Close the week")
+    office.click("Close it")
+    expect rows(office) == listed
+    expect office.texts(css("#balances td button"))
+      == ["Mark as handed in", "Undo €10.00", "Undo €10.00", "Mark as paid"]
+    expect sam.client.send(paying_call(sam, bo)) fails e
+      and e.message == "Nothing is left to tick off."
+    expect reminders(ana) == [-10.00] and reminders(bo).is_empty() and reminders(cy) == [10.00]
+
+    office.click("Mark Ana as handed in")
+    expect envelope(ana) == "Nothing to hand in or receive | Nothing | Nothing | Nothing"
+    expect cash_of(sam, ana).handovers == [10.00, -10.00]
+  })
+}
+
+test "cash can't be undone while its week is open, and counts once it's closed again" {
+  play(() => {
+    Team { sam, ana, bo, .. } = closed_with_one_tip()
+    sam.client.send(paying_call(sam, bo))
+    undoing = undoing_call(sam, bo)
     sam.client.send(Server.closing.reopen(march(1)))
+    expect sam.client.send(undoing) fails e
+      and e.message == "That week has been reopened. Close it again first."
+
     sam.client.send(ana.tick("101", 3))
     sam.client.send(closing_call(sam, 1))
-    expect ana.client.open_tab("/tips?week=2027-03-01").texts(css(".verdict"))
-      == ["You receive €5.00"]
+    expect cash_of(sam, ana).left == 15.00 and cash_of(sam, bo).left == -5.00
+  })
+}
+
+test "a reopened week with cash has to be closed again first, even with no tip left"
+    with test_tabs {
+  play(() => {
+    Team { sam, ana, bo, .. } = paid_and_reopened()
+    sam.client.send(Server.tips.remove(found_by(bo, 4)[0].id))
+    wait(24h * 7)
+    expect sam.client.send(closing_call(sam, 8)) fails e
+      and e.message == "Close the week of March 1 first."
+    expect reminders(ana) == [-10.00] and reminders(bo) == [10.00]
+
+    for week in [1, 8] { sam.client.send(closing_call(sam, week)) }
+    expect rows(sam.client.open_tab("/settle?week=2027-03-01")) == [
+      "Ana | Nothing | €10.00 received | €10.00 to hand in",
+      "Bo | Nothing | €10.00 handed in | €10.00 to receive",
+    ]
+
+    admin = signed_in("admin")
+    saved = admin.send(Server.hotel.details())
+    to_pounds = Edit.of(saved, hotel.Details { ..saved, currency: :gbp })
+    expect admin.send(Server.hotel.update(to_pounds)) fails e and e.field == "currency"
+  })
+}
+
+test "an invitation can't be withdrawn once cash has changed hands under it" {
+  play(() => {
+    sam = paid_and_reopened().sam
+    sam.client.send(Server.people.invite("Di", "di@example.com", :cleaner))
+    named = sam.client.send(Server.people.names()).filter(person => person.name == "Di")
+    di = Worker { client: anonymous(), id: named[0].id }
+    sam.client.send(di.tick("101", 3))
+    sam.client.send(closing_call(sam, 1))
+    sam.client.send(paying_call(sam, di))
+    sam.client.send(Server.closing.reopen(march(1)))
+    sam.client.send(di.tick("101", 3, is_done: false))
+    expect sam.client.send(Server.people.withdraw(di.id)) fails e
+      and e.message.contains("disable them instead")
+  })
+}
+
+test "of two supervisors who undo at once, one is stopped, so only the latest handover goes" {
+  play(() => {
+    Team { sam, ana, .. } = paid_and_reopened()
+    sam.client.send(ana.tick("101", 3))
+    sam.client.send(closing_call(sam, 1))
+    sam.client.send(paying_call(sam, ana))
+    (supervisors, undoing) = ([copy sam, Worker("Tam", :supervisor)], undoing_call(sam, ana))
+    expect ana.client.send(undoing) fails e and e.kind is :forbidden
+
+    replies = tasks.map_index(2, i => supervisors[i].client.post_call(undoing))
+    expect replies.count(reply => reply.status() == 200) == 1
+    expect cash_of(sam, ana).handovers == [10.00]
+  })
+}
+
+test "a handover that races a reopening is either kept or refused" {
+  play(() => {
+    Team { sam, ana, .. } = closed_with_one_tip()
+    calls_made = [paying_call(sam, ana), Server.closing.reopen(march(1))]
+    first = each(0, 1)
+    statuses = tasks.map_index(2, i => sam.client.post_call(calls_made[(first + i) % 2]).status())
+    sam.client.send(closing_call(sam, 1))
+    expect cash_of(sam, ana).left == if statuses[first] == 200 { 0.00 } else { 10.00 }
   })
 }

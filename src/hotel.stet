@@ -28,7 +28,7 @@ export mutation update(staff: Staff, edit db: State, change: Edit<Details>) -> D
     fail calls.invalid("Choose a time zone from the list.", field: "time_zone")
   }
 
-  if changed.currency != db.hotel.currency and db.tips.size() > 0 {
+  if changed.currency != db.hotel.currency and db.has_money() {
     fail calls.invalid("The currency can't change once tips have been recorded.", field: "currency")
   }
 

@@ -1,4 +1,4 @@
-// Finding stays, cleanings, closed weeks and names. Only the claims here look inside a tip.
+// Finding stays, cleanings, closed weeks, cash and names. Only the claims here look inside a tip.
 part of state
 
 // Returns the stays, with their ids, whose guest is in the room on any day from `first` to `last`.
@@ -198,6 +198,18 @@ pub fn State.has_settled_tip(self, stay: Stay) -> Bool {
   @tips.count_by(it => it.stay, (stay.room, stay.check_out)) > 0
 }
 
+pub fn State.ledger(self, week: Week, person_id: Str) -> Ledger {
+  @ledgers.get((week, person_id)) else Ledger {}
+}
+
+// The weeks that are open again after some of their cash changed hands.
+pub fn State.reopened_with_cash(self) -> Set<Week> {
+  Set.of(@ledgers.all().after(@last_closed()).keys().map(((week, _)) => week))
+}
+
+// Whether any amount is saved that's in the hotel's currency.
+pub fn State.has_money(self) -> Bool { @tips.size() > 0 or @ledgers.size() > 0 }
+
 // Whether nobody but the person with this id has a name that reads like this one.
 pub fn State.is_name_free(self, id: Str, name: Str) -> Bool {
   key = spelling.key_of(name)
@@ -231,6 +243,12 @@ pub spec fn is_their_day(stay: Stay, room: Str, day: Date) -> Bool {
 pub spec fn State.points_on(self, day: Date, person: Text, stay: Stay) -> Int {
   if @cleanings.row((stay.room, day, person)) is none { return 0 }
   if day == stay.check_out { 2 } else { 1 }
+}
+
+// What this person has received for a week, less what they've handed in.
+pub spec fn State.cents_paid(self, week: Week, person: Text) -> Int {
+  ledger = @ledgers.row((week, person)) else return 0
+  ledger.handovers.sum(handover => handover.amount.units)
 }
 
 // It's the week of the checkout if that's open, and otherwise the first week that is.

@@ -6,6 +6,7 @@ import random
 import server/scenarios { wait }
 import ../share/money { Money, TipAmount }
 import ./closing { closing_call }
+import ./corrections { Notice }
 import ./diary { Diary, Find, Job, Visit, monday_of, team_size }
 import ./handovers { Cash }
 import ./main { play }
@@ -129,20 +130,23 @@ fn remove_stay(edit diary: Diary, edit rng: random.Rng, sam: Worker) {
   expect is_accepted(sam, call) == diary.change_visit(visit, none)
 }
 
-fn tick_off_cash(edit diary: Diary, edit rng: random.Rng, people: [Worker]) {
-  week = rng.choice(diary.closed) else 1
-  (person, is_done) = (rng.below(team_size), rng.below(2) == 0)
-  seen = Cash {
+fn cash_in(diary: Diary, people: [Worker], week: Int, person: Int) -> Cash {
+  Cash {
     week: march(week),
     person_id: people[person].id,
-    due: Money.units(diary.due(week, person)),
-    is_done: diary.left(week, person) == 0,
+    handovers: diary.paid(week, person).map(cents => Money.units(cents)),
+    left: Money.units(diary.left(week, person)),
   }
+}
 
-  call = Server.handovers.set_done(Seen.of(seen), is_done)
-  if seen.is_done == is_done { return }
-  expect is_accepted(people[0], call, refusals: [:not_found])
-    == if is_done { diary.pay(week, person) } else { diary.undo_payment(week, person) }
+// It's usually for the latest closed week, and now and then for one that may have been reopened.
+fn tick_off_or_undo(edit diary: Diary, edit rng: random.Rng, people: [Worker]) {
+  week = (if rng.below(3) == 0 { rng.choice(weeks) } else { diary.closed.last() }) else 1
+  (person, is_undo) = (rng.below(team_size), rng.below(3) == 0)
+  seen = Seen.of(cash_in(diary, people, week, person))
+  call = if is_undo { Server.handovers.undo(seen) } else { Server.handovers.tick_off(seen) }
+  expect is_accepted(people[0], call, refusals: [:not_found, :invalid])
+    == if is_undo { diary.undo_payment(week, person) } else { diary.pay(week, person) }
 }
 
 fn take_step(edit diary: Diary, edit rng: random.Rng, people: [Worker]) {
@@ -160,7 +164,7 @@ fn take_step(edit diary: Diary, edit rng: random.Rng, people: [Worker]) {
     28 | 29 => {
       expect is_accepted(sam, Server.closing.reopen(march(week))) == diary.reopen(week)
     }
-    else => tick_off_cash(edit diary, edit rng, people)
+    else => tick_off_or_undo(edit diary, edit rng, people)
   }
 }
 
@@ -211,11 +215,21 @@ fn check_sheet(diary: Diary, people: [Worker], week: Int) {
     line = shown.totals.lines.first_where(it => it.person_id == worker.id)
     expect (line?.found.units else 0, line?.due.units else 0) == (diary.found(week, person), due)
 
-    cash = shown.cash.first_where(it => it.person_id == worker.id)
-    has_cash = diary.is_closed(week) and due != 0
-    expect cash.map(it => (it.due.units, it.is_done))
-      == if has_cash { some((due, diary.left(week, person) == 0)) } else { none }
+    paid = diary.paid(week, person)
+    expect (line?.paid.units else 0, line?.left.units else 0) == (paid.sum(), due - paid.sum())
+    expect paid.is_empty() or line is not none
+
+    has_cash = diary.is_closed(week) and (due != 0 or not paid.is_empty())
+    expect shown.cash.first_where(it => it.person_id == worker.id)
+      == if has_cash { some(cash_in(diary, people, week, person)) } else { none }
   }
+
+  unfinished = weeks.filter(
+    other => other != week
+      and diary.is_closed(other)
+      and List.filled_by(team_size, person => diary.left(other, person)).any(left => left != 0)
+  )
+  expect shown.unfinished_weeks == unfinished.map(other => march(other))
 }
 
 fn own_listing(diary: Diary, finds: [Find], person: Int) -> Listing {
@@ -231,12 +245,27 @@ fn check_statement(diary: Diary, people: [Worker], week: Int, person: Int) {
   expect (shown.found.units, shown.due.units)
     == (diary.found(week, person), diary.due(week, person))
   expect shown.is_closed == diary.is_closed(week)
-  expect (shown.receipt is not none) == not diary.paid(week, person).is_empty()
+
+  paid = diary.paid(week, person)
+  expect shown.receipts.map(receipt => receipt.amount.units) == paid
+  expect (shown.paid.units, shown.left.units) == (paid.sum(), diary.left(week, person))
+
+  undone = diary.undone.filter(((payment, day)) => {
+    payment.person == person and (payment.week == week or monday_of(day) == week)
+  })
+
+  expect shown.corrections.filter(it => it.room is none)
+    == undone.reversed().map(((payment, _)) => Notice {
+      by: "Sam",
+      room: none,
+      day: march(payment.week),
+      change: :handover_undone(Money.units(payment.cents)),
+    })
 
   unpaid = weeks.filter(
     other => other != week and other + 7 <= diary.today and diary.left(other, person) != 0
   )
-  expect shown.other_weeks.map(it => (it.week, it.due.units))
+  expect shown.other_weeks.map(it => (it.week, it.left.units))
     == unpaid.map(other => (march(other), diary.left(other, person)))
 }
 

@@ -97,7 +97,7 @@ Invitation is backend.Change {
 export mutation withdraw(staff: Staff, edit db: State, edit tx: Tx, id: Text) {
   members.withdraw_invitation(edit tx, id, members.as_staff(staff), database)
   if has_records(db, id) {
-    fail calls.invalid("Rooms or tips have been recorded for them, so disable them instead.")
+    fail calls.invalid("Rooms, tips or cash have been recorded for them, so disable them instead.")
   }
 
   db.names.remove(id)
@@ -106,6 +106,7 @@ export mutation withdraw(staff: Staff, edit db: State, edit tx: Tx, id: Text) {
 fn has_records(db: State, id: Str) -> Bool {
   db.cleanings.all_by(it => it.cleaner).under(id).count() > 0
     or db.tips.all_by(it => it.finder).under(id).count() > 0
+    or db.ledgers.count_by(it => it.person, id) > 0
 }
 
 export mutation set_role(staff: Staff, edit _db: State, edit tx: Tx, id: Text, role: Role) {

@@ -18,7 +18,7 @@ pub State is saved_state.Stored {
       taken_back,
       tips,
       closed_weeks,
-      handovers,
+      ledgers,
       corrections,
     } = after
 
@@ -44,7 +44,7 @@ pub State is saved_state.Stored {
     kept_weeks = tx.keeps_rule("only a supervisor closes or reopens a week", weeks_ok)
     proved require kept_weeks
 
-    cash_ok = is_supervisor or handovers.all_changes(before.handovers, (_, _, _) => false)
+    cash_ok = is_supervisor or ledgers.all_changes(before.ledgers, (_, _, _) => false)
     kept_cash = tx.keeps_rule("only a supervisor ticks off cash", cash_ok)
     proved require kept_cash
 
@@ -88,6 +88,27 @@ pub State is saved_state.Stored {
     kept_taken_back = tx.keeps_rule("a tick that was taken back stays on record", none_erased)
     proved require kept_taken_back
 
+    // ## How cash changes hands
+
+    cash_in_steps = ledgers.all_changes(before.ledgers, (_, old_row, new_row) => {
+      is_one_step(old_row else Ledger {}, new_row else Ledger {})
+    })
+
+    kept_steps = tx.keeps_rule(
+      "a handover covers just what's left, and only the latest is undone",
+      cash_in_steps,
+    )
+    proved require kept_steps
+
+    cash_when_closed = ledgers.all_changes(before.ledgers, (key, old_row, new_row) => {
+      (old_row else Ledger {}).handovers == (new_row else Ledger {}).handovers
+        or (before.closed_weeks.has(key.0) and closed_weeks.has(key.0))
+    })
+
+    kept_when_closed =
+      tx.keeps_rule("cash is ticked off or undone only in a closed week", cash_when_closed)
+    proved require kept_when_closed
+
     // Finding a tip's stay rests on this. `invariants` checks it of the rows that a release finds.
     if not tx.skips_proof {
       proved require if before.has_stays_apart() { after.has_stays_apart() }
@@ -108,8 +129,8 @@ pub State is saved_state.Stored {
 
     guard_shares(before, after, edit checks)
 
-    adds_to_zero = after.handovers.all_changes(before.handovers, (key, _, _) => {
-      after.handovers.all().under(key.0).values().sum(handover => handover.due) == 0.00
+    adds_to_zero = after.ledgers.all_changes(before.ledgers, (key, _, _) => {
+      after.ledgers.all().under(key.0).values().sum(ledger => ledger.due) == 0.00
     })
 
     checks.guard_rule("what's handed in for a week is what's received", adds_to_zero)
@@ -129,7 +150,7 @@ fn guard_records(before: State, after: State, edit tx: saved_state.Tx) {
 
   tx.guard_rule("nobody is given a name that reads like another's", names_differ)
 
-  same_currency = after.hotel.currency == before.hotel.currency or before.tips.size() == 0
+  same_currency = after.hotel.currency == before.hotel.currency or not before.has_money()
   tx.guard_rule("a tip's currency never changes", same_currency)
 
   are_past = have_happened(before, after, tx.now)
@@ -141,8 +162,8 @@ fn guard_records(before: State, after: State, edit tx: saved_state.Tx) {
   stays_hold = stays_stay_settled(before, after)
   tx.guard_rule("a settled stay and its cleanings don't change", stays_hold)
 
-  cash_holds = cash_stays_fixed(before, after)
-  tx.guard_rule("cash that has changed hands isn't forgotten", cash_holds)
+  dues_hold = dues_stay_fixed(before, after)
+  tx.guard_rule("what's due changes only as its week is closed or reopened", dues_hold)
 
   (needed, left) = (notes_needed(before, after, tx.user_id, tx.now), notes_left(before, after))
   tx.guard_rule("nobody's records are changed without a note to them", are_among(needed, left))
@@ -187,27 +208,30 @@ fn stays_stay_settled(before: State, after: State) -> Bool {
     })
 }
 
-// Handovers come and go only with their week's closing, and one that's done holds it closed.
-fn cash_stays_fixed(before: State, after: State) -> Bool {
-  none_left_behind = after.closed_weeks.all_changes(before.closed_weeks, (week, _, closing) => {
-    closing is not none or after.handovers.count_under(week) == 0
+fn dues_stay_fixed(before: State, after: State) -> Bool {
+  after.ledgers.all_changes(before.ledgers, (key, old_row, new_row) => {
+    (old_row?.due else 0.00) == (new_row?.due else 0.00)
+      or before.closed_weeks.has(key.0) != after.closed_weeks.has(key.0)
   })
+}
 
-  none_left_behind and after.handovers.all_changes(before.handovers, (key, old_row, new_row) => {
-    match (old_row, new_row) {
-      (some(was), some(now)) => was.due == now.due
-      (some(was), none) => was.done is none and not after.is_closed(key.0)
-      (none, _) => after.closed_weeks.has(key.0) and not before.is_closed(key.0)
-    }
-  })
+// Whether the handovers are as they were, or the latest is gone, or a new one leaves nothing due.
+fn is_one_step(was: Ledger, now: Ledger) -> Bool {
+  (earlier, later) = (was.handovers, now.handovers)
+  if later.size == earlier.size + 1 {
+    return later[..earlier.size] == earlier and later.sum(handover => handover.amount) == now.due
+  }
+
+  later == earlier or (later.size == earlier.size - 1 and earlier[..later.size] == later)
 }
 
 // A correction, with the person that it's filed under and the one who can read it.
 data Note { filed_under: Text, reader: Text, correction: Correction }
 
-// Returns a note for each change that this user has made to someone else's records.
+// Returns a note for each change that this user has made to someone else's records, and for each
+// handover that's gone, whoever's it was.
 fn notes_needed(before: State, after: State, user_id: Str, now: Moment) -> List<Note> {
-  var changes = List<(Text, Text, Date, Change)>()
+  var changes = List<(Text, Text?, Date, Change)>()
   _ = after.cleanings.all_changes(before.cleanings, ((room, day, cleaner), _, tick) => {
     changes.push(
       (cleaner, room, day, if tick is none { :cleaning_removed } else { :cleaning_added })
@@ -230,7 +254,19 @@ fn notes_needed(before: State, after: State, user_id: Str, now: Moment) -> List<
     true
   })
 
-  changes.filter(change => change.0 != user_id).map(((person, room, day, change)) => Note {
+  changes.retain(change => change.0 != user_id)
+  _ = after.ledgers.all_changes(before.ledgers, ((week, person), old_row, new_row) => {
+    kept = (new_row else Ledger {}).handovers
+    for at, handover in (old_row else Ledger {}).handovers {
+      if kept.get(at) != handover {
+        changes.push((person, none, week, :handover_undone(handover.amount)))
+      }
+    }
+
+    true
+  })
+
+  changes.map(((person, room, day, change)) => Note {
     filed_under: person,
     reader: person,
     correction: Correction { room, day, change, signed: Signature { by: user_id, at: now } },

@@ -55,7 +55,7 @@ fn State.points_by_cleaner(self, stay: Stay) -> Map<Text, Int> {
 fn cash_matches_tips(before: State, after: State) -> Bool {
   // Each week is added up once, however many of its rows changed, and not at all for a tick.
   var weeks = Set<Week>()
-  _ = after.handovers.all_changes(before.handovers, (key, old_row, new_row) => {
+  _ = after.ledgers.all_changes(before.ledgers, (key, old_row, new_row) => {
     if old_row?.due != new_row?.due { _ = weeks.add(key.0) }
     true
   })
@@ -71,7 +71,7 @@ fn cash_matches_tips(before: State, after: State) -> Bool {
 
 fn State.cash_matches_tips_in(self, week: Week) -> Bool {
   var unexplained = Map<Text, Money>()
-  for row in @handovers.all().under(week) { unexplained[row.key().1] = row.value().due }
+  for row in @ledgers.all().under(week) { unexplained[row.key().1] = row.value().due }
   for stored in @tips.all_with_key(it => it.week, week).values() {
     tip = opened(stored)
     unexplained.get_or_insert(stored.owner, 0.00) += tip.amount
@@ -107,4 +107,12 @@ fn guard_closing(before: State, after: State, edit tx: saved_state.Tx) {
   })
 
   tx.guard_rule("closing a week settles every tip that counts in it or before it", none_missed)
+
+  // Only a week that has been closed has ledgers, and reopening it keeps just those with handovers.
+  none_skipped = after.closed_weeks.all_changes(before.closed_weeks, (week, _, closing) => {
+    closing is none
+      or after.ledgers.all().before(week).keys().all(key => after.closed_weeks.has(key.0))
+  })
+
+  tx.guard_rule("a reopened week with cash is closed again before any later one", none_skipped)
 }

@@ -7,15 +7,25 @@ import ../share/calendar { Week }
 import ../share/money { Currency, Money }
 import ./access
 import ./account
+import ./balances { Balance }
 import ./closing { Stage }
 import ./doubts { Doubt }
 import ./handovers { Cash }
 import ./state { State }
 import ./statement
 import ./tip_cards { StayCard, TipCard }
-import ./week_tips { WeekTips, are_figures_of }
+import ./week_tips { WeekTips, are_figures_of, is_cash_of }
 
-pub data Line { key person_id: Text, name: Text, found: Money, earned: Money, due: Money }
+// `paid` has changed hands, and `left` has still to. Like `due`, they're handed in if below zero.
+pub data Line {
+  key person_id: Text,
+  name: Text,
+  found: Money,
+  earned: Money,
+  due: Money,
+  paid: Money,
+  left: Money,
+}
 
 pub Line is fields.Fields
 
@@ -66,13 +76,15 @@ pub fn Totals.new(db: State, week: Week, tips: WeekTips) -> Totals {
   claim result.week == week and result.lines.all_distinct(line => line.person_id)
   claim if tips.has_figures_of(db, week) { are_right(db, result) }
 
-  balances = tips.balances()
+  balances = with_those_paid(db, week, tips.balances())
   lines = balances.map((person_id, balance) => Line {
     person_id,
     name: account.name_of(db, person_id),
     found: balance.found,
     earned: balance.earned,
     due: balance.due(),
+    paid: db.ledger(week, person_id).paid(),
+    left: balance.due() - db.ledger(week, person_id).paid(),
   })
 
   prove every line in lines {
@@ -98,25 +110,36 @@ pub fn Totals.new(db: State, week: Week, tips: WeekTips) -> Totals {
   Totals { week, lines: lines.sorted_by(line => unicode.lower(line.name)) }
 }
 
+// Someone who was paid stays listed, even if they no longer have a share.
+fn with_those_paid(db: State, week: Week, take balances: Map<Text, Balance>) -> Map<Text, Balance> {
+  for (_, person_id) in db.ledgers.all().under(week).keys() {
+    if not balances.has(person_id) { balances[person_id] = Balance {} }
+  }
+
+  balances
+}
+
 // Nothing calls this. It's here to be proved, for any rows, any two callers and any week.
 pub fn statement_matches_sheet(user: User, staff: Staff, db: State, now: Now, day: Date?) -> Bool {
   claim succeeds and result
 
   own = statement.of(user, db, now, day, none)
   lines = week_of(staff, db, now, day).totals.lines
+  figures = (own.found, own.earned, own.due, own.paid, own.left)
   line = lines.first_where(it => it.person_id == user.id)
-    else return own.found == 0.00 and own.earned == 0.00 and own.due == 0.00
-  own.found == line.found and own.earned == line.earned and own.due == line.due
+    else return figures == (0.00, 0.00, 0.00, 0.00, 0.00)
+  figures == (line.found, line.earned, line.due, line.paid, line.left)
 }
 
-// Whoever has no line has found and earned nothing.
+// Whoever has no line has found, earned and been paid nothing.
 spec fn are_right(db: State, totals: Totals) -> Bool {
   Totals { week, lines } = totals
   (every line in lines {
     are_figures_of(db, week, line.person_id, line.found, line.earned, line.due)
+      and is_cash_of(db, week, line.person_id, line.due, line.paid, line.left)
   })
     and (every person: Text {
       lines.any(line => line.person_id == person)
-        or are_figures_of(db, week, person, 0.00, 0.00, 0.00)
+        or (are_figures_of(db, week, person, 0.00, 0.00, 0.00) and db.cents_paid(week, person) == 0)
     })
 }

@@ -107,21 +107,50 @@ pub TipIndexes is store.Indexes<Text, Private<Tip>> {
 
 pub data Signature { by: Text, at: Moment }
 
-// What one person receives for a closed week, or hands in if it's below zero.
-pub data Handover { due: Money, done: Signature? = none }
+// Cash that someone received, or handed in if it's below zero.
+pub data Handover { amount: Money, signed: Signature }
 
-pub data HandoverIndexes { outstanding: store.Index<Text> }  // by person
+// One person's cash for one week. `due` is what the closing gave them to receive, or to hand in if
+// it's below zero. Reopening the week sets it to zero, and keeps the handovers, oldest first.
+pub data Ledger { due: Money = 0.00, handovers: List<Handover> = [] }
 
-pub HandoverIndexes is store.Indexes<(Week, Text), Handover> {
-  fn add_keys(edit self, key: (Week, Text), handover: Handover) {
-    if handover.done is none { @outstanding.add(key.1) }
+pub fn Ledger.paid(self) -> Money { @handovers.sum(handover => handover.amount) }
+pub fn Ledger.left(self) -> Money { @due - @paid() }
+
+pub Ledger is store.Row {
+  version = 2
+
+  fn upgrade(take old: LedgerV1) -> Ledger {
+    signed = old.done else return Ledger { due: old.due }
+    Ledger { due: old.due, handovers: [Handover { amount: old.due, signed }] }
   }
 }
 
-pub type Change = cleaning_added | cleaning_removed | tip_added(Money) | tip_removed(Money)
+// Earlier releases only saved who had ticked off all that was due.
+data LedgerV1 { due: Money, done: Signature? = none }
 
-// A change that a supervisor made to someone else's records. That person owns the row.
-pub data Correction { room: Text, day: Date, change: Change, signed: Signature }
+pub LedgerV1 is store.Row
+
+// Both are by person.
+pub data LedgerIndexes { person: store.Index<Text>, outstanding: store.Index<Text> }
+
+pub LedgerIndexes is store.Indexes<(Week, Text), Ledger> {
+  fn add_keys(edit self, key: (Week, Text), ledger: Ledger) {
+    @person.add(key.1)
+    if ledger.left() != 0.00 { @outstanding.add(key.1) }
+  }
+}
+
+pub type Change =
+  | cleaning_added
+  | cleaning_removed
+  | tip_added(Money)
+  | tip_removed(Money)
+  | handover_undone(Money)
+
+// A change that a supervisor made to someone's records. That person owns the row. One that's about
+// a handover has no room, and its day is the Monday of that week.
+pub data Correction { room: Text?, day: Date, change: Change, signed: Signature }
 
 pub type State {
   pub hotel: Hotel = Hotel {},
@@ -136,12 +165,11 @@ pub type State {
   pub taken_back: store.Table<CleaningKey, Tick> = store.Table(),
   pub tips: store.Table<Text, Private<Tip>, store.InMemory, TipIndexes> = store.Table(),  // by id
   pub closed_weeks: store.Table<Week, Signature> = store.Table(),
-  pub handovers: store.Table<(Week, Text), Handover, store.InMemory, HandoverIndexes> =
-    store.Table(),
+  pub ledgers: store.Table<(Week, Text), Ledger, store.InMemory, LedgerIndexes> = store.Table(),
   pub corrections: store.Table<(Text, Text), Private<Correction>> = store.Table(),  // by person
 }
 
-pub State is store.Tables
+pub State is store.Tables { ledgers as "handovers" }
 
 pub const database = saved_state.Database<State>.new()
 

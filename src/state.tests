@@ -39,8 +39,8 @@ fn sample_state() -> State {
   db.cleanings.insert(("109", last_sunday(), "bo"), Tick {})
   db.tips.insert("settled", settled_on("bo", settled_stay(), last_week()))
   db.closed_weeks.insert(last_week(), signed_by("sam"))
-  db.handovers.insert((last_week(), "ana"), cash(-5.00))
-  db.handovers.insert((last_week(), "bo"), cash(5.00))
+  db.ledgers.insert((last_week(), "ana"), cash(-5.00))
+  db.ledgers.insert((last_week(), "bo"), cash(5.00))
   db.corrections.insert(("ana", "old"), Private("ana", note_of(:cleaning_removed)))
   db
 }
@@ -232,7 +232,7 @@ fn rule_against(parts: [(Text, Int, Money)], dues: [(Text, Money)]) -> Text? {
   before.cleanings.insert(("101", march(2), "bo"), Tick {})
   broken_rule_from(before, "sam", db => {
     close_with(edit db, shared_as(parts))
-    for (person, due) in dues { db.handovers.put((march(1), person), cash(due)) }
+    for (person, due) in dues { db.ledgers.put((march(1), person), cash(due)) }
   })
 }
 
@@ -292,27 +292,34 @@ test "a settled stay and its cleanings don't change" {
   expect broken_rule("bo", db => db.cleanings.put(("109", march(1), "bo"), Tick {})) is none
 }
 
-fn cash(due: Money, is_done: Bool = false) -> Handover {
-  Handover { due, done: if is_done { signed_by("sam") } else { none } }
+fn cash(due: Money, paid: [Money] = []) -> Ledger {
+  Ledger { due, handovers: paid.map(amount => Handover { amount, signed: signed_by("sam") }) }
 }
 
 fn reopen(edit db: State) {
   db.tips.put("settled", Private("ana", Tip { room: "109", day: last_sunday(), amount: 5.00 }))
   db.closed_weeks.remove(last_week())
-  for person in ["ana", "bo"] { db.handovers.remove((last_week(), person)) }
+  for person in ["ana", "bo"] { db.ledgers.remove((last_week(), person)) }
+}
+
+test "a ledger that an earlier release saved keeps its handover" {
+  due: Money = each(-5.00, 5.00)
+  expect Ledger.upgrade(LedgerV1 { due }) == cash(due)
+  expect Ledger.upgrade(LedgerV1 { due, done: signed_by("sam") }) == cash(due, paid: [due])
 }
 
 test "only a supervisor ticks off cash" {
-  expect broken_rule("sam", db => db.handovers.put((last_week(), "ana"), cash(-5.00, true))) is none
-  expect broken_rule("ana", db => db.handovers.put((last_week(), "ana"), cash(-5.00, true)))
+  paid = cash(-5.00, paid: [-5.00])
+  expect broken_rule("sam", db => db.ledgers.put((last_week(), "ana"), paid)) is none
+  expect broken_rule("ana", db => db.ledgers.put((last_week(), "ana"), paid))
     == "only a supervisor ticks off cash"
 }
 
 test "what's handed in for a week is what's received" {
   expect broken_rule("sam", db => {
     close_with(edit db, anas_alone(march(1)))
-    db.handovers.put((march(1), "ana"), cash(-2.00))
-    db.handovers.put((march(1), "bo"), cash(2.01))
+    db.ledgers.put((march(1), "ana"), cash(-2.00))
+    db.ledgers.put((march(1), "bo"), cash(2.01))
   }) == "what's handed in for a week is what's received"
 }
 
@@ -329,16 +336,93 @@ test "each person's cash is their shares less what they found" {
   expect rule_against(parts, [("ana", -1.67), ("bo", 1.67), ("cy", 1.00), ("di", -1.00)]) == rule
 }
 
-test "cash that has changed hands isn't forgotten" {
-  rule = "cash that has changed hands isn't forgotten"
+test "what's due changes only as its week is closed or reopened" {
   expect broken_rule("sam", db => {
-    db.handovers.put((last_week(), "ana"), cash(-1.00))
-    db.handovers.put((last_week(), "bo"), cash(1.00))
-  }) == rule
+    db.ledgers.put((last_week(), "ana"), cash(-1.00))
+    db.ledgers.put((last_week(), "bo"), cash(1.00))
+  }) == "what's due changes only as its week is closed or reopened"
+}
 
-  var paid = sample_state()
-  paid.handovers.put((last_week(), "bo"), cash(5.00, is_done: true))
-  expect broken_rule_from(paid, "sam", db => reopen(edit db)) == rule
+// Bo is due 5.00, and has received 1.00 and then 2.00.
+fn partly_paid() -> State {
+  var db = sample_state()
+  db.ledgers.put((last_week(), "bo"), cash(5.00, paid: [1.00, 2.00]))
+  db
+}
+
+fn reopen_keeping_cash(edit db: State) {
+  reopen(edit db)
+  db.ledgers.put((last_week(), "bo"), cash(0.00, paid: [1.00, 2.00]))
+}
+
+fn undo_note(amount: Money) -> Correction {
+  Correction {
+    room: none,
+    day: last_week(),
+    change: :handover_undone(amount),
+    signed: signed_by("sam"),
+  }
+}
+
+// Returns the rule that stops Sam from leaving Bo with these handovers, and notes of these undos.
+fn rule_against_paying(paid: [Money], undone: [Money] = []) -> Text? {
+  broken_rule_from(partly_paid(), "sam", db => {
+    db.ledgers.put((last_week(), "bo"), cash(5.00, paid: paid))
+    for amount in undone { tell(edit db, "bo", undo_note(amount)) }
+  })
+}
+
+test "a handover covers just what's left, and only the latest is undone" {
+  rule = "a handover covers just what's left, and only the latest is undone"
+  expect rule_against_paying([1.00, 2.00, 2.00]) is none
+  expect rule_against_paying([1.00, 2.00, each(1.99, 2.01, 5.00, -2.00)]) == rule
+  expect rule_against_paying([2.00, 1.00, 2.00]) == rule
+  expect rule_against_paying([1.00, 4.00], undone: [2.00]) == rule
+  expect rule_against_paying([2.00], undone: [1.00]) == rule
+  expect rule_against_paying([], undone: [1.00, 2.00]) == rule
+}
+
+test "cash that has changed hands isn't forgotten, except by an undo that its person is told of" {
+  expect rule_against_paying([1.00], undone: [2.00]) is none
+  rule = "nobody's records are changed without a note to them"
+  expect rule_against_paying([1.00]) == rule
+  expect rule_against_paying([1.00], undone: [each(1.00, -2.00)]) == rule
+  expect rule_against_paying([1.00, 2.00], undone: [2.00])
+    == "a note tells only of a change that was made"
+
+  expect broken_rule_from(partly_paid(), "sam", db => reopen_keeping_cash(edit db)) is none
+  expect broken_rule_from(partly_paid(), "sam", db => reopen(edit db))
+    == "a handover covers just what's left, and only the latest is undone"
+}
+
+test "cash is ticked off or undone only in a closed week" {
+  rule = "cash is ticked off or undone only in a closed week"
+  var reopened = partly_paid()
+  reopen_keeping_cash(edit reopened)
+
+  // That goes for the change that reopens it, too.
+  (before, is_undo) = (each(partly_paid(), copy reopened), each(true, false))
+  expect broken_rule_from(before, "sam", db => {
+    reopen(edit db)
+    paid: List<Money> = if is_undo { [1.00] } else { [1.00, 2.00, -3.00] }
+    db.ledgers.put((last_week(), "bo"), cash(0.00, paid: paid))
+    if is_undo { tell(edit db, "bo", undo_note(2.00)) }
+  }) == rule
+}
+
+test "a reopened week with cash is closed again before any later one" {
+  var before = partly_paid()
+  reopen_keeping_cash(edit before)
+  before.tips.remove("settled")
+  expect broken_rule_from(before, "sam", db => db.closed_weeks.put(last_week(), signed_by("sam")))
+    is none
+  expect broken_rule_from(before, "sam", db => close_with(edit db, anas_alone(march(1))))
+    == "a reopened week with cash is closed again before any later one"
+
+  // The cash holds the currency too, with no tip left.
+  before.tips.remove("five")
+  expect broken_rule_from(before, "admin", db => db.hotel.currency = :gbp)
+    == "a tip's currency never changes"
 }
 
 fn note_of(change: Change, room: Str = "101", day: Int = 3) -> Correction {

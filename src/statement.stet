@@ -8,14 +8,14 @@ import ./account { Named }
 import ./balances { Balance }
 import ./corrections { Notice }
 import ./roles { Role }
-import ./state { State }
+import ./state { Handover, State }
 import ./tip_cards { StayCard, TipCard }
-import ./week_tips { WeekTips, are_figures_of }
+import ./week_tips { WeekTips, are_figures_of, is_cash_of }
 
-pub data Receipt { by: Text, on: Date }
+pub data Receipt { amount: Money, by: Text, on: Date }
 
-// A week that's over, and whose cash hasn't changed hands.
-pub data Reminder { key week: Week, due: Money, is_closed: Bool }
+// A week that's over, and some of whose cash has still to change hands.
+pub data Reminder { key week: Week, left: Money, is_closed: Bool }
 
 pub data Statement {
   person: Named,
@@ -26,7 +26,9 @@ pub data Statement {
   found: Money,
   earned: Money,
   due: Money,
-  receipt: Receipt?,
+  paid: Money,
+  left: Money,
+  receipts: List<Receipt>,
   other_weeks: List<Reminder>,
   tips: List<TipCard>,
   carried_over: List<TipCard>,
@@ -40,6 +42,7 @@ export query of(user: User, db: State, now: Now, day: Date?, person_id: Text?) -
     result.person.id == (person_id else user.id)
       and result.week == (day else db.hotel.date_at(now)).monday()
       and are_figures_of(db, result.week, result.person.id, result.found, result.earned, result.due)
+      and is_cash_of(db, result.week, result.person.id, result.due, result.paid, result.left)
   }
 
   // Nobody is refused their own, and no cleaner is given another's.
@@ -55,6 +58,7 @@ export query of(user: User, db: State, now: Now, day: Date?, person_id: Text?) -
   week = (day else today).monday()
   tips = WeekTips(db, viewer, week)
   balance = tips.balances().get(id) else Balance {}
+  ledger = db.ledger(week, id)
 
   // A supervisor may see every tip, but a statement has only those of the person that it's for.
   counted = tips.counted.filter(found => found.involves(id))
@@ -68,7 +72,9 @@ export query of(user: User, db: State, now: Now, day: Date?, person_id: Text?) -
     found: balance.found,
     earned: balance.earned,
     due: balance.due(),
-    receipt: receipt_for(db, id, week),
+    paid: ledger.paid(),
+    left: balance.due() - ledger.paid(),
+    receipts: ledger.handovers.map(handover => Receipt(db, handover)),
     other_weeks: reminders_for(db, viewer, id, today).filter(other => other.week != week),
     tips: counted.map(found => TipCard(db, found)),
     carried_over: carried_over.map(found => TipCard(db, found)),
@@ -77,20 +83,22 @@ export query of(user: User, db: State, now: Now, day: Date?, person_id: Text?) -
   }
 }
 
-fn receipt_for(db: State, person_id: Str, week: Week) -> Receipt? {
-  done = try db.handovers.get((week, person_id))?.done
-  Receipt { by: account.name_of(db, done.by), on: db.hotel.date_at(done.at) }
+fn Receipt.new(db: State, handover: Handover) -> Receipt {
+  Handover { amount, signed } = handover
+  Receipt { amount, by: account.name_of(db, signed.by), on: db.hotel.date_at(signed.at) }
 }
 
 fn reminders_for(db: State, viewer: Viewer, person_id: Str, today: Date) -> List<Reminder> {
-  var reminders = db.handovers.all_with_key(it => it.outstanding, person_id).map(row => {
-    Reminder { week: row.key().0, due: row.value().due, is_closed: true }
-  })
+  var reminders = db.ledgers
+    .all_with_key(it => it.outstanding, person_id)
+    .map(row => Reminder { week: row.key().0, left: row.value().left(), is_closed: true })
+    .filter(reminder => db.is_closed(reminder.week))
 
   for week, tips in week_tips.open_weeks(db, viewer) {
-    due = (tips.balances().get(person_id) else Balance {}).due()
-    if week < today.monday() and due != 0.00 {
-      reminders.push(Reminder { week, due, is_closed: false })
+    left =
+      (tips.balances().get(person_id) else Balance {}).due() - db.ledger(week, person_id).paid()
+    if week < today.monday() and left != 0.00 {
+      reminders.push(Reminder { week, left, is_closed: false })
     }
   }
 

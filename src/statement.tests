@@ -143,7 +143,7 @@ test "a week's list has nothing from the week before, and no reminder of one tha
     bo.finds(4.00, "103", 9)
     this_week = ana.client.send(Server.statement.of(march(9), none))
     expect this_week.tips.size == 1 and this_week.carried_over.is_empty()
-    expect this_week.other_weeks == [Reminder { week: march(1), due: 11.33, is_closed: false }]
+    expect this_week.other_weeks == [Reminder { week: march(1), left: 11.33, is_closed: false }]
     expect ana.client.send(Server.statement.of(march(1), none)).other_weeks.is_empty()
   })
 }

@@ -64,9 +64,10 @@ fn unsettled(db: State, viewer: Viewer) -> List<FoundTip> {
   viewer.tips(db, db.unsettled_tip_ids())
 }
 
-// The open weeks in which any of the viewer's tips count.
+// The open weeks in which any of the viewer's tips count, or in which cash has changed hands.
 pub fn open_weeks(db: State, viewer: Viewer) -> Map<Week, WeekTips> {
   var weeks = Map<Week, WeekTips>()
+  for week in db.reopened_with_cash() { weeks[week] = WeekTips { counted: [], carried_over: [] } }
   for found in unsettled(db, viewer) {
     payout = found.standing.payout() else continue
     weeks.get_or_insert(payout.week, WeekTips { counted: [], carried_over: [] }).counted.push(found)
@@ -105,6 +106,18 @@ pub spec fn are_figures_of(
   found.units == cents_for(db, week, person, :found)
     and earned.units == cents_for(db, week, person, :earned)
     and due.units == earned.units - found.units
+}
+
+// What has changed hands is every saved handover, and with what's left it's exactly what's due.
+pub spec fn is_cash_of(
+  db: State,
+  week: Week,
+  person: Text,
+  due: Money,
+  paid: Money,
+  left: Money,
+) -> Bool {
+  paid.units == db.cents_paid(week, person) and paid.units + left.units == due.units
 }
 
 pub spec fn WeekTips.has_figures_of(self, db: State, week: Week) -> Bool {

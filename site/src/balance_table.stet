@@ -2,16 +2,20 @@
 import calls
 import icons { Icon }
 import extra/data_table
+import ../../share/money { Currency }
 import ../../src/handovers { Cash }
 import ../../src/sheet { Line, Sheet }
-import ./amounts { written }
+import ./amounts { changed_hands, to_change_hands, written }
 
 pub view BalanceTable(shown: Sheet) {
+  live has_cash = not shown.cash.is_empty() or shown.totals.lines.any(line => line.paid != 0.00)
   live columns = [
     data_table.column("name", "Person"),
     data_table.column("found", "Cash found"),
     data_table.column("earned", "Shares earned"),
-    data_table.column("due", "Balance"),
+    data_table.column("due", "Due"),
+    data_table.column("paid", "Changed hands", hidden: not @has_cash),
+    data_table.column("left", "Left", hidden: not @has_cash),
     data_table.column(
       "cash",
       "Cash",
@@ -29,9 +33,17 @@ pub view BalanceTable(shown: Sheet) {
         "name" => <a href="/tips?week={shown.totals.week}&person={line.person_id}">{line.name}</a>
         "found" => "{written(line.found, shown.currency)}"
         "earned" => "{written(line.earned, shown.currency)}"
-        "due" => <Due line={line} shown={shown}/>
+        "due" => if @has_cash {
+          "{to_change_hands(line.due, shown.currency)}"
+        } else {
+          <Due line={line} shown={shown}/>
+        }
+        "paid" => "{changed_hands(line.paid, shown.currency)}"
+        "left" => <b class.success={line.left > 0.00} class.primary={line.left < 0.00}>
+          "{to_change_hands(line.left, shown.currency)}"
+        </b>
         else => if shown.cash.first_where(it => it.person_id == line.person_id) is some(cash) {
-          <CashButton cash={cash} name={line.name} key={cash.week}/>
+          <CashButtons cash={cash} name={line.name} currency={shown.currency} key={cash.week}/>
         }
       }
     }
@@ -50,27 +62,30 @@ view Due(line: Line, shown: Sheet) {
   }
 }
 
-view CashButton(cash: Cash, name: Str) {
+view CashButtons(cash: Cash, name: Str, currency: Currency) {
   live decision = calls.deciding_on(cash)
-  live done = if cash.due > 0.00 { "paid" } else { "handed in" }
+  live done = if cash.left > 0.00 { "paid" } else { "handed in" }
 
-  if cash.is_done {
+  if cash.left == 0.00 {
     <span class="badge success"><Icon name={icons.check}/>"Done"</span>
-    " "
-    <button
-      class="ghost small"
-      aria-label="Undo for {name}"
-      on.click={await Server.handovers.set_done(@decision.seen, false)}
-    >
-      "Undo"
-    </button>
   } else {
     <button
       class="small"
       aria-label="Mark {name} as {@done}"
-      on.click={await Server.handovers.set_done(@decision.seen, true)}
+      on.click={await Server.handovers.tick_off(@decision.seen)}
     >
       "Mark as {@done}"
+    </button>
+  }
+  if cash.handovers.last() is some(latest) {
+    undo = "Undo {written(latest.abs(), currency)}"
+    " "
+    <button
+      class="ghost small"
+      aria-label="{undo} for {name}"
+      on.click={await Server.handovers.undo(@decision.seen)}
+    >
+      {undo}
     </button>
   }
 }

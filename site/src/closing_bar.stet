@@ -16,7 +16,7 @@ pub view ClosingBar(shown: Sheet) {
   }
 
   fn reopen() {
-    detail = "Its shares can then change again, until you close it."
+    detail = "Its shares can then change again, until you close it. Its cash stays ticked off."
     if await dialog.confirm("Reopen this week?", detail, accept: "Reopen it") {
       await Server.closing.reopen(shown.totals.week)
     }
@@ -47,7 +47,7 @@ pub view ClosingBar(shown: Sheet) {
         if may_reopen {
           <button on.click={await reopen()}>"Reopen"</button>
         } else {
-          <small>"Only the latest week can be reopened, before any cash is marked."</small>
+          <small>"Only the latest closed week can be reopened."</small>
         }
       }
     }

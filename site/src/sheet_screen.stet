@@ -28,7 +28,8 @@ view SheetScreen(edit week: Date? = none) at "/settle" in Shell {
   }
   if @shown.tips.is_empty() {
     <p class="empty">"No tips from this week's checkouts."</p>
-  } else {
+  }
+  if not @shown.totals.lines.is_empty() {
     <Figures shown={@shown}/>
     <BalanceTable shown={@shown}/>
   }
@@ -61,8 +62,7 @@ view SheetScreen(edit week: Date? = none) at "/settle" in Shell {
 
 view Figures(shown: Sheet) {
   lines = shown.totals.lines
-  done = shown.cash.filter(cash => cash.is_done).map(cash => cash.person_id)
-  still_due = lines.filter(line => not done.has(line.person_id)).map(line => line.due)
+  still_due = lines.map(line => line.left)
   to_collect = still_due.filter(due => due < 0.00).sum(due => -due)
   to_pay = still_due.filter(due => due > 0.00).sum(due => due)
 

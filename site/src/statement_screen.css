@@ -5,6 +5,7 @@
 .envelope dl { display: grid; grid-template-columns: 1fr; gap: .25rem; margin: 0; padding-block: 1rem; border-block: 1px dashed #fdf3e455 }
 .envelope dl > div { display: flex; justify-content: space-between; gap: 1rem }
 .envelope :is(dt, dd) { margin: 0; color: inherit; font-size: 1rem; font-variant-numeric: tabular-nums }
-.note { font-size: .875rem }
+.notes { display: grid; gap: .25rem }
+.note { margin: 0; font-size: .875rem }
 
 @media print { .envelope { border: 1px solid; background: none; color: inherit } .verdict strong { color: inherit } }

@@ -1,9 +1,11 @@
 // Where a cleaner sees what to hand in or receive for a week. A supervisor can open anyone's.
 import locale
 import time { Date }
+import ../../share/money { Currency }
 import ../../src/account
+import ../../src/corrections { Notice }
 import ../../src/statement { Statement }
-import ./amounts { written }
+import ./amounts { changed_hands, to_change_hands, written }
 import ./dates { WeekPicker, short_day, week_name, week_span }
 import ./layout { Shell }
 import ./person_picker { PersonPicker }
@@ -62,45 +64,54 @@ view StatementScreen(edit week: Date? = none, edit person: Text? = none) at "/ti
 }
 
 view Envelope(shown: Statement, is_own: Bool) {
+  // The headline is what's left, and once that's nothing, what has changed hands.
+  headline = if shown.left != 0.00 { shown.left } else { shown.paid }
+
   <div class="envelope">
     <p class="verdict">
-      if shown.due == 0.00 {
+      if headline == 0.00 {
         <span>"Nothing to hand in or receive"</span>
       } else {
         <span>"{verdict(shown, is_own)} "</span>
-        <strong>{written(shown.due.abs(), shown.currency)}</strong>
+        <strong>{written(headline.abs(), shown.currency)}</strong>
       }
     </p>
     <dl>
       <div><dt>"Shares earned"</dt><dd>{written(shown.earned, shown.currency)}</dd></div>
       <div><dt>"Cash found"</dt><dd>{written(shown.found, shown.currency)}</dd></div>
+      if shown.is_closed or not shown.receipts.is_empty() {
+        <div><dt>"Due"</dt><dd>{to_change_hands(shown.due, shown.currency)}</dd></div>
+        <div><dt>"Changed hands"</dt><dd>{changed_hands(shown.paid, shown.currency)}</dd></div>
+        <div><dt>"Left"</dt><dd>{to_change_hands(shown.left, shown.currency)}</dd></div>
+      }
     </dl>
-    <p class="note">{note(shown)}</p>
+    <div class="notes">
+      for i, receipt in shown.receipts key i {
+        amount = changed_hands(receipt.amount, shown.currency)
+        <p class="note">"{receipt.by} ticked off {amount} on {locale.date(receipt.on)}."</p>
+      }
+      <p class="note">{note(shown)}</p>
+    </div>
   </div>
 }
 
 fn verdict(shown: Statement, is_own: Bool) -> Text {
-  is_owed = shown.due > 0.00
-  if shown.receipt is not none {
+  if shown.left == 0.00 {
     who = if is_own { "You" } else { shown.person.name }
-    return "{who} {if is_owed { "received" } else { "handed in" }}"
+    return "{who} {if shown.paid > 0.00 { "received" } else { "handed in" }}"
   }
 
-  verb = if is_owed { "receive" } else { "hand in" }
+  verb = if shown.left > 0.00 { "receive" } else { "hand in" }
   if is_own { "You {verb}" } else { "{shown.person.name} is to {verb}" }
 }
 
 fn note(shown: Statement) -> Text {
-  if shown.receipt is some(receipt) {
-    return "{receipt.by} ticked this off on {locale.date(receipt.on)}."
-  }
-
   if not shown.is_closed {
     return "So far. This can change until a supervisor closes the week."
   }
 
-  if shown.due > 0.00 { return "This week is closed. Ask a supervisor for the cash." }
-  if shown.due < 0.00 { return "This week is closed. Give the cash to a supervisor." }
+  if shown.left > 0.00 { return "This week is closed. Ask a supervisor for the cash." }
+  if shown.left < 0.00 { return "This week is closed. Give the cash to a supervisor." }
   "This week is closed."
 }
 
@@ -108,7 +119,7 @@ view OtherWeeks(shown: Statement) {
   <h2>"Still to settle"</h2>
   <ul class="list other-weeks">
     for other in shown.other_weeks {
-      verb = if other.due > 0.00 { "Receive" } else { "Hand in" }
+      verb = if other.left > 0.00 { "Receive" } else { "Hand in" }
       <li>
         <div>
           <a href="/tips?week={other.week}&person={shown.person.id}">{week_name(other.week)}</a>
@@ -116,7 +127,7 @@ view OtherWeeks(shown: Statement) {
             if other.is_closed { "Closed" } else { "Not closed yet" }
           </small>
         </div>
-        <b>"{verb} {written(other.due.abs(), shown.currency)}"</b>
+        <b>"{verb} {written(other.left.abs(), shown.currency)}"</b>
       </li>
     }
   </ul>
@@ -126,10 +137,21 @@ view Corrections(shown: Statement) {
   <h2>"Changed by a supervisor"</h2>
   <ul class="list corrections">
     for i, notice in shown.corrections key i {
-      verb = if notice.is_removal { "removed" } else { "recorded" }
-      what =
-        notice.tip.map(tip => Text("{written(tip, shown.currency)} found in")) else "a cleaning of"
-      <li>"{notice.by} {verb} {what} room {notice.room} on {short_day(notice.day)}."</li>
+      <li>"{notice.by} {what_changed(notice, shown.currency)}."</li>
     }
   </ul>
+}
+
+fn what_changed(notice: Notice, currency: Currency) -> Text {
+  place = "room {notice.room else ""} on {short_day(notice.day)}"
+  match notice.change {
+    :cleaning_added => "recorded a cleaning of {place}"
+    :cleaning_removed => "removed a cleaning of {place}"
+    :tip_added(amount) => "recorded {written(amount, currency)} found in {place}"
+    :tip_removed(amount) => "removed {written(amount, currency)} found in {place}"
+    :handover_undone(amount) => {
+      week = locale.date(notice.day, :month_and_day)
+      "undid {changed_hands(amount, currency)} for the week of {week}"
+    }
+  }
 }
