@@ -1,7 +1,8 @@
 import test_tabs { BrowserTab, css }
 import server/scenarios { wait }
+import ./closing { closing_call }
 import ./main { play }
-import ./team { Team, first_week }
+import ./team { Team, first_week, three_checkouts }
 
 with scenarios, test_tabs
 
@@ -88,5 +89,41 @@ test "a tick that's taken back while the week is being closed is still pointed o
     tab.click("Close it")
     expect tab.is_visible("This week is closed, so its shares are final.")
     expect tab.texts(css(".doubts a:first-child")) == ["Ana's day"]
+  })
+}
+
+// ## Late ticks and take-backs
+
+test "someone who ticks past days to fish for a tip is pointed out, even after the closing" {
+  play(() => {
+    Team { sam, bo, cy, .. } = three_checkouts()
+    wait(24h)
+    for room in ["101", "102", "103"] { cy.cleans(room, [2, 3, 4]) }
+    for room in ["102", "103"] {
+      for day in 2..=4 { cy.client.send(cy.tick(room, day, is_done: false)) }
+    }
+
+    for is_closed in [false, true] {
+      if is_closed {
+        wait(48h)
+        sam.client.send(closing_call(sam, 1))
+      }
+
+      office = sam.client.open_tab("/settle?week=2027-03-01")
+      expect column(office, 3) == ["€36.00", "€54.00"]
+      expect office.texts(css("#late-ticks tbody tr > *")).chunks(3).map(row => row.join(" | "))
+        == ["Cy | 101 | Tue, Mar 2", "Cy | 101 | Wed, Mar 3", "Cy | 101 | Thu, Mar 4"]
+      expect office.texts(css(".take-backs li")) == ["Cy took back 6 ticks late."]
+      office.close()
+
+      for address in ["/tips?week=2027-03-01", "/day?day=2027-03-03"] {
+        phone = bo.client.open_tab(address)
+        if address.starts_with("/tips") { phone.click(css("#counted summary")) }
+        words = phone.screen().lower_ascii()
+        expect words.contains("cy")
+          and not ["late", "took", "taken"].any(word => words.contains(word))
+        phone.close()
+      }
+    }
   })
 }

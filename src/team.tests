@@ -84,3 +84,16 @@ pub fn first_week() -> Team {
 pub fn Worker.due(self, day: Int = 1) -> Money {
   @client.send(Server.statement.of(march(day), none)).due
 }
+
+// Rooms 101 to 103 each have a stay from the 1st to the 5th. On the 5th, Bo does all three
+// checkouts, and finds 90.00 in room 101.
+pub fn three_checkouts() -> Team {
+  team = team_on(5)
+  for room in ["101", "102", "103"] {
+    team.sam.enters_stay(room, 1, 5)
+    team.bo.cleans(room, [5])
+  }
+
+  team.bo.finds(90.00, "101", 5)
+  team
+}
