@@ -16,6 +16,7 @@ pub State is saved_state.Stored {
       stays,
       cleanings,
       taken_back,
+      late_take_backs,
       tips,
       closed_weeks,
       ledgers,
@@ -116,6 +117,21 @@ pub State is saved_state.Stored {
 
     guard_records(before, after, edit tx)
     guard_closing(before, after, edit tx)
+
+    // ## What has to be on record for a supervisor
+
+    lateness_is_saved = cleanings.all_changes(before.cleanings, (key, _, changed) => {
+      is_late = key.2 == tx.user_id and key.1 < hotel.date_at(tx.now)
+      tick = changed else return late_take_backs.has(key) == is_late
+      tick.is_late == is_late and not late_take_backs.has(key)
+    })
+      and late_take_backs.all_changes(before.late_take_backs, (key, _, _) => {
+        cleanings.has(key) != before.cleanings.has(key)
+      })
+
+    kept_lateness =
+      tx.keeps_rule("a tick or a take-back is on record as late just if it is", lateness_is_saved)
+    proved require kept_lateness
   }
 
   // These are also tested on all the rows that a new release starts with.

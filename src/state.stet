@@ -58,14 +58,23 @@ pub StayIndexes is store.Indexes<Text, Stay> {
   }
 }
 
-// A cleaning's room, day and cleaner. That says it all, so its row is empty.
+// A cleaning's room, day and cleaner.
 pub type CleaningKey = (Text, Date, Text)
-pub data Tick {}
+
+// A tick or a take-back is *late* if people make it for themselves after its day is over.
+pub data Tick { is_late: Bool = false }
 
 pub data CleaningIndexes { cleaner: store.Index<(Text, Date)> }
 
 pub CleaningIndexes is store.Indexes<CleaningKey, Tick> {
   fn add_keys(edit self, key: CleaningKey, _tick: Tick) { @cleaner.add((key.2, key.1)) }
+}
+
+pub data TakeBack {}
+pub data TakeBackIndexes { week: store.Index<(Week, Text)> }  // by the tick's week and cleaner
+
+pub TakeBackIndexes is store.Indexes<CleaningKey, TakeBack> {
+  fn add_keys(edit self, key: CleaningKey, _row: TakeBack) { @week.add((key.1.monday(), key.2)) }
 }
 
 // How a tip is shared, and the week that it counts in.
@@ -163,6 +172,10 @@ pub type State {
 
   // Ticks that their cleaners took back from a stay that had a tip. Only supervisors see these.
   pub taken_back: store.Table<CleaningKey, Tick> = store.Table(),
+
+  // Ticks that were taken back late and haven't been put back, whether or not there was a tip.
+  pub late_take_backs: store.Table<CleaningKey, TakeBack, store.InMemory, TakeBackIndexes> =
+    store.Table(),
   pub tips: store.Table<Text, Private<Tip>, store.InMemory, TipIndexes> = store.Table(),  // by id
   pub closed_weeks: store.Table<Week, Signature> = store.Table(),
   pub ledgers: store.Table<(Week, Text), Ledger, store.InMemory, LedgerIndexes> = store.Table(),

@@ -100,9 +100,14 @@ test "no two stays in a room share a night" {
     == "no two stays in a room share a night"
 }
 
+fn take_back_late(edit db: State, key: CleaningKey) {
+  db.cleanings.remove(key)
+  db.late_take_backs.put(key, TakeBack {})
+}
+
 test "a cleaner can't alter another's cleanings" {
   rule = "a cleaner can't alter another's cleanings"
-  expect broken_rule("ana", db => db.cleanings.remove(("101", march(3), "ana"))) is none
+  expect broken_rule("ana", db => take_back_late(edit db, ("101", march(3), "ana"))) is none
   expect broken_rule("bo", db => db.cleanings.remove(("101", march(3), "ana"))) == rule
   expect broken_rule("bo", db => db.cleanings.put(("102", march(3), "ana"), Tick {})) == rule
 }
@@ -146,7 +151,7 @@ test "a cleaner's unsettled tips are limited" {
 test "a cleaner can only tick so far back" {
   (user_id, days_back) = (each("bo", "sam"), each(730, 731))
   day = march(9).plus_days(-days_back) else panic("that's a date")
-  expect broken_rule(user_id, db => db.cleanings.put(("101", day, user_id), Tick {}))
+  expect broken_rule(user_id, db => db.cleanings.put(("101", day, user_id), Tick { is_late: true }))
     == if (user_id, days_back) == ("bo", 731) {
       "a cleaner can only tick so far back"
     } else {
@@ -289,7 +294,8 @@ test "a settled stay and its cleanings don't change" {
   expect broken_rule("sam", db => db.stays.remove("settled")) == rule
   expect broken_rule("bo", db => db.cleanings.remove(("109", last_sunday(), "bo"))) == rule
   expect broken_rule("ana", db => db.cleanings.put(("109", last_sunday(), "ana"), Tick {})) == rule
-  expect broken_rule("bo", db => db.cleanings.put(("109", march(1), "bo"), Tick {})) is none
+  expect broken_rule("bo", db => db.cleanings.put(("109", march(1), "bo"), Tick { is_late: true }))
+    is none
 }
 
 fn cash(due: Money, paid: [Money] = []) -> Ledger {
@@ -507,6 +513,51 @@ test "a tick that was taken back stays on record" {
   before.taken_back.insert(key, Tick {})
   expect broken_rule_from(before, each("bo", "sam"), db => db.taken_back.remove(key))
     == "a tick that was taken back stays on record"
+}
+
+const lateness_rule = "a tick or a take-back is on record as late just if it is"
+
+test "a tick is on record as late just if it is" {
+  (user_id, day, is_late) = (each("bo", "sam"), each(8, 9), each(false, true))
+  broken = broken_rule(user_id, db => {
+    db.cleanings.put(("102", march(day), "bo"), Tick { is_late })
+    if user_id == "sam" {
+      tell(edit db, "bo", note_of(:cleaning_added, room: "102", day: day))
+    }
+  })
+
+  expect broken == if is_late == ((user_id, day) == ("bo", 8)) { none } else { lateness_rule }
+}
+
+test "a take-back is on record as late just if it is" {
+  (user_id, day, is_late) = (each("bo", "sam"), each(8, 9), each(false, true))
+  key: CleaningKey = ("102", march(day), "bo")
+  var before = sample_state()
+  before.cleanings.insert(key, Tick {})
+  broken = broken_rule_from(before, user_id, db => {
+    if is_late { take_back_late(edit db, key) } else { db.cleanings.remove(key) }
+    if user_id == "sam" {
+      tell(edit db, "bo", note_of(:cleaning_removed, room: "102", day: day))
+    }
+  })
+
+  expect broken == if is_late == ((user_id, day) == ("bo", 8)) { none } else { lateness_rule }
+}
+
+test "a late take-back stays on record until its tick is put back, and none is made up" {
+  key: CleaningKey = ("102", march(8), "bo")
+  expect broken_rule(each("ana", "sam"), db => db.late_take_backs.put(key, TakeBack {}))
+    == lateness_rule
+
+  var before = sample_state()
+  take_back_late(edit before, key)
+  (is_put_back, is_erased) = each((true, true), (true, false), (false, true))
+  broken = broken_rule_from(before, "bo", db => {
+    if is_put_back { db.cleanings.put(key, Tick { is_late: true }) }
+    if is_erased { db.late_take_backs.remove(key) }
+  })
+
+  expect broken == if is_put_back and is_erased { none } else { lateness_rule }
 }
 
 test "a note of a correction is never changed" {
