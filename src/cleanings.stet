@@ -6,7 +6,7 @@ import ./corrections
 import ./hotel
 import ./rooms
 import ./sharing
-import ./state { Change, State, Tick }
+import ./state { Change, State, TakeBack, Tick }
 
 pub type Cleaning = sharing.Cleaning
 
@@ -22,12 +22,16 @@ export mutation set_done(edit db: State, edit tx: Tx, cleaning: Cleaning, is_don
     fail calls.forbidden(reason)
   }
 
+  today = db.hotel.date_at(tx.now)
+  is_late = cleaner == viewer.id and day < today
   if is_done {
     hotel.check_has_come(db, tx.now, day)
-    viewer.check_may_tick(day, db.hotel.date_at(tx.now))
-    db.cleanings.put((room, day, cleaner), Tick {})
+    viewer.check_may_tick(day, today)
+    db.cleanings.put((room, day, cleaner), Tick { is_late })
+    db.late_take_backs.remove((room, day, cleaner))
   } else {
     db.cleanings.remove((room, day, cleaner))
+    if is_late { db.late_take_backs.put((room, day, cleaner), TakeBack {}) }
     if cleaner == viewer.id { note_if_tipped(edit db, cleaning) }
   }
 

@@ -7,6 +7,9 @@ pub const team_size = 4
 pub data Visit { room: Text, arrives: Int, leaves: Int }
 pub data Job { room: Text, day: Int, person: Int }
 
+// A tick, or a take-back, by `actor` on the day `on`.
+pub data Tap { job: Job, is_done: Bool, actor: Int, on: Int }
+
 // `cents` has an item for each person, which is none if they have no share.
 pub data Split { week: Int, visit: Visit, cents: List<Int?> }
 pub data Find { room: Text, day: Int, person: Int, cents: Int, settled: Split? = none }
@@ -20,6 +23,7 @@ pub data Diary {
   visits: List<Visit> = [],
   jobs: List<Job> = [],
   taken_back: List<Job> = [],  // by their own cleaner, once the stay had a tip
+  history: List<Tap> = [],
   finds: List<Find> = [],
   closed: List<Int> = [],
   payments: List<Payment> = [],
@@ -95,6 +99,7 @@ pub fn Diary.tick(edit self, actor: Int, job: Job, is_done: Bool) -> Bool {
   }
 
   if is_done { @jobs.push(job) } else { @jobs.retain(other => other != job) }
+  @history.push(Tap { job, is_done, actor, on: @today })
   true
 }
 
@@ -102,6 +107,24 @@ pub fn Diary.tick(edit self, actor: Int, job: Job, is_done: Bool) -> Bool {
 pub fn Diary.taken_back_from(self, finds: [Find]) -> List<Job> {
   visits = @visits.filter(visit => finds.any(find => visit.has(find.room, find.day)))
   @taken_back.filter(job => not @jobs.has(job) and visits.any(it => it.has(job.room, job.day)))
+}
+
+// The jobs whose last tap was late, and was a tick, or else a take-back.
+fn Diary.late(self, is_done: Bool) -> List<Job> {
+  var last_taps = Map<Job, Tap>()
+  for tap in @history { last_taps[tap.job] = tap }
+  last_taps.values()
+    .filter(tap => tap.is_done == is_done and tap.actor == tap.job.person and tap.on > tap.job.day)
+    .map(tap => tap.job)
+}
+
+pub fn Diary.late_ticks_for(self, finds: [Find]) -> List<Job> {
+  visits = @visits.filter(visit => finds.any(find => visit.has(find.room, find.day)))
+  @late(true).filter(job => visits.any(it => it.has(job.room, job.day)))
+}
+
+pub fn Diary.late_take_backs(self, week: Int, person: Int) -> Int {
+  @late(false).count(job => job.person == person and monday_of(job.day) == week)
 }
 
 pub fn Diary.add_find(edit self, actor: Int, find: Find) -> Bool {

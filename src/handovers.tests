@@ -160,7 +160,7 @@ test "someone who was paid, and turns out to be due more, gets just the rest" wi
     expect office.texts(css(".stats dd")) == ["€30.00", "€5.00", "€5.00"]
     expect envelope(ana) == "You receive €5.00 | {anas}"
     expect envelope(bo) == "You hand in €5.00 | {bos}"
-    expect office.count(css(".doubts li")) == 0
+    expect not office.is_visible("Worth a look")  // Sam's tick for Ana isn't late.
 
     office.click("Mark Ana as paid")
     expect envelope(ana) == "You received €15.00 | €15.00 to receive | €15.00 received | Nothing"

@@ -209,6 +209,13 @@ fn check_sheet(diary: Diary, people: [Worker], week: Int) {
   expect pointed_out.map(doubt => (doubt.room, doubt.day, doubt.person.id)).sorted()
     == taken_back.map(job => (job.room, march(job.day), people[job.person].id)).sorted()
 
+  late_ticks = diary.late_ticks_for(diary.finds_in(week) + carried_over(diary, week))
+  expect shown.late_ticks.map(tick => (tick.room, tick.day, tick.person_id)).sorted()
+    == late_ticks.map(job => (job.room, march(job.day), people[job.person].id)).sorted()
+  expect people.map(
+    worker => shown.late_take_backs.filter(it => it.person.id == worker.id).sum(it => it.count)
+  ) == List.filled_by(team_size, person => diary.late_take_backs(week, person))
+
   expect shown.totals.lines.sum(line => line.due) == 0.00
   for person, worker in people {
     due = diary.due(week, person)

@@ -11,6 +11,7 @@ import ./balances { Balance }
 import ./closing { Stage }
 import ./doubts { Doubt }
 import ./handovers { Cash }
+import ./lateness { LateTick, TakeBacks }
 import ./state { State }
 import ./statement
 import ./tip_cards { StayCard, TipCard }
@@ -42,6 +43,8 @@ pub data Sheet {
   carried_over: List<TipCard>,
   stays: List<StayCard>,
   doubts: List<Doubt>,
+  late_ticks: List<LateTick>,
+  late_take_backs: List<TakeBacks>,
 }
 
 // `day` is any day of the week to show, or none for today.
@@ -66,6 +69,8 @@ export query week_of(staff: Staff, db: State, now: Now, day: Date?) -> Sheet {
     currency: db.hotel.currency,
     doubts: doubts.about(db, counted + carried_over, stays, today)
       .filter(doubt => not db.is_closed(week) or doubt.kind.outlasts_closing()),
+    late_ticks: lateness.ticks_in(db, stays),
+    late_take_backs: lateness.take_backs_in(db, week),
     tips: counted,
     carried_over,
     stays,

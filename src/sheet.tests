@@ -1,8 +1,12 @@
+import calls { Edit }
 import test_tabs { BrowserTab, css }
-import server/scenarios { wait }
+import server/scenarios { kill, start, wait }
+import ./account { signed_in }
 import ./closing { closing_call }
+import ./hotel
 import ./main { play }
-import ./team { Team, first_week, three_checkouts }
+import ./sharing { march }
+import ./team { Team, Worker, first_week, three_checkouts }
 
 with scenarios, test_tabs
 
@@ -126,4 +130,51 @@ test "someone who ticks past days to fish for a tip is pointed out, even after t
       }
     }
   })
+}
+
+test "a tick or a take-back is late from midnight in the hotel's time zone" {
+  play(() => {
+    Team { sam, cy, .. } = three_checkouts()
+
+    // It's just after 09:00 UTC, and midnight is at 15:00 in Tokyo, or 05:00 in New York.
+    (time_zone, to_midnight) = each(("Asia/Tokyo", 6h), ("America/New_York", 20h))
+    admin = signed_in("admin")
+    saved = admin.send(Server.hotel.details())
+    _ = admin.send(Server.hotel.update(Edit.of(saved, hotel.Details { ..saved, time_zone })))
+    wait(to_midnight - 1m)
+    for room in ["101", "102", "103"] { cy.cleans(room, [5]) }
+    cy.client.send(cy.tick("102", 5, is_done: false))
+
+    wait(2m)
+    cy.client.send(cy.tick("103", 5, is_done: false))
+    sam.cleans("101", [5])
+    kill()
+    start([])
+    office = sam.client.open_tab("/settle")
+    expect office.texts(css(".take-backs li")) == ["Cy took back 1 tick late."]
+    expect office.texts(css("#late-ticks tbody tr > *")) == ["Sam", "101", "Fri, Mar 5"]
+  })
+}
+
+test "a late take-back counts in its tick's week, until the tick is put back" {
+  play(() => {
+    Team { sam, cy, .. } = three_checkouts()
+    wait(24h * 4)
+
+    // Room 104 has no stay. Sam takes back one of these, and so that one isn't Cy's doing.
+    cy.cleans("104", [5, 6, 7, 8])
+    for day in [6, 7, 8] { cy.client.send(cy.tick("104", day, is_done: false)) }
+    sam.client.send(cy.tick("104", 5, is_done: false))
+    expect take_backs(sam, 1) == [2] and take_backs(sam, 8) == [1]
+
+    cy.cleans("104", [7])
+    sam.client.send(cy.tick("104", 7, is_done: false))
+    expect take_backs(sam, 1) == [1]
+    office = sam.client.open_tab("/settle?week=2027-03-01")
+    expect office.is_visible("First see 1 thing worth a look, below.")
+  })
+}
+
+fn take_backs(supervisor: Worker, day: Int) -> List<Int> {
+  supervisor.client.send(Server.sheet.week_of(march(day))).late_take_backs.map(it => it.count)
 }

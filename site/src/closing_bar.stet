@@ -4,9 +4,11 @@ import locale
 import widgets/dialog
 import ../../src/closing
 import ../../src/sheet { Sheet }
+import ./worth_a_look { things_worth_a_look }
 
 pub view ClosingBar(shown: Sheet) {
   live decision = calls.deciding_on(shown.totals)
+  live things = things_worth_a_look(shown)
 
   fn close() {
     detail = "Its shares will be final, and everyone will see what to hand in or receive."
@@ -34,10 +36,8 @@ pub view ClosingBar(shown: Sheet) {
       :ready => {
         <p>
           "This week is over. Close it once everyone has recorded their rooms."
-          if not shown.doubts.is_empty() {
-            <b>
-              " First see {shown.doubts.size.with_noun("thing", "things")} worth a look, below."
-            </b>
+          if @things > 0 {
+            <b>" First see {@things.with_noun("thing", "things")} worth a look, below."</b>
           }
         </p>
         <button class="primary" on.click={await close()}>"Close the week"</button>

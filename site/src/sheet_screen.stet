@@ -1,13 +1,13 @@
 // Where a supervisor checks a week's tips and settles up with everyone.
 import time { Date }
-import ../../src/doubts { Doubt }
 import ../../src/sheet { Sheet }
 import ./amounts { written }
 import ./balance_table { BalanceTable }
 import ./closing_bar { ClosingBar }
-import ./dates { WeekPicker, short_day, week_name, week_span }
+import ./dates { WeekPicker, week_name, week_span }
 import ./layout { Shell }
 import ./tip_list { TipList }
+import ./worth_a_look { WorthALook, things_worth_a_look }
 
 view SheetScreen(edit week: Date? = none) at "/settle" in Shell {
   live shown = await Server.sheet.week_of(@week)
@@ -34,14 +34,7 @@ view SheetScreen(edit week: Date? = none) at "/settle" in Shell {
     <BalanceTable shown={@shown}/>
   }
   <div class="columns">
-    if not @shown.doubts.is_empty() {
-      <section class="stack">
-        <h2>"Worth a look"</h2>
-        <ul class="list doubts">
-          for i, doubt in @shown.doubts key i { <DoubtRow doubt={doubt}/> }
-        </ul>
-      </section>
-    }
+    if things_worth_a_look(@shown) > 0 { <WorthALook shown={@shown} key={@shown.totals.week}/> }
     <section class="wide stack">
       if not @shown.tips.is_empty() {
         <h2>"Tips in this week"</h2>
@@ -74,26 +67,4 @@ view Figures(shown: Sheet) {
     <div><dt>"To collect"</dt><dd>{written(to_collect, shown.currency)}</dd></div>
     <div><dt>"To pay out"</dt><dd>{written(to_pay, shown.currency)}</dd></div>
   </dl>
-}
-
-table doubt_text(kind: doubts.Kind) -> Str {
-  :no_stay              => "A tip was found, but no stay covers that day."
-  :no_cleanings         => "A tip was found, but its stay has no cleanings."
-  :no_checkout_cleaning => "Nobody has recorded the checkout cleaning."
-  :several_cleaners     => "More than one person recorded this cleaning."
-  :recorded_twice       => "The same tip may have been recorded twice."
-  :taken_back           => "A tick was taken back after the stay's tip was found."
-}
-
-view DoubtRow(doubt: Doubt) {
-  <li>
-    <div>
-      <b>"Room {doubt.room}, {short_day(doubt.day)}"</b>
-      <small>{doubt_text(doubt.kind)}</small>
-      <span class="row links">
-        <a href="/day?day={doubt.day}&person={doubt.person.id}">"{doubt.person.name}'s day"</a>
-        <a href="/stays?week={doubt.day}">"Stays"</a>
-      </span>
-    </div>
-  </li>
 }

@@ -1,0 +1,82 @@
+// What a week's sheet points out to a supervisor.
+import extra/data_table
+import ../../src/doubts { Doubt }
+import ../../src/lateness { LateTick }
+import ../../src/sheet { Sheet }
+import ./dates { short_day }
+
+pub fn things_worth_a_look(shown: Sheet) -> Int {
+  shown.doubts.size + shown.late_take_backs.size + shown.late_ticks.size
+}
+
+pub view WorthALook(shown: Sheet) {
+  <section class="stack">
+    <h2>"Worth a look"</h2>
+    if not shown.doubts.is_empty() {
+      <ul class="list doubts">
+        for i, doubt in shown.doubts key i { <DoubtRow doubt={doubt}/> }
+      </ul>
+    }
+    if not shown.late_take_backs.is_empty() {
+      <hgroup>
+        <h3>"Taken back late"</h3>
+        <p>"These were this week's ticks, and were taken back after their day was over."</p>
+      </hgroup>
+      <ul class="list take-backs">
+        for it in shown.late_take_backs key it.person.id {
+          <li>"{it.person.name} took back {it.count.with_noun("tick", "ticks")} late."</li>
+        }
+      </ul>
+    }
+    if not shown.late_ticks.is_empty() {
+      <hgroup>
+        <h3>"Ticked late"</h3>
+        <p>"These share in a tip, and were made after their day was over."</p>
+      </hgroup>
+      <LateTicks ticks={shown.late_ticks}/>
+    }
+  </section>
+}
+
+table doubt_text(kind: doubts.Kind) -> Str {
+  :no_stay              => "A tip was found, but no stay covers that day."
+  :no_cleanings         => "A tip was found, but its stay has no cleanings."
+  :no_checkout_cleaning => "Nobody has recorded the checkout cleaning."
+  :several_cleaners     => "More than one person recorded this cleaning."
+  :recorded_twice       => "The same tip may have been recorded twice."
+  :taken_back           => "A tick was taken back after the stay's tip was found."
+}
+
+view DoubtRow(doubt: Doubt) {
+  <li>
+    <div>
+      <b>"Room {doubt.room}, {short_day(doubt.day)}"</b>
+      <small>{doubt_text(doubt.kind)}</small>
+      <span class="row links">
+        <a href="/day?day={doubt.day}&person={doubt.person.id}">"{doubt.person.name}'s day"</a>
+        <a href="/stays?week={doubt.day}">"Stays"</a>
+      </span>
+    </div>
+  </li>
+}
+
+// It's in pages, since one cleaner can tick every day of every stay.
+view LateTicks(ticks: List<LateTick>) {
+  live columns = [
+    data_table.column("name", "Person"),
+    data_table.column("room", "Room"),
+    data_table.column("day", "Day"),
+  ]
+  live table = data_table.table(ticks, tick => "{tick.person_id} {tick.day} {tick.room}", @columns)
+
+  <data_table.Table table={@table} label="Late ticks" id="late-ticks" cards={false}>
+    view cell(tick, field) {
+      match field {
+        "name" => "{tick.name}"
+        "room" => "{tick.room}"
+        else => <a href="/day?day={tick.day}&person={tick.person_id}">{short_day(tick.day)}</a>
+      }
+    }
+  </data_table.Table>
+  if @table.page_count > 1 { <data_table.Footer table={@table}/> }
+}
