@@ -7,6 +7,7 @@ import ./hotel
 import ./main { play }
 import ./sharing { march }
 import ./team { Team, Worker, first_week, three_checkouts }
+import ./tips { found_by }
 
 with scenarios, test_tabs
 
@@ -177,4 +178,37 @@ test "a late take-back counts in its tick's week, until the tick is put back" {
 
 fn take_backs(supervisor: Worker, day: Int) -> List<Int> {
   supervisor.client.send(Server.sheet.week_of(march(day))).late_take_backs.map(it => it.count)
+}
+
+// ## Removed tips
+
+fn removed_in(supervisor: Worker, day: Int) -> List<Text> {
+  office = supervisor.client.open_tab("/settle?week={march(day)}")
+  rows = office.texts(css("#removed-tips tbody tr > *")).chunks(4).map(row => row.join(" | "))
+  office.close()
+  rows
+}
+
+test "a tip that its finder removes is listed, even after the closing, and counts for nobody" {
+  set_time_limit(2m)
+  play(() => {
+    Team { sam, bo, .. } = three_checkouts()
+    wait(24h)
+    bo.client.send(Server.tips.remove(found_by(bo, 5)[0].id))
+    bo.finds(9.00, "101", 5)
+    bo.finds(5.00, "103", 6)  // It has no stay, so it waits.
+    expect removed_in(sam, 1) == ["Bo | 101 | Fri, Mar 5 | €90.00"]
+
+    wait(48h)
+    sam.client.send(closing_call(sam, 1))
+    wait(24h)
+    bo.client.send(Server.tips.remove(found_by(bo, 6)[0].id))
+    expect removed_in(sam, 1) == ["Bo | 101 | Fri, Mar 5 | €90.00"]
+    expect removed_in(sam, 8) == ["Bo | 103 | Sat, Mar 6 | €5.00"]
+
+    own = bo.client.send(Server.statement.of(march(1), none))
+    expect (own.found, own.earned) == (9.00, 9.00)
+    lines = sam.client.send(Server.sheet.week_of(march(1))).totals.lines
+    expect lines.map(line => (line.found, line.earned)) == [(9.00, 9.00)]
+  })
 }
