@@ -167,8 +167,11 @@ pub fn State.week_for(self, stay: Stay) -> Week {
   // No tip is lost in a week that's closed, short of the end of the calendar.
   claim @has_closed_none_from(result) or result.plus_days(7) is none
 
-  own_week = stay.check_out.monday()
-  if @last_closed() is some(last) and own_week <= last { week_after(last) } else { own_week }
+  @first_open_from(stay.check_out.monday())
+}
+
+pub fn State.first_open_from(self, week: Week) -> Week {
+  if @last_closed() is some(last) and week <= last { week_after(last) } else { week }
 }
 
 pub fn State.unsettled_tip_ids(self) -> List<Text> {

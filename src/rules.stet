@@ -18,6 +18,7 @@ pub State is saved_state.Stored {
       taken_back,
       late_take_backs,
       tips,
+      removed_tips,
       closed_weeks,
       ledgers,
       corrections,
@@ -132,6 +133,19 @@ pub State is saved_state.Stored {
     kept_lateness =
       tx.keeps_rule("a tick or a take-back is on record as late just if it is", lateness_is_saved)
     proved require kept_lateness
+
+    removals_are_saved = tips.all_changes(before.tips, (id, old_tip, new_tip) => {
+      new_tip is not none
+        or old_tip?.owner != tx.user_id
+        or removed_tips.get(id)?.owner == tx.user_id
+    }) and removed_tips.all_old_rows(before.removed_tips, _ => false)
+
+    kept_removals =
+      tx.keeps_rule("a tip that its finder removes stays on record", removals_are_saved)
+    proved require kept_removals
+
+    are_true = removals_are_true(before, after, tx.user_id, tx.now)
+    tx.guard_rule("a removed tip's record says just what it was, in the right week", are_true)
   }
 
   // These are also tested on all the rows that a new release starts with.
@@ -303,6 +317,33 @@ fn notes_left(before: State, after: State) -> List<Note> {
 // One note doesn't do for two changes that look alike.
 fn are_among(notes: [Note], others: [Note]) -> Bool {
   notes.all(note => notes.count(it => it == note) <= others.count(it => it == note))
+}
+
+fn removals_are_true(before: State, after: State, user_id: Str, now: Moment) -> Bool {
+  after.tips.all_changes(before.tips, (id, _, _) => is_true_of(before, after, id, user_id, now))
+    and after.removed_tips.all_changes(
+      before.removed_tips,
+      (id, _, _) => is_true_of(before, after, id, user_id, now),
+    )
+}
+
+// Whether this change adds just the record that it should for this tip, which may be none. A finder
+// who edited a tip would be removing the one that it was.
+fn is_true_of(before: State, after: State, id: Str, user_id: Str, now: Moment) -> Bool {
+  record = if before.removed_tips.has(id) { none } else { after.removed_tips.get(id) }
+  (finder, tip) = before.tips.get(id).map(it => as_found(it)) else return record is none
+  is_kept = after.tips.get(id) is some(it) and as_found(it) == (finder, tip)
+  if is_kept or finder != user_id { return record is none }
+
+  week = if before.stay_on(tip.room, tip.day) is some(stay)
+      and before.points_by_cleaner(stay).size > 0 {
+    before.week_for(stay)
+  } else {
+    before.first_open_from(before.hotel.date_at(now).monday())
+  }
+
+  Tip { room, day, amount, .. } = tip
+  record == Private(finder, RemovedTip { room, day, amount, currency: before.hotel.currency, week })
 }
 
 fn as_found(stored: Private<Tip>) -> (Text, Tip) {

@@ -114,6 +114,20 @@ pub TipIndexes is store.Indexes<Text, Private<Tip>> {
   }
 }
 
+// A tip that its finder removed, with the week whose sheet lists it. They own the row. It has its
+// own currency, since the hotel's can change once no tip is left.
+pub data RemovedTip { room: Text, day: Date, amount: TipAmount, currency: Currency, week: Week }
+
+pub data RemovedTipIndexes { week: store.Index<Week>, finder: store.Index<(Text, Week)> }
+
+pub RemovedTipIndexes is store.Indexes<Text, Private<RemovedTip>> {
+  fn add_keys(edit self, _id: Text, stored: Private<RemovedTip>) {
+    week = stored.read_for_index(@week).week
+    @week.add(week)
+    @finder.add((stored.owner, week))
+  }
+}
+
 pub data Signature { by: Text, at: Moment }
 
 // Cash that someone received, or handed in if it's below zero.
@@ -177,6 +191,10 @@ pub type State {
   pub late_take_backs: store.Table<CleaningKey, TakeBack, store.InMemory, TakeBackIndexes> =
     store.Table(),
   pub tips: store.Table<Text, Private<Tip>, store.InMemory, TipIndexes> = store.Table(),  // by id
+
+  // By the id that the tip had.
+  pub removed_tips: store.Table<Text, Private<RemovedTip>, store.InMemory, RemovedTipIndexes> =
+    store.Table(),
   pub closed_weeks: store.Table<Week, Signature> = store.Table(),
   pub ledgers: store.Table<(Week, Text), Ledger, store.InMemory, LedgerIndexes> = store.Table(),
   pub corrections: store.Table<(Text, Text), Private<Correction>> = store.Table(),  // by person

@@ -120,13 +120,27 @@ test "nothing is recorded for a day that hasn't come" {
   expect broken_rule("bo", db => db.tips.put("new", tip_of("bo", 10))) == rule
 
   // Nor can a tip be moved to such a day.
-  expect broken_rule("ana", db => db.tips.put("five", tip_of("ana", 9))) is none
+  expect broken_rule("ana", db => {
+    remove_on_record(edit db, "five")
+    db.tips.put("five", tip_of("ana", 9))
+  }) is none
+
   expect broken_rule("ana", db => db.tips.put("five", tip_of("ana", 10))) == rule
+}
+
+// What's left of one of Ana's tips from the 3rd, once she has removed it.
+fn removed_five() -> RemovedTip {
+  RemovedTip { room: "101", day: march(3), amount: 5.00, currency: :eur, week: march(1) }
+}
+
+fn remove_on_record(edit db: State, id: Str) {
+  db.tips.remove(id)
+  db.removed_tips.put(id, Private("ana", removed_five()))
 }
 
 test "a cleaner can't alter another's tips" {
   rule = "a cleaner can't alter another's tips"
-  expect broken_rule("ana", db => db.tips.remove("five")) is none
+  expect broken_rule("ana", db => remove_on_record(edit db, "five")) is none
   expect broken_rule("bo", db => db.tips.remove("five")) == rule
   expect broken_rule("bo", db => db.tips.put("five", tip_of("bo", 3))) == rule
   expect broken_rule("bo", db => db.tips.put("new", tip_of("ana", 3))) == rule
@@ -145,7 +159,7 @@ test "a cleaner's unsettled tips are limited" {
 
   // A reopened week can take her over the limit, and she can still remove one.
   for id in ["more", "yet more"] { before.tips.insert(id, tip_of("ana", 3)) }
-  expect broken_rule_from(before, "ana", db => db.tips.remove("more")) is none
+  expect broken_rule_from(before, "ana", db => remove_on_record(edit db, "more")) is none
 }
 
 test "a cleaner can only tick so far back" {
@@ -558,6 +572,38 @@ test "a late take-back stays on record until its tick is put back, and none is m
   })
 
   expect broken == if is_put_back and is_erased { none } else { lateness_rule }
+}
+
+test "a tip that its finder removes stays on record" {
+  rule = "a tip that its finder removes stays on record"
+  expect broken_rule("ana", db => db.tips.remove("five")) == rule
+
+  var before = sample_state()
+  remove_on_record(edit before, "five")
+  expect broken_rule_from(before, each("ana", "sam"), db => db.removed_tips.remove("five")) == rule
+}
+
+test "a removed tip's record says just what it was, in the right week" {
+  rule = "a removed tip's record says just what it was, in the right week"
+  var record = removed_five()
+  match each(0..5) {
+    0 => record.room = "102"
+    1 => record.day = march(2)
+    2 => record.amount = 0.50
+    3 => record.currency = :gbp
+    else => record.week = march(8)
+  }
+
+  expect broken_rule("ana", db => {
+    db.tips.remove("five")
+    db.removed_tips.put("five", Private("ana", record))
+  }) == rule
+
+  // Nor can a tip be edited away, or a record be made up.
+  expect broken_rule("ana", db => db.tips.put("five", tip_of("ana", 2))) == rule
+  made_up = Private("ana", removed_five())
+  expect broken_rule(each("ana", "bo"), db => db.removed_tips.put(each("five", "other"), made_up))
+    == rule
 }
 
 test "a note of a correction is never changed" {
