@@ -4,10 +4,13 @@ import calls
 import time { Date }
 import server/backend { Staff, Tx, User }
 import server/private_rows
+import ../share/calendar { Week }
 import ./roles { Role }
 import ./sharing { Stay }
 import ./standing { Standing }
-import ./state { Correction, State, Tip, is_their_day, max_days_back, max_unsettled_tips }
+import ./state {
+  Correction, RemovedTip, State, Tip, is_their_day, max_days_back, max_unsettled_tips,
+}
 import ./stays
 
 // Who is asking. Only this module can make one, so nobody can ask as someone else.
@@ -42,8 +45,10 @@ pub fn Viewer.check_acts_for(self, db: State, person_id: Str) {
 }
 
 pub fn Viewer.check_may_add_tip(self, db: State) {
-  if not @is_supervisor and db.tips.count_by(it => it.holder, @id) >= max_unsettled_tips {
-    fail calls.invalid("You have too many unsettled tips. Ask a supervisor to record this one.")
+  if not @is_supervisor and db.tips_toward_limit(@id) >= max_unsettled_tips {
+    fail calls.invalid(
+      "You have too many unsettled or removed tips. Ask a supervisor to record this one."
+    )
   }
 }
 
@@ -116,6 +121,19 @@ pub fn Viewer.tips(self, db: State, ids: [Text]) -> List<FoundTip> {
   ids
     .filter_map(id => @tip(db, id))
     .sorted_by(found => (found.tip.day, copy found.tip.room, found.tip.amount))
+}
+
+pub data Removal { id: Text, finder_id: Text, tip: RemovedTip }
+
+// Returns the removed tips that this week's sheet lists.
+pub fn Viewer.removals_in(self, db: State, week: Week) -> List<Removal> {
+  claim if not result.is_empty() { @is_supervisor }
+
+  if not @is_supervisor { return [] }
+  db.removed_tips.all_with_key(it => it.week, week).to_list().filter_map(((id, stored)) => {
+    tip = try stored.read(private_rows.read_as(stored.owner))
+    some(Removal { id, finder_id: stored.owner, tip })
+  })
 }
 
 // Returns the changes that supervisors have made to this person's records, newest first.

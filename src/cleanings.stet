@@ -28,11 +28,15 @@ export mutation set_done(edit db: State, edit tx: Tx, cleaning: Cleaning, is_don
     hotel.check_has_come(db, tx.now, day)
     viewer.check_may_tick(day, today)
     db.cleanings.put((room, day, cleaner), Tick { is_late })
-    db.late_take_backs.remove((room, day, cleaner))
   } else {
     db.cleanings.remove((room, day, cleaner))
-    if is_late { db.late_take_backs.put((room, day, cleaner), TakeBack {}) }
     if cleaner == viewer.id { note_if_tipped(edit db, cleaning) }
+  }
+
+  if is_late and not is_done {
+    db.late_take_backs.put((room, day, cleaner), TakeBack {})
+  } else {
+    db.late_take_backs.remove((room, day, cleaner))
   }
 
   change: Change = if is_done { :cleaning_added } else { :cleaning_removed }

@@ -25,6 +25,7 @@ pub data Diary {
   taken_back: List<Job> = [],  // by their own cleaner, once the stay had a tip
   history: List<Tap> = [],
   finds: List<Find> = [],
+  removed: List<(Find, Int)> = [],  // by their finder, with the week whose sheet lists them
   closed: List<Int> = [],
   payments: List<Payment> = [],
   undone: List<(Payment, Int)> = [],  // with the day of the undo
@@ -135,6 +136,10 @@ pub fn Diary.add_find(edit self, actor: Int, find: Find) -> Bool {
 
 pub fn Diary.remove_find(edit self, actor: Int, find: Find) -> Bool {
   if not may_act_for(actor, find.person) or find.settled is not none { return false }
+  if actor == find.person {
+    @removed.push((find, @split(find)?.week else monday_of(@today)))
+  }
+
   @finds.retain(other => other != find)
   true
 }

@@ -192,6 +192,13 @@ pub fn State.tip_ids_settled_in(self, week: Week) -> List<Text> {
   @tips.all_with_key(it => it.week, week).keys()
 }
 
+// This person's unsettled tips, and those that they removed from a week that's still open.
+pub fn State.tips_toward_limit(self, finder_id: Str) -> Int {
+  removed = @removed_tips.all_by(it => it.finder).under(finder_id)
+  still_open = if @last_closed() is some(last) { removed.after((finder_id, last)) } else { removed }
+  @tips.count_by(it => it.holder, finder_id) + still_open.count()
+}
+
 pub fn State.has_tip(self, stay: Stay) -> Bool {
   in_room = @tips.all_by(it => it.place).after((stay.room, stay.check_in))
   in_room.through((stay.room, stay.check_out)).count() > 0

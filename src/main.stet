@@ -20,6 +20,7 @@ import ./state { database }
 // Only these can look inside a saved tip or correction. The rules send nothing to anyone.
 claim never uses private_rows.read_as except [
   access.Viewer.tip,
+  access.Viewer.removals_in,
   access.Viewer.corrections_to,
   state.State.rules,
   state.State.invariants,

@@ -19,6 +19,7 @@ import ./tip_cards { TipCard }
 import ./tips { found_by }
 
 const weeks: [Int] = [1, 8, 15, 22]
+const names: List<Text> = ["Sam", "Ana", "Bo", "Cy"]
 
 // ## Taking a step in both
 
@@ -215,6 +216,10 @@ fn check_sheet(diary: Diary, people: [Worker], week: Int) {
   expect people.map(
     worker => shown.late_take_backs.filter(it => it.person.id == worker.id).sum(it => it.count)
   ) == List.filled_by(team_size, person => diary.late_take_backs(week, person))
+
+  removed = diary.removed.filter(it => it.1 == week).map(it => it.0)
+  expect shown.removed_tips.map(tip => (tip.finder, tip.room, tip.day, tip.amount.units)).sorted()
+    == removed.map(find => (names[find.person], find.room, march(find.day), find.cents)).sorted()
 
   expect shown.totals.lines.sum(line => line.due) == 0.00
   for person, worker in people {

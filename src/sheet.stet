@@ -5,14 +5,14 @@ import unicode
 import server/backend { Now, Staff, User }
 import ../share/calendar { Week }
 import ../share/money { Currency, Money }
-import ./access
+import ./access { Removal, Viewer }
 import ./account
 import ./balances { Balance }
 import ./closing { Stage }
 import ./doubts { Doubt }
 import ./handovers { Cash }
 import ./lateness { LateTick, TakeBacks }
-import ./state { State }
+import ./state { RemovedTip, State }
 import ./statement
 import ./tip_cards { StayCard, TipCard }
 import ./week_tips { WeekTips, are_figures_of, is_cash_of }
@@ -32,6 +32,18 @@ pub Line is fields.Fields
 
 pub data Totals { week: Week, lines: List<Line> }
 
+// A tip that its finder removed.
+pub data RemovedLine {
+  key id: Text,
+  finder: Text,
+  room: Text,
+  day: Date,
+  amount: Money,
+  currency: Currency,
+}
+
+pub RemovedLine is fields.Fields
+
 pub data Sheet {
   totals: Totals,
   stage: Stage,
@@ -45,6 +57,7 @@ pub data Sheet {
   doubts: List<Doubt>,
   late_ticks: List<LateTick>,
   late_take_backs: List<TakeBacks>,
+  removed_tips: List<RemovedLine>,
 }
 
 // `day` is any day of the week to show, or none for today.
@@ -71,10 +84,21 @@ export query week_of(staff: Staff, db: State, now: Now, day: Date?) -> Sheet {
       .filter(doubt => not db.is_closed(week) or doubt.kind.outlasts_closing()),
     late_ticks: lateness.ticks_in(db, stays),
     late_take_backs: lateness.take_backs_in(db, week),
+    removed_tips: removed_lines(db, viewer, week),
     tips: counted,
     carried_over,
     stays,
   }
+}
+
+fn removed_lines(db: State, viewer: Viewer, week: Week) -> List<RemovedLine> {
+  lines = viewer.removals_in(db, week).map(removal => {
+    Removal { id, finder_id, tip } = removal
+    RemovedTip { room, day, amount, currency, .. } = tip
+    RemovedLine { id, finder: account.name_of(db, finder_id), room, day, amount, currency }
+  })
+
+  lines.sorted_by(line => (line.day, copy line.room, line.amount))
 }
 
 pub fn Totals.new(db: State, week: Week, tips: WeekTips) -> Totals {

@@ -6,7 +6,7 @@ import ./closing { closing_call }
 import ./hotel
 import ./main { play }
 import ./sharing { march }
-import ./team { Team, Worker, first_week, three_checkouts }
+import ./team { Team, Worker, first_week, team_on, three_checkouts }
 import ./tips { found_by }
 
 with scenarios, test_tabs
@@ -210,5 +210,41 @@ test "a tip that its finder removes is listed, even after the closing, and count
     expect (own.found, own.earned) == (9.00, 9.00)
     lines = sam.client.send(Server.sheet.week_of(march(1))).totals.lines
     expect lines.map(line => (line.found, line.earned)) == [(9.00, 9.00)]
+  })
+}
+
+test "a removed tip is listed in the week that it was counting in, and keeps its currency" {
+  play(() => {
+    Team { sam, ana, .. } = team_on(6)
+    sam.enters_stay("101", 5, 9)
+    ana.cleans("101", [6])
+    ana.finds(4.00, "101", 6)
+    ana.client.send(Server.tips.remove(found_by(ana, 6)[0].id))
+
+    admin = signed_in("admin")
+    saved = admin.send(Server.hotel.details())
+    _ = admin.send(Server.hotel.update(Edit.of(saved, hotel.Details { ..saved, currency: :gbp })))
+    expect removed_in(sam, 1).is_empty()
+      and removed_in(sam, 8) == ["Ana | 101 | Sat, Mar 6 | €4.00"]
+  })
+}
+
+test "a waiting tip isn't listed in a closed week, even if the hotel's clock goes back into it" {
+  play(() => {
+    Team { sam, ana, .. } = team_on(8)
+    ana.finds(4.00, "101", 6)
+    sam.client.send(closing_call(sam, 1))
+
+    // It's just after 09:00 UTC on Monday, which is still Sunday there.
+    admin = signed_in("admin")
+    saved = admin.send(Server.hotel.details())
+    _ = admin.send(Server.hotel.update(Edit.of(saved, hotel.Details {
+      ..saved,
+      time_zone: "Pacific/Honolulu",
+    })))
+
+    ana.client.send(Server.tips.remove(found_by(ana, 6)[0].id))
+    expect [1, 8].map(day => sam.client.send(Server.sheet.week_of(march(day))).removed_tips.size)
+      == [0, 1]
   })
 }

@@ -162,6 +162,21 @@ test "a cleaner's unsettled tips are limited" {
   expect broken_rule_from(before, "ana", db => remove_on_record(edit db, "more")) is none
 }
 
+test "a removed tip counts toward its finder's limit until its week is closed" {
+  (finder_id, week) = (each("ana", "bo"), each(last_week(), march(1), march(15)))
+  var before = sample_state()
+  for id in 0..999 {
+    before.removed_tips.insert("{id}", Private(finder_id, RemovedTip { ..removed_five(), week }))
+  }
+
+  expect broken_rule_from(before, "ana", db => db.tips.put("more", tip_of("ana", 2)))
+    == if finder_id == "ana" and week != last_week() {
+      "a cleaner's unsettled tips are limited"
+    } else {
+      none
+    }
+}
+
 test "a cleaner can only tick so far back" {
   (user_id, days_back) = (each("bo", "sam"), each(730, 731))
   day = march(9).plus_days(-days_back) else panic("that's a date")

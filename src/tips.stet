@@ -6,11 +6,11 @@ import time { Date }
 import server/backend { Tx }
 import server/private_rows { Private }
 import ../share/money { TipAmount }
-import ./access
+import ./access { FoundTip }
 import ./corrections
 import ./hotel
 import ./rooms
-import ./state { State, Tip }
+import ./state { RemovedTip, State, Tip }
 
 export mutation add(
   edit db: State,
@@ -41,7 +41,18 @@ export mutation remove(edit db: State, edit tx: Tx, id: Text) {
     fail calls.invalid("That tip has been settled, so its week would have to be reopened first.")
   }
 
+  if found.finder_id == viewer.id { keep_on_record(edit db, found, tx.now) }
   db.tips.remove(id)
   Tip { room, day, amount, .. } = found.tip
   corrections.record(edit db, edit tx, found.finder_id, room, day, :tip_removed(amount))
+}
+
+// Colleagues may have seen their shares of it, so the sheet has to say where it went.
+fn keep_on_record(edit db: State, found: FoundTip, now: Moment) {
+  Tip { room, day, amount, .. } = found.tip
+
+  // This week is open, unless a change of time zone has just taken the hotel back to Sunday.
+  week = found.standing.payout()?.week else db.first_open_from(db.hotel.date_at(now).monday())
+  removed = RemovedTip { room, day, amount, currency: db.hotel.currency, week }
+  db.removed_tips.insert(found.id, Private(found.finder_id, removed))
 }

@@ -2,11 +2,12 @@
 import extra/data_table
 import ../../src/doubts { Doubt }
 import ../../src/lateness { LateTick }
-import ../../src/sheet { Sheet }
+import ../../src/sheet { RemovedLine, Sheet }
+import ./amounts { written }
 import ./dates { short_day }
 
 pub fn things_worth_a_look(shown: Sheet) -> Int {
-  shown.doubts.size + shown.late_take_backs.size + shown.late_ticks.size
+  shown.doubts.size + shown.removed_tips.size + shown.late_take_backs.size + shown.late_ticks.size
 }
 
 pub view WorthALook(shown: Sheet) {
@@ -16,6 +17,13 @@ pub view WorthALook(shown: Sheet) {
       <ul class="list doubts">
         for i, doubt in shown.doubts key i { <DoubtRow doubt={doubt}/> }
       </ul>
+    }
+    if not shown.removed_tips.is_empty() {
+      <hgroup>
+        <h3>"Removed tips"</h3>
+        <p>"Their finders removed these, so they count for nobody."</p>
+      </hgroup>
+      <RemovedTips tips={shown.removed_tips}/>
     }
     if not shown.late_take_backs.is_empty() {
       <hgroup>
@@ -58,6 +66,28 @@ view DoubtRow(doubt: Doubt) {
       </span>
     </div>
   </li>
+}
+
+view RemovedTips(tips: List<RemovedLine>) {
+  live columns = [
+    data_table.column("finder", "Removed by"),
+    data_table.column("room", "Room"),
+    data_table.column("day", "Day"),
+    data_table.column("amount", "Tip"),
+  ]
+  live table = data_table.table(tips, tip => tip.id, @columns)
+
+  <data_table.Table table={@table} label="Removed tips" id="removed-tips" cards={false}>
+    view cell(tip, field) {
+      match field {
+        "finder" => "{tip.finder}"
+        "room" => "{tip.room}"
+        "day" => "{short_day(tip.day)}"
+        else => "{written(tip.amount, tip.currency)}"
+      }
+    }
+  </data_table.Table>
+  if @table.page_count > 1 { <data_table.Footer table={@table}/> }
 }
 
 // It's in pages, since one cleaner can tick every day of every stay.
