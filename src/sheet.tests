@@ -2,7 +2,7 @@ import calls { Edit }
 import test_tabs { BrowserTab, css }
 import server/scenarios { kill, start, wait }
 import ./account { signed_in }
-import ./closing { closing_call }
+import ./closing { closed_with_one_tip, closing_call }
 import ./hotel
 import ./main { play }
 import ./sharing { march }
@@ -246,5 +246,24 @@ test "a waiting tip isn't listed in a closed week, even if the hotel's clock goe
     ana.client.send(Server.tips.remove(found_by(ana, 6)[0].id))
     expect [1, 8].map(day => sam.client.send(Server.sheet.week_of(march(day))).removed_tips.size)
       == [0, 1]
+  })
+}
+
+// ## Tips that are recorded twice
+
+test "a tip that's recorded again after its week is closed is pointed out, and still counts" {
+  play(() => {
+    Team { sam, bo, .. } = closed_with_one_tip()
+    wait(24h)
+    bo.finds(20.00, "101", 4)
+    bo.finds(30.00, "101", 3)
+    expect sam.client.send(Server.sheet.week_of(march(8))).doubts.is_empty()
+
+    bo.finds(30.00, "101", 4)
+    office = sam.client.open_tab("/settle?week=2027-03-08")
+    expect office.texts(css(".doubts :is(b, b + small)"))
+      == ["Room 101, Thu, Mar 4", "The same tip may have been recorded twice."]
+    expect column(office, 2) == ["€0.00", "€80.00"]
+    expect sam.client.send(Server.sheet.week_of(march(1))).doubts.is_empty()
   })
 }
