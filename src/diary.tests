@@ -128,6 +128,12 @@ pub fn Diary.late_take_backs(self, week: Int, person: Int) -> Int {
   @late(false).count(job => job.person == person and monday_of(job.day) == week)
 }
 
+// Whether it counts, isn't settled yet, and has the room, day and amount of any other tip.
+pub fn Diary.is_recorded_twice(self, find: Find) -> Bool {
+  alike = @finds.count(it => (it.room, it.day, it.cents) == (find.room, find.day, find.cents))
+  alike > 1 and find.settled is none and @split(find) is not none
+}
+
 pub fn Diary.add_find(edit self, actor: Int, find: Find) -> Bool {
   if not may_act_for(actor, find.person) or find.day > @today { return false }
   @finds.push(find)
@@ -140,7 +146,7 @@ pub fn Diary.remove_find(edit self, actor: Int, find: Find) -> Bool {
     @removed.push((find, @split(find)?.week else monday_of(@today)))
   }
 
-  @finds.retain(other => other != find)
+  _ = @finds.remove(@finds.find(find) else panic("only a recorded tip is removed"))
   true
 }
 

@@ -67,16 +67,18 @@ fn tick(edit diary: Diary, edit rng: random.Rng, people: [Worker]) {
 }
 
 fn add_tip(edit diary: Diary, edit rng: random.Rng, people: [Worker]) {
-  // Every amount is different, so that one stands for its tip.
   var cents = 1 + rng.below(if rng.below(4) == 0 { 5 } else { 3000 })
-  while diary.finds.any(find => find.cents == cents) { cents += 1 }
-  find = Find {
-    room: any_room(edit rng),
-    day: any_day(diary, edit rng),
-    person: rng.below(team_size),
-    cents,
+  var room = any_room(edit rng), day = any_day(diary, edit rng)
+
+  // Now and then it's an earlier tip again, or differs from one only in its room, day or amount.
+  if rng.below(3) == 0 and rng.choice(diary.finds) is some(earlier) {
+    difference = rng.below(6)
+    if difference != 0 { room = earlier.room }
+    if difference != 1 { day = earlier.day }
+    if difference != 2 { cents = earlier.cents }
   }
 
+  find = Find { room, day, person: rng.below(team_size), cents }
   actor = actor_for(find.person, edit rng)
   amount = TipAmount.of(Money.units(cents)) else panic("that's in range")
   call = Server.tips.add(people[find.person].id, march(find.day), find.room, amount)
@@ -86,7 +88,10 @@ fn add_tip(edit diary: Diary, edit rng: random.Rng, people: [Worker]) {
 fn remove_tip(edit diary: Diary, edit rng: random.Rng, people: [Worker]) {
   find = rng.choice(diary.finds) else return
   listed = found_by(people[find.person], find.day)
-  tip = listed.first_where(it => it.amount.units == find.cents) else panic("its finder sees it")
+  tip = listed.first_where(
+    it => (it.room, it.amount.units, it.is_settled)
+      == (find.room, find.cents, find.settled is not none)
+  ) else panic("its finder sees it")
   actor = actor_for(find.person, edit rng)
   is_hidden = actor != 0 and actor != find.person and diary.share_of(find, actor) is none
   call = Server.tips.remove(tip.id)
@@ -176,7 +181,7 @@ type Listing = List<(Int, List<Int?>)>
 
 fn listing_of_cards(cards: [TipCard], people: [Worker]) -> Listing {
   cards
-    .sorted_by(card => card.amount)
+    .sorted_by(card => (card.amount, card.day, copy card.room))
     .map(
       card => (
         card.amount.units,
@@ -189,7 +194,7 @@ fn listing_of_cards(cards: [TipCard], people: [Worker]) -> Listing {
 
 fn listing_of_finds(diary: Diary, finds: [Find]) -> Listing {
   finds
-    .sorted_by(find => find.cents)
+    .sorted_by(find => (find.cents, find.day, copy find.room))
     .map(find => (find.cents, List.filled_by(team_size, person => diary.share_of(find, person))))
 }
 
@@ -209,6 +214,14 @@ fn check_sheet(diary: Diary, people: [Worker], week: Int) {
   taken_back = diary.taken_back_from(diary.finds_in(week) + carried_over(diary, week))
   expect pointed_out.map(doubt => (doubt.room, doubt.day, doubt.person.id)).sorted()
     == taken_back.map(job => (job.room, march(job.day), people[job.person].id)).sorted()
+
+  twice =
+    (diary.finds_in(week) + carried_over(diary, week)).filter(find => diary.is_recorded_twice(find))
+  expect shown.doubts
+      .filter(doubt => doubt.kind is :recorded_twice)
+      .map(doubt => (doubt.room, doubt.day))
+      .sorted()
+    == Map.of(twice, find => ((find.room, march(find.day)), true)).keys().sorted()
 
   late_ticks = diary.late_ticks_for(diary.finds_in(week) + carried_over(diary, week))
   expect shown.late_ticks.map(tick => (tick.room, tick.day, tick.person_id)).sorted()
