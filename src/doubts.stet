@@ -1,6 +1,7 @@
 // What a supervisor should look into before they close a week. None of it stops them.
 import time { Date }
 import ../share/money { Money }
+import ./access { FoundTip }
 import ./account { Named }
 import ./state { State }
 import ./stays { StayDetails }
@@ -20,11 +21,15 @@ pub fn Kind.outlasts_closing(self) -> Bool { self is :taken_back }
 // `person` is whose day to open, to put it right.
 pub data Doubt { kind: Kind, room: Text, day: Date, person: Named }
 
-// `stays` are those that the tips came from.
-pub fn about(db: State, tips: [TipCard], stays: [StayCard], today: Date) -> List<Doubt> {
+// `stays` are those that the tips came from, and `earlier` those stays' tips from earlier weeks.
+pub fn about(db: State, tips: [TipCard], stays: [StayCard], earlier: [FoundTip], today: Date) -> List<Doubt> {
   var lookalikes = Map<(Text, Date, Money), Int>()
   for tip in tips {
     lookalikes.get_or_insert((tip.room, tip.day, tip.amount), 0) += 1
+  }
+
+  for found in earlier {
+    lookalikes.get_or_insert((found.tip.room, found.tip.day, found.tip.amount), 0) += 1
   }
 
   // A stay's cleanings are looked at once, with its first tip. No doubt is listed twice.

@@ -192,6 +192,10 @@ pub fn State.tip_ids_settled_in(self, week: Week) -> List<Text> {
   @tips.all_with_key(it => it.week, week).keys()
 }
 
+pub fn State.tip_ids_settled_from(self, room: Str, check_out: Date) -> List<Text> {
+  @tips.all_with_key(it => it.stay, (room, check_out)).keys()
+}
+
 // This person's unsettled tips, and those that they removed from a week that's still open.
 pub fn State.tips_toward_limit(self, finder_id: Str) -> Int {
   removed = @removed_tips.all_by(it => it.finder).under(finder_id)

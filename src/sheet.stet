@@ -5,7 +5,7 @@ import unicode
 import server/backend { Now, Staff, User }
 import ../share/calendar { Week }
 import ../share/money { Currency, Money }
-import ./access { Removal, Viewer }
+import ./access { FoundTip, Removal, Viewer }
 import ./account
 import ./balances { Balance }
 import ./closing { Stage }
@@ -73,6 +73,7 @@ export query week_of(staff: Staff, db: State, now: Now, day: Date?) -> Sheet {
   counted = tips.counted.map(found => TipCard(db, found))
   carried_over = tips.carried_over.map(found => TipCard(db, found))
   stays = tip_cards.stays_of(db, tips.counted + tips.carried_over)
+  earlier = if db.is_closed(week) { [] } else { settled_from(db, viewer, stays) }
   Sheet {
     totals: Totals(db, week, tips),
     stage: closing.stage_of(db, viewer, week, today),
@@ -80,7 +81,7 @@ export query week_of(staff: Staff, db: State, now: Now, day: Date?) -> Sheet {
     unfinished_weeks: handovers.unfinished_weeks(db).filter(other => other != week),
     today,
     currency: db.hotel.currency,
-    doubts: doubts.about(db, counted + carried_over, stays, today)
+    doubts: doubts.about(db, counted + carried_over, stays, earlier, today)
       .filter(doubt => not db.is_closed(week) or doubt.kind.outlasts_closing()),
     late_ticks: lateness.ticks_in(db, stays),
     late_take_backs: lateness.take_backs_in(db, week),
@@ -89,6 +90,13 @@ export query week_of(staff: Staff, db: State, now: Now, day: Date?) -> Sheet {
     carried_over,
     stays,
   }
+}
+
+fn settled_from(db: State, viewer: Viewer, stays: [StayCard]) -> List<FoundTip> {
+  viewer.tips(
+    db,
+    stays.flat_map(card => db.tip_ids_settled_from(card.stay.room, card.stay.check_out)),
+  )
 }
 
 fn removed_lines(db: State, viewer: Viewer, week: Week) -> List<RemovedLine> {
