@@ -294,6 +294,16 @@ fn check_statement(diary: Diary, people: [Worker], week: Int, person: Int) {
     == unpaid.map(other => (march(other), diary.left(other, person)))
 }
 
+// Checks every sheet, and the statements of this person, or else of everyone.
+fn check_weeks(diary: Diary, people: [Worker], only: Int?) {
+  for week in weeks {
+    check_sheet(diary, people, week)
+    for person in 0..team_size {
+      if (only else person) == person { check_statement(diary, people, week, person) }
+    }
+  }
+}
+
 test "the server allows and shares just what a plain model does, however the weeks go"
     with scenarios {
   set_time_limit(5m)
@@ -307,16 +317,52 @@ test "the server allows and shares just what a plain model does, however the wee
       for _ in 0..10 { take_step(edit diary, edit rng, people) }
 
       // One person's turn each day, and everyone's at the end.
-      for week in weeks {
-        check_sheet(diary, people, week)
-        for person in 0..team_size {
-          if today == 22 or person == today % team_size {
-            check_statement(diary, people, week, person)
-          }
+      check_weeks(diary, people, if today == 22 { none } else { today % team_size })
+      wait(24h)
+    }
+  })
+}
+
+// The test above seldom pays anyone twice for one week, so this dwells on that.
+test "the server's cash is what a plain model's is, however often the weeks are reopened"
+    with scenarios {
+  set_time_limit(5m)
+  seed = each(0..12)
+  play(() => {
+    team = team_on(15)
+    people = [team.sam, team.ana, team.bo, team.cy]
+    var diary = Diary { today: 15 }, rng = random.new(seed)
+    for room in ["101", "102"] {
+      for arrives in 1..13 by 4 {
+        visit = Visit { room, arrives, leaves: arrives + 4 }
+        team.sam.enters_stay(room, visit.arrives, visit.leaves)
+        expect diary.change_visit(none, visit)
+      }
+    }
+
+    for _ in 0..10 {
+      for _ in 0..4 {
+        tick(edit diary, edit rng, people)
+        if rng.below(3) == 0 {
+          remove_tip(edit diary, edit rng, people)
+        } else {
+          add_tip(edit diary, edit rng, people)
         }
       }
 
-      wait(24h)
+      // Each week is tried in either order, and cash is tried whether or not it was closed.
+      for week in if rng.below(2) == 0 { [1, 8] } else { [8, 1] } {
+        expect is_accepted(team.sam, closing_call(team.sam, week)) == diary.close(week)
+        for _ in 0..4 { tick_off_or_undo(edit diary, edit rng, people) }
+      }
+
+      check_weeks(diary, people, rng.below(team_size))
+      for week in [8, 1] {
+        if rng.below(4) == 0 { break }
+        expect is_accepted(team.sam, Server.closing.reopen(march(week))) == diary.reopen(week)
+      }
+
+      check_weeks(diary, people, rng.below(team_size))
     }
   })
 }
