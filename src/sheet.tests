@@ -267,3 +267,31 @@ test "a tip that's recorded again after its week is closed is pointed out, and s
     expect sam.client.send(Server.sheet.week_of(march(1))).doubts.is_empty()
   })
 }
+
+// ## A flood
+
+test "however much one cleaner gives the sheet to point out, it's drawn a page at a time" {
+  set_time_limit(2m)
+  play(() => {
+    Team { sam, cy, .. } = team_on(28)
+    for room in ["101", "102", "103", "104"] {
+      sam.enters_stay(room, 1, 28)
+      cy.finds(1.00, room, 28)
+      for day in 2..=28 {
+        cy.cleans(room, [day])
+        if day > 13 { cy.client.send(cy.tick(room, day, is_done: false)) }
+      }
+    }
+
+    for _ in 0..30 { cy.finds(2.00, "101", 27) }
+    for tip in found_by(cy, 27) { cy.client.send(Server.tips.remove(tip.id)) }
+
+    // There are 64 doubts, which are 15 ticks and the checkout in each room.
+    office = sam.client.open_tab("/settle")
+    rows = [css(".doubts li"), css("#late-ticks tbody tr"), css("#removed-tips tbody tr")]
+    expect rows.map(row => office.count(row)) == [25, 25, 25]
+    for _ in 0..2 { office.click(css("#doubt-pages button", text: "Next")) }
+    expect office.count(rows[0]) == 14
+    expect office.texts(css(".doubts b")).last() == "Room 104, Sun, Mar 28"
+  })
+}
