@@ -290,7 +290,7 @@ test "however much one cleaner gives the sheet to point out, it's drawn a page a
     office = sam.client.open_tab("/settle")
     rows = [css(".doubts li"), css("#late-ticks tbody tr"), css("#removed-tips tbody tr")]
     expect rows.map(row => office.count(row)) == [25, 25, 25]
-    for _ in 0..2 { office.click(css("#doubt-pages button", text: "Next")) }
+    for _ in 0..2 { office.click(css("#doubt-pages button:last-child")) }
     expect office.count(rows[0]) == 14
     expect office.texts(css(".doubts b")).last() == "Room 104, Sun, Mar 28"
   })

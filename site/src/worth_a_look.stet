@@ -1,5 +1,7 @@
-// What a week's sheet points out to a supervisor.
+// What a week's sheet points out to a supervisor. The lists are in pages, since one cleaner can add
+// a row for every day of every stay.
 import extra/data_table
+import extra/data_table/pagination
 import ../../src/doubts { Doubt }
 import ../../src/lateness { LateTick }
 import ../../src/sheet { RemovedLine, Sheet }
@@ -13,11 +15,7 @@ pub fn things_worth_a_look(shown: Sheet) -> Int {
 pub view WorthALook(shown: Sheet) {
   <section class="stack">
     <h2>"Worth a look"</h2>
-    if not shown.doubts.is_empty() {
-      <ul class="list doubts">
-        for i, doubt in shown.doubts key i { <DoubtRow doubt={doubt}/> }
-      </ul>
-    }
+    if not shown.doubts.is_empty() { <Doubts doubts={shown.doubts}/> }
     if not shown.removed_tips.is_empty() {
       <hgroup>
         <h3>"Removed tips"</h3>
@@ -44,6 +42,24 @@ pub view WorthALook(shown: Sheet) {
       <LateTicks ticks={shown.late_ticks}/>
     }
   </section>
+}
+
+const doubts_per_page = 25
+
+view Doubts(doubts: List<Doubt>) {
+  var chosen_page = 1
+  live page_count = doubts.size.ceil_div(doubts_per_page)
+
+  // The list gets shorter as its doubts are put right.
+  live page = min(@chosen_page, @page_count)
+  live first = (@page - 1) * doubts_per_page
+
+  <ul class="list doubts">
+    for i, doubt in doubts[@first..min(@first + doubts_per_page, doubts.size)] key i { <DoubtRow doubt={doubt}/> }
+  </ul>
+  if @page_count > 1 {
+    <pagination.Pagination id="doubt-pages" label="Pages of things worth a look" page={@page} page_count={@page_count} on.change={@chosen_page = value}/>
+  }
 }
 
 table doubt_text(kind: doubts.Kind) -> Str {
@@ -87,10 +103,9 @@ view RemovedTips(tips: List<RemovedLine>) {
       }
     }
   </data_table.Table>
-  if @table.page_count > 1 { <data_table.Footer table={@table}/> }
+  if @table.page_count > 1 { <data_table.Footer table={@table} label="Pages of removed tips"/> }
 }
 
-// It's in pages, since one cleaner can tick every day of every stay.
 view LateTicks(ticks: List<LateTick>) {
   live columns = [
     data_table.column("name", "Person"),
@@ -108,5 +123,5 @@ view LateTicks(ticks: List<LateTick>) {
       }
     }
   </data_table.Table>
-  if @table.page_count > 1 { <data_table.Footer table={@table}/> }
+  if @table.page_count > 1 { <data_table.Footer table={@table} label="Pages of late ticks"/> }
 }
