@@ -13,7 +13,7 @@ pub fn things_worth_a_look(shown: Sheet) -> Int {
 }
 
 pub view WorthALook(shown: Sheet) {
-  <section class="stack">
+  <section class="wide stack">
     <h2>"Worth a look"</h2>
     if not shown.doubts.is_empty() { <Doubts doubts={shown.doubts}/> }
     if not shown.removed_tips.is_empty() {
@@ -93,7 +93,7 @@ view RemovedTips(tips: List<RemovedLine>) {
   ]
   live table = data_table.table(tips, tip => tip.id, @columns)
 
-  <data_table.Table table={@table} label="Removed tips" id="removed-tips" cards={false}>
+  <data_table.Table table={@table} label="Removed tips" id="removed-tips" class="in-pane">
     view cell(tip, field) {
       match field {
         "finder" => "{tip.finder}"
