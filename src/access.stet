@@ -45,7 +45,8 @@ pub fn Viewer.check_acts_for(self, db: State, person_id: Str) {
 }
 
 pub fn Viewer.check_may_add_tip(self, db: State) {
-  if not @is_supervisor and db.tips_toward_limit(@id) >= max_unsettled_tips {
+  count = db.tips.count_by(it => it.holder, @id) + db.tips_removed_by(@id)
+  if not @is_supervisor and count >= max_unsettled_tips {
     fail calls.invalid(
       "You have too many unsettled or removed tips. Ask a supervisor to record this one."
     )

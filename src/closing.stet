@@ -29,6 +29,8 @@ pub fn stage_of(db: State, viewer: Viewer, week: Week, today: Date) -> Stage {
 
 // The supervisor agrees to the totals that they saw, so a tip or a tick that came since stops this.
 export mutation close(staff: Staff, edit db: State, edit tx: Tx, seen: Seen<Totals>) {
+  claim db.has_handovers_of(old db)
+
   (viewer, week) = (access.supervisor(staff), seen.value.week.monday())
   match stage_of(db, viewer, week, db.hotel.date_at(tx.now)) {
     :running => fail calls.invalid("A week can't be closed until its Sunday is over.")
@@ -46,17 +48,23 @@ export mutation close(staff: Staff, edit db: State, edit tx: Tx, seen: Seen<Tota
   db.closed_weeks.insert(week, Signature { by: tx.user_id, at: tx.now })
   for found in tips.counted { save_payout(edit db, found, found.standing.payout()) }
   for person_id, balance in tips.balances() {
+    invariant db.has_handovers_of(old db)
+
     handovers.set_due(edit db, week, person_id, balance.due())
   }
 }
 
 export mutation reopen(staff: Staff, edit db: State, week: Date) {
+  claim db.has_handovers_of(old db)
+
   if not db.is_closed(week) { fail calls.invalid("That week is open already.") }
   if db.last_closed() != week {
     fail calls.invalid("Only the latest closed week can be reopened.")
   }
 
   for (_, person_id) in db.ledgers.all().under(week).keys() {
+    invariant db.has_handovers_of(old db)
+
     handovers.set_due(edit db, week, person_id, 0.00)
   }
 

@@ -22,7 +22,13 @@ pub fn Kind.outlasts_closing(self) -> Bool { self is :taken_back }
 pub data Doubt { kind: Kind, room: Text, day: Date, person: Named }
 
 // `stays` are those that the tips came from, and `earlier` those stays' tips from earlier weeks.
-pub fn about(db: State, tips: [TipCard], stays: [StayCard], earlier: [FoundTip], today: Date) -> List<Doubt> {
+pub fn about(
+  db: State,
+  tips: [TipCard],
+  stays: [StayCard],
+  earlier: [FoundTip],
+  today: Date,
+) -> List<Doubt> {
   var lookalikes = Map<(Text, Date, Money), Int>()
   for tip in tips {
     lookalikes.get_or_insert((tip.room, tip.day, tip.amount), 0) += 1

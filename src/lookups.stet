@@ -196,11 +196,20 @@ pub fn State.tip_ids_settled_from(self, room: Str, check_out: Date) -> List<Text
   @tips.all_with_key(it => it.stay, (room, check_out)).keys()
 }
 
-// This person's unsettled tips, and those that they removed from a week that's still open.
-pub fn State.tips_toward_limit(self, finder_id: Str) -> Int {
-  removed = @removed_tips.all_by(it => it.finder).under(finder_id)
-  still_open = if @last_closed() is some(last) { removed.after((finder_id, last)) } else { removed }
-  @tips.count_by(it => it.holder, finder_id) + still_open.count()
+// How many tips this person has removed from weeks that are still open.
+pub fn State.tips_removed_by(self, finder_id: Str) -> Int {
+  claim result >= 0
+
+  removed_after(@removed_tips, finder_id, @last_closed())
+}
+
+fn removed_after(
+  removed_tips: store.Table<Text, Private<RemovedTip>, store.InMemory, RemovedTipIndexes>,
+  finder_id: Str,
+  last: Week?,
+) -> Int {
+  removed = removed_tips.all_by(it => it.finder).under(finder_id)
+  if last is some(week) { removed.after((finder_id, week)).count() } else { removed.count() }
 }
 
 pub fn State.has_tip(self, stay: Stay) -> Bool {
@@ -263,6 +272,13 @@ pub spec fn State.points_on(self, day: Date, person: Text, stay: Stay) -> Int {
 pub spec fn State.cents_paid(self, week: Week, person: Text) -> Int {
   ledger = @ledgers.row((week, person)) else return 0
   ledger.handovers.sum(handover => handover.amount.units)
+}
+
+pub spec fn State.has_handovers_of(self, earlier: State) -> Bool {
+  every key: (Week, Text) {
+    (@ledgers.row(key) else Ledger {}).handovers
+      == (earlier.ledgers.row(key) else Ledger {}).handovers
+  }
 }
 
 // It's the week of the checkout if that's open, and otherwise the first week that is.

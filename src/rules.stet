@@ -66,7 +66,7 @@ pub State is saved_state.Stored {
     few_tips = tips.all_new_values(
       before.tips,
       stored => stored.owner,
-      id => after.tips_toward_limit(id) <= max_unsettled_tips,
+      id => tips.count_by(it => it.holder, id) + after.tips_removed_by(id) <= max_unsettled_tips,
     )
     kept_few_tips =
       tx.keeps_rule("a cleaner's unsettled tips are limited", few_tips or is_supervisor)

@@ -149,6 +149,12 @@ pub fn Totals.new(db: State, week: Week, tips: WeekTips) -> Totals {
 
 // Someone who was paid stays listed, even if they no longer have a share.
 fn with_those_paid(db: State, week: Week, take balances: Map<Text, Balance>) -> Map<Text, Balance> {
+  claim every person: Text {
+    (result.get(person) else Balance {}) == ((old balances).get(person) else Balance {})
+  }
+
+  claim every person: Text { result.has(person) or db.ledgers.row((week, person)) is none }
+
   for (_, person_id) in db.ledgers.all().under(week).keys() {
     if not balances.has(person_id) { balances[person_id] = Balance {} }
   }

@@ -55,10 +55,18 @@ view Doubts(doubts: List<Doubt>) {
   live first = (@page - 1) * doubts_per_page
 
   <ul class="list doubts">
-    for i, doubt in doubts[@first..min(@first + doubts_per_page, doubts.size)] key i { <DoubtRow doubt={doubt}/> }
+    for i, doubt in doubts[@first..min(@first + doubts_per_page, doubts.size)] key i {
+      <DoubtRow doubt={doubt}/>
+    }
   </ul>
   if @page_count > 1 {
-    <pagination.Pagination id="doubt-pages" label="Pages of things worth a look" page={@page} page_count={@page_count} on.change={@chosen_page = value}/>
+    <pagination.Pagination
+      id="doubt-pages"
+      label="Pages of things worth a look"
+      page={@page}
+      page_count={@page_count}
+      on.change={@chosen_page = value}
+    />
   }
 }
 
@@ -103,7 +111,9 @@ view RemovedTips(tips: List<RemovedLine>) {
       }
     }
   </data_table.Table>
-  if @table.page_count > 1 { <data_table.Footer table={@table} label="Pages of removed tips"/> }
+  if @table.page_count > 1 {
+    <data_table.Footer table={@table} label="Pages of removed tips"/>
+  }
 }
 
 view LateTicks(ticks: List<LateTick>) {
@@ -123,5 +133,7 @@ view LateTicks(ticks: List<LateTick>) {
       }
     }
   </data_table.Table>
-  if @table.page_count > 1 { <data_table.Footer table={@table} label="Pages of late ticks"/> }
+  if @table.page_count > 1 {
+    <data_table.Footer table={@table} label="Pages of late ticks"/>
+  }
 }
