@@ -259,7 +259,7 @@ fn is_one_step(was: Ledger, now: Ledger) -> Bool {
 data Note { filed_under: Text, reader: Text, correction: Correction }
 
 // Returns a note for each change that this user has made to someone else's records, and for each
-// handover that's gone, whoever's it was.
+// handover that's gone, even their own.
 fn notes_needed(before: State, after: State, user_id: Str, now: Moment) -> List<Note> {
   var changes = List<(Text, Text?, Date, Change)>()
   _ = after.cleanings.all_changes(before.cleanings, ((room, day, cleaner), _, tick) => {
@@ -320,16 +320,19 @@ fn are_among(notes: [Note], others: [Note]) -> Bool {
 }
 
 fn removals_are_true(before: State, after: State, user_id: Str, now: Moment) -> Bool {
-  after.tips.all_changes(before.tips, (id, _, _) => is_true_of(before, after, id, user_id, now))
+  after.tips.all_changes(
+    before.tips,
+    (id, _, _) => has_right_record(before, after, id, user_id, now),
+  )
     and after.removed_tips.all_changes(
       before.removed_tips,
-      (id, _, _) => is_true_of(before, after, id, user_id, now),
+      (id, _, _) => has_right_record(before, after, id, user_id, now),
     )
 }
 
 // Whether this change adds just the record that it should for this tip, which may be none. A finder
 // who edited a tip would be removing the one that it was.
-fn is_true_of(before: State, after: State, id: Str, user_id: Str, now: Moment) -> Bool {
+fn has_right_record(before: State, after: State, id: Str, user_id: Str, now: Moment) -> Bool {
   record = if before.removed_tips.has(id) { none } else { after.removed_tips.get(id) }
   (finder, tip) = before.tips.get(id).map(it => as_found(it)) else return record is none
   is_kept = after.tips.get(id) is some(it) and as_found(it) == (finder, tip)
