@@ -3,8 +3,8 @@
 ## Open questions
 Each says what the app does today.
 
-1. **A tip that a supervisor removes for someone else** leaves its finder a note, but isn't listed on the sheet and doesn't count toward their limit. Should it be listed too?
-2. **A tick that a supervisor puts back** no longer counts as taken back late, just as if its cleaner had put it back. Should it still count?
+1. **A saved stay that one line cancels and another replaces** is counted once, as removed. Should it count as replaced?
+2. **A line with more cells than there are headings** is read by position, and the extra cells are ignored. An unquoted comma in a guest's name can cause that, and would move the cells after it. Should such a line be skipped?
 
 ## Rules that must always hold
 Sharing
@@ -26,10 +26,16 @@ Settling
 - Cash is ticked off or undone only in a closed week. A reopened week in which cash has changed hands is closed again before any later one.
 - No one cleaner can record, take back or remove so much that a week can't be seen or closed.
 
+Importing
+- An import does exactly what its preview showed, or nothing at all. A preview saves nothing.
+- The order of a list's lines makes no difference, and importing it a second time changes nothing.
+- An import never changes a settled tip, its stay or a closed week's figures. It adds no room, and adds or removes no cleaning or tip.
+- Nothing in a list's other columns is ever saved or logged, on the server or on the device.
+
 Who may see and do what
 - Someone who isn't signed in sees nothing, and nobody gets an account without an invitation.
 - A **cleaner** records their own cleanings and tips, and can't alter anyone else's. They see the rooms, which of them have a guest, and who cleaned each. They see only the tips that they found or share in, with everyone's shares of those, and only their own balance.
-- A **supervisor** can do what a cleaner does, sees everything, and may correct anyone's cleanings and tips. Only they see late ticks, take-backs and removed tips, keep the rooms and the stays, close and reopen weeks, mark cash as handed over, and invite cleaners.
+- A **supervisor** can do what a cleaner does, sees everything, and may correct anyone's cleanings and tips. Only they see late ticks, take-backs and removed tips, keep the rooms and the stays, preview and import lists, close and reopen weeks, mark cash as handed over, and invite cleaners.
 - Nobody's cleanings or tips are changed by someone else without a note to them, which says what was changed and by whom, and can't be erased.
 - An **admin** is a supervisor who also gives roles, and sets the hotel's name, currency and time zone.
 
@@ -42,6 +48,7 @@ Who may see and do what
 - Spare cents go to those who lost most by rounding down. In a tie, they go to whoever cleaned last during the stay, and if that was on the same day, to whoever was invited first.
 - A tip is from 0.01 to 9,999.99, and is typed with a point or a comma before any cents, and no mark for thousands. Until it's settled, its finder can remove it and record it again.
 - A tip that its finder removes counts in nobody's figures. The sheet lists it in the week that it was counting in, even once that's closed. If it was waiting, that's the week in which it was removed.
+- A tip that a supervisor removes for someone else leaves its finder a note. It isn't listed on the sheet, and doesn't count toward their limit.
 - An unsettled tip with the room, day and amount of another, settled or not, is pointed out as recorded twice. It still counts unless it's removed.
 - A cleaner can't record a tip while they have 1,000 that are unsettled, counting those that they removed from a week that's still open. Nor can they tick a day that's more than 730 days ago. A supervisor can do either for them.
 - A stay lasts from 1 to 366 nights. Guests' names aren't kept.
@@ -49,6 +56,7 @@ Who may see and do what
 - Ticking off covers exactly what's left, which may go either way, and reminders of other weeks go by what's left. Someone who was paid and no longer has a share stays on the sheet, and hands it back.
 - Undo takes back that person's latest handover for the week. They get a note of how much and by whom, even if they undid it themselves.
 - A tick or a take-back is *late* if people make it for themselves after its day is over. Ticks that were saved before the app kept track count as on time.
+- A tick that's put back no longer counts as taken back late, whether its cleaner or a supervisor puts it back.
 - A tip's sheet points out each late tick that stands in its stay. Each week's sheet says how many ticks for its days each person took back late and hasn't put back, with or without a tip. Both stay once the week is closed, and neither changes a share or stops a closing.
 - A tick that its cleaner takes back from a stay with a tip is listed on that tip's sheet, even once the week is closed.
 - Once a stay's checkout week is closed, only a supervisor can change its cleanings, and only if it has no settled tip.
@@ -57,3 +65,20 @@ Who may see and do what
 - A room can't be removed, nor an invitation withdrawn, while something is recorded for it. That includes a handover, but not a removed tip.
 - Nobody can be invited under a name that differs from someone else's only in capitals, spacing or invisible marks. The admins that ADMIN_EMAIL adds are called Admin, Admin 2 and so on.
 - Someone who is disabled keeps their shares, and stays on the week's sheet.
+
+Reading a list of stays
+- A list has a line of headings and up to 5,000 more, not counting blank ones. A longer one, or one that can't be split into cells, is refused whole.
+- Its separator is the first of tab, semicolon and comma that gives at least three headings. A line whose cells are all empty is blank, and a cell that's left off a line's end is empty.
+- Lines are numbered as a spreadsheet's rows are, but with the headings as line 1. So a blank line has a number, and a line break inside quotes doesn't.
+- A file is read as UTF-8, as UTF-16 if it begins with that mark, and otherwise as Latin-1.
+- The last import's columns are picked for a list that has their headings, and otherwise those headed room, arrival, departure and status, in any capitals. A status column stays unpicked only if the last import had one and left it out.
+- A date is written 2027-03-01, or with slashes or points and a four-digit year last, and a time after it is ignored. A list with the second kind isn't previewed until day first or month first is picked. The last import's pick is offered.
+- A room is matched however it reads.
+
+What a line of a list does
+- A stay that's listed more than once counts once. One with exactly a saved stay's room and dates is *unchanged*, settled or not. Any other is *new*, and *replaces* every saved stay in that room with which it shares a night.
+- A line whose status is cancelled, canceled, no show or no-show, in any capitals, isn't a stay. It *removes* the saved stay with exactly its room and dates, unless another line lists that as a stay, even a line that's skipped.
+- A line is *skipped* if its room is unknown, a date can't be read or it isn't 1 to 366 nights. That goes for a cancelled line too, and such a line gets in no other's way.
+- Two lines that are different stays and share a night in one room are both skipped, even if one of them is saved already or would replace a settled stay. So is a line that would replace or remove a settled stay. Each copy of a skipped line is listed.
+- All other stays are left alone, and unsettled tips follow the new stays.
+- A preview lists a tip if anyone's share of it or its week would change, or it would start or stop waiting. Only a change to what the preview shows stops its import. A list that changes no stay has nothing to confirm.
