@@ -249,6 +249,22 @@ test "a waiting tip isn't listed in a closed week, even if the hotel's clock goe
   })
 }
 
+test "the removed tips are a plain table, on a laptop and on a phone" {
+  play(() => {
+    Team { sam, bo, .. } = three_checkouts()
+    bo.finds(9_999.99, "102", 5)
+    bo.client.send(Server.tips.remove(found_by(bo, 5)[1].id))
+    office = sam.client.open_tab("/settle")
+    for width in [1280, 1440, 360] {
+      office.resize(width, 800)
+      cells = office.bounding_boxes(css("#removed-tips tbody tr > *"))
+      expect cells.size == 4 and cells.all(cell => cell.y == cells[0].y)
+      expect cells[3].x + cells[3].width < F64(width)
+      expect not office.is_visible(css("#removed-tips select"))
+    }
+  })
+}
+
 // ## Tips that are recorded twice
 
 test "a tip that's recorded again after its week is closed is pointed out, and still counts" {

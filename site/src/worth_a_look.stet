@@ -101,7 +101,7 @@ view RemovedTips(tips: List<RemovedLine>) {
   ]
   live table = data_table.table(tips, tip => tip.id, @columns)
 
-  <data_table.Table table={@table} label="Removed tips" id="removed-tips" class="in-pane">
+  <data_table.Table table={@table} label="Removed tips" id="removed-tips" cards={false}>
     view cell(tip, field) {
       match field {
         "finder" => "{tip.finder}"
