@@ -1,0 +1,72 @@
+// Splitting the front desk's list into cells. The page does this, so that the columns which aren't
+// picked, with the guests' names in them, never leave the supervisor's browser.
+import csv
+import unicode
+
+pub const max_lines = 5_000
+
+pub data StayList { headings: List<Text>, rows: List<Row> }
+
+// The headings are number 1, and a blank line has a number too, as it does in a spreadsheet.
+pub data Row { number: Int, cells: List<Text> }
+
+// A spreadsheet may leave off a line's last cells if they're empty.
+pub fn Row.cell(self, position: Int) -> Text { @cells.get(position) else "" }
+
+pub type Refusal = too_few_columns | too_long | broken_at(line: Int)
+
+// Returns none for a file that isn't text, such as a workbook. Excel seldom saves as UTF-8 unless
+// it's asked to, and one accent in a guest's name mustn't stop the list.
+pub fn text_of_file(bytes: [u8]) -> Text? {
+  text = match bytes {
+    [0xff, 0xfe, ..] => Text.from_utf16(bytes.chunks(2).filter_map(pair => pair.le16(0)))
+    [0xfe, 0xff, ..] => Text.from_utf16(bytes.chunks(2).filter_map(pair => pair.be16(0)))
+    else => if bytes.utf8() is some(utf8) { Text(utf8) } else { Text.from_latin1(bytes) }
+  }
+
+  if text.has('\0') { none } else { text }
+}
+
+// A heading is likelier to have a comma in it than a semicolon or a tab.
+const separators: [csv.Separator] = ['\t', ';', ',']
+
+const leniency = csv.Leniency { quotes: :allow_bare, trim_around_quotes: true }
+
+// Only the headings decide the separator, so that the order of the other lines can't.
+pub fn split(text: Str) -> StayList fails Refusal {
+  unmarked = text.strip_prefix("\u{feff}") else text
+  for separator in separators {
+    strict = csv.repair(unmarked, separator, leniency)
+    var reader = csv.reader(strict, separator)
+    headings = (next_cells(edit reader) catch _ { continue }) else continue
+    if headings.size >= 3 {
+      return StayList { headings, rows: rows_after_headings(edit reader) }
+    }
+  }
+
+  fail Refusal.too_few_columns
+}
+
+fn rows_after_headings(edit reader: csv.Reader) -> List<Row> fails Refusal {
+  rows_before = reader.row_number - 1
+  var rows = List<Row>()
+  loop {
+    next = next_cells(edit reader) catch _ {
+      fail Refusal.broken_at(reader.row_number - rows_before)
+    }
+
+    cells = next else return rows
+    if rows.size == max_lines { fail Refusal.too_long }
+    rows.push(Row { number: reader.row_number - rows_before, cells })
+  }
+}
+
+// Passes over blank lines, which a spreadsheet saves as a row of separators.
+fn next_cells(edit reader: csv.Reader) -> List<Text>? fails csv.ParseError {
+  while reader.next() {
+    cells = reader.row.map(cell => Text(unicode.trim(cell)))
+    if cells.any(cell => not cell.is_empty()) { return cells }
+  }
+
+  none
+}
