@@ -144,7 +144,7 @@ test "no request breaks a rule or crashes" (seed: request_search.Seed) with scen
 // List what a lower role may use after `except`, so that a route that's added later is refused too.
 const only_for_supervisors = """
   /_calls/people/* /_calls/hotel/* /_calls/rooms/* /_calls/stays/* /_calls/board/*
-  /_calls/sheet/* /_calls/closing/* /_calls/handovers/*
+  /_calls/sheet/* /_calls/closing/* /_calls/handovers/* /_calls/imports/*
   except /_calls/hotel/details /_calls/rooms/list
   """
 

@@ -136,6 +136,18 @@ pub fn State.stay_in_the_way(self, id: Str, stay: Stay) -> Stay? {
   none
 }
 
+// Returns the stays that share a night with this one, by their ids.
+pub fn State.stays_overlapping(self, stay: Stay) -> Map<Text, Stay> {
+  var found = Map<Text, Stay>()
+  for day in stay.days() {
+    for id in @ids_of_stays_on(stay.room, day) {
+      found[id] = @stays.get(id) else panic("an index only has saved rows")
+    }
+  }
+
+  found
+}
+
 fn State.ids_of_stays_on(self, room: Str, day: Date) -> List<Text> {
   claim every id: Text {
     result.has(id) == (@stays.row(id) is some(stay) and is_their_day(stay, room, day))

@@ -8,6 +8,7 @@ import ./cleanings
 import ./closing
 import ./handovers
 import ./hotel
+import ./imports
 import ./people
 import ./reset
 import ./rooms
@@ -33,6 +34,7 @@ pub fn add(edit router: backend.Router) {
   closing.add_routes(edit router)
   handovers.add_routes(edit router)
   hotel.add_routes(edit router)
+  imports.add_routes(edit router)
   people.add_routes(edit router)
   reset.add_routes(edit router)
   rooms.add_routes(edit router)

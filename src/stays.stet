@@ -53,7 +53,7 @@ pub fn lock_on(db: State, stay: Stay) -> Text? {
 }
 
 // A longer one is far more likely to be a slip in the year.
-const max_nights = 366
+pub const max_nights = 366
 
 // Returns the stay to save under `id`, or says what's wrong with it.
 fn checked(db: State, id: Str, details: StayDetails) -> Stay {
