@@ -1,4 +1,5 @@
 // Which of a list's columns the supervisor picks, and the lines that the server is then sent.
+import json { Json }
 import time { Date }
 import unicode
 import ./list_dates { DateOrder, needs_order, read_date }
@@ -56,6 +57,9 @@ pub data LastPicks {
   left_out_status: Bool = false,  // Its list had a column headed Status, which wasn't picked.
   order: DateOrder? = none,
 }
+
+// All of it is the supervisors' to see and set.
+pub LastPicks is Json
 
 pub fn Picks.to_keep(self, headings: [Text]) -> LastPicks {
   keys = headings.map(heading => key_of(heading))

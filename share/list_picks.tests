@@ -2,8 +2,8 @@ import sim
 
 // The lines of a list whose headings say which column is which.
 pub fn lines_of(text: Str) -> Lines {
-  list = stay_list.split(text)
-  LastPicks {}.offer(list.headings).lines(list)
+  list = stay_list.split(text) catch _ { panic("that isn't a list") }
+  LastPicks {}.offer(list.headings).lines(list) catch _ { panic("that list needs picks") }
 }
 
 fn picks(room: Int?, arrival: Int?, departure: Int?, status: Int? = none) -> Picks {

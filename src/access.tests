@@ -4,11 +4,13 @@ import server/request_search
 import server/scenarios { TestClient, anonymous }
 import server/two_worlds
 import ../share/calendar { Week, step }
+import ../share/list_picks { LastPicks, lines_of }
 import ./account { joined, signed_in }
 import ./board
 import ./cleanings { Cleaning }
 import ./closing { closing_call }
 import ./handovers
+import ./imports { line, list_of }
 import ./main { play }
 import ./people { invited }
 import ./rooms
@@ -133,6 +135,9 @@ fn try_supervisors_calls(outsiders: [TestClient]) {
     _ = outsider.post_call(Server.stays.add(in_march("102", 2, 4)))
     _ = outsider.post_call(Server.closing.close(Seen.of(Totals { week: march(1), lines: [] })))
     _ = outsider.post_call(Server.closing.reopen(march(1)))
+    lines = lines_of(list_of([line("102", 2, 5)]))
+    _ = outsider.post_call(Server.imports.preview(lines))
+    _ = outsider.post_call(Server.imports.confirm(lines, LastPicks {}, Seen.of("")))
   }
 }
 
@@ -204,6 +209,9 @@ fn set_up_a_week(name: Str) -> Customer {
   }
 
   clerk.send(Server.closing.reopen(week))
+  lines = lines_of(list_of(["{room},{week},{step(checkout, 1)}"]))
+  seen = Seen.of(clerk.send(Server.imports.preview(lines)).fingerprint)
+  clerk.send(Server.imports.confirm(lines, LastPicks {}, seen))
   clerk.send(Server.stays.remove(Seen.of(stay_in(clerk, room, week))))
   customer
 }

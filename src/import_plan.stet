@@ -59,6 +59,15 @@ pub fn Plan.new(db: State, lines: [Line]) -> Plan {
   }
 }
 
+// Each new stay's id is `id_prefix` and a number.
+pub fn Plan.carry_out(self, edit db: State, id_prefix: Str) {
+  for stay in @replaced + @removed {
+    for id in db.ids_of_stays_on(stay.room, stay.check_out) { db.stays.remove(id) }
+  }
+
+  for at, stay in @added { db.stays.insert("{id_prefix}-{at}", stay) }
+}
+
 fn in_order(stays: Set<Stay>) -> List<Stay> {
   stays.keys().sorted_by(stay => (room_names.sort_key(stay.room), stay.check_in))
 }

@@ -1,10 +1,15 @@
-// Previewing the front desk's list of stays.
-import server/backend { Staff }
-import ../share/list_picks { Lines }
+// Previewing the front desk's list of stays, and importing it.
+import calls { Seen }
+import codec
+import json { Json }
+import sha256
+import server/backend { Staff, Tx }
+import ../share/list_picks { LastPicks, Lines }
 import ./import_plan { Plan, Skipped }
 import ./state { State }
 import ./stays { StayDetails }
 
+// It has just what the supervisor is shown, so that no other change can stop their import.
 pub data Preview {
   added: List<StayDetails>,
   replaced: List<StayDetails>,
@@ -12,6 +17,8 @@ pub data Preview {
   unchanged: Int,
   skipped: List<Skipped>,
 }
+
+Preview is Json
 
 fn Preview.new(plan: Plan) -> Preview {
   Preview {
@@ -23,4 +30,34 @@ fn Preview.new(plan: Plan) -> Preview {
   }
 }
 
-export query preview(_: Staff, db: State, lines: Lines) -> Preview { Preview(Plan(db, lines)) }
+// A preview may be too long for a request, so this is sent back in its place.
+fn Preview.fingerprint(self) -> Text { codec.hex(sha256.sha256(json.encode(self))) }
+
+pub data Proposal { shown: Preview, fingerprint: Text }
+
+export query last_picks(_: Staff, db: State) -> LastPicks { db.last_picks }
+
+export query preview(_: Staff, db: State, lines: Lines) -> Proposal {
+  shown = Preview(Plan(db, lines))
+  Proposal { fingerprint: shown.fingerprint(), shown }
+}
+
+// `seen` is the fingerprint of the preview that the supervisor agreed to.
+// allow(mass-assignment): the picks only fill in the next import's form.
+export mutation confirm(
+  _: Staff,
+  edit db: State,
+  edit tx: Tx,
+  lines: Lines,
+  picks: LastPicks,
+  seen: Seen<Text>,
+) {
+  plan = Plan(db, lines)
+  seen.check_unchanged(
+    Preview(plan).fingerprint(),
+    "Something has changed since that preview, so nothing was imported.",
+  )
+
+  plan.carry_out(edit db, tx.new_id())
+  db.last_picks = picks
+}

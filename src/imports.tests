@@ -1,5 +1,8 @@
-import server/scenarios { wait }
+import calls { ExportCall }
+import tasks
+import server/scenarios { kill, start, wait }
 import ../share/list_picks { lines_of }
+import ./account { signed_in }
 import ./closing { closed_with_one_tip }
 import ./import_plan { Reason }
 import ./main { play }
@@ -18,7 +21,19 @@ pub fn line(room: Str, arrival: Int, departure: Int, status: Str = "") -> Text {
 pub fn list_of(lines: [Text]) -> Text { "Room,Arrival,Departure,Status\n{lines.join("\n")}" }
 
 pub fn preview_of(supervisor: Worker, lines: [Text]) -> Preview {
-  supervisor.client.send(Server.imports.preview(lines_of(list_of(lines))))
+  supervisor.client.send(Server.imports.preview(lines_of(list_of(lines)))).shown
+}
+
+// The call that confirms these lines, with their preview as it is now.
+pub fn importing(supervisor: Worker, lines: [Text]) -> ExportCall<()> {
+  sent = lines_of(list_of(lines))
+  seen = Seen.of(supervisor.client.send(Server.imports.preview(sent)).fingerprint)
+  Server.imports.confirm(sent, LastPicks { order: :day_first }, seen)
+}
+
+// The stays on the chart of the first week.
+pub fn charted(supervisor: Worker) -> List<StayDetails> {
+  stays_shown(supervisor.client).map(stay => stay.details)
 }
 
 // How many stays are new, replaced, removed and unchanged, and how many lines are skipped.
@@ -137,5 +152,69 @@ test "a settled stay is unchanged by its own line, and any that would alter it i
     sam.enters_stay("101", 4, 6)
     shown = preview_of(sam, [line("101", 3, 6)])
     expect reasons(shown) == [(2, :replaces_settled)] and counts(shown) == [0, 0, 0, 0, 1]
+  })
+}
+
+// ## Confirming
+
+test "the lines that aren't skipped go in, in either order, and are kept through a restart" {
+  lines = each(faulty_lines(), faulty_lines().reversed())
+  play(() => {
+    sam = team_on(1).sam
+    sam.client.send(importing(sam, lines))
+    kill()
+    start([])
+    expect charted(sam) == [in_march("102", 5, 7), in_march("103", 1, 3)]
+    expect signed_in("admin").send(Server.imports.last_picks()).order == :day_first
+
+    saved = stays_shown(sam.client)
+    expect counts(preview_of(sam, lines)) == [0, 0, 0, 2, 5]
+    sam.client.send(importing(sam, lines))
+    expect stays_shown(sam.client) == saved
+  })
+}
+
+test "a cleaner is refused a preview, an import and the picks" {
+  play(() => {
+    Team { sam, ana, .. } = team_on(1)
+    expect preview_of(ana, [line("101", 1, 4)]) fails e and e.kind is :forbidden
+    expect ana.client.send(importing(sam, [line("101", 1, 4)])) fails e and e.kind is :forbidden
+    expect ana.client.send(Server.imports.last_picks()) fails e and e.kind is :forbidden
+    expect charted(sam).is_empty()
+  })
+}
+
+test "a change to the stays or the rooms stops an import just if it alters the preview" {
+  play(() => {
+    sam = team_on(1).sam
+    lines = [line("101", 1, 4), line("105", 1, 4)]
+    call = importing(sam, lines)
+    sam.enters_stay("101", 3, 5)
+    expect sam.client.send(call) fails e and e.code == "changed_elsewhere"
+
+    second_call = importing(sam, lines)
+    sam.client.send(Server.rooms.add("105"))
+    expect sam.client.send(second_call) fails e and e.code == "changed_elsewhere"
+    expect charted(sam) == [in_march("101", 3, 5)]
+    expect sam.client.send(Server.imports.last_picks()) == LastPicks {}
+
+    // The stay that's in the way is entered again, with a new id.
+    third_call = importing(sam, lines)
+    sam.client.send(Server.stays.remove(Seen.of(stays_shown(sam.client)[0])))
+    for (arrival, departure) in [(3, 5), (5, 6)] { sam.enters_stay("101", arrival, departure) }
+    sam.client.send(third_call)
+    expect charted(sam) == [in_march("101", 1, 4), in_march("101", 5, 6), in_march("105", 1, 4)]
+  })
+}
+
+test "of several imports that clash and are confirmed at once, just one goes in, and whole" {
+  play(() => {
+    sam = team_on(1).sam
+    confirmations =
+      [2, 3, 4, 5].map(day => importing(sam, [line("101", 1, day), line("102", 1, day)]))
+    replies = tasks.map_index(4, i => sam.client.post_call(confirmations[i]))
+    expect replies.count(reply => reply.status() == 200) == 1
+    day = 2 + (replies.find_where(reply => reply.status() == 200) else panic("one went in"))
+    expect charted(sam) == [in_march("101", 1, day), in_march("102", 1, day)]
   })
 }

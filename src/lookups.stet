@@ -148,7 +148,7 @@ pub fn State.stays_overlapping(self, stay: Stay) -> Map<Text, Stay> {
   found
 }
 
-fn State.ids_of_stays_on(self, room: Str, day: Date) -> List<Text> {
+pub fn State.ids_of_stays_on(self, room: Str, day: Date) -> List<Text> {
   claim every id: Text {
     result.has(id) == (@stays.row(id) is some(stay) and is_their_day(stay, room, day))
   }

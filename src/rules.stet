@@ -11,6 +11,7 @@ pub State is saved_state.Stored {
     // A new table won't compile until it's listed here.
     State {
       hotel,
+      last_picks,
       names,
       rooms,
       stays,
@@ -41,6 +42,10 @@ pub State is saved_state.Stored {
     stays_ok = is_supervisor or stays.all_changes(before.stays, (_, _, _) => false)
     kept_stays = tx.keeps_rule("only a supervisor keeps the stays", stays_ok)
     proved require kept_stays
+
+    picks_ok = is_supervisor or last_picks == before.last_picks
+    kept_picks = tx.keeps_rule("only a supervisor picks an import's columns", picks_ok)
+    proved require kept_picks
 
     weeks_ok = is_supervisor or closed_weeks.all_changes(before.closed_weeks, (_, _, _) => false)
     kept_weeks = tx.keeps_rule("only a supervisor closes or reopens a week", weeks_ok)

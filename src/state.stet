@@ -11,6 +11,7 @@ import server/private_rows { Private }
 import server/saved_state
 import server/store
 import ../share/calendar { Week, week_after }
+import ../share/list_picks { LastPicks }
 import ../share/money { Currency, Money, TipAmount }
 import ./roles { Role }
 import ./sharing { Cleaning, Share, Stay, is_during, worth_to }
@@ -177,6 +178,7 @@ pub data Correction { room: Text?, day: Date, change: Change, signed: Signature 
 
 pub type State {
   pub hotel: Hotel = Hotel {},
+  pub last_picks: LastPicks = LastPicks {},  // of the last import's columns
 
   // By user id. Show these to others, and not email addresses.
   pub names: store.Table<Text, UserName> = store.Table(),

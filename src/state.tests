@@ -94,6 +94,12 @@ test "only a supervisor keeps the stays" {
   expect broken_rule("ana", db => db.stays.remove("first")) == "only a supervisor keeps the stays"
 }
 
+test "only a supervisor picks an import's columns" {
+  expect broken_rule("sam", db => db.last_picks.order = :day_first) is none
+  expect broken_rule("ana", db => db.last_picks.order = :day_first)
+    == "only a supervisor picks an import's columns"
+}
+
 test "no two stays in a room share a night" {
   expect broken_rule("sam", db => db.stays.put("next", stay_in("101", 3, 5))) is none
   expect broken_rule("sam", db => db.stays.put("next", stay_in("101", 2, 5)))
