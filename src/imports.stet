@@ -5,7 +5,9 @@ import json { Json }
 import sha256
 import server/backend { Staff, Tx }
 import ../share/list_picks { LastPicks, Lines }
+import ./access { Viewer }
 import ./import_plan { Plan, Skipped }
+import ./import_tips { TipChange }
 import ./state { State }
 import ./stays { StayDetails }
 
@@ -16,17 +18,19 @@ pub data Preview {
   removed: List<StayDetails>,
   unchanged: Int,
   skipped: List<Skipped>,
+  tips: List<TipChange>,
 }
 
 Preview is Json
 
-fn Preview.new(plan: Plan) -> Preview {
+fn Preview.new(db: State, viewer: Viewer, plan: Plan) -> Preview {
   Preview {
     added: plan.added.map(stay => StayDetails(stay)),
     replaced: plan.replaced.map(stay => StayDetails(stay)),
     removed: plan.removed.map(stay => StayDetails(stay)),
     unchanged: plan.unchanged,
     skipped: plan.skipped,
+    tips: import_tips.changes(db, viewer, plan),
   }
 }
 
@@ -37,15 +41,15 @@ pub data Proposal { shown: Preview, fingerprint: Text }
 
 export query last_picks(_: Staff, db: State) -> LastPicks { db.last_picks }
 
-export query preview(_: Staff, db: State, lines: Lines) -> Proposal {
-  shown = Preview(Plan(db, lines))
+export query preview(staff: Staff, db: State, lines: Lines) -> Proposal {
+  shown = Preview(db, access.supervisor(staff), Plan(db, lines))
   Proposal { fingerprint: shown.fingerprint(), shown }
 }
 
 // `seen` is the fingerprint of the preview that the supervisor agreed to.
 // allow(mass-assignment): the picks only fill in the next import's form.
 export mutation confirm(
-  _: Staff,
+  staff: Staff,
   edit db: State,
   edit tx: Tx,
   lines: Lines,
@@ -54,7 +58,7 @@ export mutation confirm(
 ) {
   plan = Plan(db, lines)
   seen.check_unchanged(
-    Preview(plan).fingerprint(),
+    Preview(db, access.supervisor(staff), plan).fingerprint(),
     "Something has changed since that preview, so nothing was imported.",
   )
 

@@ -37,11 +37,11 @@ pub fn charted(supervisor: Worker) -> List<StayDetails> {
 }
 
 // How many stays are new, replaced, removed and unchanged, and how many lines are skipped.
-fn counts(shown: Preview) -> List<Int> {
+pub fn counts(shown: Preview) -> List<Int> {
   [shown.added.size, shown.replaced.size, shown.removed.size, shown.unchanged, shown.skipped.size]
 }
 
-fn reasons(shown: Preview) -> List<(Int, Reason)> {
+pub fn reasons(shown: Preview) -> List<(Int, Reason)> {
   shown.skipped.map(skipped => (skipped.number, skipped.reason))
 }
 
