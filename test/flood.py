@@ -2,70 +2,14 @@
 # One cleaner sends the built server as many tips as it will take, all from the longest stay that
 # there can be. Another ticks every day of many such stays late, takes half of that back, and removes
 # tips until he's stopped. Everyone still has to get their figures, and the week has to be closed.
-import datetime, http.client, json, os, re, subprocess, threading, time
+import datetime
 from concurrent.futures import ThreadPoolExecutor
+from built_server import invited, run, signed_in
 
-PORT = int(os.environ["PORT"])
-PASSWORD = "a-long-password"
 NIGHTS = 366
 ROOMS_FISHED = 40
 TIPS_SENT = 5000
 TIPS_NEEDED = 1000  # a month of 33 rooms a day, with a tip in each
-
-
-class Client:
-    def __init__(self):
-        self.cookie, self.thread = "", threading.local()
-
-    def post(self, export, **arguments):
-        if not hasattr(self.thread, "line"):
-            self.thread.line = http.client.HTTPConnection("127.0.0.1", PORT, timeout=60)
-        headers = {"content-type": "application/json", "cookie": self.cookie}
-        self.thread.line.request("POST", f"/_calls/{export}", json.dumps(arguments), headers)
-        reply = self.thread.line.getresponse()
-        if cookies := reply.headers.get_all("set-cookie"):
-            self.cookie = "; ".join(cookie.split(";")[0] for cookie in cookies)
-        return reply.status, json.loads(reply.read() or "null")
-
-    def call(self, export, **arguments):
-        status, body = self.post(export, **arguments)
-        assert status in (200, 204), f"{export} got {status}: {body}"
-        return body
-
-
-def wait_for(what, find):
-    for _ in range(600):
-        if found := find():
-            return found
-        time.sleep(0.05)
-    raise AssertionError(f"{what} never came")
-
-
-def is_up():
-    try:
-        return Client().post("account/me")
-    except OSError:
-        return None
-
-
-def signed_in(name):
-    client = Client()
-    client.call("account/sign_in", email=f"{name}@example.com", password=PASSWORD)
-    client.id = client.call("account/me")["id"]
-    return client
-
-
-def mailed_codes():
-    with open("server.log") as log:
-        return re.findall(r'/reset#(\w+)"', log.read())
-
-
-def invited(admin, name):
-    earlier = len(mailed_codes())
-    admin.call("people/invite", name=name, email=f"{name}@example.com", role="cleaner")
-    code = wait_for("the invitation", lambda: mailed_codes()[earlier:])[0]
-    Client().call("reset/set_password", code=code, password=PASSWORD)
-    return signed_in(name)
 
 
 def at_once(send, count):
@@ -74,7 +18,6 @@ def at_once(send, count):
 
 
 def play():
-    wait_for("the server", is_up)
     admin = signed_in("admin")
     ana, bo, cy = (invited(admin, name) for name in ("ana", "bo", "cy"))
     checkout = datetime.date.today() - datetime.timedelta(14)
@@ -138,21 +81,4 @@ def play():
     assert [it["room"] for it in doubts if it["kind"] == "recorded_twice"] == ["101"], doubts[:3]
 
 
-settings = {
-    "DATA": "data",
-    "ADMIN_EMAIL": "admin@example.com",
-    "ADMIN_PASSWORD": PASSWORD,
-    "SMTP": "log",
-    "MAIL_FROM": "app@example.com",
-    "SITE_URL": os.environ["URL"],
-}
-
-with open("server.log", "w") as log:
-    server = subprocess.Popen(
-        [os.environ["PROGRAM"]], env=os.environ | settings, stdout=log, stderr=log
-    )
-    try:
-        play()
-    finally:
-        server.terminate()
-        server.wait()
+run(play)
