@@ -28,7 +28,7 @@ pub fn changes(db: State, viewer: Viewer, plan: Plan) -> List<TipChange> {
   var imported = copy db
 
   // allow(lost-edit): a preview saves nothing.
-  plan.carry_out(edit imported, "preview")
+  with_tips(db, plan).carry_out(edit imported, "preview")
   viewer.tips(db, db.unsettled_tip_ids())
     .map(found => TipChange {
       room: found.tip.room,
@@ -40,6 +40,16 @@ pub fn changes(db: State, viewer: Viewer, plan: Plan) -> List<TipChange> {
     })
     .filter(change => change.before != change.after)
     .sorted_by(change => (change.day, copy change.room, change.amount, copy change.finder.id))
+}
+
+// Only a stay that has a tip can make a difference, and most of a list's don't.
+fn with_tips(db: State, plan: Plan) -> Plan {
+  Plan {
+    ..plan,
+    added: plan.added.filter(stay => db.has_tip(stay)),
+    replaced: plan.replaced.filter(stay => db.has_tip(stay)),
+    removed: plan.removed.filter(stay => db.has_tip(stay)),
+  }
 }
 
 // The shares are put in order of name, since who cleaned last may change while they don't.

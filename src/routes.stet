@@ -26,6 +26,9 @@ pub fn config() -> http.Config {
   }
 }
 
+// A stay is indexed by each of its days, so 5,000 of the longest need more than the usual limits.
+const import_limits = http.Options { memory: 1 << 30, cpu: 60s, time_limit: 60s }
+
 // A file's add_routes serves its queries and mutations.
 pub fn add(edit router: backend.Router) {
   account.add_routes(edit router)
@@ -34,7 +37,7 @@ pub fn add(edit router: backend.Router) {
   closing.add_routes(edit router)
   handovers.add_routes(edit router)
   hotel.add_routes(edit router)
-  imports.add_routes(edit router)
+  router.with(import_limits, group => imports.add_routes(edit group))
   people.add_routes(edit router)
   reset.add_routes(edit router)
   rooms.add_routes(edit router)
