@@ -45,7 +45,7 @@ pub fn reasons(shown: Preview) -> List<(Int, Reason)> {
   shown.skipped.map(skipped => (skipped.number, skipped.reason))
 }
 
-fn faulty_lines() -> List<Text> {
+pub fn faulty_lines() -> List<Text> {
   [
     line("999", 1, 3),
     "101,2027-02-30,2027-03-03",

@@ -1,5 +1,6 @@
 // The stays that a supervisor enters.
 import calls { Edit, Seen }
+import fields
 import time { Date }
 import server/backend { Staff, Tx }
 import ../share/calendar { in_words }
@@ -8,6 +9,9 @@ import ./sharing { Stay }
 import ./state { State }
 
 pub data StayDetails { room: Text, check_in: Date, check_out: Date }
+
+pub StayDetails is fields.Fields
+
 pub data ShownStay { key id: Text, details: StayDetails, is_settled: Bool }
 
 pub fn StayDetails.new(stay: Stay) -> StayDetails {

@@ -8,6 +8,7 @@ import ../../src/board { Board, Morning, RoomWeek }
 import ../../src/stays { ShownStay, StayDetails }
 import ./amounts { written }
 import ./dates { WeekPicker, short_day, week_span }
+import ./import_dialog { ImportDialog }
 import ./layout { Shell }
 import ./stay_dialogs { EditStayDialog, NewStayDialog }
 
@@ -15,6 +16,7 @@ view BoardScreen(edit week: Date? = none) at "/stays" in Shell {
   live shown = await Server.board.week_of(@week)
   live room_names = @shown.rooms.map(row => row.room)
   var suggestion: StayDetails? = none
+  var is_importing = false
   var open_id: Text? = none
   live open_stay = @shown.rooms.flat_map(row => row.stays).first_where(stay => @open_id == stay.id)
 
@@ -28,6 +30,7 @@ view BoardScreen(edit week: Date? = none) at "/stays" in Shell {
     <WeekPicker week={@shown.week} today={@shown.today} on.pick={@week = value}/>
     if @room_names.first() is some(first_room) {
       first_day = if @shown.week == @shown.today.monday() { @shown.today } else { @shown.week }
+      <button on.click={@is_importing = true}><Icon name={icons.file_up}/>"Import a list"</button>
       <button class="primary" on.click={suggest(first_room, first_day)}>
         <Icon name={icons.plus}/>
         "Add a stay"
@@ -56,6 +59,9 @@ view BoardScreen(edit week: Date? = none) at "/stays" in Shell {
   }
   if @suggestion is some(suggestion) {
     <NewStayDialog suggestion={suggestion} rooms={@room_names} on.close={@suggestion = none}/>
+  }
+  if @is_importing {
+    <ImportDialog currency={@shown.currency} on.close={@is_importing = false}/>
   }
   if @open_stay is some(stay) {
     <EditStayDialog stay={stay} rooms={@room_names} on.close={@open_id = none}/>

@@ -1,0 +1,225 @@
+// Importing a list from the Stays screen.
+import test_tabs { BrowserTab, css }
+import server/scenarios { checkpoint, count_writes_containing, kill, start }
+import ../share/calendar
+import ./account { signed_in }
+import ./import_tips { extended_stay, tipped_mid_stay }
+import ./imports { charted, faulty_lines, line, list_of }
+import ./main { play }
+import ./rooms
+import ./sharing
+import ./stays { in_march }
+import ./team { Team, Worker, team_on }
+
+with scenarios, test_tabs
+
+const paste_field = "Paste the front desk's list"
+const order_field = "Dates with slashes or points"
+
+fn pasting(supervisor: Worker, text: Str) -> BrowserTab {
+  tab = supervisor.client.open_tab("/stays?week=2027-03-01")
+  tab.click("Import a list")
+  tab.paste(paste_field, text)
+  tab
+}
+
+fn previewing(supervisor: Worker, text: Str) -> BrowserTab {
+  tab = pasting(supervisor, text)
+  tab.click("Preview")
+  tab
+}
+
+fn choose_file(tab: BrowserTab, contents: [u8]) {
+  tab.add_file("stays.csv", "text/csv", contents)
+  tab.type(css("#import input[type=file]"), "stays.csv")
+}
+
+// New, replaced, removed, unchanged and skipped.
+fn counts(tab: BrowserTab) -> Text { tab.texts(css("#import .stats dd")).join(" ") }
+
+fn rows(tab: BrowserTab, table: Str) -> List<Text> {
+  cells = tab.texts(css("table[aria-label='{table}'] tbody tr > *"))
+  cells.chunks(3).map(row => row.join(" | "))
+}
+
+const first_list = """
+  Guest,Room,Arrival,Departure,Status
+  "Guest, First",101,2027-03-01,2027-03-04,Checked out
+  Second guest,101,2027-03-04 15:00,2027-03-06 11:00,In house
+  Third guest, loft ,2027-03-02,2027-03-03,
+  Fourth guest,LOFT,2027-03-02,2027-03-03,
+  Fifth guest,102,2027-03-01,2027-03-03,CANCELLED
+  """
+
+test "a pasted list is previewed and imported, and its guests' names aren't saved or logged" {
+  play(() => {
+    (sam, began) = (team_on(1).sam, checkpoint())
+    sam.client.send(Server.rooms.add("Loft"))
+    tab = previewing(sam, first_list)
+    expect counts(tab) == "3 0 0 0 0" and charted(sam).is_empty()
+    expect rows(tab, "New stays") == [
+      "101 | Mar 1, 2027 | Mar 4, 2027",
+      "101 | Mar 4, 2027 | Mar 6, 2027",
+      "LOFT | Mar 2, 2027 | Mar 3, 2027",
+    ]
+
+    tab.click("Import")
+    expect tab.is_visible("The list is imported.") and tab.count(css(".board .stay")) == 3
+    kill()
+    start([])
+    expect charted(sam) == [in_march("101", 1, 4), in_march("101", 4, 6), in_march("LOFT", 2, 3)]
+
+    again = previewing(sam, first_list)
+    expect counts(again) == "0 0 0 3 0" and again.is_visible("There's nothing to do.")
+    expect again.texts(css("#import footer button")).last() == "Close"
+    expect count_writes_containing("Second guest") == 0 and not began.was_logged("Second guest")
+  })
+}
+
+test "nor is a name that's in the column picked for the room" {
+  play(() => {
+    (sam, began) = (team_on(1).sam, checkpoint())
+    tab = previewing(sam, list_of([line("101", 1, 4), line("Second guest", 1, 4)]))
+    tab.click("Import")
+    expect charted(sam) == [in_march("101", 1, 4)]
+    expect count_writes_containing("Second guest") == 0 and not began.was_logged("Second guest")
+  })
+}
+
+test "the browser doesn't keep a pasted list, as it does other typing" {
+  play(() => {
+    tab = pasting(team_on(1).sam, first_list)
+    scenarios.wait(5s)
+    tab.hide()
+    on_device = [test_tabs.TabStorageArea.local, :session].flat_map(area => {
+      tab.stored_keys(area).filter_map(key => tab.stored(area, key))
+    })
+
+    expect not on_device.join(" ").contains("Second guest")
+  })
+}
+
+const german_file =
+  "\u{feff}Zimmer;Anreise;Abreise\r\n102;02.03.2027;03.03.2027\r\n103;13/03/2027;15/03/2027\r\n"
+
+test "a file's columns and the order of its dates are picked, and offered to the next supervisor" {
+  play(() => {
+    sam = team_on(1).sam
+    tab = pasting(sam, "")
+    choose_file(tab, german_file)
+    tab.click("Preview")
+    expect tab.is_visible("Pick the column that has the room.")
+    for (field, heading) in [("Room", "Zimmer"), ("Arrival", "Anreise"), ("Departure", "Abreise")] {
+      tab.type(field, heading)
+    }
+
+    tab.click("Preview")
+    expect tab.is_visible("Pick whether these dates have the day or the month first.")
+    tab.type(order_field, "month_first")
+    tab.click("Preview")
+    expect rows(tab, "New stays") == ["102 | Feb 3, 2027 | Mar 3, 2027"]
+    expect rows(tab, "Skipped lines") == ["3 | 103 | Its arrival can't be read as a date."]
+
+    tab.click("Back")
+    tab.type(order_field, "day_first")
+    tab.click("Preview")
+    expect counts(tab) == "2 0 0 0 0"
+    tab.click("Import")
+    expect tab.is_visible("Stay in 102 from Tue, Mar 2 to Wed, Mar 3")
+    tab.click("Next week")
+    expect tab.is_visible("Stay in 103 from Sat, Mar 13 to Mon, Mar 15")
+
+    office = signed_in("admin").open_tab("/stays")
+    office.click("Import a list")
+    choose_file(office, german_file)
+    expect office.texts(css("#import option:checked"))
+      == ["Zimmer", "Anreise", "Abreise", "Not picked", "Day first, as in 31/03/2027"]
+    office.click("Preview")
+    expect counts(office) == "0 0 0 2 0"
+  })
+}
+
+test "the preview gives each skipped line's number and reason" {
+  play(() => {
+    tab = previewing(team_on(1).sam, list_of(faulty_lines()))
+    expect counts(tab) == "2 0 0 0 5"
+    expect rows(tab, "Skipped lines") == [
+      "2 | 999 | The hotel has no such room.",
+      "3 | 101 | Its arrival can't be read as a date.",
+      "4 | 101 | It isn't 1 to 366 nights.",
+      "5 | 102 | It shares a night with another line in that room.",
+      "6 | 102 | It shares a night with another line in that room.",
+    ]
+  })
+}
+
+test "a list that can't be split, or a file that isn't text, can't be previewed" {
+  play(() => {
+    tab = pasting(team_on(1).sam, list_of([line("101", 1, 4), `"102,2027-03-01`]))
+    expect tab.is_visible("Line 3 can't be split into cells. Check its quotation marks.")
+    expect not tab.is_visible("Preview")
+    choose_file(tab, "PK\u{3}\u{4}\0\0")
+    expect tab.is_visible("That file couldn't be read as text. Save it as CSV first.")
+    tab.click("Paste instead")
+    tab.type(paste_field, list_of([]))
+    tab.click("Preview")
+    expect counts(tab) == "0 0 0 0 0"
+  })
+}
+
+test "a preview that's out of date imports nothing, and gives way to the new one" {
+  play(() => {
+    Team { sam, ana, cy, .. } = extended_stay()
+    tab = previewing(sam, list_of([line("101", 1, 6)]))
+    found = "Room 101 · Sat, Mar 6 €30.00 found by Bo | Bo €30.00 Week of Mar 1"
+    expect counts(tab) == "1 2 0 0 0"
+    expect rows(tab, "Replaced stays")
+      == ["101 | Mar 1, 2027 | Mar 4, 2027", "101 | Mar 4, 2027 | Mar 6, 2027"]
+    expect rows(tab, "Tips that would change") == ["{found} | Ana €15.00 Bo €15.00 Week of Mar 1"]
+
+    cy.cleans("101", [3])
+    tab.click("Import")
+    expect tab.has_text(css("#import [role=alert]"), "nothing was imported")
+    expect charted(sam).size == 3
+    expect rows(tab, "Tips that would change")
+      == ["{found} | Ana €12.86 Bo €12.86 Cy €4.28 Week of Mar 1"]
+
+    // Neither a tick elsewhere nor a lost reply is taken for another change.
+    cy.cleans("102", [3])
+    tab.set_network(:lost_reply(1), only: "imports/confirm")
+    tab.click("Import")
+    expect scenarios.becomes_true(10s, () => tab.is_visible("The list is imported."))
+    expect ana.due() == 12.86
+  })
+}
+
+test "the preview says that a removed stay's tip will wait, and fits a phone" {
+  play(() => {
+    tab = previewing(tipped_mid_stay().sam, list_of([line("101", 1, 5, status: "No show")]))
+    expect rows(tab, "Removed stays") == ["101 | Mar 1, 2027 | Mar 5, 2027"]
+    expect rows(tab, "Tips that would change")
+      == ["Room 101 · Wed, Mar 3 €12.00 found by Ana | Ana €4.80 Bo €7.20 Week of Mar 1 | Waits"]
+
+    tab.resize(360, 800)
+    expect tab.bounding_boxes(css("#import td")).all(cell => cell.x + cell.width < 360.0)
+  })
+}
+
+test "5,000 stays go in whole and are drawn a page at a time, and 5,001 are refused" {
+  set_time_limit(3m)
+  play(() => {
+    sam = team_on(1).sam
+    lines = List.filled_by(5_001, i => {
+      arrival = calendar.step(sharing.march(1), i / 4)
+      "{101 + i % 4},{arrival},{calendar.step(arrival, 1)}"
+    })
+
+    refused = pasting(sam, list_of(lines))
+    expect refused.is_visible("That list has more than 5,000 lines. Import a shorter one.")
+    expect not refused.is_visible("Preview")
+    tab = previewing(sam, list_of(lines[..5_000]))
+    expect counts(tab) == "5,000 0 0 0 0" and rows(tab, "New stays").size == 25
+    tab.click("Import")
+    expect imports.preview_of(sam, lines[..5_000]).unchanged == 5_000
+  })
+}
