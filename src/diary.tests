@@ -171,6 +171,89 @@ pub fn Diary.change_visit(edit self, was: Visit?, wanted: Visit?) -> Bool {
   true
 }
 
+// ## Importing
+
+pub data Entry { visit: Visit, is_cancelled: Bool }
+
+// A tip with its week and shares before and after, which are none while it waits.
+pub data Move { find: Find, before: (Int, List<Int?>)?, after: (Int, List<Int?>)? }
+
+// `skipped` has positions in the list.
+pub data Outcome {
+  added: List<Visit> = [],
+  replaced: List<Visit> = [],
+  removed: List<Visit> = [],
+  unchanged: List<Visit> = [],
+  skipped: List<Int> = [],
+  moves: List<Move> = [],
+}
+
+fn Visit.is_possible(self) -> Bool {
+  ["101", "102", "103", "104"].has(@room) and 1 <= @leaves - @arrives <= 366
+}
+
+fn Visit.shares_a_night_with(self, other: Visit) -> Bool {
+  for night in @arrives..@leaves {
+    if @room == other.room and other.arrives <= night < other.leaves { return true }
+  }
+
+  false
+}
+
+fn once_each(visits: [Visit]) -> List<Visit> {
+  Set.of(visits).keys().sorted_by(visit => (copy visit.room, visit.arrives))
+}
+
+fn Diary.judge(self, entries: [Entry]) -> Outcome {
+  stays = entries.filter(it => not it.is_cancelled and it.visit.is_possible()).map(it => it.visit)
+  var outcome = Outcome {}
+  for at, entry in entries {
+    visit = entry.visit
+    in_the_way = @visits.filter(saved => saved.shares_a_night_with(visit))
+    is_locked = in_the_way.any(saved => @is_settled(saved))
+    if not visit.is_possible() {
+      outcome.skipped.push(at)
+    } else if entry.is_cancelled {
+      if stays.has(visit) or not @visits.has(visit) { continue }
+      if is_locked { outcome.skipped.push(at) } else { outcome.removed.push(visit) }
+    } else if stays.any(other => other != visit and other.shares_a_night_with(visit)) {
+      outcome.skipped.push(at)
+    } else if @visits.has(visit) {
+      outcome.unchanged.push(visit)
+    } else if is_locked {
+      outcome.skipped.push(at)
+    } else {
+      outcome.added.push(visit)
+      outcome.replaced += in_the_way
+    }
+  }
+
+  Outcome {
+    added: once_each(outcome.added),
+    replaced: once_each(outcome.replaced.filter(visit => not outcome.removed.has(visit))),
+    removed: once_each(outcome.removed),
+    unchanged: once_each(outcome.unchanged),
+    skipped: outcome.skipped,
+  }
+}
+
+// Returns the diary as it would be if the supervisor typed each change, and what that would do.
+pub fn Diary.with_list(self, entries: [Entry]) -> (Diary, Outcome) {
+  var after = copy self, outcome = @judge(entries)
+  for visit in outcome.replaced + outcome.removed { expect after.change_visit(visit, none) }
+  for visit in outcome.added { expect after.change_visit(none, visit) }
+  outcome.moves = @finds
+    .map(find => Move {
+      find,
+      before: @split(find).map(it => (it.week, it.cents)),
+      after: after.split(find).map(it => (it.week, it.cents)),
+    })
+    .filter(move => move.before != move.after)
+    .sorted_by(move => (move.find.day, copy move.find.room, move.find.cents, move.find.person))
+
+  (after, outcome)
+}
+
 // ## Weeks and cash
 
 pub fn Diary.close(edit self, week: Int) -> Bool {

@@ -7,8 +7,10 @@ import server/scenarios { wait }
 import ../share/money { Money, TipAmount }
 import ./closing { closing_call }
 import ./corrections { Notice }
-import ./diary { Diary, Find, Job, Visit, monday_of, team_size }
+import ./diary { Diary, Entry, Find, Job, Move, Outcome, Visit, monday_of, team_size }
 import ./handovers { Cash }
+import ./import_tips { Division }
+import ./imports { Preview, importing, line, preview_of }
 import ./main { play }
 import ./sharing { march }
 import ./sheet
@@ -363,6 +365,108 @@ test "the server's cash is what a plain model's is, however often the weeks are 
       }
 
       check_weeks(diary, people, rng.below(team_size))
+    }
+  })
+}
+
+// ## Importing
+
+// It's often a saved stay, or a line that's there already, or one of those with other dates.
+fn any_entry(diary: Diary, edit rng: random.Rng, earlier: [Entry]) -> Entry {
+  arrives = any_day(diary, edit rng)
+  fresh = Visit { room: any_room(edit rng), arrives, leaves: arrives + 1 + rng.below(5) }
+  var visit = match rng.below(8) {
+    0..=3 => rng.choice(diary.visits) else fresh
+    4 => rng.choice(earlier)?.visit else fresh
+    else => fresh
+  }
+
+  if rng.below(3) == 0 {
+    visit.leaves = (visit.leaves + rng.between(-2, 3)).clamp(1, 28)
+  }
+
+  if rng.below(20) == 0 { visit.room = "999" }
+  Entry { visit, is_cancelled: rng.below(4) == 0 }
+}
+
+fn as_lines(entries: [Entry]) -> List<Text> {
+  entries.map(entry => {
+    Visit { room, arrives, leaves } = entry.visit
+    line(room, arrives, leaves, status: if entry.is_cancelled { "Cancelled" } else { "In house" })
+  })
+}
+
+fn as_split(division: Division?, people: [Worker]) -> (Int, List<Int?>)? {
+  Division { week, parts } = try division
+  (week.day, people.map(worker => parts.first_where(it => it.person.id == worker.id)?.amount.units))
+}
+
+fn check_preview(shown: Preview, expected: Outcome, people: [Worker]) {
+  expect shown.added == expected.added.map(details_of)
+  expect shown.replaced == expected.replaced.map(details_of)
+  expect shown.removed == expected.removed.map(details_of)
+  expect shown.unchanged == expected.unchanged.size
+  expect shown.skipped.map(it => it.number - 2) == expected.skipped
+  expect expected.moves == shown.tips.map(tip => Move {
+    find: Find {
+      room: tip.room,
+      day: tip.day.day,
+      person: names.find(tip.finder.name) else panic("they're on the team"),
+      cents: tip.amount.units,
+    },
+    before: as_split(tip.before, people),
+    after: as_split(tip.after, people),
+  })
+}
+
+fn all_stays(sam: Worker) -> Set<ShownStay> {
+  Set.of(weeks.flat_map(week => stays_shown(sam.client, week)))
+}
+
+// The team goes on working between the preview and the confirmation.
+fn import_a_list(edit diary: Diary, edit rng: random.Rng, people: [Worker]) {
+  var entries = List<Entry>()
+  for _ in 0..=rng.below(6) { entries.push(any_entry(diary, edit rng, entries)) }
+  (sam, lines) = (people[0], as_lines(entries))
+  shown = preview_of(sam, lines)
+  check_preview(shown, diary.with_list(entries).1, people)
+
+  var shuffled = copy lines
+  rng.shuffle(edit shuffled)
+  reordered = preview_of(sam, shuffled)
+  expect Preview { ..reordered, skipped: shown.skipped } == shown
+  expect reordered.skipped.map(it => (shuffled[it.number - 2], it.reason.name)).sorted()
+    == shown.skipped.map(it => (lines[it.number - 2], it.reason.name)).sorted()
+
+  call = importing(sam, lines)
+  for _ in 0..rng.below(5) { take_step(edit diary, edit rng, people) }
+  (imported, outcome) = diary.with_list(entries)
+  latest = preview_of(sam, lines)
+  check_preview(latest, outcome, people)
+  expect is_accepted(sam, call) == (latest == shown)
+  if latest == shown { diary = imported }
+  saved = all_stays(sam)
+  expect Set.of(saved.map(stay => stay.details)) == Set.of(diary.visits.map(details_of))
+
+  if latest == shown {
+    sam.client.send(importing(sam, shuffled))
+    expect all_stays(sam) == saved
+  }
+}
+
+test "an import shows and does just what typing its stays into a plain model would" with scenarios {
+  set_time_limit(5m)
+  seed = each(0..32)
+  play(() => {
+    team = team_on(1)
+    people = [team.sam, team.ana, team.bo, team.cy]
+    var diary = Diary {}, rng = random.new(seed)
+    for today in 1..=22 {
+      diary.today = today
+      for _ in 0..6 { take_step(edit diary, edit rng, people) }
+      import_a_list(edit diary, edit rng, people)
+      if today % 3 == 1 { check_weeks(diary, people, today % team_size) }
+      wait(24h)
     }
   })
 }
