@@ -1,5 +1,7 @@
 // What the lines of the front desk's list would do to the saved stays. Each line is judged against
 // the whole list and the stays as they were, and never against what another line has done.
+part import_rules
+
 import time
 import unicode
 import ../share/list_picks { Line }
@@ -30,22 +32,53 @@ pub data Plan {
 }
 
 pub fn Plan.new(db: State, lines: [Line]) -> Plan {
-  rooms = Map.of(db.rooms.all().keys(), name => (spelling.key_of(name), name))
-  readings = lines.map(line => Reading(db, rooms, line))
-  listed = Set.of(readings.filter_map(reading => reading.as_stay()))
+  claim if db.has_stays_apart() {
+    result.follows_the_rules(db, read_all(db.rooms.all().keys(), lines))
+  }
+
+  claim if db.has_stays_apart() { result.fits(db) }
+
+  plan_for(db, read_all(db.rooms.all().keys(), lines), lines.map(line => line.number))
+}
+
+fn plan_for(db: State, readings: [Reading], numbers: [Int]) -> Plan {
+  claim if db.has_stays_apart() { result.follows_the_rules(db, readings) }
+  claim result.added.all_distinct(stay => stay)
+
+  listed = stays_among(readings)
   clashes = clashing(listed)
 
   var added = Set<Stay>(), in_the_way = Set<Stay>(), removed = Set<Stay>()
   var unchanged = Set<Stay>(), skipped = List<Skipped>()
   for at, reading in readings {
+    invariant every stay: Stay {
+      if db.has_stays_apart() {
+        added.has(stay) == (readings[..at].has(:stay(stay)) and is_new(db, readings, stay))
+      }
+    }
+
+    invariant every stay: Stay {
+      if db.has_stays_apart() {
+        removed.has(stay)
+          == (readings[..at].has(:cancellation(stay)) and is_removed(db, readings, stay))
+      }
+    }
+
+    invariant every stay: Stay {
+      if db.has_stays_apart() {
+        in_the_way.has(stay)
+          == (db.has_stay(stay) and (any other in added { other.overlaps(stay) }))
+      }
+    }
+
     match Effect(db, reading, listed, clashes) {
       :adds(stay, others) => {
         _ = added.add(stay)
-        for other in others { _ = in_the_way.add(other) }
+        in_the_way.add_all(others)
       }
       :removes(stay) => _ = removed.add(stay)
       :keeps(stay) => _ = unchanged.add(stay)
-      :skips(reason) => skipped.push(Skipped { number: lines[at].number, reason })
+      :skips(reason) => skipped.push(Skipped { number: numbers[at], reason })
       :nothing => {}
     }
   }
@@ -61,14 +94,65 @@ pub fn Plan.new(db: State, lines: [Line]) -> Plan {
 
 // Each new stay's id is `id_prefix` and a number.
 pub fn Plan.carry_out(self, edit db: State, id_prefix: Str) {
-  for stay in @replaced + @removed {
-    for id in db.ids_of_stays_on(stay.room, stay.check_out) { db.stays.remove(id) }
+  claim if (old db).has_stays_apart() { @leads(old db, db) }
+  claim if (old db).has_stays_apart() and @fits(old db) { db.has_stays_apart() }
+  claim identical(db, State { ..old db, stays: db.stays })
+
+  remove_stays(edit db, @replaced + @removed)
+  add_stays(edit db, @added, id_prefix)
+}
+
+fn remove_stays(edit db: State, stays: [Stay]) {
+  claim every id: Text {
+    db.stays.row(id)
+      == if (old db).stays.row(id) is some(saved) and not stays.has(saved) {
+        some(saved)
+      } else {
+        none
+      }
   }
 
-  for at, stay in @added { db.stays.insert("{id_prefix}-{at}", stay) }
+  claim identical(db, State { ..old db, stays: db.stays })
+
+  for at, stay in stays {
+    invariant every id: Text {
+      db.stays.row(id)
+        == if (old db).stays.row(id) is some(saved) and not stays[..at].has(saved) {
+          some(saved)
+        } else {
+          none
+        }
+    }
+
+    for id in db.ids_of_stays_on(stay.room, stay.check_out) {
+      if db.stays.get(id) == stay { db.stays.remove(id) }
+    }
+  }
+}
+
+fn add_stays(edit db: State, stays: [Stay], id_prefix: Str) {
+  claim every stay: Stay {
+    db.has_stay(stay) == ((old db).has_stay(stay) or stays.has(stay))
+  }
+
+  claim if (old db).has_stays_apart() and have_room(old db, stays) { db.has_stays_apart() }
+  claim identical(db, State { ..old db, stays: db.stays })
+
+  for at, stay in stays {
+    invariant every other: Stay {
+      db.has_stay(other) == ((old db).has_stay(other) or stays[..at].has(other))
+    }
+
+    invariant if (old db).has_stays_apart() and have_room(old db, stays) { db.has_stays_apart() }
+
+    db.stays.insert("{id_prefix}-{at}", stay)
+  }
 }
 
 fn in_order(stays: Set<Stay>) -> List<Stay> {
+  claim every stay: Stay { result.has(stay) == stays.has(stay) }
+  claim result.all_distinct(stay => stay)
+
   stays.keys().sorted_by(stay => (room_names.sort_key(stay.room), stay.check_in))
 }
 
@@ -76,11 +160,15 @@ fn in_order(stays: Set<Stay>) -> List<Stay> {
 
 type Reading = stay(Stay) | cancellation(Stay) | unusable(Reason)
 
-// `rooms` has each room's name under the key of its spelling.
-fn Reading.new(db: State, rooms: Map<Text, Text>, line: Line) -> Reading {
+fn read_all(rooms: [Text], lines: [Line]) -> List<Reading> {
+  (names, by_spelling) = (Set.of(rooms), Map.of(rooms, name => (spelling.key_of(name), name)))
+  lines.map(line => Reading(names, by_spelling, line))
+}
+
+fn Reading.new(names: Set<Text>, by_spelling: Map<Text, Text>, line: Line) -> Reading {
   // An early release let two rooms read alike, so an exact name comes first.
   name = unicode.upper(line.room)
-  room = (if db.rooms.has(name) { some(name) } else { rooms.get(spelling.key_of(name)) })
+  room = (if names.has(name) { some(name) } else { by_spelling.get(spelling.key_of(name)) })
     else return :unusable(:unknown_room)
 
   check_in = line.arrival else return :unusable(:unreadable_arrival)
@@ -93,20 +181,46 @@ fn Reading.new(db: State, rooms: Map<Text, Text>, line: Line) -> Reading {
   if line.is_cancelled { :cancellation(stay) } else { :stay(stay) }
 }
 
-fn Reading.as_stay(self) -> Stay? {
-  if self is :stay(stay) { stay } else { none }
+fn stays_among(readings: [Reading]) -> Set<Stay> {
+  claim every stay: Stay { result.has(stay) == readings.has(:stay(stay)) }
+
+  var listed = Set<Stay>()
+  for reading in readings {
+    if reading is :stay(stay) { _ = listed.add(stay) }
+  }
+
+  listed
 }
 
 // ## One line among the others
 
 type Effect =
-  | adds(Stay, in_the_way: List<Stay>)
+  | adds(Stay, in_the_way: Set<Stay>)
   | removes(Stay)
   | keeps(Stay)
   | skips(Reason)
   | nothing
 
 fn Effect.new(db: State, reading: Reading, listed: Set<Stay>, clashes: Set<Stay>) -> Effect {
+  claim if result is :adds(stay, others) {
+    reading == :stay(stay)
+      and (every other: Stay {
+        if db.has_stays_apart() {
+          others.has(other) == (db.has_stay(other) and stay.overlaps(other))
+        }
+      })
+  }
+
+  claim if result is :removes(stay) { reading == :cancellation(stay) }
+  claim if db.has_stays_apart() and reading is :stay(stay) {
+    (result is :adds(_, _)) == (not clashes.has(stay) and may_add(db, stay))
+  }
+
+  claim if db.has_stays_apart() and reading is :cancellation(stay) {
+    (result is :removes(_))
+      == (not listed.has(stay) and db.has_stay(stay) and not db.has_settled_tip(stay))
+  }
+
   match reading {
     :unusable(reason) => :skips(reason)
     :cancellation(stay) => {
@@ -116,7 +230,7 @@ fn Effect.new(db: State, reading: Reading, listed: Set<Stay>, clashes: Set<Stay>
     :stay(stay) => {
       if clashes.has(stay) { return :skips(:clashes) }
       if db.stay_on(stay.room, stay.check_out) == stay { return :keeps(stay) }
-      others = db.stays_overlapping(stay).values()
+      others = db.stays_overlapping(stay)
       if others.any(other => db.has_settled_tip(other)) { return :skips(:replaces_settled) }
       :adds(stay, others)
     }
@@ -125,9 +239,30 @@ fn Effect.new(db: State, reading: Reading, listed: Set<Stay>, clashes: Set<Stay>
 
 // Returns those of these stays that share a night with another of them.
 fn clashing(stays: Set<Stay>) -> Set<Stay> {
+  claim every stay: Stay {
+    result.has(stay)
+      == (stays.has(stay) and (any other in stays { other != stay and stay.overlaps(other) }))
+  }
+
   // Whoever arrives while a room is taken clashes with the guest who leaves it last.
   var found = Set<Stay>(), last_to_leave = Map<Text, Stay>()
-  for stay in stays.keys().sorted_by(stay => stay.check_in) {
+  arrivals = stays.keys().sorted_by(stay => stay.check_in)
+  for at, stay in arrivals {
+    invariant every room, last in last_to_leave { last.room == room and arrivals[..at].has(last) }
+    invariant every done in arrivals[..at] {
+      last_to_leave.get(done.room) is some(last) and done.check_out <= last.check_out
+    }
+
+    invariant every one in found {
+      stays.has(one) and (any other in stays { other != one and one.overlaps(other) })
+    }
+
+    invariant every one in arrivals[..at] {
+      every other in arrivals[..at] {
+        if other != one and one.overlaps(other) { found.has(one) }
+      }
+    }
+
     if last_to_leave.get(stay.room) is some(earlier) and stay.check_in < earlier.check_out {
       _ = found.add(earlier)
       _ = found.add(stay)

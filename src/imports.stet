@@ -8,6 +8,7 @@ import ../share/list_picks { LastPicks, Lines }
 import ./access { Viewer }
 import ./import_plan { Plan, Skipped }
 import ./import_tips { TipChange }
+import ./sharing { Stay }
 import ./state { State }
 import ./stays { StayDetails }
 
@@ -56,6 +57,18 @@ export mutation confirm(
   picks: LastPicks,
   seen: Seen<Text>,
 ) {
+  claim if succeeds { seen.value == preview(staff, old db, lines).fingerprint }
+  claim if succeeds and (old db).has_stays_apart() { Plan(old db, lines).leads(old db, db) }
+  claim if fails { identical(db, old db) }
+
+  // No tip, cleaning, room, closing or cash changes, and no settled stay goes.
+  claim identical(db, State { ..old db, stays: db.stays, last_picks: db.last_picks })
+  claim every stay: Stay {
+    if (old db).has_stays_apart() and (old db).has_stay(stay) and (old db).has_settled_tip(stay) {
+      db.has_stay(stay)
+    }
+  }
+
   plan = Plan(db, lines)
   seen.check_unchanged(
     Preview(db, access.supervisor(staff), plan).fingerprint(),

@@ -136,16 +136,14 @@ pub fn State.stay_in_the_way(self, id: Str, stay: Stay) -> Stay? {
   none
 }
 
-// Returns the stays that share a night with this one, by their ids.
-pub fn State.stays_overlapping(self, stay: Stay) -> Map<Text, Stay> {
-  var found = Map<Text, Stay>()
-  for day in stay.days() {
-    for id in @ids_of_stays_on(stay.room, day) {
-      found[id] = @stays.get(id) else panic("an index only has saved rows")
-    }
+// Returns the saved stays that share a night with this one.
+pub fn State.stays_overlapping(self, stay: Stay) -> Set<Stay> {
+  claim every other in result { @has_stay(other) and stay.overlaps(other) }
+  claim every other: Stay {
+    if @has_stays_apart() and @has_stay(other) and stay.overlaps(other) { result.has(other) }
   }
 
-  found
+  Set.of(stay.days().filter_map(day => @stay_on(stay.room, day)))
 }
 
 pub fn State.ids_of_stays_on(self, room: Str, day: Date) -> List<Text> {

@@ -1,5 +1,5 @@
 // The dialog in which a supervisor gives the front desk's list, picks its columns and imports it.
-import calls
+import calls { Seen }
 import icons { Icon }
 import uploads
 import widgets/dialog
@@ -31,12 +31,10 @@ pub view ImportDialog(currency: Currency, on.close) {
     @review = Review { request, proposal, is_renewed }
   }
 
-  fn confirm(agreed: Review) {
-    Request { lines, picks } = agreed.request
-    seen = calls.Seen.of(agreed.proposal.fingerprint)
-    await Server.imports.confirm(lines, picks, seen) catch error {
+  fn confirm(request: Request, seen: Seen<Text>) {
+    await Server.imports.confirm(request.lines, request.picks, seen) catch error {
       if error.code != "changed_elsewhere" { fail error }
-      await preview(agreed.request, true)
+      await preview(request, true)
       return
     }
 
@@ -68,7 +66,7 @@ pub view ImportDialog(currency: Currency, on.close) {
         review={review}
         currency={currency}
         on.back={@review = none}
-        on.confirm={await confirm(review)}
+        on.confirm={await confirm(review.request, value)}
         on.close={on.close()}
       />
     }
@@ -84,7 +82,8 @@ fn read(given: Text?) -> Reading {
 
 fn refusal_text(refusal: Refusal) -> Text {
   match refusal {
-    :too_few_columns => "The first line needs at least three headings, with commas, semicolons or tabs between them."
+    :too_few_columns =>
+      "The first line needs at least three headings, with commas, semicolons or tabs between them."
     :too_long => "That list has more than {max_lines.with_commas()} lines. Import a shorter one."
     :broken_at(line) => "Line {line} can't be split into cells. Check its quotation marks."
   }
@@ -159,7 +158,11 @@ view PicksForm(list: StayList, offered: Picks, on.preview: Request, on.cancel) {
       <ColumnPicker label="Room" headings={list.headings} position={edit @picks.room}/>
       <ColumnPicker label="Arrival" headings={list.headings} position={edit @picks.arrival}/>
       <ColumnPicker label="Departure" headings={list.headings} position={edit @picks.departure}/>
-      <ColumnPicker label="Status (optional)" headings={list.headings} position={edit @picks.status}/>
+      <ColumnPicker
+        label="Status (optional)"
+        headings={list.headings}
+        position={edit @picks.status}
+      />
     </div>
     <label>
       "Dates with slashes or points"
@@ -168,7 +171,9 @@ view PicksForm(list: StayList, offered: Picks, on.preview: Request, on.cancel) {
         for order in DateOrder.all { <option value={order.name}>{order.label}</option> }
       </select>
     </label>
-    if @missing is some(unpicked) { <p class="alert danger" role="alert">{unpicked_text(unpicked)}</p> }
+    if @missing is some(unpicked) {
+      <p class="alert danger" role="alert">{unpicked_text(unpicked)}</p>
+    }
     <footer>
       <button type="button" on.click={on.cancel()}>"Cancel"</button>
       <button class="primary">"Preview"</button>
@@ -182,13 +187,17 @@ view ColumnPicker(label: Str, headings: List<Text>, edit position: Int?) {
     <select value={edit @position}>
       <option value="">"Not picked"</option>
       for at, heading in headings key at {
-        <option value="{at}">{if heading.is_empty() { "Column {at + 1}" } else { heading }}</option>
+        <option value="{at}">
+          {if heading.is_empty() { "Column {at + 1}" } else { heading }}
+        </option>
       }
     </select>
   </label>
 }
 
-view ReviewStep(review: Review, currency: Currency, on.back, on.confirm, on.close) {
+view ReviewStep(review: Review, currency: Currency, on.back, on.confirm: Seen<Text>, on.close) {
+  live decision = calls.deciding_on(review.proposal.fingerprint)
+
   <div class="stack">
     // This brings a new preview's top into view, and takes the focus off its Import button.
     <h2 tabindex="-1" autofocus>"What this list would do"</h2>
@@ -201,7 +210,7 @@ view ReviewStep(review: Review, currency: Currency, on.back, on.confirm, on.clos
     <footer>
       <button on.click={on.back()}>"Back"</button>
       if changes_a_stay(review.proposal.shown) {
-        <button class="primary" on.click={await on.confirm()}>"Import"</button>
+        <button class="primary" on.click={await on.confirm(@decision.seen)}>"Import"</button>
       } else {
         <button on.click={on.close()}>"Close"</button>
       }

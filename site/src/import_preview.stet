@@ -1,8 +1,8 @@
 // What an import would do. The lists are in pages, since each may have thousands of rows.
-import extra/data_table
 import fields
 import locale
 import time { Date }
+import extra/data_table
 import ../../share/list_picks { Line }
 import ../../share/money { Currency }
 import ../../src/import_plan { Reason, Skipped }
@@ -33,7 +33,9 @@ pub view PreviewDetails(shown: Preview, lines: List<Line>, currency: Currency) {
   if not shown.added.is_empty() { <Stays title="New stays" stays={shown.added}/> }
 }
 
-view Count(label: Str, count: Int) {<div><dt>{label}</dt><dd>{count.with_commas()}</dd></div>}
+view Count(label: Str, count: Int) {
+  <div><dt>{label}</dt><dd>{count.with_commas()}</dd></div>
+}
 
 view Stays(title: Str, stays: List<StayDetails>) {
   live columns = [
@@ -92,7 +94,9 @@ view SkippedLines(skipped: List<Skipped>, lines: List<Line>) {
 
   <h3>"Skipped lines"</h3>
   <data_table.Table table={@table} label="Skipped lines" cards={false}/>
-  if @table.page_count > 1 { <data_table.Footer table={@table} label="Pages of skipped lines"/> }
+  if @table.page_count > 1 {
+    <data_table.Footer table={@table} label="Pages of skipped lines"/>
+  }
 }
 
 data TipRow { position: Int, day: Date }
