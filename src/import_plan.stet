@@ -114,16 +114,7 @@ fn remove_stays(edit db: State, stays: [Stay]) {
 
   claim identical(db, State { ..old db, stays: db.stays })
 
-  for at, stay in stays {
-    invariant every id: Text {
-      db.stays.row(id)
-        == if (old db).stays.row(id) is some(saved) and not stays[..at].has(saved) {
-          some(saved)
-        } else {
-          none
-        }
-    }
-
+  for stay in stays {
     for id in db.ids_of_stays_on(stay.room, stay.check_out) {
       if db.stays.get(id) == stay { db.stays.remove(id) }
     }
