@@ -68,7 +68,7 @@ Who may see and do what
 
 Reading a list of stays
 - A list has a line of headings and up to 5,000 more, not counting blank ones. A longer one, or one that can't be split into cells, is refused whole.
-- Its separator is the first of tab, semicolon and comma that gives at least three headings. A line whose cells are all empty is blank, and a cell that's left off a line's end is empty.
+- Its separator is a tab if that gives at least three headings, and otherwise whichever of semicolon and comma gives more. A line whose cells are all empty is blank, and a cell that's left off a line's end is empty.
 - Lines are numbered as a spreadsheet's rows are, but with the headings as line 1. So a blank line has a number, and a line break inside quotes doesn't.
 - A file is read as UTF-8, as UTF-16 if it begins with that mark, and otherwise as Latin-1.
 - The last import's columns are picked for a list that has their headings, and otherwise those headed room, arrival, departure and status, in any capitals. A status column stays unpicked only if the last import had one and left it out.

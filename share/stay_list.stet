@@ -4,6 +4,7 @@ import csv
 import unicode
 
 pub const max_lines = 5_000
+const min_columns = 3  // the room, the arrival and the departure
 
 pub data StayList { headings: List<Text>, rows: List<Row> }
 
@@ -27,24 +28,30 @@ pub fn text_of_file(bytes: [u8]) -> Text? {
   if text.has('\0') { none } else { text }
 }
 
-// A heading is likelier to have a comma in it than a semicolon or a tab.
-const separators: [csv.Separator] = ['\t', ';', ',']
-
 const leniency = csv.Leniency { quotes: :allow_bare, trim_around_quotes: true }
 
-// Only the headings decide the separator, so that the order of the other lines can't.
 pub fn split(text: Str) -> StayList fails Refusal {
   unmarked = text.strip_prefix("\u{feff}") else text
-  for separator in separators {
-    strict = csv.repair(unmarked, separator, leniency)
-    var reader = csv.reader(strict, separator)
-    headings = (next_cells(edit reader) catch _ { continue }) else continue
-    if headings.size >= 3 {
-      return StayList { headings, rows: rows_after_headings(edit reader) }
-    }
-  }
+  separator = separator_of(unmarked)
+  strict = csv.repair(unmarked, separator, leniency)
+  var reader = csv.reader(strict, separator)
+  headings = (next_cells(edit reader) catch _ { fail Refusal.broken_at(1) }) else []
+  if headings.size < min_columns { fail Refusal.too_few_columns }
+  StayList { headings, rows: rows_after_headings(edit reader) }
+}
 
-  fail Refusal.too_few_columns
+// Only the headings decide, so that the order of the other lines can't. A heading may have a comma
+// or a semicolon in it, but hardly a tab.
+fn separator_of(text: Str) -> csv.Separator {
+  if count_headings(text, '\t') >= min_columns { return '\t' }
+  if count_headings(text, ';') >= count_headings(text, ',') { ';' } else { ',' }
+}
+
+// It's zero if they can't be split at this separator.
+fn count_headings(text: Str, separator: csv.Separator) -> Int {
+  strict = csv.repair(text, separator, leniency)
+  var reader = csv.reader(strict, separator)
+  (next_cells(edit reader) catch _ { return 0 })?.size else 0
 }
 
 fn rows_after_headings(edit reader: csv.Reader) -> List<Row> fails Refusal {

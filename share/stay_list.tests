@@ -16,7 +16,16 @@ test "cells are split at commas, semicolons or tabs, however the lines end" {
   expect list.rows[1].cell(3) == ""
 }
 
-expect split("Last, first, title, party;Room;In;Out\nLi, Jo;1;2;3").headings.size == 4
+test "a heading may have another separator in it" {
+  first_line = each(
+    "Last, first, title, party;Room;In;Out",
+    "Guest; party; notes,Room,In,Out",
+    "Last, first, title; party, notes, more\tRoom\tIn\tOut",
+  )
+
+  expect split(first_line).headings[1..].join(" ") == "Room In Out"
+}
+
 expect numbered(split("a\tb\tc\n\t\"x\"\t\n\t\t\"y\"")) == ["2: |x|", "3: ||y"]
 
 test "blank lines are passed over, and lines are numbered from the headings" {
@@ -27,10 +36,11 @@ test "blank lines are passed over, and lines are numbered from the headings" {
 
 test "a list that can't be split into cells is refused whole" {
   expect split("\na,b,c\n1,2,3\n\"4,5,6\n7,8,9") fails Refusal.broken_at(3)
+  expect split("\"a,b,c") fails Refusal.broken_at(1)
   expect split("a,b,c\n\"1\"2,3,4") fails Refusal.broken_at(2)
   expect split("a,b,c\n\"two\nlines\",2,3\n\n\"4,5,6") fails Refusal.broken_at(4)
   expect split(
-    each("", " \n", "Room Arrival Departure", "a|b|c", "a,b\n1,2,3", "\"a,b,c")
+    each("", " \n", "Room Arrival Departure", "a|b|c", "a,b\n1,2,3")
   ) fails Refusal.too_few_columns
 }
 
@@ -40,7 +50,7 @@ test "a list has up to 5,000 lines, not counting blank ones" {
 }
 
 test "whatever a spreadsheet saves reads back" (rows: List<(Text, Text, Text)>) {
-  var writer = csv.Writer.for_programs(each(separators))
+  var writer = csv.Writer.for_programs(each(',', ';', '\t'))
   writer.write_row(["a", "b", "c", "d"])
   for (a, b, c) in rows { writer.write_row([a, b, c, "101"]) }
   expect split(writer.take_text()).rows.map(row => row.cells.join("|"))
