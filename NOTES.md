@@ -3,8 +3,8 @@
 ## Open questions
 Each says what the app does today.
 
-1. **A saved stay that one line cancels and another replaces** is counted once, as removed. Should it count as replaced?
-2. **A line with more cells than there are headings** is read by position, and the extra cells are ignored. An unquoted comma in a guest's name can cause that, and would move the cells after it. Should such a line be skipped?
+1. **An undo that meets a settled stay, or one that's in the way,** does the rest and lists what it can't do, since those rules outrank it. That uses it up, so what's left has to be put right by hand. Should it be refused until the week is reopened or the way is cleared?
+2. **An imported stay that's changed by hand and then changed back** counts as changed, so an undo leaves it. Should it go?
 
 ## Rules that must always hold
 Sharing
@@ -29,13 +29,15 @@ Settling
 Importing
 - An import does exactly what its preview showed, or nothing at all. A preview saves nothing.
 - The order of a list's lines makes no difference, and importing it a second time changes nothing.
-- An import never changes a settled tip, its stay or a closed week's figures. It adds no room, and adds or removes no cleaning or tip.
+- An undo of an import does exactly what it showed, or nothing at all.
+- Undoing straight after an import leaves every stay and share as it was before it.
+- Neither an import nor its undo ever changes a settled tip, its stay or a closed week's figures. They add no room, and add or remove no cleaning or tip.
 - Nothing in a list's other columns is ever saved or logged, on the server or on the device.
 
 Who may see and do what
 - Someone who isn't signed in sees nothing, and nobody gets an account without an invitation.
 - A **cleaner** records their own cleanings and tips, and can't alter anyone else's. They see the rooms, which of them have a guest, and who cleaned each. They see only the tips that they found or share in, with everyone's shares of those, and only their own balance.
-- A **supervisor** can do what a cleaner does, sees everything, and may correct anyone's cleanings and tips. Only they see late ticks, take-backs and removed tips, keep the rooms and the stays, preview and import lists, close and reopen weeks, mark cash as handed over, and invite cleaners.
+- A **supervisor** can do what a cleaner does, sees everything, and may correct anyone's cleanings and tips. Only they see late ticks, take-backs and removed tips, keep the rooms and the stays, preview and import lists, see and undo the last import, close and reopen weeks, mark cash as handed over, and invite cleaners.
 - Nobody's cleanings or tips are changed by someone else without a note to them, which says what was changed and by whom, and can't be erased.
 - An **admin** is a supervisor who also gives roles, and sets the hotel's name, currency and time zone.
 
@@ -54,7 +56,7 @@ Who may see and do what
 - A stay lasts from 1 to 366 nights. Guests' names aren't kept.
 - A week can be closed once its Sunday is over, and after any earlier week that has tips. Only the latest closed week can be reopened, and its cash stays ticked off.
 - Ticking off covers exactly what's left, which may go either way, and reminders of other weeks go by what's left. Someone who was paid and no longer has a share stays on the sheet, and hands it back.
-- Undo takes back that person's latest handover for the week. They get a note of how much and by whom, even if they undid it themselves.
+- Undoing cash takes back that person's latest handover for the week. They get a note of how much and by whom, even if they undid it themselves.
 - A tick or a take-back is *late* if people make it for themselves after its day is over. Ticks that were saved before the app kept track count as on time.
 - A tick that's put back no longer counts as taken back late, whether its cleaner or a supervisor puts it back.
 - A tip's sheet points out each late tick that stands in its stay. Each week's sheet says how many ticks for its days each person took back late and hasn't put back, with or without a tip. Both stay once the week is closed, and neither changes a share or stops a closing.
@@ -77,8 +79,17 @@ Reading a list of stays
 
 What a line of a list does
 - A stay that's listed more than once counts once. One with exactly a saved stay's room and dates is *unchanged*, settled or not. Any other is *new*, and *replaces* every saved stay in that room with which it shares a night.
-- A line whose status is cancelled, canceled, no show or no-show, in any capitals, isn't a stay. It *removes* the saved stay with exactly its room and dates, unless another line lists that as a stay, even a line that's skipped.
-- A line is *skipped* if its room is unknown, a date can't be read or it isn't 1 to 366 nights. That goes for a cancelled line too, and such a line gets in no other's way.
+- A line whose status is cancelled, canceled, no show or no-show, in any capitals, isn't a stay. It *removes* the saved stay with exactly its room and dates, unless another line lists that as a stay, even a line that's skipped for sharing a night.
+- A stay that one line cancels and another replaces is counted once, as removed.
+- A line is *skipped* if it has anything in a cell beyond the headings, of which a blank one is still one. Its cells may have moved, so none of them is read or sent, and it gets in no other line's way.
+- A line is also skipped if its room is unknown, a date can't be read or it isn't 1 to 366 nights. That goes for a cancelled line too, and such a line gets in no other's way.
 - Two lines that are different stays and share a night in one room are both skipped, even if one of them is saved already or would replace a settled stay. So is a line that would replace or remove a settled stay. Each copy of a skipped line is listed.
 - All other stays are left alone, and unsettled tips follow the new stays.
 - A preview lists a tip if anyone's share of it or its week would change, or it would start or stop waiting. Only a change to what the preview shows stops its import. A list that changes no stay has nothing to confirm.
+
+Undoing an import
+- Only the last import that changed a stay can be undone: by any supervisor, however long ago it was, and once. The Stays screen says who made it, and when in the hotel's time zone. One from before undoing was added can't be.
+- An undo takes away the stays that the import added, and brings back those that it replaced or removed. Unsettled tips follow, and the remembered picks stay.
+- A stay that it added is left if it has since been changed by hand, or removed and entered again. Saving it as it is doesn't change it.
+- A stay that it added is kept while it's settled. One that it replaced or removed doesn't come back if it would share a night with a stay that isn't going, or if its room has been removed. The preview lists each of these with its reason.
+- The preview lists tips as an import's does. Only a change to what it shows, which includes whose import it is and when, stops the undo. One that changes no stay has nothing to confirm.
