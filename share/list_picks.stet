@@ -6,7 +6,26 @@ import ./list_dates { DateOrder, needs_order, read_date }
 import ./stay_list { StayList, max_lines }
 
 // A date is none if it couldn't be read.
-pub data Line { number: Int, room: Text, arrival: Date?, departure: Date?, is_cancelled: Bool }
+pub data Line {
+  number: Int,
+  room: Text,
+  arrival: Date?,
+  departure: Date?,
+  is_cancelled: Bool,
+  has_extra_cells: Bool = false,
+}
+
+// Its cells may have moved, and put part of a guest's name in a picked column. So none is sent.
+fn Line.with_extra_cells(number: Int) -> Line {
+  Line {
+    number,
+    room: "",
+    arrival: none,
+    departure: none,
+    is_cancelled: false,
+    has_extra_cells: true,
+  }
+}
 
 pub type Lines = List<Line> where it.size <= max_lines, "A list can have up to 5,000 lines."
 
@@ -19,17 +38,19 @@ pub fn Picks.lines(self, list: StayList) -> Lines fails Unpicked {
   room = @room else fail Unpicked.room
   arrival = @arrival else fail Unpicked.arrival
   departure = @departure else fail Unpicked.departure
-  if @order is none
-      and list.rows.any(row => needs_order(row.cell(arrival)) or needs_order(row.cell(departure))) {
-    fail Unpicked.order
-  }
+  list.rows.map(row => {
+    if list.has_extra_cells(row) { return Line.with_extra_cells(row.number) }
+    if @order is none and (needs_order(row.cell(arrival)) or needs_order(row.cell(departure))) {
+      fail Unpicked.order
+    }
 
-  list.rows.map(row => Line {
-    number: row.number,
-    room: row.cell(room),
-    arrival: read_date(row.cell(arrival), @order),
-    departure: read_date(row.cell(departure), @order),
-    is_cancelled: @status is some(status) and cancellations.has(plainly(row.cell(status))),
+    Line {
+      number: row.number,
+      room: row.cell(room),
+      arrival: read_date(row.cell(arrival), @order),
+      departure: read_date(row.cell(departure), @order),
+      is_cancelled: @status is some(status) and cancellations.has(plainly(row.cell(status))),
+    }
   })
 }
 

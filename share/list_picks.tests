@@ -22,6 +22,25 @@ test "a line has the picked cells, and nothing from the others" {
   ]
 }
 
+test "a line with anything beyond the headings sends no cell, and needs no order for its dates" {
+  line = each("Li, Jo,101,1/3/2027,4/3/2027", "Jo,101,1/3/2027,4/3/2027,,,x,")
+  expect lines_of("Guest,Room,Arrival,Departure\n{line}") == [
+    Line {
+      number: 2,
+      room: "",
+      arrival: none,
+      departure: none,
+      is_cancelled: false,
+      has_extra_cells: true,
+    },
+  ]
+}
+
+test "empty cells beyond the headings aren't extra, and nor is one under a blank heading" {
+  text = each("Room,Arrival,Departure\n101,,,, ,\"\"", "Room,Arrival,Departure,\n101,,,late")
+  expect lines_of(text).map(line => (line.room, line.has_extra_cells)) == [("101", false)]
+}
+
 test "just four statuses cancel a line, in any capitals" {
   (status, cancels) = each(
     ("CANCELLED", true),

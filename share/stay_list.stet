@@ -14,6 +14,11 @@ pub data Row { number: Int, cells: List<Text> }
 // A spreadsheet may leave off a line's last cells if they're empty.
 pub fn Row.cell(self, position: Int) -> Text { @cells.get(position) else "" }
 
+// Whether there's anything beyond the headings, as when a name has a comma and no quotes.
+pub fn StayList.has_extra_cells(self, row: Row) -> Bool {
+  row.cells.find_last_where(cell => not cell.is_empty()) is some(last) and last >= @headings.size
+}
+
 pub type Refusal = too_few_columns | too_long | broken_at(line: Int)
 
 // Returns none for a file that isn't text, such as a workbook. Excel seldom saves as UTF-8 unless

@@ -153,6 +153,20 @@ test "the preview gives each skipped line's number and reason" {
   })
 }
 
+test "a line with more cells than headings is skipped, unless they're empty" {
+  play(() => {
+    tab = previewing(team_on(1).sam, """
+      Room,Arrival,Departure,Guest,Status
+      101,2027-03-01,2027-03-03,Guest, First,Cancelled
+      101,2027-03-02,2027-03-04,Second guest,In house,,
+      """)
+
+    expect counts(tab) == "1 0 0 0 1"
+    expect rows(tab, "Skipped lines") == ["2 |  | It has more cells than there are headings."]
+    expect rows(tab, "New stays") == ["101 | Mar 2, 2027 | Mar 4, 2027"]
+  })
+}
+
 test "a list that can't be split, or a file that isn't text, can't be previewed" {
   play(() => {
     tab = pasting(team_on(1).sam, list_of([line("101", 1, 4), `"102,2027-03-01`]))

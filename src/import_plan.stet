@@ -12,6 +12,7 @@ import ./state { State }
 import ./stays { max_nights }
 
 pub type Reason =
+  | extra_cells
   | unknown_room
   | unreadable_arrival
   | unreadable_departure
@@ -157,6 +158,8 @@ fn read_all(rooms: [Text], lines: [Line]) -> List<Reading> {
 }
 
 fn Reading.new(names: Set<Text>, by_spelling: Map<Text, Text>, line: Line) -> Reading {
+  if line.has_extra_cells { return :unusable(:extra_cells) }
+
   // An early release let two rooms read alike, so an exact name comes first.
   name = unicode.upper(line.room)
   room = (if names.has(name) { some(name) } else { by_spelling.get(spelling.key_of(name)) })

@@ -111,6 +111,23 @@ test "a line is 1 to 366 nights, and one that isn't gets in no other's way" {
   })
 }
 
+test "a line with extra cells neither clashes with another, nor cancels or keeps a saved stay" {
+  play(() => {
+    sam = team_on(1).sam
+    for room in ["102", "103"] { sam.enters_stay(room, 1, 3) }
+    shown = preview_of(sam, [
+      line("101", 1, 3) + ",extra",
+      line("101", 2, 4),
+      line("102", 1, 3, status: "cancelled") + ",extra",
+      line("103", 1, 3) + ",extra",
+      line("103", 1, 3, status: "cancelled"),
+    ])
+
+    expect reasons(shown) == [(2, :extra_cells), (4, :extra_cells), (5, :extra_cells)]
+    expect (shown.added, shown.removed) == ([in_march("101", 2, 4)], [in_march("103", 1, 3)])
+  })
+}
+
 test "every line that shares a night with another is skipped, even one that's saved already" {
   play(() => {
     sam = team_on(1).sam

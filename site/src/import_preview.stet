@@ -61,6 +61,7 @@ view Stays(title: Str, stays: List<StayDetails>) {
 }
 
 table reason_text(reason: Reason) -> Str {
+  :extra_cells          => "It has more cells than there are headings."
   :unknown_room         => "The hotel has no such room."
   :unreadable_arrival   => "Its arrival can't be read as a date."
   :unreadable_departure => "Its departure can't be read as a date."
