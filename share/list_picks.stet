@@ -12,7 +12,7 @@ pub data Line {
   arrival: Date?,
   departure: Date?,
   is_cancelled: Bool,
-  has_extra_cells: Bool = false,
+  has_extra_cells: Bool,
 }
 
 // Its cells may have moved, and put part of a guest's name in a picked column. So none is sent.
@@ -50,6 +50,7 @@ pub fn Picks.lines(self, list: StayList) -> Lines fails Unpicked {
       arrival: read_date(row.cell(arrival), @order),
       departure: read_date(row.cell(departure), @order),
       is_cancelled: @status is some(status) and cancellations.has(plainly(row.cell(status))),
+      has_extra_cells: false,
     }
   })
 }

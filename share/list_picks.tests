@@ -18,6 +18,7 @@ test "a line has the picked cells, and nothing from the others" {
       arrival: none,
       departure: Date.of(2027, 3, 4),
       is_cancelled: false,
+      has_extra_cells: false,
     },
   ]
 }

@@ -53,6 +53,11 @@ test "only staff can tell what a member's email address is" with scenarios {
   })
 }
 
+// `two_worlds` has 6,000 calls for combining the inputs of all the queries that require up to
+// three, and these two tests need about 4,400 for statement/of. If another query takes too many,
+// the tests say "not tested". Don't quiet that by having the visitor call it too, which combines no
+// more.
+//
 // Ana cleaned room 102 before its guest came and after they left, but not during their stay.
 test "a cleaner can't tell that there's a tip which they neither found nor share in"
     with scenarios {

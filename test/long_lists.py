@@ -14,8 +14,9 @@ def day(number):
 
 
 def listed(stays):
+    flags = {"is_cancelled": False, "has_extra_cells": False}
     return [
-        {"number": 2 + i, "room": room, "arrival": day(arrival), "departure": day(departure), "is_cancelled": False}
+        {"number": 2 + i, "room": room, "arrival": day(arrival), "departure": day(departure)} | flags
         for i, (room, arrival, departure) in enumerate(stays)
     ]
 
