@@ -5,11 +5,12 @@ import ../share/calendar { Week, days_of, sunday_of }
 import ../share/money { Currency, Money }
 import ./access { Viewer }
 import ./account
+import ./last_import { LastImport }
 import ./rooms
 import ./state { State }
 import ./stays { ShownStay, StayDetails }
 
-pub data Board { week: Week, today: Date, currency: Currency, rooms: List<RoomWeek> }
+pub data Board { week: Week, today: Date, currency: Currency, rooms: List<RoomWeek>, last_import: LastImport? }
 pub data RoomWeek { key room: Text, stays: List<ShownStay>, mornings: List<Morning> }
 
 // What was recorded in a room on one day. It isn't `in_a_stay` if it counts for no guest.
@@ -25,6 +26,7 @@ export query week_of(staff: Staff, db: State, now: Now, day: Date?) -> Board {
     today,
     currency: db.hotel.currency,
     rooms: rooms.in_order(db).map(room => room_week(db, viewer, room, week)),
+    last_import: last_import.shown(db),
   }
 }
 

@@ -107,7 +107,7 @@ proof fn has_every_reading(rooms: [Text], lines: [Line], others: [Line]) {
 pub proof fn second_import_changes_nothing(before: State, after: State, lines: [Line]) {
   require before.has_stays_apart() and after.has_stays_apart()
   require Plan(before, lines).leads(before, after)
-  require identical(after, State { ..before, stays: after.stays, last_picks: after.last_picks })
+  require after.differs_only_by_an_import_from(before)
   claim every stay: Stay {
     not Plan(after, lines).added.has(stay) and not Plan(after, lines).drops(stay)
   }

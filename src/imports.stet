@@ -8,8 +8,9 @@ import ../share/list_picks { LastPicks, Lines }
 import ./access { Viewer }
 import ./import_plan { Plan, Skipped }
 import ./import_tips { TipChange }
+import ./last_import
 import ./sharing { Stay }
-import ./state { State }
+import ./state { Signature, State }
 import ./stays { StayDetails }
 
 // It has just what the supervisor is shown, so that no other change can stop their import.
@@ -62,7 +63,7 @@ export mutation confirm(
   claim if fails { identical(db, old db) }
 
   // No tip, cleaning, room, closing or cash changes, and no settled stay goes.
-  claim identical(db, State { ..old db, stays: db.stays, last_picks: db.last_picks })
+  claim db.differs_only_by_an_import_from(old db)
   claim every stay: Stay {
     if (old db).has_stays_apart() and (old db).has_stay(stay) and (old db).has_settled_tip(stay) {
       db.has_stay(stay)
@@ -76,5 +77,6 @@ export mutation confirm(
   )
 
   plan.carry_out(edit db, tx.new_id())
+  last_import.remember(edit db, plan, Signature { by: tx.user_id, at: tx.now })
   db.last_picks = picks
 }

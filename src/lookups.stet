@@ -291,6 +291,18 @@ pub spec fn State.has_handovers_of(self, earlier: State) -> Bool {
   }
 }
 
+// Only the stays and what's kept of the last import may differ.
+pub spec fn State.differs_only_by_an_import_from(self, earlier: State) -> Bool {
+  identical(self, State {
+    ..earlier,
+    stays: @stays,
+    last_picks: @last_picks,
+    last_import: @last_import,
+    imported_stays: @imported_stays,
+    dropped_stays: @dropped_stays,
+  })
+}
+
 // It's the week of the checkout if that's open, and otherwise the first week that is.
 pub spec fn State.is_week_for(self, stay: Stay, week: Week) -> Bool {
   own_week = stay.check_out.monday()

@@ -23,6 +23,9 @@ pub State is saved_state.Stored {
       closed_weeks,
       ledgers,
       corrections,
+      last_import,
+      imported_stays,
+      dropped_stays,
     } = after
 
     is_supervisor = tx.role >= Role.supervisor.rank()
@@ -46,6 +49,13 @@ pub State is saved_state.Stored {
     picks_ok = is_supervisor or last_picks == before.last_picks
     kept_picks = tx.keeps_rule("only a supervisor picks an import's columns", picks_ok)
     proved require kept_picks
+
+    same_import = last_import == before.last_import
+      and imported_stays.all_changes(before.imported_stays, (_, _, _) => false)
+      and dropped_stays.all_changes(before.dropped_stays, (_, _, _) => false)
+    kept_import =
+      tx.keeps_rule("only a supervisor changes what can be undone", same_import or is_supervisor)
+    proved require kept_import
 
     weeks_ok = is_supervisor or closed_weeks.all_changes(before.closed_weeks, (_, _, _) => false)
     kept_weeks = tx.keeps_rule("only a supervisor closes or reopens a week", weeks_ok)
@@ -196,6 +206,9 @@ fn guard_records(before: State, after: State, edit tx: saved_state.Tx) {
 
   stays_hold = stays_stay_settled(before, after)
   tx.guard_rule("a settled stay and its cleanings don't change", stays_hold)
+
+  edits_hold = after.stays.all_old_rows(before.stays, stay => not after.imported_stays.has(stay))
+  tx.guard_rule("a stay that's changed or removed no longer counts as imported", edits_hold)
 
   dues_hold = dues_stay_fixed(before, after)
   tx.guard_rule("what's due changes only as its week is closed or reopened", dues_hold)

@@ -4,6 +4,8 @@ import ../share/money { Money, TipAmount }
 
 pub data Stay { room: Text, check_in: Date, check_out: Date } where check_in < check_out
 
+pub Stay is Ordered
+
 // Whether a cleaning or a tip on this day is this guest's. Rooms are cleaned after one guest leaves
 // and before the next arrives, so the day of checkout counts and the day of arrival doesn't.
 pub fn Stay.covers(self, day: Date) -> Bool { @check_in < day <= @check_out }

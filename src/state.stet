@@ -6,6 +6,7 @@ part settling_rules
 
 import time { Date }
 import tzdata
+import zone { LocalTime }
 import server/members
 import server/private_rows { Private }
 import server/saved_state
@@ -26,10 +27,12 @@ pub type HotelName = Text
 
 pub data Hotel { name: HotelName = "Our hotel", currency: Currency = :eur, time_zone: Text = "UTC" }
 
-// The date that the hotel's calendar shows at this moment.
-pub fn Hotel.date_at(self, moment: Moment) -> Date {
-  (tzdata.load(@time_zone) else panic("only a known zone is saved")).to_local(moment).date
+// What the hotel's calendar and clock show at this moment.
+pub fn Hotel.local_time(self, moment: Moment) -> LocalTime {
+  (tzdata.load(@time_zone) else panic("only a known zone is saved")).to_local(moment)
 }
+
+pub fn Hotel.date_at(self, moment: Moment) -> Date { @local_time(moment).date }
 
 // These bound what one cleaner can make the server keep, and work through for every reply. They're
 // far beyond anyone's real work, and don't apply to a supervisor.
@@ -58,6 +61,9 @@ pub StayIndexes is store.Indexes<Text, Stay> {
     }
   }
 }
+
+// The row of a table that only lists its keys.
+pub data Listed {}
 
 // A cleaning's room, day and cleaner.
 pub type CleaningKey = (Text, Date, Text)
@@ -200,6 +206,12 @@ pub type State {
   pub closed_weeks: store.Table<Week, Signature> = store.Table(),
   pub ledgers: store.Table<(Week, Text), Ledger, store.InMemory, LedgerIndexes> = store.Table(),
   pub corrections: store.Table<(Text, Text), Private<Correction>> = store.Table(),  // by person
+
+  // The last import that changed a stay, until it's undone. It added the `imported_stays`, which
+  // nobody has changed or removed since, and it replaced or removed the `dropped_stays`.
+  pub last_import: Signature? = none,
+  pub imported_stays: store.Table<Stay, Listed> = store.Table(),
+  pub dropped_stays: store.Table<Stay, Listed> = store.Table(),
 }
 
 pub State is store.Tables { ledgers as "handovers" }

@@ -100,6 +100,26 @@ test "only a supervisor picks an import's columns" {
     == "only a supervisor picks an import's columns"
 }
 
+test "only a supervisor changes what can be undone" {
+  part = each(0..3)
+  outcomes = ["sam", "ana"].map(user_id => broken_rule(user_id, db => match part {
+    0 => db.last_import = signed_by(user_id)
+    1 => db.imported_stays.put(stay_in("101", 1, 3), Listed {})
+    else => db.dropped_stays.put(stay_in("102", 1, 3), Listed {})
+  }))
+
+  expect outcomes[0] is none and outcomes[1] == "only a supervisor changes what can be undone"
+}
+
+test "a stay that's changed or removed no longer counts as imported" {
+  var before = sample_state()
+  before.imported_stays.put(stay_in("101", 1, 3), Listed {})
+  rule = "a stay that's changed or removed no longer counts as imported"
+  expect broken_rule_from(before, "sam", db => db.stays.put("first", stay_in("101", 1, 3))) is none
+  expect broken_rule_from(before, "sam", db => db.stays.put("first", stay_in("101", 1, 4))) == rule
+  expect broken_rule_from(before, "sam", db => db.stays.remove("first")) == rule
+}
+
 test "no two stays in a room share a night" {
   expect broken_rule("sam", db => db.stays.put("next", stay_in("101", 3, 5))) is none
   expect broken_rule("sam", db => db.stays.put("next", stay_in("101", 2, 5)))

@@ -33,15 +33,19 @@ export mutation update(
   id: Text,
   change: Edit<StayDetails>,
 ) -> StayDetails {
-  details = change.over(StayDetails(changeable(db, id)))
+  was = changeable(db, id)
+  details = change.over(StayDetails(was))
   db.stays.put(id, checked(db, id, details))
+  if details != StayDetails(was) { db.imported_stays.remove(was) }
   details
 }
 
 export mutation remove(_: Staff, edit db: State, seen: Seen<ShownStay>) {
   id = seen.value.id
-  seen.check_unchanged(ShownStay(db, id, changeable(db, id)))
+  stay = changeable(db, id)
+  seen.check_unchanged(ShownStay(db, id, stay))
   db.stays.remove(id)
+  db.imported_stays.remove(stay)
 }
 
 fn changeable(db: State, id: Str) -> Stay {

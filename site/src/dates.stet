@@ -1,12 +1,17 @@
 // How days and weeks are written, and the links that move between weeks.
 import icons { Icon }
 import locale
-import time { Date }
+import time { Date, TimeOfDay }
 import ../../share/calendar { Week, step, sunday_of }
 
 // As in "Mon, Mar 1".
 pub fn short_day(day: Date) -> Text {
   "{locale.date(day, :short_weekday)}, {locale.date(day, :month_and_day)}"
+}
+
+// As in "Mar 1, 2027 at 9:00 AM".
+pub fn day_and_time(day: Date, of_day: TimeOfDay) -> Text {
+  "{locale.date(day)} at {locale.time(of_day)}"
 }
 
 pub fn week_name(week: Week) -> Text { "Week of {locale.date(week, :month_and_day)}" }

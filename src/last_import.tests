@@ -1,0 +1,33 @@
+import calls { Edit }
+import test_tabs { css }
+import server/scenarios { kill, start, wait }
+import ./account { signed_in }
+import ./hotel
+import ./imports { importing, line }
+import ./main { play }
+import ./team { Worker, team_on }
+
+with scenarios, test_tabs
+
+test "the Stays screen says who made the last import that changed a stay, by the hotel's clock" {
+  play(() => {
+    (sam, admin) = (team_on(2).sam, signed_in("admin"))
+    saved = admin.send(Server.hotel.details())
+    moving = Edit.of(saved, hotel.Details { ..saved, time_zone: "Pacific/Honolulu" })
+    _ = admin.send(Server.hotel.update(moving))
+    expect admin.open_tab("/stays").count(css(".last-import")) == 0
+
+    sam.client.send(importing(sam, [line("101", 1, 3)]))
+    wait(2h)
+    dee = Worker("Dee", :supervisor)
+    dee.client.send(importing(dee, [line("101", 1, 3), line("999", 1, 3)]))
+    kill()
+    start([])
+    tab = admin.open_tab("/stays")
+    expect tab.texts(css(".last-import p")) == ["Last import by Sam, on Mar 1, 2027 at 11:00 PM."]
+
+    dee.client.send(importing(dee, [line("101", 1, 3, status: "cancelled")]))
+    tab.reload()
+    expect tab.texts(css(".last-import p")) == ["Last import by Dee, on Mar 2, 2027 at 1:00 AM."]
+  })
+}
