@@ -10,6 +10,7 @@ import ./board
 import ./cleanings { Cleaning }
 import ./closing { closing_call }
 import ./handovers
+import ./import_undo
 import ./imports { line, list_of }
 import ./main { play }
 import ./people { invited }
@@ -143,6 +144,7 @@ fn try_supervisors_calls(outsiders: [TestClient]) {
     lines = lines_of(list_of([line("102", 2, 5)]))
     _ = outsider.post_call(Server.imports.preview(lines))
     _ = outsider.post_call(Server.imports.confirm(lines, LastPicks {}, Seen.of("")))
+    _ = outsider.post_call(Server.import_undo.confirm(Seen.of("")))
   }
 }
 
@@ -154,7 +156,7 @@ test "no request breaks a rule or crashes" (seed: request_search.Seed) with scen
 // List what a lower role may use after `except`, so that a route that's added later is refused too.
 const only_for_supervisors = """
   /_calls/people/* /_calls/hotel/* /_calls/rooms/* /_calls/stays/* /_calls/board/*
-  /_calls/sheet/* /_calls/closing/* /_calls/handovers/* /_calls/imports/*
+  /_calls/sheet/* /_calls/closing/* /_calls/handovers/* /_calls/imports/* /_calls/import_undo/*
   except /_calls/hotel/details /_calls/rooms/list
   """
 
@@ -217,6 +219,8 @@ fn set_up_a_week(name: Str) -> Customer {
   lines = lines_of(list_of(["{room},{week},{step(checkout, 1)}"]))
   seen = Seen.of(clerk.send(Server.imports.preview(lines)).fingerprint)
   clerk.send(Server.imports.confirm(lines, LastPicks {}, seen))
+  undo = clerk.send(Server.import_undo.preview()) else panic("that changed a stay")
+  clerk.send(Server.import_undo.confirm(Seen.of(undo.fingerprint)))
   clerk.send(Server.stays.remove(Seen.of(stay_in(clerk, room, week))))
   customer
 }

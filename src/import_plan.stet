@@ -141,7 +141,7 @@ fn add_stays(edit db: State, stays: [Stay], id_prefix: Str) {
   }
 }
 
-fn in_order(stays: Set<Stay>) -> List<Stay> {
+pub fn in_order(stays: Set<Stay>) -> List<Stay> {
   claim every stay: Stay { result.has(stay) == stays.has(stay) }
   claim result.all_distinct(stay => stay)
 
@@ -232,7 +232,7 @@ fn Effect.new(db: State, reading: Reading, listed: Set<Stay>, clashes: Set<Stay>
 }
 
 // Returns those of these stays that share a night with another of them.
-fn clashing(stays: Set<Stay>) -> Set<Stay> {
+pub fn clashing(stays: Set<Stay>) -> Set<Stay> {
   claim every stay: Stay {
     result.has(stay)
       == (stays.has(stay) and (any other in stays { other != stay and stay.overlaps(other) }))

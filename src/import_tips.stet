@@ -1,4 +1,4 @@
-// What an import would do to the tips.
+// What an import, or its undo, would do to the tips.
 import time { Date }
 import unicode
 import ../share/calendar { Week }

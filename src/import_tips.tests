@@ -2,7 +2,7 @@ import tasks
 import server/scenarios { wait }
 import ./account { signed_in }
 import ./closing { closing_call }
-import ./imports { Preview, charted, counts, importing, line, preview_of, reasons }
+import ./imports { charted, counts, importing, line, preview_of, reasons }
 import ./main { play }
 import ./sharing { march }
 import ./stays { in_march }
@@ -19,11 +19,11 @@ fn written(division: Division?) -> Text {
   "{parts.map(part => "{part.person.name} {part.amount}").join(", ")} in week {week.day}"
 }
 
-fn tips_of(shown: Preview) -> List<Text> {
-  shown.tips.map(tip => "{written(tip.before)} => {written(tip.after)}")
+pub fn tips_of(tips: [TipChange]) -> List<Text> {
+  tips.map(tip => "{written(tip.before)} => {written(tip.after)}")
 }
 
-fn earned(workers: [Worker], day: Int = 1) -> List<Money> {
+pub fn earned(workers: [Worker], day: Int = 1) -> List<Money> {
   workers.map(worker => worker.client.send(Server.statement.of(march(day), none)).earned)
 }
 
@@ -46,7 +46,7 @@ test "a tip follows the stay that replaces its own, and a tick in another room d
     Team { sam, ana, bo, cy } = extended_stay()
     shown = preview_of(sam, [line("101", 1, 6)])
     expect counts(shown) == [1, 2, 0, 0, 0]
-    expect tips_of(shown) == ["Bo 30.00 in week 1 => Ana 15.00, Bo 15.00 in week 1"]
+    expect tips_of(shown.tips) == ["Bo 30.00 in week 1 => Ana 15.00, Bo 15.00 in week 1"]
     expect earned([ana, bo]) == [0.00, 30.00]
 
     call = importing(sam, [line("101", 1, 6)])
@@ -69,7 +69,7 @@ test "a tick that alters a previewed share stops the import" {
     cy.cleans("101", [3])
     expect sam.client.send(call) fails e and e.code == "changed_elsewhere"
     expect charted(sam) == saved
-    expect tips_of(preview_of(sam, [line("101", 1, 6)]))
+    expect tips_of(preview_of(sam, [line("101", 1, 6)]).tips)
       == ["Bo 30.00 in week 1 => Ana 12.86, Bo 12.86, Cy 4.28 in week 1"]
   })
 }
@@ -110,7 +110,7 @@ test "a stay that's split in two leaves its tip with the first guest" {
     lines = [line("101", 1, 3), line("101", 3, 5)]
     shown = preview_of(sam, lines)
     expect counts(shown) == [2, 1, 0, 0, 0]
-    expect tips_of(shown) == ["Ana 4.80, Bo 7.20 in week 1 => Ana 12.00 in week 1"]
+    expect tips_of(shown.tips) == ["Ana 4.80, Bo 7.20 in week 1 => Ana 12.00 in week 1"]
     sam.client.send(importing(sam, lines))
     expect earned([ana, bo]) == [12.00, 0.00]
   })
@@ -122,7 +122,7 @@ test "a no-show's stay is removed, its tip waits and its ticks stay" {
     lines = [line("101", 1, 5, status: "No show")]
     shown = preview_of(sam, lines)
     expect counts(shown) == [0, 0, 1, 0, 0]
-    expect tips_of(shown) == ["Ana 4.80, Bo 7.20 in week 1 => waits"]
+    expect tips_of(shown.tips) == ["Ana 4.80, Bo 7.20 in week 1 => waits"]
     sam.client.send(importing(sam, lines))
     expect charted(sam).is_empty() and earned([ana, bo]) == [0.00, 0.00]
     mornings = sam.client.send(Server.board.week_of(none)).rooms[0].mornings
@@ -159,7 +159,7 @@ test "a tip that stops waiting counts in the first open week, and the closed one
     lines = [line("101", 1, 5), line("102", 1, 3)]
     shown = preview_of(sam, lines)
     expect reasons(shown) == [(2, :replaces_settled)]
-    expect tips_of(shown) == ["waits => Ana 3.00, Cy 6.00 in week 8"]
+    expect tips_of(shown.tips) == ["waits => Ana 3.00, Cy 6.00 in week 8"]
     sam.client.send(importing(sam, lines))
     expect earned([ana, cy], day: 8) == [3.00, 6.00] and (ana.due(1), bo.due(1)) == (10.00, -10.00)
     expect sam.client.send(Server.sheet.week_of(march(1))) == closed
@@ -180,7 +180,8 @@ test "a tip moves to its new checkout's week, unless its own is closed first" {
   play(() => {
     sam = stayed_on().sam
     lines = [line("101", 5, 9)]
-    expect tips_of(preview_of(sam, lines)) == ["Ana 8.00 in week 1 => Ana 3.20, Bo 4.80 in week 8"]
+    expect tips_of(preview_of(sam, lines).tips)
+      == ["Ana 8.00 in week 1 => Ana 3.20, Bo 4.80 in week 8"]
     call = importing(sam, lines)
     signed_in("admin").send(closing_call(sam, 1))
     expect sam.client.send(call) fails e and e.code == "changed_elsewhere"

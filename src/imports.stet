@@ -37,7 +37,7 @@ fn Preview.new(db: State, viewer: Viewer, plan: Plan) -> Preview {
 }
 
 // A preview may be too long for a request, so this is sent back in its place.
-fn Preview.fingerprint(self) -> Text { codec.hex(sha256.sha256(json.encode(self))) }
+pub fn fingerprint_of<T: Json>(shown: T) -> Text { codec.hex(sha256.sha256(json.encode(shown))) }
 
 pub data Proposal { shown: Preview, fingerprint: Text }
 
@@ -45,7 +45,7 @@ export query last_picks(_: Staff, db: State) -> LastPicks { db.last_picks }
 
 export query preview(staff: Staff, db: State, lines: Lines) -> Proposal {
   shown = Preview(db, access.supervisor(staff), Plan(db, lines))
-  Proposal { fingerprint: shown.fingerprint(), shown }
+  Proposal { fingerprint: fingerprint_of(shown), shown }
 }
 
 // `seen` is the fingerprint of the preview that the supervisor agreed to.
@@ -72,7 +72,7 @@ export mutation confirm(
 
   plan = Plan(db, lines)
   seen.check_unchanged(
-    Preview(db, access.supervisor(staff), plan).fingerprint(),
+    fingerprint_of(Preview(db, access.supervisor(staff), plan)),
     "Something has changed since that preview, so nothing was imported.",
   )
 

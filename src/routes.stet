@@ -8,6 +8,7 @@ import ./cleanings
 import ./closing
 import ./handovers
 import ./hotel
+import ./import_undo
 import ./imports
 import ./people
 import ./reset
@@ -37,7 +38,11 @@ pub fn add(edit router: backend.Router) {
   closing.add_routes(edit router)
   handovers.add_routes(edit router)
   hotel.add_routes(edit router)
-  router.with(import_limits, group => imports.add_routes(edit group))
+  router.with(import_limits, group => {
+    imports.add_routes(edit group)
+    import_undo.add_routes(edit group)
+  })
+
   people.add_routes(edit router)
   reset.add_routes(edit router)
   rooms.add_routes(edit router)
