@@ -91,5 +91,5 @@ Undoing an import
 - Only the last import that changed a stay can be undone: by any supervisor, however long ago it was, and once. The Stays screen says who made it, and when in the hotel's time zone. One from before undoing was added can't be.
 - An undo takes away the stays that the import added, and brings back those that it replaced or removed. Unsettled tips follow, and the remembered picks stay.
 - A stay that it added is left if it has since been changed by hand, or removed and entered again. Saving it as it is doesn't change it.
-- A stay that it added is kept while it's settled. One that it replaced or removed doesn't come back if it would share a night with a stay that isn't going, or if its room has been removed. The preview lists each of these with its reason.
+- A stay that it added is kept while it's settled. One that it replaced or removed doesn't come back if it would share a night with a stay that isn't going, or if its room has been removed. The preview lists each of these with its reason, but not one that has been entered again by hand.
 - The preview lists tips as an import's does. Only a change to what it shows, which includes whose import it is and when, stops the undo. One that changes no stay has nothing to confirm.

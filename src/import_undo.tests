@@ -1,14 +1,18 @@
 import calls { Edit, ExportCall }
+import tasks
 import server/scenarios { kill, start, wait }
 import ../share/list_picks { LastPicks }
 import ./account { signed_in }
 import ./board
+import ./closing { closing_call }
 import ./import_tips { earned, extended_stay, tips_of }
 import ./imports { charted, counts, importing, line, preview_of }
 import ./main { play }
 import ./stays { ShownStay, in_march, stays_shown }
 import ./team { Team, Worker, team_on }
-import ./sharing
+import ./rooms
+import ./sharing { march }
+import ./sheet
 
 with scenarios
 
@@ -85,7 +89,7 @@ test "any supervisor can undo it after a restart, however long after, but only o
     wait(24h * 400)
     office = admin()
     made = undo_of(office).made
-    expect (made.by, made.day, made.time.hour) == ("Sam", sharing.march(6), 9)
+    expect (made.by, made.day, made.time.hour) == ("Sam", march(6), 9)
 
     call = undoing(office)
     office.client.send(call)
@@ -200,5 +204,125 @@ test "a tip whose stay goes waits again" {
     expect tips_of(undo_of(sam).tips) == ["Ana 3.00, Cy 6.00 in week 1 => waits"]
     sam.client.send(undoing(sam))
     expect (ana.due(), cy.due()) == (0.00, 0.00)
+  })
+}
+
+// ## What an undo can't put back
+
+fn stuck_in(shown: UndoPreview) -> List<(StayDetails, Obstacle)> {
+  shown.stuck.map(it => (it.details, it.obstacle))
+}
+
+test "a settled stay is kept, those that it replaced stay away, and its week is as it was" {
+  play(() => {
+    sam = mistaken_import().sam
+    wait(48h)
+    stale = undoing(sam)
+    sam.client.send(closing_call(sam, 1))
+    expect sam.client.send(stale) fails e and e.code == "changed_elsewhere"
+
+    (shown, closed) = (undo_of(sam), sam.client.send(Server.sheet.week_of(march(1))))
+    expect (shown.going, shown.returning) == ([in_march("104", 2, 5)], [in_march("102", 1, 3)])
+    expect shown.tips.is_empty()
+      and stuck_in(shown) == [
+        (in_march("101", 1, 6), :settled),
+        (in_march("101", 1, 4), :nights_taken),
+        (in_march("101", 4, 6), :nights_taken),
+      ]
+
+    sam.client.send(undoing(sam))
+    expect charted(sam) == [in_march("101", 1, 6), in_march("102", 1, 3), in_march("103", 1, 3)]
+    expect sam.client.send(Server.sheet.week_of(march(1))) == closed
+  })
+}
+
+test "reopening its week lets the whole import be undone" {
+  play(() => {
+    sam = mistaken_import().sam
+    wait(48h)
+    sam.client.send(closing_call(sam, 1))
+    sam.client.send(Server.closing.reopen(march(1)))
+    sam.client.send(undoing(sam))
+    expect charted(sam) == first_four()
+  })
+}
+
+test "a tip whose stay comes back into a closed week counts in the first open one" {
+  play(() => {
+    Team { sam, bo, .. } = extended_stay()
+    sam.client.send(importing(sam, [line("101", 4, 6, status: "cancelled")]))
+    wait(48h)
+    sam.client.send(closing_call(sam, 1))
+    expect tips_of(undo_of(sam).tips) == ["waits => Bo 30.00 in week 8"]
+    sam.client.send(undoing(sam))
+    expect earned([bo], day: 1) == [0.00] and earned([bo], day: 8) == [30.00]
+  })
+}
+
+test "a stay doesn't come back over one that was changed or added by hand, or a second time" {
+  play(() => {
+    sam = mistaken_import().sam
+    change_by_hand(sam, in_march("101", 1, 6), in_march("101", 1, 4))
+    sam.enters_stay("102", 2, 5)
+    shown = undo_of(sam)
+    expect shown.returning == [in_march("101", 4, 6)]
+    expect stuck_in(shown) == [(in_march("102", 1, 3), :nights_taken)]
+    sam.client.send(undoing(sam))
+    expect charted(sam) == first_four()[..2] + [in_march("102", 2, 5), in_march("103", 1, 3)]
+  })
+}
+
+test "nor does it come back to a room that's been removed, unless that's added again" {
+  is_added_again = each(false, true)
+  play(() => {
+    sam = mistaken_import().sam
+    sam.client.send(Server.rooms.remove("102"))
+    expect stuck_in(undo_of(sam)) == [(in_march("102", 1, 3), :room_removed)]
+    if is_added_again { sam.client.send(Server.rooms.add("102")) }
+    sam.client.send(undoing(sam))
+    expect sam.client.send(Server.rooms.list()).has("102") == is_added_again
+
+    sam.client.send(Server.rooms.add("102"))
+    expect charted(sam) == first_four().filter(stay => is_added_again or stay.room != "102")
+  })
+}
+
+// ## At the same time
+
+test "of two undos, an import and a closing that race, just what was agreed to is saved" {
+  play(() => {
+    Team { sam, ana, .. } = mistaken_import()
+    wait(48h)
+    (before, office) = (charted(sam), admin())
+    calls = [
+      (copy sam.client, undoing(sam)),
+      (copy office.client, undoing(office)),
+      (copy sam.client, importing(sam, [line("104", 2, 6)])),
+      (copy office.client, closing_call(office, 1)),
+    ]
+
+    saved = simulate(only: [], () => tasks.map_index(4, i => {
+      calls[i].0.post_call(calls[i].1).status() == 200
+    }))
+
+    if saved[0] or saved[1] {
+      expect saved.count(it => it) == 1 and charted(sam) == first_four() and ana.due() == 0.00
+    } else {
+      expect saved[2] and saved[3] and ana.due() == 15.00
+      expect charted(sam) == before[..2] + [in_march("104", 2, 6)]
+    }
+  })
+}
+
+test "an undo is made whole or not at all, even if the server crashes or its disk fails" {
+  set_time_limit(3m)
+  play(() => {
+    sam = mistaken_import().sam
+    (before, call) = (charted(sam), undoing(sam))
+    same_call = sam.client.with_header("idempotency-key", "undoing")
+    _ = simulate(() => same_call.post_call(call))
+    expect charted(sam) == if undo_shown(sam) is none { first_four() } else { before }
+    same_call.send(call)
+    expect charted(sam) == first_four() and undo_shown(sam) is none
   })
 }
