@@ -35,12 +35,12 @@ section.stack > :is(h2, hgroup):not(:first-child) { margin-block-start: 1rem }
 .inline-form { align-items: start }
 .inline-form > div { flex: 1 1 8rem }
 .inline-form > button { margin-block-start: 1.875rem }
-#import { width: 50rem }
+#import, #undo { width: 50rem }
 
 /* These tables wrap, so that no amount or button is cut off. */
-:is(#balances, #removed-tips, #import) table { table-layout: auto; min-width: 0 !important }
-:is(#balances, #removed-tips, #import) td { white-space: normal }
-:is(#balances, #removed-tips, #import) thead :is(th, button, span) { height: auto; white-space: normal }
+:is(#balances, #removed-tips, #import, #undo) table { table-layout: auto; min-width: 0 !important }
+:is(#balances, #removed-tips, #import, #undo) td { white-space: normal }
+:is(#balances, #removed-tips, #import, #undo) thead :is(th, button, span) { height: auto; white-space: normal }
 
 /* What a visitor sees. */
 .porch { display: grid; grid-template-columns: 1fr 1fr; min-height: 100dvh }

@@ -37,8 +37,8 @@ fn choose_file(tab: BrowserTab, contents: [u8]) {
 // New, replaced, removed, unchanged and skipped.
 fn counts(tab: BrowserTab) -> Text { tab.texts(css("#import .stats dd")).join(" ") }
 
-fn rows(tab: BrowserTab, table: Str) -> List<Text> {
-  cells = tab.texts(css("table[aria-label='{table}'] tbody tr > *"))
+pub fn rows(tab: BrowserTab, table: Str) -> List<Text> {
+  cells = tab.texts(css("table[aria-label=\"{table}\"] tbody tr > *"))
   cells.chunks(3).map(row => row.join(" | "))
 }
 

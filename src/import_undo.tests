@@ -28,7 +28,7 @@ pub fn undoing(supervisor: Worker) -> ExportCall<()> {
   Server.import_undo.confirm(Seen.of(proposal.fingerprint))
 }
 
-fn admin() -> Worker {
+pub fn admin() -> Worker {
   client = signed_in("admin")
   Worker { id: client.send(Server.account.me()).id, client }
 }

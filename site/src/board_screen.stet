@@ -7,10 +7,11 @@ import ../../share/money { Currency }
 import ../../src/board { Board, Morning, RoomWeek }
 import ../../src/stays { ShownStay, StayDetails }
 import ./amounts { written }
-import ./dates { WeekPicker, day_and_time, short_day, week_span }
+import ./dates { WeekPicker, short_day, week_span }
 import ./import_dialog { ImportDialog }
 import ./layout { Shell }
 import ./stay_dialogs { EditStayDialog, NewStayDialog }
+import ./undo_dialog { UndoImport }
 
 view BoardScreen(edit week: Date? = none) at "/stays" in Shell {
   live shown = await Server.board.week_of(@week)
@@ -37,11 +38,7 @@ view BoardScreen(edit week: Date? = none) at "/stays" in Shell {
       </button>
     }
   </header>
-  if @shown.last_import is some(last) {
-    <div class="row last-import">
-      <p class="muted">"Last import by {last.by}, on {day_and_time(last.day, last.time)}."</p>
-    </div>
-  }
+  <UndoImport last={@shown.last_import} currency={@shown.currency}/>
   if @room_names.is_empty() {
     <p class="empty">
       <span>"Start by " <a href="/hotel">"adding the hotel's rooms"</a> "."</span>

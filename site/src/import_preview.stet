@@ -1,4 +1,4 @@
-// What an import would do. The lists are in pages, since each may have thousands of rows.
+// What an import or its undo would do. The lists are in pages, since each may have thousands of rows.
 import fields
 import locale
 import time { Date }
@@ -7,8 +7,10 @@ import ../../share/list_picks { Line }
 import ../../share/money { Currency }
 import ../../src/import_plan { Reason, Skipped }
 import ../../src/import_tips { Division, TipChange }
+import ../../src/import_undo { StuckStay, UndoPreview }
 import ../../src/imports { Preview }
 import ../../src/stays { StayDetails }
+import ../../src/undo_plan { Obstacle }
 import ./amounts { written }
 import ./dates { short_day, week_name }
 
@@ -31,6 +33,25 @@ pub view PreviewDetails(shown: Preview, lines: List<Line>, currency: Currency) {
   if not shown.removed.is_empty() { <Stays title="Removed stays" stays={shown.removed}/> }
   if not shown.replaced.is_empty() { <Stays title="Replaced stays" stays={shown.replaced}/> }
   if not shown.added.is_empty() { <Stays title="New stays" stays={shown.added}/> }
+}
+
+pub fn undoes_a_stay(shown: UndoPreview) -> Bool {
+  not shown.going.is_empty() or not shown.returning.is_empty()
+}
+
+pub view UndoDetails(shown: UndoPreview, currency: Currency) {
+  <dl class="stats">
+    <Count label="Would go" count={shown.going.size}/>
+    <Count label="Would come back" count={shown.returning.size}/>
+    if not shown.stuck.is_empty() { <Count label="Can't be undone" count={shown.stuck.size}/> }
+  </dl>
+  if not undoes_a_stay(shown) { <p class="empty">"Undoing would change no stay."</p> }
+  if not shown.stuck.is_empty() { <StuckStays stuck={shown.stuck}/> }
+  if not shown.tips.is_empty() { <TipChanges tips={shown.tips} currency={currency}/> }
+  if not shown.going.is_empty() { <Stays title="Stays that would go" stays={shown.going}/> }
+  if not shown.returning.is_empty() {
+    <Stays title="Stays that would come back" stays={shown.returning}/>
+  }
 }
 
 view Count(label: Str, count: Int) {
@@ -97,6 +118,45 @@ view SkippedLines(skipped: List<Skipped>, lines: List<Line>) {
   <data_table.Table table={@table} label="Skipped lines" cards={false}/>
   if @table.page_count > 1 {
     <data_table.Footer table={@table} label="Pages of skipped lines"/>
+  }
+}
+
+table obstacle_text(obstacle: Obstacle) -> Str {
+  :settled      => "It can't go unless its tip's week is reopened."
+  :nights_taken => "It can't come back, since it shares a night with a stay that's kept."
+  :room_removed => "It can't come back, since its room has been removed."
+}
+
+data StuckRow { room: Text, check_in: Date, check_out: Date, reason: Text }
+
+StuckRow is fields.Fields
+
+view StuckStays(stuck: List<StuckStay>) {
+  live columns = [
+    data_table.column("room", "Room"),
+    data_table.column("check_in", "Stay"),
+    data_table.column("reason", "Why"),
+  ]
+  live rows = stuck.map(it => StuckRow {
+    room: it.details.room,
+    check_in: it.details.check_in,
+    check_out: it.details.check_out,
+    reason: obstacle_text(it.obstacle),
+  })
+  live table = data_table.table(@rows, row => "{row.check_in} {row.check_out} {row.room}", @columns)
+
+  <h3>"What can't be undone"</h3>
+  <data_table.Table table={@table} label="What can't be undone" cards={false}>
+    view cell(row, field) {
+      match field {
+        "room" => "{row.room}"
+        "check_in" => "{locale.date(row.check_in)} to {locale.date(row.check_out)}"
+        else => "{row.reason}"
+      }
+    }
+  </data_table.Table>
+  if @table.page_count > 1 {
+    <data_table.Footer table={@table} label="Pages of what can't be undone"/>
   }
 }
 

@@ -1,0 +1,128 @@
+// Undoing the last import from the Stays screen.
+import test_tabs { BrowserTab, css }
+import server/scenarios { wait }
+import ./closing { closing_call }
+import ./import_dialog { rows }
+import ./import_undo { admin, first_four, imported_under_a_tip, mistaken_import, undoing }
+import ./imports { charted, importing, line }
+import ./main { play }
+import ./rooms
+import ./team { Team, Worker }
+
+with scenarios, test_tabs
+
+fn previewing(supervisor: Worker) -> BrowserTab {
+  tab = supervisor.client.open_tab("/stays?week=2027-03-01")
+  tab.click("Undo import")
+  tab
+}
+
+// Going, coming back and stuck.
+fn counts(tab: BrowserTab) -> Text { tab.texts(css("#undo .stats dd")).join(" ") }
+
+const found = "Room 101 · Sat, Mar 6 €30.00 found by Bo"
+
+test "the stays and tips that would change are shown, and nothing does until it's confirmed" {
+  play(() => {
+    sam = mistaken_import().sam
+    tab = previewing(sam)
+    expect counts(tab) == "2 3"
+    expect rows(tab, "Stays that would go")
+      == ["101 | Mar 1, 2027 | Mar 6, 2027", "104 | Mar 2, 2027 | Mar 5, 2027"]
+    expect rows(tab, "Stays that would come back") == [
+      "101 | Mar 1, 2027 | Mar 4, 2027",
+      "101 | Mar 4, 2027 | Mar 6, 2027",
+      "102 | Mar 1, 2027 | Mar 3, 2027",
+    ]
+
+    expect rows(tab, "Tips that would change")
+      == ["{found} | Ana €15.00 Bo €15.00 Week of Mar 1 | Bo €30.00 Week of Mar 1"]
+    tab.resize(360, 800)
+    expect tab.bounding_boxes(css("#undo td")).all(cell => cell.x + cell.width < 360.0)
+    tab.click("Cancel")
+    expect tab.count(css(".board .stay")) == 3
+
+    tab.click("Undo import")
+    tab.click("Undo it")
+    expect tab.is_visible("The import is undone.") and not tab.is_visible("Undo import")
+    expect tab.count(css(".board .stay")) == 4 and charted(sam) == first_four()
+  })
+}
+
+test "a preview that's out of date undoes nothing, and gives way to the new one" {
+  play(() => {
+    Team { sam, cy, .. } = mistaken_import()
+    (tab, saved) = (previewing(sam), charted(sam))
+    cy.cleans("101", [5])
+    wait(5s)
+    tab.click("Undo it")
+    expect tab.has_text(css("#undo [role=alert]"), "nothing was undone") and charted(sam) == saved
+    expect rows(tab, "Tips that would change") == [
+      "{found} | Ana €12.86 Bo €12.86 Cy €4.28 Week of Mar 1 | Bo €22.50 Cy €7.50 Week of Mar 1",
+    ]
+
+    // Neither a tick elsewhere nor a lost reply is taken for another change.
+    cy.cleans("103", [3])
+    tab.set_network(:lost_reply(1), only: "import_undo/confirm")
+    tab.click("Undo it")
+    expect scenarios.becomes_true(10s, () => tab.is_visible("The import is undone."))
+    expect cy.due() == 7.50
+  })
+}
+
+test "if another import has come since, its undo is shown, and if that's been done, none is" {
+  play(() => {
+    (sam, office) = (mistaken_import().sam, admin())
+    (tab, saved) = (previewing(sam), charted(sam))
+    office.client.send(importing(office, [line("102", 8, 9)]))
+    wait(5s)
+    tab.click("Undo it")
+    expect tab.has_text(css("#undo p.muted"), "Last import by Admin") and counts(tab) == "1 0"
+    expect rows(tab, "Stays that would go") == ["102 | Mar 8, 2027 | Mar 9, 2027"]
+
+    office.client.send(undoing(office))
+    wait(5s)
+    tab.click("Undo it")
+    expect tab.is_visible("The last import has already been undone.")
+    expect tab.count(css("#undo")) == 0 and charted(sam) == saved
+  })
+}
+
+test "it says that a tip will wait, and has nothing to confirm once that tip is settled" {
+  play(() => {
+    sam = imported_under_a_tip().sam
+    first = previewing(sam)
+    expect rows(first, "Tips that would change")
+      == ["Room 102 · Wed, Mar 3 €9.00 found by Cy | Ana €3.00 Cy €6.00 Week of Mar 1 | Waits"]
+
+    first.close()
+    wait(24h * 5)
+    sam.client.send(closing_call(sam, 1))
+    tab = previewing(sam)
+    expect counts(tab) == "0 0 1" and tab.is_visible("Undoing would change no stay.")
+    expect tab.texts(css("#undo footer button")) == ["Close"]
+  })
+}
+
+test "it lists what can't be undone with the reasons, and fits a phone" {
+  play(() => {
+    sam = mistaken_import().sam
+    wait(48h)
+    sam.client.send(closing_call(sam, 1))
+    sam.client.send(Server.rooms.remove("102"))
+    tab = previewing(sam)
+    taken = "It can't come back, since it shares a night with a stay that's kept."
+    expect counts(tab) == "1 0 4"
+      and rows(tab, "What can't be undone") == [
+        "101 | Mar 1, 2027 to Mar 6, 2027 | It can't go unless its tip's week is reopened.",
+        "101 | Mar 1, 2027 to Mar 4, 2027 | {taken}",
+        "101 | Mar 4, 2027 to Mar 6, 2027 | {taken}",
+        "102 | Mar 1, 2027 to Mar 3, 2027 | It can't come back, since its room has been removed.",
+      ]
+
+    tab.resize(360, 800)
+    expect tab.bounding_boxes(css("#undo td")).all(cell => cell.x + cell.width < 360.0)
+    tab.click("Cancel")
+    expect not tab.overflows_horizontally(css("html"))
+  })
+}
