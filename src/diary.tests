@@ -17,6 +17,9 @@ pub data Find { room: Text, day: Int, person: Int, cents: Int, settled: Split? =
 // Cash that a person received for a week, or handed in if it's below zero.
 pub data Payment { week: Int, person: Int, cents: Int }
 
+// What an import added, less what's been changed or removed since, and what it took away.
+pub data Import { added: List<Visit>, gone: List<Visit> }
+
 // Each method that edits one returns whether that's allowed, and changes nothing if it isn't.
 pub data Diary {
   today: Int = 1,
@@ -29,6 +32,7 @@ pub data Diary {
   closed: List<Int> = [],
   payments: List<Payment> = [],
   undone: List<(Payment, Int)> = [],  // with the day of the undo
+  last_import: Import? = none,
 }
 
 pub fn monday_of(day: Int) -> Int { day - (day - 1) % 7 }
@@ -168,12 +172,13 @@ pub fn Diary.change_visit(edit self, was: Visit?, wanted: Visit?) -> Bool {
   }
 
   @visits = visits
+  if was != wanted and edit @last_import is some(last) { last.added.retain(visit => was != visit) }
   true
 }
 
 // ## Importing
 
-pub data Entry { visit: Visit, is_cancelled: Bool }
+pub data Entry { visit: Visit, is_cancelled: Bool, has_extra_cell: Bool }
 
 // A tip with its week and shares before and after, which are none while it waits.
 pub data Move { find: Find, before: (Int, List<Int?>)?, after: (Int, List<Int?>)? }
@@ -188,8 +193,9 @@ pub data Outcome {
   moves: List<Move> = [],
 }
 
-fn Visit.is_possible(self) -> Bool {
-  ["101", "102", "103", "104"].has(@room) and 1 <= @leaves - @arrives <= 366
+fn Entry.is_usable(self) -> Bool {
+  Visit { room, arrives, leaves } = @visit
+  ["101", "102", "103", "104"].has(room) and 1 <= leaves - arrives <= 366 and not @has_extra_cell
 }
 
 fn Visit.shares_a_night_with(self, other: Visit) -> Bool {
@@ -205,13 +211,13 @@ fn once_each(visits: [Visit]) -> List<Visit> {
 }
 
 fn Diary.judge(self, entries: [Entry]) -> Outcome {
-  stays = entries.filter(it => not it.is_cancelled and it.visit.is_possible()).map(it => it.visit)
+  stays = entries.filter(it => not it.is_cancelled and it.is_usable()).map(it => it.visit)
   var outcome = Outcome {}
   for at, entry in entries {
     visit = entry.visit
     in_the_way = @visits.filter(saved => saved.shares_a_night_with(visit))
     is_locked = in_the_way.any(saved => @is_settled(saved))
-    if not visit.is_possible() {
+    if not entry.is_usable() {
       outcome.skipped.push(at)
     } else if entry.is_cancelled {
       if stays.has(visit) or not @visits.has(visit) { continue }
@@ -242,7 +248,16 @@ pub fn Diary.with_list(self, entries: [Entry]) -> (Diary, Outcome) {
   var after = copy self, outcome = @judge(entries)
   for visit in outcome.replaced + outcome.removed { expect after.change_visit(visit, none) }
   for visit in outcome.added { expect after.change_visit(none, visit) }
-  outcome.moves = @finds
+  if after.visits != @visits {
+    after.last_import = Import { added: outcome.added, gone: outcome.replaced + outcome.removed }
+  }
+
+  outcome.moves = @moves_to(after)
+  (after, outcome)
+}
+
+fn Diary.moves_to(self, after: Diary) -> List<Move> {
+  @finds
     .map(find => Move {
       find,
       before: @split(find).map(it => (it.week, it.cents)),
@@ -250,8 +265,35 @@ pub fn Diary.with_list(self, entries: [Entry]) -> (Diary, Outcome) {
     })
     .filter(move => move.before != move.after)
     .sorted_by(move => (move.find.day, copy move.find.room, move.find.cents, move.find.person))
+}
 
-  (after, outcome)
+// `stuck` has the stays that couldn't be removed, and then those that couldn't be entered again.
+pub data Undoing {
+  going: List<Visit> = [],
+  returning: List<Visit> = [],
+  stuck: List<Visit> = [],
+  moves: List<Move> = [],
+}
+
+// The same for undoing the last import, if there's one to undo.
+pub fn Diary.with_undo(self) -> (Diary, Undoing)? {
+  last = try @last_import
+  var after = Diary { ..self, last_import: none }, undoing = Undoing {}
+  for visit in last.added {
+    if after.change_visit(visit, none) { undoing.going.push(visit) } else { undoing.stuck.push(visit) }
+  }
+
+  for visit in once_each(last.gone) {
+    if after.visits.has(visit) { continue }
+    if after.change_visit(none, visit) {
+      undoing.returning.push(visit)
+    } else {
+      undoing.stuck.push(visit)
+    }
+  }
+
+  undoing.moves = @moves_to(after)
+  (after, undoing)
 }
 
 // ## Weeks and cash

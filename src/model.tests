@@ -9,7 +9,8 @@ import ./closing { closing_call }
 import ./corrections { Notice }
 import ./diary { Diary, Entry, Find, Job, Move, Outcome, Visit, monday_of, team_size }
 import ./handovers { Cash }
-import ./import_tips { Division }
+import ./import_tips { Division, TipChange }
+import ./import_undo { UndoPreview, undo_shown, undoing }
 import ./imports { Preview, importing, line, preview_of }
 import ./main { play }
 import ./sharing { march }
@@ -386,13 +387,14 @@ fn any_entry(diary: Diary, edit rng: random.Rng, earlier: [Entry]) -> Entry {
   }
 
   if rng.below(20) == 0 { visit.room = "999" }
-  Entry { visit, is_cancelled: rng.below(4) == 0 }
+  Entry { visit, is_cancelled: rng.below(4) == 0, has_extra_cell: rng.below(20) == 0 }
 }
 
 fn as_lines(entries: [Entry]) -> List<Text> {
   entries.map(entry => {
     Visit { room, arrives, leaves } = entry.visit
-    line(room, arrives, leaves, status: if entry.is_cancelled { "Cancelled" } else { "In house" })
+    status = if entry.is_cancelled { "Cancelled" } else { "In house" }
+    line(room, arrives, leaves, status: status) + if entry.has_extra_cell { ",late" } else { "" }
   })
 }
 
@@ -407,7 +409,11 @@ fn check_preview(shown: Preview, expected: Outcome, people: [Worker]) {
   expect shown.removed == expected.removed.map(details_of)
   expect shown.unchanged == expected.unchanged.size
   expect shown.skipped.map(it => it.number - 2) == expected.skipped
-  expect expected.moves == shown.tips.map(tip => Move {
+  expect as_moves(shown.tips, people) == expected.moves
+}
+
+fn as_moves(tips: [TipChange], people: [Worker]) -> List<Move> {
+  tips.map(tip => Move {
     find: Find {
       room: tip.room,
       day: tip.day.day,
@@ -423,10 +429,19 @@ fn all_stays(sam: Worker) -> Set<ShownStay> {
   Set.of(weeks.flat_map(week => stays_shown(sam.client, week)))
 }
 
-// The team goes on working between the preview and the confirmation.
-fn import_a_list(edit diary: Diary, edit rng: random.Rng, people: [Worker]) {
+fn check_stays(diary: Diary, sam: Worker) {
+  expect Set.of(all_stays(sam).map(stay => stay.details)) == Set.of(diary.visits.map(details_of))
+}
+
+fn any_list(diary: Diary, edit rng: random.Rng) -> List<Entry> {
   var entries = List<Entry>()
   for _ in 0..=rng.below(6) { entries.push(any_entry(diary, edit rng, entries)) }
+  entries
+}
+
+// The team goes on working between the preview and the confirmation.
+fn import_a_list(edit diary: Diary, edit rng: random.Rng, people: [Worker]) {
+  entries = any_list(diary, edit rng)
   (sam, lines) = (people[0], as_lines(entries))
   shown = preview_of(sam, lines)
   check_preview(shown, diary.with_list(entries).1, people)
@@ -445,10 +460,10 @@ fn import_a_list(edit diary: Diary, edit rng: random.Rng, people: [Worker]) {
   check_preview(latest, outcome, people)
   expect is_accepted(sam, call) == (latest == shown)
   if latest == shown { diary = imported }
-  saved = all_stays(sam)
-  expect Set.of(saved.map(stay => stay.details)) == Set.of(diary.visits.map(details_of))
+  check_stays(diary, sam)
 
   if latest == shown {
+    saved = all_stays(sam)
     sam.client.send(importing(sam, shuffled))
     expect all_stays(sam) == saved
   }
@@ -465,6 +480,66 @@ test "an import shows and does just what typing its stays into a plain model wou
       diary.today = today
       for _ in 0..6 { take_step(edit diary, edit rng, people) }
       import_a_list(edit diary, edit rng, people)
+      if today % 3 == 1 { check_weeks(diary, people, today % team_size) }
+      wait(24h)
+    }
+  })
+}
+
+// ## Undoing an import
+
+// Returns the preview, once it's been compared with the model's.
+fn checked_undo(diary: Diary, people: [Worker]) -> UndoPreview? {
+  previewed = undo_shown(people[0])
+  expect (previewed is none) == (diary.last_import is none)
+  (shown, (_, expected)) = (try previewed, try diary.with_undo())
+  expect shown.going == expected.going.map(details_of)
+  expect shown.returning == expected.returning.map(details_of)
+  expect shown.stuck.map(it => it.details) == expected.stuck.map(details_of)
+  expect as_moves(shown.tips, people) == expected.moves
+  shown
+}
+
+// The team goes on working between the preview and the confirmation.
+fn undo_an_import(edit diary: Diary, edit rng: random.Rng, people: [Worker]) {
+  shown = checked_undo(diary, people) else return
+  call = undoing(people[0])
+  for _ in 0..rng.below(5) { take_step(edit diary, edit rng, people) }
+  is_as_shown = checked_undo(diary, people) == shown
+  expect is_accepted(people[0], call) == is_as_shown
+  if is_as_shown { diary = (diary.with_undo() else panic("it was previewed")).0 }
+  check_stays(diary, people[0])
+}
+
+// The model isn't told of this import or its undo, so all that it says has to hold as it did.
+fn import_and_undo(edit diary: Diary, edit rng: random.Rng, people: [Worker]) {
+  (sam, entries) = (people[0], any_list(diary, edit rng))
+  if diary.with_list(entries).0.visits == diary.visits { return }
+  sam.client.send(importing(sam, as_lines(entries)))
+  sam.client.send(undoing(sam))
+  diary.last_import = none
+  check_stays(diary, sam)
+  check_weeks(diary, people, rng.below(team_size))
+}
+
+test "an undo shows and does just what typing the old stays into a plain model would"
+    with scenarios {
+  set_time_limit(5m)
+  seed = each(0..32)
+  play(() => {
+    team = team_on(1)
+    people = [team.sam, team.ana, team.bo, team.cy]
+    var diary = Diary {}, rng = random.new(seed)
+    for today in 1..=22 {
+      diary.today = today
+      for _ in 0..8 { take_step(edit diary, edit rng, people) }
+      _ = checked_undo(diary, people)
+      match rng.below(6) {
+        0 => import_and_undo(edit diary, edit rng, people)
+        1 | 2 => undo_an_import(edit diary, edit rng, people)
+        else => import_a_list(edit diary, edit rng, people)
+      }
+
       if today % 3 == 1 { check_weeks(diary, people, today % team_size) }
       wait(24h)
     }
