@@ -10,7 +10,14 @@ import ./rooms
 import ./state { State }
 import ./stays { ShownStay, StayDetails }
 
-pub data Board { week: Week, today: Date, currency: Currency, rooms: List<RoomWeek>, last_import: LastImport? }
+pub data Board {
+  week: Week,
+  today: Date,
+  currency: Currency,
+  rooms: List<RoomWeek>,
+  last_import: LastImport?,
+}
+
 pub data RoomWeek { key room: Text, stays: List<ShownStay>, mornings: List<Morning> }
 
 // What was recorded in a room on one day. It isn't `in_a_stay` if it counts for no guest.

@@ -280,7 +280,11 @@ pub fn Diary.with_undo(self) -> (Diary, Undoing)? {
   last = try @last_import
   var after = Diary { ..self, last_import: none }, undoing = Undoing {}
   for visit in last.added {
-    if after.change_visit(visit, none) { undoing.going.push(visit) } else { undoing.stuck.push(visit) }
+    if after.change_visit(visit, none) {
+      undoing.going.push(visit)
+    } else {
+      undoing.stuck.push(visit)
+    }
   }
 
   for visit in once_each(last.gone) {

@@ -93,6 +93,10 @@ fn plan_for(db: State, readings: [Reading], numbers: [Int]) -> Plan {
   }
 }
 
+pub fn Plan.changes_a_stay(self) -> Bool {
+  not (@added.is_empty() and @replaced.is_empty() and @removed.is_empty())
+}
+
 // Each new stay's id is `id_prefix` and a number.
 pub fn Plan.carry_out(self, edit db: State, id_prefix: Str) {
   claim if (old db).has_stays_apart() { @leads(old db, db) }

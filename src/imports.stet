@@ -62,6 +62,13 @@ export mutation confirm(
   claim if succeeds and (old db).has_stays_apart() { Plan(old db, lines).leads(old db, db) }
   claim if fails { identical(db, old db) }
 
+  // It becomes the one to undo, unless it changes no stay.
+  claim if succeeds and Plan(old db, lines).changes_a_stay() {
+    db.last_import?.by == tx.user_id and last_import.is_on_record(db, Plan(old db, lines))
+  } else {
+    identical(db, State { ..old db, stays: db.stays, last_picks: db.last_picks })
+  }
+
   // No tip, cleaning, room, closing or cash changes, and no settled stay goes.
   claim db.differs_only_by_an_import_from(old db)
   claim every stay: Stay {

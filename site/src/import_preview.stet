@@ -1,4 +1,5 @@
-// What an import or its undo would do. The lists are in pages, since each may have thousands of rows.
+// What an import or its undo would do. The lists are in pages, since each may have thousands of
+// rows.
 import fields
 import locale
 import time { Date }
@@ -143,6 +144,7 @@ view StuckStays(stuck: List<StuckStay>) {
     check_out: it.details.check_out,
     reason: obstacle_text(it.obstacle),
   })
+
   live table = data_table.table(@rows, row => "{row.check_in} {row.check_out} {row.room}", @columns)
 
   <h3>"What can't be undone"</h3>
