@@ -1,13 +1,15 @@
 // Undoing the last import from the Stays screen.
 import test_tabs { BrowserTab, css }
 import server/scenarios { wait }
+import ../share/calendar { step }
 import ./closing { closing_call }
 import ./import_dialog { rows }
 import ./import_undo { admin, first_four, imported_under_a_tip, mistaken_import, undoing }
-import ./imports { charted, importing, line }
+import ./imports { charted, importing, line, preview_of }
 import ./main { play }
 import ./rooms
-import ./team { Team, Worker }
+import ./sharing { march }
+import ./team { Team, Worker, team_on }
 
 with scenarios, test_tabs
 
@@ -124,5 +126,28 @@ test "it lists what can't be undone with the reasons, and fits a phone" {
     expect tab.bounding_boxes(css("#undo td")).all(cell => cell.x + cell.width < 360.0)
     tab.click("Cancel")
     expect not tab.overflows_horizontally(css("html"))
+  })
+}
+
+// 25 stays of three nights in each of 200 rooms.
+fn full_house(first_day: Int) -> List<Text> {
+  List.filled_by(5_000, i => {
+    arrival = step(march(first_day), i / 200 * 3)
+    "{101 + i % 200},{arrival},{step(arrival, 3)}"
+  })
+}
+
+test "5,000 stays that were each moved by a day are drawn a page at a time, and all come back" {
+  set_time_limit(3m)
+  play(() => {
+    sam = team_on(1).sam
+    sam.client.send(Server.rooms.add("101-300"))
+    for first_day in [1, 2] { sam.client.send(importing(sam, full_house(first_day))) }
+    tab = previewing(sam)
+    expect counts(tab) == "5,000 5,000" and rows(tab, "Stays that would come back").size == 25
+    tab.click("Undo it")
+    expect tab.is_visible("The import is undone.")
+    expect preview_of(sam, full_house(1)).unchanged == 5_000
+    expect preview_of(sam, full_house(2)).unchanged == 0
   })
 }
