@@ -52,3 +52,40 @@ I made three slips in a copy, and `stet prove` still proved every claim. README.
 - The checksum ignored the preview, so a preview that was out of date could be confirmed.
 - An import that only removes stays counted as changing none, so Undo would have gone to the import before it.
 - A cleaner's unsettled tips weren't counted toward their limit.
+
+## 2027-01-09, a second review, of commit d8c990c
+The code is as it was for the review above, so its three bugs are still open. I looked where it didn't: invitations, taps on a phone, upgrades, mail and years of data. I found two more bugs. The first can give one person's share to another.
+
+### Bugs, worst first
+**1. Inviting a second person at the same address gives them the first one's cleanings and shares, even in a closed week.**
+- Input: Sam invites Di at her agency's address, office@agency.example. She hasn't accepted yet, so Sam ticks her rooms for her. In 101, 1 to 4, Di has the 2nd, and Bo has the 4th and records 30.00. Sam closes the week, and the sheet says that Di is to receive 10.00. On the People screen he then invites Ed, from the same agency, at the same address.
+- Right answer: the 10.00 stays Di's, and Sam is told that the address is already hers. SPEC.md says that a tip goes only to people who cleaned that room during that stay, and NOTES.md that a settled tip and its stay's cleanings can't change.
+- What it did: it took the invitation with no warning, and Di vanished from People. The closed sheet said that Ed is to receive 10.00, and Bo's statement said that Ed cleaned on the 2nd. No note was left. Ed then followed his link, and had the tip and the 10.00 as his own. The totals still added up, so nothing looked wrong.
+
+**2. A note of a removed tip changes its currency.**
+- Input: Ana records €20.00, which is the hotel's only tip, and Sam removes it. The admin then sets the currency to Indian rupee.
+- Right answer: Ana's note still says €20.00. NOTES.md says that a removed tip is listed in the currency that it had, and that a note says what was changed.
+- What it did: "Sam removed €20.00 found in room 101" became "Sam removed ₹20.00 found in room 101". No cash depends on it, and it can happen only while no tip or handover is left.
+
+### For the owner to decide
+Each of these follows the rules as they're written, and could still hurt someone.
+
+1. **A second tap on "Mark as paid" or "Mark as handed in" undoes it.** Undo takes that button's place, and asks nothing. On a phone, a second tap half a second after the first undid Bo's handover, so the sheet asked for his 10.00 again. So did one tap that came 0.7 seconds after a colleague's ticking off had reached the screen. Quicker taps and a double click were ignored. Should Undo ask first?
+2. **On a slow signal, a tap goes to the day or the person that's being left.** With replies taking 2 seconds, Cy tapped Friday and then room 103. That took back his tick for today, Saturday, and the screen then moved on to Friday with no message. Likewise Sam picked Bo and tapped a room, and the tick was Ana's. Until the reply comes, the screen does still show the old day or person, under a thin progress bar.
+3. **Removing a week's only tip takes that week off the supervisor's path.** Bo's 90.00, which Ana shared in, was the only tip in a week that hadn't been closed. Later sheets said to close that week first. Once Bo removed it they no longer did, and the next week was closed without it. The removal is listed only on the skipped week's sheet, and Ana got no note. Should the next sheet list it too?
+4. **A tip that's recorded for the wrong room isn't pointed out to the supervisor.** Bo did the checkout in 101, and picked 102 for its 30.00. Cy, who had cleaned 102, got all of it, and the sheet had no doubt about it. Should it point out a tip whose finder didn't tick that room that day?
+5. **A mistyped address can't be put right once work is recorded under it.** The invitation can't be withdrawn or sent to another address, and its name stays taken even when it's disabled. The person has to be invited under a second name, and can't see their earlier shares. Whoever has the mistyped address can, unless it's disabled.
+6. **An admin who is disabled can get back in by an invitation that they sent earlier.** One invited a second address as an admin, and was then disabled. The link still worked, and gave a working admin. People does list that invitation. Should it end with its sender's account?
+7. **A list with no headings loses its first stay.** I pasted three rows without their headings, and picked the columns. The preview had two new stays and no skipped line. Should a heading that reads as a date be pointed out?
+8. **An invitation that can't be delivered looks like any other.** The relay refused an unknown address for good, and only the server's log said so. People went on listing it as invited.
+
+### What I tried that held
+I used the built server and Chromium, with scripts that aren't committed.
+- Upgrading data from four earlier releases, singly and one after another. Shares, notes, ticked-off cash and remembered picks were kept, and a week could then be reopened and closed. Going back to either of the last two releases worked, and the two before them refused to start and harmed nothing.
+- Nearly two years of a 120-room hotel, with 18,831 stays, 75,188 ticks and 6,249 tips. Every figure in its 101 weeks matched my own arithmetic. With no week closed, a statement took under 0.1 seconds. A restart took 0.2.
+- Mail through a relay on this machine: one that's down while the server is killed, a refused address among good ones, and links that were replaced. A supervisor can't take over an invitation to a higher role.
+- A cleaner's open page hears nothing when a hidden tip is recorded. A demoted or disabled person's open screen is cleared. On a shared phone, another tab and the Back button show nothing of whoever signed out.
+- Recording a tip and then leaving the screen while offline, or reloading: it was saved once, for the right day. Figures that change while "Close this week?" is open stop the closing. Two supervisors editing one stay are warned.
+- Today's date in all 519 time zones, browsers in five other languages and zones, a long name on a phone, ten tabs at once, and a 5.8 MB list with 63 columns.
+
+I couldn't try a backup, since `stet deploy docker` needs a tool that this machine lacks.
