@@ -97,6 +97,14 @@ pub State is saved_state.Stored {
 
     // ## What nobody may change
 
+    // Cleanings, tips and cash are saved under an id, so they'd all go with it to its new name.
+    same_people = names.all_changes(before.names, (_, old_name, new_name) => {
+      spelling.key_of(old_name else return true) == spelling.key_of(new_name else return true)
+    })
+
+    kept_people = tx.keeps_rule("one person's account never becomes another's", same_people)
+    proved require kept_people
+
     notes_stay = corrections.all_old_rows(before.corrections, _ => false)
     kept_notes = tx.keeps_rule("a note of a correction is never changed", notes_stay)
     proved require kept_notes

@@ -78,6 +78,15 @@ test "nobody is given a name that reads like another's" {
     == "nobody is given a name that reads like another's"
 }
 
+test "one person's account never becomes another's" {
+  var before = sample_state()
+  before.names.insert("ana", "Ana Li")
+  user_id = each("ana", "sam", "admin")
+  expect broken_rule_from(before, user_id, db => db.names.put("ana", "ANA  LI")) is none
+  expect broken_rule_from(before, user_id, db => db.names.put("ana", "Ed"))
+    == "one person's account never becomes another's"
+}
+
 test "only a supervisor keeps the rooms" {
   expect broken_rule("sam", db => db.rooms.put("102", Room {})) is none
   expect broken_rule("ana", db => db.rooms.put("102", Room {}))
