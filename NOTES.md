@@ -36,6 +36,7 @@ Importing
 
 Who may see and do what
 - Someone who isn't signed in sees nothing, and nobody gets an account without an invitation.
+- An invitation never makes one person's cleanings, tips or cash another's.
 - A **cleaner** records their own cleanings and tips, and can't alter anyone else's. They see the rooms, which of them have a guest, and who cleaned each. They see only the tips that they found or share in, with everyone's shares of those, and only their own balance.
 - A **supervisor** can do what a cleaner does, sees everything, and may correct anyone's cleanings and tips. Only they see late ticks, take-backs and removed tips, keep the rooms and the stays, preview and import lists, see and undo the last import, close and reopen weeks, mark cash as handed over, and invite cleaners.
 - Nobody's cleanings or tips are changed by someone else without a note to them, which says what was changed and by whom, and can't be erased.
@@ -66,6 +67,7 @@ Who may see and do what
 - A room's name is kept in capitals, and one that reads like a room that's there already adds nothing.
 - A room can't be removed, nor an invitation withdrawn, while something is recorded for it. That includes a handover, but not a removed tip.
 - Nobody can be invited under a name that differs from someone else's only in capitals, spacing or invisible marks. The admins that ADMIN_EMAIL adds are called Admin, Admin 2 and so on.
+- An address that's been invited can't be invited under another name until that's withdrawn, even if its link has expired or its person is disabled. The refusal says whose it is, and changes nothing. A name that reads like theirs sends them a new link, and becomes its spelling.
 - Someone who is disabled keeps their shares, and stays on the week's sheet.
 
 Reading a list of stays

@@ -15,6 +15,7 @@ import ./account { Named, UserName }
 import ./account_mail
 import ./roles
 import ./roles { Role }
+import ./spelling
 import ./state { database, State }
 
 // If the role went to whoever joined first, a stranger could take over a new server. If no admin
@@ -83,13 +84,34 @@ data Invitation { name: UserName, email: Text, role: Role }
 Invitation is backend.Change {
   fn save(self, staff: Staff, edit db: State, edit tx: Tx) {
     if @role is not :cleaner { roles.check_at_least(staff.role, :admin) }
+
+    // The library's own refusal, for someone who is disabled or of a higher rank, names nobody.
+    if tx.members.by_name(@email) is some(holder) and holder.invited {
+      check_is_same_person(db, holder.id, @name)
+    }
+
     member = password_reset.invite(edit tx, @email, members.as_staff(staff), database)
+    check_is_same_person(db, member.id, @name)
     members.set_role(edit tx, member.id, @role.rank(), members.as_staff(staff), database)
     if not db.is_name_free(member.id, @name) {
       fail calls.invalid("Someone has that name already. Add a surname.", field: "name")
     }
 
     db.names.put(member.id, @name)
+  }
+}
+
+// Inviting an address again keeps its account, with all that's recorded for it.
+fn check_is_same_person(db: State, id: Str, name: Str) {
+  claim if succeeds and db.names.row(id) is some(saved) {
+    spelling.key_of(saved) == spelling.key_of(name)
+  }
+
+  if db.names.get(id) is some(saved) and spelling.key_of(saved) != spelling.key_of(name) {
+    fail calls.invalid(
+      "{saved} has been invited at that address. Each person needs their own.",
+      field: "email",
+    )
   }
 }
 
