@@ -1,7 +1,9 @@
 // Whose an invitation is, and when it ends.
 import tasks
-import test_tabs { css }
-import server/scenarios { Checkpoint, TestClient, anonymous, checkpoint, wait }
+import test_tabs { BrowserTab, css }
+import server/scenarios {
+  Checkpoint, TestClient, anonymous, checkpoint, kill, set_peer, start, wait,
+}
 import ./account { mailed_code, signed_in }
 import ./closing { closing_call }
 import ./main { play }
@@ -11,6 +13,7 @@ import ./roles { Role }
 import ./sharing { march }
 import ./sheet
 import ./team { Team, Worker, team_on }
+import ./workday
 
 with scenarios
 
@@ -109,5 +112,104 @@ test "of two people who are invited at one address at once, one is refused" {
     expect replies.count(reply => reply.status() == 200) == 1
     first = replies.find_where(reply => reply.status() == 200) else panic("one got through")
     expect names_listed(senders[0]) == ["Admin", "Sam", copy names[first]]
+  })
+}
+
+// ## When its sender loses the right to send it
+
+const dead_link = "This link has been used or has expired."
+
+fn names_disabled(staff: TestClient) -> List<Text> {
+  staff.send(Server.people.list()).filter(person => person.is_disabled).map(person => person.name)
+}
+
+// Picks this from someone's menu on the People screen, and returns what the screen then says.
+fn told_after(office: BrowserTab, name: Str, action: Str) -> List<Text> {
+  office.visit("/people")
+  office.click("Actions for {name}")
+  office.click(action)
+  office.texts(css("[data-kind=warning]"))
+}
+
+fn Invitee.is_kept_out(self) -> Bool {
+  wait(15m)  // A reset is ignored for ten minutes after the last mail.
+  since = checkpoint()
+  anonymous().send(Server.reset.send_link("{@mailbox}@example.com"))
+  is_quiet(since)
+    and anonymous().post_call(Server.reset.set_password(@code, "a-password")).contains(dead_link)
+}
+
+test "disabling someone disables those whom they invited, unless they've joined" with test_tabs {
+  play(() => {
+    (sam, eve) = (team_on(1).sam, Worker("Eve", :admin))
+    (eva, di) = (Invitee(eve.client, "Eva", :admin), Invitee(eve.client, "Di"))
+    sam.client.send(di.as_worker().tick("101", 1))
+    _ = Invitee(eve.client, "Flo").joins()
+    kill()
+    start([])
+
+    office = signed_in("admin").open_tab("/people")
+    expect told_after(office, "Eve", "Disable")
+      == ["Eva and Di were disabled too, since Eve invited them and they hadn't joined."]
+    expect names_disabled(sam.client) == ["Eve", "Eva", "Di"]
+    expect eva.is_kept_out() and di.is_kept_out()
+    expect told_after(office, "Eve", "Enable").is_empty()
+    expect names_disabled(sam.client) == ["Eva", "Di"]
+    expect eva.is_kept_out() and di.is_kept_out()
+    expect signed_in("flo").send(Server.account.me()).name == "Flo"
+
+    sam.client.send(Server.people.set_disabled(di.id, false))
+    expect di.is_kept_out()
+    doors = Invitee(sam.client, "Di").joins().client.send(Server.workday.of(none, none)).doors
+    expect doors.filter(door => door.is_done).map(door => door.room) == ["101"]
+  })
+}
+
+test "demoting someone disables those whom they could no longer invite" with test_tabs {
+  play(() => {
+    (sam, eve) = (Worker("Sam", :supervisor).client, Worker("Eve", :admin).client)
+    eva = Invitee(eve, "Eva", :admin)
+    for name in ["Di", "Flo"] { _ = Invitee(eve, name) }
+    flo = Invitee(sam, "Flo")
+
+    office = signed_in("admin").open_tab("/people")
+    expect told_after(office, "Eve", "Make supervisor")
+      == ["Eva was disabled, since Eve could no longer invite them and they hadn't joined."]
+    expect names_disabled(sam) == ["Eva"] and eva.is_kept_out()
+    expect told_after(office, "Eve", "Make cleaner")
+      == ["Di was disabled, since Eve could no longer invite them and they hadn't joined."]
+    expect names_disabled(sam) == ["Eva", "Di"]
+    expect flo.joins().client.send(Server.account.me()).name == "Flo"
+  })
+}
+
+test "an invitation that the relay held up doesn't come back when its person is enabled" {
+  play(() => {
+    (admin, eve) = (signed_in("admin"), Worker("Eve", :admin))
+    set_peer("smtp", :down)
+    eve.client.send(Server.people.invite("Eva", "eva@example.com", :admin))
+    admin.send(Server.people.set_disabled(eve.id, true))
+    admin.send(Server.people.set_disabled(id_of(admin, "eva"), false))
+
+    since = checkpoint()
+    set_peer("smtp", :ok)
+    joining = Server.reset.set_password(mailed_code("eva", since), "a-password")
+    expect anonymous().send(joining) fails e and e.message == dead_link
+    expect Invitee(admin, "Eva").joins().client.send(Server.account.me()).name == "Eva"
+  })
+}
+
+test "an invitation that races its sender's removal is either refused or ended" {
+  play(() => {
+    (admin, eve) = (signed_in("admin"), Worker("Eve", :admin))
+    (first, is_demoted) = (each(0, 1), each(false, true))
+    _ = tasks.map_index(2, i => match (i == first, is_demoted) {
+      (true, _) => eve.client.post_call(Server.people.invite("Eva", "eva@example.com", :admin))
+      (false, true) => admin.post_call(Server.people.set_role(eve.id, :supervisor))
+      (false, false) => admin.post_call(Server.people.set_disabled(eve.id, true))
+    })
+
+    expect admin.send(Server.people.list())
+      .all(person => person.is_disabled or not person.is_invited)
   })
 }
