@@ -37,6 +37,7 @@ Importing
 Who may see and do what
 - Someone who isn't signed in sees nothing, and nobody gets an account without an invitation.
 - An invitation never makes one person's cleanings, tips or cash another's.
+- Nobody joins by an invitation once its sender has lost the right to send it, unless it was sent before the app kept senders.
 - A **cleaner** records their own cleanings and tips, and can't alter anyone else's. They see the rooms, which of them have a guest, and who cleaned each. They see only the tips that they found or share in, with everyone's shares of those, and only their own balance.
 - A **supervisor** can do what a cleaner does, sees everything, and may correct anyone's cleanings and tips. Only they see late ticks, take-backs and removed tips, keep the rooms and the stays, preview and import lists, see and undo the last import, close and reopen weeks, mark cash as handed over, and invite cleaners.
 - Nobody's cleanings or tips are changed by someone else without a note to them, which says what was changed and by whom, and can't be erased.
@@ -69,6 +70,8 @@ Who may see and do what
 - Nobody can be invited under a name that differs from someone else's only in capitals, spacing or invisible marks. The admins that ADMIN_EMAIL adds are called Admin, Admin 2 and so on.
 - An address that's been invited can't be invited under another name until that's withdrawn, even if its link has expired or its person is disabled. The refusal says whose it is, and changes nothing. A name that reads like theirs sends them a new link, and becomes its spelling.
 - Someone who is disabled keeps their shares, and stays on the week's sheet.
+- Disabling someone also disables each person who hasn't joined and whose latest invitation they sent. Demoting someone does that to those whom they could no longer invite, going by the role that each has by then. The People screen names those who weren't disabled already.
+- Those people keep their records. Enabling the sender doesn't enable them, and once they're enabled they need a new invitation. People who have joined are untouched, and so are invitations from before the app kept senders. Giving an invited person a higher role doesn't end their invitation.
 
 Reading a list of stays
 - A list has a line of headings and up to 5,000 more, not counting blank ones. A longer one, or one that can't be split into cells, is refused whole.

@@ -92,7 +92,7 @@ test "the refusal names her whatever her role, and even if she's disabled or her
   play(() => {
     (admin, sam) = (signed_in("admin"), Worker("Sam", :supervisor).client)
     di = Invitee(admin, "Di", each(Role.cleaner, :admin))
-    if each(false, true) { admin.send(Server.people.set_disabled(di.id, true)) }
+    if each(false, true) { _ = admin.send(Server.people.set_disabled(di.id, true)) }
     wait(each(0s, 24h * 8))
     for name in ["Ed", "Sam"] {
       expect sam.send(Server.people.invite(name, "di@example.com", :cleaner)) fails e
@@ -128,7 +128,7 @@ fn told_after(office: BrowserTab, name: Str, action: Str) -> List<Text> {
   office.visit("/people")
   office.click("Actions for {name}")
   office.click(action)
-  office.texts(css("[data-kind=warning]"))
+  office.texts(css("[data-kind=warning]")).map(toast => toast.replace(" ×", ""))
 }
 
 fn Invitee.is_kept_out(self) -> Bool {
@@ -158,7 +158,7 @@ test "disabling someone disables those whom they invited, unless they've joined"
     expect eva.is_kept_out() and di.is_kept_out()
     expect signed_in("flo").send(Server.account.me()).name == "Flo"
 
-    sam.client.send(Server.people.set_disabled(di.id, false))
+    _ = sam.client.send(Server.people.set_disabled(di.id, false))
     expect di.is_kept_out()
     doors = Invitee(sam.client, "Di").joins().client.send(Server.workday.of(none, none)).doors
     expect doors.filter(door => door.is_done).map(door => door.room) == ["101"]
@@ -188,14 +188,33 @@ test "an invitation that the relay held up doesn't come back when its person is 
     (admin, eve) = (signed_in("admin"), Worker("Eve", :admin))
     set_peer("smtp", :down)
     eve.client.send(Server.people.invite("Eva", "eva@example.com", :admin))
-    admin.send(Server.people.set_disabled(eve.id, true))
-    admin.send(Server.people.set_disabled(id_of(admin, "eva"), false))
+    _ = admin.send(Server.people.set_disabled(eve.id, true))
+    _ = admin.send(Server.people.set_disabled(id_of(admin, "eva"), false))
 
     since = checkpoint()
     set_peer("smtp", :ok)
     joining = Server.reset.set_password(mailed_code("eva", since), "a-password")
-    expect anonymous().send(joining) fails e and e.message == dead_link
+    expect anonymous().send(joining) fails e
+      and e.message == "This invitation has ended. Ask a supervisor for a new one."
     expect Invitee(admin, "Eva").joins().client.send(Server.account.me()).name == "Eva"
+  })
+}
+
+test "a supervisor who disables a former admin also disables an invitee who outranks them" {
+  play(() => {
+    (admin, sam, eve) = (signed_in("admin"), Worker("Sam", :supervisor), Worker("Eve", :admin))
+    eva = Invitee(eve.client, "Eva", :admin)
+    expect admin.send(Server.people.set_role(eve.id, :cleaner)) == ["Eva"]
+    _ = admin.send(Server.people.set_disabled(eva.id, false))
+    expect sam.client.send(Server.people.set_disabled(eve.id, true)) == ["Eva"]
+  })
+}
+
+test "an invitation that's been withdrawn doesn't get in the way of disabling its sender" {
+  play(() => {
+    sam = Worker("Sam", :supervisor)
+    sam.client.send(Server.people.withdraw(Invitee(sam.client, "Di").id))
+    expect signed_in("admin").send(Server.people.set_disabled(sam.id, true)).is_empty()
   })
 }
 

@@ -13,10 +13,11 @@ import server/password_reset
 import ./account
 import ./account { Named, UserName }
 import ./account_mail
+import ./invitations
 import ./roles
 import ./roles { Role }
 import ./spelling
-import ./state { database, State }
+import ./state { database, SentInvitation, State }
 
 // If the role went to whoever joined first, a stranger could take over a new server. If no admin
 // can sign in, a new ADMIN_EMAIL adds another, who can then disable the old ones.
@@ -83,7 +84,7 @@ data Invitation { name: UserName, email: Text, role: Role }
 
 Invitation is backend.Change {
   fn save(self, staff: Staff, edit db: State, edit tx: Tx) {
-    if @role is not :cleaner { roles.check_at_least(staff.role, :admin) }
+    roles.check_at_least(staff.role, @role.needed_to_invite())
 
     // The library's own refusal, for someone who is disabled or of a higher rank, names nobody.
     if tx.members.by_name(@email) is some(holder) and holder.invited {
@@ -98,6 +99,7 @@ Invitation is backend.Change {
     }
 
     db.names.put(member.id, @name)
+    db.invitations.put(member.id, SentInvitation { sender: tx.user_id })
   }
 }
 
@@ -123,6 +125,7 @@ export mutation withdraw(staff: Staff, edit db: State, edit tx: Tx, id: Text) {
   }
 
   db.names.remove(id)
+  db.invitations.remove(id)
 }
 
 fn has_records(db: State, id: Str) -> Bool {
@@ -131,22 +134,34 @@ fn has_records(db: State, id: Str) -> Bool {
     or db.ledgers.count_by(it => it.person, id) > 0
 }
 
-export mutation set_role(staff: Staff, edit _db: State, edit tx: Tx, id: Text, role: Role) {
+// Returns the names of those whom a demotion has disabled.
+export mutation set_role(
+  staff: Staff,
+  edit db: State,
+  edit tx: Tx,
+  id: Text,
+  role: Role,
+) -> List<Text> {
   roles.check_at_least(staff.role, :admin)
+  is_demotion = tx.members.get(id) is some(member) and role.rank() < member.role
   members.set_role(edit tx, id, role.rank(), members.as_staff(staff), database)
+  if is_demotion { invitations.end_those_from(edit db, edit tx, id) } else { [] }
 }
 
-// For someone who has left. They're signed out and can't sign in, and their rows stay.
+// For someone who has left. They're signed out and can't sign in, and their rows stay. Returns the
+// names of those who were disabled with them.
 export mutation set_disabled(
   staff: Staff,
-  edit _db: State,
+  edit db: State,
   edit tx: Tx,
   id: Text,
   is_disabled: Bool,
-) {
+) -> List<Text> {
   if is_disabled {
     members.disable(edit tx, id, members.as_staff(staff), database)
+    invitations.end_those_from(edit db, edit tx, id)
   } else {
     members.enable(edit tx, id, members.as_staff(staff), database)
+    []
   }
 }

@@ -58,7 +58,7 @@ test "a supervisor can't give a role, or change their equals or an admin" with s
 test "an admin can disable another, even the first, but not themselves" with scenarios {
   play(() => {
     ((ann, ann_id), first) = (invited("ann", :admin), signed_in("admin"))
-    ann.send(Server.people.set_disabled(id_of(ann, "admin"), true))
+    _ = ann.send(Server.people.set_disabled(id_of(ann, "admin"), true))
     expect first.send(Server.people.list()) fails e and e.kind is :signed_out
     expect ann.send(Server.people.set_disabled(ann_id, true)) fails e and e.kind is :forbidden
   })
@@ -117,7 +117,12 @@ test "an invitation's link stops working if it's withdrawn, or its person is dis
     (admin, since) = (signed_in("admin"), checkpoint())
     admin.send(Server.people.invite("Di", "di@example.com", :cleaner))
     (code, id) = (mailed_code("di", since), id_of(admin, "di"))
-    admin.send(each(Server.people.withdraw(id), Server.people.set_disabled(id, true)))
+    if each(true, false) {
+      admin.send(Server.people.withdraw(id))
+    } else {
+      _ = admin.send(Server.people.set_disabled(id, true))
+    }
+
     expect anonymous().send(Server.reset.set_password(code, "a-password")) fails e
       and e.message == "This link has been used or has expired."
   })
@@ -126,7 +131,7 @@ test "an invitation's link stops working if it's withdrawn, or its person is dis
 test "a cleaner who has left is locked out, but is still owed their share" with scenarios {
   play(() => {
     Team { sam, ana, .. } = first_week()
-    sam.client.send(Server.people.set_disabled(ana.id, true))
+    _ = sam.client.send(Server.people.set_disabled(ana.id, true))
     expect ana.due() fails e and e.kind is :signed_out
     line = copy sam.client.send(Server.sheet.week_of(none)).totals.lines[0]
     expect line.name == "Ana" and line.due == 11.33

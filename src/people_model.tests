@@ -28,14 +28,19 @@ table could_invite(sender: Role, invitee: Role) -> Bool {
   _           | _        => false
 }
 
-fn end_invitations(edit accounts: List<Account>, sender: Account) {
+// Returns the names of those whom it disables.
+fn end_invitations(edit accounts: List<Account>, sender: Account) -> List<Text> {
+  var names = List<Text>()
   for edit account in accounts {
     if account.has_joined or account.sender != sender.name { continue }
     if sender.is_disabled or not could_invite(sender.role, account.role) {
+      if not account.is_disabled { names.push(account.name) }
       account.is_disabled = true
       account.link = :lapsed
     }
   }
+
+  names.sorted()
 }
 
 fn any_role(edit rng: random.Rng) -> Role { Role.all[rng.below(Role.all.size)] }
@@ -48,18 +53,19 @@ fn invite(edit accounts: List<Account>, edit rng: random.Rng, sender: Str, clien
 }
 
 fn set_role(edit accounts: List<Account>, at: Int, role: Role, client: TestClient) {
-  client.send(Server.people.set_role(accounts[at].id, role)) catch _ { return }
+  told = client.send(Server.people.set_role(accounts[at].id, role)) catch _ { return }
   is_demoted = Int(role) < Int(accounts[at].role)
   accounts[at].role = role
-  if is_demoted { end_invitations(edit accounts, copy accounts[at]) }
+  disabled = if is_demoted { end_invitations(edit accounts, copy accounts[at]) } else { [] }
+  expect told.sorted() == disabled
 }
 
 fn set_disabled(edit accounts: List<Account>, at: Int, is_disabled: Bool, client: TestClient) {
-  client.send(Server.people.set_disabled(accounts[at].id, is_disabled)) catch _ { return }
+  told = client.send(Server.people.set_disabled(accounts[at].id, is_disabled)) catch _ { return }
   accounts[at].is_disabled = is_disabled
-  if not is_disabled { return }
-  if accounts[at].link is :good { accounts[at].link = :doubtful }
-  end_invitations(edit accounts, copy accounts[at])
+  if is_disabled and accounts[at].link is :good { accounts[at].link = :doubtful }
+  disabled = if is_disabled { end_invitations(edit accounts, copy accounts[at]) } else { [] }
+  expect told.sorted() == disabled
 }
 
 // They ask for a reset too, and follow the last link that they were ever sent.
@@ -106,7 +112,7 @@ test "nobody joins once their sender has lost the right to invite them, and nobo
     }
 
     for edit account in accounts {
-      admin.send(Server.people.set_disabled(account.id, false))
+      _ = admin.send(Server.people.set_disabled(account.id, false))
       account.is_disabled = false
     }
 

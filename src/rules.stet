@@ -13,6 +13,7 @@ pub State is saved_state.Stored {
       hotel,
       last_picks,
       names,
+      invitations,
       rooms,
       stays,
       cleanings,
@@ -34,6 +35,13 @@ pub State is saved_state.Stored {
 
     only_own_name = names.all_changes(before.names, (member_id, _, _) => member_id == tx.user_id)
     tx.guard_rule("only a supervisor can set someone else's name", only_own_name or is_supervisor)
+
+    sent_by_user = invitations.all_changes(before.invitations, (_, _, changed) => {
+      is_supervisor
+        and (changed is none or changed?.has_lapsed == true or changed?.sender == tx.user_id)
+    })
+
+    tx.guard_rule("only a supervisor sends an invitation, and only as themselves", sent_by_user)
 
     may_set_up = hotel == before.hotel or tx.role >= Role.admin.rank()
     tx.guard_rule("only an admin changes the hotel's details", may_set_up)

@@ -39,6 +39,10 @@ pub fn Hotel.date_at(self, moment: Moment) -> Date { @local_time(moment).date }
 pub const max_unsettled_tips = 1_000
 pub const max_days_back = 730
 
+// Someone's latest invitation. It *lapses* if its sender loses the right to send it before it's
+// used.
+pub data SentInvitation { sender: Text, has_lapsed: Bool = false }
+
 pub data Room {}
 
 // Both are by room. `day` has each day on which a cleaning or a tip is that guest's.
@@ -188,6 +192,9 @@ pub type State {
 
   // By user id. Show these to others, and not email addresses.
   pub names: store.Table<Text, UserName> = store.Table(),
+
+  // By user id. Earlier releases didn't save these, so their invitations never lapse.
+  pub invitations: store.Table<Text, SentInvitation> = store.Table(),
   pub rooms: store.Table<Text, Room> = store.Table(),                               // by name
   pub stays: store.Table<Text, Stay, store.InMemory, StayIndexes> = store.Table(),  // by id
   pub cleanings: store.Table<CleaningKey, Tick, store.InMemory, CleaningIndexes> = store.Table(),

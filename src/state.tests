@@ -87,6 +87,19 @@ test "one person's account never becomes another's" {
     == "one person's account never becomes another's"
 }
 
+test "only a supervisor sends an invitation, and only as themselves" {
+  var before = sample_state()
+  before.invitations.insert("di", SentInvitation { sender: "eve", has_lapsed: true })
+  rule = "only a supervisor sends an invitation, and only as themselves"
+  for (user_id, sender) in [("sam", "sam"), ("sam", "eve"), ("ana", "ana")] {
+    broken =
+      broken_rule_from(before, user_id, db => db.invitations.put("di", SentInvitation { sender }))
+    expect if sender == "sam" { broken is none } else { broken == rule }
+  }
+
+  expect broken_rule_from(before, "di", db => db.invitations.remove("di")) == rule
+}
+
 test "only a supervisor keeps the rooms" {
   expect broken_rule("sam", db => db.rooms.put("102", Room {})) is none
   expect broken_rule("ana", db => db.rooms.put("102", Room {}))

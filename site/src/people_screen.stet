@@ -1,6 +1,7 @@
 // The supervisors' list of accounts. For anyone else the query is refused, and they get the error
 // page.
 import icons { Icon }
+import locale
 import extra/data_table
 import widgets/menus
 import widgets/toasts
@@ -51,19 +52,36 @@ view Name(person: Person) {
   if person.is_disabled { <span class="badge">"Disabled"</span> }
 }
 
+// This stays until it's dismissed, since nobody asked for these people to be disabled.
+fn tell_of_disabled(names: List<Text>, why: Str) {
+  if names.is_empty() { return }
+  verb = if names.size == 1 { "was" } else { "were" }
+  toasts.show("{locale.list(names)} {verb} {why} and they hadn't joined.", kind: :warning, duration: 0s)
+}
+
 view Actions(person: Person, is_admin: Bool) {
+  fn set_role(role: Role) {
+    others = await Server.people.set_role(person.id, role)
+    tell_of_disabled(others, "disabled, since {person.name} could no longer invite them")
+  }
+
+  fn set_disabled(is_disabled: Bool) {
+    others = await Server.people.set_disabled(person.id, is_disabled)
+    tell_of_disabled(others, "disabled too, since {person.name} invited them")
+  }
+
   <menus.Menu class="ghost icon" aria-label="Actions for {person.name}">
     view label() { <Icon name={icons.ellipsis}/> }
     <menus.MenuLink href="/day?person={person.id}">"See their rooms"</menus.MenuLink>
     <menus.MenuLink href="/tips?person={person.id}">"See their tips"</menus.MenuLink>
     if person.may_change {
       for role in Role.all.filter(it => is_admin and it != person.role) key role {
-        <menus.MenuItem on.click={await Server.people.set_role(person.id, role)}>
+        <menus.MenuItem on.click={await set_role(role)}>
           "Make {role.name}"
         </menus.MenuItem>
       }
       <menus.MenuItem
-        on.click={await Server.people.set_disabled(person.id, not person.is_disabled)}
+        on.click={await set_disabled(not person.is_disabled)}
       >
         if person.is_disabled { "Enable" } else { "Disable" }
       </menus.MenuItem>
