@@ -9,7 +9,7 @@ import ./workday
 
 with scenarios
 
-fn rooms_done(worker: Worker, day: Int) -> List<Text> {
+pub fn rooms_done(worker: Worker, day: Int) -> List<Text> {
   doors = worker.client.send(Server.workday.of(march(day), none)).doors
   doors.filter(door => door.is_done).map(door => door.room)
 }

@@ -52,6 +52,17 @@ test "a supervisor ticks off the cash, and each cleaner sees that theirs is done
   })
 }
 
+test "cash can't be ticked off for the week that's being left" with test_tabs {
+  play(() => {
+    office = closed_with_one_tip().sam.client.open_tab("/settle?week=2027-03-01")
+    office.set_network(:offline)
+    office.click(each("Previous week", "Back to today"))
+    expect office.is_disabled("Mark Bo as handed in") and office.is_disabled("Reopen")
+    office.click("Go back")
+    expect office.is_enabled("Mark Bo as handed in")
+  })
+}
+
 test "a cleaner is reminded of an earlier week until its cash has changed hands" with test_tabs {
   play(() => {
     Team { sam, cy, .. } = first_week()
