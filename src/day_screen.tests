@@ -1,5 +1,8 @@
 // Moving between days and people on a slow signal.
+import random
 import test_tabs { BrowserTab, css }
+import time { Date }
+import web
 import server/scenarios { wait }
 import ./cleanings { rooms_done }
 import ./main { play }
@@ -86,5 +89,62 @@ test "if what was picked never loads, there's a way back" {
     wait(20s)
     expect rooms_done(ana, 6) == ["103"] and tab.is_visible("Ana's rooms")
     expect tab.is_visible("Saturday, March 6, 2027")
+  })
+}
+
+// ## Any picks and taps, at any speed
+
+// The address follows each pick at once, whatever the screen still shows.
+fn last_picked(tab: BrowserTab, own_id: Str) -> (Text, Date) {
+  query = Map.of(web.query_pairs(tab.address()), pair => pair)
+  (query.get("person") else own_id, Date.parse(query.get("day") else "") else march(10))
+}
+
+fn pick(tab: BrowserTab, edit rng: random.Rng) {
+  tab.set_network(:late_reply(500ms * rng.below(4)), only: "workday/of", optional: true)
+  shows_this_week = not tab.is_visible("Back to today")
+  match rng.below(7) {
+    0 | 1 => try_to_click(tab, css(".days button:nth-child({1 + rng.below(3)})"))
+    2 | 3 => tab.type("Person", if rng.below(2) == 0 { "Ana" } else { "Sam" })
+    4 => tab.click(if shows_this_week { "Previous week" } else { "Back to today" })
+    5 => tab.click(css("nav a", text: "My rooms"))
+    else => if tab.is_visible("Go back") { tab.click("Go back") }
+  }
+}
+
+test "a tick or a tip is saved only for the day and person last picked" {
+  set_time_limit(3m)
+  seed = each(0..8)
+  play(() => {
+    Team { sam, ana, .. } = team_on(10)
+    tab = sam.client.open_tab("/day")
+    var rng = random.new(seed), ticks = Set<(Text, Date)>(), tips = List<(Text, Date)>()
+    for _ in 0..40 {
+      picked = last_picked(tab, sam.id)
+      match rng.below(6) {
+        0 | 1 => pick(tab, edit rng)
+        2 | 3 => if tab.is_enabled("Room 103") {
+          tab.click("Room 103")
+          if ticks.has(picked) { _ = ticks.swap_remove(picked) } else { _ = ticks.add(picked) }
+        }
+        4 => if tab.is_enabled("Record tip") {
+          tab.type("Room", "101")
+          tab.type("Amount (EUR)", "5")
+          tab.click("Record tip")
+          tips.push(picked)
+        }
+        else => wait(1s)
+      }
+    }
+
+    wait(10s)
+    expect tab.is_enabled("Room 103")
+    for worker in [sam, ana] {
+      for day in 1..=10 {
+        key = (copy worker.id, march(day))
+        expect rooms_done(worker, day).size == Int(ticks.has(key))
+        expect found_by(worker, day).size == tips.count(tip => tip == key)
+      }
+    }
   })
 }
