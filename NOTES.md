@@ -15,6 +15,7 @@ Sharing
 - A cleaning after checkout day doesn't count, unless a supervisor moves the checkout.
 - No two stays in a room share a night.
 - Nobody records a cleaning or a tip for a day that hasn't come.
+- A tick or a tip is saved only for the day and person last picked.
 
 Settling
 - In each week, what's handed in equals what's received.
@@ -45,6 +46,8 @@ Who may see and do what
 
 ## Other rules
 - A week runs from Monday to Sunday, and a day ends at midnight in the hotel's time zone.
+- From picking another day, week or person until it's shown, the screen's rooms and tips are grayed and can't be changed, and nor can Settle up's cash or closing. A link or the browser's Back counts as a pick. **Go back** returns to what's shown, even with no signal.
+- Picking today follows the hotel's day past midnight.
 - Whoever finds a tip keeps the cash until the week is closed.
 - A tip belongs to the stay that a cleaning on that day would, so one left mid-stay is shared over the whole stay too.
 - A tip counts in the week of its stay's checkout. If that week is closed, it counts in the first open one.

@@ -69,6 +69,47 @@ test "nor is a tick or a tip saved just after picking another person or week" {
   })
 }
 
+test "nor after a link or Back, or a pick that's made while another screen loads" {
+  play(() => {
+    cy = team_on(6).cy
+    tab = cy.client.open_tab("/day?day=2027-03-04")
+    slow_down(tab)
+    tab.click("My rooms")
+    expect tab.is_disabled("Room 103")
+    wait(5s)
+    tab.click("Room 101")
+
+    slow_down(tab)
+    tab.back()
+    expect tab.is_disabled("Room 103")
+    tab.click("Go back")
+    wait(5s)
+    expect ticked(tab) == ["101"]
+
+    tab.set_network(:late_reply(2s), only: "statement/of")
+    tab.click("My tips")
+    tab.click(friday)
+    expect tab.is_disabled("Room 103")
+    tab.click("Go back")
+    wait(5s)
+    expect tab.is_enabled("Room 103") and tab.is_visible("Saturday, March 6, 2027")
+  })
+}
+
+test "nor can a tip be removed meanwhile, and the rooms keep their places on a phone" {
+  play(() => {
+    cy = team_on(6).cy
+    cy.finds(30.00, "103", 6)
+    tab = cy.client.open_tab("/day")
+    tab.resize(360, 800)
+    place = tab.bounding_box("Room 101")
+    slow_down(tab)
+    tab.click(friday)
+    expect tab.is_disabled("Remove €30.00 in room 103") and tab.bounding_box("Room 101") == place
+    expect not tab.bounding_box(css(".waiting")).overlaps(place)
+  })
+}
+
 test "if what was picked never loads, there's a way back" {
   play(() => {
     Team { sam, ana, .. } = team_on(6)
@@ -88,7 +129,7 @@ test "if what was picked never loads, there's a way back" {
     tab.set_network(:ok)
     wait(20s)
     expect rooms_done(ana, 6) == ["103"] and tab.is_visible("Ana's rooms")
-    expect tab.is_visible("Saturday, March 6, 2027")
+    expect ticked(tab) == ["103"] and tab.is_visible("Saturday, March 6, 2027")
   })
 }
 

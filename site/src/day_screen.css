@@ -6,7 +6,8 @@
 .days small { color: inherit }
 .count { display: flex; align-items: center; gap: .125rem; min-height: 1.125rem }
 
-.found-a-tip { width: 100%; min-height: 2.75rem; background: var(--brass-tint); color: var(--brass) }
+.found-a-tip { width: 100%; min-height: 2.75rem; margin-block-end: 1rem; background: var(--brass-tint); color: var(--brass) }
+.columns { margin-block-start: 2rem }
 
 .doors { display: grid; grid-template-columns: repeat(auto-fill, minmax(6.75rem, 1fr)); gap: .5rem }
 .door { position: relative; display: grid; grid-template-columns: 100%; align-content: start; justify-items: start; gap: .125rem; min-height: 5.25rem; padding: .5rem .625rem; border: 1px solid color-mix(in oklab, var(--input) 55%, var(--card)); border-radius: var(--radius); background: var(--card); text-align: start }

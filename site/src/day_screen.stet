@@ -1,6 +1,7 @@
 // Where a cleaner ticks the rooms that they did. A supervisor can open anyone's.
 import icons { Icon }
 import locale
+import router
 import text_search
 import time { Date }
 import ../../share/calendar { sunday_of }
@@ -12,11 +13,22 @@ import ./dates { WeekPicker, short_day }
 import ./found_tips { FoundTips }
 import ./layout { Shell }
 import ./person_picker { PersonPicker }
+import ./until_shown { UntilShown, picked, picked_date }
 
 view DayScreen(edit day: Date? = none, edit person: Text? = none) at "/day" in Shell {
   live me = await Server.account.me()
   live shown = await Server.workday.of(@day, @person)
   live title = if @shown.person.id == @me.id { "My rooms" } else { "{@shown.person.name}'s rooms" }
+  live is_picked = @shown.day == (picked_date("day") else @shown.today)
+    and @shown.person.id == (picked("person") else @me.id)
+
+  fn go_back() {
+    if @shown.day == @shown.today {
+      router.replace("/day?person={@shown.person.id}")
+    } else {
+      router.replace("/day?day={@shown.day}&person={@shown.person.id}")
+    }
+  }
 
   <title>{@title}</title>
   <header>
@@ -31,18 +43,20 @@ view DayScreen(edit day: Date? = none, edit person: Text? = none) at "/day" in S
     />
   </header>
   <DayStrip shown={@shown} on.pick={@day = if value == @shown.today { none } else { value }}/>
-  if @shown.day > @shown.today {
-    <p class="empty">"This day hasn't come yet."</p>
-  } else {
-    // On a phone, the form for tips is below all the rooms.
-    <a class="button narrow-only found-a-tip" href="#tips">
-      <Icon name={icons.coins}/>"Found a tip?"
-    </a>
-    <div class="columns">
-      <Doors shown={@shown}/>
-      if not @shown.doors.is_empty() { <FoundTips shown={@shown}/> }
-    </div>
-  }
+  <UntilShown is_picked={@is_picked} on.back={go_back()}>
+    if @shown.day > @shown.today {
+      <p class="empty">"This day hasn't come yet."</p>
+    } else {
+      // On a phone, the form for tips is below all the rooms.
+      <a class="button narrow-only found-a-tip" href="#tips">
+        <Icon name={icons.coins}/>"Found a tip?"
+      </a>
+      <div class="columns">
+        <Doors shown={@shown}/>
+        if not @shown.doors.is_empty() { <FoundTips shown={@shown}/> }
+      </div>
+    }
+  </UntilShown>
 }
 
 // Going back a week from a Monday is nearly always to finish off Sunday.

@@ -56,7 +56,11 @@ view Name(person: Person) {
 fn tell_of_disabled(names: List<Text>, why: Str) {
   if names.is_empty() { return }
   verb = if names.size == 1 { "was" } else { "were" }
-  toasts.show("{locale.list(names)} {verb} {why} and they hadn't joined.", kind: :warning, duration: 0s)
+  toasts.show(
+    "{locale.list(names)} {verb} {why} and they hadn't joined.",
+    kind: :warning,
+    duration: 0s,
+  )
 }
 
 view Actions(person: Person, is_admin: Bool) {
@@ -76,13 +80,9 @@ view Actions(person: Person, is_admin: Bool) {
     <menus.MenuLink href="/tips?person={person.id}">"See their tips"</menus.MenuLink>
     if person.may_change {
       for role in Role.all.filter(it => is_admin and it != person.role) key role {
-        <menus.MenuItem on.click={await set_role(role)}>
-          "Make {role.name}"
-        </menus.MenuItem>
+        <menus.MenuItem on.click={await set_role(role)}>"Make {role.name}"</menus.MenuItem>
       }
-      <menus.MenuItem
-        on.click={await set_disabled(not person.is_disabled)}
-      >
+      <menus.MenuItem on.click={await set_disabled(not person.is_disabled)}>
         if person.is_disabled { "Enable" } else { "Disable" }
       </menus.MenuItem>
       if person.is_invited {

@@ -1,4 +1,5 @@
 // Where a supervisor checks a week's tips and settles up with everyone.
+import router
 import time { Date }
 import ../../src/sheet { Sheet }
 import ./amounts { written }
@@ -7,32 +8,36 @@ import ./closing_bar { ClosingBar }
 import ./dates { WeekPicker, week_name, week_span }
 import ./layout { Shell }
 import ./tip_list { TipList }
+import ./until_shown { UntilShown, picked_date }
 import ./worth_a_look { WorthALook, things_worth_a_look }
 
 view SheetScreen(edit week: Date? = none) at "/settle" in Shell {
   live shown = await Server.sheet.week_of(@week)
+  live is_picked = @shown.totals.week == (picked_date("week") else @shown.today).monday()
 
   <title>"Settle up"</title>
   <header>
     <hgroup><h1>"Settle up"</h1><p>{week_span(@shown.totals.week)}</p></hgroup>
     <WeekPicker week={@shown.totals.week} today={@shown.today} on.pick={@week = value}/>
   </header>
-  <ClosingBar shown={@shown} key={@shown.totals.week}/>
-  if not @shown.unfinished_weeks.is_empty() {
-    <p class="row">
-      "Cash has still to change hands for:"
-      for other in @shown.unfinished_weeks key other {
-        <a href="/settle?week={other}">{week_name(other)}</a>
-      }
-    </p>
-  }
-  if @shown.tips.is_empty() {
-    <p class="empty">"No tips from this week's checkouts."</p>
-  }
-  if not @shown.totals.lines.is_empty() {
-    <Figures shown={@shown}/>
-    <BalanceTable shown={@shown}/>
-  }
+  <UntilShown is_picked={@is_picked} on.back={router.replace("/settle?week={@shown.totals.week}")}>
+    <ClosingBar shown={@shown} key={@shown.totals.week}/>
+    if not @shown.unfinished_weeks.is_empty() {
+      <p class="row">
+        "Cash has still to change hands for:"
+        for other in @shown.unfinished_weeks key other {
+          <a href="/settle?week={other}">{week_name(other)}</a>
+        }
+      </p>
+    }
+    if @shown.tips.is_empty() {
+      <p class="empty">"No tips from this week's checkouts."</p>
+    }
+    if not @shown.totals.lines.is_empty() {
+      <Figures shown={@shown}/>
+      <BalanceTable shown={@shown}/>
+    }
+  </UntilShown>
   <div class="columns">
     if things_worth_a_look(@shown) > 0 { <WorthALook shown={@shown} key={@shown.totals.week}/> }
     <section class="wide stack">
