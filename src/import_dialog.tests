@@ -56,7 +56,7 @@ test "a pasted list is previewed and imported, and its guests' names aren't save
     (sam, began) = (team_on(1).sam, checkpoint())
     sam.client.send(Server.rooms.add("Loft"))
     tab = previewing(sam, first_list)
-    expect counts(tab) == "3 0 0 0 0" and charted(sam).is_empty()
+    expect counts(tab) == "3 0 0 0 0" and charted(sam).is_empty() and warnings(tab).is_empty()
     expect rows(tab, "New stays") == [
       "101 | Mar 1, 2027 | Mar 4, 2027",
       "101 | Mar 4, 2027 | Mar 6, 2027",
@@ -164,6 +164,58 @@ test "a line with more cells than headings is skipped, unless they're empty" {
     expect counts(tab) == "1 0 0 0 1"
     expect rows(tab, "Skipped lines") == ["2 |  | It has more cells than there are headings."]
     expect rows(tab, "New stays") == ["101 | Mar 2, 2027 | Mar 4, 2027"]
+  })
+}
+
+fn warnings(tab: BrowserTab) -> List<Text> { tab.texts(css("#import .line-breaks")) }
+
+fn four_guests(second: Str, third: Str) -> Text {
+  """
+    Guest|Room|Arrival|Departure
+    First guest|101|2027-03-01|2027-03-04
+    {second}|102|2027-03-01|2027-03-04
+    {third}|103|2027-03-01|2027-03-04
+    Fourth guest|104|2027-03-01|2027-03-04
+    """.replace("|", "\t")
+}
+
+const swallowed = "so a stray quotation mark may have swallowed the lines after it."
+
+test "the preview warns of a line that ditto marks have run into the next" {
+  play(() => {
+    sam = team_on(1).sam
+    tab = previewing(sam, four_guests(`"`, `"`))
+    expect warnings(tab) == ["Check line 3 It has a line break inside quotation marks, {swallowed}"]
+    expect counts(tab) == "3 0 0 0 0"
+    if each(true, false) {
+      tab.click("Import")
+      expect charted(sam) == ["101", "103", "104"].map(room => in_march(room, 1, 4))
+    } else {
+      tab.click("Back")
+      tab.type(paste_field, four_guests("Second guest", "Third guest"))
+      tab.click("Preview")
+      expect counts(tab) == "4 0 0 0 0" and warnings(tab).is_empty()
+    }
+  })
+}
+
+test "it warns of the headings and of a skipped line too, above the stays and in a new preview" {
+  play(() => {
+    sam = team_on(1).sam
+    tab = previewing(sam, """
+      "Guest's
+      name",Room,Arrival,Departure
+      "Guest, First",101,2027-03-01,2027-03-04
+      Second guest,102,2027-03-01,2027-03-04,"Late
+      "
+      """)
+
+    sam.enters_stay("101", 2, 3)
+    tab.click("Import")
+    expect tab.has_text(css("#import"), "nothing was imported") and counts(tab) == "1 1 0 0 1"
+    expect warnings(tab)
+      == ["Check lines 1 and 3 Each has a line break inside quotation marks, {swallowed}"]
+    expect tab.bounding_box(css(".line-breaks")).y < tab.bounding_box(css("#import .stats")).y
   })
 }
 
