@@ -6,7 +6,9 @@ import unicode
 pub const max_lines = 5_000
 const min_columns = 3  // the room, the arrival and the departure
 
-pub data StayList { headings: List<Text>, rows: List<Row> }
+// `lines_with_breaks` has the number of each line with a line break inside quotes. Its cell may
+// really have several lines, or two stray quotation marks may have swallowed those between them.
+pub data StayList { headings: List<Text>, rows: List<Row>, lines_with_breaks: List<Int> = [] }
 
 // The headings are number 1, and a blank line has a number too, as it does in a spreadsheet.
 pub data Row { number: Int, cells: List<Text> }

@@ -57,6 +57,50 @@ test "whatever a spreadsheet saves reads back" (rows: List<(Text, Text, Text)>) 
     == rows.map(((a, b, c)) => "{unicode.trim(a)}|{unicode.trim(b)}|{unicode.trim(c)}|101")
 }
 
+table Cell | typed: Str {
+  empty    | ""
+  plain    | "Jo"
+  quoted   | `"Jo"`
+  ditto    | `"`
+  opening  | `"VIP`
+  closing  | `55"`
+}
+
+test "no line goes missing without a warning, wherever the quotation marks are" (
+  notes: List<(Cell, Cell)>,
+) {
+  (between, end) = (each(",", ";", "\t"), each("\n", "\r\n", "\r"))
+  var text = ["a", "b", "c"].join(between)
+  for at, (first, last) in notes {
+    text.add("{end}{first.typed}{between}room {at + 2}{between}{last.typed}")
+  }
+
+  list = split(text) catch _ { return }  // A refusal is no secret.
+  intact =
+    list.rows.filter(row => row.cell(1) == "room {row.number}" and not row.cell(2).contains("room"))
+  expect list.lines_with_breaks.is_empty() == (list.rows.size == notes.size)
+  for number in 2..(list.lines_with_breaks.first() else notes.size + 2) {
+    expect intact.any(row => row.number == number)
+  }
+}
+
+test "just the lines with a break inside quotes are warned of, even blank ones" (
+  rows: List<(Text, Text)>,
+) {
+  (line_break, padding) = (each("\n", "\r\n", "\r"), each("", "x"))
+  cell = "{padding}{line_break}{padding}"
+  var writer = csv.Writer.for_programs(',')
+  writer.write_row(["a", "b", cell])
+  writer.write_row(["", "", "", cell])
+  var expected: List<Int> = [1, 2]
+  for at, (a, b) in rows {
+    writer.write_row([a, b])
+    if (a + b).has('\n') or (a + b).has('\r') { expected.push(at + 3) }
+  }
+
+  expect split(each("", "\r\n,,\r\n") + writer.take_text()).lines_with_breaks == expected
+}
+
 test "a file is read in the encodings that spreadsheets save" {
   expect text_of_file("Zoë".bytes) == "Zoë" and text_of_file(['Z', 'o', 0xeb]) == "Zoë"
   expect text_of_file([0xff, 0xfe, 'Z', 0, 0x41, 0x01]) == "\u{feff}ZŁ"
