@@ -80,6 +80,7 @@ Reading a list of stays
 - A list has a line of headings and up to 5,000 more, not counting blank ones. A longer one, or one that can't be split into cells, is refused whole.
 - Its separator is a tab if that gives at least three headings, and otherwise whichever of semicolon and comma gives more. A line whose cells are all empty is blank, and a cell that's left off a line's end is empty.
 - Lines are numbered as a spreadsheet's rows are, but with the headings as line 1. So a blank line has a number, and a line break inside quotes doesn't.
+- The preview warns, above its stays, of each line that has a line break anywhere inside quotation marks, even the headings or a line that's blank or skipped. That skips nothing, stops no import and sends nothing. A blank line before the headings has no number, and no warning.
 - A file is read as UTF-8, as UTF-16 if it begins with that mark, and otherwise as Latin-1.
 - The last import's columns are picked for a list that has their headings, and otherwise those headed room, arrival, departure and status, in any capitals. A status column stays unpicked only if the last import had one and left it out.
 - A date is written 2027-03-01, or with slashes or points and a four-digit year last, and a time after it is ignored. A list with the second kind isn't previewed until day first or month first is picked. The last import's pick is offered.

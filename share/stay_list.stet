@@ -8,7 +8,7 @@ const min_columns = 3  // the room, the arrival and the departure
 
 // `lines_with_breaks` has the number of each line with a line break inside quotes. Its cell may
 // really have several lines, or two stray quotation marks may have swallowed those between them.
-pub data StayList { headings: List<Text>, rows: List<Row>, lines_with_breaks: List<Int> = [] }
+pub data StayList { headings: List<Text>, rows: List<Row>, lines_with_breaks: List<Int> }
 
 // The headings are number 1, and a blank line has a number too, as it does in a spreadsheet.
 pub data Row { number: Int, cells: List<Text> }
@@ -41,10 +41,17 @@ pub fn split(text: Str) -> StayList fails Refusal {
   unmarked = text.strip_prefix("\u{feff}") else text
   separator = separator_of(unmarked)
   strict = csv.repair(unmarked, separator, leniency)
-  var reader = csv.reader(strict, separator)
-  headings = (next_cells(edit reader) catch _ { fail Refusal.broken_at(1) }) else []
+  var reader = csv.reader(strict, separator), with_breaks = List<Int>()
+  headings =
+    (next_cells(edit reader, edit with_breaks) catch _ { fail Refusal.broken_at(1) }) else []
   if headings.size < min_columns { fail Refusal.too_few_columns }
-  StayList { headings, rows: rows_after_headings(edit reader) }
+
+  rows_before = reader.row_number - 1
+  rows = rows_after_headings(edit reader, edit with_breaks)
+
+  // A blank line before the headings has no number.
+  lines_with_breaks = with_breaks.filter(row => row > rows_before).map(row => row - rows_before)
+  StayList { headings, rows, lines_with_breaks }
 }
 
 // Only the headings decide, so that the order of the other lines can't. A heading may have a comma
@@ -57,15 +64,16 @@ fn separator_of(text: Str) -> csv.Separator {
 // It's zero if they can't be split at this separator.
 fn count_headings(text: Str, separator: csv.Separator) -> Int {
   strict = csv.repair(text, separator, leniency)
-  var reader = csv.reader(strict, separator)
-  (next_cells(edit reader) catch _ { return 0 })?.size else 0
+  var reader = csv.reader(strict, separator), with_breaks = List<Int>()
+  (next_cells(edit reader, edit with_breaks) catch _ { return 0 })?.size else 0
 }
 
-fn rows_after_headings(edit reader: csv.Reader) -> List<Row> fails Refusal {
+fn rows_after_headings(edit reader: csv.Reader, edit with_breaks: List<Int>) -> List<Row>
+    fails Refusal {
   rows_before = reader.row_number - 1
   var rows = List<Row>()
   loop {
-    next = next_cells(edit reader) catch _ {
+    next = next_cells(edit reader, edit with_breaks) catch _ {
       fail Refusal.broken_at(reader.row_number - rows_before)
     }
 
@@ -75,9 +83,15 @@ fn rows_after_headings(edit reader: csv.Reader) -> List<Row> fails Refusal {
   }
 }
 
-// Passes over blank lines, which a spreadsheet saves as a row of separators.
-fn next_cells(edit reader: csv.Reader) -> List<Text>? fails csv.ParseError {
+// Passes over blank lines, which a spreadsheet saves as a row of separators. `with_breaks` gets the
+// reader's number for each row that has a line break, even one that's blank once it's trimmed.
+fn next_cells(edit reader: csv.Reader, edit with_breaks: List<Int>) -> List<Text>?
+    fails csv.ParseError {
   while reader.next() {
+    if reader.row.any(cell => cell.has('\n') or cell.has('\r')) {
+      with_breaks.push(reader.row_number)
+    }
+
     cells = reader.row.map(cell => Text(unicode.trim(cell)))
     if cells.any(cell => not cell.is_empty()) { return cells }
   }

@@ -72,16 +72,15 @@ test "no line goes missing without a warning, wherever the quotation marks are" 
   (between, end) = (each(",", ";", "\t"), each("\n", "\r\n", "\r"))
   var text = ["a", "b", "c"].join(between)
   for at, (first, last) in notes {
-    text.add("{end}{first.typed}{between}room {at + 2}{between}{last.typed}")
+    text.add("{end}{first.typed}{between}(room {at + 2}){between}{last.typed}")
   }
 
   list = split(text) catch _ { return }  // A refusal is no secret.
-  intact =
-    list.rows.filter(row => row.cell(1) == "room {row.number}" and not row.cell(2).contains("room"))
   expect list.lines_with_breaks.is_empty() == (list.rows.size == notes.size)
-  for number in 2..(list.lines_with_breaks.first() else notes.size + 2) {
-    expect intact.any(row => row.number == number)
-  }
+
+  // The first warning is of the very line that swallowed the next.
+  runs_on = list.rows.first_where(row => row.cells.join("").contains("(room {row.number + 1})"))
+  expect list.lines_with_breaks.first() == runs_on?.number
 }
 
 test "just the lines with a break inside quotes are warned of, even blank ones" (

@@ -3,3 +3,8 @@ textarea { height: 10rem; field-sizing: fixed; font-family: ui-monospace, monosp
 .picks { display: grid; grid-template-columns: repeat(auto-fit, minmax(8rem, 1fr)); gap: 1rem }
 footer { display: flex; justify-content: end; gap: .5rem }
 h2:focus { outline: none }
+
+/* Every line may have a break, as when a column has addresses. */
+.line-breaks { display: grid; gap: .25rem }
+.line-breaks b { max-height: 5.6lh; overflow-y: auto }
+.line-breaks p { margin: 0 }

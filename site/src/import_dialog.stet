@@ -1,6 +1,7 @@
 // The dialog in which a supervisor gives the front desk's list, picks its columns and imports it.
 import calls { Seen }
 import icons { Icon }
+import locale
 import uploads
 import widgets/dialog
 import widgets/toasts
@@ -14,7 +15,7 @@ import ./import_preview { PreviewDetails, changes_a_stay }
 data ChosenFile { name: Text, text: Text? }
 
 // What's confirmed is what was previewed, whatever the form has by then.
-data Request { lines: Lines, picks: LastPicks }
+data Request { lines: Lines, picks: LastPicks, lines_with_breaks: List<Int> }
 data Review { request: Request, proposal: Proposal, is_renewed: Bool }
 
 type Reading = nothing | refused(Text) | list(StayList)
@@ -147,7 +148,11 @@ view PicksForm(list: StayList, offered: Picks, on.preview: Request, on.cancel) {
       return
     }
 
-    await on.preview(Request { lines, picks: @picks.to_keep(list.headings) })
+    await on.preview(Request {
+      lines,
+      picks: @picks.to_keep(list.headings),
+      lines_with_breaks: list.lines_with_breaks,
+    })
   }
 
   <form on.submit={await submit()} on.change={@missing = none}>
@@ -206,6 +211,7 @@ view ReviewStep(review: Review, currency: Currency, on.back, on.confirm: Seen<Te
         "Something changed after your preview, so nothing was imported. Here's the new one."
       </p>
     }
+    <LineBreaks numbers={review.request.lines_with_breaks}/>
     <PreviewDetails shown={review.proposal.shown} lines={review.request.lines} currency={currency}/>
     <footer>
       <button on.click={on.back()}>"Back"</button>
@@ -216,4 +222,16 @@ view ReviewStep(review: Review, currency: Currency, on.back, on.confirm: Seen<Te
       }
     </footer>
   </div>
+}
+
+view LineBreaks(numbers: List<Int>) {
+  if not numbers.is_empty() {
+    (lines, subject) = if numbers.size == 1 { ("line", "It") } else { ("lines", "Each") }
+    <div class="alert warning line-breaks" role="alert">
+      <b>"Check {lines} {locale.list(numbers.map(number => Text("{number}")))}"</b>
+      <p>
+        "{subject} has a line break inside quotation marks, so a stray quotation mark may have swallowed the lines after it."
+      </p>
+    </div>
+  }
 }
