@@ -122,6 +122,36 @@ test "a supervisor who undoes their own cash is left a note too" {
   })
 }
 
+// ## Asking before an undo
+
+fn notes_to(worker: Worker) -> List<Text> {
+  notes = worker.client.send(Server.statement.of(march(1), none)).corrections
+  notes.filter(note => note.change is :handover_undone(_)).map(note => note.by)
+}
+
+test "a second tap asks before it undoes a payment, and is told if that has changed"
+    with test_tabs {
+  play(() => {
+    Team { sam, bo, .. } = closed_with_one_tip()
+    phone = sam.client.open_tab("/settle?week=2027-03-01")
+    phone.resize(390, 800)
+    phone.tap("Mark Bo as handed in")
+    wait(500ms)
+    phone.tap("Undo €10.00 for Bo")
+    expect cash_of(sam, bo).left == 0.00
+    expect phone.is_visible("Undo the €10.00 that Bo handed in?")
+    phone.tap("Cancel")
+    expect cash_of(sam, bo).left == 0.00 and notes_to(bo).is_empty()
+
+    phone.tap("Undo €10.00 for Bo")
+    signed_in("admin").send(undoing_call(sam, bo))
+    wait(each(0s, 5s))
+    phone.tap("Undo it")
+    expect phone.has_text(css("body"), "changed this")
+    expect cash_of(sam, bo).left == -10.00 and notes_to(bo) == ["Admin"]
+  })
+}
+
 // ## Reopening a week whose cash has changed hands
 
 // Ana has received 10.00 and Bo has handed in 10.00, and the week is open again.
