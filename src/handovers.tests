@@ -152,6 +152,48 @@ test "a second tap asks before it undoes a payment, and is told if that has chan
   })
 }
 
+type Meddling = none_at_all | undo | tick_off | reopen | pay_another
+
+// Returns whether it has changed Ana's cash. The server may refuse it, which changes nothing.
+fn meddle(team: Team, meddling: Meddling) -> Bool {
+  (Team { sam, ana, bo, .. }, admin) = (team, signed_in("admin"))
+  if sam.client.send(Server.sheet.week_of(march(1))).cash.is_empty() { return false }
+  match meddling {
+    :none_at_all => false
+    :undo => admin.post_call(undoing_call(sam, ana)).status() == 200
+    :tick_off => admin.post_call(paying_call(sam, ana)).status() == 200
+    :reopen => admin.post_call(Server.closing.reopen(march(1))).status() == 200
+    :pay_another => {
+      _ = admin.post_call(paying_call(sam, bo))
+      false
+    }
+  }
+}
+
+test "cash is undone only by an answer about that very cash, whatever happens meanwhile"
+    with test_tabs {
+  set_time_limit(5m)
+  meddlings = [each(Meddling.all), each(Meddling.none_at_all, :undo, :tick_off)]
+  (is_part_paid, hears_of_changes) = (each(false, true), each(true, false))
+  play(() => {
+    team = paid_and_reopened()
+    Team { sam, ana, .. } = team
+    if is_part_paid { sam.client.send(ana.tick("101", 3)) }
+    sam.client.send(closing_call(sam, 1))
+    office = sam.client.open_tab("/settle?week=2027-03-01")
+    if not hears_of_changes { office.set_network(:hold_streams) }
+    office.click("Undo €10.00 for Ana")
+    expect notes_to(ana).is_empty()
+
+    has_changed = meddlings.map(meddling => meddle(team, meddling)).has(true)
+    wait(2s)
+    office.click("Undo it")
+    expect notes_to(ana).has("Sam") != has_changed
+    is_told = ["changed this", "been reopened"].any(words => office.has_text(css("body"), words))
+    expect is_told == has_changed
+  })
+}
+
 // ## Reopening a week whose cash has changed hands
 
 // Ana has received 10.00 and Bo has handed in 10.00, and the week is open again.
