@@ -62,6 +62,7 @@ Who may see and do what
 - A week can be closed once its Sunday is over, and after any earlier week that has tips. Only the latest closed week can be reopened, and its cash stays ticked off.
 - Ticking off covers exactly what's left, which may go either way, and reminders of other weeks go by what's left. Someone who was paid and no longer has a share stays on the sheet, and hands it back.
 - Undoing cash takes back that person's latest handover for the week. They get a note of how much and by whom, even if they undid it themselves.
+- Ticking off takes one tap, but undoing asks first, with the person and the amount. Declining changes nothing and leaves no note. If that person's cash for the week changes meanwhile, nothing is undone and the supervisor is told, even if it was ticked off or undone and then put back.
 - A tick or a take-back is *late* if people make it for themselves after its day is over. Ticks that were saved before the app kept track count as on time.
 - A tick that's put back no longer counts as taken back late, whether its cleaner or a supervisor puts it back.
 - A tip's sheet points out each late tick that stands in its stay. Each week's sheet says how many ticks for its days each person took back late and hasn't put back, with or without a tip. Both stay once the week is closed, and neither changes a share or stops a closing.

@@ -7,10 +7,16 @@ import ./corrections
 import ./state { Handover, Ledger, Signature, State }
 
 // A closed week's ledger as a supervisor sees it. An amount below zero is handed in.
-pub data Cash { week: Week, person_id: Text, handovers: List<Money>, left: Money }
+pub data Cash { week: Week, person_id: Text, handovers: List<Money>, left: Money, revision: Text }
 
 fn Cash.new(week: Week, person_id: Str, ledger: Ledger) -> Cash {
-  Cash { week, person_id, handovers: ledger.handovers.map(it => it.amount), left: ledger.left() }
+  Cash {
+    week,
+    person_id,
+    handovers: ledger.handovers.map(it => it.amount),
+    left: ledger.left(),
+    revision: ledger.revision,
+  }
 }
 
 export mutation tick_off(_: Staff, edit db: State, edit tx: Tx, seen: Seen<Cash>) {
@@ -18,6 +24,7 @@ export mutation tick_off(_: Staff, edit db: State, edit tx: Tx, seen: Seen<Cash>
   amount = ledger.left()
   if amount == 0.00 { fail calls.invalid("Nothing is left to tick off.") }
   ledger.handovers.push(Handover { amount, signed: Signature { by: tx.user_id, at: tx.now } })
+  ledger.revision = tx.new_id()
   save(edit db, seen.value.week, seen.value.person_id, ledger)
 }
 
@@ -25,6 +32,7 @@ export mutation undo(_: Staff, edit db: State, edit tx: Tx, seen: Seen<Cash>) {
   Cash { week, person_id, .. } = seen.value
   var ledger = ledger_as_seen(db, seen)
   latest = ledger.handovers.pop() else fail calls.invalid("No cash has changed hands.")
+  ledger.revision = tx.new_id()
   save(edit db, week, person_id, ledger)
   corrections.record_undo(edit db, edit tx, person_id, week, latest.amount)
 }

@@ -48,6 +48,7 @@ test "a supervisor ticks off the cash, and each cleaner sees that theirs is done
 
     expect office.is_visible("Reopen")
     office.click("Undo €11.33 for Ana")
+    office.click("Undo it")
     expect office.texts(css(".stats dd")) == ["€36.00", "€6.00", "€12.00"]
   })
 }
@@ -145,10 +146,14 @@ test "a second tap asks before it undoes a payment, and is told if that has chan
 
     phone.tap("Undo €10.00 for Bo")
     signed_in("admin").send(undoing_call(sam, bo))
-    wait(each(0s, 5s))
+    has_heard = each(false, true)
+    if has_heard { wait(5s) }
     phone.tap("Undo it")
-    expect phone.has_text(css("body"), "changed this")
+    expect phone.has_text(css("body"), if has_heard { "has changed" } else { "just changed" })
     expect cash_of(sam, bo).left == -10.00 and notes_to(bo) == ["Admin"]
+
+    phone.tap("Mark Bo as handed in")
+    expect cash_of(sam, bo).left == 0.00
   })
 }
 
@@ -181,15 +186,17 @@ test "cash is undone only by an answer about that very cash, whatever happens me
     if is_part_paid { sam.client.send(ana.tick("101", 3)) }
     sam.client.send(closing_call(sam, 1))
     office = sam.client.open_tab("/settle?week=2027-03-01")
-    if not hears_of_changes { office.set_network(:hold_streams) }
     office.click("Undo €10.00 for Ana")
     expect notes_to(ana).is_empty()
 
+    if not hears_of_changes { office.set_network(:offline) }
     has_changed = meddlings.map(meddling => meddle(team, meddling)).has(true)
-    wait(2s)
+    if hears_of_changes { wait(2s) } else { office.set_network(:ok) }
     office.click("Undo it")
     expect notes_to(ana).has("Sam") != has_changed
-    is_told = ["changed this", "been reopened"].any(words => office.has_text(css("body"), words))
+    is_told = ["just changed", "has changed", "been reopened"].any(
+      words => office.has_text(css("body"), words)
+    )
     expect is_told == has_changed
   })
 }
@@ -250,6 +257,8 @@ test "someone who was paid, and turns out to be due more, gets just the rest" wi
     expect reminders(ana).is_empty()
 
     office.click("Undo €5.00 for Ana")
+    expect office.is_visible("Undo the €5.00 that Ana received?")
+    office.click("Undo it")
     expect rows(office)[0] == "Ana | {anas}" and envelope(ana) == "You receive €5.00 | {anas}"
     expect ana.client.open_tab("/tips").texts(css(".corrections li")) == [
       "Sam undid €5.00 received for the week of Mar 1.",

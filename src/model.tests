@@ -139,12 +139,14 @@ fn remove_stay(edit diary: Diary, edit rng: random.Rng, sam: Worker) {
   expect is_accepted(sam, call) == diary.change_visit(visit, none)
 }
 
-fn cash_in(diary: Diary, people: [Worker], week: Int, person: Int) -> Cash {
+// Only the revision is the server's, as it is in `shown`.
+fn cash_in(diary: Diary, people: [Worker], week: Int, person: Int, shown: [Cash]) -> Cash {
   Cash {
     week: march(week),
     person_id: people[person].id,
     handovers: diary.paid(week, person).map(cents => Money.units(cents)),
     left: Money.units(diary.left(week, person)),
+    revision: shown.first_where(it => it.person_id == people[person].id)?.revision else "",
   }
 }
 
@@ -152,7 +154,8 @@ fn cash_in(diary: Diary, people: [Worker], week: Int, person: Int) -> Cash {
 fn tick_off_or_undo(edit diary: Diary, edit rng: random.Rng, people: [Worker]) {
   week = (if rng.below(3) == 0 { rng.choice(weeks) } else { diary.closed.last() }) else 1
   (person, is_undo) = (rng.below(team_size), rng.below(3) == 0)
-  seen = Seen.of(cash_in(diary, people, week, person))
+  shown = people[0].client.send(Server.sheet.week_of(march(week))).cash
+  seen = Seen.of(cash_in(diary, people, week, person, shown))
   call = if is_undo { Server.handovers.undo(seen) } else { Server.handovers.tick_off(seen) }
   expect is_accepted(people[0], call, refusals: [:not_found, :invalid])
     == if is_undo { diary.undo_payment(week, person) } else { diary.pay(week, person) }
@@ -249,7 +252,7 @@ fn check_sheet(diary: Diary, people: [Worker], week: Int) {
 
     has_cash = diary.is_closed(week) and (due != 0 or not paid.is_empty())
     expect shown.cash.first_where(it => it.person_id == worker.id)
-      == if has_cash { some(cash_in(diary, people, week, person)) } else { none }
+      == if has_cash { some(cash_in(diary, people, week, person, shown.cash)) } else { none }
   }
 
   unfinished = weeks.filter(

@@ -146,7 +146,8 @@ pub data Handover { amount: Money, signed: Signature }
 
 // One person's cash for one week. `due` is what the closing gave them to receive, or to hand in if
 // it's below zero. Reopening the week sets it to zero, and keeps the handovers, oldest first.
-pub data Ledger { due: Money = 0.00, handovers: List<Handover> = [] }
+// `revision` is new at each tick-off or undo, so that one which was changed back can be noticed.
+pub data Ledger { due: Money = 0.00, handovers: List<Handover> = [], revision: Text = "" }
 
 pub fn Ledger.paid(self) -> Money { @handovers.sum(handover => handover.amount) }
 pub fn Ledger.left(self) -> Money { @due - @paid() }

@@ -6,8 +6,9 @@ import ../../share/money { Currency }
 import ../../src/handovers { Cash }
 import ../../src/sheet { Line, Sheet }
 import ./amounts { changed_hands, to_change_hands, written }
+import ./undo_cash_dialog { CashToUndo }
 
-pub view BalanceTable(shown: Sheet) {
+pub view BalanceTable(shown: Sheet, on.undo: CashToUndo) {
   live has_cash = not shown.cash.is_empty() or shown.totals.lines.any(line => line.paid != 0.00)
   live columns = [
     data_table.column("name", "Person"),
@@ -43,7 +44,13 @@ pub view BalanceTable(shown: Sheet) {
           "{to_change_hands(line.left, shown.currency)}"
         </b>
         else => if shown.cash.first_where(it => it.person_id == line.person_id) is some(cash) {
-          <CashButtons cash={cash} name={line.name} currency={shown.currency} key={cash.week}/>
+          <CashButtons
+            cash={cash}
+            name={line.name}
+            currency={shown.currency}
+            key={cash.week}
+            on.undo={on.undo(value)}
+          />
         }
       }
     }
@@ -62,7 +69,7 @@ view Due(line: Line, shown: Sheet) {
   }
 }
 
-view CashButtons(cash: Cash, name: Str, currency: Currency) {
+view CashButtons(cash: Cash, name: Str, currency: Currency, on.undo: CashToUndo) {
   live decision = calls.deciding_on(cash)
   live done = if cash.left > 0.00 { "paid" } else { "handed in" }
 
@@ -83,7 +90,7 @@ view CashButtons(cash: Cash, name: Str, currency: Currency) {
     <button
       class="ghost small"
       aria-label="{undo} for {name}"
-      on.click={await Server.handovers.undo(@decision.seen)}
+      on.click={on.undo(CashToUndo { seen: @decision.seen, name, latest })}
     >
       {undo}
     </button>

@@ -1,6 +1,7 @@
 // Where a supervisor checks a week's tips and settles up with everyone.
 import router
 import time { Date }
+import ../../src/handovers
 import ../../src/sheet { Sheet }
 import ./amounts { written }
 import ./balance_table { BalanceTable }
@@ -8,12 +9,19 @@ import ./closing_bar { ClosingBar }
 import ./dates { WeekPicker, week_name, week_span }
 import ./layout { Shell }
 import ./tip_list { TipList }
+import ./undo_cash_dialog { CashToUndo, UndoCashDialog }
 import ./until_shown { UntilShown, picked_date }
 import ./worth_a_look { WorthALook, things_worth_a_look }
 
 view SheetScreen(edit week: Date? = none) at "/settle" in Shell {
   live shown = await Server.sheet.week_of(@week)
   live is_picked = @shown.totals.week == (picked_date("week") else @shown.today).monday()
+  var to_undo: CashToUndo? = none
+
+  fn answer(is_accepted: Bool) {
+    asked = @to_undo.take() else return
+    if is_accepted { await Server.handovers.undo(asked.seen) }
+  }
 
   <title>"Settle up"</title>
   <header>
@@ -35,9 +43,12 @@ view SheetScreen(edit week: Date? = none) at "/settle" in Shell {
     }
     if not @shown.totals.lines.is_empty() {
       <Figures shown={@shown}/>
-      <BalanceTable shown={@shown}/>
+      <BalanceTable shown={@shown} on.undo={@to_undo = value}/>
     }
   </UntilShown>
+  if @to_undo is some(asked) {
+    <UndoCashDialog asked={asked} currency={@shown.currency} on.answer={await answer(value)}/>
+  }
   <div class="columns">
     if things_worth_a_look(@shown) > 0 { <WorthALook shown={@shown} key={@shown.totals.week}/> }
     <section class="wide stack">

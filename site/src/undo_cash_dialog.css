@@ -1,0 +1,1 @@
+footer { display: flex; justify-content: end; gap: .5rem }
