@@ -1,10 +1,7 @@
 # Notes
 
 ## Open questions
-Each says what the app does today.
-
-1. **An undo that meets a settled stay, or one that's in the way,** does the rest and lists what it can't do, since those rules outrank it. That uses it up, so what's left has to be put right by hand. Should it be refused until the week is reopened or the way is cleared?
-2. **An imported stay that's changed by hand and then changed back** counts as changed, so an undo leaves it. Should it go?
+None.
 
 ## Rules that must always hold
 Sharing
@@ -100,6 +97,7 @@ What a line of a list does
 Undoing an import
 - Only the last import that changed a stay can be undone: by any supervisor, however long ago it was, and once. The Stays screen says who made it, and when in the hotel's time zone. One from before undoing was added can't be.
 - An undo takes away the stays that the import added, and brings back those that it replaced or removed. Unsettled tips follow, and the remembered picks stay.
-- A stay that it added is left if it has since been changed by hand, or removed and entered again. Saving it as it is doesn't change it.
+- A stay that it added is left if it has since been changed by hand, even if it was changed back, or if it was removed and entered again. Saving it as it is doesn't change it.
 - A stay that it added is kept while it's settled. One that it replaced or removed doesn't come back if it would share a night with a stay that isn't going, or if its room has been removed. The preview lists each of these with its reason, but not one that has been entered again by hand.
+- An undo that meets such a stay does the rest, and is used up. What's left has to be put right by hand, and may be a room with neither stay.
 - The preview lists tips as an import's does. Only a change to what it shows, which includes whose import it is and when, stops the undo. One that changes no stay has nothing to confirm.
