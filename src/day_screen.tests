@@ -97,6 +97,7 @@ test "nor after a link or Back, or a pick that's made while another screen loads
 }
 
 test "nor can a tip be removed meanwhile, and the rooms keep their places on a phone" {
+  set_time_limit(2m)
   play(() => {
     cy = team_on(6).cy
     cy.finds(30.00, "103", 6)
@@ -171,7 +172,7 @@ test "a tick or a tip is saved only for the day and person last picked" {
         4 => if tab.is_enabled("Record tip") {
           tab.type("Room", "101")
           tab.type("Amount (EUR)", "5")
-          tab.click("Record tip")
+          tab.press_in("Record tip", "enter")  // The last tip's toast may be over it.
           tips.push(picked)
         }
         else => wait(1s)

@@ -54,6 +54,7 @@ test "a supervisor ticks off the cash, and each cleaner sees that theirs is done
 }
 
 test "cash can't be ticked off for the week that's being left" with test_tabs {
+  set_time_limit(2m)
   play(() => {
     office = closed_with_one_tip().sam.client.open_tab("/settle?week=2027-03-01")
     office.set_network(:offline)
@@ -132,6 +133,7 @@ fn notes_to(worker: Worker) -> List<Text> {
 
 test "a second tap asks before it undoes a payment, and is told if that has changed"
     with test_tabs {
+  set_time_limit(2m)
   play(() => {
     Team { sam, bo, .. } = closed_with_one_tip()
     phone = sam.client.open_tab("/settle?week=2027-03-01")

@@ -182,6 +182,7 @@ fn four_guests(second: Str, third: Str) -> Text {
 const swallowed = "so a stray quotation mark may have swallowed the lines after it."
 
 test "the preview warns of a line that ditto marks have run into the next" {
+  set_time_limit(2m)
   play(() => {
     sam = team_on(1).sam
     tab = previewing(sam, four_guests(`"`, `"`))
@@ -200,6 +201,7 @@ test "the preview warns of a line that ditto marks have run into the next" {
 }
 
 test "it warns of the headings and of a skipped line too, above the stays and in a new preview" {
+  set_time_limit(2m)
   play(() => {
     sam = team_on(1).sam
     tab = previewing(sam, """

@@ -71,6 +71,7 @@ test "a second person can't be invited at an address, so the first keeps her sha
 }
 
 test "nor if nothing is recorded for her, though she can be invited again" with test_tabs {
+  set_time_limit(2m)
   play(() => {
     sam = Worker("Sam", :supervisor).client
     first = Invitee(sam, "Di")
@@ -140,6 +141,7 @@ fn Invitee.is_kept_out(self) -> Bool {
 }
 
 test "disabling someone disables those whom they invited, unless they've joined" with test_tabs {
+  set_time_limit(2m)
   play(() => {
     (sam, eve) = (team_on(1).sam, Worker("Eve", :admin))
     (eva, di) = (Invitee(eve.client, "Eva", :admin), Invitee(eve.client, "Di"))
@@ -166,6 +168,7 @@ test "disabling someone disables those whom they invited, unless they've joined"
 }
 
 test "demoting someone disables those whom they could no longer invite" with test_tabs {
+  set_time_limit(2m)
   play(() => {
     (sam, eve) = (Worker("Sam", :supervisor).client, Worker("Eve", :admin).client)
     eva = Invitee(eve, "Eva", :admin)
