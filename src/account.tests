@@ -1,10 +1,11 @@
 // Scenes get their users from `joined`, `signed_in` and `join_by_form`, and from people.tests.
-import test_tabs { BrowserTab, open_tab }
+import test_tabs { BrowserTab, css, open_tab }
 import server/scenarios {
   Checkpoint, Reply, TestClient, anonymous, as_user, becomes_true, checkpoint, last_as_reply,
 }
 import ./main { play }
 import ./people { invited }
+import ./team { Team, team_on }
 
 // `Server.FILE.NAME(…)` makes the call that the page would. A client's `send` sends it and returns
 // the result, or fails as it would on the page. `post_call` returns the whole reply.
@@ -67,6 +68,33 @@ test "signing in takes the right password, which its owner can change" with scen
     tab.type("New password", "another-password")
     tab.click("Change password")
     expect tab.is_visible("Your password has been changed.")
+  })
+}
+
+test "a visitor gets the sign-in form, and no way to create an account" with scenarios, test_tabs {
+  play(() => {
+    tab = open_tab("/day")
+    expect tab.is_visible("New here? Ask your supervisor to invite you.")
+    expect tab.texts(css("button, a")) == ["Sign in", "Forgot your password?"]
+  })
+}
+
+test "someone whose session ends signs in again there, and still has what they typed"
+    with scenarios, test_tabs {
+  set_time_limit(2m)
+  play(() => {
+    Team { sam, ana, .. } = team_on(1)
+    tab = ana.client.open_tab("/day")
+    tab.type("Room", "103")
+    tab.type("Amount (EUR)", "5.00")
+    _ = sam.client.send(Server.people.set_disabled(ana.id, true))
+    expect becomes_true(1m, () => tab.is_visible("Your session has ended."))
+    expect tab.is_visible("Sign in") and not tab.is_visible("Record tip")
+
+    _ = sam.client.send(Server.people.set_disabled(ana.id, false))
+    sign_in_by_form(tab, "ana", "a-password")
+    expect tab.is_visible("Record tip") and not tab.is_visible("Your session has ended.")
+    expect tab.value("Room") == "103" and tab.value("Amount (EUR)") == "5.00"
   })
 }
 

@@ -134,6 +134,22 @@ test "if what was picked never loads, there's a way back" {
   })
 }
 
+test "a screen on which today was picked moves on at midnight, and so do its taps" {
+  set_time_limit(2m)
+  play(() => {
+    cy = team_on(6).cy
+    wait(14h + 30m)  // It was just after 09:00.
+    tab = cy.client.open_tab("/day")
+    tab.click(friday)
+    tab.click("Sat, Mar 6: 0 rooms")
+    expect tab.is_visible("Saturday, March 6, 2027")
+    wait(40m)
+    expect tab.is_visible("Sunday, March 7, 2027")
+    tab.click("Room 103")
+    expect rooms_done(cy, 7) == ["103"] and rooms_done(cy, 6).is_empty()
+  })
+}
+
 // ## Any picks and taps, at any speed
 
 // The address follows each pick at once, whatever the screen still shows.

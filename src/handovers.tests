@@ -86,6 +86,26 @@ test "a cleaner is reminded of an earlier week until its cash has changed hands"
   })
 }
 
+test "a statement says which way the cash goes, before it's ticked off and after" with test_tabs {
+  set_time_limit(2m)
+  play(() => {
+    Team { sam, ana, bo, .. } = closed_with_one_tip()
+    expect ana.client.open_tab("/tips").texts(css(".other-weeks li :is(a, b)"))
+      == ["Week of Mar 1", "Receive €10.00"]
+
+    anas = sam.client.open_tab("/tips?week=2027-03-01&person={ana.id}")
+    bos = sam.client.open_tab("/tips?week=2027-03-01&person={bo.id}")
+    expect anas.texts(css(".verdict")) == ["Ana is to receive €10.00"]
+    expect bos.texts(css(".verdict")) == ["Bo is to hand in €10.00"]
+    expect bos.texts(css(".note")) == ["This week is closed. Give the cash to a supervisor."]
+
+    for person in [ana, bo] { sam.client.send(paying_call(sam, person)) }
+    wait(10s)
+    expect anas.texts(css(".verdict")) == ["Ana received €10.00"]
+    expect bos.texts(css(".verdict")) == ["Bo handed in €10.00"]
+  })
+}
+
 test "of two supervisors who pay someone at once, one is stopped, and no cleaner can do it" {
   play(() => {
     Team { sam, ana, .. } = closed_week()
@@ -156,6 +176,20 @@ test "a second tap asks before it undoes a payment, and is told if that has chan
 
     phone.tap("Mark Bo as handed in")
     expect cash_of(sam, bo).left == 0.00
+  })
+}
+
+test "Escape declines to undo it" with test_tabs {
+  set_time_limit(2m)
+  play(() => {
+    Team { sam, bo, .. } = closed_with_one_tip()
+    office = sam.client.open_tab("/settle?week=2027-03-01")
+    office.click("Mark Bo as handed in")
+    office.click("Undo €10.00 for Bo")
+    expect office.is_visible("Undo the €10.00 that Bo handed in?")
+    office.press("escape")
+    expect not office.is_visible("Undo the €10.00 that Bo handed in?")
+    expect cash_of(sam, bo).handovers == [-10.00] and notes_to(bo).is_empty()
   })
 }
 

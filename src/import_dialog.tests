@@ -273,6 +273,19 @@ test "the preview says that a removed stay's tip will wait, and fits a phone" {
   })
 }
 
+test "each of the preview's tables turns its own pages" {
+  set_time_limit(2m)
+  play(() => {
+    lines = ["999", "101"].flat_map(room => List.filled_by(30, i => line(room, i + 1, i + 2)))
+    tab = previewing(team_on(1).sam, list_of(lines))
+    tab.click(css("[aria-label='Pages of skipped lines'] button", text: "2"))
+    expect rows(tab, "Skipped lines")
+      == List.filled_by(5, i => "{27 + i} | 999 | The hotel has no such room.")
+    new_stays = rows(tab, "New stays")
+    expect new_stays.size == 25 and new_stays[0] == "101 | Mar 1, 2027 | Mar 2, 2027"
+  })
+}
+
 test "5,000 stays go in whole and are drawn a page at a time, and 5,001 are refused" {
   set_time_limit(3m)
   play(() => {

@@ -186,6 +186,15 @@ test "demoting someone disables those whom they could no longer invite" with tes
   })
 }
 
+test "an invitation outlasts a higher role for its person" {
+  play(() => {
+    di = Invitee(team_on(1).sam.client, "Di")
+    expect signed_in("admin").send(Server.people.set_role(di.id, :supervisor)).is_empty()
+    me = di.joins().client.send(Server.account.me())
+    expect me.is_supervisor and not me.is_admin
+  })
+}
+
 test "an invitation that the relay held up doesn't come back when its person is enabled" {
   play(() => {
     (admin, eve) = (signed_in("admin"), Worker("Eve", :admin))

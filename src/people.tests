@@ -87,6 +87,15 @@ test "nor can they have names that differ only in what a screen doesn't show" wi
   })
 }
 
+test "a disabled person's name stays taken" with scenarios {
+  play(() => {
+    (cy, admin) = (team_on(1).cy, signed_in("admin"))
+    _ = admin.send(Server.people.set_disabled(cy.id, true))
+    expect admin.send(Server.people.invite("cy", "other@example.com", :cleaner)) fails e
+      and e.message == "Someone has that name already. Add a surname."
+  })
+}
+
 test "each admin that the settings add gets a name of their own" with scenarios {
   play(() => {
     signed_in("admin").send(Server.people.invite("admin 2", "ann@example.com", :cleaner))

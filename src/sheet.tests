@@ -176,6 +176,29 @@ test "a late take-back counts in its tick's week, until the tick is put back" {
   })
 }
 
+test "a late take-back from a stay with a tip is pointed out both ways, until it's put back" {
+  set_time_limit(2m)
+  play(() => {
+    Team { sam, ana, bo, .. } = team_on(2)
+    sam.enters_stay("101", 1, 4)
+    ana.cleans("101", [2])
+    wait(48h)
+    bo.cleans("101", [4])
+    bo.finds(30.00, "101", 4)
+    ana.client.send(ana.tick("101", 2, is_done: false))
+    office = sam.client.open_tab("/settle")
+    expect office.texts(css(".doubts :is(b, b + small)"))
+      == ["Room 101, Tue, Mar 2", "A tick was taken back after the stay's tip was found."]
+    expect office.texts(css(".take-backs li")) == ["Ana took back 1 tick late."]
+    expect column(office, 1) == ["Bo"] and column(office, 4) == ["Even"]
+
+    sam.client.send(ana.tick("101", 2))
+    office.reload()
+    expect not office.is_visible("Worth a look") and column(office, 1) == ["Ana", "Bo"]
+    expect column(office, 4) == ["Receives €10.00", "Hands in €10.00"]
+  })
+}
+
 fn take_backs(supervisor: Worker, day: Int) -> List<Int> {
   supervisor.client.send(Server.sheet.week_of(march(day))).late_take_backs.map(it => it.count)
 }

@@ -5,10 +5,11 @@ import ../share/calendar { step }
 import ./closing { closing_call }
 import ./import_dialog { rows }
 import ./import_undo { admin, first_four, imported_under_a_tip, mistaken_import, undoing }
-import ./imports { charted, importing, line, preview_of }
+import ./imports { charted, importing, line, list_of, preview_of }
 import ./main { play }
 import ./rooms
 import ./sharing { march }
+import ./stays { in_march }
 import ./team { Team, Worker, team_on }
 
 with scenarios, test_tabs
@@ -48,6 +49,28 @@ test "the stays and tips that would change are shown, and nothing does until it'
     tab.click("Undo it")
     expect tab.is_visible("The import is undone.") and not tab.is_visible("Undo import")
     expect tab.count(css(".board .stay")) == 4 and charted(sam) == first_four()
+  })
+}
+
+test "a list that only cancels a stay can be imported, and that can be undone" {
+  set_time_limit(2m)
+  play(() => {
+    sam = team_on(1).sam
+    sam.enters_stay("101", 1, 4)
+    tab = sam.client.open_tab("/stays")
+    tab.click("Import a list")
+    tab.paste("Paste the front desk's list", list_of([line("101", 1, 4, status: "Cancelled")]))
+    tab.click("Preview")
+    expect tab.texts(css("#import .stats dd")) == ["0", "0", "1", "0", "0"]
+    expect tab.texts(css("#import h3")) == ["Removed stays"]
+    tab.click("Import")
+    expect tab.count(css(".board .stay")) == 0
+
+    tab.click("Undo import")
+    expect counts(tab) == "0 1"
+    tab.click("Undo it")
+    expect tab.is_visible("Stay in 101 from Mon, Mar 1 to Thu, Mar 4")
+    expect charted(sam) == [in_march("101", 1, 4)]
   })
 }
 
