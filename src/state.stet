@@ -2,7 +2,13 @@
 // the reply is sent. rules.stet has the rules that every change has to follow.
 part lookups
 part rules
-part settling_rules
+part rules/cash
+part rules/entries
+part rules/names
+part rules/notes
+part rules/on_record
+part rules/permissions
+part rules/settling
 
 import time { Date }
 import tzdata
