@@ -1,6 +1,6 @@
 // What the lines of the front desk's list would do to the saved stays. Each line is judged against
 // the whole list and the stays as they were, and never against what another line has done.
-part import_rules
+part import_plan_claims
 
 import time
 import unicode

@@ -1,5 +1,5 @@
 // What undoing the last import would do to the stays as they are now.
-part undo_rules
+part undo_plan_claims
 
 import ../share/list_picks { Line }
 import ./import_plan { Plan, clashing, in_order }
