@@ -60,4 +60,3 @@ section.stack > :is(h2, hgroup):not(:first-child) { margin-block-start: 1rem }
 .sign-in-again[open] { display: grid; gap: 1rem }
 .sign-in-again > .row { order: -1 }
 .sign-in-again::backdrop { background: var(--background) }
-fieldset[name=code] { display: contents }

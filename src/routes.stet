@@ -52,7 +52,6 @@ pub fn add(edit router: backend.Router) {
   tips.add_routes(edit router)
   workday.add_routes(edit router)
   backend.add_sign_out(edit router, database)
-  router.background(() => account_mail.send_codes(database))
   router.background(() => account_mail.send_links(database))
 }
 
