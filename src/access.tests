@@ -4,24 +4,26 @@ import server/request_search
 import server/scenarios { TestClient, anonymous }
 import server/two_worlds
 import ../share/calendar { Week, step }
-import ../share/list_picks { LastPicks, lines_of }
-import ./account { joined, signed_in }
+import ../share/list_picks { LastPicks }
+import ./account
 import ./board
 import ./cleanings { Cleaning }
-import ./closing { closing_call }
+import ./closing
 import ./handovers
 import ./import_undo
-import ./imports { line, list_of }
+import ./imports
 import ./main { play }
-import ./people { invited }
+import ./people
 import ./rooms
-import ./sharing { march }
 import ./sheet { Totals }
-import ./stays { ShownStay, StayDetails, in_march }
-import ./team { Team, Worker, team_on }
-import ./tips { found_by }
 import ./statement
+import ./stays { ShownStay, StayDetails }
+import ./tips
 import ./workday
+import ./scenes/accounts { invited, joined, signed_in }
+import ./scenes/days { in_march, march }
+import ./scenes/lists { as_sent, line }
+import ./scenes/team { Team, Worker, closing_call, found_by, team_on }
 
 // This fails if a user can see or change what's another's, or use what's only for staff. It finds
 // each export by itself. What the app is meant to share is listed here.
@@ -141,7 +143,7 @@ fn try_supervisors_calls(outsiders: [TestClient]) {
     _ = outsider.post_call(Server.stays.add(in_march("102", 2, 4)))
     _ = outsider.post_call(Server.closing.close(Seen.of(Totals { week: march(1), lines: [] })))
     _ = outsider.post_call(Server.closing.reopen(march(1)))
-    lines = lines_of(list_of([line("102", 2, 5)]))
+    lines = as_sent([line("102", 2, 5)])
     _ = outsider.post_call(Server.imports.preview(lines))
     _ = outsider.post_call(Server.imports.confirm(lines, LastPicks {}, Seen.of("")))
     _ = outsider.post_call(Server.import_undo.confirm(Seen.of("")))
@@ -216,7 +218,7 @@ fn set_up_a_week(name: Str) -> Customer {
   }
 
   clerk.send(Server.closing.reopen(week))
-  lines = lines_of(list_of(["{room},{week},{step(checkout, 1)}"]))
+  lines = as_sent(["{room},{week},{step(checkout, 1)}"])
   seen = Seen.of(clerk.send(Server.imports.preview(lines)).fingerprint)
   clerk.send(Server.imports.confirm(lines, LastPicks {}, seen))
   undo = clerk.send(Server.import_undo.preview()) else panic("that changed a stay")

@@ -1,7 +1,7 @@
 import test_tabs { css }
 import server/scenarios
 import ./main { play }
-import ./team { first_week }
+import ./scenes/stories { first_week }
 
 with scenarios, test_tabs
 

@@ -3,16 +3,11 @@ import test_tabs { css }
 import server/scenarios { anonymous, becomes_true, kill, start, wait }
 import ../share/calendar { step }
 import ./main { play }
-import ./sharing { march }
-import ./team { Team, Worker, team_on }
 import ./workday
+import ./scenes/days { march }
+import ./scenes/team { Team, rooms_done, team_on }
 
 with scenarios
-
-pub fn rooms_done(worker: Worker, day: Int) -> List<Text> {
-  doors = worker.client.send(Server.workday.of(march(day), none)).doors
-  doors.filter(door => door.is_done).map(door => door.room)
-}
 
 test "a cleaner ticks today's rooms and yesterday's, and takes one back" with test_tabs {
   play(() => {

@@ -1,41 +1,16 @@
-import calls { Edit, ExportCall }
+import calls { Edit }
 import tasks
 import test_tabs { css }
 import server/scenarios { becomes_true, kill, start, wait }
 import ./main { play }
-import ./sharing { march }
-import ./stays { in_march, stays_shown }
-import ./team { Team, Worker, first_week, team_on }
-import ./tips { found_by }
+import ./stays
+import ./tips
+import ./scenes/chart { stays_shown }
+import ./scenes/days { in_march, march }
+import ./scenes/stories { closed_week, first_week }
+import ./scenes/team { Team, closing_call, found_by }
 
 with scenarios
-
-// The call that closes the week of this day in March, with the totals as they are now.
-pub fn closing_call(supervisor: Worker, day: Int) -> ExportCall<()> {
-  Server.closing.close(Seen.of(supervisor.client.send(Server.sheet.week_of(march(day))).totals))
-}
-
-// Plays the first week, and closes it on the Monday after.
-pub fn closed_week() -> Team {
-  team = first_week()
-  wait(24h)
-  team.sam.client.send(closing_call(team.sam, 1))
-  team
-}
-
-// Ana does room 101 on the 2nd. Bo does its checkout on the 4th, and finds 30.00. Sam closes the
-// week on the 8th, so Ana is to receive 10.00, and Bo is to hand in 10.00.
-pub fn closed_with_one_tip() -> Team {
-  team = team_on(2)
-  team.sam.enters_stay("101", 1, 4)
-  team.ana.cleans("101", [2])
-  wait(48h)
-  team.bo.cleans("101", [4])
-  team.bo.finds(30.00, "101", 4)
-  wait(24h * 4)
-  team.sam.client.send(closing_call(team.sam, 1))
-  team
-}
 
 test "a supervisor closes a week once it's over, and only once" {
   play(() => {

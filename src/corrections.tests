@@ -1,10 +1,11 @@
 import test_tabs { css }
 import server/scenarios { wait }
 import ./main { play }
-import ./sharing { march }
-import ./team { Team, first_week }
-import ./tips { found_by }
 import ./statement
+import ./tips
+import ./scenes/days { march }
+import ./scenes/stories { first_week }
+import ./scenes/team { Team, found_by }
 
 with scenarios
 

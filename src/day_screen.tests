@@ -4,13 +4,11 @@ import test_tabs { BrowserTab, css }
 import time { Date }
 import web
 import server/scenarios { wait }
-import ./cleanings { rooms_done }
 import ./main { play }
-import ./sharing { march }
 import ./statement
-import ./team { Team, Worker, team_on }
-import ./tips { found_by }
 import ./workday
+import ./scenes/days { march }
+import ./scenes/team { Team, Worker, found_by, rooms_done, team_on }
 
 with scenarios, test_tabs
 

@@ -2,16 +2,17 @@ import calls { Edit, ExportCall }
 import tasks
 import test_tabs { BrowserTab, css }
 import server/scenarios { anonymous, becomes_true, kill, start, wait }
-import ./account { signed_in }
-import ./closing { closed_week, closed_with_one_tip, closing_call }
-import ./main { play }
-import ./sharing { march }
-import ./team { Team, Worker, first_week }
+import ./closing
 import ./hotel
+import ./main { play }
 import ./people
 import ./sheet
 import ./statement
-import ./tips { found_by }
+import ./tips
+import ./scenes/accounts { signed_in }
+import ./scenes/days { march }
+import ./scenes/stories { closed_week, closed_with_one_tip, first_week }
+import ./scenes/team { Team, Worker, closing_call, found_by }
 
 with scenarios
 

@@ -1,9 +1,8 @@
 import test_tabs
 import server/scenarios { wait }
-import ./account { signed_in }
 import ./main { play }
-import ./people { invited }
 import ./workday
+import ./scenes/accounts { invited, signed_in }
 
 with scenarios
 

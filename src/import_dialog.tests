@@ -2,14 +2,15 @@
 import test_tabs { BrowserTab, css }
 import server/scenarios { checkpoint, count_writes_containing, kill, start }
 import ../share/calendar
-import ./account { signed_in }
-import ./import_tips { extended_stay, tipped_mid_stay }
-import ./imports { charted, faulty_lines, line, list_of }
 import ./main { play }
 import ./rooms
-import ./sharing
-import ./stays { in_march }
-import ./team { Team, Worker, team_on }
+import ./scenes/accounts { signed_in }
+import ./scenes/chart { charted }
+import ./scenes/days { in_march, march }
+import ./scenes/lists { faulty_lines, line, list_of, preview_of }
+import ./scenes/stories { extended_stay, tipped_mid_stay }
+import ./scenes/tables { rows }
+import ./scenes/team { Team, Worker, team_on }
 
 with scenarios, test_tabs
 
@@ -36,11 +37,6 @@ fn choose_file(tab: BrowserTab, contents: [u8]) {
 
 // New, replaced, removed, unchanged and skipped.
 fn counts(tab: BrowserTab) -> Text { tab.texts(css("#import .stats dd")).join(" ") }
-
-pub fn rows(tab: BrowserTab, table: Str) -> List<Text> {
-  cells = tab.texts(css("table[aria-label=\"{table}\"] tbody tr > *"))
-  cells.chunks(3).map(row => row.join(" | "))
-}
 
 const first_list = """
   Guest,Room,Arrival,Departure,Status
@@ -291,7 +287,7 @@ test "5,000 stays go in whole and are drawn a page at a time, and 5,001 are refu
   play(() => {
     sam = team_on(1).sam
     lines = List.filled_by(5_001, i => {
-      arrival = calendar.step(sharing.march(1), i / 4)
+      arrival = calendar.step(march(1), i / 4)
       "{101 + i % 4},{arrival},{calendar.step(arrival, 1)}"
     })
 
@@ -301,6 +297,6 @@ test "5,000 stays go in whole and are drawn a page at a time, and 5,001 are refu
     tab = previewing(sam, list_of(lines[..5_000]))
     expect counts(tab) == "5,000 0 0 0 0" and rows(tab, "New stays").size == 25
     tab.click("Import")
-    expect imports.preview_of(sam, lines[..5_000]).unchanged == 5_000
+    expect preview_of(sam, lines[..5_000]).unchanged == 5_000
   })
 }

@@ -1,45 +1,17 @@
 import tasks
-import server/scenarios { wait }
-import ./account { signed_in }
-import ./closing { closing_call }
-import ./imports { charted, counts, importing, line, preview_of, reasons }
-import ./main { play }
-import ./sharing { march }
-import ./stays { in_march }
-import ./team { Team, Worker, team_on }
-import ./tips { found_by }
-import ./statement
+import server/scenarios
 import ./board
+import ./main { play }
 import ./sheet
+import ./tips
+import ./scenes/accounts { signed_in }
+import ./scenes/chart { charted }
+import ./scenes/days { in_march, march }
+import ./scenes/lists { counts, importing, line, preview_of, reasons, tips_of }
+import ./scenes/stories { extended_stay, tipped_mid_stay }
+import ./scenes/team { Team, closing_call, earned, found_by, team_on }
 
 with scenarios
-
-fn written(division: Division?) -> Text {
-  Division { week, parts } = division else return "waits"
-  "{parts.map(part => "{part.person.name} {part.amount}").join(", ")} in week {week.day}"
-}
-
-pub fn tips_of(tips: [TipChange]) -> List<Text> {
-  tips.map(tip => "{written(tip.before)} => {written(tip.after)}")
-}
-
-pub fn earned(workers: [Worker], day: Int = 1) -> List<Money> {
-  workers.map(worker => worker.client.send(Server.statement.of(march(day), none)).earned)
-}
-
-// The desk has one guest in room 101 from the 1st to the 6th, but Sam has entered two. So Bo has
-// all of the 30.00 that he found.
-pub fn extended_stay() -> Team {
-  team = team_on(6)
-  for (room, arrival, departure) in [("101", 1, 4), ("101", 4, 6), ("102", 1, 3)] {
-    team.sam.enters_stay(room, arrival, departure)
-  }
-
-  team.ana.cleans("101", [2, 3, 4])
-  team.bo.cleans("101", [5, 6])
-  team.bo.finds(30.00, "101", 6)
-  team
-}
 
 test "a tip follows the stay that replaces its own, and a tick in another room doesn't stop that" {
   play(() => {
@@ -92,16 +64,6 @@ test "a tip that's shared as it was, or goes on waiting, isn't listed and stops 
     sam.client.send(call)
     expect earned([ana, bo]) == [5.00, 5.00]
   })
-}
-
-// Ana has 4.80 of the tip that she found in room 101, and Bo 7.20.
-pub fn tipped_mid_stay() -> Team {
-  team = team_on(5)
-  team.sam.enters_stay("101", 1, 5)
-  team.ana.cleans("101", [2, 3])
-  team.ana.finds(12.00, "101", 3)
-  team.bo.cleans("101", [4, 5])
-  team
 }
 
 test "a stay that's split in two leaves its tip with the first guest" {

@@ -1,37 +1,25 @@
-import calls { Edit, ExportCall }
+import calls { Edit }
 import tasks
 import server/scenarios { kill, start, wait }
 import ../share/list_picks { LastPicks }
-import ./account { signed_in }
 import ./board
-import ./closing { closing_call }
-import ./import_tips { earned, extended_stay, tips_of }
-import ./imports { charted, counts, importing, line, preview_of }
+import ./closing
+import ./imports
 import ./main { play }
-import ./stays { ShownStay, in_march, stays_shown }
-import ./team { Team, Worker, team_on }
 import ./rooms
-import ./sharing { march }
 import ./sheet
+import ./stays { ShownStay }
+import ./scenes/chart { charted, stays_shown }
+import ./scenes/days { in_march, march }
+import ./scenes/lists { counts, importing, line, preview_of, tips_of, undo_shown, undoing }
+import ./scenes/stories {
+  extended_stay, first_four, imported_under_a_tip, mistaken_import, mistaken_list,
+}
+import ./scenes/team { Team, Worker, closing_call, earned, team_on, the_admin }
 
 with scenarios
 
-pub fn undo_shown(supervisor: Worker) -> UndoPreview? {
-  supervisor.client.send(Server.import_undo.preview())?.shown
-}
-
 fn undo_of(supervisor: Worker) -> UndoPreview { undo_shown(supervisor) else panic("there's one") }
-
-// The call that confirms the undo, with its preview as it is now.
-pub fn undoing(supervisor: Worker) -> ExportCall<()> {
-  proposal = supervisor.client.send(Server.import_undo.preview()) else panic("there's one")
-  Server.import_undo.confirm(Seen.of(proposal.fingerprint))
-}
-
-pub fn admin() -> Worker {
-  client = signed_in("admin")
-  Worker { id: client.send(Server.account.me()).id, client }
-}
 
 fn on_chart(supervisor: Worker, details: StayDetails) -> ShownStay {
   copy (stays_shown(supervisor.client).first_where(it => it.details == details) else panic("shown"))
@@ -45,22 +33,6 @@ fn change_by_hand(supervisor: Worker, was: StayDetails, wanted: StayDetails) {
 
 fn remove_by_hand(supervisor: Worker, details: StayDetails) {
   supervisor.client.send(Server.stays.remove(Seen.of(on_chart(supervisor, details))))
-}
-
-pub fn first_four() -> List<StayDetails> {
-  [in_march("101", 1, 4), in_march("101", 4, 6), in_march("102", 1, 3), in_march("103", 1, 3)]
-}
-
-fn mistaken_list() -> List<Text> {
-  [line("101", 1, 6), line("102", 1, 3, status: "cancelled"), line("103", 1, 3), line("104", 2, 5)]
-}
-
-// Bo had all of the 30.00 that he found in room 101, until Sam's import gave Ana half.
-pub fn mistaken_import() -> Team {
-  team = extended_stay()
-  team.sam.enters_stay("103", 1, 3)
-  team.sam.client.send(importing(team.sam, mistaken_list()))
-  team
 }
 
 test "an undo is shown first, and then puts back the stays and shares, and leaves the rest" {
@@ -87,7 +59,7 @@ test "any supervisor can undo it after a restart, however long after, but only o
     kill()
     start([])
     wait(24h * 400)
-    office = admin()
+    office = the_admin()
     made = undo_of(office).made
     expect (made.by, made.day, made.time.hour) == ("Sam", march(6), 9)
 
@@ -136,7 +108,7 @@ test "a tick that alters a shown share stops it, and so does another import" {
     expect tips_of(undo_of(sam).tips)
       == ["Ana 12.86, Bo 12.86, Cy 4.28 in week 1 => Bo 22.50, Cy 7.50 in week 1"]
 
-    (second_call, office) = (undoing(sam), admin())
+    (second_call, office) = (undoing(sam), the_admin())
     office.client.send(importing(office, [line("102", 8, 9)]))
     expect sam.client.send(second_call) fails e and e.code == "changed_elsewhere"
     shown = undo_of(sam)
@@ -185,16 +157,6 @@ test "so is one that's changed back or entered again, but not one that's only sa
     sam.client.send(undoing(sam))
     expect charted(sam) == [in_march("101", 1, 3), in_march("102", 1, 3)]
   })
-}
-
-// Cy's 9.00 waited for a stay, until Sam's import gave Ana 3.00 and Cy 6.00 of it.
-pub fn imported_under_a_tip() -> Team {
-  team = team_on(3)
-  team.ana.cleans("102", [2])
-  team.cy.cleans("102", [3])
-  team.cy.finds(9.00, "102", 3)
-  team.sam.client.send(importing(team.sam, [line("102", 1, 3)]))
-  team
 }
 
 test "a tip whose stay goes waits again" {
@@ -293,7 +255,7 @@ test "of two undos, an import and a closing that race, just what was agreed to i
   play(() => {
     Team { sam, ana, .. } = mistaken_import()
     wait(48h)
-    (before, office) = (charted(sam), admin())
+    (before, office) = (charted(sam), the_admin())
     calls = [
       (copy sam.client, undoing(sam)),
       (copy office.client, undoing(office)),

@@ -1,61 +1,16 @@
-import calls { ExportCall }
 import tasks
-import server/scenarios { kill, start, wait }
-import ../share/list_picks { lines_of }
-import ./account { signed_in }
-import ./closing { closed_with_one_tip }
-import ./import_plan { Reason }
+import server/scenarios { kill, start }
 import ./main { play }
 import ./rooms
-import ./sharing { march }
-import ./stays { in_march, stays_shown }
-import ./team { Team, Worker, team_on }
+import ./stays
+import ./scenes/accounts { signed_in }
+import ./scenes/chart { charted, stays_shown }
+import ./scenes/days { in_march }
+import ./scenes/lists { counts, faulty_lines, importing, line, preview_of, reasons }
+import ./scenes/stories { closed_with_one_tip }
+import ./scenes/team { Team, team_on }
 
 with scenarios
-
-// A line of a list, with days in March.
-pub fn line(room: Str, arrival: Int, departure: Int, status: Str = "") -> Text {
-  "{room},{march(arrival)},{march(departure)},{status}"
-}
-
-pub fn list_of(lines: [Text]) -> Text { "Room,Arrival,Departure,Status\n{lines.join("\n")}" }
-
-pub fn preview_of(supervisor: Worker, lines: [Text]) -> Preview {
-  supervisor.client.send(Server.imports.preview(lines_of(list_of(lines)))).shown
-}
-
-// The call that confirms these lines, with their preview as it is now.
-pub fn importing(supervisor: Worker, lines: [Text]) -> ExportCall<()> {
-  sent = lines_of(list_of(lines))
-  seen = Seen.of(supervisor.client.send(Server.imports.preview(sent)).fingerprint)
-  Server.imports.confirm(sent, LastPicks { order: :day_first }, seen)
-}
-
-// The stays on the chart of the first week.
-pub fn charted(supervisor: Worker) -> List<StayDetails> {
-  stays_shown(supervisor.client).map(stay => stay.details)
-}
-
-// How many stays are new, replaced, removed and unchanged, and how many lines are skipped.
-pub fn counts(shown: Preview) -> List<Int> {
-  [shown.added.size, shown.replaced.size, shown.removed.size, shown.unchanged, shown.skipped.size]
-}
-
-pub fn reasons(shown: Preview) -> List<(Int, Reason)> {
-  shown.skipped.map(skipped => (skipped.number, skipped.reason))
-}
-
-pub fn faulty_lines() -> List<Text> {
-  [
-    line("999", 1, 3),
-    "101,2027-02-30,2027-03-03",
-    line("101", 3, 3),
-    line("102", 1, 4),
-    line("102", 3, 5),
-    line("102", 5, 7),
-    line("103", 1, 3),
-  ]
-}
 
 test "each skipped line has its number and its reason, and a preview saves nothing" {
   play(() => {

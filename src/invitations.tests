@@ -4,16 +4,16 @@ import test_tabs { BrowserTab, css }
 import server/scenarios {
   Checkpoint, TestClient, anonymous, checkpoint, kill, set_peer, start, wait,
 }
-import ./account { mailed_code, signed_in }
-import ./closing { closing_call }
+import ./account
 import ./main { play }
-import ./people { id_of }
+import ./people
 import ./reset
 import ./roles { Role }
-import ./sharing { march }
 import ./sheet
-import ./team { Team, Worker, team_on }
 import ./workday
+import ./scenes/accounts { id_of, mailed_code, signed_in }
+import ./scenes/days { march }
+import ./scenes/team { Team, Worker, closing_call, team_on }
 
 with scenarios
 

@@ -1,11 +1,11 @@
 import calls { Edit }
 import test_tabs { css }
 import server/scenarios { kill, start, wait }
-import ./account { signed_in }
 import ./hotel
-import ./imports { importing, line }
 import ./main { play }
-import ./team { Worker, team_on }
+import ./scenes/accounts { signed_in }
+import ./scenes/lists { importing, line }
+import ./scenes/team { Worker, team_on }
 
 with scenarios, test_tabs
 

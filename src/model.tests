@@ -5,21 +5,23 @@ import calls { Edit, ExportCall, Seen }
 import random
 import server/scenarios { wait }
 import ../share/money { Money, TipAmount }
-import ./closing { closing_call }
+import ./closing
 import ./corrections { Notice }
 import ./diary { Diary, Entry, Find, Job, Move, Outcome, Visit, monday_of, team_size }
 import ./handovers { Cash }
 import ./import_tips { Division, TipChange }
-import ./import_undo { UndoPreview, undo_shown, undoing }
-import ./imports { Preview, importing, line, preview_of }
+import ./import_undo { UndoPreview }
+import ./imports { Preview }
 import ./main { play }
-import ./sharing { march }
 import ./sheet
 import ./statement
-import ./stays { ShownStay, StayDetails, in_march, stays_shown }
-import ./team { Worker, team_on }
+import ./stays { ShownStay, StayDetails }
 import ./tip_cards { TipCard }
-import ./tips { found_by }
+import ./tips
+import ./scenes/chart { stays_shown }
+import ./scenes/days { in_march, march }
+import ./scenes/lists { importing, line, preview_of, undo_shown, undoing }
+import ./scenes/team { Worker, closing_call, found_by, team_on }
 
 const weeks: [Int] = [1, 8, 15, 22]
 const names: List<Text> = ["Sam", "Ana", "Bo", "Cy"]

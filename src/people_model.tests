@@ -3,11 +3,11 @@
 // disabled and who can join.
 import random
 import server/scenarios { Checkpoint, TestClient, anonymous, checkpoint, set_peer, wait }
-import ./account { mailed_code, signed_in }
 import ./main { play }
-import ./people { id_of, invited }
+import ./people
 import ./reset
 import ./roles { Role }
+import ./scenes/accounts { id_of, invited, mailed_code, signed_in }
 
 // Disabling someone by hand ends a link that's been mailed, but not one that's still queued.
 type Link = good | doubtful | lapsed

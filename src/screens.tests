@@ -1,11 +1,11 @@
 // What every screen has to do, whoever opens it and however.
 import test_tabs { css }
 import server/scenarios
-import ./account { signed_in }
-import ./closing { closed_week }
 import ./main { play }
 import ./rooms
-import ./team { team_on }
+import ./scenes/accounts { signed_in }
+import ./scenes/stories { closed_week }
+import ./scenes/team { team_on }
 
 with scenarios, test_tabs
 

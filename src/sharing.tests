@@ -1,4 +1,4 @@
-pub fn march(day: Int) -> Date { Date.of(2027, 3, day) else panic("March has no such day") }
+import ./scenes/days { march }
 
 fn monday_to_friday() -> Stay {
   Stay { room: "101", check_in: march(1), check_out: march(5) }

@@ -1,13 +1,13 @@
 import calls { Edit }
 import test_tabs { BrowserTab, css }
 import server/scenarios { kill, start, wait }
-import ./account { signed_in }
-import ./closing { closed_with_one_tip, closing_call }
 import ./hotel
 import ./main { play }
-import ./sharing { march }
-import ./team { Team, Worker, first_week, team_on, three_checkouts }
-import ./tips { found_by }
+import ./tips
+import ./scenes/accounts { signed_in }
+import ./scenes/days { march }
+import ./scenes/stories { closed_with_one_tip, first_week, three_checkouts }
+import ./scenes/team { Team, Worker, closing_call, found_by, team_on }
 
 with scenarios, test_tabs
 

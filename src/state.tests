@@ -1,7 +1,7 @@
 // These tests break each rule on purpose. The mutations never do, so nothing else would notice if a
 // rule were weakened or removed.
 
-import ./sharing { march }
+import ./scenes/days { march }
 
 fn stay_in(room: Str, check_in: Int, check_out: Int) -> Stay {
   Stay { room, check_in: march(check_in), check_out: march(check_out) }

@@ -2,11 +2,13 @@ import calls { Edit }
 import test_tabs { css }
 import server/scenarios { becomes_true, wait }
 import ./main { play }
-import ./sharing { march }
-import ./stays { in_march, stays_shown }
-import ./team { Team, Worker, first_week, team_on }
-import ./tips { found_by }
 import ./sheet
+import ./stays
+import ./tips
+import ./scenes/chart { stays_shown }
+import ./scenes/days { in_march, march }
+import ./scenes/stories { first_week }
+import ./scenes/team { Team, Worker, found_by, team_on }
 
 with scenarios
 

@@ -1,22 +1,13 @@
 import tasks
 import test_tabs { BrowserTab, css }
 import server/scenarios { TestClient }
-import ./account { joined, signed_in }
-import ./board
 import ./main { play }
 import ./rooms
-import ./sharing { march }
+import ./scenes/accounts { joined, signed_in }
+import ./scenes/chart { stays_shown }
+import ./scenes/days { in_march }
 
 with scenarios
-
-pub fn in_march(room: Str, check_in: Int, check_out: Int) -> StayDetails {
-  StayDetails { room, check_in: march(check_in), check_out: march(check_out) }
-}
-
-// Returns the stays that the board shows for the week of this day in March.
-pub fn stays_shown(supervisor: TestClient, day: Int = 1) -> List<ShownStay> {
-  supervisor.send(Server.board.week_of(march(day))).rooms.flat_map(row => row.stays)
-}
 
 fn with_rooms() -> TestClient {
   admin = signed_in("admin")

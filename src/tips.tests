@@ -1,17 +1,12 @@
 import calls { Edit }
 import test_tabs { css }
 import server/scenarios { kill, start, wait }
-import ./account { signed_in }
 import ./main { play }
-import ./sharing { march }
-import ./team { Worker, team_on }
-import ./workday { OwnTip }
+import ./scenes/accounts { signed_in }
+import ./scenes/days { march }
+import ./scenes/team { found_by, team_on }
 
 with scenarios
-
-pub fn found_by(worker: Worker, day: Int) -> List<OwnTip> {
-  worker.client.send(Server.workday.of(march(day), none)).tips
-}
 
 test "a cleaner records a tip, is reminded to tick its room, and removes it" with test_tabs {
   play(() => {

@@ -2,15 +2,14 @@
 import test_tabs { BrowserTab, css }
 import server/scenarios { wait }
 import ../share/calendar { step }
-import ./closing { closing_call }
-import ./import_dialog { rows }
-import ./import_undo { admin, first_four, imported_under_a_tip, mistaken_import, undoing }
-import ./imports { charted, importing, line, list_of, preview_of }
 import ./main { play }
 import ./rooms
-import ./sharing { march }
-import ./stays { in_march }
-import ./team { Team, Worker, team_on }
+import ./scenes/chart { charted }
+import ./scenes/days { in_march, march }
+import ./scenes/lists { importing, line, list_of, preview_of, undoing }
+import ./scenes/stories { first_four, imported_under_a_tip, mistaken_import }
+import ./scenes/tables { rows }
+import ./scenes/team { Team, Worker, closing_call, team_on, the_admin }
 
 with scenarios, test_tabs
 
@@ -97,7 +96,7 @@ test "a preview that's out of date undoes nothing, and gives way to the new one"
 
 test "if another import has come since, its undo is shown, and if that's been done, none is" {
   play(() => {
-    (sam, office) = (mistaken_import().sam, admin())
+    (sam, office) = (mistaken_import().sam, the_admin())
     (tab, saved) = (previewing(sam), charted(sam))
     office.client.send(importing(office, [line("102", 8, 9)]))
     wait(5s)
