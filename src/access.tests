@@ -3,10 +3,9 @@ import server/access_test { Customer }
 import server/request_search
 import server/scenarios { TestClient, anonymous }
 import server/two_worlds
-import ../share/calendar { Week, step }
+import ../share/calendar { step }
 import ../share/list_picks { LastPicks }
 import ./account
-import ./board
 import ./cleanings { Cleaning }
 import ./closing
 import ./handovers
@@ -17,10 +16,11 @@ import ./people
 import ./rooms
 import ./sheet { Totals }
 import ./statement
-import ./stays { ShownStay, StayDetails }
+import ./stays { StayDetails }
 import ./tips
 import ./workday
-import ./scenes/accounts { invited, joined, signed_in }
+import ./scenes/accounts { joined, signed_in }
+import ./scenes/chart { on_chart }
 import ./scenes/days { in_march, march }
 import ./scenes/lists { as_sent, line }
 import ./scenes/team { Team, Worker, closing_call, found_by, team_on }
@@ -44,7 +44,7 @@ test "each route keeps users apart" with scenarios {
 test "only staff can tell what a member's email address is" with scenarios {
   set_time_limit(5m)
   two_worlds.run(play, worlds => {
-    (admin, (bo, _)) = (signed_in("admin"), invited("bo"))
+    (admin, bo) = (signed_in("admin"), joined("bo"))
     _ = worlds.secretly_either(
       owner: admin,
       outsiders: [bo, anonymous()],
@@ -172,8 +172,8 @@ const only_for_admins = """
 fn set_up_users(name: Str) -> Customer {
   (user, signed_out, admin) = (joined(name), joined("old-{name}"), signed_in("admin"))
   expect signed_out.post("/_calls/sign_out", "").status() == 204
-  ((clerk, _), (leaver, leaver_id)) =
-    (invited("clerk-{name}", :supervisor), invited("left-{name}", :supervisor))
+  clerk = joined("clerk-{name}", :supervisor)
+  Worker { client: leaver, id: leaver_id } = Worker("left-{name}", :supervisor)
   room = room_of(name)
   admin.send(Server.rooms.add(room))
   for client in [copy user, copy leaver] {
@@ -198,8 +198,8 @@ fn set_up_a_week(name: Str) -> Customer {
   (checkout, cleaner_id) = (step(week, 2), cleaner.send(Server.account.me()).id)
   short = StayDetails { room, check_in: week, check_out: step(week, 1) }
   clerk.send(Server.stays.add(short))
-  longer = Edit.of(short, StayDetails { ..short, check_out: checkout })
-  _ = clerk.send(Server.stays.update(stay_in(clerk, room, week).id, longer))
+  longer = StayDetails { ..short, check_out: checkout }
+  _ = clerk.send(Server.stays.update(on_chart(clerk, short).id, Edit.of(short, longer)))
 
   cleaner.send(
     Server.cleanings.set_done(Cleaning { room, day: checkout, cleaner: cleaner_id }, true)
@@ -223,15 +223,10 @@ fn set_up_a_week(name: Str) -> Customer {
   clerk.send(Server.imports.confirm(lines, LastPicks {}, seen))
   undo = clerk.send(Server.import_undo.preview()) else panic("that changed a stay")
   clerk.send(Server.import_undo.confirm(Seen.of(undo.fingerprint)))
-  clerk.send(Server.stays.remove(Seen.of(stay_in(clerk, room, week))))
+  clerk.send(Server.stays.remove(Seen.of(on_chart(clerk, longer))))
   customer
 }
 
 fn room_of(name: Str) -> Text {
   if name == access_test.names[0] { "101" } else { "201" }
-}
-
-fn stay_in(clerk: TestClient, room: Str, week: Week) -> ShownStay {
-  stays = clerk.send(Server.board.week_of(week)).rooms.flat_map(row => row.stays)
-  copy (stays.first_where(stay => stay.details.room == room) else panic("it was entered"))
 }

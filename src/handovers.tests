@@ -1,18 +1,18 @@
-import calls { Edit, ExportCall }
+import calls { ExportCall }
 import tasks
 import test_tabs { BrowserTab, css }
-import server/scenarios { anonymous, becomes_true, kill, start, wait }
+import server/scenarios { becomes_true, kill, start, wait }
 import ./closing
-import ./hotel
 import ./main { play }
 import ./people
 import ./sheet
 import ./statement
 import ./tips
-import ./scenes/accounts { signed_in }
+import ./scenes/accounts { Invitee, signed_in }
 import ./scenes/days { march }
 import ./scenes/stories { closed_week, closed_with_one_tip, first_week }
-import ./scenes/team { Team, Worker, closing_call, found_by }
+import ./scenes/tables { cells }
+import ./scenes/team { Team, Worker, changing_hotel, closing_call, found_by }
 
 with scenarios
 
@@ -252,10 +252,8 @@ fn paid_and_reopened() -> Team {
 }
 
 // Each row's person, what's due, what has changed hands and what's left.
-fn rows(office: BrowserTab) -> List<Text> {
-  cells =
-    css("#balances tbody tr > :is(:nth-child(1), :nth-child(4), :nth-child(5), :nth-child(6))")
-  office.texts(cells).chunks(4).map(row => row.join(" | "))
+fn cash_rows(office: BrowserTab) -> List<Text> {
+  cells(office, "Balances").map(row => "{row[0]} | {row[3..6].join(" | ")}")
 }
 
 // The headline of this worker's statement for the first week, and then the same three figures.
@@ -283,7 +281,7 @@ test "someone who was paid, and turns out to be due more, gets just the rest" wi
     office = sam.client.open_tab("/settle?week=2027-03-01")
     anas = "€15.00 to receive | €10.00 received | €5.00 to receive"
     bos = "€15.00 to hand in | €10.00 handed in | €5.00 to hand in"
-    expect rows(office) == ["Ana | {anas}", "Bo | {bos}"]
+    expect cash_rows(office) == ["Ana | {anas}", "Bo | {bos}"]
     expect office.texts(css(".stats dd")) == ["€30.00", "€5.00", "€5.00"]
     expect envelope(ana) == "You receive €5.00 | {anas}"
     expect envelope(bo) == "You hand in €5.00 | {bos}"
@@ -296,7 +294,7 @@ test "someone who was paid, and turns out to be due more, gets just the rest" wi
     office.click("Undo €5.00 for Ana")
     expect office.is_visible("Undo the €5.00 that Ana received?")
     office.click("Undo it")
-    expect rows(office)[0] == "Ana | {anas}" and envelope(ana) == "You receive €5.00 | {anas}"
+    expect cash_rows(office)[0] == "Ana | {anas}" and envelope(ana) == "You receive €5.00 | {anas}"
     expect ana.client.open_tab("/tips").texts(css(".corrections li")) == [
       "Sam undid €5.00 received for the week of Mar 1.",
       "Sam recorded a cleaning of room 101 on Wed, Mar 3.",
@@ -316,11 +314,11 @@ test "someone who was paid and no longer has a share stays listed, and hands it 
       "Bo | €10.00 to hand in | €10.00 handed in | Nothing",
       "Cy | €10.00 to receive | Nothing | €10.00 to receive",
     ]
-    expect rows(office) == listed and office.count(css("#balances td button")) == 0
+    expect cash_rows(office) == listed and office.count(css("#balances td button")) == 0
 
     office.click("Close the week")
     office.click("Close it")
-    expect rows(office) == listed
+    expect cash_rows(office) == listed
     expect office.texts(css("#balances td button"))
       == ["Mark as handed in", "Undo €10.00", "Undo €10.00", "Mark as paid"]
     expect sam.client.send(paying_call(sam, bo)) fails e
@@ -359,24 +357,19 @@ test "a reopened week with cash has to be closed again first, even with no tip l
     expect reminders(ana) == [-10.00] and reminders(bo) == [10.00]
 
     for week in [1, 8] { sam.client.send(closing_call(sam, week)) }
-    expect rows(sam.client.open_tab("/settle?week=2027-03-01")) == [
+    expect cash_rows(sam.client.open_tab("/settle?week=2027-03-01")) == [
       "Ana | Nothing | €10.00 received | €10.00 to hand in",
       "Bo | Nothing | €10.00 handed in | €10.00 to receive",
     ]
 
-    admin = signed_in("admin")
-    saved = admin.send(Server.hotel.details())
-    to_pounds = Edit.of(saved, hotel.Details { ..saved, currency: :gbp })
-    expect admin.send(Server.hotel.update(to_pounds)) fails e and e.field == "currency"
+    expect signed_in("admin").send(changing_hotel(currency: :gbp)) fails e and e.field == "currency"
   })
 }
 
 test "an invitation can't be withdrawn once cash has changed hands under it" {
   play(() => {
     sam = paid_and_reopened().sam
-    sam.client.send(Server.people.invite("Di", "di@example.com", :cleaner))
-    named = sam.client.send(Server.people.names()).filter(person => person.name == "Di")
-    di = Worker { client: anonymous(), id: named[0].id }
+    di = Invitee(sam.client, "Di").as_worker()
     sam.client.send(di.tick("101", 3))
     sam.client.send(closing_call(sam, 1))
     sam.client.send(paying_call(sam, di))

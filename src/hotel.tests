@@ -2,7 +2,8 @@ import test_tabs
 import server/scenarios { wait }
 import ./main { play }
 import ./workday
-import ./scenes/accounts { invited, signed_in }
+import ./scenes/accounts { joined, signed_in }
+import ./scenes/team { changing_hotel }
 
 with scenarios
 
@@ -26,13 +27,9 @@ test "an admin names the hotel and sets its clock, which decides what day it is"
 
 test "only an admin changes the hotel's details, and only to a real time zone" {
   play(() => {
-    (sam, _) = invited("Sam", :supervisor)
-    saved = sam.send(Server.hotel.details())
-    renaming = Server.hotel.update(Edit.of(saved, Details { ..saved, name: "Sam's" }))
-    expect sam.send(renaming) fails e and e.kind is :forbidden
-
-    moving = Server.hotel.update(Edit.of(saved, Details { ..saved, time_zone: "Mars/Olympus" }))
-    expect signed_in("admin").send(moving) fails e
+    sam = joined("Sam", :supervisor)
+    expect sam.send(changing_hotel(name: "Sam's")) fails e and e.kind is :forbidden
+    expect signed_in("admin").send(changing_hotel(time_zone: "Mars/Olympus")) fails e
       and e.message == "Choose a time zone from the list."
   })
 }

@@ -8,8 +8,8 @@ import ./imports
 import ./main { play }
 import ./rooms
 import ./sheet
-import ./stays { ShownStay }
-import ./scenes/chart { charted, stays_shown }
+import ./stays
+import ./scenes/chart { charted, on_chart }
 import ./scenes/days { in_march, march }
 import ./scenes/lists { counts, importing, line, preview_of, tips_of, undo_shown, undoing }
 import ./scenes/stories {
@@ -21,18 +21,14 @@ with scenarios
 
 fn undo_of(supervisor: Worker) -> UndoPreview { undo_shown(supervisor) else panic("there's one") }
 
-fn on_chart(supervisor: Worker, details: StayDetails) -> ShownStay {
-  copy (stays_shown(supervisor.client).first_where(it => it.details == details) else panic("shown"))
-}
-
 fn change_by_hand(supervisor: Worker, was: StayDetails, wanted: StayDetails) {
   _ = supervisor.client.send(
-    Server.stays.update(on_chart(supervisor, was).id, Edit.of(was, wanted))
+    Server.stays.update(on_chart(supervisor.client, was).id, Edit.of(was, wanted))
   )
 }
 
 fn remove_by_hand(supervisor: Worker, details: StayDetails) {
-  supervisor.client.send(Server.stays.remove(Seen.of(on_chart(supervisor, details))))
+  supervisor.client.send(Server.stays.remove(Seen.of(on_chart(supervisor.client, details))))
 }
 
 test "an undo is shown first, and then puts back the stays and shares, and leaves the rest" {

@@ -11,27 +11,11 @@ import ./reset
 import ./roles { Role }
 import ./sheet
 import ./workday
-import ./scenes/accounts { id_of, mailed_code, signed_in }
+import ./scenes/accounts { Invitee, id_of, mailed_code, signed_in }
 import ./scenes/days { march }
 import ./scenes/team { Team, Worker, closing_call, team_on }
 
 with scenarios
-
-// Someone who has been mailed a link, and hasn't followed it. `mailbox` is what's before the @.
-data Invitee { id: Text, mailbox: Text, code: Text }
-
-fn Invitee.new(sender: TestClient, name: Str, role: Role = :cleaner, at: Str? = none) -> Invitee {
-  (mailbox, since) = (at else name.lower_ascii(), checkpoint())
-  sender.send(Server.people.invite(name, "{mailbox}@example.com", role))
-  Invitee { id: id_of(sender, mailbox), mailbox, code: mailed_code(mailbox, since) }
-}
-
-fn Invitee.joins(self) -> Worker {
-  anonymous().send(Server.reset.set_password(@code, "a-password"))
-  Worker { client: signed_in(@mailbox), id: @id }
-}
-
-fn Invitee.as_worker(self) -> Worker { Worker { client: anonymous(), id: @id } }
 
 fn names_listed(staff: TestClient) -> List<Text> {
   staff.send(Server.people.list()).map(person => person.name)

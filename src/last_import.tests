@@ -1,20 +1,16 @@
-import calls { Edit }
 import test_tabs { css }
 import server/scenarios { kill, start, wait }
-import ./hotel
 import ./main { play }
 import ./scenes/accounts { signed_in }
 import ./scenes/lists { importing, line }
-import ./scenes/team { Worker, team_on }
+import ./scenes/team { Worker, changing_hotel, team_on }
 
 with scenarios, test_tabs
 
 test "the Stays screen says who made the last import that changed a stay, by the hotel's clock" {
   play(() => {
     (sam, admin) = (team_on(2).sam, signed_in("admin"))
-    saved = admin.send(Server.hotel.details())
-    moving = Edit.of(saved, hotel.Details { ..saved, time_zone: "Pacific/Honolulu" })
-    _ = admin.send(Server.hotel.update(moving))
+    _ = admin.send(changing_hotel(time_zone: "Pacific/Honolulu"))
     expect admin.open_tab("/stays").count(css(".last-import")) == 0
 
     sam.client.send(importing(sam, [line("101", 1, 3)]))

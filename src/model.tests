@@ -18,7 +18,7 @@ import ./statement
 import ./stays { ShownStay, StayDetails }
 import ./tip_cards { TipCard }
 import ./tips
-import ./scenes/chart { stays_shown }
+import ./scenes/chart { on_chart, stays_shown }
 import ./scenes/days { in_march, march }
 import ./scenes/lists { importing, line, preview_of, undo_shown, undoing }
 import ./scenes/team { Worker, closing_call, found_by, team_on }
@@ -111,12 +111,6 @@ fn remove_tip(edit diary: Diary, edit rng: random.Rng, people: [Worker]) {
 
 fn details_of(visit: Visit) -> StayDetails { in_march(visit.room, visit.arrives, visit.leaves) }
 
-fn as_shown(sam: Worker, visit: Visit) -> ShownStay {
-  shown = stays_shown(sam.client, visit.leaves)
-  copy (shown.first_where(stay => stay.details == details_of(visit))
-    else panic("it's on the board"))
-}
-
 fn add_stay(edit diary: Diary, edit rng: random.Rng, sam: Worker) {
   arrives = any_day(diary, edit rng)
   visit = Visit { room: any_room(edit rng), arrives, leaves: arrives + 1 + rng.below(5) }
@@ -131,13 +125,16 @@ fn edit_stay(edit diary: Diary, edit rng: random.Rng, sam: Worker) {
     leaves: (was.leaves + rng.between(-2, 2)).clamp(1, 28),
   }
 
-  call = Server.stays.update(as_shown(sam, was).id, Edit.of(details_of(was), details_of(wanted)))
+  call = Server.stays.update(
+    on_chart(sam.client, details_of(was)).id,
+    Edit.of(details_of(was), details_of(wanted)),
+  )
   expect is_accepted(sam, call) == diary.change_visit(was, wanted)
 }
 
 fn remove_stay(edit diary: Diary, edit rng: random.Rng, sam: Worker) {
   visit = rng.choice(diary.visits) else return
-  call = Server.stays.remove(Seen.of(as_shown(sam, visit)))
+  call = Server.stays.remove(Seen.of(on_chart(sam.client, details_of(visit))))
   expect is_accepted(sam, call) == diary.change_visit(visit, none)
 }
 

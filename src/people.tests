@@ -4,9 +4,9 @@ import ./main { play }
 import ./people
 import ./reset
 import ./sheet
-import ./scenes/accounts { id_of, invited, mailed_code, signed_in }
+import ./scenes/accounts { Invitee, id_of, joined, mailed_code, signed_in }
 import ./scenes/stories { first_week }
-import ./scenes/team { Team, Worker, team_on }
+import ./scenes/team { Team, team_on }
 
 test "an admin invites someone as a supervisor, demotes them, and disables them"
     with scenarios, test_tabs {
@@ -32,7 +32,7 @@ test "an admin invites someone as a supervisor, demotes them, and disables them"
 
 test "a supervisor can't give a role, or change their equals or an admin" with scenarios {
   play(() => {
-    ((ann, _), _) = (invited("ann", :supervisor), invited("bo", :supervisor))
+    (ann, _) = (joined("ann", :supervisor), joined("bo", :supervisor))
     inviting = Server.people.invite("cy", "cy@example.com", :supervisor)
     expect ann.send(inviting) fails e and e.kind is :forbidden
     for person in ann.send(Server.people.list()) {
@@ -43,10 +43,11 @@ test "a supervisor can't give a role, or change their equals or an admin" with s
 
 test "an admin can disable another, even the first, but not themselves" with scenarios {
   play(() => {
-    ((ann, ann_id), first) = (invited("ann", :admin), signed_in("admin"))
+    (ann, first) = (joined("ann", :admin), signed_in("admin"))
     _ = ann.send(Server.people.set_disabled(id_of(ann, "admin"), true))
     expect first.send(Server.people.list()) fails e and e.kind is :signed_out
-    expect ann.send(Server.people.set_disabled(ann_id, true)) fails e and e.kind is :forbidden
+    expect ann.send(Server.people.set_disabled(id_of(ann, "ann"), true)) fails e
+      and e.kind is :forbidden
   })
 }
 
@@ -95,8 +96,7 @@ test "each admin that the settings add gets a name of their own" with scenarios 
 test "an invitation can't be withdrawn while work is recorded under it" with scenarios {
   play(() => {
     sam = team_on(1).sam.client
-    sam.send(Server.people.invite("Di", "di@example.com", :cleaner))
-    di = Worker { client: anonymous(), id: id_of(sam, "di") }
+    di = Invitee(sam, "Di").as_worker()
     sam.send(di.tick("101", 1))
     expect sam.send(Server.people.withdraw(di.id)) fails e
       and e.message.contains("disable them instead")
@@ -109,16 +109,15 @@ test "an invitation can't be withdrawn while work is recorded under it" with sce
 test "an invitation's link stops working if it's withdrawn, or its person is disabled"
     with scenarios {
   play(() => {
-    (admin, since) = (signed_in("admin"), checkpoint())
-    admin.send(Server.people.invite("Di", "di@example.com", :cleaner))
-    (code, id) = (mailed_code("di", since), id_of(admin, "di"))
+    admin = signed_in("admin")
+    di = Invitee(admin, "Di")
     if each(true, false) {
-      admin.send(Server.people.withdraw(id))
+      admin.send(Server.people.withdraw(di.id))
     } else {
-      _ = admin.send(Server.people.set_disabled(id, true))
+      _ = admin.send(Server.people.set_disabled(di.id, true))
     }
 
-    expect anonymous().send(Server.reset.set_password(code, "a-password")) fails e
+    expect anonymous().send(Server.reset.set_password(di.code, "a-password")) fails e
       and e.message == "This link has been used or has expired."
   })
 }

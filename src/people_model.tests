@@ -7,7 +7,8 @@ import ./main { play }
 import ./people
 import ./reset
 import ./roles { Role }
-import ./scenes/accounts { id_of, invited, mailed_code, signed_in }
+import ./scenes/accounts { id_of, mailed_code, signed_in }
+import ./scenes/team { Worker }
 
 // Disabling someone by hand ends a link that's been mailed, but not one that's still queued.
 type Link = good | doubtful | lapsed
@@ -89,7 +90,7 @@ test "nobody joins once their sender has lost the right to invite them, and nobo
   seed = each(0..24)
   play(() => {
     var accounts: List<Account> = ["eve", "kim", "sam"].map(name => {
-      Account { name, id: invited(name, :admin).1, role: :admin, has_joined: true }
+      Account { name, id: Worker(name, :admin).id, role: :admin, has_joined: true }
     })
 
     (admin, began) = (signed_in("admin"), checkpoint())

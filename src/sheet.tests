@@ -1,19 +1,14 @@
-import calls { Edit }
-import test_tabs { BrowserTab, css }
+import test_tabs { css }
 import server/scenarios { kill, start, wait }
-import ./hotel
 import ./main { play }
 import ./tips
 import ./scenes/accounts { signed_in }
 import ./scenes/days { march }
 import ./scenes/stories { closed_with_one_tip, first_week, three_checkouts }
-import ./scenes/team { Team, Worker, closing_call, found_by, team_on }
+import ./scenes/tables { column, rows }
+import ./scenes/team { Team, Worker, changing_hotel, closing_call, found_by, team_on }
 
 with scenarios, test_tabs
-
-fn column(tab: BrowserTab, number: Int) -> List<Text> {
-  tab.texts(css("#balances tbody tr > :nth-child({number})"))
-}
 
 test "the sheet has everyone's balance, and what's collected is what's paid out" {
   play(() => {
@@ -22,10 +17,10 @@ test "the sheet has everyone's balance, and what's collected is what's paid out"
     tab = team.sam.client.open_tab("/settle")
     expect tab.texts(css(".stats dt")) == ["3 tips", "To collect", "To pay out"]
     expect tab.texts(css(".stats dd")) == ["€36.00", "€12.00", "€12.00"]
-    expect column(tab, 1) == ["Ana", "Bo", "Cy", "Sam"]
-    expect column(tab, 2) == ["€0.00", "€10.00", "€20.00", "€6.00"]
-    expect column(tab, 3) == ["€11.33", "€10.67", "€14.00", "€0.00"]
-    expect column(tab, 4)
+    expect column(tab, "Balances", 1) == ["Ana", "Bo", "Cy", "Sam"]
+    expect column(tab, "Balances", 2) == ["€0.00", "€10.00", "€20.00", "€6.00"]
+    expect column(tab, "Balances", 3) == ["€11.33", "€10.67", "€14.00", "€0.00"]
+    expect column(tab, "Balances", 4)
       == ["Receives €11.33", "Receives €0.67", "Hands in €6.00", "Hands in €6.00"]
     expect tab.texts(css("#counted .outcome b")) == ["€6.00", "€20.00", "€10.00"]
     expect tab.texts(css("#carried-over .what b")) == ["Room 104"]
@@ -115,8 +110,8 @@ test "someone who ticks past days to fish for a tip is pointed out, even after t
       }
 
       office = sam.client.open_tab("/settle?week=2027-03-01")
-      expect column(office, 3) == ["€36.00", "€54.00"]
-      expect office.texts(css("#late-ticks tbody tr > *")).chunks(3).map(row => row.join(" | "))
+      expect column(office, "Balances", 3) == ["€36.00", "€54.00"]
+      expect rows(office, "Late ticks")
         == ["Cy | 101 | Tue, Mar 2", "Cy | 101 | Wed, Mar 3", "Cy | 101 | Thu, Mar 4"]
       expect office.texts(css(".take-backs li")) == ["Cy took back 6 ticks late."]
       office.close()
@@ -139,9 +134,7 @@ test "a tick or a take-back is late from midnight in the hotel's time zone" {
 
     // It's just after 09:00 UTC, and midnight is at 15:00 in Tokyo, or 05:00 in New York.
     (time_zone, to_midnight) = each(("Asia/Tokyo", 6h), ("America/New_York", 20h))
-    admin = signed_in("admin")
-    saved = admin.send(Server.hotel.details())
-    _ = admin.send(Server.hotel.update(Edit.of(saved, hotel.Details { ..saved, time_zone })))
+    _ = signed_in("admin").send(changing_hotel(time_zone: time_zone))
     wait(to_midnight - 1m)
     for room in ["101", "102", "103"] { cy.cleans(room, [5]) }
     cy.client.send(cy.tick("102", 5, is_done: false))
@@ -153,7 +146,7 @@ test "a tick or a take-back is late from midnight in the hotel's time zone" {
     start([])
     office = sam.client.open_tab("/settle")
     expect office.texts(css(".take-backs li")) == ["Cy took back 1 tick late."]
-    expect office.texts(css("#late-ticks tbody tr > *")) == ["Sam", "101", "Fri, Mar 5"]
+    expect rows(office, "Late ticks") == ["Sam | 101 | Fri, Mar 5"]
   })
 }
 
@@ -190,12 +183,12 @@ test "a late take-back from a stay with a tip is pointed out both ways, until it
     expect office.texts(css(".doubts :is(b, b + small)"))
       == ["Room 101, Tue, Mar 2", "A tick was taken back after the stay's tip was found."]
     expect office.texts(css(".take-backs li")) == ["Ana took back 1 tick late."]
-    expect column(office, 1) == ["Bo"] and column(office, 4) == ["Even"]
+    expect column(office, "Balances", 1) == ["Bo"] and column(office, "Balances", 4) == ["Even"]
 
     sam.client.send(ana.tick("101", 2))
     office.reload()
-    expect not office.is_visible("Worth a look") and column(office, 1) == ["Ana", "Bo"]
-    expect column(office, 4) == ["Receives €10.00", "Hands in €10.00"]
+    expect not office.is_visible("Worth a look") and column(office, "Balances", 1) == ["Ana", "Bo"]
+    expect column(office, "Balances", 4) == ["Receives €10.00", "Hands in €10.00"]
   })
 }
 
@@ -207,9 +200,9 @@ fn take_backs(supervisor: Worker, day: Int) -> List<Int> {
 
 fn removed_in(supervisor: Worker, day: Int) -> List<Text> {
   office = supervisor.client.open_tab("/settle?week={march(day)}")
-  rows = office.texts(css("#removed-tips tbody tr > *")).chunks(4).map(row => row.join(" | "))
+  listed = rows(office, "Removed tips")
   office.close()
-  rows
+  listed
 }
 
 test "a tip that its finder removes is listed, even after the closing, and counts for nobody" {
@@ -244,9 +237,7 @@ test "a removed tip is listed in the week that it was counting in, and keeps its
     ana.finds(4.00, "101", 6)
     ana.client.send(Server.tips.remove(found_by(ana, 6)[0].id))
 
-    admin = signed_in("admin")
-    saved = admin.send(Server.hotel.details())
-    _ = admin.send(Server.hotel.update(Edit.of(saved, hotel.Details { ..saved, currency: :gbp })))
+    _ = signed_in("admin").send(changing_hotel(currency: :gbp))
     expect removed_in(sam, 1).is_empty()
       and removed_in(sam, 8) == ["Ana | 101 | Sat, Mar 6 | €4.00"]
   })
@@ -259,12 +250,7 @@ test "a waiting tip isn't listed in a closed week, even if the hotel's clock goe
     sam.client.send(closing_call(sam, 1))
 
     // It's just after 09:00 UTC on Monday, which is still Sunday there.
-    admin = signed_in("admin")
-    saved = admin.send(Server.hotel.details())
-    _ = admin.send(Server.hotel.update(Edit.of(saved, hotel.Details {
-      ..saved,
-      time_zone: "Pacific/Honolulu",
-    })))
+    _ = signed_in("admin").send(changing_hotel(time_zone: "Pacific/Honolulu"))
 
     ana.client.send(Server.tips.remove(found_by(ana, 6)[0].id))
     expect [1, 8].map(day => sam.client.send(Server.sheet.week_of(march(day))).removed_tips.size)
@@ -302,7 +288,7 @@ test "a tip that's recorded again after its week is closed is pointed out, and s
     office = sam.client.open_tab("/settle?week=2027-03-08")
     expect office.texts(css(".doubts :is(b, b + small)"))
       == ["Room 101, Thu, Mar 4", "The same tip may have been recorded twice."]
-    expect column(office, 2) == ["€0.00", "€80.00"]
+    expect column(office, "Balances", 2) == ["€0.00", "€80.00"]
     expect sam.client.send(Server.sheet.week_of(march(1))).doubts.is_empty()
   })
 }
@@ -327,10 +313,10 @@ test "however much one cleaner gives the sheet to point out, it's drawn a page a
 
     // There are 64 doubts, which are 15 ticks and the checkout in each room.
     office = sam.client.open_tab("/settle")
-    rows = [css(".doubts li"), css("#late-ticks tbody tr"), css("#removed-tips tbody tr")]
-    expect rows.map(row => office.count(row)) == [25, 25, 25]
+    listed = [css(".doubts li"), css("#late-ticks tbody tr"), css("#removed-tips tbody tr")]
+    expect listed.map(row => office.count(row)) == [25, 25, 25]
     for _ in 0..2 { office.click(css("#doubt-pages button:last-child")) }
-    expect office.count(rows[0]) == 14
+    expect office.count(listed[0]) == 14
     expect office.texts(css(".doubts b")).last() == "Room 104, Sun, Mar 28"
   })
 }

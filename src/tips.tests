@@ -1,10 +1,9 @@
-import calls { Edit }
 import test_tabs { css }
 import server/scenarios { kill, start, wait }
 import ./main { play }
 import ./scenes/accounts { signed_in }
 import ./scenes/days { march }
-import ./scenes/team { found_by, team_on }
+import ./scenes/team { changing_hotel, found_by, team_on }
 
 with scenarios
 
@@ -106,9 +105,7 @@ test "a tip needs a real room and a day that has come, and then holds its room a
     team.ana.finds(5.00, "101", 1)
     admin = signed_in("admin")
     expect admin.send(Server.rooms.remove("101")) fails e and e.message.contains("can't be removed")
-    saved = admin.send(Server.hotel.details())
-    to_pounds = Edit.of(saved, hotel.Details { ..saved, currency: :gbp })
-    expect admin.send(Server.hotel.update(to_pounds)) fails e
+    expect admin.send(changing_hotel(currency: :gbp)) fails e
       and e.message == "The currency can't change once tips have been recorded."
   })
 }

@@ -10,16 +10,13 @@ import ../account
 import ../people
 import ../reset
 import ../roles { Role }
+import ./team { Worker }
 
-// Returns someone whom the admin has invited, and their account's id.
-pub fn invited(name: Str, role: Role = :cleaner) -> (TestClient, Text) {
-  (admin, since) = (signed_in("admin"), checkpoint())
-  admin.send(Server.people.invite(name, "{name.lower_ascii()}@example.com", role))
-  anonymous().send(Server.reset.set_password(mailed_code(name, since), "a-password"))
-  (signed_in(name), id_of(admin, name))
+// Someone whom the admin has invited, and who has joined. For their id too, use `Worker`.
+// This makes no `Invitee`, since access.tests only takes an id for theirs if they see it first.
+pub fn joined(name: Str, role: Role = :cleaner) -> TestClient {
+  accept(name, invite(signed_in("admin"), name, role, name.lower_ascii()))
 }
-
-pub fn joined(name: Str) -> TestClient { invited(name).0 }
 
 // The settings in `play` add an admin, who is `signed_in("admin")`.
 pub fn signed_in(name: Str) -> TestClient {
@@ -31,6 +28,39 @@ pub fn sign_in_by_form(tab: BrowserTab, name: Str, password: Str) {
   tab.type("Email", "{name}@example.com")
   tab.type("Password", password)
   tab.click("Sign in")
+}
+
+// ## Invitations
+
+// Someone who has been mailed a link, and hasn't followed it. `mailbox` is what's before the @.
+pub data Invitee { id: Text, mailbox: Text, code: Text }
+
+pub fn Invitee.new(
+  sender: TestClient,
+  name: Str,
+  role: Role = :cleaner,
+  at: Str? = none,
+) -> Invitee {
+  mailbox = at else name.lower_ascii()
+  code = invite(sender, name, role, mailbox)
+  Invitee { id: id_of(sender, mailbox), mailbox, code }
+}
+
+pub fn Invitee.joins(self) -> Worker { Worker { client: accept(@mailbox, @code), id: @id } }
+
+// For a supervisor to record their work. They can't send anything yet.
+pub fn Invitee.as_worker(self) -> Worker { Worker { client: anonymous(), id: @id } }
+
+// Returns the code in their link.
+fn invite(sender: TestClient, name: Str, role: Role, mailbox: Str) -> Text {
+  since = checkpoint()
+  sender.send(Server.people.invite(name, "{mailbox}@example.com", role))
+  mailed_code(mailbox, since)
+}
+
+fn accept(mailbox: Str, code: Str) -> TestClient {
+  anonymous().send(Server.reset.set_password(code, "a-password"))
+  signed_in(mailbox)
 }
 
 // Returns the code in the newest mail to them, which starts with a link that ends in it.

@@ -14,3 +14,10 @@ pub fn stays_shown(supervisor: TestClient, day: Int = 1) -> List<ShownStay> {
 pub fn charted(supervisor: Worker) -> List<StayDetails> {
   stays_shown(supervisor.client).map(stay => stay.details)
 }
+
+// Finds the stay with this room and these dates, for a call that needs its id.
+pub fn on_chart(supervisor: TestClient, details: StayDetails) -> ShownStay {
+  rooms = supervisor.send(Server.board.week_of(details.check_out)).rooms
+  shown = rooms.flat_map(row => row.stays)
+  copy (shown.first_where(stay => stay.details == details) else panic("it's on the chart"))
+}

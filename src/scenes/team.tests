@@ -1,10 +1,11 @@
 // A hotel with a small team, what its people do, and what they're then told.
-import calls { ExportCall, Seen }
+import calls { Edit, ExportCall, Seen }
 import server/scenarios { TestClient, wait }
-import ../../share/money { Money, TipAmount }
+import ../../share/money { Currency, Money, TipAmount }
 import ../account
 import ../cleanings { Cleaning }
 import ../closing
+import ../hotel { Details }
 import ../roles { Role }
 import ../rooms
 import ../sheet
@@ -12,7 +13,7 @@ import ../statement
 import ../stays
 import ../tips
 import ../workday { OwnTip }
-import ./accounts { invited, signed_in }
+import ./accounts { joined, signed_in }
 import ./days { in_march, march }
 
 pub data Worker { client: TestClient, id: Text }
@@ -35,14 +36,12 @@ pub fn team_on(day: Int) -> Team {
   team
 }
 
-pub fn Worker.new(name: Str, role: Role = :cleaner) -> Worker {
-  (client, id) = invited(name, role)
-  Worker { client, id }
-}
+pub fn Worker.new(name: Str, role: Role = :cleaner) -> Worker { with_id(joined(name, role)) }
 
 // The one whom the settings add, for a scene that needs a second supervisor.
-pub fn the_admin() -> Worker {
-  client = signed_in("admin")
+pub fn the_admin() -> Worker { with_id(signed_in("admin")) }
+
+fn with_id(client: TestClient) -> Worker {
   Worker { id: client.send(Server.account.me()).id, client }
 }
 
@@ -68,6 +67,20 @@ pub fn Worker.finds(self, amount: TipAmount, room: Str, day: Int) {
 // The call that closes the week of this day in March, with the totals as they are now.
 pub fn closing_call(supervisor: Worker, day: Int) -> ExportCall<()> {
   Server.closing.close(Seen.of(supervisor.client.send(Server.sheet.week_of(march(day))).totals))
+}
+
+// The call that changes these of the hotel's details from what they are now, and leaves the rest.
+pub fn changing_hotel(
+  name: Text? = none,
+  currency: Currency? = none,
+  time_zone: Text? = none,
+) -> ExportCall<Details> {
+  saved = signed_in("admin").send(Server.hotel.details())
+  Server.hotel.update(Edit.of(saved, Details {
+    name: name else saved.name,
+    currency: currency else saved.currency,
+    time_zone: time_zone else saved.time_zone,
+  }))
 }
 
 // ## What they're told
