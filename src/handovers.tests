@@ -21,11 +21,11 @@ fn cash_of(supervisor: Worker, person: Worker) -> Cash {
   copy (all.first_where(cash => cash.person_id == person.id) else panic("nothing is due"))
 }
 
-fn paying_call(supervisor: Worker, person: Worker) -> ExportCall<()> {
+fn paying_cash(supervisor: Worker, person: Worker) -> ExportCall<()> {
   Server.handovers.tick_off(Seen.of(cash_of(supervisor, person)))
 }
 
-fn undoing_call(supervisor: Worker, person: Worker) -> ExportCall<()> {
+fn undoing_cash(supervisor: Worker, person: Worker) -> ExportCall<()> {
   Server.handovers.undo(Seen.of(cash_of(supervisor, person)))
 }
 
@@ -82,7 +82,7 @@ test "a cleaner is reminded of an earlier week until its cash has changed hands"
       10s,
       () => monday.texts(reminders) == ["Week of Mar 1", "Closed", "Hand in €6.00"],
     )
-    sam.client.send(paying_call(sam, cy))
+    sam.client.send(paying_cash(sam, cy))
     expect becomes_true(10s, () => monday.texts(reminders).is_empty())
   })
 }
@@ -100,7 +100,7 @@ test "a statement says which way the cash goes, before it's ticked off and after
     expect bos.texts(css(".verdict")) == ["Bo is to hand in €10.00"]
     expect bos.texts(css(".note")) == ["This week is closed. Give the cash to a supervisor."]
 
-    for person in [ana, bo] { sam.client.send(paying_call(sam, person)) }
+    for person in [ana, bo] { sam.client.send(paying_cash(sam, person)) }
     wait(10s)
     expect anas.texts(css(".verdict")) == ["Ana received €10.00"]
     expect bos.texts(css(".verdict")) == ["Bo handed in €10.00"]
@@ -111,7 +111,7 @@ test "of two supervisors who pay someone at once, one is stopped, and no cleaner
   play(() => {
     Team { sam, ana, .. } = closed_week()
     supervisors = [copy sam, Worker("Tam", :supervisor)]
-    paying = paying_call(sam, ana)
+    paying = paying_cash(sam, ana)
     expect ana.client.send(paying) fails e and e.kind is :forbidden
 
     replies = tasks.map_index(2, i => supervisors[i].client.post_call(paying))
@@ -123,9 +123,9 @@ test "of two supervisors who pay someone at once, one is stopped, and no cleaner
 test "an old amount can't be paid once its week has been reopened" {
   play(() => {
     Team { sam, ana, .. } = closed_week()
-    paying = paying_call(sam, ana)
+    paying = paying_cash(sam, ana)
     sam.client.send(paying)
-    sam.client.send(undoing_call(sam, ana))
+    sam.client.send(undoing_cash(sam, ana))
     sam.client.send(Server.closing.reopen(march(1)))
     expect sam.client.send(paying) fails e and e.kind is :not_found
     ana.cleans("102", [3])
@@ -138,8 +138,8 @@ test "an old amount can't be paid once its week has been reopened" {
 test "a supervisor who undoes their own cash is left a note too" {
   play(() => {
     sam = closed_week().sam
-    sam.client.send(paying_call(sam, sam))
-    sam.client.send(undoing_call(sam, sam))
+    sam.client.send(paying_cash(sam, sam))
+    sam.client.send(undoing_cash(sam, sam))
     notes = sam.client.send(Server.statement.of(march(1), none)).corrections
     expect notes.map(note => note.change) == [:handover_undone(-6.00)]
   })
@@ -168,7 +168,7 @@ test "a second tap asks before it undoes a payment, and is told if that has chan
     expect cash_of(sam, bo).left == 0.00 and notes_to(bo).is_empty()
 
     phone.tap("Undo €10.00 for Bo")
-    signed_in("admin").send(undoing_call(sam, bo))
+    signed_in("admin").send(undoing_cash(sam, bo))
     has_heard = each(false, true)
     if has_heard { wait(5s) }
     phone.tap("Undo it")
@@ -202,11 +202,11 @@ fn meddle(team: Team, meddling: Meddling) -> Bool {
   if sam.client.send(Server.sheet.week_of(march(1))).cash.is_empty() { return false }
   match meddling {
     :none_at_all => false
-    :undo => admin.post_call(undoing_call(sam, ana)).status() == 200
-    :tick_off => admin.post_call(paying_call(sam, ana)).status() == 200
+    :undo => admin.post_call(undoing_cash(sam, ana)).status() == 200
+    :tick_off => admin.post_call(paying_cash(sam, ana)).status() == 200
     :reopen => admin.post_call(Server.closing.reopen(march(1))).status() == 200
     :pay_another => {
-      _ = admin.post_call(paying_call(sam, bo))
+      _ = admin.post_call(paying_cash(sam, bo))
       false
     }
   }
@@ -244,7 +244,7 @@ test "cash is undone only by an answer about that very cash, whatever happens me
 fn paid_and_reopened() -> Team {
   team = closed_with_one_tip()
   for person in [copy team.ana, copy team.bo] {
-    team.sam.client.send(paying_call(team.sam, person))
+    team.sam.client.send(paying_cash(team.sam, person))
   }
 
   team.sam.client.send(Server.closing.reopen(march(1)))
@@ -321,7 +321,7 @@ test "someone who was paid and no longer has a share stays listed, and hands it 
     expect cash_rows(office) == listed
     expect office.texts(css("#balances td button"))
       == ["Mark as handed in", "Undo €10.00", "Undo €10.00", "Mark as paid"]
-    expect sam.client.send(paying_call(sam, bo)) fails e
+    expect sam.client.send(paying_cash(sam, bo)) fails e
       and e.message == "Nothing is left to tick off."
     expect reminders(ana) == [-10.00] and reminders(bo).is_empty() and reminders(cy) == [10.00]
 
@@ -334,8 +334,8 @@ test "someone who was paid and no longer has a share stays listed, and hands it 
 test "cash can't be undone while its week is open, and counts once it's closed again" {
   play(() => {
     Team { sam, ana, bo, .. } = closed_with_one_tip()
-    sam.client.send(paying_call(sam, bo))
-    undoing = undoing_call(sam, bo)
+    sam.client.send(paying_cash(sam, bo))
+    undoing = undoing_cash(sam, bo)
     sam.client.send(Server.closing.reopen(march(1)))
     expect sam.client.send(undoing) fails e
       and e.message == "That week has been reopened. Close it again first."
@@ -372,7 +372,7 @@ test "an invitation can't be withdrawn once cash has changed hands under it" {
     di = Invitee(sam.client, "Di").as_worker()
     sam.client.send(di.tick("101", 3))
     sam.client.send(closing_call(sam, 1))
-    sam.client.send(paying_call(sam, di))
+    sam.client.send(paying_cash(sam, di))
     sam.client.send(Server.closing.reopen(march(1)))
     sam.client.send(di.tick("101", 3, is_done: false))
     expect sam.client.send(Server.people.withdraw(di.id)) fails e
@@ -385,8 +385,8 @@ test "of two supervisors who undo at once, one is stopped, so only the latest ha
     Team { sam, ana, .. } = paid_and_reopened()
     sam.client.send(ana.tick("101", 3))
     sam.client.send(closing_call(sam, 1))
-    sam.client.send(paying_call(sam, ana))
-    (supervisors, undoing) = ([copy sam, Worker("Tam", :supervisor)], undoing_call(sam, ana))
+    sam.client.send(paying_cash(sam, ana))
+    (supervisors, undoing) = ([copy sam, Worker("Tam", :supervisor)], undoing_cash(sam, ana))
     expect ana.client.send(undoing) fails e and e.kind is :forbidden
 
     replies = tasks.map_index(2, i => supervisors[i].client.post_call(undoing))
@@ -398,7 +398,7 @@ test "of two supervisors who undo at once, one is stopped, so only the latest ha
 test "a handover that races a reopening is either kept or refused" {
   play(() => {
     Team { sam, ana, .. } = closed_with_one_tip()
-    calls_made = [paying_call(sam, ana), Server.closing.reopen(march(1))]
+    calls_made = [paying_cash(sam, ana), Server.closing.reopen(march(1))]
     first = each(0, 1)
     statuses = tasks.map_index(2, i => sam.client.post_call(calls_made[(first + i) % 2]).status())
     sam.client.send(closing_call(sam, 1))

@@ -24,7 +24,7 @@ fn pasting(supervisor: Worker, text: Str) -> BrowserTab {
   tab
 }
 
-fn previewing(supervisor: Worker, text: Str) -> BrowserTab {
+fn previewing_list(supervisor: Worker, text: Str) -> BrowserTab {
   tab = pasting(supervisor, text)
   tab.click("Preview")
   tab
@@ -36,7 +36,7 @@ fn choose_file(tab: BrowserTab, contents: [u8]) {
 }
 
 // New, replaced, removed, unchanged and skipped.
-fn counts(tab: BrowserTab) -> Text { tab.texts(css("#import .stats dd")).join(" ") }
+fn import_figures(tab: BrowserTab) -> Text { tab.texts(css("#import .stats dd")).join(" ") }
 
 const first_list = """
   Guest,Room,Arrival,Departure,Status
@@ -51,8 +51,10 @@ test "a pasted list is previewed and imported, and its guests' names aren't save
   play(() => {
     (sam, began) = (team_on(1).sam, checkpoint())
     sam.client.send(Server.rooms.add("Loft"))
-    tab = previewing(sam, first_list)
-    expect counts(tab) == "3 0 0 0 0" and charted(sam).is_empty() and warnings(tab).is_empty()
+    tab = previewing_list(sam, first_list)
+    expect import_figures(tab) == "3 0 0 0 0"
+      and charted(sam).is_empty()
+      and warnings(tab).is_empty()
     expect rows(tab, "New stays") == [
       "101 | Mar 1, 2027 | Mar 4, 2027",
       "101 | Mar 4, 2027 | Mar 6, 2027",
@@ -65,8 +67,8 @@ test "a pasted list is previewed and imported, and its guests' names aren't save
     start([])
     expect charted(sam) == [in_march("101", 1, 4), in_march("101", 4, 6), in_march("LOFT", 2, 3)]
 
-    again = previewing(sam, first_list)
-    expect counts(again) == "0 0 0 3 0" and again.is_visible("There's nothing to do.")
+    again = previewing_list(sam, first_list)
+    expect import_figures(again) == "0 0 0 3 0" and again.is_visible("There's nothing to do.")
     expect again.texts(css("#import footer button")).last() == "Close"
     expect count_writes_containing("Second guest") == 0 and not began.was_logged("Second guest")
   })
@@ -75,7 +77,7 @@ test "a pasted list is previewed and imported, and its guests' names aren't save
 test "nor is a name that's in the column picked for the room" {
   play(() => {
     (sam, began) = (team_on(1).sam, checkpoint())
-    tab = previewing(sam, list_of([line("101", 1, 4), line("Second guest", 1, 4)]))
+    tab = previewing_list(sam, list_of([line("101", 1, 4), line("Second guest", 1, 4)]))
     tab.click("Import")
     expect charted(sam) == [in_march("101", 1, 4)]
     expect count_writes_containing("Second guest") == 0 and not began.was_logged("Second guest")
@@ -119,7 +121,7 @@ test "a file's columns and the order of its dates are picked, and offered to the
     tab.click("Back")
     tab.type(order_field, "day_first")
     tab.click("Preview")
-    expect counts(tab) == "2 0 0 0 0"
+    expect import_figures(tab) == "2 0 0 0 0"
     tab.click("Import")
     expect tab.is_visible("Stay in 102 from Tue, Mar 2 to Wed, Mar 3")
     tab.click("Next week")
@@ -131,14 +133,14 @@ test "a file's columns and the order of its dates are picked, and offered to the
     expect office.texts(css("#import option:checked"))
       == ["Zimmer", "Anreise", "Abreise", "Not picked", "Day first, as in 31/03/2027"]
     office.click("Preview")
-    expect counts(office) == "0 0 0 2 0"
+    expect import_figures(office) == "0 0 0 2 0"
   })
 }
 
 test "the preview gives each skipped line's number and reason" {
   play(() => {
-    tab = previewing(team_on(1).sam, list_of(faulty_lines()))
-    expect counts(tab) == "2 0 0 0 5"
+    tab = previewing_list(team_on(1).sam, list_of(faulty_lines()))
+    expect import_figures(tab) == "2 0 0 0 5"
     expect rows(tab, "Skipped lines") == [
       "2 | 999 | The hotel has no such room.",
       "3 | 101 | Its arrival can't be read as a date.",
@@ -151,13 +153,13 @@ test "the preview gives each skipped line's number and reason" {
 
 test "a line with more cells than headings is skipped, unless they're empty" {
   play(() => {
-    tab = previewing(team_on(1).sam, """
+    tab = previewing_list(team_on(1).sam, """
       Room,Arrival,Departure,Guest,Status
       101,2027-03-01,2027-03-03,Guest, First,Cancelled
       101,2027-03-02,2027-03-04,Second guest,In house,,
       """)
 
-    expect counts(tab) == "1 0 0 0 1"
+    expect import_figures(tab) == "1 0 0 0 1"
     expect rows(tab, "Skipped lines") == ["2 |  | It has more cells than there are headings."]
     expect rows(tab, "New stays") == ["101 | Mar 2, 2027 | Mar 4, 2027"]
   })
@@ -181,9 +183,9 @@ test "the preview warns of a line that ditto marks have run into the next" {
   set_time_limit(2m)
   play(() => {
     sam = team_on(1).sam
-    tab = previewing(sam, four_guests(`"`, `"`))
+    tab = previewing_list(sam, four_guests(`"`, `"`))
     expect warnings(tab) == ["Check line 3 It has a line break inside quotation marks, {swallowed}"]
-    expect counts(tab) == "3 0 0 0 0"
+    expect import_figures(tab) == "3 0 0 0 0"
     if each(true, false) {
       tab.click("Import")
       expect charted(sam) == ["101", "103", "104"].map(room => in_march(room, 1, 4))
@@ -191,7 +193,7 @@ test "the preview warns of a line that ditto marks have run into the next" {
       tab.click("Back")
       tab.type(paste_field, four_guests("Second guest", "Third guest"))
       tab.click("Preview")
-      expect counts(tab) == "4 0 0 0 0" and warnings(tab).is_empty()
+      expect import_figures(tab) == "4 0 0 0 0" and warnings(tab).is_empty()
     }
   })
 }
@@ -200,7 +202,7 @@ test "it warns of the headings and of a skipped line too, above the stays and in
   set_time_limit(2m)
   play(() => {
     sam = team_on(1).sam
-    tab = previewing(sam, """
+    tab = previewing_list(sam, """
       "Guest's
       name",Room,Arrival,Departure
       "Guest, First",101,2027-03-01,2027-03-04
@@ -210,7 +212,8 @@ test "it warns of the headings and of a skipped line too, above the stays and in
 
     sam.enters_stay("101", 2, 3)
     tab.click("Import")
-    expect tab.has_text(css("#import"), "nothing was imported") and counts(tab) == "1 1 0 0 1"
+    expect tab.has_text(css("#import"), "nothing was imported")
+      and import_figures(tab) == "1 1 0 0 1"
     expect warnings(tab)
       == ["Check lines 1 and 3 Each has a line break inside quotation marks, {swallowed}"]
     expect tab.bounding_box(css(".line-breaks")).y < tab.bounding_box(css("#import .stats")).y
@@ -227,16 +230,16 @@ test "a list that can't be split, or a file that isn't text, can't be previewed"
     tab.click("Paste instead")
     tab.type(paste_field, list_of([]))
     tab.click("Preview")
-    expect counts(tab) == "0 0 0 0 0"
+    expect import_figures(tab) == "0 0 0 0 0"
   })
 }
 
 test "a preview that's out of date imports nothing, and gives way to the new one" {
   play(() => {
     Team { sam, ana, cy, .. } = extended_stay()
-    tab = previewing(sam, list_of([line("101", 1, 6)]))
+    tab = previewing_list(sam, list_of([line("101", 1, 6)]))
     found = "Room 101 · Sat, Mar 6 €30.00 found by Bo | Bo €30.00 Week of Mar 1"
-    expect counts(tab) == "1 2 0 0 0"
+    expect import_figures(tab) == "1 2 0 0 0"
     expect rows(tab, "Replaced stays")
       == ["101 | Mar 1, 2027 | Mar 4, 2027", "101 | Mar 4, 2027 | Mar 6, 2027"]
     expect rows(tab, "Tips that would change") == ["{found} | Ana €15.00 Bo €15.00 Week of Mar 1"]
@@ -259,7 +262,7 @@ test "a preview that's out of date imports nothing, and gives way to the new one
 
 test "the preview says that a removed stay's tip will wait, and fits a phone" {
   play(() => {
-    tab = previewing(tipped_mid_stay().sam, list_of([line("101", 1, 5, status: "No show")]))
+    tab = previewing_list(tipped_mid_stay().sam, list_of([line("101", 1, 5, status: "No show")]))
     expect rows(tab, "Removed stays") == ["101 | Mar 1, 2027 | Mar 5, 2027"]
     expect rows(tab, "Tips that would change")
       == ["Room 101 · Wed, Mar 3 €12.00 found by Ana | Ana €4.80 Bo €7.20 Week of Mar 1 | Waits"]
@@ -273,7 +276,7 @@ test "each of the preview's tables turns its own pages" {
   set_time_limit(2m)
   play(() => {
     lines = ["999", "101"].flat_map(room => List.filled_by(30, i => line(room, i + 1, i + 2)))
-    tab = previewing(team_on(1).sam, list_of(lines))
+    tab = previewing_list(team_on(1).sam, list_of(lines))
     tab.click(css("[aria-label='Pages of skipped lines'] button", text: "2"))
     expect rows(tab, "Skipped lines")
       == List.filled_by(5, i => "{27 + i} | 999 | The hotel has no such room.")
@@ -294,8 +297,8 @@ test "5,000 stays go in whole and are drawn a page at a time, and 5,001 are refu
     refused = pasting(sam, list_of(lines))
     expect refused.is_visible("That list has more than 5,000 lines. Import a shorter one.")
     expect not refused.is_visible("Preview")
-    tab = previewing(sam, list_of(lines[..5_000]))
-    expect counts(tab) == "5,000 0 0 0 0" and rows(tab, "New stays").size == 25
+    tab = previewing_list(sam, list_of(lines[..5_000]))
+    expect import_figures(tab) == "5,000 0 0 0 0" and rows(tab, "New stays").size == 25
     tab.click("Import")
     expect preview_of(sam, lines[..5_000]).unchanged == 5_000
   })

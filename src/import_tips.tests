@@ -7,7 +7,7 @@ import ./tips
 import ./scenes/accounts { signed_in }
 import ./scenes/chart { charted }
 import ./scenes/days { in_march, march }
-import ./scenes/lists { counts, importing, line, preview_of, reasons, tips_of }
+import ./scenes/lists { importing, line, preview_of, preview_sizes, reasons, tips_of }
 import ./scenes/stories { extended_stay, tipped_mid_stay }
 import ./scenes/team { Team, closing_call, earned, found_by, team_on }
 
@@ -17,7 +17,7 @@ test "a tip follows the stay that replaces its own, and a tick in another room d
   play(() => {
     Team { sam, ana, bo, cy } = extended_stay()
     shown = preview_of(sam, [line("101", 1, 6)])
-    expect counts(shown) == [1, 2, 0, 0, 0]
+    expect preview_sizes(shown) == [1, 2, 0, 0, 0]
     expect tips_of(shown.tips) == ["Bo 30.00 in week 1 => Ana 15.00, Bo 15.00 in week 1"]
     expect earned([ana, bo]) == [0.00, 30.00]
 
@@ -71,7 +71,7 @@ test "a stay that's split in two leaves its tip with the first guest" {
     Team { sam, ana, bo, .. } = tipped_mid_stay()
     lines = [line("101", 1, 3), line("101", 3, 5)]
     shown = preview_of(sam, lines)
-    expect counts(shown) == [2, 1, 0, 0, 0]
+    expect preview_sizes(shown) == [2, 1, 0, 0, 0]
     expect tips_of(shown.tips) == ["Ana 4.80, Bo 7.20 in week 1 => Ana 12.00 in week 1"]
     sam.client.send(importing(sam, lines))
     expect earned([ana, bo]) == [12.00, 0.00]
@@ -83,7 +83,7 @@ test "a no-show's stay is removed, its tip waits and its ticks stay" {
     Team { sam, ana, bo, .. } = tipped_mid_stay()
     lines = [line("101", 1, 5, status: "No show")]
     shown = preview_of(sam, lines)
-    expect counts(shown) == [0, 0, 1, 0, 0]
+    expect preview_sizes(shown) == [0, 0, 1, 0, 0]
     expect tips_of(shown.tips) == ["Ana 4.80, Bo 7.20 in week 1 => waits"]
     sam.client.send(importing(sam, lines))
     expect charted(sam).is_empty() and earned([ana, bo]) == [0.00, 0.00]
@@ -100,7 +100,8 @@ test "a cancelled line does nothing if another lists that stay, or if its dates 
       [line("101", 1, 4, status: "cancelled"), line("101", 2, 5, status: "cancelled")],
     ]
 
-    expect lists.map(lines => counts(preview_of(sam, lines))) == [[0, 0, 0, 1, 0], [0, 0, 0, 0, 0]]
+    expect lists.map(lines => preview_sizes(preview_of(sam, lines)))
+      == [[0, 0, 0, 1, 0], [0, 0, 0, 0, 0]]
     for lines in lists { sam.client.send(importing(sam, lines)) }
     expect charted(sam) == [in_march("101", 1, 5)] and earned([ana, bo]) == [4.80, 7.20]
   })

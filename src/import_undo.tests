@@ -11,7 +11,9 @@ import ./sheet
 import ./stays
 import ./scenes/chart { charted, on_chart }
 import ./scenes/days { in_march, march }
-import ./scenes/lists { counts, importing, line, preview_of, tips_of, undo_shown, undoing }
+import ./scenes/lists {
+  importing, line, preview_of, preview_sizes, tips_of, undo_shown, undoing_import,
+}
 import ./scenes/stories {
   extended_stay, first_four, imported_under_a_tip, mistaken_import, mistaken_list,
 }
@@ -41,7 +43,7 @@ test "an undo is shown first, and then puts back the stays and shares, and leave
     expect charted(sam) == [in_march("101", 1, 6), in_march("103", 1, 3), in_march("104", 2, 5)]
     expect earned([ana, bo]) == [15.00, 15.00]
 
-    sam.client.send(undoing(sam))
+    sam.client.send(undoing_import(sam))
     expect charted(sam) == first_four() and earned([ana, bo]) == [0.00, 30.00]
     mornings = sam.client.send(Server.board.week_of(none)).rooms[0].mornings
     expect mornings.flat_map(morning => morning.cleaners) == ["Ana", "Ana", "Ana", "Bo", "Bo"]
@@ -59,7 +61,7 @@ test "any supervisor can undo it after a restart, however long after, but only o
     made = undo_of(office).made
     expect (made.by, made.day, made.time.hour) == ("Sam", march(6), 9)
 
-    call = undoing(office)
+    call = undoing_import(office)
     office.client.send(call)
     expect office.client.send(call) fails e and e.kind is :not_found
     kill()
@@ -67,9 +69,9 @@ test "any supervisor can undo it after a restart, however long after, but only o
     expect undo_shown(office) is none and charted(office) == first_four()
     expect office.client.send(Server.board.week_of(none)).last_import is none
 
-    expect counts(preview_of(office, mistaken_list())) == [2, 2, 1, 1, 0]
+    expect preview_sizes(preview_of(office, mistaken_list())) == [2, 2, 1, 1, 0]
     office.client.send(importing(office, mistaken_list()))
-    office.client.send(undoing(office))
+    office.client.send(undoing_import(office))
     expect charted(office) == first_four()
   })
 }
@@ -79,7 +81,7 @@ test "a cleaner is refused the sight of an undo, and the undo" {
     Team { sam, ana, .. } = mistaken_import()
     expect undo_shown(ana) fails e and e.kind is :forbidden
     expect ana.client.send(Server.board.week_of(none)) fails e and e.kind is :forbidden
-    expect ana.client.send(undoing(sam)) fails e and e.kind is :forbidden
+    expect ana.client.send(undoing_import(sam)) fails e and e.kind is :forbidden
     expect undo_of(sam).going.size == 2
   })
 }
@@ -87,7 +89,7 @@ test "a cleaner is refused the sight of an undo, and the undo" {
 test "a tick or a stay that alters nothing shown doesn't stop an undo" {
   play(() => {
     Team { sam, cy, .. } = mistaken_import()
-    call = undoing(sam)
+    call = undoing_import(sam)
     cy.cleans("103", [3])
     sam.enters_stay("104", 5, 6)
     sam.client.send(call)
@@ -98,13 +100,13 @@ test "a tick or a stay that alters nothing shown doesn't stop an undo" {
 test "a tick that alters a shown share stops it, and so does another import" {
   play(() => {
     Team { sam, cy, .. } = mistaken_import()
-    (saved, call) = (charted(sam), undoing(sam))
+    (saved, call) = (charted(sam), undoing_import(sam))
     cy.cleans("101", [5])
     expect sam.client.send(call) fails e and e.code == "changed_elsewhere"
     expect tips_of(undo_of(sam).tips)
       == ["Ana 12.86, Bo 12.86, Cy 4.28 in week 1 => Bo 22.50, Cy 7.50 in week 1"]
 
-    (second_call, office) = (undoing(sam), the_admin())
+    (second_call, office) = (undoing_import(sam), the_admin())
     office.client.send(importing(office, [line("102", 8, 9)]))
     expect sam.client.send(second_call) fails e and e.code == "changed_elsewhere"
     shown = undo_of(sam)
@@ -122,7 +124,7 @@ test "only the last import that changed a stay is undone" {
     _ = preview_of(sam, [line("103", 1, 3)])
     sam.client.send(importing(sam, [line("102", 1, 3)]))
     expect undo_of(sam).going == [in_march("102", 1, 3)]
-    sam.client.send(undoing(sam))
+    sam.client.send(undoing_import(sam))
     expect charted(sam) == [in_march("101", 1, 3)] and undo_shown(sam) is none
   })
 }
@@ -136,7 +138,7 @@ test "a stay that's been changed, removed or added by hand is left as it is now"
     sam.enters_stay("104", 1, 2)
     shown = undo_of(sam)
     expect shown.going == [in_march("103", 1, 3)] and shown.stuck.is_empty()
-    sam.client.send(undoing(sam))
+    sam.client.send(undoing_import(sam))
     expect charted(sam) == [in_march("101", 1, 4), in_march("104", 1, 2)]
   })
 }
@@ -150,7 +152,7 @@ test "so is one that's changed back or entered again, but not one that's only sa
     remove_by_hand(sam, in_march("102", 1, 3))
     sam.enters_stay("102", 1, 3)
     change_by_hand(sam, in_march("103", 1, 3), in_march("103", 1, 3))
-    sam.client.send(undoing(sam))
+    sam.client.send(undoing_import(sam))
     expect charted(sam) == [in_march("101", 1, 3), in_march("102", 1, 3)]
   })
 }
@@ -160,7 +162,7 @@ test "a tip whose stay goes waits again" {
     Team { sam, ana, cy, .. } = imported_under_a_tip()
     expect earned([ana, cy]) == [3.00, 6.00]
     expect tips_of(undo_of(sam).tips) == ["Ana 3.00, Cy 6.00 in week 1 => waits"]
-    sam.client.send(undoing(sam))
+    sam.client.send(undoing_import(sam))
     expect (ana.due(), cy.due()) == (0.00, 0.00)
   })
 }
@@ -175,7 +177,7 @@ test "a settled stay is kept, those that it replaced stay away, and its week is 
   play(() => {
     sam = mistaken_import().sam
     wait(48h)
-    stale = undoing(sam)
+    stale = undoing_import(sam)
     sam.client.send(closing_call(sam, 1))
     expect sam.client.send(stale) fails e and e.code == "changed_elsewhere"
 
@@ -188,7 +190,7 @@ test "a settled stay is kept, those that it replaced stay away, and its week is 
         (in_march("101", 4, 6), :nights_taken),
       ]
 
-    sam.client.send(undoing(sam))
+    sam.client.send(undoing_import(sam))
     expect charted(sam) == [in_march("101", 1, 6), in_march("102", 1, 3), in_march("103", 1, 3)]
     expect sam.client.send(Server.sheet.week_of(march(1))) == closed
   })
@@ -200,7 +202,7 @@ test "reopening its week lets the whole import be undone" {
     wait(48h)
     sam.client.send(closing_call(sam, 1))
     sam.client.send(Server.closing.reopen(march(1)))
-    sam.client.send(undoing(sam))
+    sam.client.send(undoing_import(sam))
     expect charted(sam) == first_four()
   })
 }
@@ -212,7 +214,7 @@ test "a tip whose stay comes back into a closed week counts in the first open on
     wait(48h)
     sam.client.send(closing_call(sam, 1))
     expect tips_of(undo_of(sam).tips) == ["waits => Bo 30.00 in week 8"]
-    sam.client.send(undoing(sam))
+    sam.client.send(undoing_import(sam))
     expect earned([bo], day: 1) == [0.00] and earned([bo], day: 8) == [30.00]
   })
 }
@@ -225,7 +227,7 @@ test "a stay doesn't come back over one that was changed or added by hand, or a 
     shown = undo_of(sam)
     expect shown.returning == [in_march("101", 4, 6)]
     expect stuck_in(shown) == [(in_march("102", 1, 3), :nights_taken)]
-    sam.client.send(undoing(sam))
+    sam.client.send(undoing_import(sam))
     expect charted(sam) == first_four()[..2] + [in_march("102", 2, 5), in_march("103", 1, 3)]
   })
 }
@@ -237,7 +239,7 @@ test "nor does it come back to a room that's been removed, unless that's added a
     sam.client.send(Server.rooms.remove("102"))
     expect stuck_in(undo_of(sam)) == [(in_march("102", 1, 3), :room_removed)]
     if is_added_again { sam.client.send(Server.rooms.add("102")) }
-    sam.client.send(undoing(sam))
+    sam.client.send(undoing_import(sam))
     expect sam.client.send(Server.rooms.list()).has("102") == is_added_again
 
     sam.client.send(Server.rooms.add("102"))
@@ -253,8 +255,8 @@ test "of two undos, an import and a closing that race, just what was agreed to i
     wait(48h)
     (before, office) = (charted(sam), the_admin())
     calls = [
-      (copy sam.client, undoing(sam)),
-      (copy office.client, undoing(office)),
+      (copy sam.client, undoing_import(sam)),
+      (copy office.client, undoing_import(office)),
       (copy sam.client, importing(sam, [line("104", 2, 6)])),
       (copy office.client, closing_call(office, 1)),
     ]
@@ -276,7 +278,7 @@ test "an undo is made whole or not at all, even if the server crashes or its dis
   set_time_limit(3m)
   play(() => {
     sam = mistaken_import().sam
-    (before, call) = (charted(sam), undoing(sam))
+    (before, call) = (charted(sam), undoing_import(sam))
     same_call = sam.client.with_header("idempotency-key", "undoing")
     _ = simulate(() => same_call.post_call(call))
     expect charted(sam) == if undo_shown(sam) is none { first_four() } else { before }

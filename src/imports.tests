@@ -6,7 +6,7 @@ import ./stays
 import ./scenes/accounts { signed_in }
 import ./scenes/chart { charted, stays_shown }
 import ./scenes/days { in_march }
-import ./scenes/lists { counts, faulty_lines, importing, line, preview_of, reasons }
+import ./scenes/lists { faulty_lines, importing, line, preview_of, preview_sizes, reasons }
 import ./scenes/stories { closed_with_one_tip }
 import ./scenes/team { Team, team_on }
 
@@ -97,7 +97,7 @@ test "every line that shares a night with another is skipped, even one that's sa
     ])
 
     expect shown.skipped.map(skipped => skipped.number) == [2, 4, 5, 6]
-    expect counts(shown) == [1, 0, 0, 0, 4]
+    expect preview_sizes(shown) == [1, 0, 0, 0, 4]
   })
 }
 
@@ -116,14 +116,14 @@ test "a stay that's cancelled and in a new one's way is counted once, as removed
 test "a settled stay is unchanged by its own line, and any that would alter it is skipped" {
   play(() => {
     sam = closed_with_one_tip().sam
-    expect counts(preview_of(sam, [line("101", 1, 4)])) == [0, 0, 0, 1, 0]
+    expect preview_sizes(preview_of(sam, [line("101", 1, 4)])) == [0, 0, 0, 1, 0]
     expect reasons(preview_of(sam, [line("101", 1, 4, status: "cancelled")]))
       == [(2, :removes_settled)]
 
     // The skipped line doesn't replace the unsettled stay either.
     sam.enters_stay("101", 4, 6)
     shown = preview_of(sam, [line("101", 3, 6)])
-    expect reasons(shown) == [(2, :replaces_settled)] and counts(shown) == [0, 0, 0, 0, 1]
+    expect reasons(shown) == [(2, :replaces_settled)] and preview_sizes(shown) == [0, 0, 0, 0, 1]
   })
 }
 
@@ -140,7 +140,7 @@ test "the lines that aren't skipped go in, in either order, and are kept through
     expect signed_in("admin").send(Server.imports.last_picks()).order == :day_first
 
     saved = stays_shown(sam.client)
-    expect counts(preview_of(sam, lines)) == [0, 0, 0, 2, 5]
+    expect preview_sizes(preview_of(sam, lines)) == [0, 0, 0, 2, 5]
     sam.client.send(importing(sam, lines))
     expect stays_shown(sam.client) == saved
   })

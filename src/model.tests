@@ -20,7 +20,7 @@ import ./tip_cards { TipCard }
 import ./tips
 import ./scenes/chart { on_chart, stays_shown }
 import ./scenes/days { in_march, march }
-import ./scenes/lists { importing, line, preview_of, undo_shown, undoing }
+import ./scenes/lists { importing, line, preview_of, undo_shown, undoing_import }
 import ./scenes/team { Worker, closing_call, found_by, team_on }
 
 const weeks: [Int] = [1, 8, 15, 22]
@@ -505,7 +505,7 @@ fn checked_undo(diary: Diary, people: [Worker]) -> UndoPreview? {
 // The team goes on working between the preview and the confirmation.
 fn undo_an_import(edit diary: Diary, edit rng: random.Rng, people: [Worker]) {
   shown = checked_undo(diary, people) else return
-  call = undoing(people[0])
+  call = undoing_import(people[0])
   for _ in 0..rng.below(5) { take_step(edit diary, edit rng, people) }
   is_as_shown = checked_undo(diary, people) == shown
   expect is_accepted(people[0], call) == is_as_shown
@@ -518,7 +518,7 @@ fn import_and_undo(edit diary: Diary, edit rng: random.Rng, people: [Worker]) {
   (sam, entries) = (people[0], any_list(diary, edit rng))
   if diary.with_list(entries).0.visits == diary.visits { return }
   sam.client.send(importing(sam, as_lines(entries)))
-  sam.client.send(undoing(sam))
+  sam.client.send(undoing_import(sam))
   diary.last_import = none
   check_stays(diary, sam)
   check_weeks(diary, people, rng.below(team_size))

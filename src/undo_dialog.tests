@@ -6,29 +6,29 @@ import ./main { play }
 import ./rooms
 import ./scenes/chart { charted }
 import ./scenes/days { in_march, march }
-import ./scenes/lists { importing, line, list_of, preview_of, undoing }
+import ./scenes/lists { importing, line, list_of, preview_of, undoing_import }
 import ./scenes/stories { first_four, imported_under_a_tip, mistaken_import }
 import ./scenes/tables { rows }
 import ./scenes/team { Team, Worker, closing_call, team_on, the_admin }
 
 with scenarios, test_tabs
 
-fn previewing(supervisor: Worker) -> BrowserTab {
+fn previewing_undo(supervisor: Worker) -> BrowserTab {
   tab = supervisor.client.open_tab("/stays?week=2027-03-01")
   tab.click("Undo import")
   tab
 }
 
 // Going, coming back and stuck.
-fn counts(tab: BrowserTab) -> Text { tab.texts(css("#undo .stats dd")).join(" ") }
+fn undo_figures(tab: BrowserTab) -> Text { tab.texts(css("#undo .stats dd")).join(" ") }
 
 const found = "Room 101 · Sat, Mar 6 €30.00 found by Bo"
 
 test "the stays and tips that would change are shown, and nothing does until it's confirmed" {
   play(() => {
     sam = mistaken_import().sam
-    tab = previewing(sam)
-    expect counts(tab) == "2 3"
+    tab = previewing_undo(sam)
+    expect undo_figures(tab) == "2 3"
     expect rows(tab, "Stays that would go")
       == ["101 | Mar 1, 2027 | Mar 6, 2027", "104 | Mar 2, 2027 | Mar 5, 2027"]
     expect rows(tab, "Stays that would come back") == [
@@ -66,7 +66,7 @@ test "a list that only cancels a stay can be imported, and that can be undone" {
     expect tab.count(css(".board .stay")) == 0
 
     tab.click("Undo import")
-    expect counts(tab) == "0 1"
+    expect undo_figures(tab) == "0 1"
     tab.click("Undo it")
     expect tab.is_visible("Stay in 101 from Mon, Mar 1 to Thu, Mar 4")
     expect charted(sam) == [in_march("101", 1, 4)]
@@ -76,7 +76,7 @@ test "a list that only cancels a stay can be imported, and that can be undone" {
 test "a preview that's out of date undoes nothing, and gives way to the new one" {
   play(() => {
     Team { sam, cy, .. } = mistaken_import()
-    (tab, saved) = (previewing(sam), charted(sam))
+    (tab, saved) = (previewing_undo(sam), charted(sam))
     cy.cleans("101", [5])
     wait(5s)
     tab.click("Undo it")
@@ -97,14 +97,14 @@ test "a preview that's out of date undoes nothing, and gives way to the new one"
 test "if another import has come since, its undo is shown, and if that's been done, none is" {
   play(() => {
     (sam, office) = (mistaken_import().sam, the_admin())
-    (tab, saved) = (previewing(sam), charted(sam))
+    (tab, saved) = (previewing_undo(sam), charted(sam))
     office.client.send(importing(office, [line("102", 8, 9)]))
     wait(5s)
     tab.click("Undo it")
-    expect tab.has_text(css("#undo p.muted"), "Last import by Admin") and counts(tab) == "1 0"
+    expect tab.has_text(css("#undo p.muted"), "Last import by Admin") and undo_figures(tab) == "1 0"
     expect rows(tab, "Stays that would go") == ["102 | Mar 8, 2027 | Mar 9, 2027"]
 
-    office.client.send(undoing(office))
+    office.client.send(undoing_import(office))
     wait(5s)
     tab.click("Undo it")
     expect tab.is_visible("The last import has already been undone.")
@@ -115,15 +115,15 @@ test "if another import has come since, its undo is shown, and if that's been do
 test "it says that a tip will wait, and has nothing to confirm once that tip is settled" {
   play(() => {
     sam = imported_under_a_tip().sam
-    first = previewing(sam)
+    first = previewing_undo(sam)
     expect rows(first, "Tips that would change")
       == ["Room 102 · Wed, Mar 3 €9.00 found by Cy | Ana €3.00 Cy €6.00 Week of Mar 1 | Waits"]
 
     first.close()
     wait(24h * 5)
     sam.client.send(closing_call(sam, 1))
-    tab = previewing(sam)
-    expect counts(tab) == "0 0 1" and tab.is_visible("Undoing would change no stay.")
+    tab = previewing_undo(sam)
+    expect undo_figures(tab) == "0 0 1" and tab.is_visible("Undoing would change no stay.")
     expect tab.texts(css("#undo footer button")) == ["Close"]
   })
 }
@@ -134,9 +134,9 @@ test "it lists what can't be undone with the reasons, and fits a phone" {
     wait(48h)
     sam.client.send(closing_call(sam, 1))
     sam.client.send(Server.rooms.remove("102"))
-    tab = previewing(sam)
+    tab = previewing_undo(sam)
     taken = "It can't come back, since it shares a night with a stay that's kept."
-    expect counts(tab) == "1 0 4"
+    expect undo_figures(tab) == "1 0 4"
       and rows(tab, "What can't be undone") == [
         "101 | Mar 1, 2027 to Mar 6, 2027 | It can't go unless its tip's week is reopened.",
         "101 | Mar 1, 2027 to Mar 4, 2027 | {taken}",
@@ -165,8 +165,8 @@ test "5,000 stays that were each moved by a day are drawn a page at a time, and 
     sam = team_on(1).sam
     sam.client.send(Server.rooms.add("101-300"))
     for first_day in [1, 2] { sam.client.send(importing(sam, full_house(first_day))) }
-    tab = previewing(sam)
-    expect counts(tab) == "5,000 5,000" and rows(tab, "Stays that would come back").size == 25
+    tab = previewing_undo(sam)
+    expect undo_figures(tab) == "5,000 5,000" and rows(tab, "Stays that would come back").size == 25
     tab.click("Undo it")
     expect tab.is_visible("The import is undone.")
     expect preview_of(sam, full_house(1)).unchanged == 5_000

@@ -47,8 +47,8 @@ pub fn undo_shown(supervisor: Worker) -> UndoPreview? {
   supervisor.client.send(Server.import_undo.preview())?.shown
 }
 
-// The call that confirms the undo, with its preview as it is now.
-pub fn undoing(supervisor: Worker) -> ExportCall<()> {
+// The call that undoes the last import, with its preview as it is now.
+pub fn undoing_import(supervisor: Worker) -> ExportCall<()> {
   proposal = supervisor.client.send(Server.import_undo.preview()) else panic("there's one")
   Server.import_undo.confirm(Seen.of(proposal.fingerprint))
 }
@@ -56,7 +56,7 @@ pub fn undoing(supervisor: Worker) -> ExportCall<()> {
 // ## Reading a preview
 
 // How many stays are new, replaced, removed and unchanged, and how many lines are skipped.
-pub fn counts(shown: Preview) -> List<Int> {
+pub fn preview_sizes(shown: Preview) -> List<Int> {
   [shown.added.size, shown.replaced.size, shown.removed.size, shown.unchanged, shown.skipped.size]
 }
 
