@@ -13,7 +13,7 @@ import ./import_tips { Division, TipChange }
 import ./import_undo { UndoPreview }
 import ./imports { Preview }
 import ./main { play }
-import ./sheet
+import ./sheet { Sheet }
 import ./statement
 import ./stays { ShownStay, StayDetails }
 import ./tip_cards { TipCard }
@@ -211,49 +211,79 @@ fn carried_over(diary: Diary, week: Int) -> List<Find> {
 
 fn check_sheet(diary: Diary, people: [Worker], week: Int) {
   shown = people[0].client.send(Server.sheet.week_of(march(week)))
+  check_tips(shown, diary, people, week)
+  check_take_backs(shown, diary, people, week)
+  check_late_ticks(shown, diary, people, week)
+  check_recorded_twice(shown, diary, week)
+  check_removed_tips(shown, diary, week)
+  check_balances(shown, diary, people, week)
+  check_cash(shown, diary, people, week)
+  check_unfinished_weeks(shown, diary, week)
+}
+
+// All the tips that a week's sheet lists.
+fn listed_in(diary: Diary, week: Int) -> List<Find> {
+  diary.finds_in(week) + carried_over(diary, week)
+}
+
+fn check_tips(shown: Sheet, diary: Diary, people: [Worker], week: Int) {
   expect listing_of_cards(shown.tips, people) == listing_of_finds(diary, diary.finds_in(week))
   expect listing_of_cards(shown.carried_over, people)
     == listing_of_finds(diary, carried_over(diary, week))
+}
 
+fn check_take_backs(shown: Sheet, diary: Diary, people: [Worker], week: Int) {
   pointed_out = shown.doubts.filter(doubt => doubt.kind is :taken_back)
-  taken_back = diary.taken_back_from(diary.finds_in(week) + carried_over(diary, week))
+  taken_back = diary.taken_back_from(listed_in(diary, week))
   expect pointed_out.map(doubt => (doubt.room, doubt.day, doubt.person.id)).sorted()
     == taken_back.map(job => (job.room, march(job.day), people[job.person].id)).sorted()
 
-  twice =
-    (diary.finds_in(week) + carried_over(diary, week)).filter(find => diary.is_recorded_twice(find))
-  expect shown.doubts
-      .filter(doubt => doubt.kind is :recorded_twice)
-      .map(doubt => (doubt.room, doubt.day))
-      .sorted()
-    == Map.of(twice, find => ((find.room, march(find.day)), true)).keys().sorted()
+  for person, worker in people {
+    expect shown.late_take_backs.filter(it => it.person.id == worker.id).sum(it => it.count)
+      == diary.late_take_backs(week, person)
+  }
+}
 
-  late_ticks = diary.late_ticks_for(diary.finds_in(week) + carried_over(diary, week))
+fn check_late_ticks(shown: Sheet, diary: Diary, people: [Worker], week: Int) {
+  late_ticks = diary.late_ticks_for(listed_in(diary, week))
   expect shown.late_ticks.map(tick => (tick.room, tick.day, tick.person_id)).sorted()
     == late_ticks.map(job => (job.room, march(job.day), people[job.person].id)).sorted()
-  expect people.map(
-    worker => shown.late_take_backs.filter(it => it.person.id == worker.id).sum(it => it.count)
-  ) == List.filled_by(team_size, person => diary.late_take_backs(week, person))
+}
 
+fn check_recorded_twice(shown: Sheet, diary: Diary, week: Int) {
+  pointed_out = shown.doubts.filter(doubt => doubt.kind is :recorded_twice)
+  twice = listed_in(diary, week).filter(find => diary.is_recorded_twice(find))
+  expect pointed_out.map(doubt => (doubt.room, doubt.day)).sorted()
+    == Map.of(twice, find => ((find.room, march(find.day)), true)).keys().sorted()
+}
+
+fn check_removed_tips(shown: Sheet, diary: Diary, week: Int) {
   removed = diary.removed.filter(it => it.1 == week).map(it => it.0)
   expect shown.removed_tips.map(tip => (tip.finder, tip.room, tip.day, tip.amount.units)).sorted()
     == removed.map(find => (names[find.person], find.room, march(find.day), find.cents)).sorted()
+}
 
+fn check_balances(shown: Sheet, diary: Diary, people: [Worker], week: Int) {
   expect shown.totals.lines.sum(line => line.due) == 0.00
   for person, worker in people {
-    due = diary.due(week, person)
+    (due, paid) = (diary.due(week, person), diary.paid(week, person))
     line = shown.totals.lines.first_where(it => it.person_id == worker.id)
     expect (line?.found.units else 0, line?.due.units else 0) == (diary.found(week, person), due)
-
-    paid = diary.paid(week, person)
     expect (line?.paid.units else 0, line?.left.units else 0) == (paid.sum(), due - paid.sum())
     expect paid.is_empty() or line is not none
+  }
+}
 
-    has_cash = diary.is_closed(week) and (due != 0 or not paid.is_empty())
+fn check_cash(shown: Sheet, diary: Diary, people: [Worker], week: Int) {
+  for person, worker in people {
+    has_cash = diary.is_closed(week)
+      and (diary.due(week, person) != 0 or not diary.paid(week, person).is_empty())
     expect shown.cash.first_where(it => it.person_id == worker.id)
       == if has_cash { some(cash_in(diary, people, week, person, shown.cash)) } else { none }
   }
+}
 
+fn check_unfinished_weeks(shown: Sheet, diary: Diary, week: Int) {
   unfinished = weeks.filter(
     other => other != week
       and diary.is_closed(other)
@@ -309,22 +339,35 @@ fn check_weeks(diary: Diary, people: [Worker], only: Int?) {
   }
 }
 
+// ## Playing
+
+// Runs a scene in a new hotel and a new diary, from this day. The first of its people is Sam.
+fn play_from(today: Int, seed: Int, scene: fn(edit Diary, edit random.Rng, [Worker])) {
+  play(() => {
+    team = team_on(today)
+    var diary = Diary { today }, rng = random.new(seed)
+    scene(edit diary, edit rng, [team.sam, team.ana, team.bo, team.cy])
+  })
+}
+
+// Each day up to the 22nd has this many random steps, and then `end_day`.
+fn play_each_day(seed: Int, steps: Int, end_day: fn(edit Diary, edit random.Rng, [Worker])) {
+  play_from(1, seed, (diary, rng, people) => {
+    for today in 1..=22 {
+      diary.today = today
+      for _ in 0..steps { take_step(edit diary, edit rng, people) }
+      end_day(edit diary, edit rng, people)
+      wait(24h)
+    }
+  })
+}
+
 test "the server allows and shares just what a plain model does, however the weeks go"
     with scenarios {
   set_time_limit(5m)
-  seed = each(0..48)
-  play(() => {
-    team = team_on(1)
-    people = [team.sam, team.ana, team.bo, team.cy]
-    var diary = Diary {}, rng = random.new(seed)
-    for today in 1..=22 {
-      diary.today = today
-      for _ in 0..10 { take_step(edit diary, edit rng, people) }
-
-      // One person's turn each day, and everyone's at the end.
-      check_weeks(diary, people, if today == 22 { none } else { today % team_size })
-      wait(24h)
-    }
+  play_each_day(each(0..48), 10, (diary, _, people) => {
+    // One person's turn each day, and everyone's at the end.
+    check_weeks(diary, people, if diary.today == 22 { none } else { diary.today % team_size })
   })
 }
 
@@ -332,15 +375,12 @@ test "the server allows and shares just what a plain model does, however the wee
 test "the server's cash is what a plain model's is, however often the weeks are reopened"
     with scenarios {
   set_time_limit(5m)
-  seed = each(0..12)
-  play(() => {
-    team = team_on(15)
-    people = [team.sam, team.ana, team.bo, team.cy]
-    var diary = Diary { today: 15 }, rng = random.new(seed)
+  play_from(15, each(0..12), (diary, rng, people) => {
+    sam = people[0]
     for room in ["101", "102"] {
       for arrives in 1..13 by 4 {
         visit = Visit { room, arrives, leaves: arrives + 4 }
-        team.sam.enters_stay(room, visit.arrives, visit.leaves)
+        sam.enters_stay(room, visit.arrives, visit.leaves)
         expect diary.change_visit(none, visit)
       }
     }
@@ -357,14 +397,14 @@ test "the server's cash is what a plain model's is, however often the weeks are 
 
       // Each week is tried in either order, and cash is tried whether or not it was closed.
       for week in if rng.below(2) == 0 { [1, 8] } else { [8, 1] } {
-        expect is_accepted(team.sam, closing_call(team.sam, week)) == diary.close(week)
+        expect is_accepted(sam, closing_call(sam, week)) == diary.close(week)
         for _ in 0..4 { tick_off_or_undo(edit diary, edit rng, people) }
       }
 
       check_weeks(diary, people, rng.below(team_size))
       for week in [8, 1] {
         if rng.below(4) == 0 { break }
-        expect is_accepted(team.sam, Server.closing.reopen(march(week))) == diary.reopen(week)
+        expect is_accepted(sam, Server.closing.reopen(march(week))) == diary.reopen(week)
       }
 
       check_weeks(diary, people, rng.below(team_size))
@@ -473,18 +513,9 @@ fn import_a_list(edit diary: Diary, edit rng: random.Rng, people: [Worker]) {
 
 test "an import shows and does just what typing its stays into a plain model would" with scenarios {
   set_time_limit(5m)
-  seed = each(0..32)
-  play(() => {
-    team = team_on(1)
-    people = [team.sam, team.ana, team.bo, team.cy]
-    var diary = Diary {}, rng = random.new(seed)
-    for today in 1..=22 {
-      diary.today = today
-      for _ in 0..6 { take_step(edit diary, edit rng, people) }
-      import_a_list(edit diary, edit rng, people)
-      if today % 3 == 1 { check_weeks(diary, people, today % team_size) }
-      wait(24h)
-    }
+  play_each_day(each(0..32), 6, (diary, rng, people) => {
+    import_a_list(edit diary, edit rng, people)
+    if diary.today % 3 == 1 { check_weeks(diary, people, diary.today % team_size) }
   })
 }
 
@@ -527,23 +558,14 @@ fn import_and_undo(edit diary: Diary, edit rng: random.Rng, people: [Worker]) {
 test "an undo shows and does just what typing the old stays into a plain model would"
     with scenarios {
   set_time_limit(5m)
-  seed = each(0..32)
-  play(() => {
-    team = team_on(1)
-    people = [team.sam, team.ana, team.bo, team.cy]
-    var diary = Diary {}, rng = random.new(seed)
-    for today in 1..=22 {
-      diary.today = today
-      for _ in 0..8 { take_step(edit diary, edit rng, people) }
-      _ = checked_undo(diary, people)
-      match rng.below(6) {
-        0 => import_and_undo(edit diary, edit rng, people)
-        1 | 2 => undo_an_import(edit diary, edit rng, people)
-        else => import_a_list(edit diary, edit rng, people)
-      }
-
-      if today % 3 == 1 { check_weeks(diary, people, today % team_size) }
-      wait(24h)
+  play_each_day(each(0..32), 8, (diary, rng, people) => {
+    _ = checked_undo(diary, people)
+    match rng.below(6) {
+      0 => import_and_undo(edit diary, edit rng, people)
+      1 | 2 => undo_an_import(edit diary, edit rng, people)
+      else => import_a_list(edit diary, edit rng, people)
     }
+
+    if diary.today % 3 == 1 { check_weeks(diary, people, diary.today % team_size) }
   })
 }
