@@ -35,6 +35,7 @@ section.stack > :is(h2, hgroup):not(:first-child) { margin-block-start: 1rem }
 .inline-form { align-items: start }
 .inline-form > div { flex: 1 1 8rem }
 .inline-form > button { margin-block-start: 1.875rem }
+.dialog-buttons { display: flex; justify-content: end; gap: .5rem }
 #import, #undo { width: 50rem }
 
 /* These tables wrap, so that no amount or button is cut off. */

@@ -1,7 +1,9 @@
 // Whose an invitation is, and when it ends.
 import tasks
 import test_tabs { BrowserTab, css }
-import server/scenarios { Checkpoint, TestClient, anonymous, checkpoint, kill, set_peer, start, wait }
+import server/scenarios {
+  Checkpoint, TestClient, anonymous, checkpoint, kill, set_peer, start, wait,
+}
 import ./account
 import ./main { play }
 import ./people

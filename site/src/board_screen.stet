@@ -11,7 +11,7 @@ import ./dates { WeekPicker, short_day, week_span }
 import ./import_dialog { ImportDialog }
 import ./layout { Shell }
 import ./stay_dialogs { EditStayDialog, NewStayDialog }
-import ./undo_dialog { UndoImport }
+import ./undo_import_dialog { UndoImport }
 
 view BoardScreen(edit week: Date? = none) at "/stays" in Shell {
   live shown = await Server.board.week_of(@week)

@@ -1,8 +1,6 @@
 textarea { height: 10rem; field-sizing: fixed; font-family: ui-monospace, monospace; font-size: .875rem; white-space: pre }
 .file-name { overflow-wrap: anywhere }
 .picks { display: grid; grid-template-columns: repeat(auto-fit, minmax(8rem, 1fr)); gap: 1rem }
-footer { display: flex; justify-content: end; gap: .5rem }
-h2:focus { outline: none }
 
 /* Every line may have a break, as when a column has addresses. */
 .line-breaks { display: grid; gap: .25rem }

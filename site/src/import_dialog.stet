@@ -9,14 +9,15 @@ import ../../share/list_dates { DateOrder }
 import ../../share/list_picks { LastPicks, Lines, Picks, Unpicked }
 import ../../share/money { Currency }
 import ../../share/stay_list { Refusal, StayList, max_lines }
-import ../../src/imports { Proposal }
+import ../../src/imports { Preview }
 import ./import_preview { PreviewDetails, changes_a_stay }
+import ./review_step { Review, ReviewStep }
 
 data ChosenFile { name: Text, text: Text? }
 
 // What's confirmed is what was previewed, whatever the form has by then.
 data Request { lines: Lines, picks: LastPicks, lines_with_breaks: List<Int> }
-data Review { request: Request, proposal: Proposal, is_renewed: Bool }
+data Previewed { request: Request, preview: Preview }
 
 type Reading = nothing | refused(Text) | list(StayList)
 
@@ -25,11 +26,12 @@ pub view ImportDialog(currency: Currency, on.close) {
   var pasted = ""
   var file: ChosenFile? = none
   live reading = read(if @file is some(chosen) { chosen.text } else { @pasted })
-  var review: Review? = none
+  var review: Review<Previewed>? = none
 
   fn preview(request: Request, is_renewed: Bool) {
     proposal = await Server.imports.preview(request.lines)
-    @review = Review { request, proposal, is_renewed }
+    shown = Previewed { request, preview: proposal.shown }
+    @review = Review { shown, fingerprint: proposal.fingerprint, is_renewed }
   }
 
   fn confirm(request: Request, seen: Seen<Text>) {
@@ -58,18 +60,24 @@ pub view ImportDialog(currency: Currency, on.close) {
           on.cancel={on.close()}
         />
       } else {
-        <footer><button on.click={on.close()}>"Cancel"</button></footer>
+        <footer class="dialog-buttons"><button on.click={on.close()}>"Cancel"</button></footer>
       }
     </div>
     if @review is some(review) {
+      Previewed { request, preview: shown } = review.shown
       <ReviewStep
-        key={review.proposal.fingerprint}
+        key={review.fingerprint}
         review={review}
-        currency={currency}
-        on.back={@review = none}
-        on.confirm={await confirm(review.request, value)}
+        title="What this list would do"
+        done="imported"
+        accept={if changes_a_stay(shown) { "Import" } else { none }}
+        on.confirm={await confirm(request, value)}
         on.close={on.close()}
-      />
+      >
+        view first_button() { <button on.click={@review = none}>"Back"</button> }
+        <LineBreaks numbers={request.lines_with_breaks}/>
+        <PreviewDetails shown={shown} lines={request.lines} currency={currency}/>
+      </ReviewStep>
     }
   </dialog.Dialog>
 }
@@ -179,7 +187,7 @@ view PicksForm(list: StayList, offered: Picks, on.preview: Request, on.cancel) {
     if @missing is some(unpicked) {
       <p class="alert danger" role="alert">{unpicked_text(unpicked)}</p>
     }
-    <footer>
+    <footer class="dialog-buttons">
       <button type="button" on.click={on.cancel()}>"Cancel"</button>
       <button class="primary">"Preview"</button>
     </footer>
@@ -198,30 +206,6 @@ view ColumnPicker(label: Str, headings: List<Text>, edit position: Int?) {
       }
     </select>
   </label>
-}
-
-view ReviewStep(review: Review, currency: Currency, on.back, on.confirm: Seen<Text>, on.close) {
-  live decision = calls.deciding_on(review.proposal.fingerprint)
-
-  <div class="stack">
-    // This brings a new preview's top into view, and takes the focus off its Import button.
-    <h2 tabindex="-1" autofocus>"What this list would do"</h2>
-    if review.is_renewed {
-      <p class="alert warning" role="alert">
-        "Something changed after your preview, so nothing was imported. Here's the new one."
-      </p>
-    }
-    <LineBreaks numbers={review.request.lines_with_breaks}/>
-    <PreviewDetails shown={review.proposal.shown} lines={review.request.lines} currency={currency}/>
-    <footer>
-      <button on.click={on.back()}>"Back"</button>
-      if changes_a_stay(review.proposal.shown) {
-        <button class="primary" on.click={await on.confirm(@decision.seen)}>"Import"</button>
-      } else {
-        <button on.click={on.close()}>"Close"</button>
-      }
-    </footer>
-  </div>
 }
 
 view LineBreaks(numbers: List<Int>) {

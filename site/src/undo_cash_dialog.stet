@@ -22,7 +22,7 @@ pub view UndoCashDialog(asked: CashToUndo, currency: Currency, on.answer: Bool) 
       <p>
         "It will no longer be ticked off for the week of {week}, and they'll get a note of that."
       </p>
-      <footer>
+      <footer class="dialog-buttons">
         <button autofocus on.click={on.answer(false)}>"Cancel"</button>
         <button class="danger" on.click={await on.answer(true)}>"Undo it"</button>
       </footer>

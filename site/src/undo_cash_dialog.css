@@ -1,1 +1,0 @@
-footer { display: flex; justify-content: end; gap: .5rem }

@@ -1,0 +1,1 @@
+.last-import p { margin: 0 }
