@@ -14,6 +14,7 @@ import ../../src/stays { StayDetails }
 import ../../src/undo_plan { Obstacle }
 import ./amounts { written }
 import ./dates { short_day, week_name }
+import ./paged_table { PagedTable }
 
 pub fn changes_a_stay(shown: Preview) -> Bool {
   not shown.added.is_empty() or not shown.removed.is_empty()
@@ -68,7 +69,7 @@ view Stays(title: Str, stays: List<StayDetails>) {
   live table = data_table.table(stays, stay => "{stay.check_in} {stay.room}", @columns)
 
   <h3>{title}</h3>
-  <data_table.Table table={@table} label={title} cards={false}>
+  <PagedTable table={@table} label={title}>
     view cell(stay, field) {
       match field {
         "room" => "{stay.room}"
@@ -76,10 +77,7 @@ view Stays(title: Str, stays: List<StayDetails>) {
         else => "{locale.date(stay.check_out)}"
       }
     }
-  </data_table.Table>
-  if @table.page_count > 1 {
-    <data_table.Footer table={@table} label="Pages of {title.lower_ascii()}"/>
-  }
+  </PagedTable>
 }
 
 table reason_text(reason: Reason) -> Str {
@@ -116,10 +114,7 @@ view SkippedLines(skipped: List<Skipped>, lines: List<Line>) {
   live table = data_table.table(@rows, row => "{row.number}", @columns)
 
   <h3>"Skipped lines"</h3>
-  <data_table.Table table={@table} label="Skipped lines" cards={false}/>
-  if @table.page_count > 1 {
-    <data_table.Footer table={@table} label="Pages of skipped lines"/>
-  }
+  <PagedTable table={@table} label="Skipped lines"/>
 }
 
 table obstacle_text(obstacle: Obstacle) -> Str {
@@ -148,7 +143,7 @@ view StuckStays(stuck: List<StuckStay>) {
   live table = data_table.table(@rows, row => "{row.check_in} {row.check_out} {row.room}", @columns)
 
   <h3>"What can't be undone"</h3>
-  <data_table.Table table={@table} label="What can't be undone" cards={false}>
+  <PagedTable table={@table} label="What can't be undone">
     view cell(row, field) {
       match field {
         "room" => "{row.room}"
@@ -156,10 +151,7 @@ view StuckStays(stuck: List<StuckStay>) {
         else => "{row.reason}"
       }
     }
-  </data_table.Table>
-  if @table.page_count > 1 {
-    <data_table.Footer table={@table} label="Pages of what can't be undone"/>
-  }
+  </PagedTable>
 }
 
 data TipRow { position: Int, day: Date }
@@ -176,7 +168,7 @@ view TipChanges(tips: List<TipChange>, currency: Currency) {
   live table = data_table.table(@rows, row => "{row.position}", @columns)
 
   <h3>"Tips that would change"</h3>
-  <data_table.Table table={@table} label="Tips that would change" cards={false}>
+  <PagedTable table={@table} label="Tips that would change" contents="tips">
     view cell(row, field) {
       tip = tips[row.position]
       match field {
@@ -188,8 +180,7 @@ view TipChanges(tips: List<TipChange>, currency: Currency) {
         else => <Shares division={tip.after} currency={currency}/>
       }
     }
-  </data_table.Table>
-  if @table.page_count > 1 { <data_table.Footer table={@table} label="Pages of tips"/> }
+  </PagedTable>
 }
 
 view Shares(division: Division?, currency: Currency) {

@@ -7,6 +7,7 @@ import ../../src/lateness { LateTick }
 import ../../src/sheet { RemovedLine, Sheet }
 import ./amounts { written }
 import ./dates { short_day }
+import ./paged_table { PagedTable }
 
 pub fn things_worth_a_look(shown: Sheet) -> Int {
   shown.doubts.size + shown.removed_tips.size + shown.late_take_backs.size + shown.late_ticks.size
@@ -101,7 +102,7 @@ view RemovedTips(tips: List<RemovedLine>) {
   ]
   live table = data_table.table(tips, tip => tip.id, @columns)
 
-  <data_table.Table table={@table} label="Removed tips" id="removed-tips" cards={false}>
+  <PagedTable table={@table} label="Removed tips" id="removed-tips">
     view cell(tip, field) {
       match field {
         "finder" => "{tip.finder}"
@@ -110,10 +111,7 @@ view RemovedTips(tips: List<RemovedLine>) {
         else => "{written(tip.amount, tip.currency)}"
       }
     }
-  </data_table.Table>
-  if @table.page_count > 1 {
-    <data_table.Footer table={@table} label="Pages of removed tips"/>
-  }
+  </PagedTable>
 }
 
 view LateTicks(ticks: List<LateTick>) {
@@ -124,7 +122,7 @@ view LateTicks(ticks: List<LateTick>) {
   ]
   live table = data_table.table(ticks, tick => "{tick.person_id} {tick.day} {tick.room}", @columns)
 
-  <data_table.Table table={@table} label="Late ticks" id="late-ticks" cards={false}>
+  <PagedTable table={@table} label="Late ticks" id="late-ticks">
     view cell(tick, field) {
       match field {
         "name" => "{tick.name}"
@@ -132,8 +130,5 @@ view LateTicks(ticks: List<LateTick>) {
         else => <a href="/day?day={tick.day}&person={tick.person_id}">{short_day(tick.day)}</a>
       }
     }
-  </data_table.Table>
-  if @table.page_count > 1 {
-    <data_table.Footer table={@table} label="Pages of late ticks"/>
-  }
+  </PagedTable>
 }
