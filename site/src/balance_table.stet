@@ -5,7 +5,7 @@ import extra/data_table
 import ../../share/money { Currency }
 import ../../src/handovers { Cash }
 import ../../src/sheet { Line, Sheet }
-import ./amounts { changed_hands, to_change_hands, written }
+import ./amounts { changed_hands, direction_of, to_change_hands, written }
 import ./undo_cash_dialog { CashToUndo }
 
 pub view BalanceTable(shown: Sheet, on.undo: CashToUndo) {
@@ -40,7 +40,7 @@ pub view BalanceTable(shown: Sheet, on.undo: CashToUndo) {
           <Due line={line} shown={shown}/>
         }
         "paid" => "{changed_hands(line.paid, shown.currency)}"
-        "left" => <b class.success={line.left > 0.00} class.primary={line.left < 0.00}>
+        "left" => <b class={if line.left != 0.00 { direction_of(line.left).tone }}>
           "{to_change_hands(line.left, shown.currency)}"
         </b>
         else => if shown.cash.first_where(it => it.person_id == line.person_id) is some(cash) {
@@ -58,20 +58,17 @@ pub view BalanceTable(shown: Sheet, on.undo: CashToUndo) {
 }
 
 view Due(line: Line, shown: Sheet) {
-  amount = written(line.due.abs(), shown.currency)
-
-  if line.due > 0.00 {
-    <b class="success">"Receives {amount}"</b>
-  } else if line.due < 0.00 {
-    <b class="primary">"Hands in {amount}"</b>
-  } else {
+  if line.due == 0.00 {
     <span class="muted">"Even"</span>
+  } else {
+    direction = direction_of(line.due)
+    <b class={direction.tone}>"{direction.present} {written(line.due.abs(), shown.currency)}"</b>
   }
 }
 
 view CashButtons(cash: Cash, name: Str, currency: Currency, on.undo: CashToUndo) {
   live decision = calls.deciding_on(cash)
-  live done = if cash.left > 0.00 { "paid" } else { "handed in" }
+  live done = direction_of(cash.left).marked
 
   if cash.left == 0.00 {
     <span class="badge success"><Icon name={icons.check}/>"Done"</span>

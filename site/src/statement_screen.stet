@@ -5,7 +5,7 @@ import ../../share/money { Currency }
 import ../../src/account
 import ../../src/corrections { Notice }
 import ../../src/statement { Statement }
-import ./amounts { changed_hands, to_change_hands, written }
+import ./amounts { changed_hands, direction_of, to_change_hands, written }
 import ./dates { WeekPicker, short_day, week_name, week_span }
 import ./layout { Shell }
 import ./person_picker { PersonPicker }
@@ -98,10 +98,10 @@ view Envelope(shown: Statement, is_own: Bool) {
 fn verdict(shown: Statement, is_own: Bool) -> Text {
   if shown.left == 0.00 {
     who = if is_own { "You" } else { shown.person.name }
-    return "{who} {if shown.paid > 0.00 { "received" } else { "handed in" }}"
+    return "{who} {direction_of(shown.paid).past}"
   }
 
-  verb = if shown.left > 0.00 { "receive" } else { "hand in" }
+  verb = direction_of(shown.left).verb
   if is_own { "You {verb}" } else { "{shown.person.name} is to {verb}" }
 }
 
@@ -110,16 +110,18 @@ fn note(shown: Statement) -> Text {
     return "So far. This can change until a supervisor closes the week."
   }
 
-  if shown.left > 0.00 { return "This week is closed. Ask a supervisor for the cash." }
-  if shown.left < 0.00 { return "This week is closed. Give the cash to a supervisor." }
-  "This week is closed."
+  if shown.left == 0.00 { return "This week is closed." }
+  match direction_of(shown.left) {
+    :receive => "This week is closed. Ask a supervisor for the cash."
+    :hand_in => "This week is closed. Give the cash to a supervisor."
+  }
 }
 
 view OtherWeeks(shown: Statement) {
   <h2>"Still to settle"</h2>
   <ul class="list other-weeks">
     for other in shown.other_weeks {
-      verb = if other.left > 0.00 { "Receive" } else { "Hand in" }
+      verb = direction_of(other.left).reminder
       <li>
         <div>
           <a href="/tips?week={other.week}&person={shown.person.id}">{week_name(other.week)}</a>

@@ -4,7 +4,7 @@ import locale
 import widgets/dialog
 import ../../share/money { Currency, Money }
 import ../../src/handovers { Cash }
-import ./amounts { written }
+import ./amounts { direction_of, written }
 
 // Someone's cash as it was when Undo was pressed, with its latest handover.
 pub data CashToUndo { seen: Seen<Cash>, name: Text, latest: Money }
@@ -12,7 +12,7 @@ pub data CashToUndo { seen: Seen<Cash>, name: Text, latest: Money }
 // `dialog.confirm` won't do, since it takes its question away if someone else's undo takes the
 // button.
 pub view UndoCashDialog(asked: CashToUndo, currency: Currency, on.answer: Bool) {
-  verb = if asked.latest > 0.00 { "received" } else { "handed in" }
+  verb = direction_of(asked.latest).past
   question = "Undo the {written(asked.latest.abs(), currency)} that {asked.name} {verb}?"
   week = locale.date(asked.seen.value.week, :month_and_day)
 
