@@ -16,8 +16,9 @@ import ./amounts { written }
 import ./dates { short_day, week_name }
 import ./paged_table { PagedTable }
 
+// This asks of a preview what the server's `Plan.changes_a_stay` asks of its plan.
 pub fn changes_a_stay(shown: Preview) -> Bool {
-  not shown.added.is_empty() or not shown.removed.is_empty()
+  not (shown.added.is_empty() and shown.replaced.is_empty() and shown.removed.is_empty())
 }
 
 // What's likeliest to need a second look comes first.
