@@ -5,6 +5,7 @@ import ./access { FoundTip }
 import ./account { Named }
 import ./state { State }
 import ./stays { StayDetails }
+import ./take_backs
 import ./tip_cards { StayCard, TipCard }
 
 pub type Kind =
@@ -13,9 +14,10 @@ pub type Kind =
   | no_checkout_cleaning
   | several_cleaners
   | recorded_twice
-  | taken_back
+  | taken_back  // from a stay that had a tip
 
-// A closing doesn't wait for doubts, and nothing else shows that someone may have looked at a tip.
+// The others are mistakes to put right before closing. A take-back is about who may have looked at
+// a tip, and can be made just as the week is being closed.
 pub fn Kind.outlasts_closing(self) -> Bool { self is :taken_back }
 
 // `person` is whose day to open, to put it right.
@@ -45,7 +47,7 @@ pub fn about(
     var found = about_tip(tip, lookalikes.get((tip.room, tip.day, tip.amount)) != 1)
     if tip.stay is some(stay) and unchecked.swap_remove(stay) is some(card) {
       if tip.status is :counts_in(_) { found += about_cleanings(card, tip.finder, today) }
-      found += taken_back(db, card)
+      found += about_take_backs(db, card)
     }
 
     for doubt in found {
@@ -84,9 +86,9 @@ fn about_cleanings(card: StayCard, finder: Named, today: Date) -> List<Doubt> {
   doubts
 }
 
-fn taken_back(db: State, card: StayCard) -> List<Doubt> {
-  keys = card.days.flat_map(it => db.taken_back.all().under((card.stay.room, it.day)).keys())
-  keys.filter(key => not db.cleanings.has(key)).map(((room, day, cleaner)) => Doubt {
+fn about_take_backs(db: State, card: StayCard) -> List<Doubt> {
+  keys = card.days.flat_map(it => take_backs.tipped_on(db, card.stay.room, it.day))
+  keys.map(((room, day, cleaner)) => Doubt {
     kind: :taken_back,
     room,
     day,

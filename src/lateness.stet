@@ -1,9 +1,7 @@
-// The ticks and take-backs that people made for themselves after the day was over, which is how
-// someone would fish for tips. They're only for a supervisor's sheet.
+// The ticks that people made for themselves after the day was over, which is how someone would fish
+// for tips. They're only for a supervisor's sheet.
 import fields
 import time { Date }
-import unicode
-import ../share/calendar { Week }
 import ./account { Named }
 import ./state { State }
 import ./tip_cards { StayCard }
@@ -11,8 +9,6 @@ import ./tip_cards { StayCard }
 pub data LateTick { person_id: Text, name: Text, room: Text, day: Date }
 
 pub LateTick is fields.Fields
-
-pub data TakeBacks { person: Named, count: Int }
 
 // Returns the late ticks that stand in these stays.
 pub fn ticks_in(db: State, stays: [StayCard]) -> List<LateTick> {
@@ -29,16 +25,4 @@ pub fn ticks_in(db: State, stays: [StayCard]) -> List<LateTick> {
   }
 
   ticks
-}
-
-// Returns how many of this week's ticks each person took back late, for those who took back any.
-pub fn take_backs_in(db: State, week: Week) -> List<TakeBacks> {
-  db.names.all()
-    .keys()
-    .map(id => TakeBacks {
-      person: Named(db, id),
-      count: db.late_take_backs.count_by(it => it.week, (week, id)),
-    })
-    .filter(it => it.count > 0)
-    .sorted_by(it => unicode.lower(it.person.name))
 }

@@ -24,7 +24,7 @@ pub State is saved_state.Stored {
       rooms: _,
       stays: _,
       cleanings: _,
-      taken_back: _,
+      tipped_take_backs: _,
       late_take_backs: _,
       tips: _,
       removed_tips: _,

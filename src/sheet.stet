@@ -11,9 +11,10 @@ import ./balances { Balance }
 import ./closing { Stage }
 import ./doubts { Doubt }
 import ./handovers { Cash }
-import ./lateness { LateTick, TakeBacks }
+import ./lateness { LateTick }
 import ./state { RemovedTip, State }
 import ./statement
+import ./take_backs { LateCount }
 import ./tip_cards { StayCard, TipCard }
 import ./week_tips { WeekTips, are_figures_of, is_cash_of }
 
@@ -56,7 +57,7 @@ pub data Sheet {
   stays: List<StayCard>,
   doubts: List<Doubt>,
   late_ticks: List<LateTick>,
-  late_take_backs: List<TakeBacks>,
+  late_take_backs: List<LateCount>,
   removed_tips: List<RemovedLine>,
 }
 
@@ -84,7 +85,7 @@ export query week_of(staff: Staff, db: State, now: Now, day: Date?) -> Sheet {
     doubts: doubts.about(db, counted + carried_over, stays, earlier, today)
       .filter(doubt => not db.is_closed(week) or doubt.kind.outlasts_closing()),
     late_ticks: lateness.ticks_in(db, stays),
-    late_take_backs: lateness.take_backs_in(db, week),
+    late_take_backs: take_backs.late_in(db, week),
     removed_tips: removed_lines(db, viewer, week),
     tips: counted,
     carried_over,

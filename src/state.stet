@@ -87,11 +87,19 @@ pub CleaningIndexes is store.Indexes<CleaningKey, Tick> {
   fn add_keys(edit self, key: CleaningKey, _tick: Tick) { @cleaner.add((key.2, key.1)) }
 }
 
-pub data TakeBack {}
-pub data TakeBackIndexes { week: store.Index<(Week, Text)> }  // by the tick's week and cleaner
+// take_backs.stet explains the two kinds of take-back. Only their keys matter, but dropping
+// `unused` would stop an earlier release from starting on this one's data.
+pub data TippedTakeBack { unused: Bool = false }
 
-pub TakeBackIndexes is store.Indexes<CleaningKey, TakeBack> {
-  fn add_keys(edit self, key: CleaningKey, _row: TakeBack) { @week.add((key.1.monday(), key.2)) }
+pub TippedTakeBack is store.Row { unused as "is_late" }
+
+pub data LateTakeBack {}
+pub data LateTakeBackIndexes { week: store.Index<(Week, Text)> }  // by the tick's week and cleaner
+
+pub LateTakeBackIndexes is store.Indexes<CleaningKey, LateTakeBack> {
+  fn add_keys(edit self, key: CleaningKey, _row: LateTakeBack) {
+    @week.add((key.1.monday(), key.2))
+  }
 }
 
 // How a tip is shared, and the week that it counts in.
@@ -206,11 +214,11 @@ pub type State {
   pub stays: store.Table<Text, Stay, store.InMemory, StayIndexes> = store.Table(),  // by id
   pub cleanings: store.Table<CleaningKey, Tick, store.InMemory, CleaningIndexes> = store.Table(),
 
-  // Ticks that their cleaners took back from a stay that had a tip. Only supervisors see these.
-  pub taken_back: store.Table<CleaningKey, Tick> = store.Table(),
+  // Ticks that were ever taken back from a stay that had a tip, whether or not that was late.
+  pub tipped_take_backs: store.Table<CleaningKey, TippedTakeBack> = store.Table(),
 
   // Ticks that were taken back late and haven't been put back, whether or not there was a tip.
-  pub late_take_backs: store.Table<CleaningKey, TakeBack, store.InMemory, TakeBackIndexes> =
+  pub late_take_backs: store.Table<CleaningKey, LateTakeBack, store.InMemory, LateTakeBackIndexes> =
     store.Table(),
   pub tips: store.Table<Text, Private<Tip>, store.InMemory, TipIndexes> = store.Table(),  // by id
 
@@ -228,7 +236,10 @@ pub type State {
   pub dropped_stays: store.Table<Stay, Listed> = store.Table(),
 }
 
-pub State is store.Tables { ledgers as "handovers" }
+pub State is store.Tables {
+  ledgers as "handovers"
+  tipped_take_backs as "taken_back"
+}
 
 pub const database = saved_state.Database<State>.new()
 

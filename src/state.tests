@@ -150,7 +150,7 @@ test "no two stays in a room share a night" {
 
 fn take_back_late(edit db: State, key: CleaningKey) {
   db.cleanings.remove(key)
-  db.late_take_backs.put(key, TakeBack {})
+  db.late_take_backs.put(key, LateTakeBack {})
 }
 
 test "a cleaner can't alter another's cleanings" {
@@ -584,11 +584,11 @@ test "a note tells only of a change that was made" {
 
 test "a tick that was taken back stays on record" {
   key: CleaningKey = ("101", march(2), "bo")
-  expect broken_rule("bo", db => db.taken_back.put(key, Tick {})) is none
+  expect broken_rule("bo", db => db.tipped_take_backs.put(key, TippedTakeBack {})) is none
 
   var before = sample_state()
-  before.taken_back.insert(key, Tick {})
-  expect broken_rule_from(before, each("bo", "sam"), db => db.taken_back.remove(key))
+  before.tipped_take_backs.insert(key, TippedTakeBack {})
+  expect broken_rule_from(before, each("bo", "sam"), db => db.tipped_take_backs.remove(key))
     == "a tick that was taken back stays on record"
 }
 
@@ -623,7 +623,7 @@ test "a take-back is on record as late just if it is" {
 
 test "a late take-back stays on record until its tick is put back, and none is made up" {
   key: CleaningKey = ("102", march(8), "bo")
-  expect broken_rule(each("ana", "sam"), db => db.late_take_backs.put(key, TakeBack {}))
+  expect broken_rule(each("ana", "sam"), db => db.late_take_backs.put(key, LateTakeBack {}))
     == lateness_rule
 
   var before = sample_state()

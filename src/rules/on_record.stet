@@ -2,7 +2,8 @@
 part of state
 
 fn take_back_rules(before: State, after: State, edit tx: saved_state.Tx) {
-  none_erased = after.taken_back.all_changes(before.taken_back, (_, _, row) => row is not none)
+  none_erased =
+    after.tipped_take_backs.all_changes(before.tipped_take_backs, (_, _, row) => row is not none)
   var kept = tx.keeps_rule("a tick that was taken back stays on record", none_erased)
   proved require kept
 

@@ -57,7 +57,10 @@ fn supervisors_only_rules(before: State, after: State, edit tx: saved_state.Tx) 
 
 fn own_records_rules(before: State, after: State, edit tx: saved_state.Tx) {
   own_cleanings = after.cleanings.all_changes(before.cleanings, (key, _, _) => key.2 == tx.user_id)
-    and after.taken_back.all_changes(before.taken_back, (key, _, _) => key.2 == tx.user_id)
+    and after.tipped_take_backs.all_changes(
+      before.tipped_take_backs,
+      (key, _, _) => key.2 == tx.user_id,
+    )
   var kept = tx.keeps_rule("a cleaner can't alter another's cleanings", own_cleanings)
   proved require kept
 
