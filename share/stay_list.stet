@@ -41,17 +41,25 @@ pub fn split(text: Str) -> StayList fails Refusal {
   unmarked = text.strip_prefix("\u{feff}") else text
   separator = separator_of(unmarked)
   strict = csv.repair(unmarked, separator, leniency)
-  var reader = csv.reader(strict, separator), with_breaks = List<Int>()
-  headings =
-    (next_cells(edit reader, edit with_breaks) catch _ { fail Refusal.broken_at(1) }) else []
+  var reader = csv.reader(strict, separator)
+  headings = read_headings(edit reader) catch _ { fail Refusal.broken_at(1) }
   if headings.size < min_columns { fail Refusal.too_few_columns }
 
-  rows_before = reader.row_number - 1
-  rows = rows_after_headings(edit reader, edit with_breaks)
-
   // A blank line before the headings has no number.
-  lines_with_breaks = with_breaks.filter(row => row > rows_before).map(row => row - rows_before)
-  StayList { headings, rows, lines_with_breaks }
+  rows_before = reader.row_number - 1
+  var list = StayList { headings, rows: [], lines_with_breaks: [] }
+  if has_line_break(reader) { list.lines_with_breaks.push(1) }
+  loop {
+    has_next = reader.next() catch _ { fail Refusal.broken_at(reader.row_number - rows_before) }
+    if not has_next { return list }
+
+    // Even a line that's blank once it's trimmed may have had a break.
+    number = reader.row_number - rows_before
+    if has_line_break(reader) { list.lines_with_breaks.push(number) }
+    cells = cells_of(reader) else continue
+    if list.rows.size == max_lines { fail Refusal.too_long }
+    list.rows.push(Row { number, cells })
+  }
 }
 
 // Only the headings decide, so that the order of the other lines can't. A heading may have a comma
@@ -64,37 +72,25 @@ fn separator_of(text: Str) -> csv.Separator {
 // It's zero if they can't be split at this separator.
 fn count_headings(text: Str, separator: csv.Separator) -> Int {
   strict = csv.repair(text, separator, leniency)
-  var reader = csv.reader(strict, separator), with_breaks = List<Int>()
-  (next_cells(edit reader, edit with_breaks) catch _ { return 0 })?.size else 0
+  var reader = csv.reader(strict, separator)
+  (read_headings(edit reader) catch _ { return 0 }).size
 }
 
-fn rows_after_headings(edit reader: csv.Reader, edit with_breaks: List<Int>) -> List<Row>
-    fails Refusal {
-  rows_before = reader.row_number - 1
-  var rows = List<Row>()
-  loop {
-    next = next_cells(edit reader, edit with_breaks) catch _ {
-      fail Refusal.broken_at(reader.row_number - rows_before)
-    }
-
-    cells = next else return rows
-    if rows.size == max_lines { fail Refusal.too_long }
-    rows.push(Row { number: reader.row_number - rows_before, cells })
-  }
-}
-
-// Passes over blank lines, which a spreadsheet saves as a row of separators. `with_breaks` gets the
-// reader's number for each row that has a line break, even one that's blank once it's trimmed.
-fn next_cells(edit reader: csv.Reader, edit with_breaks: List<Int>) -> List<Text>?
-    fails csv.ParseError {
+// They're the first line that isn't blank, and the reader is left at that line.
+fn read_headings(edit reader: csv.Reader) -> List<Text> fails csv.ParseError {
   while reader.next() {
-    if reader.row.any(cell => cell.has('\n') or cell.has('\r')) {
-      with_breaks.push(reader.row_number)
-    }
-
-    cells = reader.row.map(cell => Text(unicode.trim(cell)))
-    if cells.any(cell => not cell.is_empty()) { return cells }
+    if cells_of(reader) is some(cells) { return cells }
   }
 
-  none
+  []
+}
+
+// Returns none for a blank line, which a spreadsheet saves as a row of separators.
+fn cells_of(reader: csv.Reader) -> List<Text>? {
+  cells = reader.row.map(cell => Text(unicode.trim(cell)))
+  if cells.all(cell => cell.is_empty()) { none } else { cells }
+}
+
+fn has_line_break(reader: csv.Reader) -> Bool {
+  reader.row.any(cell => cell.has('\n') or cell.has('\r'))
 }
