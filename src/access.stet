@@ -5,7 +5,7 @@ import time { Date }
 import server/backend { Staff, Tx, User }
 import server/private_rows
 import ../share/calendar { Week }
-import ./roles { Role }
+import ../share/roles { Role }
 import ./sharing { Stay }
 import ./standing { Standing }
 import ./state {

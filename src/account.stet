@@ -1,7 +1,7 @@
 // Signing in, and a user's own account.
 import calls
 import server/backend { Password, Session, User }
-import ./roles { Role }
+import ../share/roles { Role }
 import ./state { database, State }
 
 pub type UserName = state.UserName

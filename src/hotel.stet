@@ -5,7 +5,7 @@ import tzdata
 import server/backend { Staff, User }
 import ../share/calendar { in_words }
 import ../share/money { Currency }
-import ./roles
+import ../share/roles
 import ./state { Hotel, HotelName, State }
 
 pub data Details { name: HotelName, currency: Currency, time_zone: Text }

@@ -1,8 +1,8 @@
 // An invitation lasts only as long as its sender's right to send it.
 import server/backend { Tx }
 import server/members
+import ../share/roles
 import ./account
-import ./roles
 import ./state { SentInvitation, State, database }
 
 // Call this once someone has been disabled or demoted. It ends each invitation that they could no
@@ -13,8 +13,8 @@ pub fn end_those_from(edit db: State, edit tx: Tx, sender_id: Str) -> List<Text>
   for id in db.invitations.all().keys() {
     if db.invitations.get(id)?.sender != sender_id { continue }
     invitee = tx.members.get(id) else panic("withdrawing an invitation removes its row")
-    needed = roles.with_rank(invitee.role).needed_to_invite()
-    if not invitee.invited or (not sender.disabled and sender.role >= needed.rank()) { continue }
+    may_invite = roles.with_rank(sender.role).may_invite(roles.with_rank(invitee.role))
+    if not invitee.invited or (may_invite and not sender.disabled) { continue }
 
     db.invitations.put(id, SentInvitation { sender: sender_id, has_lapsed: true })
     if not invitee.disabled {

@@ -4,11 +4,11 @@ import test_tabs { BrowserTab, css }
 import server/scenarios {
   Checkpoint, TestClient, anonymous, checkpoint, kill, set_peer, start, wait,
 }
+import ../share/roles { Role }
 import ./account
 import ./main { play }
 import ./people
 import ./reset
-import ./roles { Role }
 import ./sheet
 import ./workday
 import ./scenes/accounts { Invitee, id_of, mailed_code, signed_in }

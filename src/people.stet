@@ -10,12 +10,12 @@ import unicode
 import server/backend { After, Staff, Tx }
 import server/members
 import server/password_reset
+import ../share/roles
+import ../share/roles { Role }
 import ./account
 import ./account { Named, UserName }
 import ./account_mail
 import ./invitations
-import ./roles
-import ./roles { Role }
 import ./spelling
 import ./state { database, SentInvitation, State }
 
@@ -84,7 +84,7 @@ data Invitation { name: UserName, email: Text, role: Role }
 
 Invitation is backend.Change {
   fn save(self, staff: Staff, edit db: State, edit tx: Tx) {
-    roles.check_at_least(staff.role, @role.needed_to_invite())
+    roles.check_may_invite(staff.role, @role)
 
     // The library's own refusal, for someone who is disabled or of a higher rank, names nobody.
     if tx.members.by_name(@email) is some(holder) and holder.invited {

@@ -1,4 +1,4 @@
-import test_tabs
+import test_tabs { css }
 import server/scenarios { anonymous, checkpoint, kill, start }
 import ./main { play }
 import ./people
@@ -27,6 +27,15 @@ test "an admin invites someone as a supervisor, demotes them, and disables them"
     office.click("Actions for ann")
     office.click("Disable")
     expect ann.send(Server.people.list()) fails e and e.kind is :signed_out
+  })
+}
+
+test "the form offers just the roles that its user may invite" with scenarios, test_tabs {
+  play(() => {
+    offered = css("select[name=role] option")
+    expect joined("Sam", :supervisor).open_tab("/people").texts(offered) == ["Cleaner"]
+    expect signed_in("admin").open_tab("/people").texts(offered)
+      == ["Cleaner", "Supervisor", "Admin"]
   })
 }
 

@@ -3,10 +3,10 @@
 // disabled and who can join.
 import random
 import server/scenarios { Checkpoint, TestClient, anonymous, checkpoint, set_peer, wait }
+import ../share/roles { Role }
 import ./main { play }
 import ./people
 import ./reset
-import ./roles { Role }
 import ./scenes/accounts { id_of, mailed_code, signed_in }
 import ./scenes/team { Worker }
 

@@ -20,7 +20,7 @@ import server/store
 import ../share/calendar { Week, week_after }
 import ../share/list_picks { LastPicks }
 import ../share/money { Currency, Money, TipAmount }
-import ./roles { Role }
+import ../share/roles { Role }
 import ./sharing { Cleaning, Share, Stay, is_during, worth_to }
 import ./spelling
 

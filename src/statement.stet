@@ -3,11 +3,11 @@ import time { Date }
 import server/backend { Now, User }
 import ../share/calendar { Week }
 import ../share/money { Currency, Money }
+import ../share/roles { Role }
 import ./access { FoundTip, Viewer }
 import ./account { Named }
 import ./balances { Balance }
 import ./corrections { Notice }
-import ./roles { Role }
 import ./state { Handover, State }
 import ./tip_cards { StayCard, TipCard }
 import ./week_tips { WeekTips, are_figures_of, is_cash_of }

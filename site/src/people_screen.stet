@@ -5,9 +5,9 @@ import locale
 import extra/data_table
 import widgets/menus
 import widgets/toasts
+import ../../share/roles { Role }
 import ../../src/account
 import ../../src/people { Person }
-import ../../src/roles { Role }
 import ./layout { Field, Shell }
 
 view PeopleScreen() at "/people" in Shell {
@@ -36,7 +36,9 @@ view PeopleScreen() at "/people" in Shell {
         }
       </data_table.DataTable>
     </section>
-    <section><InviteForm is_admin={@me.is_admin}/></section>
+    <section>
+      <InviteForm own_role={if @me.is_admin { :admin } else { :supervisor }}/>
+    </section>
   </div>
 }
 
@@ -94,7 +96,7 @@ view Actions(person: Person, is_admin: Bool) {
   </menus.Menu>
 }
 
-view InviteForm(is_admin: Bool) {
+view InviteForm(own_role: Role) {
   <form
     class="card"
     key={1}
@@ -110,12 +112,12 @@ view InviteForm(is_admin: Bool) {
     <label>
       "Their role"
       <select name="role">
-        for role in Role.all.filter(it => is_admin or it is :cleaner) key role {
+        for role in Role.all.filter(it => own_role.may_invite(it)) key role {
           <option value={role}>{role_label(role)}</option>
         }
       </select>
     </label>
-    if is_admin {
+    if own_role.may_invite(:admin) {
       <p class="muted">"An admin can demote or disable any other admin, including you."</p>
     }
     <button class="primary">"Invite"</button>

@@ -6,10 +6,10 @@ import test_tabs { BrowserTab }
 import server/scenarios {
   Checkpoint, TestClient, anonymous, as_user, becomes_true, checkpoint, last_as_reply,
 }
+import ../../share/roles { Role }
 import ../account
 import ../people
 import ../reset
-import ../roles { Role }
 import ./team { Worker }
 
 // Someone whom the admin has invited, and who has joined. For their id too, use `Worker`.

@@ -2,11 +2,11 @@
 import calls { Edit, ExportCall, Seen }
 import server/scenarios { TestClient, wait }
 import ../../share/money { Currency, Money, TipAmount }
+import ../../share/roles { Role }
 import ../account
 import ../cleanings { Cleaning }
 import ../closing
 import ../hotel { Details }
-import ../roles { Role }
 import ../rooms
 import ../sheet
 import ../statement

@@ -11,8 +11,10 @@ pub table Role.rank(self) -> Int {
   :admin      => 5
 }
 
-// The lowest role that may invite someone to this one.
-pub table Role.needed_to_invite(self) -> Role {
+// The form that offers roles, the invitation and its ending all ask this.
+pub fn Role.may_invite(self, invitee: Role) -> Bool { @rank() >= invitee.needed_to_invite().rank() }
+
+table Role.needed_to_invite(self) -> Role {
   :cleaner              => :supervisor
   :supervisor or :admin => :admin
 }
@@ -21,6 +23,12 @@ pub fn with_rank(rank: Int) -> Role {
   Role.all.filter(role => role.rank() <= rank).max_by(role => role.rank()) else :cleaner
 }
 
-pub fn check_at_least(rank: Int, least: Role) {
-  if rank < least.rank() { fail calls.forbidden("You aren't allowed to do that.") }
+pub fn check_at_least(rank: Int, least: Role) { check_allowed(rank >= least.rank()) }
+
+pub fn check_may_invite(rank: Int, invitee: Role) {
+  check_allowed(with_rank(rank).may_invite(invitee))
+}
+
+fn check_allowed(is_allowed: Bool) {
+  if not is_allowed { fail calls.forbidden("You aren't allowed to do that.") }
 }
