@@ -86,12 +86,16 @@ Invitation is backend.Change {
   fn save(self, staff: Staff, edit db: State, edit tx: Tx) {
     roles.check_may_invite(staff.role, @role)
 
-    // The library's own refusal, for someone who is disabled or of a higher rank, names nobody.
+    // This comes first so that a refusal says whose address it is. The library's own, for someone
+    // who is disabled or of a higher rank, names nobody.
     if tx.members.by_name(@email) is some(holder) and holder.invited {
       check_is_same_person(db, holder.id, @name)
     }
 
     member = password_reset.invite(edit tx, @email, members.as_staff(staff), database)
+
+    // The proof that no account becomes another's needs this, as it can't tell that `member` is the
+    // `holder` above.
     check_is_same_person(db, member.id, @name)
     members.set_role(edit tx, member.id, @role.rank(), members.as_staff(staff), database)
     if not db.is_name_free(member.id, @name) {

@@ -12,16 +12,21 @@ export mutation send_link(edit session: Session, email: Text) by anyone {
   backend_password_reset.request(session, email, database)
 }
 
+// The function that `finish` runs in its transaction can only fail with an `error.Error`, and not
+// with a refusal for the page. So it fails with this code, which undoes the change, and the refusal
+// is made outside.
+const lapsed_code = "lapsed"
+
 // A link works once. This signs the member out everywhere, and doesn't sign them in.
 export mutation set_password(edit session: Session, code: Text, password: Password) by anyone {
   backend_password_reset.finish(session, code, password, database, (draft, member) => {
     // Disabling someone ends the links that they've been sent. But a mail that the relay has held
     // up still goes out, with a new link, if they're enabled meanwhile.
     if draft.state.invitations.get(member.id)?.has_lapsed == true {
-      fail error.forbidden(code: "lapsed")
+      fail error.forbidden(code: lapsed_code)
     }
   }) catch error.Error(failure) {
-    if failure.code != "lapsed" { fail failure }
+    if failure.code != lapsed_code { fail failure }
     fail calls.invalid("This invitation has ended. Ask a supervisor for a new one.")
   }
 }
