@@ -5,6 +5,7 @@ import server/scenarios { TestClient, anonymous }
 import server/two_worlds
 import ../share/calendar { step }
 import ../share/list_picks { LastPicks }
+import ../share/roles { Role }
 import ./account
 import ./cleanings { Cleaning }
 import ./closing
@@ -224,6 +225,10 @@ fn set_up_a_week(name: Str) -> Customer {
   undo = clerk.send(Server.import_undo.preview()) else panic("that changed a stay")
   clerk.send(Server.import_undo.confirm(Seen.of(undo.fingerprint)))
   clerk.send(Server.stays.remove(Seen.of(on_chart(clerk, longer))))
+  for role in [Role.supervisor, :cleaner] {
+    _ = customer.staff[0].send(Server.people.set_role(cleaner_id, role))
+  }
+
   customer
 }
 
